@@ -1,0 +1,49 @@
+// Listing hunts, and what an organizer does to a hunt as a whole.
+import calls
+import server/backend { Now, Tx, User }
+import ./access
+import ./account
+import ./rows { Details, Hunt, Phase }
+import ./state { State }
+
+pub data Summary {
+  key id: Text,
+  details: Details,
+  phase: Phase,
+  organizer: Text,
+  is_organizer: Bool,
+}
+
+fn summary(db: State, user: User, now: Moment, id: Str, hunt: Hunt) -> Summary {
+  Summary {
+    id,
+    details: hunt.details,
+    phase: hunt.phase(now),
+    organizer: account.name_of(db, hunt.organizer_id),
+    is_organizer: access.organizes(user, hunt),
+  }
+}
+
+// Gives the hunts that the user may see, with the latest start first.
+export query list(user: User, db: State, now: Now) -> List<Summary> {
+  summaries = access.visible_hunts(db, user).map(((id, hunt)) => summary(db, user, now, id, hunt))
+  summaries.sorted_by(it => it.details.starts).reversed()
+}
+
+export mutation create(user: User, edit db: State, edit tx: Tx, details: Details) -> Text {
+  access.check_may_create_hunts(user)
+  check_end(details, tx.now)
+  id = tx.new_id()
+  db.hunts.insert(id, Hunt { organizer_id: user.id, details })
+  id
+}
+
+fn check_end(details: Details, now: Moment) {
+  if details.ends <= details.starts {
+    fail calls.invalid("The hunt has to end after it starts.", field: "ends")
+  }
+
+  if details.ends <= now {
+    fail calls.invalid("That end has already passed.", field: "ends")
+  }
+}

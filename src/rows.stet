@@ -1,0 +1,37 @@
+// The rows that the server saves. A form shows the message that follows each `where`.
+
+pub type UserName = Text
+  where not it.is_blank() and it.char_count() <= 100, "Enter a name of up to 100 characters."
+
+pub type Title = Text
+  where not it.is_blank() and it.char_count() <= 80, "Enter a title of up to 80 characters."
+
+// ## Hunts
+
+pub type Introduction = Text where it.char_count() <= 2_000, "Keep it to 2,000 characters."
+pub type TeamSize = Int where 1 <= it <= 50, "Choose a number from 1 to 50."
+
+pub data Details {
+  title: Title,
+  introduction: Introduction,
+  starts: Moment,
+  ends: Moment,
+  team_size: TeamSize,
+}
+
+// A hunt goes through these in order. Whether it has ended depends only on the clock.
+pub type Stage = draft | published | begun
+
+pub data Hunt { organizer_id: Text, details: Details, stage: Stage = :draft }
+
+pub type Phase = draft | upcoming | running | ended
+
+pub fn Hunt.phase(self, now: Moment) -> Phase {
+  claim (result is :running) == (@stage is :begun and now < @details.ends)
+
+  match @stage {
+    :draft => :draft
+    :published => :upcoming
+    :begun => if now < @details.ends { :running } else { :ended }
+  }
+}

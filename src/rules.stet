@@ -1,0 +1,24 @@
+// The tests behind `State.rules`. Each compares the State before a change with the State after it.
+import server/saved_state { Tx }
+import ./roles { Role }
+import ./state { State }
+
+pub fn only_own_name(before: State, after: State, tx: Tx) -> Bool {
+  tx.role >= Role.admin.rank()
+    or after.names.all_changes(before.names, (user_id, _, _) => user_id == tx.user_id)
+}
+
+// ## Hunts
+
+pub fn only_organizers_create_hunts(before: State, after: State, tx: Tx) -> Bool {
+  tx.role >= Role.organizer.rank()
+    or after.hunts.all_changes(before.hunts, (_, old_hunt, _) => old_hunt is not none)
+}
+
+pub fn only_own_hunts(before: State, after: State, tx: Tx) -> Bool {
+  after.hunts.all_changes(before.hunts, (_, old_hunt, new_hunt) => {
+    hunt = new_hunt else return false
+    previous = old_hunt else return hunt.organizer_id == tx.user_id
+    hunt.organizer_id == previous.organizer_id and hunt.organizer_id == tx.user_id
+  })
+}
