@@ -1,0 +1,49 @@
+fn are_same(guess: Str, answer: Str) -> Bool {
+  fingerprint(guess) is not none and fingerprint(guess) == fingerprint(answer)
+}
+
+test "capitals, spaces and punctuation make no difference" {
+  expect are_same(
+    each("stpauls", " ST. PAUL'S! ", "St\u{a0}Paul’s…", "st-paul´s", "St Paulʼs"),
+    "St Paul's",
+  )
+  expect are_same("STRASSE", "Straße") and are_same("ΟΔΟΣ", "οδος")
+  expect are_same("IŞIK", "ışık") and are_same("İSTANBUL", "istanbul")
+  expect are_same("東京。", "「東　京」") and are_same("¿QUÉ?", "qué")
+}
+
+test "nor does the way that a keyboard encodes a letter" {
+  expect are_same("cafe\u{301}", "café") and are_same("ＭＡＰ", "map")
+  expect are_same("light\u{200b}house\u{fe0f}", "lighthouse")
+}
+
+test "letters, digits, accents and their order all do" {
+  expect not are_same(each("maps", "amp", "a map", "map1", "máp"), "map")
+  expect not are_same("1066", "1067") and not are_same("東京", "京都")
+}
+
+test "a text with no letter or digit can't be an answer" {
+  expect fingerprint(each("", "  ", "?!", "—", "+", "❤️")) is none
+}
+
+test "every character matches its own capital and small forms" {
+  set_time_limit(2m)
+  for code in 0..0x20000 {
+    char = Char.of(code) else continue
+    text = "a{char}z"
+    expect essence(unicode.upper(text)) == essence(text)
+    expect essence(unicode.lower(text)) == essence(text)
+  }
+}
+
+const noise = [" ", "\t", "\n", ".", ",", "'", "\"", "-", "_", "!", "?", "&", "(", "’", "—", "、"]
+
+test "punctuation can go anywhere" (start: Text, end: Text) {
+  for mark in noise {
+    expect fingerprint("{start}{mark}{end}") == fingerprint("{start}{end}")
+  }
+}
+
+test "any text can be shouted" (text: Text) {
+  expect fingerprint(unicode.upper(text)) == fingerprint(text)
+}
