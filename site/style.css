@@ -42,3 +42,25 @@ fieldset[name=code] { display: contents }
 a.tile:hover { border-color: var(--primary) }
 .tile > .tile-foot { margin-top: auto }
 .excerpt { display: -webkit-box; -webkit-box-orient: vertical; -webkit-line-clamp: 3; overflow: hidden; color: var(--muted-foreground) }
+
+/* A hunt's frame */
+.hunt-head { display: grid; gap: .75rem }
+.sections { display: flex; gap: .25rem; overflow-x: auto; box-shadow: inset 0 -1px var(--border) }
+.sections a { display: flex; align-items: center; gap: .4rem; padding: .6rem .8rem; color: var(--muted-foreground); font-weight: 500; text-decoration: none; white-space: nowrap }
+.sections a:hover { color: var(--foreground) }
+.sections a[aria-current] { color: var(--primary-text); box-shadow: inset 0 -2px var(--primary-text) }
+
+.with-aside { display: grid; grid-template-columns: minmax(0, 1fr) 21rem; gap: 1.5rem; align-items: start }
+.prose { max-width: none; font: 1.2rem/1.6 var(--font-heading); white-space: pre-wrap }
+.facts { display: grid; grid-template-columns: 1fr; gap: .6rem }
+.facts > div { display: flex; justify-content: space-between; gap: 1rem }
+.how { display: grid; gap: .3rem }
+
+@media (width < 52rem) {
+  h1 { font-size: 1.6rem }
+  .with-aside { grid-template-columns: minmax(0, 1fr) }
+  .sections { gap: 0 }
+  .sections a { padding-inline: .5rem }
+  .sections svg { display: none }
+  .countdown { width: 100% }
+}

@@ -23,3 +23,20 @@ fn may_see(user: User, hunt: Hunt) -> Bool { hunt.stage is not :draft or organiz
 pub fn visible_hunts(db: State, user: User) -> List<(Text, Hunt)> {
   db.hunts.all().to_list().filter(((_, hunt)) => may_see(user, hunt))
 }
+
+pub fn hunt(db: State, user: User, hunt_id: Str) -> Hunt {
+  if db.hunts.get(hunt_id) is some(found) and may_see(user, found) { return found }
+  fail calls.not_found("There's no such hunt.")
+}
+
+// Returns a hunt that the user organizes.
+pub fn own_hunt(db: State, user: User, hunt_id: Str) -> Hunt {
+  claim succeeds == (db.hunts.row(hunt_id)?.organizer_id == user.id)
+
+  found = hunt(db, user, hunt_id)
+  if not organizes(user, found) {
+    fail calls.forbidden("Only this hunt's organizer can do that.")
+  }
+
+  found
+}

@@ -1,5 +1,5 @@
 // Listing hunts, and what an organizer does to a hunt as a whole.
-import calls
+import calls { Edit }
 import server/backend { Now, Tx, User }
 import ./access
 import ./account
@@ -30,19 +30,45 @@ export query list(user: User, db: State, now: Now) -> List<Summary> {
   summaries.sorted_by(it => it.details.starts).reversed()
 }
 
+export query one(user: User, db: State, now: Now, hunt_id: Text) -> Summary {
+  summary(db, user, now, hunt_id, access.hunt(db, user, hunt_id))
+}
+
 export mutation create(user: User, edit db: State, edit tx: Tx, details: Details) -> Text {
   access.check_may_create_hunts(user)
+  check_order(details)
   check_end(details, tx.now)
   id = tx.new_id()
   db.hunts.insert(id, Hunt { organizer_id: user.id, details })
   id
 }
 
-fn check_end(details: Details, now: Moment) {
+export mutation update(
+  user: User,
+  edit db: State,
+  edit tx: Tx,
+  hunt_id: Text,
+  change: Edit<Details>,
+) -> Details {
+  hunt = access.own_hunt(db, user, hunt_id)
+  details = change.over(hunt.details)
+  if hunt.stage is :begun and details.starts != hunt.details.starts {
+    fail calls.invalid("The hunt has begun, so its start can't change.", field: "starts")
+  }
+
+  check_order(details)
+  if details.ends != hunt.details.ends { check_end(details, tx.now) }
+  db.hunts.put(hunt_id, Hunt { ..hunt, details })
+  details
+}
+
+fn check_order(details: Details) {
   if details.ends <= details.starts {
     fail calls.invalid("The hunt has to end after it starts.", field: "ends")
   }
+}
 
+fn check_end(details: Details, now: Moment) {
   if details.ends <= now {
     fail calls.invalid("That end has already passed.", field: "ends")
   }

@@ -15,10 +15,17 @@ pub fn only_organizers_create_hunts(before: State, after: State, tx: Tx) -> Bool
     or after.hunts.all_changes(before.hunts, (_, old_hunt, _) => old_hunt is not none)
 }
 
+// A hunt also begins by itself, and never goes back a stage.
 pub fn only_own_hunts(before: State, after: State, tx: Tx) -> Bool {
   after.hunts.all_changes(before.hunts, (_, old_hunt, new_hunt) => {
     hunt = new_hunt else return false
     previous = old_hunt else return hunt.organizer_id == tx.user_id
-    hunt.organizer_id == previous.organizer_id and hunt.organizer_id == tx.user_id
+    begins_on_time = previous.stage is :published
+      and hunt.stage is :begun
+      and hunt.details == previous.details
+      and hunt.details.starts <= tx.now
+    hunt.organizer_id == previous.organizer_id
+      and Int(previous.stage) <= Int(hunt.stage)
+      and (hunt.organizer_id == tx.user_id or begins_on_time)
   })
 }

@@ -10,10 +10,18 @@ import ./rules
 pub type State {
   // By user id. Show these to others, and not email addresses.
   pub names: store.Table<Text, UserName> = store.Table(),
-  pub hunts: store.Table<Text, Hunt> = store.Table(),  // by id
+  pub hunts: store.Table<Text, Hunt, store.InMemory, HuntIndexes> = store.Table(),  // by id
 }
 
 pub State is store.Tables
+
+pub data HuntIndexes { begins: store.Due }
+
+pub HuntIndexes is store.Indexes<Text, Hunt> {
+  fn add_keys(edit self, _id: Text, hunt: Hunt) {
+    if hunt.stage is :published { @begins.add(hunt.details.starts) }
+  }
+}
 
 pub const database = saved_state.Database<State>.new()
 

@@ -48,3 +48,13 @@ test "only its organizer changes a hunt" {
   expect not is_allowed("ann", db => db.hunts.put("hunt", Hunt { ..renamed, organizer_id: "ann" }))
   expect not is_allowed("olga", db => db.hunts.remove("hunt"))
 }
+
+test "a hunt begins by itself only at its start, and never goes back" {
+  published = Hunt { organizer_id: "olga", details: spring, stage: :published }
+  var before = State {}
+  before.hunts.insert("hunt", published)
+  begun = Hunt { ..published, stage: :begun }
+  expect is_allowed("", now: spring.starts, before: before, db => db.hunts.put("hunt", begun))
+  expect not is_allowed("", now: monday, before: before, db => db.hunts.put("hunt", begun))
+  expect not is_allowed("olga", db => db.hunts.put("hunt", published))
+}

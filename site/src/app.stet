@@ -5,8 +5,10 @@ import site
 import ./account_screen
 import ./home_screen
 import ./layout { Lobby }
+import ./overview_screen
 import ./people_screen
 import ./reset_screens
+import ./settings_screen
 import ./sign_in { SignInForm }
 
 // The page's settings, which an ordinary app leaves as they are.

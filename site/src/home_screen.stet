@@ -30,7 +30,7 @@ view Home() at "/" in Shell {
 }
 
 view HuntTile(hunt: Summary) {
-  <div class="card tile">
+  <a class="card tile" href="/hunts/{hunt.id}">
     <div class="row">
       <PhaseBadge phase={hunt.phase}/>
       <small class="muted">{dates(hunt.details)}</small>
@@ -40,7 +40,7 @@ view HuntTile(hunt: Summary) {
     <small class="muted tile-foot">
       if hunt.is_organizer { "Organized by you" } else { "Organized by {hunt.organizer}" }
     </small>
-  </div>
+  </a>
 }
 
 const a_month = 720h
@@ -63,8 +63,8 @@ view NewHunt() at "/new-hunt" in Shell {
     edits={edit @draft}
     key={1}
     on.submit={
-      _ = await Server.hunts.create(form)
-      router.push("/")
+      hunt_id = await Server.hunts.create(form)
+      router.push("/hunts/{hunt_id}")
     }
   >
     <DetailsFields draft={edit @draft}/>

@@ -1,0 +1,49 @@
+// The heading and the links that go above each of a hunt's screens.
+import icons { Icon }
+import router
+import widgets/relative_time { RelativeTime }
+import ../../src/hunts { Summary }
+import ./hunt_parts { PhaseBadge }
+import ./layout { Shell }
+
+pub view HuntLayout(hunt_id: Text, children: view()) at "/hunts/{hunt_id}" in Shell {
+  live hunt = await Server.hunts.one(hunt_id)
+
+  <title>{@hunt.details.title}</title>
+  <div class="hunt-head">
+    <div class="row">
+      <h1>{@hunt.details.title}</h1>
+      <PhaseBadge phase={@hunt.phase}/>
+      <Countdown hunt={@hunt}/>
+    </div>
+    <nav class="sections" aria-label="This hunt">
+      <Section name="" href="/hunts/{hunt_id}"><Icon name={icons.scroll_text}/>"Overview"</Section>
+      if @hunt.is_organizer {
+        <Section name="settings" href="/hunts/{hunt_id}/settings">
+          <Icon name={icons.settings}/>"Settings"
+        </Section>
+      }
+    </nav>
+  </div>
+  children()
+}
+
+// `name` is the part of the address that follows the hunt's id.
+view Section(name: Str, children: view(), ...a) {
+  live is_current = (router.segments().get(2) else "") == name
+
+  <a aria-current={if @is_current { "page" }} ...>
+    children()
+  </a>
+}
+
+view Countdown(hunt: Summary) {
+  <p class="countdown muted end">
+    match hunt.phase {
+      :draft => "Only you can see this hunt"
+      :upcoming => <span>"Starts " <RelativeTime at={hunt.details.starts}/></span>
+      :running => <span>"Ends " <RelativeTime at={hunt.details.ends}/></span>
+      :ended => <span>"Ended " <RelativeTime at={hunt.details.ends} is_past={true}/></span>
+    }
+  </p>
+}

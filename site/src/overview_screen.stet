@@ -1,0 +1,41 @@
+// A hunt's front page.
+import locale
+import ../../src/hunts { Summary }
+import ./hunt_layout { HuntLayout }
+
+view Overview(hunt_id: Text) at "/hunts/{hunt_id}" in HuntLayout {
+  live hunt = await Server.hunts.one(hunt_id)
+
+  <div class="with-aside">
+    <div class="stack">
+      if not @hunt.details.introduction.is_blank() {
+        <p class="card prose">{@hunt.details.introduction}</p>
+      }
+      <HowItWorks/>
+    </div>
+    <aside class="stack">
+      <Facts hunt={@hunt}/>
+    </aside>
+  </div>
+}
+
+view Facts(hunt: Summary) {
+  <dl class="card facts">
+    <div><dt>"Starts"</dt><dd>{locale.date_time(hunt.details.starts)}</dd></div>
+    <div><dt>"Ends"</dt><dd>{locale.date_time(hunt.details.ends)}</dd></div>
+    <div><dt>"Team size"</dt><dd>"Up to {hunt.details.team_size}"</dd></div>
+    <div><dt>"Organizer"</dt><dd>{hunt.organizer}</dd></div>
+  </dl>
+}
+
+view HowItWorks() {
+  <h2>"How it works"</h2>
+  <ul class="how muted">
+    <li>"Solving clues opens new ones. A clue that's open stays open."</li>
+    <li>"Capitals, spaces and punctuation don't matter, and a wrong guess costs nothing."</li>
+    <li>"If the organizer later accepts one of your guesses, it counts from when you sent it."</li>
+    <li>
+      "The team with the most clues solved wins. If it's level, whoever got there first does."
+    </li>
+  </ul>
+}

@@ -1,0 +1,87 @@
+import test_tabs { css }
+import server/scenarios { TestClient, becomes_true, kill, start, wait }
+import ./account { joined, signed_in }
+import ./hunts { spring }
+import ./main { play }
+
+with scenarios, test_tabs
+
+fn phase_of(person: TestClient, hunt_id: Str) -> rows.Phase {
+  person.send(Server.hunts.one(hunt_id)).phase
+}
+
+test "a published hunt begins and ends by itself, even if the server restarts" {
+  play(() => {
+    admin = signed_in("admin")
+    hunt_id = admin.send(Server.hunts.create(Details { ..spring, ends: spring.starts + 2h }))
+    admin.send(
+      Server.schedule.publish(hunt_id, Seen.of(admin.send(Server.hunts.one(hunt_id)).details))
+    )
+    kill()
+    start([])
+    wait(23h + 58m)
+    expect phase_of(admin, hunt_id) is :upcoming
+    wait(3m)
+    expect phase_of(admin, hunt_id) is :running
+    wait(2h)
+    expect phase_of(admin, hunt_id) is :ended
+  })
+}
+
+test "a draft never begins, and can't be published once its end has passed" {
+  play(() => {
+    (admin, details) = (signed_in("admin"), Details { ..spring, ends: spring.starts + 1h })
+    hunt_id = admin.send(Server.hunts.create(details))
+    wait(26h)
+    expect phase_of(admin, hunt_id) is :draft
+    expect admin.send(Server.schedule.publish(hunt_id, Seen.of(details))) fails e
+      and e.message.contains("Change its dates first")
+  })
+}
+
+test "the organizer publishes, starts, ends and then renames a hunt" {
+  play(() => {
+    admin = signed_in("admin")
+    tab = admin.open_tab("/hunts/{admin.send(Server.hunts.create(spring))}/settings")
+    for (button, answer, badge) in [
+      ("Publish", "Publish it", "Coming up"),
+      ("Start now", "Start it", "Under way"),
+      ("End now", "End it", "Ended"),
+    ] {
+      wait(1s)
+      tab.click(button)
+      tab.click(answer)
+      expect becomes_true(5s, () => tab.texts(css(".hunt-head .badge")) == [badge])
+    }
+
+    tab.type("Title", "Short Hunt")
+    tab.click("Save")
+    expect tab.texts(css("h1")) == ["Short Hunt"]
+  })
+}
+
+test "only its organizer publishes, starts or ends a hunt" {
+  play(() => {
+    (admin, ann) = (signed_in("admin"), joined("ann"))
+    hunt_id = admin.send(Server.hunts.create(spring))
+    publishing = Server.schedule.publish(hunt_id, Seen.of(spring))
+    expect ann.send(publishing) fails e and e.kind is :not_found
+    admin.send(publishing)
+    expect ann.send(Server.schedule.start_now(hunt_id)) fails e and e.kind is :forbidden
+    admin.send(Server.schedule.start_now(hunt_id))
+    expect ann.send(Server.schedule.end_now(hunt_id)) fails e and e.kind is :forbidden
+    expect admin.send(publishing) fails e and e.message.contains("already been published")
+  })
+}
+
+test "a hunt's start can't be moved once it has begun" {
+  play(() => {
+    admin = signed_in("admin")
+    hunt_id = admin.send(Server.hunts.create(spring))
+    admin.send(Server.schedule.publish(hunt_id, Seen.of(spring)))
+    wait(25h)
+    later = calls.Edit.of(spring, Details { ..spring, starts: spring.starts + 48h })
+    expect admin.send(Server.hunts.update(hunt_id, later)) fails e
+      and e.message == "The hunt has begun, so its start can't change."
+  })
+}
