@@ -1,0 +1,49 @@
+// The shape of a hunt: the order of its clues, and what opens each one. Clues go by their ids.
+
+// A clue opens once `needed` of its `sources` are solved. One that needs none opens at the start.
+pub data Gate { needed: Int = 0, sources: List<Text> = [] } where 0 <= needed <= sources.size
+
+pub data Step { clue_id: Text, gate: Gate }
+
+pub data Trail { steps: List<Step> = [] } where first_out_of_order(steps) is none
+
+pub fn Gate.is_met(self, solved: Set<Text>) -> Bool {
+  @sources.count(source => solved.has(source)) >= @needed
+}
+
+// Returns the position of the first step that has a source which doesn't come before it.
+pub fn first_out_of_order(steps: [Step]) -> Size? {
+  claim (result is none) == every at in 0..steps.size { follows_its_sources(steps, at) }
+  claim if result is some(at) { at < steps.size }
+
+  for at in 0..steps.size {
+    if not follows_its_sources(steps, at) { return at }
+  }
+
+  none
+}
+
+fn follows_its_sources(steps: [Step], at: Size) -> Bool {
+  require at < steps.size
+
+  steps[at].gate.sources.all(source => steps[..at].any(step => step.clue_id == source))
+}
+
+// Whatever a team has solved, if any clue is left then it has earned one that it hasn't solved.
+pub proof fn has_no_dead_ends(trail: Trail, solved: Set<Text>) {
+  claim if any step in trail.steps { not solved.has(step.clue_id) } {
+    any step in trail.steps { not solved.has(step.clue_id) and step.gate.is_met(solved) }
+  }
+
+  if trail.steps.find_where(step => not solved.has(step.clue_id)) is some(first) {
+    prove follows_its_sources(trail.steps, first)
+    prove every source in trail.steps[first].gate.sources { solved.has(source) }
+    prove trail.steps[first].gate.is_met(solved)
+  }
+}
+
+pub fn Trail.clue_ids(self) -> List<Text> { @steps.map(step => copy step.clue_id) }
+
+pub fn Trail.position(self, clue_id: Str) -> Size? {
+  @steps.find_where(step => step.clue_id == clue_id)
+}
