@@ -2,9 +2,11 @@
 // test the user themselves.
 import calls
 import server/backend { User }
+import server/private_rows { Reader }
 import ./roles { Role }
-import ./rows { Hunt }
+import ./rows { Answer, Clue, Hunt, Phrase }
 import ./state { State }
+import ./trail { Trail }
 
 // ## Hunts
 
@@ -39,4 +41,31 @@ pub fn own_hunt(db: State, user: User, hunt_id: Str) -> Hunt {
   }
 
   found
+}
+
+// ## What only the organizer sees
+
+pub fn organizer_reader(db: State, user: User, hunt_id: Str) -> Reader {
+  claim if succeeds { db.hunts.row(result.owner)?.organizer_id == user.id }
+
+  _ = own_hunt(db, user, hunt_id)
+  private_rows.read_as(hunt_id)
+}
+
+pub fn own_trail(db: State, user: User, hunt_id: Str) -> Trail {
+  _ = own_hunt(db, user, hunt_id)
+  db.trail(hunt_id)
+}
+
+pub fn own_clue(db: State, user: User, hunt_id: Str, clue_id: Str) -> Clue {
+  reader = organizer_reader(db, user, hunt_id)
+  if db.clues.get((hunt_id, clue_id)) is some(stored) and stored.read(reader) is some(clue) {
+    return clue
+  }
+
+  fail calls.not_found("That clue has been deleted.")
+}
+
+pub fn answer_text(db: State, user: User, hunt_id: Str, answer: Answer) -> Phrase {
+  answer.text.read(organizer_reader(db, user, hunt_id)) else fail calls.not_found()
 }

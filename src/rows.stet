@@ -1,4 +1,5 @@
 // The rows that the server saves. A form shows the message that follows each `where`.
+import server/private_rows { Private }
 
 pub type UserName = Text
   where not it.is_blank() and it.char_count() <= 100, "Enter a name of up to 100 characters."
@@ -35,3 +36,19 @@ pub fn Hunt.phase(self, now: Moment) -> Phase {
     :begun => if now < @details.ends { :running } else { :ended }
   }
 }
+
+// ## Clues
+
+pub type ClueText = Text
+  where not it.is_blank() and it.char_count() <= 10_000,
+    "Fill this in, with up to 10,000 characters."
+
+// `revised_at` is when the organizer last changed what a team reads.
+pub data Clue { title: Title, text: ClueText, revised_at: Moment? = none }
+
+// An answer or a guess, as it was typed.
+pub type Phrase = Text
+  where not it.is_blank() and it.char_count() <= 100, "Enter an answer of up to 100 characters."
+
+// Later answers have greater ids. The text belongs to the hunt.
+pub data Answer { id: Text, text: Private<Phrase>, accepted_at: Moment }

@@ -1,19 +1,28 @@
 // What the server saves, and the rules that it follows. Rows are held in memory, and each change is
 // synced to a log on disk before the reply is sent.
 import server/members
+import server/private_rows { Private }
 import server/saved_state
 import server/store
 import ./roles { Role }
-import ./rows { Hunt, UserName }
+import ./rows { Answer, Clue, Hunt, UserName }
 import ./rules
+import ./trail { Trail }
 
 pub type State {
   // By user id. Show these to others, and not email addresses.
   pub names: store.Table<Text, UserName> = store.Table(),
   pub hunts: store.Table<Text, Hunt, store.InMemory, HuntIndexes> = store.Table(),  // by id
+  pub trails: store.Table<Text, Trail> = store.Table(),  // by hunt
+  pub clues: store.Table<(Text, Text), Private<Clue>> = store.Table(),  // by hunt and id
+
+  // By hunt, clue and fingerprint (matching.stet).
+  pub answers: store.Table<(Text, Text, Text), Answer> = store.Table(),
 }
 
 pub State is store.Tables
+
+pub fn State.trail(self, hunt_id: Str) -> Trail { @trails.get(hunt_id) else Trail {} }
 
 pub data HuntIndexes { begins: store.Due }
 
@@ -44,7 +53,7 @@ pub State is saved_state.Stored {
   // nothing is saved. To add a rule, copy one of these, and test it in state.tests.
   fn rules(before: State, after: State, edit tx: saved_state.Tx) {
     // A new table won't compile until it's listed here. Give it a rule, or write `name: _`.
-    State { names: _, hunts: _ } = after
+    State { names: _, hunts: _, trails: _, clues: _, answers: _ } = after
 
     tx.guard_rule("only an admin sets someone else's name", rules.only_own_name(before, after, tx))
     tx.guard_rule(
@@ -55,5 +64,11 @@ pub State is saved_state.Stored {
     kept_hunts =
       tx.keeps_rule("only its organizer changes a hunt", rules.only_own_hunts(before, after, tx))
     proved require kept_hunts
+
+    kept_clues = tx.keeps_rule(
+      "only its organizer writes a hunt's clues",
+      rules.only_own_clues(before, after, tx),
+    )
+    proved require kept_clues
   }
 }

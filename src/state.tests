@@ -1,12 +1,22 @@
 // These tests break each rule in `State.rules` on purpose. The mutations never do, so nothing else
 // would notice if a rule were weakened or removed.
 import ./hunts { monday, spring }
+import ./trail { Gate, Step }
 
 // Olga's hunt has begun.
 fn sample() -> State {
   var db = State {}
   db.hunts.insert("hunt", Hunt { organizer_id: "olga", details: spring, stage: :begun })
+  db.clues.insert(("hunt", "bell"), clue_in("hunt"))
+  db.answers.insert(("hunt", "bell", "ring"), answer("ring"))
+  db.trails.insert("hunt", Trail { steps: [Step { clue_id: "bell", gate: Gate {} }] })
   db
+}
+
+fn clue_in(hunt_id: Str) -> Private<Clue> { Private(hunt_id, Clue { title: "Clue", text: "Hm?" }) }
+
+fn answer(text: rows.Phrase) -> Answer {
+  Answer { id: text, text: Private("hunt", text), accepted_at: monday }
 }
 
 // Returns whether the rules let `user_id` make this edit.
@@ -57,4 +67,15 @@ test "a hunt begins by itself only at its start, and never goes back" {
   expect is_allowed("", now: spring.starts, before: before, db => db.hunts.put("hunt", begun))
   expect not is_allowed("", now: monday, before: before, db => db.hunts.put("hunt", begun))
   expect not is_allowed("olga", db => db.hunts.put("hunt", published))
+}
+
+test "only its organizer writes a hunt's clues" {
+  user_id = each("olga", "ann")
+  is_olga = user_id == "olga"
+  expect is_olga == is_allowed(user_id, db => db.clues.put(("hunt", "new"), clue_in("hunt")))
+  expect is_olga
+    == is_allowed(user_id, db => db.answers.put(("hunt", "bell", "toll"), answer("toll")))
+  expect is_olga == is_allowed(user_id, db => db.answers.remove(("hunt", "bell", "ring")))
+  expect is_olga == is_allowed(user_id, db => db.trails.put("hunt", Trail {}))
+  expect is_olga == is_allowed(user_id, db => db.clues.remove(("hunt", "bell")))
 }

@@ -1,0 +1,64 @@
+// The hunt that most scenes play. Any two of its first three clues open the Vault, and that opens
+// the Summit.
+import calls { Edit, Seen }
+import test_tabs { BrowserTab }
+import server/scenarios { TestClient }
+import ./hunts { spring }
+import ./people { invited }
+import ./rows { Title }
+import ./schedule
+import ./writing { ClueForm, WrittenClue }
+
+// Olga is the organizer. Clues go by their titles.
+pub data Scene { olga: TestClient, hunt_id: Text, clue_ids: Map<Text, Text> = Map() }
+
+pub fn draft_hunt() -> Scene {
+  (olga, _) = invited("olga", :organizer)
+  var scene = Scene { olga, hunt_id: olga.send(Server.hunts.create(spring)) }
+  scene.write("Anchor", "harbor\nharbour")
+  scene.write("Bell", "St. Paul's")
+  scene.write("Candle", "wick")
+  scene.write("Vault", "gold", needed: 2, after: ["Anchor", "Bell", "Candle"])
+  scene.write("Summit", "flag", after: ["Vault"])
+  scene
+}
+
+pub fn published_hunt() -> Scene {
+  scene = draft_hunt()
+  scene.olga.send(Server.schedule.publish(scene.hunt_id, Seen.of(spring)))
+  scene
+}
+
+pub fn Scene.id(self, title: Str) -> Text { @clue_ids.get(title) else panic("no such clue") }
+
+pub fn Scene.write(
+  edit self,
+  title: Title,
+  answers: rows.ClueText,
+  needed: Int = 1,
+  after: [Str] = [],
+) {
+  sources = after.map(source => @id(source))
+  form = ClueForm { title, text: "The riddle of the {title}.", sources, needed }
+  @clue_ids[title] = @olga.send(Server.writing.add(@hunt_id, form, answers))
+}
+
+pub fn Scene.written(self, title: Str) -> WrittenClue {
+  clues = @olga.send(Server.writing.list(@hunt_id))
+  copy (clues.first_where(clue => clue.form.title == title) else panic("no such clue"))
+}
+
+pub fn Scene.set_gate(self, title: Str, needed: Int, after: [Str]) {
+  was = @written(title).form
+  change = Edit.of(was, ClueForm { ..was, needed, sources: after.map(source => @id(source)) })
+  _ = @olga.send(Server.writing.update(@hunt_id, @id(title), change))
+}
+
+pub fn Scene.delete(self, title: Str) {
+  @olga.send(Server.writing.delete(@hunt_id, @id(title), Seen.of(@written(title).form)))
+}
+
+// Opens one of the hunt's screens, such as "/standings".
+pub fn Scene.tab(self, person: TestClient, screen: Str = "") -> BrowserTab {
+  person.open_tab("/hunts/{@hunt_id}{screen}")
+}
