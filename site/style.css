@@ -31,6 +31,7 @@ fieldset[name=code] { display: contents }
 
 /* Forms */
 .sheet { width: 100%; max-width: 48rem }
+.tight { --gap: .35rem }
 .field-row { display: grid; grid-template-columns: repeat(auto-fit, minmax(13.5rem, 1fr)); gap: 1rem }
 
 /* Grids of hunts, clues and teams */
@@ -64,3 +65,12 @@ a.tile:hover { border-color: var(--primary) }
   .sections svg { display: none }
   .countdown { width: 100% }
 }
+
+/* An answer or a guess */
+.phrase { padding: .1rem .45rem; border-radius: .3rem; background: var(--secondary); font: 500 .9rem/1.5 ui-monospace, Menlo, Consolas, monospace }
+
+/* The organizer's list of clues */
+.trail-row { display: grid; flex: 1; grid-template-columns: repeat(auto-fit, minmax(min(15rem, 100%), 1fr)); gap: .4rem 1.5rem; align-items: center; min-width: 0 }
+.trail-row h3 { font-size: 1.1rem }
+.trail-row h3 a { text-decoration: none }
+.answers { --gap: .35rem }

@@ -1,4 +1,4 @@
-import test_tabs
+import test_tabs { css, role }
 import server/scenarios
 import ./account { joined, signed_in }
 import ./hunts { spring }
@@ -69,5 +69,78 @@ test "an organizer can't reach another's clue through a hunt of their own" {
     (own_id, form) = (admin.send(Server.hunts.create(spring)), hunt.written("Bell").form)
     expect admin.send(Server.writing.update(own_id, hunt.id("Bell"), Edit.of(form, form))) fails e
       and e.kind is :not_found
+  })
+}
+
+// ## Through the page
+
+test "the list says what opens each clue, and what answers it" {
+  play(() => {
+    var hunt = draft_hunt()
+    hunt.write("Either", "x", after: ["Bell", "Summit"])
+    hunt.write("Both", "y", needed: 2, after: ["Bell", "Summit"])
+    tab = hunt.tab(hunt.olga, "/trail")
+    expect tab.is_visible("7 clues")
+    expect tab.texts(css(".gate"))[2..] == [
+      "Open from the start",
+      "Opens after any 2 of Anchor, Bell, and Candle",
+      "Opens after Vault",
+      "Opens after Bell or Summit",
+      "Opens after Bell and Summit",
+    ]
+    expect tab.texts(css(".phrase"))[..4] == ["harbor", "harbour", "St. Paul's", "wick"]
+  })
+}
+
+test "an organizer writes a clue that any two of three open, renames it and deletes it" {
+  play(() => {
+    hunt = draft_hunt()
+    tab = hunt.tab(hunt.olga, "/trail")
+    tab.click("New clue")
+    tab.type("Title", "Garden")
+    tab.type("Clue", "What grows here?")
+    tab.type("Accepted answers", "rose\nroses")
+    for title in ["Anchor", "Candle", "Summit"] {
+      tab.type("Opened by", title)
+      tab.click(role(:option, title))
+    }
+
+    tab.type("How many must be solved", "Any 2 of the 3")
+    tab.click("Add clue")
+    expect tab.texts(css(".gate"))[5] == "Opens after any 2 of Anchor, Candle, and Summit"
+
+    tab.click(css(".trail a", text: "Garden"))
+    tab.type("Title", "Orchard")
+    tab.click("Save")
+    expect hunt.written("Orchard").form.needed == 2 and hunt.written("Orchard").answers.size == 2
+    tab.click("Delete this clue")
+    tab.click("Delete it")
+    expect tab.is_visible("5 clues")
+  })
+}
+
+test "an edit doesn't overwrite one from another device unasked" {
+  play(() => {
+    hunt = draft_hunt()
+    address = "/hunts/{hunt.hunt_id}/trail/{hunt.id("Bell")}"
+    (laptop, phone) = (hunt.olga.open_tab(address), hunt.olga.open_tab(address, browser: "phone"))
+    laptop.type("Title", "Chime")
+    phone.type("Title", "Gong")
+    laptop.click("Save")
+    phone.click("Save")
+    expect phone.has_text(css("body"), "This changed to “Chime” while you were editing")
+    expect titles(hunt)[1] == "Chime"
+  })
+}
+
+test "a clue is moved by its handle" {
+  play(() => {
+    hunt = draft_hunt()
+    tab = hunt.tab(hunt.olga, "/trail")
+    tab.click(css(".trail li:first-child button"))
+    tab.press("arrowdown")
+    tab.press("enter")
+    expect tab.texts(css(".trail h3"))[..3] == ["Bell", "Anchor", "Candle"]
+    expect titles(hunt)[..3] == ["Bell", "Anchor", "Candle"]
   })
 }

@@ -3,6 +3,7 @@
 import calls { CallError }
 import site
 import ./account_screen
+import ./editor_screens
 import ./home_screen
 import ./layout { Lobby }
 import ./overview_screen
@@ -10,6 +11,7 @@ import ./people_screen
 import ./reset_screens
 import ./settings_screen
 import ./sign_in { SignInForm }
+import ./trail_screen
 
 // The page's settings, which an ordinary app leaves as they are.
 const config = site.Config {}

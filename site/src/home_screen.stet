@@ -64,7 +64,7 @@ view NewHunt() at "/new-hunt" in Shell {
     key={1}
     on.submit={
       hunt_id = await Server.hunts.create(form)
-      router.push("/hunts/{hunt_id}")
+      router.push("/hunts/{hunt_id}/trail")
     }
   >
     <DetailsFields draft={edit @draft}/>

@@ -19,6 +19,9 @@ pub view HuntLayout(hunt_id: Text, children: view()) at "/hunts/{hunt_id}" in Sh
     <nav class="sections" aria-label="This hunt">
       <Section name="" href="/hunts/{hunt_id}"><Icon name={icons.scroll_text}/>"Overview"</Section>
       if @hunt.is_organizer {
+        <Section name="trail" href="/hunts/{hunt_id}/trail">
+          <Icon name={icons.waypoints}/>"Clues"
+        </Section>
         <Section name="settings" href="/hunts/{hunt_id}/settings">
           <Icon name={icons.settings}/>"Settings"
         </Section>

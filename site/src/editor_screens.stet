@@ -1,0 +1,102 @@
+// Where the organizer writes a new clue, or changes one.
+import calls
+import editing { Draft }
+import router
+import widgets/dialog
+import widgets/toasts
+import ../../src/hunts
+import ../../src/writing { ClueForm, WrittenClue }
+import ./clue_fields { GateFields, WordingFields }
+import ./hunt_layout { HuntLayout }
+
+view NewClue(hunt_id: Text) at "/hunts/{hunt_id}/trail/new" in HuntLayout {
+  live hunt = await Server.hunts.one(hunt_id)
+  live clues = await Server.writing.list(hunt_id)
+  var draft = Draft<ClueForm>.blank()
+
+  <title>"New clue"</title>
+  <h2>"New clue"</h2>
+  <form
+    class="card sheet"
+    edits={edit @draft}
+    key={hunt_id}
+    on.submit={
+      _ = await Server.writing.add(hunt_id, form)
+      router.push("/hunts/{hunt_id}/trail")
+    }
+  >
+    <WordingFields draft={edit @draft}/>
+    <div class="stack tight">
+      <label>"Accepted answers" <textarea name="answer_lines" rows="2" required></textarea></label>
+      <small class="muted">
+        "Put one on each line. Capitals, spaces and punctuation are ignored."
+      </small>
+    </div>
+    <GateFields draft={edit @draft} earlier={@clues}/>
+    if @hunt.phase is :running | :ended {
+      <p class="alert warning">
+        "The hunt has begun, so this opens at once for any team that has earned it."
+      </p>
+    }
+    <footer>
+      <button class="primary">"Add clue"</button>
+      <button type="button" on.click={router.push("/hunts/{hunt_id}/trail")}>"Cancel"</button>
+    </footer>
+  </form>
+}
+
+view EditClue(hunt_id: Text, clue_id: Text) at "/hunts/{hunt_id}/trail/{clue_id}" in HuntLayout {
+  live clues = await Server.writing.list(hunt_id)
+
+  <title>"Edit a clue"</title>
+  if @clues.find_where(it => it.id == clue_id) is some(at) {
+    clue = @clues[at]
+    <h2>{clue.form.title}</h2>
+    <div class="with-aside">
+      <ClueEditor hunt_id={hunt_id} clue={clue} earlier={@clues[..at]} key={clue.id}/>
+      <aside class="stack">
+        <DeleteButton hunt_id={hunt_id} clue={clue}/>
+      </aside>
+    </div>
+  } else {
+    <p class="empty">"That clue has been deleted."</p>
+  }
+}
+
+view ClueEditor(hunt_id: Str, clue: WrittenClue, earlier: [WrittenClue]) {
+  var draft = Draft.of(clue.form)
+
+  <form
+    class="card"
+    edits={edit @draft}
+    key={clue.id}
+    on.submit={
+      await Server.writing.update(hunt_id, clue.id, form)
+      toasts.show("The clue was saved.", kind: :success)
+    }
+  >
+    <WordingFields draft={edit @draft}/>
+    <GateFields draft={edit @draft} earlier={earlier}/>
+    <footer><button class="primary">"Save"</button></footer>
+  </form>
+}
+
+view DeleteButton(hunt_id: Str, clue: WrittenClue) {
+  live decision = calls.deciding_on(clue.form)
+
+  <button
+    class="danger"
+    on.click={
+      if await dialog.confirm(
+        "Delete “{clue.form.title}”?",
+        accept: "Delete it",
+        is_destructive: true,
+      ) {
+        await Server.writing.delete(hunt_id, clue.id, @decision.seen)
+        router.push("/hunts/{hunt_id}/trail")
+      }
+    }
+  >
+    "Delete this clue"
+  </button>
+}
