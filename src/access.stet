@@ -2,7 +2,7 @@
 // test the user themselves.
 import calls
 import server/backend { User }
-import server/private_rows { Reader }
+import server/private_rows { Private, Reader }
 import ./roles { Role }
 import ./rows { Answer, Clue, Hunt, Phrase }
 import ./state { State }
@@ -68,4 +68,40 @@ pub fn own_clue(db: State, user: User, hunt_id: Str, clue_id: Str) -> Clue {
 
 pub fn answer_text(db: State, user: User, hunt_id: Str, answer: Answer) -> Phrase {
   answer.text.read(organizer_reader(db, user, hunt_id)) else fail calls.not_found()
+}
+
+// ## Teams
+
+pub fn find_team(db: State, user: User, hunt_id: Str) -> Text? {
+  db.players.get((hunt_id, user.id))
+}
+
+// Returns a hunt in which the user may start or join a team.
+pub fn hunt_to_join(db: State, user: User, hunt_id: Str, now: Moment) -> Hunt {
+  found = hunt(db, user, hunt_id)
+  if organizes(user, found) { fail calls.forbidden("You can't play in your own hunt.") }
+  if found.phase(now) is :ended { fail calls.invalid("This hunt has ended.") }
+  if find_team(db, user, hunt_id) is not none {
+    fail calls.invalid("You're already on a team in this hunt.")
+  }
+
+  found
+}
+
+// Looks inside something that belongs to a team, for its players and the hunt's organizer.
+pub fn team_secret<T>(db: State, user: User, hunt_id: Str, secret: Private<T>) -> read T? {
+  from secret
+
+  claim (result is not none)
+    == (db.players.row((hunt_id, user.id)) == secret.owner
+      or (db.hunts.row(hunt_id)?.organizer_id == user.id
+        and db.teams.row((hunt_id, secret.owner)) is not none))
+
+  team_id = secret.owner
+  may_read = find_team(db, user, hunt_id) == team_id
+    or (db.hunts.get(hunt_id) is some(found)
+      and organizes(user, found)
+      and db.teams.has((hunt_id, team_id)))
+
+  if may_read { secret.read(private_rows.read_as(team_id)) } else { none }
 }

@@ -12,8 +12,11 @@ test "each route keeps users apart" with scenarios {
   access_test.run(play, set_up_users, [
     :shared("/_calls/account/join"),
     :shared("/_calls/reset/*"),
+    // Anyone may look at a published hunt, and start a team in it.
     :shared("/_calls/hunts/list"),
     :shared("/_calls/hunts/one"),
+    :shared("/_calls/teams/list"),
+    :shared("/_calls/teams/create"),
   ])
 }
 

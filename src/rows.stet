@@ -52,3 +52,11 @@ pub type Phrase = Text
 
 // Later answers have greater ids. The text belongs to the hunt.
 pub data Answer { id: Text, text: Private<Phrase>, accepted_at: Moment }
+
+// ## Teams
+
+pub type TeamName = Text
+  where not it.is_blank() and it.char_count() <= 40, "Enter a name of up to 40 characters."
+
+// Whoever has the code can join. It belongs to the team.
+pub data Team { name: TeamName, code: Private<Text> }

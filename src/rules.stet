@@ -41,3 +41,28 @@ pub fn only_own_clues(before: State, after: State, tx: Tx) -> Bool {
 fn organizes(db: State, tx: Tx, hunt_id: Str) -> Bool {
   db.hunts.get(hunt_id)?.organizer_id == tx.user_id
 }
+
+// ## Teams
+
+// A player's row is keyed by the hunt, so nobody can be on two of its teams.
+pub fn players_join_fairly(before: State, after: State, tx: Tx) -> Bool {
+  after.players.all_changes(before.players, ((hunt_id, user_id), old_team, new_team) => {
+    is_organizer = organizes(before, tx, hunt_id)
+    if new_team is none { return user_id == tx.user_id or is_organizer }
+    old_team is none and user_id == tx.user_id and not is_organizer
+  })
+}
+
+pub fn teams_have_room(before: State, after: State) -> Bool {
+  after.players.all_changes(before.players, ((hunt_id, _), _, new_team) => {
+    team_id = new_team else return true
+    hunt = after.hunts.get(hunt_id) else return false
+    after.teams.has((hunt_id, team_id)) and after.player_count(team_id) <= hunt.details.team_size
+  })
+}
+
+pub fn teams_stay(before: State, after: State) -> Bool {
+  after.teams.all_changes(before.teams, ((_, team_id), _, team) => {
+    team is not none or after.player_count(team_id) == 0
+  })
+}

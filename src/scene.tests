@@ -3,10 +3,12 @@
 import calls { Edit, Seen }
 import test_tabs { BrowserTab }
 import server/scenarios { TestClient }
+import ./account { joined }
 import ./hunts { spring }
 import ./people { invited }
-import ./rows { Title }
+import ./rows { TeamName, Title }
 import ./schedule
+import ./teams { Roster }
 import ./writing { ClueForm, WrittenClue }
 
 // Olga is the organizer. Clues go by their titles.
@@ -57,6 +59,29 @@ pub fn Scene.set_gate(self, title: Str, needed: Int, after: [Str]) {
 pub fn Scene.delete(self, title: Str) {
   @olga.send(Server.writing.delete(@hunt_id, @id(title), Seen.of(@written(title).form)))
 }
+
+pub fn Scene.start(self) { @olga.send(Server.schedule.start_now(@hunt_id)) }
+
+// Returns a new user, who has started a team.
+pub fn Scene.captain(self, name: Str, team: TeamName) -> TestClient {
+  person = joined(name)
+  person.send(Server.teams.create(@hunt_id, team))
+  person
+}
+
+// Returns a new user, who has joined a team.
+pub fn Scene.teammate(self, name: Str, team: Str) -> TestClient {
+  person = joined(name)
+  person.send(Server.teams.join(@hunt_id, @code(team)))
+  person
+}
+
+pub fn Scene.team(self, name: Str) -> Roster {
+  rosters = @olga.send(Server.teams.list(@hunt_id))
+  copy (rosters.first_where(it => it.name == name) else panic("no such team"))
+}
+
+pub fn Scene.code(self, team: Str) -> Text { @team(team).code else panic("Olga sees every code") }
 
 // Opens one of the hunt's screens, such as "/standings".
 pub fn Scene.tab(self, person: TestClient, screen: Str = "") -> BrowserTab {

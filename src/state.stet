@@ -5,7 +5,7 @@ import server/private_rows { Private }
 import server/saved_state
 import server/store
 import ./roles { Role }
-import ./rows { Answer, Clue, Hunt, UserName }
+import ./rows { Answer, Clue, Hunt, Team, UserName }
 import ./rules
 import ./trail { Trail }
 
@@ -18,11 +18,22 @@ pub type State {
 
   // By hunt, clue and fingerprint (matching.stet).
   pub answers: store.Table<(Text, Text, Text), Answer> = store.Table(),
+
+  pub teams: store.Table<(Text, Text), Team> = store.Table(),  // by hunt and id
+
+  // The id of each player's team, by hunt and user.
+  pub players: store.Table<(Text, Text), Text, store.InMemory, PlayerIndexes> = store.Table(),
 }
 
 pub State is store.Tables
 
 pub fn State.trail(self, hunt_id: Str) -> Trail { @trails.get(hunt_id) else Trail {} }
+
+pub fn State.player_ids(self, team_id: Str) -> List<Text> {
+  @players.all_with_key(it => it.team, team_id).keys().map(((_, user_id)) => user_id)
+}
+
+pub fn State.player_count(self, team_id: Str) -> Int { @players.count_by(it => it.team, team_id) }
 
 pub data HuntIndexes { begins: store.Due }
 
@@ -30,6 +41,12 @@ pub HuntIndexes is store.Indexes<Text, Hunt> {
   fn add_keys(edit self, _id: Text, hunt: Hunt) {
     if hunt.stage is :published { @begins.add(hunt.details.starts) }
   }
+}
+
+pub data PlayerIndexes { team: store.Index<Text> }
+
+pub PlayerIndexes is store.Indexes<(Text, Text), Text> {
+  fn add_keys(edit self, _key: (Text, Text), team_id: Text) { @team.add(team_id) }
 }
 
 pub const database = saved_state.Database<State>.new()
@@ -53,7 +70,7 @@ pub State is saved_state.Stored {
   // nothing is saved. To add a rule, copy one of these, and test it in state.tests.
   fn rules(before: State, after: State, edit tx: saved_state.Tx) {
     // A new table won't compile until it's listed here. Give it a rule, or write `name: _`.
-    State { names: _, hunts: _, trails: _, clues: _, answers: _ } = after
+    State { names: _, hunts: _, trails: _, clues: _, answers: _, teams: _, players: _ } = after
 
     tx.guard_rule("only an admin sets someone else's name", rules.only_own_name(before, after, tx))
     tx.guard_rule(
@@ -70,5 +87,14 @@ pub State is saved_state.Stored {
       rules.only_own_clues(before, after, tx),
     )
     proved require kept_clues
+
+    kept_players = tx.keeps_rule(
+      "players join for themselves, and never in their own hunt",
+      rules.players_join_fairly(before, after, tx),
+    )
+    proved require kept_players
+
+    tx.guard_rule("nobody joins a full team", rules.teams_have_room(before, after))
+    tx.guard_rule("a team that's in use isn't removed", rules.teams_stay(before, after))
   }
 }

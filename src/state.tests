@@ -3,13 +3,18 @@
 import ./hunts { monday, spring }
 import ./trail { Gate, Step }
 
-// Olga's hunt has begun.
+// Olga's hunt has begun, and Ann is on the Owls.
 fn sample() -> State {
   var db = State {}
   db.hunts.insert("hunt", Hunt { organizer_id: "olga", details: spring, stage: :begun })
   db.clues.insert(("hunt", "bell"), clue_in("hunt"))
   db.answers.insert(("hunt", "bell", "ring"), answer("ring"))
   db.trails.insert("hunt", Trail { steps: [Step { clue_id: "bell", gate: Gate {} }] })
+  for id in ["owls", "foxes"] {
+    db.teams.insert(("hunt", id), Team { name: "Team", code: Private(id, Text("code")) })
+  }
+
+  db.players.insert(("hunt", "ann"), "owls")
   db
 }
 
@@ -78,4 +83,28 @@ test "only its organizer writes a hunt's clues" {
   expect is_olga == is_allowed(user_id, db => db.answers.remove(("hunt", "bell", "ring")))
   expect is_olga == is_allowed(user_id, db => db.trails.put("hunt", Trail {}))
   expect is_olga == is_allowed(user_id, db => db.clues.remove(("hunt", "bell")))
+}
+
+test "players join for themselves, and never in their own hunt" {
+  expect is_allowed("bo", db => db.players.put(("hunt", "bo"), "owls"))
+  expect not is_allowed(each("ann", "olga"), db => db.players.put(("hunt", "bo"), "owls"))
+  expect not is_allowed("olga", db => db.players.put(("hunt", "olga"), "owls"))
+  expect not is_allowed("ann", db => db.players.put(("hunt", "ann"), "foxes"))
+  expect is_allowed(each("ann", "olga"), db => db.players.remove(("hunt", "ann")))
+  expect not is_allowed("bo", db => db.players.remove(("hunt", "ann")))
+}
+
+test "nobody joins a full team, or one that isn't there" {
+  var full = sample()
+  for user_id in ["cy", "di"] { full.players.insert(("hunt", user_id), "owls") }
+  expect not is_allowed(
+    "bo",
+    before: full,
+    db => db.players.put(("hunt", "bo"), each("owls", "elks")),
+  )
+}
+
+test "a team that's in use isn't removed" {
+  expect is_allowed("olga", db => db.teams.remove(("hunt", "foxes")))
+  expect not is_allowed("olga", db => db.teams.remove(("hunt", "owls")))
 }

@@ -1,0 +1,99 @@
+// Starting, joining and leaving a team.
+import calls
+import unicode
+import server/backend { Tx, User }
+import server/private_rows { Private }
+import ./access
+import ./account
+import ./rows { Team, TeamName }
+import ./state { State }
+
+pub data Player { key id: Text, name: Text }
+
+// `code` is only there for the team's own players and the organizer.
+pub data Roster { key id: Text, name: Text, players: List<Player>, is_mine: Bool, code: Text? }
+
+export query list(user: User, db: State, hunt_id: Text) -> List<Roster> {
+  _ = access.hunt(db, user, hunt_id)
+  db.teams.all().under(hunt_id).to_list().map((((_, id), team)) => Roster {
+    id,
+    name: team.name,
+    players: db.player_ids(id)
+      .map(it => Player { id: it, name: account.name_of(db, it) })
+      .sorted_by(it => unicode.name_key(it.name)),
+    is_mine: access.find_team(db, user, hunt_id) == id,
+    code: access.team_secret(db, user, hunt_id, team.code),
+  })
+}
+
+export mutation create(user: User, edit db: State, edit tx: Tx, hunt_id: Text, name: TeamName) {
+  _ = access.hunt_to_join(db, user, hunt_id, tx.now)
+  name_key = unicode.name_key(name)
+  if db.teams.all().under(hunt_id).values().any(team => unicode.name_key(team.name) == name_key) {
+    fail calls.invalid("Another team has that name.", field: "name")
+  }
+
+  team_id = tx.new_id()
+  db.teams.insert((hunt_id, team_id), Team { name, code: new_code(edit tx, team_id) })
+  db.players.insert((hunt_id, user.id), team_id)
+}
+
+export mutation join(user: User, edit db: State, edit tx: Tx, hunt_id: Text, code: Text) {
+  hunt = access.hunt_to_join(db, user, hunt_id, tx.now)
+  team_id = team_with_code(db, hunt_id, unicode.trim(code).upper_ascii())
+    else fail calls.invalid("No team in this hunt has that code.", field: "code")
+
+  if db.player_count(team_id) >= hunt.details.team_size {
+    fail calls.invalid("That team is full.", field: "code")
+  }
+
+  db.players.insert((hunt_id, user.id), team_id)
+}
+
+// This names the team, so that a late call can't take the user off one that they've joined since.
+export mutation leave(user: User, edit db: State, hunt_id: Text, team_id: Text) {
+  if access.find_team(db, user, hunt_id) != team_id {
+    fail calls.not_found("You aren't on that team.")
+  }
+
+  take_off(edit db, hunt_id, team_id, user.id)
+}
+
+// The team gets a new code, or else the player could walk straight back in.
+export mutation remove_player(
+  user: User,
+  edit db: State,
+  edit tx: Tx,
+  hunt_id: Text,
+  team_id: Text,
+  player_id: Text,
+) {
+  _ = access.own_hunt(db, user, hunt_id)
+  if db.players.get((hunt_id, player_id)) != team_id {
+    fail calls.not_found("They're no longer on that team.")
+  }
+
+  code = new_code(edit tx, team_id)
+  _ = db.teams.update((hunt_id, team_id), team => { team.code = code })
+  take_off(edit db, hunt_id, team_id, player_id)
+}
+
+// A team goes with its last player.
+fn take_off(edit db: State, hunt_id: Str, team_id: Str, player_id: Str) {
+  db.players.remove((hunt_id, player_id))
+  if db.player_count(team_id) > 0 { return }
+  db.teams.remove((hunt_id, team_id))
+}
+
+// The last ten digits of an id are random.
+fn new_code(edit tx: Tx, team_id: Str) -> Private<Text> {
+  Private(team_id, tx.new_id()[22..].upper_ascii())
+}
+
+fn team_with_code(db: State, hunt_id: Str, code: Text) -> Text? {
+  for ((_, team_id), team) in db.teams.all().under(hunt_id).to_list() {
+    if team.code == Private(team_id, code) { return team_id }
+  }
+
+  none
+}

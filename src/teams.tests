@@ -1,0 +1,100 @@
+import tasks
+import test_tabs
+import server/scenarios { TestClient }
+import ./account { joined }
+import ./main { play }
+import ./scene { Scene, draft_hunt, published_hunt }
+import ./schedule
+
+with scenarios, test_tabs
+
+fn rosters(hunt: Scene, viewer: TestClient) -> List<Text> {
+  viewer.send(Server.teams.list(hunt.hunt_id)).map(team => {
+    "{team.name}: {team.players.map(it => copy it.name).join(", ")}"
+  })
+}
+
+test "a player joins by a code, which only the team and the organizer see" {
+  play(() => {
+    hunt = published_hunt()
+    (ann, bo) = (hunt.captain("ann", "Owls"), joined("bo"))
+    expect bo.send(Server.teams.list(hunt.hunt_id))[0].code is none
+    expect ann.send(Server.teams.list(hunt.hunt_id))[0].code == hunt.code("Owls")
+    expect bo.send(Server.teams.join(hunt.hunt_id, each("", "0123456789"))) fails e
+      and e.message == "No team in this hunt has that code."
+    bo.send(Server.teams.join(hunt.hunt_id, " {hunt.code("Owls").lower_ascii()} "))
+    expect rosters(hunt, bo) == ["Owls: ann, bo"]
+  })
+}
+
+test "nobody is on two teams, takes another team's name, or plays their own hunt" {
+  play(() => {
+    hunt = published_hunt()
+    (ann, _) = (hunt.captain("ann", "Owls"), hunt.captain("bo", "Foxes"))
+    (joining, creating) = (
+      Server.teams.join(hunt.hunt_id, hunt.code("Foxes")),
+      Server.teams.create(hunt.hunt_id, "More"),
+    )
+    for call in [joining, creating] {
+      expect ann.send(call) fails e and e.message == "You're already on a team in this hunt."
+      expect hunt.olga.send(call) fails e and e.message == "You can't play in your own hunt."
+    }
+
+    expect joined("cy").send(Server.teams.create(hunt.hunt_id, " OWLS")) fails e
+      and e.message == "Another team has that name."
+  })
+}
+
+test "there's no joining a draft" {
+  play(() => {
+    expect draft_hunt().captain("ann", "Owls") fails e and e.kind is :not_found
+  })
+}
+
+test "there's no joining a hunt that has ended" {
+  play(() => {
+    hunt = published_hunt()
+    hunt.start()
+    hunt.olga.send(Server.schedule.end_now(hunt.hunt_id))
+    expect hunt.captain("ann", "Owls") fails e and e.message == "This hunt has ended."
+  })
+}
+
+test "four people race for a team's last two places, and two get in" {
+  play(() => {
+    hunt = published_hunt()
+    ann = hunt.captain("ann", "Owls")
+    joining = Server.teams.join(hunt.hunt_id, hunt.code("Owls"))
+    people = ["bo", "cy", "di", "ed"].map(name => joined(name))
+    replies =
+      simulate(only: [], () => tasks.map_index(people.size, i => people[i].post_call(joining)))
+    expect replies.count(reply => reply.contains("That team is full.")) == 2
+    expect ann.send(Server.teams.list(hunt.hunt_id))[0].players.size == 3
+  })
+}
+
+test "a team goes when its last player leaves" {
+  play(() => {
+    hunt = published_hunt()
+    (ann, bo) = (hunt.captain("ann", "Owls"), hunt.teammate("bo", "Owls"))
+    leaving = Server.teams.leave(hunt.hunt_id, hunt.team("Owls").id)
+    ann.send(leaving)
+    expect rosters(hunt, ann) == ["Owls: bo"]
+    expect ann.send(leaving) fails e and e.message == "You aren't on that team."
+    bo.send(leaving)
+    expect rosters(hunt, ann).is_empty()
+  })
+}
+
+test "only the organizer removes a player, whose code then stops working" {
+  play(() => {
+    hunt = published_hunt()
+    (ann, bo) = (hunt.captain("ann", "Owls"), hunt.teammate("bo", "Owls"))
+    (owls, old_code) = (hunt.team("Owls"), hunt.code("Owls"))
+    removing = Server.teams.remove_player(hunt.hunt_id, owls.id, owls.players[1].id)
+    expect ann.send(removing) fails e and e.kind is :forbidden
+    hunt.olga.send(removing)
+    expect rosters(hunt, bo) == ["Owls: ann"]
+    expect bo.send(Server.teams.join(hunt.hunt_id, old_code)) fails e and e.kind is :invalid
+  })
+}
