@@ -74,3 +74,9 @@ a.tile:hover { border-color: var(--primary) }
 .trail-row h3 { font-size: 1.1rem }
 .trail-row h3 a { text-decoration: none }
 .answers { --gap: .35rem }
+
+/* Teams */
+.inviting { border-color: var(--primary) }
+.or { display: flex; align-items: center; gap: .75rem }
+.or::before, .or::after { content: ""; flex: 1; border-top: 1px solid var(--border) }
+.players { display: grid; gap: .5rem; padding: 0; list-style: none }

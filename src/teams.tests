@@ -1,6 +1,6 @@
 import tasks
-import test_tabs
-import server/scenarios { TestClient }
+import test_tabs { css }
+import server/scenarios { TestClient, becomes_true }
 import ./account { joined }
 import ./main { play }
 import ./scene { Scene, draft_hunt, published_hunt }
@@ -96,5 +96,39 @@ test "only the organizer removes a player, whose code then stops working" {
     hunt.olga.send(removing)
     expect rosters(hunt, bo) == ["Owls: ann"]
     expect bo.send(Server.teams.join(hunt.hunt_id, old_code)) fails e and e.kind is :invalid
+  })
+}
+
+// ## Through the page
+
+test "a player starts a team, and a friend joins by its link and then leaves" {
+  play(() => {
+    hunt = published_hunt()
+    ann = hunt.tab(joined("ann"))
+    ann.type("New team's name", "Owls")
+    ann.click("Start a team")
+    ann.click("Copy link")
+    query = "?code={hunt.code("Owls")}"
+    expect ann.copied()?.ends_with("/hunts/{hunt.hunt_id}{query}") == true
+
+    bo = hunt.tab(joined("bo"), query)
+    bo.click("Join team")
+    expect becomes_true(3s, () => ann.texts(css(".player")) == ["ann", "bo"])
+    bo.click("Leave this team")
+    bo.click("Leave")
+    expect bo.is_visible("Start a team")
+  })
+}
+
+test "the organizer removes a player on the list of teams, where others only look" {
+  play(() => {
+    hunt = published_hunt()
+    (ann, _, _) =
+      (hunt.captain("ann", "Owls"), hunt.teammate("bo", "Owls"), hunt.captain("cy", "Foxes"))
+    (anns, olgas) = (hunt.tab(ann, "/teams"), hunt.tab(hunt.olga, "/teams"))
+    expect anns.texts(css(".phrase")) == [hunt.code("Owls")] and not anns.is_visible("Remove bo")
+    olgas.click("Remove bo")
+    olgas.click("Remove them")
+    expect olgas.texts(css(".team h2, .player")) == ["Owls", "ann", "Foxes", "cy"]
   })
 }

@@ -22,6 +22,11 @@ pub view HuntLayout(hunt_id: Text, children: view()) at "/hunts/{hunt_id}" in Sh
         <Section name="trail" href="/hunts/{hunt_id}/trail">
           <Icon name={icons.waypoints}/>"Clues"
         </Section>
+      }
+      <Section name="teams" href="/hunts/{hunt_id}/teams">
+        <Icon name={icons.users}/>"Teams"
+      </Section>
+      if @hunt.is_organizer {
         <Section name="settings" href="/hunts/{hunt_id}/settings">
           <Icon name={icons.settings}/>"Settings"
         </Section>

@@ -1,10 +1,14 @@
 // A hunt's front page.
 import locale
 import ../../src/hunts { Summary }
+import ../../src/teams
 import ./hunt_layout { HuntLayout }
+import ./settings_screen { NextStage }
+import ./team_parts { JoinCard, TeamCard }
 
-view Overview(hunt_id: Text) at "/hunts/{hunt_id}" in HuntLayout {
+view Overview(hunt_id: Text, code: Text = "") at "/hunts/{hunt_id}" in HuntLayout {
   live hunt = await Server.hunts.one(hunt_id)
+  live rosters = await Server.teams.list(hunt_id)
 
   <div class="with-aside">
     <div class="stack">
@@ -14,6 +18,13 @@ view Overview(hunt_id: Text) at "/hunts/{hunt_id}" in HuntLayout {
       <HowItWorks/>
     </div>
     <aside class="stack">
+      if @rosters.first_where(it => it.is_mine) is some(team) {
+        <TeamCard hunt_id={hunt_id} team={team}/>
+      } else if @hunt.phase is :draft {
+        <NextStage hunt={@hunt}/>
+      } else if not @hunt.is_organizer and @hunt.phase is not :ended {
+        <JoinCard hunt_id={hunt_id} code={code}/>
+      }
       <Facts hunt={@hunt}/>
     </aside>
   </div>
