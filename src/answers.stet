@@ -5,7 +5,7 @@ import server/private_rows { Private }
 import ./access
 import ./matching
 import ./rows { Answer, Phrase }
-import ./state { State }
+import ./state { AnswerKey, State }
 
 pub data Accepted { key text: Phrase }
 
@@ -19,6 +19,10 @@ pub fn of_clue(db: State, user: User, hunt_id: Str, clue_id: Str) -> List<Accept
 // Saves the answers of a new clue, which are typed one to a line.
 pub fn add_lines(edit db: State, edit tx: Tx, hunt_id: Str, clue_id: Str, lines: Str) {
   for line in lines.lines() {
+    invariant every saved: AnswerKey {
+      old db.answers.row(saved) is none or db.answers.row(saved) is not none
+    }
+
     if line.is_blank() { continue }
     text = Phrase.of(line.trim())
       else fail calls.invalid("Keep each answer to 100 characters.", field: "answer_lines")
@@ -31,6 +35,24 @@ pub fn add_lines(edit db: State, edit tx: Tx, hunt_id: Str, clue_id: Str, lines:
       })
     }
   }
+}
+
+pub fn remove_all(edit db: State, hunt_id: Str, clue_id: Str) {
+  for key in db.answers.all().under((hunt_id, clue_id)).keys() {
+    invariant every sent: AnswerKey {
+      db.guesses.count_under(sent) == 0 or identical(db.answers.row(sent), old db.answers.row(sent))
+    }
+
+    remove_unsent(edit db, key)
+  }
+}
+
+fn remove_unsent(edit db: State, key: AnswerKey) {
+  if db.guesses.count_under(key) > 0 {
+    fail calls.invalid("A team has been given credit for that answer, so it has to stay.")
+  }
+
+  db.answers.remove(key)
 }
 
 // Refuses a text that nothing could match. `field` is where the form shows why.

@@ -60,3 +60,7 @@ pub type TeamName = Text
 
 // Whoever has the code can join. It belongs to the team.
 pub data Team { name: TeamName, code: Private<Text> }
+
+// The first time that a team sent a text. The text belongs to the team. Whether it's right isn't
+// saved, since that can change.
+pub data Guess { player_id: Text, text: Private<Phrase>, sent_at: Moment }

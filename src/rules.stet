@@ -63,6 +63,18 @@ pub fn teams_have_room(before: State, after: State) -> Bool {
 
 pub fn teams_stay(before: State, after: State) -> Bool {
   after.teams.all_changes(before.teams, ((_, team_id), _, team) => {
-    team is not none or after.player_count(team_id) == 0
+    team is not none or (after.player_count(team_id) == 0 and not after.has_guessed(team_id))
+  })
+}
+
+// ## Credit
+
+pub fn guesses_stay(before: State, after: State) -> Bool {
+  after.guesses.all_old_rows(before.guesses, _ => false)
+}
+
+pub fn sent_answers_stay(before: State, after: State) -> Bool {
+  after.answers.all_changes(before.answers, (key, _, answer) => {
+    answer is not none or after.guesses.count_under(key) == 0
   })
 }

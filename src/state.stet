@@ -4,8 +4,9 @@ import server/members
 import server/private_rows { Private }
 import server/saved_state
 import server/store
+import ./credit
 import ./roles { Role }
-import ./rows { Answer, Clue, Hunt, Team, UserName }
+import ./rows { Answer, Clue, Guess, Hunt, Team, UserName }
 import ./rules
 import ./trail { Trail }
 
@@ -15,17 +16,23 @@ pub type State {
   pub hunts: store.Table<Text, Hunt, store.InMemory, HuntIndexes> = store.Table(),  // by id
   pub trails: store.Table<Text, Trail> = store.Table(),  // by hunt
   pub clues: store.Table<(Text, Text), Private<Clue>> = store.Table(),  // by hunt and id
-
-  // By hunt, clue and fingerprint (matching.stet).
-  pub answers: store.Table<(Text, Text, Text), Answer> = store.Table(),
+  pub answers: store.Table<AnswerKey, Answer> = store.Table(),
 
   pub teams: store.Table<(Text, Text), Team> = store.Table(),  // by hunt and id
 
   // The id of each player's team, by hunt and user.
   pub players: store.Table<(Text, Text), Text, store.InMemory, PlayerIndexes> = store.Table(),
+
+  pub guesses: store.Table<GuessKey, Guess, store.InMemory, GuessIndexes> = store.Table(),
 }
 
 pub State is store.Tables
+
+// The hunt, the clue and the text's fingerprint (matching.stet).
+pub type AnswerKey = (Text, Text, Text)
+
+// The same, and then the team. So the guesses that match an answer are those under its key.
+pub type GuessKey = (Text, Text, Text, Text)
 
 pub fn State.trail(self, hunt_id: Str) -> Trail { @trails.get(hunt_id) else Trail {} }
 
@@ -34,6 +41,10 @@ pub fn State.player_ids(self, team_id: Str) -> List<Text> {
 }
 
 pub fn State.player_count(self, team_id: Str) -> Int { @players.count_by(it => it.team, team_id) }
+
+pub fn State.has_guessed(self, team_id: Str) -> Bool {
+  @guesses.all_by(it => it.sent).under(team_id).limit(1).count() > 0
+}
 
 pub data HuntIndexes { begins: store.Due }
 
@@ -47,6 +58,16 @@ pub data PlayerIndexes { team: store.Index<Text> }
 
 pub PlayerIndexes is store.Indexes<(Text, Text), Text> {
   fn add_keys(edit self, _key: (Text, Text), team_id: Text) { @team.add(team_id) }
+}
+
+// By team, clue and time.
+pub data GuessIndexes { sent: store.Index<(Text, Text, Moment)> }
+
+pub GuessIndexes is store.Indexes<GuessKey, Guess> {
+  fn add_keys(edit self, key: GuessKey, guess: Guess) {
+    (_, clue_id, _, team_id) = key
+    @sent.add((team_id, clue_id, guess.sent_at))
+  }
 }
 
 pub const database = saved_state.Database<State>.new()
@@ -70,7 +91,16 @@ pub State is saved_state.Stored {
   // nothing is saved. To add a rule, copy one of these, and test it in state.tests.
   fn rules(before: State, after: State, edit tx: saved_state.Tx) {
     // A new table won't compile until it's listed here. Give it a rule, or write `name: _`.
-    State { names: _, hunts: _, trails: _, clues: _, answers: _, teams: _, players: _ } = after
+    State {
+      names: _,
+      hunts: _,
+      trails: _,
+      clues: _,
+      answers: _,
+      teams: _,
+      players: _,
+      guesses: _,
+    } = after
 
     tx.guard_rule("only an admin sets someone else's name", rules.only_own_name(before, after, tx))
     tx.guard_rule(
@@ -96,5 +126,20 @@ pub State is saved_state.Stored {
 
     tx.guard_rule("nobody joins a full team", rules.teams_have_room(before, after))
     tx.guard_rule("a team that's in use isn't removed", rules.teams_stay(before, after))
+
+    kept_guesses =
+      tx.keeps_rule("a guess is never changed or removed", rules.guesses_stay(before, after))
+    proved require kept_guesses
+
+    kept_answers = tx.keeps_rule(
+      "an answer that a team has sent isn't removed",
+      rules.sent_answers_stay(before, after),
+    )
+    proved require kept_answers
+
+    // This is the harm that those two are there to prevent.
+    if not tx.skips_proof {
+      proved require credit.right_guesses_stay_right(before, after)
+    }
   }
 }

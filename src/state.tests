@@ -4,7 +4,7 @@ import ./hunts { monday, spring }
 import ./trail { Gate, Step }
 
 // Olga's hunt has begun, and Ann is on the Owls.
-fn sample() -> State {
+pub fn sample() -> State {
   var db = State {}
   db.hunts.insert("hunt", Hunt { organizer_id: "olga", details: spring, stage: :begun })
   db.clues.insert(("hunt", "bell"), clue_in("hunt"))
@@ -20,7 +20,12 @@ fn sample() -> State {
 
 fn clue_in(hunt_id: Str) -> Private<Clue> { Private(hunt_id, Clue { title: "Clue", text: "Hm?" }) }
 
-fn answer(text: rows.Phrase) -> Answer {
+pub fn guess(player_id: Str, sent_at: Moment) -> Guess {
+  text: rows.Phrase = "A guess"
+  Guess { player_id, text: Private("owls", text), sent_at }
+}
+
+pub fn answer(text: rows.Phrase) -> Answer {
   Answer { id: text, text: Private("hunt", text), accepted_at: monday }
 }
 
@@ -107,4 +112,14 @@ test "nobody joins a full team, or one that isn't there" {
 test "a team that's in use isn't removed" {
   expect is_allowed("olga", db => db.teams.remove(("hunt", "foxes")))
   expect not is_allowed("olga", db => db.teams.remove(("hunt", "owls")))
+}
+
+test "a guess stays as it was, and so do its team and the answer that it matches" {
+  var solved = sample()
+  key: GuessKey = ("hunt", "bell", "ring", "foxes")
+  solved.guesses.insert(key, guess("bo", monday))
+  expect not is_allowed("olga", before: solved, db => db.guesses.remove(key))
+  expect not is_allowed("olga", before: solved, db => db.guesses.put(key, guess("bo", monday + 1h)))
+  expect not is_allowed("olga", before: solved, db => db.answers.remove(("hunt", "bell", "ring")))
+  expect not is_allowed("olga", before: solved, db => db.teams.remove(("hunt", "foxes")))
 }

@@ -78,10 +78,10 @@ export mutation remove_player(
   take_off(edit db, hunt_id, team_id, player_id)
 }
 
-// A team goes with its last player.
+// A team goes with its last player, unless it has played.
 fn take_off(edit db: State, hunt_id: Str, team_id: Str, player_id: Str) {
   db.players.remove((hunt_id, player_id))
-  if db.player_count(team_id) > 0 { return }
+  if db.player_count(team_id) > 0 or db.has_guessed(team_id) { return }
   db.teams.remove((hunt_id, team_id))
 }
 

@@ -99,7 +99,7 @@ export mutation delete(
   }
 
   save_trail(edit db, user, hunt_id, steps)
-  for key in db.answers.all().under((hunt_id, clue_id)).keys() { db.answers.remove(key) }
+  answers.remove_all(edit db, hunt_id, clue_id)
   db.clues.remove((hunt_id, clue_id))
 }
 

@@ -13,6 +13,7 @@ pub view JoinCard(hunt_id: Str, code: Str) {
     <h2>
       if code.is_empty() { "Join the hunt" } else { "You've been invited" }
     </h2>
+    // allow(unchecked-edit): The code comes from a link, and replaces nothing that's saved.
     <form on.submit={await Server.teams.join(hunt_id, form)}>
       <Field label="Invitation code" name="code" value={code} required autocomplete="off"/>
       <button class.primary={not code.is_empty()}>"Join team"</button>
