@@ -105,3 +105,39 @@ pub fn team_secret<T>(db: State, user: User, hunt_id: Str, secret: Private<T>) -
 
   if may_read { secret.read(private_rows.read_as(team_id)) } else { none }
 }
+
+// ## What a team has opened
+
+// Returns the id of the user's team.
+pub fn own_team(db: State, user: User, hunt_id: Str) -> Text {
+  find_team(db, user, hunt_id) else fail calls.forbidden("You aren't on a team in this hunt.")
+}
+
+// A step of the trail, with no sign of the clues that are still locked.
+pub data OpenedStep { clue_id: Text, opened_at: Moment, sources: List<Text> }
+
+pub fn opened_steps(db: State, user: User, hunt_id: Str) -> List<OpenedStep> {
+  team_id = own_team(db, user, hunt_id)
+  db.trail(hunt_id).steps.filter_map(step => OpenedStep {
+    clue_id: step.clue_id,
+    opened_at: try db.openings.get((hunt_id, team_id, step.clue_id)),
+    sources: step.gate.sources.filter(source => db.openings.has((hunt_id, team_id, source))),
+  })
+}
+
+// A locked clue is refused just as one that doesn't exist is.
+pub fn opened_clue(db: State, user: User, hunt_id: Str, clue_id: Str) -> Clue {
+  claim if succeeds {
+    db.players.row((hunt_id, user.id)) is some(team)
+      and db.openings.row((hunt_id, team, clue_id)) is not none
+  }
+
+  team_id = own_team(db, user, hunt_id)
+  if db.openings.has((hunt_id, team_id, clue_id))
+      and db.clues.get((hunt_id, clue_id)) is some(stored)
+      and stored.read(private_rows.read_as(hunt_id)) is some(clue) {
+    return clue
+  }
+
+  fail calls.not_found("Your team hasn't opened that clue.")
+}

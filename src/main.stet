@@ -18,7 +18,11 @@ import ./routes
 import ./state { database }
 
 // Only these can look inside a private row, and each claims whom it does that for.
-claim never uses private_rows.read_as except [access.organizer_reader, access.team_secret]
+claim never uses private_rows.read_as except [
+  access.organizer_reader,
+  access.team_secret,
+  access.opened_clue,
+]
 
 fn main() {
   system.private_file_modes()  // so that this machine's other users can't read what it saves

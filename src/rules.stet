@@ -1,5 +1,6 @@
 // The tests behind `State.rules`. Each compares the State before a change with the State after it.
 import server/saved_state { Tx }
+import ./opening
 import ./roles { Role }
 import ./state { State }
 
@@ -65,6 +66,31 @@ pub fn teams_stay(before: State, after: State) -> Bool {
   after.teams.all_changes(before.teams, ((_, team_id), _, team) => {
     team is not none or (after.player_count(team_id) == 0 and not after.has_guessed(team_id))
   })
+}
+
+// ## Openings
+
+pub fn only_earned_clues_open(before: State, after: State) -> Bool {
+  after.openings.all_changes(before.openings, ((hunt_id, team_id, clue_id), _, opened_at) => {
+    opened_at is none or opening.earned(after, hunt_id, team_id).has(clue_id)
+  })
+}
+
+// An opening only goes if its whole team does.
+pub fn openings_stay(before: State, after: State) -> Bool {
+  after.openings.all_changes(before.openings, ((hunt_id, team_id, _), was_opened_at, _) => {
+    was_opened_at is none or not after.teams.has((hunt_id, team_id))
+  })
+}
+
+pub fn opened_clues_stay(before: State, after: State) -> Bool {
+  after.clues.all_changes(before.clues, ((_, clue_id), _, clue) => {
+    clue is not none or after.opened_count(clue_id) == 0
+  })
+    and after.trails.all_changes(before.trails, (hunt_id, _, _) => {
+      kept_ids = Set.of(after.trail(hunt_id).clue_ids())
+      before.trail(hunt_id).clue_ids().all(id => kept_ids.has(id) or after.opened_count(id) == 0)
+    })
 }
 
 // ## Credit

@@ -4,6 +4,7 @@ import calls { Edit, Seen }
 import test_tabs { BrowserTab }
 import server/scenarios { TestClient }
 import ./account { joined }
+import ./board
 import ./hunts { spring }
 import ./people { invited }
 import ./rows { TeamName, Title }
@@ -82,6 +83,10 @@ pub fn Scene.team(self, name: Str) -> Roster {
 }
 
 pub fn Scene.code(self, team: Str) -> Text { @team(team).code else panic("Olga sees every code") }
+
+pub fn Scene.open_titles(self, player: TestClient) -> List<Text> {
+  player.send(Server.board.cards(@hunt_id)).map(card => copy card.title)
+}
 
 // Opens one of the hunt's screens, such as "/standings".
 pub fn Scene.tab(self, person: TestClient, screen: Str = "") -> BrowserTab {

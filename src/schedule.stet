@@ -3,6 +3,7 @@ import calls { Seen }
 import server/backend { Tx, User }
 import server/jobs
 import ./access
+import ./opening
 import ./rows { Details }
 import ./state { database, State }
 
@@ -52,4 +53,5 @@ fn begin(edit db: State, edit tx: Tx, hunt_id: Str) {
   if hunt.stage is not :published or tx.now < hunt.details.starts { return }
   hunt.stage = :begun
   db.hunts.put(hunt_id, hunt)
+  opening.open_earned_for_all(edit db, hunt_id, tx.now)
 }

@@ -24,6 +24,7 @@ pub type State {
   pub players: store.Table<(Text, Text), Text, store.InMemory, PlayerIndexes> = store.Table(),
 
   pub guesses: store.Table<GuessKey, Guess, store.InMemory, GuessIndexes> = store.Table(),
+  pub openings: store.Table<OpeningKey, Moment, store.InMemory, OpeningIndexes> = store.Table(),
 }
 
 pub State is store.Tables
@@ -33,6 +34,9 @@ pub type AnswerKey = (Text, Text, Text)
 
 // The same, and then the team. So the guesses that match an answer are those under its key.
 pub type GuessKey = (Text, Text, Text, Text)
+
+// The hunt, the team and the clue.
+pub type OpeningKey = (Text, Text, Text)
 
 pub fn State.trail(self, hunt_id: Str) -> Trail { @trails.get(hunt_id) else Trail {} }
 
@@ -45,6 +49,9 @@ pub fn State.player_count(self, team_id: Str) -> Int { @players.count_by(it => i
 pub fn State.has_guessed(self, team_id: Str) -> Bool {
   @guesses.all_by(it => it.sent).under(team_id).limit(1).count() > 0
 }
+
+// How many teams have opened the clue.
+pub fn State.opened_count(self, clue_id: Str) -> Int { @openings.count_by(it => it.clue, clue_id) }
 
 pub data HuntIndexes { begins: store.Due }
 
@@ -68,6 +75,12 @@ pub GuessIndexes is store.Indexes<GuessKey, Guess> {
     (_, clue_id, _, team_id) = key
     @sent.add((team_id, clue_id, guess.sent_at))
   }
+}
+
+pub data OpeningIndexes { clue: store.Index<Text> }
+
+pub OpeningIndexes is store.Indexes<OpeningKey, Moment> {
+  fn add_keys(edit self, key: OpeningKey, _opened_at: Moment) { @clue.add(key.2) }
 }
 
 pub const database = saved_state.Database<State>.new()
@@ -100,6 +113,7 @@ pub State is saved_state.Stored {
       teams: _,
       players: _,
       guesses: _,
+      openings: _,
     } = after
 
     tx.guard_rule("only an admin sets someone else's name", rules.only_own_name(before, after, tx))
@@ -126,6 +140,12 @@ pub State is saved_state.Stored {
 
     tx.guard_rule("nobody joins a full team", rules.teams_have_room(before, after))
     tx.guard_rule("a team that's in use isn't removed", rules.teams_stay(before, after))
+
+    tx.guard_rule("a clue only opens once it's earned", rules.only_earned_clues_open(before, after))
+    tx.guard_rule("an opened clue isn't deleted", rules.opened_clues_stay(before, after))
+
+    kept_open = tx.keeps_rule("a clue never locks again", rules.openings_stay(before, after))
+    proved require kept_open
 
     kept_guesses =
       tx.keeps_rule("a guess is never changed or removed", rules.guesses_stay(before, after))

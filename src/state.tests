@@ -3,18 +3,23 @@
 import ./hunts { monday, spring }
 import ./trail { Gate, Step }
 
-// Olga's hunt has begun, and Ann is on the Owls.
+const bell = Step { clue_id: "bell", gate: Gate {} }
+const vault = Step { clue_id: "vault", gate: Gate { needed: 1, sources: ["bell"] } }
+
+// Olga's hunt has begun, and Ann is on the Owls, who have opened the bell. That leads to the vault.
 pub fn sample() -> State {
   var db = State {}
   db.hunts.insert("hunt", Hunt { organizer_id: "olga", details: spring, stage: :begun })
   db.clues.insert(("hunt", "bell"), clue_in("hunt"))
   db.answers.insert(("hunt", "bell", "ring"), answer("ring"))
-  db.trails.insert("hunt", Trail { steps: [Step { clue_id: "bell", gate: Gate {} }] })
+  db.clues.insert(("hunt", "vault"), clue_in("hunt"))
+  db.trails.insert("hunt", Trail { steps: [bell, vault] })
   for id in ["owls", "foxes"] {
     db.teams.insert(("hunt", id), Team { name: "Team", code: Private(id, Text("code")) })
   }
 
   db.players.insert(("hunt", "ann"), "owls")
+  db.openings.insert(("hunt", "owls", "bell"), spring.starts)
   db
 }
 
@@ -86,8 +91,8 @@ test "only its organizer writes a hunt's clues" {
   expect is_olga
     == is_allowed(user_id, db => db.answers.put(("hunt", "bell", "toll"), answer("toll")))
   expect is_olga == is_allowed(user_id, db => db.answers.remove(("hunt", "bell", "ring")))
-  expect is_olga == is_allowed(user_id, db => db.trails.put("hunt", Trail {}))
-  expect is_olga == is_allowed(user_id, db => db.clues.remove(("hunt", "bell")))
+  expect is_olga == is_allowed(user_id, db => db.trails.put("hunt", Trail { steps: [bell] }))
+  expect is_olga == is_allowed(user_id, db => db.clues.remove(("hunt", "vault")))
 }
 
 test "players join for themselves, and never in their own hunt" {
@@ -122,4 +127,15 @@ test "a guess stays as it was, and so do its team and the answer that it matches
   expect not is_allowed("olga", before: solved, db => db.guesses.put(key, guess("bo", monday + 1h)))
   expect not is_allowed("olga", before: solved, db => db.answers.remove(("hunt", "bell", "ring")))
   expect not is_allowed("olga", before: solved, db => db.teams.remove(("hunt", "foxes")))
+}
+
+test "a clue only opens once it's earned" {
+  expect is_allowed("olga", db => db.openings.put(("hunt", "foxes", "bell"), monday))
+  expect not is_allowed("olga", db => db.openings.put(("hunt", "owls", "vault"), monday))
+}
+
+test "an opened clue never locks again, and isn't deleted" {
+  expect not is_allowed("olga", db => db.openings.remove(("hunt", "owls", "bell")))
+  expect not is_allowed("olga", db => db.clues.remove(("hunt", "bell")))
+  expect not is_allowed("olga", db => db.trails.put("hunt", Trail {}))
 }

@@ -5,6 +5,7 @@ import server/backend { Tx, User }
 import server/private_rows { Private }
 import ./access
 import ./account
+import ./opening
 import ./rows { Team, TeamName }
 import ./state { State }
 
@@ -36,6 +37,7 @@ export mutation create(user: User, edit db: State, edit tx: Tx, hunt_id: Text, n
   team_id = tx.new_id()
   db.teams.insert((hunt_id, team_id), Team { name, code: new_code(edit tx, team_id) })
   db.players.insert((hunt_id, user.id), team_id)
+  opening.open_earned(edit db, hunt_id, team_id, tx.now)
 }
 
 export mutation join(user: User, edit db: State, edit tx: Tx, hunt_id: Text, code: Text) {
@@ -83,6 +85,7 @@ fn take_off(edit db: State, hunt_id: Str, team_id: Str, player_id: Str) {
   db.players.remove((hunt_id, player_id))
   if db.player_count(team_id) > 0 or db.has_guessed(team_id) { return }
   db.teams.remove((hunt_id, team_id))
+  _ = db.openings.remove_range(:under((hunt_id, team_id)))
 }
 
 // The last ten digits of an id are random.

@@ -4,6 +4,7 @@ import server/backend { Tx, User }
 import server/private_rows { Private }
 import ./access
 import ./answers
+import ./opening
 import ./rows { Clue, ClueText, Title }
 import ./state { State }
 import ./trail { Gate, Step, Trail, first_out_of_order }
@@ -46,6 +47,7 @@ export mutation add(
   db.clues.insert((hunt_id, clue_id), Private(hunt_id, Clue { title: form.title, text: form.text }))
   answers.add_lines(edit db, edit tx, hunt_id, clue_id, answer_lines)
   save_trail(edit db, user, hunt_id, steps)
+  opening.open_earned_for_all(edit db, hunt_id, tx.now)
   clue_id
 }
 
@@ -69,6 +71,7 @@ export mutation update(
 
   steps[at].gate = gate
   save_trail(edit db, user, hunt_id, steps)
+  opening.open_earned_for_all(edit db, hunt_id, tx.now)
   form_for(clue, gate)
 }
 
@@ -93,6 +96,10 @@ export mutation delete(
   var steps = db.trail(hunt_id).steps
   removed = steps.remove(position(db, hunt_id, clue_id))
   seen.check_unchanged(form_for(clue, removed.gate))
+  if db.opened_count(clue_id) > 0 {
+    fail calls.invalid("A team has opened this clue, so it has to stay. You can still reword it.")
+  }
+
   if steps.first_where(step => step.gate.sources.has(clue_id)) is some(next) {
     title = access.own_clue(db, user, hunt_id, next.clue_id).title
     fail calls.invalid("This clue leads to “{title}”. Change what opens that one first.")
