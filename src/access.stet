@@ -4,7 +4,7 @@ import calls
 import server/backend { User }
 import server/private_rows { Private, Reader }
 import ./roles { Role }
-import ./rows { Answer, Clue, Hunt, Phrase }
+import ./rows { Answer, Clue, Guess, Hunt, Phrase }
 import ./state { State }
 import ./trail { Trail }
 
@@ -140,4 +140,18 @@ pub fn opened_clue(db: State, user: User, hunt_id: Str, clue_id: Str) -> Clue {
   }
 
   fail calls.not_found("Your team hasn't opened that clue.")
+}
+
+// Returns the id of the team for which the user may guess at this clue now.
+pub fn guessing_team(db: State, user: User, hunt_id: Str, clue_id: Str, now: Moment) -> Text {
+  _ = opened_clue(db, user, hunt_id, clue_id)
+  if hunt(db, user, hunt_id).phase(now) is not :running {
+    fail calls.invalid("The hunt has ended, so it's taking no more guesses.")
+  }
+
+  own_team(db, user, hunt_id)
+}
+
+pub fn guess_text(db: State, user: User, hunt_id: Str, guess: Guess) -> Phrase {
+  team_secret(db, user, hunt_id, guess.text) else fail calls.not_found()
 }

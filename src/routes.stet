@@ -4,6 +4,7 @@ import server/http
 import ./account
 import ./account_mail
 import ./board
+import ./guessing
 import ./hunts
 import ./people
 import ./reset
@@ -23,6 +24,7 @@ pub fn config() -> http.Config {
 pub fn add(edit router: backend.Router) {
   account.add_routes(edit router)
   board.add_routes(edit router)
+  guessing.add_routes(edit router)
   hunts.add_routes(edit router)
   people.add_routes(edit router)
   reset.add_routes(edit router)

@@ -95,6 +95,18 @@ pub fn opened_clues_stay(before: State, after: State) -> Bool {
 
 // ## Credit
 
+// A guess bears its sender's name and the present time. They're on its team, which has opened the
+// clue, and the hunt is under way.
+pub fn guesses_are_fair(before: State, after: State, tx: Tx) -> Bool {
+  after.guesses.all_changes(before.guesses, ((hunt_id, clue_id, _, team_id), _, new_guess) => {
+    guess = new_guess else return true
+    (guess.player_id, guess.sent_at, guess.text.owner) == (tx.user_id, tx.now, team_id)
+      and before.players.get((hunt_id, tx.user_id)) == team_id
+      and before.openings.has((hunt_id, team_id, clue_id))
+      and before.hunts.get(hunt_id)?.phase(tx.now) == :running
+  })
+}
+
 pub fn guesses_stay(before: State, after: State) -> Bool {
   after.guesses.all_old_rows(before.guesses, _ => false)
 }

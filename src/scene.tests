@@ -5,6 +5,7 @@ import test_tabs { BrowserTab }
 import server/scenarios { TestClient }
 import ./account { joined }
 import ./board
+import ./guessing { OpenClue, Verdict }
 import ./hunts { spring }
 import ./people { invited }
 import ./rows { TeamName, Title }
@@ -30,6 +31,14 @@ pub fn published_hunt() -> Scene {
   scene = draft_hunt()
   scene.olga.send(Server.schedule.publish(scene.hunt_id, Seen.of(spring)))
   scene
+}
+
+// Also returns Ann, of the Owls, and Bo, of the Foxes.
+pub fn running_hunt() -> (Scene, TestClient, TestClient) {
+  scene = published_hunt()
+  (ann, bo) = (scene.captain("ann", "Owls"), scene.captain("bo", "Foxes"))
+  scene.start()
+  (scene, ann, bo)
 }
 
 pub fn Scene.id(self, title: Str) -> Text { @clue_ids.get(title) else panic("no such clue") }
@@ -86,6 +95,14 @@ pub fn Scene.code(self, team: Str) -> Text { @team(team).code else panic("Olga s
 
 pub fn Scene.open_titles(self, player: TestClient) -> List<Text> {
   player.send(Server.board.cards(@hunt_id)).map(card => copy card.title)
+}
+
+pub fn Scene.clue(self, player: TestClient, title: Str) -> OpenClue {
+  player.send(Server.guessing.clue(@hunt_id, @id(title)))
+}
+
+pub fn Scene.guess(self, player: TestClient, title: Str, text: Str) -> Verdict {
+  player.send(Server.guessing.send(@hunt_id, @id(title), text))
 }
 
 // Opens one of the hunt's screens, such as "/standings".

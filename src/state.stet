@@ -147,6 +147,12 @@ pub State is saved_state.Stored {
     kept_open = tx.keeps_rule("a clue never locks again", rules.openings_stay(before, after))
     proved require kept_open
 
+    kept_fair = tx.keeps_rule(
+      "a guess is a player's own, at an open clue, in time",
+      rules.guesses_are_fair(before, after, tx),
+    )
+    proved require kept_fair
+
     kept_guesses =
       tx.keeps_rule("a guess is never changed or removed", rules.guesses_stay(before, after))
     proved require kept_guesses

@@ -139,3 +139,20 @@ test "an opened clue never locks again, and isn't deleted" {
   expect not is_allowed("olga", db => db.clues.remove(("hunt", "bell")))
   expect not is_allowed("olga", db => db.trails.put("hunt", Trail {}))
 }
+
+test "a guess is a player's own, at an open clue, in time" {
+  key: GuessKey = ("hunt", "bell", "dong", "owls")
+  now = monday + 48h
+  expect is_allowed("ann", db => db.guesses.put(key, guess("ann", now)))
+  expect not is_allowed("ann", db => db.guesses.put(key, guess("ann", now - 1ms)))
+  expect not is_allowed(each("ann", "bo"), db => db.guesses.put(key, guess("bo", now)))
+  expect not is_allowed(
+    "ann",
+    db => db.guesses.put(("hunt", "vault", "dong", "owls"), guess("ann", now)),
+  )
+  expect not is_allowed(
+    "ann",
+    now: spring.ends,
+    db => db.guesses.put(key, guess("ann", spring.ends)),
+  )
+}

@@ -12,17 +12,26 @@ import ./state { State }
 pub data Player { key id: Text, name: Text }
 
 // `code` is only there for the team's own players and the organizer.
-pub data Roster { key id: Text, name: Text, players: List<Player>, is_mine: Bool, code: Text? }
+pub data Roster {
+  key id: Text,
+  name: Text,
+  players: List<Player>,
+  is_mine: Bool,
+  may_leave: Bool,
+  code: Text?,
+}
 
 export query list(user: User, db: State, hunt_id: Text) -> List<Roster> {
   _ = access.hunt(db, user, hunt_id)
+  own_id = access.find_team(db, user, hunt_id)
   db.teams.all().under(hunt_id).to_list().map((((_, id), team)) => Roster {
     id,
     name: team.name,
     players: db.player_ids(id)
       .map(it => Player { id: it, name: account.name_of(db, it) })
       .sorted_by(it => unicode.name_key(it.name)),
-    is_mine: access.find_team(db, user, hunt_id) == id,
+    is_mine: own_id == id,
+    may_leave: own_id == id and not db.has_guessed(id),
     code: access.team_secret(db, user, hunt_id, team.code),
   })
 }
@@ -56,6 +65,10 @@ export mutation join(user: User, edit db: State, edit tx: Tx, hunt_id: Text, cod
 export mutation leave(user: User, edit db: State, hunt_id: Text, team_id: Text) {
   if access.find_team(db, user, hunt_id) != team_id {
     fail calls.not_found("You aren't on that team.")
+  }
+
+  if db.has_guessed(team_id) {
+    fail calls.forbidden("Your team has begun guessing, so only the organizer can take you off it.")
   }
 
   take_off(edit db, hunt_id, team_id, user.id)

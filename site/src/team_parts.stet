@@ -64,7 +64,7 @@ pub view TeamCard(hunt_id: Str, team: Roster, is_organizer: Bool = false) {
       }
     </ul>
     if team.code is some(code) { <Invitation hunt_id={hunt_id} code={code}/> }
-    if team.is_mine {
+    if team.may_leave {
       <button class="ghost small" on.click={await leave()}>"Leave this team"</button>
     }
   </div>

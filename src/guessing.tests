@@ -1,0 +1,127 @@
+import tasks
+import test_tabs
+import server/scenarios { anonymous, wait }
+import ./account { joined }
+import ./main { play }
+import ./scene { published_hunt, running_hunt }
+import ./schedule
+import ./teams
+
+with scenarios, test_tabs
+
+test "solving any two of three opens the next clue, for that team alone" {
+  play(() => {
+    (hunt, ann, bo) = running_hunt()
+    expect hunt.guess(ann, "Anchor", "wick") is :wrong
+    expect hunt.guess(ann, "Anchor", "HAR-BOUR!") is :right
+    expect hunt.guess(ann, "Anchor", "harbor") is :already_solved
+    expect hunt.guess(bo, "Bell", "st pauls") is :right
+    expect hunt.open_titles(ann) == ["Anchor", "Bell", "Candle"]
+    expect hunt.guess(ann, "Candle", "wick") is :right
+    expect hunt.open_titles(ann) == ["Anchor", "Bell", "Candle", "Vault"]
+    expect hunt.open_titles(bo) == ["Anchor", "Bell", "Candle"]
+  })
+}
+
+test "a repeat names the teammate who tried it first, and keeps their time" {
+  play(() => {
+    (hunt, ann, bo) = running_hunt()
+    _ = hunt.guess(ann, "Bell", "Big Ben")
+    first = hunt.clue(ann, "Bell").attempts
+    wait(1h)
+    expect hunt.guess(hunt.teammate("cy", "Owls"), "Bell", "bigben") == :already_tried("ann")
+    expect hunt.guess(bo, "Bell", "bigben") is :wrong
+    expect hunt.clue(ann, "Bell").attempts == first
+  })
+}
+
+test "a locked clue can't be read or guessed at, and looks like one that isn't there" {
+  play(() => {
+    (hunt, ann, _) = running_hunt()
+    for clue_id in [hunt.id("Vault"), "no-such-clue"] {
+      expect ann.send(Server.guessing.clue(hunt.hunt_id, clue_id)) fails e
+        and e.message == "Your team hasn't opened that clue."
+      expect ann.send(Server.guessing.send(hunt.hunt_id, clue_id, "gold")) fails e
+        and e.message == "Your team hasn't opened that clue."
+    }
+  })
+}
+
+test "only a team's players read clues or guess" {
+  play(() => {
+    (hunt, _, _) = running_hunt()
+    for outsider in [joined("mal"), copy hunt.olga] {
+      expect hunt.open_titles(outsider) fails e and e.kind is :forbidden
+      expect hunt.clue(outsider, "Bell") fails e and e.kind is :forbidden
+      expect hunt.guess(outsider, "Bell", "ring") fails e and e.kind is :forbidden
+    }
+
+    expect hunt.guess(anonymous(), "Bell", "ring") fails e and e.kind is :signed_out
+  })
+}
+
+test "guesses are only taken between the start and the end" {
+  play(() => {
+    hunt = published_hunt()
+    ann = hunt.captain("ann", "Owls")
+    expect hunt.guess(ann, "Candle", "wick") fails e and e.kind is :not_found
+    hunt.start()
+    hunt.olga.send(Server.schedule.end_now(hunt.hunt_id))
+    expect hunt.guess(ann, "Candle", "wick") fails e and e.message.contains("has ended")
+    expect hunt.open_titles(ann) == ["Anchor", "Bell", "Candle"]
+  })
+}
+
+test "after ten quick guesses a team waits, even with the right answer" {
+  play(() => {
+    (hunt, ann, bo) = running_hunt()
+    for number in 1..=10 { expect hunt.guess(ann, "Candle", "{number}") is :wrong }
+    wait(4m)
+    expect hunt.guess(hunt.teammate("cy", "Owls"), "Candle", "wick") fails e
+      and e.message.contains("10 tries")
+    expect hunt.guess(ann, "Anchor", "harbor") is :right
+      and hunt.guess(bo, "Candle", "wick") is :right
+    wait(1m)
+    expect hunt.guess(ann, "Candle", "wick") is :right
+  })
+}
+
+test "teammates who solve at the same moment get one solve for each clue, and the next opens" {
+  play(() => {
+    (hunt, ann, _) = running_hunt()
+    tries = [
+      (copy ann, "Anchor", "harbor"),
+      (hunt.teammate("cy", "Owls"), "Anchor", "harbour"),
+      (hunt.teammate("di", "Owls"), "Candle", "wick"),
+    ]
+    verdicts = simulate(
+      only: [],
+      () => tasks.map_index(3, i => hunt.guess(tries[i].0, tries[i].1, tries[i].2)),
+    )
+    expect verdicts.count(it => it is :right) == 2 and verdicts.has(:already_solved)
+    expect hunt.open_titles(ann).has("Vault")
+  })
+}
+
+test "a solve and what it opens are saved together, even if the server crashes" {
+  set_time_limit(3m)
+  play(() => {
+    (hunt, ann, _) = running_hunt()
+    _ = hunt.guess(ann, "Anchor", "harbor")
+    same_call = ann.with_header("idempotency-key", "the-guess")
+    solving = Server.guessing.send(hunt.hunt_id, hunt.id("Candle"), "wick")
+    _ = simulate(() => same_call.post_call(solving))
+    expect same_call.send(solving) is :right
+    expect hunt.clue(ann, "Candle").attempts.size == 1 and hunt.open_titles(ann).has("Vault")
+  })
+}
+
+test "nobody walks off to a rival once their team has guessed" {
+  play(() => {
+    (hunt, ann, _) = running_hunt()
+    _ = hunt.guess(ann, "Bell", "ring")
+    expect ann.send(Server.teams.leave(hunt.hunt_id, hunt.team("Owls").id)) fails e
+      and e.message.contains("only the organizer")
+    expect not hunt.tab(ann).is_visible("Leave this team")
+  })
+}
