@@ -80,3 +80,14 @@ a.tile:hover { border-color: var(--primary) }
 .or { display: flex; align-items: center; gap: .75rem }
 .or::before, .or::after { content: ""; flex: 1; border-top: 1px solid var(--border) }
 .players { display: grid; gap: .5rem; padding: 0; list-style: none }
+
+/* A team's clues */
+.clue { border-top: 3px solid var(--primary) }
+.clue h3 { font-size: 1.15rem }
+.card.solved { border-color: color-mix(in srgb, var(--success-mark) 40%, transparent); background: var(--success-soft) }
+.riddle { padding: clamp(1.25rem, 4vw, 2.5rem) }
+.riddle h2 { font-size: 1.7rem }
+.outcome { display: contents }
+.guess { display: grid; grid-template-columns: 1fr auto; gap: .5rem; align-items: start }
+.guess input, .guess button { width: 100%; height: 2.9rem; font-size: 1.1rem }
+.attempts .phrase { justify-self: start; align-self: start }

@@ -11,7 +11,10 @@ pub data Summary {
   details: Details,
   phase: Phase,
   organizer: Text,
+  clue_count: Int,
+  team_count: Int,
   is_organizer: Bool,
+  team_id: Text?,  // the user's
 }
 
 fn summary(db: State, user: User, now: Moment, id: Str, hunt: Hunt) -> Summary {
@@ -20,7 +23,10 @@ fn summary(db: State, user: User, now: Moment, id: Str, hunt: Hunt) -> Summary {
     details: hunt.details,
     phase: hunt.phase(now),
     organizer: account.name_of(db, hunt.organizer_id),
+    clue_count: db.clues.count_under(id),
+    team_count: db.teams.count_under(id),
     is_organizer: access.organizes(user, hunt),
+    team_id: access.find_team(db, user, id),
   }
 }
 

@@ -3,6 +3,8 @@
 import calls { CallError }
 import site
 import ./account_screen
+import ./board_screen
+import ./clue_screen
 import ./editor_screens
 import ./home_screen
 import ./layout { Lobby }

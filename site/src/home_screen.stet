@@ -30,7 +30,7 @@ view Home() at "/" in Shell {
 }
 
 view HuntTile(hunt: Summary) {
-  <a class="card tile" href="/hunts/{hunt.id}">
+  <a class="card tile" href={first_screen(hunt)}>
     <div class="row">
       <PhaseBadge phase={hunt.phase}/>
       <small class="muted">{dates(hunt.details)}</small>
@@ -38,9 +38,16 @@ view HuntTile(hunt: Summary) {
     <h2>{hunt.details.title}</h2>
     <p class="excerpt">{hunt.details.introduction}</p>
     <small class="muted tile-foot">
+      "{hunt.clue_count.with_noun("clue", "clues")} · {hunt.team_count.with_noun("team", "teams")} · "
       if hunt.is_organizer { "Organized by you" } else { "Organized by {hunt.organizer}" }
     </small>
   </a>
+}
+
+fn first_screen(hunt: Summary) -> Href {
+  if hunt.is_organizer { return "/hunts/{hunt.id}/trail" }
+  if hunt.team_id is not none and hunt.phase is :running { return "/hunts/{hunt.id}/clues" }
+  "/hunts/{hunt.id}"
 }
 
 const a_month = 720h

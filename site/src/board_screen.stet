@@ -1,0 +1,63 @@
+// The clues that a player's team has opened.
+import icons { Icon }
+import locale
+import widgets/relative_time { RelativeTime }
+import ../../src/board { Card }
+import ../../src/hunts
+import ./hunt_layout { HuntLayout }
+
+view Board(hunt_id: Text) at "/hunts/{hunt_id}/clues" in HuntLayout {
+  live hunt = await Server.hunts.one(hunt_id)
+  live cards = await Server.board.cards(hunt_id)
+  live unsolved = @cards.filter(card => card.solved_at is none)
+  live solved = @cards.filter(card => card.solved_at is not none)
+
+  <title>"Clues"</title>
+  if @hunt.phase is :upcoming {
+    <p class="empty">
+      "The first clues will appear here on {locale.date_time(@hunt.details.starts)}."
+    </p>
+  } else {
+    <dl class="stats card">
+      <div><dt>"To solve"</dt><dd>{@unsolved.size}</dd></div>
+      <div><dt>"Solved"</dt><dd>{@solved.size}</dd></div>
+      <div><dt>"Still hidden"</dt><dd>{max(@hunt.clue_count - @cards.size, 0)}</dd></div>
+    </dl>
+    if @cards.is_empty() {
+      <p class="empty">"The organizer hasn't written any clues yet."</p>
+    } else if @unsolved.is_empty() {
+      <p class="alert success">
+        <Icon name={icons.party_popper}/>"Your team has solved every clue!"
+      </p>
+    }
+    <Cards hunt_id={hunt_id} heading="To solve" cards={@unsolved}/>
+    <Cards hunt_id={hunt_id} heading="Solved" cards={@solved}/>
+  }
+}
+
+view Cards(hunt_id: Str, heading: Str, cards: [Card]) {
+  if not cards.is_empty() {
+    <h2>{heading}</h2>
+    <ul class="tiles" aria-label={heading}>
+      for card in cards { <li><ClueTile hunt_id={hunt_id} card={card}/></li> }
+    </ul>
+  }
+}
+
+view ClueTile(hunt_id: Str, card: Card) {
+  <a
+    class="card tile clue"
+    class.solved={card.solved_at is not none}
+    href="/hunts/{hunt_id}/clues/{card.id}"
+  >
+    <h3>{card.title}</h3>
+    if card.solved_at is some(solved_at) {
+      <small class="tile-foot success">"Solved {locale.date_time(solved_at)}"</small>
+    } else {
+      <p class="excerpt">{card.excerpt}</p>
+      <small class="tile-foot muted">
+        "Opened " <RelativeTime at={card.opened_at} is_past={true}/>
+      </small>
+    }
+  </a>
+}
