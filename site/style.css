@@ -91,3 +91,15 @@ a.tile:hover { border-color: var(--primary) }
 .guess { display: grid; grid-template-columns: 1fr auto; gap: .5rem; align-items: start }
 .guess input, .guess button { width: 100%; height: 2.9rem; font-size: 1.1rem }
 .attempts .phrase { justify-self: start; align-self: start }
+
+/* Tables */
+@media screen { .ledger { max-height: 75vh } }
+.ledger { background: var(--card) }
+tr:has(.mine) { --row-background: var(--selected) }
+.rank { display: inline-grid; place-items: center; min-width: 1.8rem; height: 1.8rem; border-radius: 1rem; font-weight: 600 }
+.rank-1, .rank-2, .rank-3 { color: #2b2113 }
+.rank-1 { background: #f2c94c }
+.rank-2 { background: #d5d7db }
+.rank-3 { background: #e5b08a }
+.tally { display: inline-grid; grid-template-columns: clamp(4rem, 16vw, 14rem) 4.2rem; gap: .5rem; align-items: center }
+.tally progress { width: 100% }

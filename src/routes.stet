@@ -9,6 +9,7 @@ import ./hunts
 import ./people
 import ./reset
 import ./schedule
+import ./standings
 import ./state { database }
 import ./teams
 import ./writing
@@ -29,6 +30,7 @@ pub fn add(edit router: backend.Router) {
   people.add_routes(edit router)
   reset.add_routes(edit router)
   schedule.add_routes(edit router)
+  standings.add_routes(edit router)
   teams.add_routes(edit router)
   writing.add_routes(edit router)
   backend.add_sign_out(edit router, database)

@@ -13,6 +13,7 @@ import ./people_screen
 import ./reset_screens
 import ./settings_screen
 import ./sign_in { SignInForm }
+import ./standings_screen
 import ./teams_screen
 import ./trail_screen
 

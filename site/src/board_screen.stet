@@ -4,11 +4,14 @@ import locale
 import widgets/relative_time { RelativeTime }
 import ../../src/board { Card }
 import ../../src/hunts
+import ../../src/standings
 import ./hunt_layout { HuntLayout }
 
 view Board(hunt_id: Text) at "/hunts/{hunt_id}/clues" in HuntLayout {
   live hunt = await Server.hunts.one(hunt_id)
   live cards = await Server.board.cards(hunt_id)
+  live ranked = await Server.standings.list(hunt_id)
+  live own = @ranked.first_where(it => it.team_id == @hunt.team_id and it.solved > 0)
   live unsolved = @cards.filter(card => card.solved_at is none)
   live solved = @cards.filter(card => card.solved_at is not none)
 
@@ -22,6 +25,12 @@ view Board(hunt_id: Text) at "/hunts/{hunt_id}/clues" in HuntLayout {
       <div><dt>"To solve"</dt><dd>{@unsolved.size}</dd></div>
       <div><dt>"Solved"</dt><dd>{@solved.size}</dd></div>
       <div><dt>"Still hidden"</dt><dd>{max(@hunt.clue_count - @cards.size, 0)}</dd></div>
+      <div>
+        <dt>"Rank"</dt>
+        <dd>
+          if @own is some(own) { "{own.rank} of {@ranked.size}" } else { "–" }
+        </dd>
+      </div>
     </dl>
     if @cards.is_empty() {
       <p class="empty">"The organizer hasn't written any clues yet."</p>

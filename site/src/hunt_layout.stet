@@ -27,6 +27,9 @@ pub view HuntLayout(hunt_id: Text, children: view()) at "/hunts/{hunt_id}" in Sh
           <Icon name={icons.waypoints}/>"Clues"
         </Section>
       }
+      <Section name="standings" href="/hunts/{hunt_id}/standings">
+        <Icon name={icons.trophy}/>"Standings"
+      </Section>
       <Section name="teams" href="/hunts/{hunt_id}/teams">
         <Icon name={icons.users}/>"Teams"
       </Section>

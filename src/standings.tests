@@ -1,0 +1,46 @@
+import test_tabs { BrowserTab, css }
+import server/scenarios { becomes_true, wait }
+import ./main { play }
+import ./scene { published_hunt, running_hunt }
+
+with scenarios, test_tabs
+
+pub fn column(tab: BrowserTab, number: Int) -> List<Text> {
+  tab.texts(css("tbody tr:not([aria-hidden]) > :nth-child({number})"))
+}
+
+test "the standings go by clues solved and then by who got there first, as it happens" {
+  play(() => {
+    (hunt, ann, bo) = running_hunt()
+    _ = hunt.captain("cy", "Elks")
+
+    // The Owls solve first, but the Foxes get to two first.
+    for (player, title, answer) in [
+      (copy ann, "Anchor", "harbor"),
+      (copy bo, "Candle", "wick"),
+      (copy bo, "Anchor", "harbor"),
+      (copy ann, "Candle", "wick"),
+    ] {
+      wait(1h)
+      _ = hunt.guess(player, title, answer)
+    }
+
+    tab = hunt.tab(ann, "/standings")
+    expect column(tab, 1) == ["1", "2", "–"]
+    expect column(tab, 2) == ["Foxes", "Owls (you)", "Elks"]
+    expect column(tab, 3) == ["2 of 5", "2 of 5", "0 of 5"]
+    expect column(tab, 4)[0].starts_with("Mar 1, 2027, 12:00")
+      and column(tab, 4)[1].starts_with("Mar 1, 2027, 1:00")
+    expect hunt.tab(ann, "/clues").texts(css(".stats dd"))[3] == "2 of 3"
+
+    _ = hunt.guess(ann, "Vault", "gold")
+    expect becomes_true(3s, () => column(tab, 2) == ["Owls (you)", "Foxes", "Elks"])
+  })
+}
+
+test "standings with no teams say so" {
+  play(() => {
+    hunt = published_hunt()
+    expect hunt.tab(hunt.olga, "/standings").is_visible("There are no teams yet.")
+  })
+}
