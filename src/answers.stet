@@ -47,7 +47,7 @@ pub fn remove_all(edit db: State, hunt_id: Str, clue_id: Str) {
   }
 }
 
-fn remove_unsent(edit db: State, key: AnswerKey) {
+pub fn remove_unsent(edit db: State, key: AnswerKey) {
   if db.guesses.count_under(key) > 0 {
     fail calls.invalid("A team has been given credit for that answer, so it has to stay.")
   }

@@ -7,6 +7,7 @@ import ./board
 import ./guessing
 import ./hunts
 import ./people
+import ./repair
 import ./reset
 import ./schedule
 import ./standings
@@ -28,6 +29,7 @@ pub fn add(edit router: backend.Router) {
   guessing.add_routes(edit router)
   hunts.add_routes(edit router)
   people.add_routes(edit router)
+  repair.add_routes(edit router)
   reset.add_routes(edit router)
   schedule.add_routes(edit router)
   standings.add_routes(edit router)

@@ -8,8 +8,10 @@ import ./board
 import ./guessing { OpenClue, Verdict }
 import ./hunts { spring }
 import ./people { invited }
+import ./repair
 import ./rows { TeamName, Title }
 import ./schedule
+import ./standings
 import ./teams { Roster }
 import ./writing { ClueForm, WrittenClue }
 
@@ -103,6 +105,15 @@ pub fn Scene.clue(self, player: TestClient, title: Str) -> OpenClue {
 
 pub fn Scene.guess(self, player: TestClient, title: Str, text: Str) -> Verdict {
   player.send(Server.guessing.send(@hunt_id, @id(title), text))
+}
+
+pub fn Scene.accept(self, title: Str, text: Str) {
+  @olga.send(Server.repair.accept(@hunt_id, @id(title), text))
+}
+
+// Returns each team's rank, name and number of solves, as in "1 Owls 3".
+pub fn Scene.table(self) -> List<Text> {
+  @olga.send(Server.standings.list(@hunt_id)).map(it => "{it.rank} {it.team} {it.solved}")
 }
 
 // Opens one of the hunt's screens, such as "/standings".

@@ -1,0 +1,103 @@
+import tasks
+import test_tabs
+import server/scenarios { kill, start, wait }
+import ./account { signed_in }
+import ./main { play }
+import ./scene { running_hunt }
+import ./schedule
+
+with scenarios, test_tabs
+
+test "an accepted guess counts from when it was first sent, and opens what it earned" {
+  play(() => {
+    (hunt, ann, bo) = running_hunt()
+    _ = (hunt.guess(bo, "Anchor", "harbor"), hunt.guess(ann, "Anchor", "harbor"))
+    _ = hunt.guess(ann, "Bell", "Saint Paul’s")
+    first_sent = hunt.clue(ann, "Bell").attempts[0].sent_at
+    wait(1h)
+    _ = hunt.guess(bo, "Bell", "st pauls")
+    wait(1h)
+    _ = hunt.guess(ann, "Bell", "SAINT PAULS")
+    expect hunt.table() == ["1 Foxes 2", "2 Owls 1"]
+
+    hunt.accept("Bell", "saintpauls")
+    kill()
+    start([])
+    expect hunt.table() == ["1 Owls 2", "2 Foxes 2"]
+    bell = hunt.clue(ann, "Bell")
+    expect bell.solved_at == first_sent and bell.attempts[0].mark is :accepted_later
+    expect hunt.open_titles(ann).has("Vault")
+    expect hunt.guess(hunt.captain("cy", "Elks"), "Bell", "Saint Pauls") is :right
+  })
+}
+
+test "a preview says what accepting would do, and doesn't do it" {
+  play(() => {
+    (hunt, ann, bo) = running_hunt()
+    (cy, _) = (hunt.captain("cy", "Elks"), hunt.captain("di", "Idlers"))
+    _ = (hunt.guess(ann, "Candle", "flame"), hunt.guess(cy, "Candle", "flame"))
+    _ = (hunt.guess(bo, "Candle", "wick"), hunt.guess(ann, "Candle", "wick"))
+    (anns, cys) =
+      (hunt.clue(ann, "Candle").attempts[1].sent_at, hunt.clue(cy, "Candle").attempts[0].sent_at)
+    expect hunt.olga.send(Server.repair.preview(hunt.hunt_id, hunt.id("Candle"), "Flame")) == [
+      Effect { team: "Owls", gain: :earlier_time(anns), old_rank: 2, new_rank: 1 },
+      Effect { team: "Elks", gain: :solve(cys), old_rank: none, new_rank: 2 },
+      Effect { team: "Foxes", gain: :nothing, old_rank: 1, new_rank: 3 },
+    ]
+    expect hunt.table() == ["1 Foxes 1", "2 Owls 1", "3 Elks 0", "3 Idlers 0"]
+    hunt.accept("Candle", "Flame")
+    expect hunt.table() == ["1 Owls 1", "2 Elks 1", "3 Foxes 1", "4 Idlers 0"]
+  })
+}
+
+test "a guess that races its own acceptance counts either way" {
+  play(() => {
+    (hunt, ann, _) = running_hunt()
+    _ = hunt.guess(ann, "Anchor", "harbor")
+    _ = simulate(only: [], () => tasks.map_index(2, i => {
+      if i == 0 { hunt.accept("Candle", "flame") } else { _ = hunt.guess(ann, "Candle", "flame") }
+    }))
+
+    expect hunt.table()[0] == "1 Owls 2" and hunt.open_titles(ann).has("Vault")
+  })
+}
+
+test "a clue can still be repaired after the hunt has ended" {
+  play(() => {
+    (hunt, _, bo) = running_hunt()
+    _ = hunt.guess(bo, "Candle", "flame")
+    hunt.olga.send(Server.schedule.end_now(hunt.hunt_id))
+    hunt.accept("Candle", "flame")
+    expect hunt.table() == ["1 Foxes 1", "2 Owls 0"]
+    expect hunt.accept("Candle", "FLAME") fails e and e.message.contains("already")
+  })
+}
+
+test "an answer can be withdrawn unless a team has sent it, or it's the last" {
+  play(() => {
+    (hunt, ann, _) = running_hunt()
+    (olga, hunt_id, anchor) = (hunt.olga, hunt.hunt_id, hunt.id("Anchor"))
+    _ = hunt.guess(ann, "Anchor", "harbor")
+    expect olga.send(Server.repair.withdraw(hunt_id, anchor, "harbor")) fails e
+      and e.message.contains("given credit")
+    expect olga.send(Server.repair.withdraw(hunt_id, hunt.id("Candle"), "wick")) fails e
+      and e.message.contains("needs an answer")
+    olga.send(Server.repair.withdraw(hunt_id, anchor, "harbour"))
+    expect hunt.written("Anchor").answers.size == 1 and hunt.written("Candle").answers.size == 1
+  })
+}
+
+test "nobody else accepts, withdraws or tries out an answer" {
+  play(() => {
+    (hunt, ann, _) = running_hunt()
+    (hunt_id, anchor) = (hunt.hunt_id, hunt.id("Anchor"))
+    for other in [ann, signed_in("admin")] {
+      expect other.send(Server.repair.accept(hunt_id, anchor, "port")) fails e
+        and e.kind is :forbidden
+      expect other.send(Server.repair.preview(hunt_id, anchor, "port")) fails e
+        and e.kind is :forbidden
+      expect other.send(Server.repair.withdraw(hunt_id, anchor, "harbor")) fails e
+        and e.kind is :forbidden
+    }
+  })
+}
