@@ -32,6 +32,8 @@ fieldset[name=code] { display: contents }
 /* Forms */
 .sheet { width: 100%; max-width: 48rem }
 .tight { --gap: .35rem }
+.entry { display: grid; grid-template-columns: minmax(0, 1fr) auto; gap: .5rem; align-items: start }
+.entry input { width: 100% }
 .field-row { display: grid; grid-template-columns: repeat(auto-fit, minmax(13.5rem, 1fr)); gap: 1rem }
 
 /* Grids of hunts, clues and teams */
@@ -88,8 +90,7 @@ a.tile:hover { border-color: var(--primary) }
 .riddle { padding: clamp(1.25rem, 4vw, 2.5rem) }
 .riddle h2 { font-size: 1.7rem }
 .outcome { display: contents }
-.guess { display: grid; grid-template-columns: 1fr auto; gap: .5rem; align-items: start }
-.guess input, .guess button { width: 100%; height: 2.9rem; font-size: 1.1rem }
+.guess input, .guess button { height: 2.9rem; font-size: 1.1rem }
 .attempts .phrase { justify-self: start; align-self: start }
 
 /* Tables */

@@ -1,6 +1,6 @@
 import tasks
-import test_tabs
-import server/scenarios { kill, start, wait }
+import test_tabs { css }
+import server/scenarios { becomes_true, kill, start, wait }
 import ./account { signed_in }
 import ./main { play }
 import ./scene { running_hunt }
@@ -99,5 +99,31 @@ test "nobody else accepts, withdraws or tries out an answer" {
       expect other.send(Server.repair.withdraw(hunt_id, anchor, "harbor")) fails e
         and e.kind is :forbidden
     }
+  })
+}
+
+test "the organizer adds an answer in the editor, and sees who gains before agreeing" {
+  play(() => {
+    (hunt, ann, bo) = running_hunt()
+    _ = hunt.guess(ann, "Anchor", "port")
+    wait(2h)
+    _ = (hunt.guess(bo, "Anchor", "harbor"), hunt.guess(ann, "Candle", "wick"))
+    olga = hunt.tab(hunt.olga, "/trail/{hunt.id("Anchor")}")
+    anns = hunt.tab(ann, "/clues/{hunt.id("Anchor")}")
+    olga.type("Another answer", "?")
+    olga.click("Add")
+    expect olga.has_text(css("aside"), "An answer needs at least one letter or digit.")
+
+    olga.type("Another answer", "Port")
+    olga.click("Add")
+    expect olga.texts(css(".effects strong, .effects .badge"))
+      == ["Owls", "Up from 2 to 1", "Foxes", "Down from 1 to 2"]
+    expect olga.has_text(css(".effects"), "Solves it, as of Mar 1, 2027, 9:00")
+    olga.click("Accept it")
+    expect becomes_true(3s, () => anns.is_visible("Accepted later"))
+
+    wait(1s)
+    olga.click("Remove harbour")
+    expect olga.texts(css("aside li > *")) == ["harbor", "Sent by 1 team", "Port", "Sent by 1 team"]
   })
 }

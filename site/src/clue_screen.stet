@@ -60,7 +60,7 @@ view GuessForm(hunt_id: Str, clue_id: Str) {
       form.reset()
     }
   >
-    <div class="guess">
+    <div class="entry guess">
       <div>
         <input
           name="text"

@@ -6,6 +6,7 @@ import widgets/dialog
 import widgets/toasts
 import ../../src/hunts
 import ../../src/writing { ClueForm, WrittenClue }
+import ./answers_card { AnswersCard }
 import ./clue_fields { GateFields, WordingFields }
 import ./hunt_layout { HuntLayout }
 
@@ -55,6 +56,7 @@ view EditClue(hunt_id: Text, clue_id: Text) at "/hunts/{hunt_id}/trail/{clue_id}
     <div class="with-aside">
       <ClueEditor hunt_id={hunt_id} clue={clue} earlier={@clues[..at]} key={clue.id}/>
       <aside class="stack">
+        <AnswersCard hunt_id={hunt_id} clue={clue} key={clue.id}/>
         <DeleteButton hunt_id={hunt_id} clue={clue}/>
       </aside>
     </div>
