@@ -75,6 +75,8 @@ a.tile:hover { border-color: var(--primary) }
 .trail-row { display: grid; flex: 1; grid-template-columns: repeat(auto-fit, minmax(min(15rem, 100%), 1fr)); gap: .4rem 1.5rem; align-items: center; min-width: 0 }
 .trail-row h3 { font-size: 1.1rem }
 .trail-row h3 a { text-decoration: none }
+.reach { display: flex; align-items: center; gap: .6rem }
+.reach progress { width: 7rem }
 .answers { --gap: .35rem }
 
 /* Teams */
@@ -104,3 +106,5 @@ tr:has(.mine) { --row-background: var(--selected) }
 .rank-3 { background: #e5b08a }
 .tally { display: inline-grid; grid-template-columns: clamp(4rem, 16vw, 14rem) 4.2rem; gap: .5rem; align-items: center }
 .tally progress { width: 100% }
+.verdicts { display: flex; justify-content: end; gap: .25rem }
+.accepting { width: 36rem }

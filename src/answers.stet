@@ -13,7 +13,10 @@ pub data Accepted { key text: Phrase, sent_count: Int }
 pub fn of_clue(db: State, user: User, hunt_id: Str, clue_id: Str) -> List<Accepted> {
   saved =
     db.answers.all().under((hunt_id, clue_id)).to_list().sorted_by(((_, answer)) => answer.id[..])
-  saved.map(((key, answer)) => Accepted { text: access.answer_text(db, user, hunt_id, answer), sent_count: db.guesses.count_under(key) })
+  saved.map(((key, answer)) => Accepted {
+    text: access.answer_text(db, user, hunt_id, answer),
+    sent_count: db.guesses.count_under(key),
+  })
 }
 
 // Saves the answers of a new clue, which are typed one to a line.

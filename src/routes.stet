@@ -9,6 +9,7 @@ import ./hunts
 import ./people
 import ./repair
 import ./reset
+import ./review
 import ./schedule
 import ./standings
 import ./state { database }
@@ -31,6 +32,7 @@ pub fn add(edit router: backend.Router) {
   people.add_routes(edit router)
   repair.add_routes(edit router)
   reset.add_routes(edit router)
+  review.add_routes(edit router)
   schedule.add_routes(edit router)
   standings.add_routes(edit router)
   teams.add_routes(edit router)

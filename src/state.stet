@@ -25,6 +25,9 @@ pub type State {
 
   pub guesses: store.Table<GuessKey, Guess, store.InMemory, GuessIndexes> = store.Table(),
   pub openings: store.Table<OpeningKey, Moment, store.InMemory, OpeningIndexes> = store.Table(),
+
+  // When the organizer set each wrong guess aside.
+  pub dismissed: store.Table<AnswerKey, Moment> = store.Table(),
 }
 
 pub State is store.Tables
@@ -114,6 +117,7 @@ pub State is saved_state.Stored {
       players: _,
       guesses: _,
       openings: _,
+      dismissed: _,
     } = after
 
     tx.guard_rule("only an admin sets someone else's name", rules.only_own_name(before, after, tx))

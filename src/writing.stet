@@ -4,6 +4,7 @@ import server/backend { Tx, User }
 import server/private_rows { Private }
 import ./access
 import ./answers
+import ./credit
 import ./opening
 import ./rows { Clue, ClueText, Title }
 import ./state { State }
@@ -12,14 +13,26 @@ import ./trail { Gate, Step, Trail, first_out_of_order }
 // What the clue editor's form holds. A clue with no sources is open from the start.
 pub data ClueForm { title: Title, text: ClueText, sources: List<Text> = [], needed: Int = 1 }
 
-pub data WrittenClue { key id: Text, form: ClueForm, answers: List<answers.Accepted> }
+pub data WrittenClue {
+  key id: Text,
+  form: ClueForm,
+  answers: List<answers.Accepted>,
+  opened_count: Int,
+  solved_count: Int,
+}
 
 // Gives all of a hunt's clues, in order.
 export query list(user: User, db: State, hunt_id: Text) -> List<WrittenClue> {
-  access.own_trail(db, user, hunt_id).steps.map(step => WrittenClue {
+  steps = access.own_trail(db, user, hunt_id).steps
+  teams = db.teams.all().under(hunt_id).keys()
+  steps.map(step => WrittenClue {
     id: step.clue_id,
     form: form_for(access.own_clue(db, user, hunt_id, step.clue_id), step.gate),
     answers: answers.of_clue(db, user, hunt_id, step.clue_id),
+    opened_count: db.opened_count(step.clue_id),
+    solved_count: teams.count(
+      ((_, id)) => credit.solved_at(db, hunt_id, id, step.clue_id) is not none
+    ),
   })
 }
 

@@ -19,7 +19,11 @@ pub view AcceptDialog(hunt_id: Str, proposal: Proposal, on.close) {
       }
     >
       <h2>"Accept “{proposal.text}” for {proposal.clue}?"</h2>
-      if @effects is some(effects) { <Effects effects={effects}/> } else { <p class="muted">"Reworking the standings…"</p> }
+      if @effects is some(effects) {
+        <Effects effects={effects}/>
+      } else {
+        <p class="muted">"Reworking the standings…"</p>
+      }
       <footer>
         <button type="button" on.click={on.close()}>"Cancel"</button>
         <button class="primary" disabled={@effects is none}>"Accept it"</button>
@@ -54,6 +58,7 @@ fn describe_gain(effect: Effect) -> Text {
 
 view RankChange(effect: Effect) {
   new = effect.new_rank else return
+
   match effect.old_rank {
     none => <span class="badge success">"Enters at {new}"</span>
     some(was) if new < was => <span class="badge success">"Up from {was} to {new}"</span>

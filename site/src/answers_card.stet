@@ -20,7 +20,9 @@ pub view AnswersCard(hunt_id: Str, clue: WrittenClue) {
         <li>
           <span class="phrase">{answer.text}</span>
           if answer.sent_count > 0 {
-            <small class="muted end">"Sent by {answer.sent_count.with_noun("team", "teams")}"</small>
+            <small class="muted end">
+              "Sent by {answer.sent_count.with_noun("team", "teams")}"
+            </small>
           } else if clue.answers.size > 1 {
             <button
               class="ghost small end"
@@ -33,10 +35,26 @@ pub view AnswersCard(hunt_id: Str, clue: WrittenClue) {
         </li>
       }
     </ul>
-    <form class="entry" on.submit={await propose(form); form.reset()}>
-      <div><input name="text" aria-label="Another answer" placeholder="Another answer" autocomplete="off" required/></div>
+    <form
+      class="entry"
+      on.submit={
+        await propose(form)
+        form.reset()
+      }
+    >
+      <div>
+        <input
+          name="text"
+          aria-label="Another answer"
+          placeholder="Another answer"
+          autocomplete="off"
+          required
+        />
+      </div>
       <button>"Add"</button>
     </form>
   </div>
-  if @proposal is some(proposal) { <AcceptDialog hunt_id={hunt_id} proposal={proposal} on.close={@proposal = none}/> }
+  if @proposal is some(proposal) {
+    <AcceptDialog hunt_id={hunt_id} proposal={proposal} on.close={@proposal = none}/>
+  }
 }

@@ -11,6 +11,7 @@ import ./layout { Lobby }
 import ./overview_screen
 import ./people_screen
 import ./reset_screens
+import ./review_screen
 import ./settings_screen
 import ./sign_in { SignInForm }
 import ./standings_screen

@@ -22,6 +22,9 @@ pub view HuntLayout(hunt_id: Text, children: view()) at "/hunts/{hunt_id}" in Sh
         <Section name="trail" href="/hunts/{hunt_id}/trail">
           <Icon name={icons.waypoints}/>"Clues"
         </Section>
+        <Section name="review" href="/hunts/{hunt_id}/review">
+          <Icon name={icons.search_check}/>"Review"
+        </Section>
       } else if @hunt.team_id is not none {
         <Section name="clues" href="/hunts/{hunt_id}/clues">
           <Icon name={icons.waypoints}/>"Clues"

@@ -55,6 +55,14 @@ view ClueRow(hunt_id: Str, clue: WrittenClue, gate: Str) {
     <div class="row answers">
       for answer in clue.answers { <span class="phrase">{answer.text}</span> }
     </div>
+    <small class="reach muted">
+      if clue.opened_count == 0 {
+        "Not opened yet"
+      } else {
+        <progress aria-hidden="true" value={clue.solved_count} max={clue.opened_count}></progress>
+        "Solved by {clue.solved_count} of {clue.opened_count}"
+      }
+    </small>
   </div>
 }
 

@@ -1,0 +1,79 @@
+import test_tabs { css }
+import server/scenarios { wait }
+import ./main { play }
+import ./scene { Scene, running_hunt }
+import ./standings { column }
+
+with scenarios, test_tabs
+
+fn hunt_with_guesses() -> Scene {
+  (hunt, ann, bo) = running_hunt()
+  _ = (hunt.guess(bo, "Candle", "Flame"), hunt.guess(ann, "Candle", "FLAME!"))
+  _ = (hunt.guess(ann, "Bell", "flame"), hunt.guess(ann, "Candle", "beeswax"))
+  _ = hunt.guess(bo, "Anchor", "harbor")
+  hunt
+}
+
+fn listed(hunt: Scene, query: Query) -> List<Text> {
+  hunt.olga.send(Server.review.list(hunt.hunt_id, :waiting, query)).rows.map(it => Text(it.text))
+}
+
+test "wrong guesses are grouped, with the most shared first, until one is accepted" {
+  play(() => {
+    hunt = hunt_with_guesses()
+    tab = hunt.tab(hunt.olga, "/review")
+    expect column(tab, 2) == ["Flame", "beeswax", "flame"]
+    expect column(tab, 3) == ["Candle", "Candle", "Bell"]
+    expect column(tab, 4) == ["Foxes and Owls", "Owls", "Owls"]
+
+    tab.click("Accept Flame for Candle")
+    expect tab.texts(css(".effects .badge")) == ["Stays at 1", "Enters at 2"]
+    tab.click("Accept it")
+    expect column(tab, 2) == ["beeswax", "flame"] and hunt.table() == ["1 Foxes 2", "2 Owls 1"]
+  })
+}
+
+test "dismissed guesses wait in a pile of their own, and can be restored" {
+  play(() => {
+    hunt = hunt_with_guesses()
+    tab = hunt.tab(hunt.olga, "/review")
+    tab.click(css("thead input"))
+    tab.click("Dismiss 3 selected")
+    expect tab.is_visible("There are no guesses here.")
+    tab.click("Dismissed")
+    wait(1s)
+    tab.click("Restore beeswax for Candle")
+    expect column(tab, 2) == ["Flame", "flame"] and listed(hunt, Query {}) == ["beeswax"]
+  })
+}
+
+test "the list can be searched, filtered, sorted and paged" {
+  play(() => {
+    hunt = hunt_with_guesses()
+    expect listed(hunt, Query { search: "WAX" }) == ["beeswax"]
+    expect listed(hunt, Query { filter: "clue:{hunt.id("Bell")}" }) == ["flame"]
+    expect listed(hunt, Query { sort: "first_sent" }) == ["Flame", "flame", "beeswax"]
+    expect listed(hunt, Query { sort: "clue" }) == ["flame", "Flame", "beeswax"]
+    expect listed(hunt, Query { sort: "-text", page: 2, page_size: 2 }) == ["beeswax"]
+  })
+}
+
+test "the organizer's list of clues says how many teams have solved each" {
+  play(() => {
+    hunt = hunt_with_guesses()
+    expect hunt.tab(hunt.olga, "/trail").texts(css(".reach"))[..4]
+      == ["Solved by 1 of 2", "Solved by 0 of 2", "Solved by 0 of 2", "Not opened yet"]
+  })
+}
+
+test "a player can't see or sort the wrong guesses" {
+  play(() => {
+    (hunt, ann, _) = running_hunt()
+    picks = [Pick { clue_id: hunt.id("Bell"), text: "ring" }]
+    expect ann.send(Server.review.list(hunt.hunt_id, :waiting, Query {})) fails e
+      and e.kind is :forbidden
+    expect ann.send(Server.review.move_to(hunt.hunt_id, :dismissed, picks)) fails e
+      and e.kind is :forbidden
+    expect hunt.tab(ann, "/review").is_visible("Only this hunt's organizer can do that.")
+  })
+}
