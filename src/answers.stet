@@ -22,9 +22,7 @@ pub fn of_clue(db: State, user: User, hunt_id: Str, clue_id: Str) -> List<Accept
 // Saves the answers of a new clue, which are typed one to a line.
 pub fn add_lines(edit db: State, edit tx: Tx, hunt_id: Str, clue_id: Str, lines: Str) {
   for line in lines.lines() {
-    invariant every saved: AnswerKey {
-      old db.answers.row(saved) is none or db.answers.row(saved) is not none
-    }
+    invariant all_stay(old db, db)
 
     if line.is_blank() { continue }
     text = Phrase.of(line.trim())
@@ -38,6 +36,10 @@ pub fn add_lines(edit db: State, edit tx: Tx, hunt_id: Str, clue_id: Str, lines:
       })
     }
   }
+}
+
+pub spec fn all_stay(before: State, after: State) -> Bool {
+  every key: AnswerKey { before.answers.row(key) is none or after.answers.row(key) is not none }
 }
 
 pub fn remove_all(edit db: State, hunt_id: Str, clue_id: Str) {

@@ -10,6 +10,7 @@ import ./people
 import ./repair
 import ./reset
 import ./review
+import ./sample
 import ./schedule
 import ./standings
 import ./state { database }
@@ -33,6 +34,7 @@ pub fn add(edit router: backend.Router) {
   repair.add_routes(edit router)
   reset.add_routes(edit router)
   review.add_routes(edit router)
+  sample.add_routes(edit router)
   schedule.add_routes(edit router)
   standings.add_routes(edit router)
   teams.add_routes(edit router)

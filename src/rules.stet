@@ -33,11 +33,12 @@ pub fn only_own_hunts(before: State, after: State, tx: Tx) -> Bool {
 
 // ## Clues
 
+// A hunt's organizer never changes, and going by `after` lets a hunt be added with its clues.
 pub fn only_own_clues(before: State, after: State, tx: Tx) -> Bool {
-  after.trails.all_changes(before.trails, (hunt_id, _, _) => organizes(before, tx, hunt_id))
-    and after.clues.all_changes(before.clues, (key, _, _) => organizes(before, tx, key.0))
-    and after.answers.all_changes(before.answers, (key, _, _) => organizes(before, tx, key.0))
-    and after.dismissed.all_changes(before.dismissed, (key, _, _) => organizes(before, tx, key.0))
+  after.trails.all_changes(before.trails, (hunt_id, _, _) => organizes(after, tx, hunt_id))
+    and after.clues.all_changes(before.clues, (key, _, _) => organizes(after, tx, key.0))
+    and after.answers.all_changes(before.answers, (key, _, _) => organizes(after, tx, key.0))
+    and after.dismissed.all_changes(before.dismissed, (key, _, _) => organizes(after, tx, key.0))
 }
 
 fn organizes(db: State, tx: Tx, hunt_id: Str) -> Bool {

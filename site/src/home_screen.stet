@@ -5,6 +5,7 @@ import router
 import ../../src/account
 import ../../src/hunts { Summary }
 import ../../src/rows { Details }
+import ../../src/sample
 import ./hunt_parts { DetailsFields, PhaseBadge, dates }
 import ./layout { Shell }
 
@@ -17,6 +18,9 @@ view Home() at "/" in Shell {
       <h1>"Hunts"</h1>
       <p>"Gather a team, solve a clue, and see where it leads."</p>
     </hgroup>
+    if @may_create and not @all_hunts.any(hunt => hunt.is_organizer) {
+      <button on.click={hunt_id = await Server.sample.load(); router.push("/hunts/{hunt_id}/trail")}>"Try a sample"</button>
+    }
     if @may_create {
       <a class="button primary" href="/new-hunt"><Icon name={icons.plus}/>"New hunt"</a>
     }
