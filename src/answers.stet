@@ -39,7 +39,9 @@ pub fn add_lines(edit db: State, edit tx: Tx, hunt_id: Str, clue_id: Str, lines:
 }
 
 pub spec fn all_stay(before: State, after: State) -> Bool {
-  every key: AnswerKey { before.answers.row(key) is none or after.answers.row(key) is not none }
+  every key: AnswerKey {
+    before.answers.row(key) is none or after.answers.row(key) is not none
+  }
 }
 
 pub fn remove_all(edit db: State, hunt_id: Str, clue_id: Str) {

@@ -92,3 +92,17 @@ test "a team is told that a clue was reworded only if it had already opened it" 
     expect hunt.clue(hunt.captain("cy", "Elks"), "Bell").revised_at is none
   })
 }
+
+test "a team's map has only what it has opened, and the organizer's has everything" {
+  play(() => {
+    (hunt, ann, _) = running_hunt()
+    _ = (hunt.guess(ann, "Anchor", "harbor"), hunt.guess(ann, "Candle", "wick"))
+    (anns, olgas) = (hunt.tab(ann, "/clues"), hunt.tab(hunt.olga, "/trail"))
+    expect anns.texts(css(".stop-title")) == ["Anchor", "Bell", "Candle", "Vault"]
+    expect anns.texts(css(".stop-note")) == ["Solved", "To solve", "Solved", "To solve"]
+    expect anns.count(css(".way")) == 3 and anns.count(css(".way.walked")) == 2
+    expect olgas.texts(css(".stop-note"))[2..] == ["Start", "Needs 2 of 3", "Needs 1 of 1"]
+    anns.click("Vault on the map")
+    expect anns.is_visible("The riddle of the Vault.")
+  })
+}

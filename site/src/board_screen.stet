@@ -6,6 +6,7 @@ import ../../src/board { Card }
 import ../../src/hunts
 import ../../src/standings
 import ./hunt_layout { HuntLayout }
+import ./trail_map { Stop, TrailMap }
 
 view Board(hunt_id: Text) at "/hunts/{hunt_id}/clues" in HuntLayout {
   live hunt = await Server.hunts.one(hunt_id)
@@ -40,6 +41,10 @@ view Board(hunt_id: Text) at "/hunts/{hunt_id}/clues" in HuntLayout {
       </p>
     }
     <Cards hunt_id={hunt_id} heading="To solve" cards={@unsolved}/>
+    if @cards.any(card => not card.sources.is_empty()) {
+      <h2>"Your trail so far"</h2>
+      <TrailMap stops={@cards.map(card => stop_for(hunt_id, card))}/>
+    }
     <Cards hunt_id={hunt_id} heading="Solved" cards={@solved}/>
   }
 }
@@ -69,4 +74,15 @@ view ClueTile(hunt_id: Str, card: Card) {
       </small>
     }
   </a>
+}
+
+fn stop_for(hunt_id: Str, card: Card) -> Stop {
+  Stop {
+    id: card.id,
+    title: card.title,
+    note: if card.solved_at is none { "To solve" } else { "Solved" },
+    sources: card.sources,
+    link: "/hunts/{hunt_id}/clues/{card.id}",
+    is_solved: card.solved_at is not none,
+  }
 }

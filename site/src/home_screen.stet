@@ -19,7 +19,14 @@ view Home() at "/" in Shell {
       <p>"Gather a team, solve a clue, and see where it leads."</p>
     </hgroup>
     if @may_create and not @all_hunts.any(hunt => hunt.is_organizer) {
-      <button on.click={hunt_id = await Server.sample.load(); router.push("/hunts/{hunt_id}/trail")}>"Try a sample"</button>
+      <button
+        on.click={
+          hunt_id = await Server.sample.load()
+          router.push("/hunts/{hunt_id}/trail")
+        }
+      >
+        "Try a sample"
+      </button>
     }
     if @may_create {
       <a class="button primary" href="/new-hunt"><Icon name={icons.plus}/>"New hunt"</a>

@@ -4,6 +4,7 @@ import locale
 import extra/sortable { Sortable }
 import ../../src/writing { WrittenClue }
 import ./hunt_layout { HuntLayout }
+import ./trail_map { Stop, TrailMap }
 
 view TrailScreen(hunt_id: Text) at "/hunts/{hunt_id}/trail" in HuntLayout {
   live saved = await Server.writing.list(hunt_id)
@@ -30,6 +31,7 @@ view TrailScreen(hunt_id: Text) at "/hunts/{hunt_id}/trail" in HuntLayout {
       "Write a few clues that are open from the start, and then the ones that they lead to."
     </p>
   } else {
+    <TrailMap stops={@saved.map(clue => stop_for(hunt_id, clue))}/>
     <Sortable
       class="trail"
       items={@clues}
@@ -73,6 +75,21 @@ fn describe_gate(clue: WrittenClue, clues: [WrittenClue]) -> Text {
     needed if needed == titles.size => "Opens after {locale.list(titles)}"
     1 => "Opens after {locale.list(titles, :disjunction)}"
     needed => "Opens after any {needed} of {locale.list(titles)}"
+  }
+}
+
+fn stop_for(hunt_id: Str, clue: WrittenClue) -> Stop {
+  form = clue.form
+  Stop {
+    id: clue.id,
+    title: form.title,
+    note: if form.sources.is_empty() {
+      "Start"
+    } else {
+      "Needs {form.needed} of {form.sources.size}"
+    },
+    sources: form.sources,
+    link: "/hunts/{hunt_id}/trail/{clue.id}",
   }
 }
 
