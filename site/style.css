@@ -9,17 +9,18 @@
   --paper: light-dark(#faf6ee, #171412);
 }
 
-body, .shell { background: var(--paper) }
+html, body, .shell { background: var(--paper) }
 main { overflow-wrap: anywhere }
 h1 { font-size: 2rem }
-h2 { font-size: 1.3rem }
+h2 { font: 600 1.4rem/1.25 var(--font-heading) }
+h3 { font: 600 1.2rem/1.25 var(--font-heading) }
 
 .brand { font: 600 1.15rem var(--font-heading) }
-.brand svg { color: var(--primary-text) }
 
 /* Signing in */
 .lobby > .brand { display: grid; justify-items: center; gap: .5rem; margin-top: 6vh; font-size: 1.9rem; color: inherit; text-decoration: none }
 .lobby > .brand svg { width: 3.5rem; height: 3.5rem }
+.lobby h1 { font-size: 1.4rem }
 .lobby > .pitch { text-align: center; margin-inline: auto }
 .sign-in { width: 100%; max-width: 24rem; margin-inline: auto }
 .signed-out { visibility: hidden }
@@ -54,16 +55,19 @@ a.tile:hover { border-color: var(--primary) }
 .sections a[aria-current] { color: var(--primary-text); box-shadow: inset 0 -2px var(--primary-text) }
 
 .with-aside { display: grid; grid-template-columns: minmax(0, 1fr) 21rem; gap: 1.5rem; align-items: start }
+.with-aside > aside > .button { width: 100% }
 .prose { max-width: none; font: 1.2rem/1.6 var(--font-heading); white-space: pre-wrap }
 .facts { display: grid; grid-template-columns: 1fr; gap: .6rem }
-.facts > div { display: flex; justify-content: space-between; gap: 1rem }
+.facts > div { display: flex; justify-content: space-between; align-items: baseline; gap: 1rem }
 .how { display: grid; gap: .3rem }
 
 @media (width < 52rem) {
   h1 { font-size: 1.6rem }
   .with-aside { grid-template-columns: minmax(0, 1fr) }
-  .sections { gap: 0 }
-  .sections a { padding-inline: .5rem }
+  .sections { gap: 0; font-size: .85rem }
+  .sections a { flex: auto; justify-content: center; padding-inline: .25rem }
+  .stats.card { grid-template-columns: repeat(4, auto); gap: .5rem }
+  .stats.card dd { font-size: 1.4rem }
   .sections svg { display: none }
   .countdown { width: 100% }
 }
@@ -72,8 +76,8 @@ a.tile:hover { border-color: var(--primary) }
 .phrase { padding: .1rem .45rem; border-radius: .3rem; background: var(--secondary); font: 500 .9rem/1.5 ui-monospace, Menlo, Consolas, monospace }
 
 /* The organizer's list of clues */
-.trail-row { display: grid; flex: 1; grid-template-columns: repeat(auto-fit, minmax(min(15rem, 100%), 1fr)); gap: .4rem 1.5rem; align-items: center; min-width: 0 }
-.trail-row h3 { font-size: 1.1rem }
+.trail-row { display: grid; flex: 1; grid-template-columns: repeat(auto-fit, minmax(min(15rem, 100%), 1fr)); gap: .4rem 1.5rem; align-items: center; min-width: 0; padding-block: .55rem }
+.trail-row h3 { margin: 0 }
 .trail-row h3 a { text-decoration: none }
 .reach { display: flex; align-items: center; gap: .6rem }
 .reach progress { width: 7rem }
@@ -86,8 +90,8 @@ a.tile:hover { border-color: var(--primary) }
 .players { display: grid; gap: .5rem; padding: 0; list-style: none }
 
 /* A team's clues */
+.stats.card > div { padding-top: 0; border: 0 }
 .clue { border-top: 3px solid var(--primary) }
-.clue h3 { font-size: 1.15rem }
 .card.solved { border-color: color-mix(in srgb, var(--success-mark) 40%, transparent); background: var(--success-soft) }
 .riddle { padding: clamp(1.25rem, 4vw, 2.5rem) }
 .riddle h2 { font-size: 1.7rem }
@@ -97,9 +101,10 @@ a.tile:hover { border-color: var(--primary) }
 
 /* Tables */
 @media screen { .ledger { max-height: 75vh } }
-.ledger { background: var(--card) }
-tr:has(.mine) { --row-background: var(--selected) }
-.rank { display: inline-grid; place-items: center; min-width: 1.8rem; height: 1.8rem; border-radius: 1rem; font-weight: 600 }
+tr:has(.mine) { --row-background: var(--warning-soft) }
+.standings tr > :first-child { text-align: start }
+.standings th:first-child button { flex-direction: row }
+.rank { margin-inline-end: .75rem; display: inline-grid; place-items: center; min-width: 1.8rem; height: 1.8rem; border-radius: 1rem; font-weight: 600 }
 .rank-1, .rank-2, .rank-3 { color: #2b2113 }
 .rank-1 { background: #f2c94c }
 .rank-2 { background: #d5d7db }

@@ -102,6 +102,7 @@ test "a team's map has only what it has opened, and the organizer's has everythi
     expect anns.texts(css(".stop-note")) == ["Solved", "To solve", "Solved", "To solve"]
     expect anns.count(css(".way")) == 3 and anns.count(css(".way.walked")) == 2
     expect olgas.texts(css(".stop-note"))[2..] == ["Start", "Needs 2 of 3", "Needs 1 of 1"]
+    expect anns.bounding_box("Vault on the map").width > 100.0
     anns.click("Vault on the map")
     expect anns.is_visible("The riddle of the Vault.")
   })

@@ -26,15 +26,15 @@ test "the standings go by clues solved and then by who got there first, as it ha
     }
 
     tab = hunt.tab(ann, "/standings")
-    expect column(tab, 1) == ["1", "2", "–"]
-    expect column(tab, 2) == ["Foxes", "Owls (you)", "Elks"]
-    expect column(tab, 3) == ["2 of 5", "2 of 5", "0 of 5"]
-    expect column(tab, 4)[0].starts_with("Mar 1, 2027, 12:00")
-      and column(tab, 4)[1].starts_with("Mar 1, 2027, 1:00")
+    expect tab.texts(css(".rank")) == ["1", "2", "–"]
+    expect tab.texts(css(".team-name")) == ["Foxes", "Owls (you)", "Elks"]
+    expect column(tab, 2) == ["2 of 5", "2 of 5", "0 of 5"]
+    expect column(tab, 3)[0].starts_with("Mar 1, 2027, 12:00")
+      and column(tab, 3)[1].starts_with("Mar 1, 2027, 1:00")
     expect hunt.tab(ann, "/clues").texts(css(".stats dd"))[3] == "2 of 3"
 
     _ = hunt.guess(ann, "Vault", "gold")
-    expect becomes_true(3s, () => column(tab, 2) == ["Owls (you)", "Foxes", "Elks"])
+    expect becomes_true(3s, () => tab.texts(css(".team-name")) == ["Owls (you)", "Foxes", "Elks"])
   })
 }
 

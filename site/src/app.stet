@@ -7,7 +7,7 @@ import ./board_screen
 import ./clue_screen
 import ./editor_screens
 import ./home_screen
-import ./layout { Lobby }
+import ./layout { Layout, Lobby }
 import ./overview_screen
 import ./people_screen
 import ./reset_screens
@@ -23,13 +23,17 @@ const config = site.Config {}
 
 // This takes a screen's place if there's no such address, or if a query that the screen awaits is
 // refused.
-view ErrorPage(error: CallError) at else in Lobby {
-  // If a session has just ended, the layout is already offering a sign-in.
-  if error.kind is :signed_out and not Server.session_ended {
-    <p class="pitch muted">"Gather a team, solve a clue, and see where it leads."</p>
-    <SignInForm/>
-  } else {
-    <h1>{error.message}</h1>
-    <a href="/">"Go to the hunts"</a>
-  }
+view ErrorPage(error: CallError) at else in Layout {
+  <Lobby>
+    // If a session has just ended, the layout is already offering a sign-in.
+    if error.kind is :signed_out and not Server.session_ended {
+      <p class="pitch muted">"Gather a team, solve a clue, and see where it leads."</p>
+      <SignInForm/>
+    } else {
+      <div class="card stack sign-in">
+        <h1>{error.message}</h1>
+        <a href="/">"Go to the hunts"</a>
+      </div>
+    }
+  </Lobby>
 }

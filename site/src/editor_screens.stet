@@ -57,7 +57,13 @@ view EditClue(hunt_id: Text, clue_id: Text) at "/hunts/{hunt_id}/trail/{clue_id}
       <ClueEditor hunt_id={hunt_id} clue={clue} earlier={@clues[..at]} key={clue.id}/>
       <aside class="stack">
         <AnswersCard hunt_id={hunt_id} clue={clue} key={clue.id}/>
-        <DeleteButton hunt_id={hunt_id} clue={clue}/>
+        if clue.opened_count == 0 {
+          <DeleteButton hunt_id={hunt_id} clue={clue}/>
+        } else {
+          <small class="muted">
+            "This clue stays open for the {clue.opened_count.with_noun("team", "teams")} that reached it, whatever you change."
+          </small>
+        }
       </aside>
     </div>
   } else {

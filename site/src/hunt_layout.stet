@@ -58,7 +58,9 @@ view Section(name: Str, children: view(), ...a) {
 view Countdown(hunt: Summary) {
   <p class="countdown muted end">
     match hunt.phase {
-      :draft => "Only you can see this hunt"
+      :draft => <span>
+        "Only you can see this until you " <a href="/hunts/{hunt.id}/settings">"publish it"</a>
+      </span>
       :upcoming => <span>"Starts " <RelativeTime at={hunt.details.starts}/></span>
       :running => <span>"Ends " <RelativeTime at={hunt.details.ends}/></span>
       :ended => <span>"Ended " <RelativeTime at={hunt.details.ends} is_past={true}/></span>

@@ -23,7 +23,9 @@ pub view Layout(children: view()) {
 }
 
 // Goes around the screens that need no account.
-pub view Lobby(children: view()) in Layout {
+pub view LobbyLayout(children: view()) in Layout { <Lobby>children()</Lobby> }
+
+pub view Lobby(children: view()) {
   <main class="flow narrow lobby">
     <Brand/>
     children()

@@ -11,13 +11,10 @@ pub data Plan { width: Int, height: Int, spots: Map<Text, Spot> }
 pub const column_width = 270
 pub const row_height = 76
 
-// A small hunt is given this much room, so that it isn't blown up to fill the frame.
-const least_width = 1080
-
 // Each place has to come after its sources.
 pub fn plan(places: [Place]) -> Plan {
   columns = into_columns(places)
-  width = max(columns.size * column_width, least_width)
+  width = columns.size * column_width
   height = ((columns.map(it => it.size).max() else 0) + 1) * row_height
   var spots = Map<Text, Spot>()
   for across, ids in columns {
@@ -56,7 +53,7 @@ test "a clue is placed past its furthest source, and columns are centered" {
     Place { id: "d", sources: ["b", "c"] },
   ])
 
-  expect (found.width, found.height) == (1080, 228)
+  expect (found.width, found.height) == (810, 228)
   expect found.spots.map((id, spot) => "{id} {spot.x} {spot.y}")
-    == ["a 270 76", "c 270 152", "b 540 114", "d 810 114"]
+    == ["a 135 76", "c 135 152", "b 405 114", "d 675 114"]
 }

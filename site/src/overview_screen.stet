@@ -19,6 +19,9 @@ view Overview(hunt_id: Text, code: Text = "") at "/hunts/{hunt_id}" in HuntLayou
     </div>
     <aside class="stack">
       if @rosters.first_where(it => it.is_mine) is some(team) {
+        if @hunt.phase is :running {
+          <a class="button primary" href="/hunts/{hunt_id}/clues">"Go to your clues"</a>
+        }
         <TeamCard hunt_id={hunt_id} team={team}/>
       } else if @hunt.phase is :draft {
         <NextStage hunt={@hunt}/>

@@ -84,7 +84,7 @@ view Review(
       }
     </tabs.Tabs>
   </header>
-  <tabs.Panel id="piles">
+  <tabs.Panel id="piles" class="card">
     <DataTable
       table={@table}
       label="Wrong guesses"

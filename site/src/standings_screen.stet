@@ -1,30 +1,44 @@
 // The standings.
 import locale
 import extra/data_table
-import ../../src/hunts
+import ../../src/hunts { Summary }
 import ../../src/standings { Standing }
 import ./hunt_layout { HuntLayout }
 
 view Standings(hunt_id: Text) at "/hunts/{hunt_id}/standings" in HuntLayout {
   live hunt = await Server.hunts.one(hunt_id)
   live rows = await Server.standings.list(hunt_id)
+
+  <title>"Standings"</title>
+  <div class="card stack">
+    <StandingsTable hunt={@hunt} rows={@rows}/>
+    <small class="muted">"Teams rank by clues solved, and then by who got there first."</small>
+  </div>
+}
+
+view StandingsTable(hunt: Summary, rows: List<Standing>) {
   live columns = [
-    data_table.column("rank", "Rank", width: 90),
-    data_table.column("team", "Team", cell_class: "card-top"),
+    data_table.column("rank", "Team"),
     data_table.column("solved", "Solved"),
     data_table.column("reached_at", "Got there", numeric: true),
   ]
   live table =
-    data_table.table(@rows, row => row.team_id, @columns, default_sort: "rank", is_paged: false)
+    data_table.table(rows, row => row.team_id, @columns, default_sort: "rank", is_paged: false)
 
-  <title>"Standings"</title>
-  <p class="muted">"Teams rank by clues solved, and then by who got there first."</p>
-  <data_table.Table table={@table} label="Standings" empty="There are no teams yet." class="ledger">
+  <data_table.Table
+    table={@table}
+    label="Standings"
+    empty="There are no teams yet."
+    cards={false}
+    class="ledger standings"
+  >
     view cell(row, field) {
       match field {
-        "rank" => <Rank standing={row}/>
-        "team" => <TeamName standing={row} is_mine={@hunt.team_id == row.team_id}/>
-        "solved" => <Tally solved={row.solved} clue_count={@hunt.clue_count}/>
+        "rank" => {
+          <Rank standing={row}/>
+          <TeamName standing={row} is_mine={hunt.team_id == row.team_id}/>
+        }
+        "solved" => <Tally solved={row.solved} clue_count={hunt.clue_count}/>
         else => if row.reached_at is some(at) {
           {locale.date_time(at, :medium, :medium)}
         } else {
@@ -44,8 +58,10 @@ view Rank(standing: Standing) {
 }
 
 view TeamName(standing: Standing, is_mine: Bool) {
-  <strong class.mine={is_mine}>{standing.team}</strong>
-  if is_mine { <small class="muted">" (you)"</small> }
+  <span class="team-name" class.mine={is_mine}>
+    <strong>{standing.team}</strong>
+    if is_mine { <span class="muted">" (you)"</span> }
+  </span>
 }
 
 view Tally(solved: Int, clue_count: Int) {

@@ -14,12 +14,16 @@ pub data Stop {
 
 const box_width = 196
 const box_height = 54
+const most_height = 540
 
 pub view TrailMap(stops: [Stop]) {
   live plan = map_layout.plan(stops.map(stop => Place { id: stop.id, sources: stop.sources }))
 
   <Zoomable label="Map of the hunt" class="map">
-    <svg viewBox="0 0 {@plan.width} {@plan.height}">
+    <svg
+      viewBox="0 0 {@plan.width} {@plan.height}"
+      style.max-height="{min(@plan.height, most_height)}px"
+    >
       for stop in stops {
         to = @plan.spots.get(stop.id) else continue
         for source in stops if stop.sources.has(source.id) {
@@ -49,20 +53,18 @@ view Way(from: Spot, to: Spot, is_walked: Bool) {
 }
 
 view StopBox(stop: Stop, spot: Spot) {
-  <a
-    class="stop"
-    class.solved={stop.is_solved}
-    href={stop.link}
-    aria-label="{stop.title} on the map"
-  >
-    <rect
-      x={spot.x - box_width / 2}
-      y={spot.y - box_height / 2}
-      width={box_width}
-      height={box_height}
-      rx="10"
-    />
-    <text class="stop-title" x={spot.x} y={spot.y - 3}>{unicode.truncate(stop.title, 21)}</text>
-    <text class="stop-note" x={spot.x} y={spot.y + 16}>{stop.note}</text>
-  </a>
+  // A link at the top of a view would be made as HTML, which an svg doesn't draw.
+  <g class="stop" class.solved={stop.is_solved}>
+    <a href={stop.link} aria-label="{stop.title} on the map">
+      <rect
+        x={spot.x - box_width / 2}
+        y={spot.y - box_height / 2}
+        width={box_width}
+        height={box_height}
+        rx="10"
+      />
+      <text class="stop-title" x={spot.x} y={spot.y - 3}>{unicode.truncate(stop.title, 21)}</text>
+      <text class="stop-note" x={spot.x} y={spot.y + 16}>{stop.note}</text>
+    </a>
+  </g>
 }
