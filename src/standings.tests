@@ -33,6 +33,10 @@ test "the standings go by clues solved and then by who got there first, as it ha
       and column(tab, 3)[1].starts_with("Mar 1, 2027, 1:00")
     expect hunt.tab(ann, "/clues").texts(css(".stats dd"))[3] == "2 of 3"
 
+    // The chart spans four hours, and the Foxes solved after two and three of them.
+    expect tab.texts(css(".legend")) == ["Foxes", "Owls"] and tab.is_visible("2 solved")
+    expect tab.attribute(css(".line.series-0"), "d") == "M 0 1000 H 500 V 500 H 750 V 0 H 1000"
+
     _ = hunt.guess(ann, "Vault", "gold")
     expect becomes_true(3s, () => tab.texts(css(".team-name")) == ["Owls (you)", "Foxes", "Elks"])
   })

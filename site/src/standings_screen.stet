@@ -4,6 +4,7 @@ import extra/data_table
 import ../../src/hunts { Summary }
 import ../../src/standings { Standing }
 import ./hunt_layout { HuntLayout }
+import ./race_chart { RaceChart }
 
 view Standings(hunt_id: Text) at "/hunts/{hunt_id}/standings" in HuntLayout {
   live hunt = await Server.hunts.one(hunt_id)
@@ -14,6 +15,7 @@ view Standings(hunt_id: Text) at "/hunts/{hunt_id}/standings" in HuntLayout {
     <StandingsTable hunt={@hunt} rows={@rows}/>
     <small class="muted">"Teams rank by clues solved, and then by who got there first."</small>
   </div>
+  <RaceChart standings={@rows} starts={@hunt.details.starts}/>
 }
 
 view StandingsTable(hunt: Summary, rows: List<Standing>) {
@@ -29,7 +31,6 @@ view StandingsTable(hunt: Summary, rows: List<Standing>) {
     table={@table}
     label="Standings"
     empty="There are no teams yet."
-    cards={false}
     class="ledger standings"
   >
     view cell(row, field) {
