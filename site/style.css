@@ -113,3 +113,10 @@ tr:has(.mine) { --row-background: var(--warning-soft) }
 .tally progress { width: 100% }
 .verdicts { display: flex; justify-content: end; gap: .25rem }
 .accepting { width: 36rem }
+
+/* News */
+.news { display: grid; gap: .9rem; padding: 0; list-style: none }
+.news li { display: grid; grid-template-columns: auto minmax(0, 1fr) auto; gap: .6rem; align-items: start; margin: 0 }
+.news li > svg { margin-top: .2rem }
+.news p { margin: 0 }
+.card > ul:not(:has(li)) { display: none }

@@ -15,6 +15,8 @@ test "each route keeps users apart" with scenarios {
     // Anyone may look at a published hunt, and start a team in it.
     :shared("/_calls/hunts/list"),
     :shared("/_calls/hunts/one"),
+    :shared("/_calls/news/list"),
+    :shared("/_calls/standings/list"),
     :shared("/_calls/teams/list"),
     :shared("/_calls/teams/create"),
   ])

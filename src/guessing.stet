@@ -18,6 +18,7 @@ pub data Attempt { key text: Text, player: Text, sent_at: Moment, mark: Mark }
 pub data OpenClue {
   title: Text,
   text: Text,
+  hints: List<Text>,
   revised_at: Moment?,  // if that was after the team opened it
   solved_at: Moment?,
   attempts: List<Attempt>,  // the whole team's, newest first
@@ -31,6 +32,7 @@ export query clue(user: User, db: State, hunt_id: Text, clue_id: Text) -> OpenCl
   OpenClue {
     title: found.title,
     text: found.text,
+    hints: found.hints.map(hint => Text(hint.text)),
     revised_at: if found.revised_at is some(at) and at > opened_at { at } else { none },
     solved_at: credit.solved_at(db, hunt_id, team_id, clue_id),
     attempts: guesses.map(((key, guess)) => Attempt {
@@ -44,7 +46,7 @@ export query clue(user: User, db: State, hunt_id: Text, clue_id: Text) -> OpenCl
 
 fn mark(db: State, key: GuessKey, guess: Guess) -> Mark {
   answer = db.answers.get((key.0, key.1, key.2)) else return :wrong
-  if answer.accepted_at > guess.sent_at { :accepted_later } else { :right }
+  if guess.came_before(answer) { :accepted_later } else { :right }
 }
 
 // Only a guess that's `right` or `wrong` is saved. The others couldn't change the team's time.

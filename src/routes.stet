@@ -6,6 +6,8 @@ import ./account_mail
 import ./board
 import ./guessing
 import ./hunts
+import ./news
+import ./notes
 import ./people
 import ./repair
 import ./reset
@@ -30,6 +32,8 @@ pub fn add(edit router: backend.Router) {
   board.add_routes(edit router)
   guessing.add_routes(edit router)
   hunts.add_routes(edit router)
+  news.add_routes(edit router)
+  notes.add_routes(edit router)
   people.add_routes(edit router)
   repair.add_routes(edit router)
   reset.add_routes(edit router)

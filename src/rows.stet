@@ -37,6 +37,13 @@ pub fn Hunt.phase(self, now: Moment) -> Phase {
   }
 }
 
+pub type NoteText = Text
+  where not it.is_blank() and it.char_count() <= 1_000,
+    "Write something, in up to 1,000 characters."
+
+// An announcement or a hint.
+pub data Note { text: NoteText, posted_at: Moment }
+
 // ## Clues
 
 pub type ClueText = Text
@@ -44,7 +51,7 @@ pub type ClueText = Text
     "Fill this in, with up to 10,000 characters."
 
 // `revised_at` is when the organizer last changed what a team reads.
-pub data Clue { title: Title, text: ClueText, revised_at: Moment? = none }
+pub data Clue { title: Title, text: ClueText, hints: List<Note> = [], revised_at: Moment? = none }
 
 // An answer or a guess, as it was typed.
 pub type Phrase = Text
@@ -64,3 +71,5 @@ pub data Team { name: TeamName, code: Private<Text> }
 // The first time that a team sent a text. The text belongs to the team. Whether it's right isn't
 // saved, since that can change.
 pub data Guess { player_id: Text, text: Private<Phrase>, sent_at: Moment }
+
+pub fn Guess.came_before(self, answer: Answer) -> Bool { @sent_at < answer.accepted_at }

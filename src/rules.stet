@@ -38,6 +38,10 @@ pub fn only_own_clues(before: State, after: State, tx: Tx) -> Bool {
   after.trails.all_changes(before.trails, (hunt_id, _, _) => organizes(after, tx, hunt_id))
     and after.clues.all_changes(before.clues, (key, _, _) => organizes(after, tx, key.0))
     and after.answers.all_changes(before.answers, (key, _, _) => organizes(after, tx, key.0))
+    and after.announcements.all_changes(
+      before.announcements,
+      (key, _, _) => organizes(after, tx, key.0),
+    )
     and after.dismissed.all_changes(before.dismissed, (key, _, _) => organizes(after, tx, key.0))
 }
 

@@ -6,7 +6,7 @@ import server/saved_state
 import server/store
 import ./credit
 import ./roles { Role }
-import ./rows { Answer, Clue, Guess, Hunt, Team, UserName }
+import ./rows { Answer, Clue, Guess, Hunt, Note, Team, UserName }
 import ./rules
 import ./trail { Trail }
 
@@ -14,6 +14,7 @@ pub type State {
   // By user id. Show these to others, and not email addresses.
   pub names: store.Table<Text, UserName> = store.Table(),
   pub hunts: store.Table<Text, Hunt, store.InMemory, HuntIndexes> = store.Table(),  // by id
+  pub announcements: store.Table<(Text, Text), Note> = store.Table(),  // by hunt and id
   pub trails: store.Table<Text, Trail> = store.Table(),  // by hunt
   pub clues: store.Table<(Text, Text), Private<Clue>> = store.Table(),  // by hunt and id
   pub answers: store.Table<AnswerKey, Answer> = store.Table(),
@@ -110,6 +111,7 @@ pub State is saved_state.Stored {
     State {
       names: _,
       hunts: _,
+      announcements: _,
       trails: _,
       clues: _,
       answers: _,
@@ -131,7 +133,7 @@ pub State is saved_state.Stored {
     proved require kept_hunts
 
     kept_clues = tx.keeps_rule(
-      "only its organizer writes a hunt's clues",
+      "only its organizer writes a hunt's clues and notes",
       rules.only_own_clues(before, after, tx),
     )
     proved require kept_clues

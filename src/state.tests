@@ -84,9 +84,12 @@ test "a hunt begins by itself only at its start, and never goes back" {
   expect not is_allowed("olga", db => db.hunts.put("hunt", published))
 }
 
-test "only its organizer writes a hunt's clues" {
+test "only its organizer writes a hunt's clues and notes" {
   user_id = each("olga", "ann")
   is_olga = user_id == "olga"
+  note = Note { text: "Hello", posted_at: monday }
+  expect is_olga == is_allowed(user_id, db => db.announcements.put(("hunt", "new"), note))
+  expect is_olga == is_allowed(user_id, db => db.dismissed.put(("hunt", "bell", "dong"), monday))
   expect is_olga == is_allowed(user_id, db => db.clues.put(("hunt", "new"), clue_in("hunt")))
   expect is_olga
     == is_allowed(user_id, db => db.answers.put(("hunt", "bell", "toll"), answer("toll")))

@@ -17,6 +17,7 @@ pub data WrittenClue {
   key id: Text,
   form: ClueForm,
   answers: List<answers.Accepted>,
+  hints: List<Text>,
   opened_count: Int,
   solved_count: Int,
 }
@@ -25,14 +26,18 @@ pub data WrittenClue {
 export query list(user: User, db: State, hunt_id: Text) -> List<WrittenClue> {
   steps = access.own_trail(db, user, hunt_id).steps
   teams = db.teams.all().under(hunt_id).keys()
-  steps.map(step => WrittenClue {
-    id: step.clue_id,
-    form: form_for(access.own_clue(db, user, hunt_id, step.clue_id), step.gate),
-    answers: answers.of_clue(db, user, hunt_id, step.clue_id),
-    opened_count: db.opened_count(step.clue_id),
-    solved_count: teams.count(
-      ((_, id)) => credit.solved_at(db, hunt_id, id, step.clue_id) is not none
-    ),
+  steps.map(step => {
+    (id, clue) = (step.clue_id, access.own_clue(db, user, hunt_id, step.clue_id))
+    WrittenClue {
+      id,
+      form: form_for(clue, step.gate),
+      answers: answers.of_clue(db, user, hunt_id, id),
+      hints: clue.hints.map(hint => Text(hint.text)),
+      opened_count: db.opened_count(id),
+      solved_count: teams.count(
+        ((_, team_id)) => credit.solved_at(db, hunt_id, team_id, id) is not none
+      ),
+    }
   })
 }
 

@@ -3,18 +3,18 @@ import icons { Icon }
 import locale
 import widgets/relative_time { RelativeTime }
 import ../../src/board { Card }
-import ../../src/hunts
-import ../../src/standings
+import ../../src/hunts { Summary }
+import ../../src/news
+import ../../src/standings { Standing }
 import ./hunt_layout { HuntLayout }
+import ./news_card { NewsCard }
 import ./trail_map { Stop, TrailMap }
 
 view Board(hunt_id: Text) at "/hunts/{hunt_id}/clues" in HuntLayout {
   live hunt = await Server.hunts.one(hunt_id)
   live cards = await Server.board.cards(hunt_id)
   live ranked = await Server.standings.list(hunt_id)
-  live own = @ranked.first_where(it => it.team_id == @hunt.team_id and it.solved > 0)
-  live unsolved = @cards.filter(card => card.solved_at is none)
-  live solved = @cards.filter(card => card.solved_at is not none)
+  live items = await Server.news.list(hunt_id)
 
   <title>"Clues"</title>
   if @hunt.phase is :upcoming {
@@ -22,31 +22,47 @@ view Board(hunt_id: Text) at "/hunts/{hunt_id}/clues" in HuntLayout {
       "The first clues will appear here on {locale.date_time(@hunt.details.starts)}."
     </p>
   } else {
-    <dl class="stats card">
-      <div><dt>"To solve"</dt><dd>{@unsolved.size}</dd></div>
-      <div><dt>"Solved"</dt><dd>{@solved.size}</dd></div>
-      <div><dt>"Still hidden"</dt><dd>{max(@hunt.clue_count - @cards.size, 0)}</dd></div>
-      <div>
-        <dt>"Rank"</dt>
-        <dd>
-          if @own is some(own) { "{own.rank} of {@ranked.size}" } else { "–" }
-        </dd>
-      </div>
-    </dl>
-    if @cards.is_empty() {
-      <p class="empty">"The organizer hasn't written any clues yet."</p>
-    } else if @unsolved.is_empty() {
-      <p class="alert success">
-        <Icon name={icons.party_popper}/>"Your team has solved every clue!"
-      </p>
-    }
-    <Cards hunt_id={hunt_id} heading="To solve" cards={@unsolved}/>
-    if @cards.any(card => not card.sources.is_empty()) {
-      <h2>"Your trail so far"</h2>
-      <TrailMap stops={@cards.map(card => stop_for(hunt_id, card))}/>
-    }
-    <Cards hunt_id={hunt_id} heading="Solved" cards={@solved}/>
+    <Figures hunt={@hunt} cards={@cards} ranked={@ranked}/>
+    <div class="with-aside">
+      <div class="stack"><Clues hunt_id={hunt_id} cards={@cards}/></div>
+      <aside><NewsCard hunt_id={hunt_id} items={@items}/></aside>
+    </div>
   }
+}
+
+view Figures(hunt: Summary, cards: [Card], ranked: [Standing]) {
+  solved = cards.count(card => card.solved_at is not none)
+  own = ranked.first_where(it => it.team_id == hunt.team_id and it.solved > 0)
+
+  <dl class="stats card">
+    <div><dt>"To solve"</dt><dd>{cards.size - solved}</dd></div>
+    <div><dt>"Solved"</dt><dd>{solved}</dd></div>
+    <div><dt>"Still hidden"</dt><dd>{max(hunt.clue_count - cards.size, 0)}</dd></div>
+    <div>
+      <dt>"Rank"</dt>
+      <dd>
+        if own is some(team) { "{team.rank} of {ranked.size}" } else { "–" }
+      </dd>
+    </div>
+  </dl>
+}
+
+view Clues(hunt_id: Str, cards: [Card]) {
+  live unsolved = cards.filter(card => card.solved_at is none)
+  live solved = cards.filter(card => card.solved_at is not none)
+
+  if cards.is_empty() {
+    <p class="empty">"The organizer hasn't written any clues yet."</p>
+  } else if @unsolved.is_empty() {
+    // A hunt has no dead ends, so none can still be hidden.
+    <p class="alert success"><Icon name={icons.party_popper}/>"Your team has solved every clue!"</p>
+  }
+  <Cards hunt_id={hunt_id} heading="To solve" cards={@unsolved}/>
+  if cards.any(card => not card.sources.is_empty()) {
+    <h2>"Your trail so far"</h2>
+    <TrailMap stops={cards.map(card => stop_for(hunt_id, card))}/>
+  }
+  <Cards hunt_id={hunt_id} heading="Solved" cards={@solved}/>
 }
 
 view Cards(hunt_id: Str, heading: Str, cards: [Card]) {

@@ -19,6 +19,9 @@ view ClueScreen(hunt_id: Text, clue_id: Text) at "/hunts/{hunt_id}/clues/{clue_i
       <article class="card stack riddle">
         <h2>{@clue.title}</h2>
         <p class="prose">{@clue.text}</p>
+        for hint in @clue.hints {
+          <p class="alert warning hint"><Icon name={icons.lightbulb}/>"Hint: {hint}"</p>
+        }
         if @clue.revised_at is some(at) {
           <small class="warning">
             "The organizer changed this clue " <RelativeTime at={at} is_past={true}/> "."

@@ -8,6 +8,7 @@ import ../../src/hunts
 import ../../src/writing { ClueForm, WrittenClue }
 import ./answers_card { AnswersCard }
 import ./clue_fields { GateFields, WordingFields }
+import ./hints_card { HintsCard }
 import ./hunt_layout { HuntLayout }
 
 view NewClue(hunt_id: Text) at "/hunts/{hunt_id}/trail/new" in HuntLayout {
@@ -57,6 +58,7 @@ view EditClue(hunt_id: Text, clue_id: Text) at "/hunts/{hunt_id}/trail/{clue_id}
       <ClueEditor hunt_id={hunt_id} clue={clue} earlier={@clues[..at]} key={clue.id}/>
       <aside class="stack">
         <AnswersCard hunt_id={hunt_id} clue={clue} key={clue.id}/>
+        <HintsCard hunt_id={hunt_id} clue={clue} key={clue.id}/>
         if clue.opened_count == 0 {
           <DeleteButton hunt_id={hunt_id} clue={clue}/>
         } else {

@@ -1,13 +1,16 @@
 // A hunt's front page.
 import locale
 import ../../src/hunts { Summary }
+import ../../src/news
 import ../../src/teams
 import ./hunt_layout { HuntLayout }
+import ./news_card { NewsCard }
 import ./settings_screen { NextStage }
 import ./team_parts { JoinCard, TeamCard }
 
 view Overview(hunt_id: Text, code: Text = "") at "/hunts/{hunt_id}" in HuntLayout {
   live hunt = await Server.hunts.one(hunt_id)
+  live items = await Server.news.list(hunt_id)
   live rosters = await Server.teams.list(hunt_id)
 
   <div class="with-aside">
@@ -15,6 +18,7 @@ view Overview(hunt_id: Text, code: Text = "") at "/hunts/{hunt_id}" in HuntLayou
       if not @hunt.details.introduction.is_blank() {
         <p class="card prose">{@hunt.details.introduction}</p>
       }
+      <NewsCard hunt_id={hunt_id} items={@items} is_organizer={@hunt.is_organizer}/>
       <HowItWorks/>
     </div>
     <aside class="stack">
