@@ -95,6 +95,7 @@ a.tile:hover { border-color: var(--primary) }
 .card.solved { border-color: color-mix(in srgb, var(--success-mark) 40%, transparent); background: var(--success-soft) }
 .riddle { padding: clamp(1.25rem, 4vw, 2.5rem) }
 .riddle h2 { font-size: 1.7rem }
+.picture { overflow: hidden; border-radius: var(--radius) }
 .outcome { display: contents }
 .guess input, .guess button { height: 2.9rem; font-size: 1.1rem }
 .attempts .phrase { justify-self: start; align-self: start }

@@ -142,6 +142,12 @@ pub fn opened_clue(db: State, user: User, hunt_id: Str, clue_id: Str) -> Clue {
   fail calls.not_found("Your team hasn't opened that clue.")
 }
 
+// For what the organizer and the players fetch from the same address.
+pub fn readable_clue(db: State, user: User, hunt_id: Str, clue_id: Str) -> Clue {
+  if organizes(user, hunt(db, user, hunt_id)) { return own_clue(db, user, hunt_id, clue_id) }
+  opened_clue(db, user, hunt_id, clue_id)
+}
+
 // Returns the id of the team for which the user may guess at this clue now.
 pub fn guessing_team(db: State, user: User, hunt_id: Str, clue_id: Str, now: Moment) -> Text {
   _ = opened_clue(db, user, hunt_id, clue_id)

@@ -7,6 +7,7 @@ import ./account
 import ./answers
 import ./credit
 import ./opening
+import ./pictures
 import ./rows { Guess, Phrase }
 import ./state { GuessKey, State }
 
@@ -18,6 +19,7 @@ pub data Attempt { key text: Text, player: Text, sent_at: Moment, mark: Mark }
 pub data OpenClue {
   title: Text,
   text: Text,
+  picture: Int?,  // its version, if there is one
   hints: List<Text>,
   revised_at: Moment?,  // if that was after the team opened it
   solved_at: Moment?,
@@ -32,6 +34,7 @@ export query clue(user: User, db: State, hunt_id: Text, clue_id: Text) -> OpenCl
   OpenClue {
     title: found.title,
     text: found.text,
+    picture: pictures.version(found),
     hints: found.hints.map(hint => Text(hint.text)),
     revised_at: if found.revised_at is some(at) and at > opened_at { at } else { none },
     solved_at: credit.solved_at(db, hunt_id, team_id, clue_id),

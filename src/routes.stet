@@ -1,6 +1,7 @@
 // The server's routes.
 import server/backend
 import server/http
+import server/verbs { Verbs }
 import ./account
 import ./account_mail
 import ./board
@@ -9,6 +10,7 @@ import ./hunts
 import ./news
 import ./notes
 import ./people
+import ./pictures
 import ./repair
 import ./reset
 import ./review
@@ -35,6 +37,7 @@ pub fn add(edit router: backend.Router) {
   news.add_routes(edit router)
   notes.add_routes(edit router)
   people.add_routes(edit router)
+  pictures.add_routes(edit router)
   repair.add_routes(edit router)
   reset.add_routes(edit router)
   review.add_routes(edit router)
@@ -43,6 +46,7 @@ pub fn add(edit router: backend.Router) {
   standings.add_routes(edit router)
   teams.add_routes(edit router)
   writing.add_routes(edit router)
+  router.stream("GET /pictures/:hunt_id/:clue_id", pictures.send)
   backend.add_sign_out(edit router, database)
   router.background(() => schedule.begin_when_due())
   router.background(() => account_mail.send_codes(database))

@@ -1,4 +1,5 @@
 // The rows that the server saves. A form shows the message that follows each `where`.
+import server/backend_uploads { SavedFile }
 import server/private_rows { Private }
 
 pub type UserName = Text
@@ -51,7 +52,13 @@ pub type ClueText = Text
     "Fill this in, with up to 10,000 characters."
 
 // `revised_at` is when the organizer last changed what a team reads.
-pub data Clue { title: Title, text: ClueText, hints: List<Note> = [], revised_at: Moment? = none }
+pub data Clue {
+  title: Title,
+  text: ClueText,
+  picture: SavedFile? = none,
+  hints: List<Note> = [],
+  revised_at: Moment? = none,
+}
 
 // An answer or a guess, as it was typed.
 pub type Phrase = Text

@@ -6,6 +6,7 @@ import ./access
 import ./answers
 import ./credit
 import ./opening
+import ./pictures
 import ./rows { Clue, ClueText, Title }
 import ./state { State }
 import ./trail { Gate, Step, Trail, first_out_of_order }
@@ -17,6 +18,7 @@ pub data WrittenClue {
   key id: Text,
   form: ClueForm,
   answers: List<answers.Accepted>,
+  picture: Int?,  // its version, if there is one
   hints: List<Text>,
   opened_count: Int,
   solved_count: Int,
@@ -32,6 +34,7 @@ export query list(user: User, db: State, hunt_id: Text) -> List<WrittenClue> {
       id,
       form: form_for(clue, step.gate),
       answers: answers.of_clue(db, user, hunt_id, id),
+      picture: pictures.version(clue),
       hints: clue.hints.map(hint => Text(hint.text)),
       opened_count: db.opened_count(id),
       solved_count: teams.count(

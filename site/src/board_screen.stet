@@ -32,7 +32,7 @@ view Board(hunt_id: Text) at "/hunts/{hunt_id}/clues" in HuntLayout {
 
 view Figures(hunt: Summary, cards: [Card], ranked: [Standing]) {
   solved = cards.count(card => card.solved_at is not none)
-  own = ranked.first_where(it => it.team_id == hunt.team_id and it.solved > 0)
+  own_rank = ranked.first_where(it => it.team_id == hunt.team_id and it.solved > 0)?.rank
 
   <dl class="stats card">
     <div><dt>"To solve"</dt><dd>{cards.size - solved}</dd></div>
@@ -41,7 +41,7 @@ view Figures(hunt: Summary, cards: [Card], ranked: [Standing]) {
     <div>
       <dt>"Rank"</dt>
       <dd>
-        if own is some(team) { "{team.rank} of {ranked.size}" } else { "–" }
+        if own_rank is some(rank) { "{rank} of {ranked.size}" } else { "–" }
       </dd>
     </div>
   </dl>

@@ -6,6 +6,7 @@ import ../../src/board { Card }
 import ../../src/guessing { Attempt, Verdict }
 import ../../src/hunts
 import ./hunt_layout { HuntLayout }
+import ./picture_parts { Picture }
 
 view ClueScreen(hunt_id: Text, clue_id: Text) at "/hunts/{hunt_id}/clues/{clue_id}" in HuntLayout {
   live hunt = await Server.hunts.one(hunt_id)
@@ -19,6 +20,9 @@ view ClueScreen(hunt_id: Text, clue_id: Text) at "/hunts/{hunt_id}/clues/{clue_i
       <article class="card stack riddle">
         <h2>{@clue.title}</h2>
         <p class="prose">{@clue.text}</p>
+        if @clue.picture is some(version) {
+          <Picture hunt_id={hunt_id} clue_id={clue_id} version={version}/>
+        }
         for hint in @clue.hints {
           <p class="alert warning hint"><Icon name={icons.lightbulb}/>"Hint: {hint}"</p>
         }

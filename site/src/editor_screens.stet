@@ -10,6 +10,7 @@ import ./answers_card { AnswersCard }
 import ./clue_fields { GateFields, WordingFields }
 import ./hints_card { HintsCard }
 import ./hunt_layout { HuntLayout }
+import ./picture_parts { PictureCard }
 
 view NewClue(hunt_id: Text) at "/hunts/{hunt_id}/trail/new" in HuntLayout {
   live hunt = await Server.hunts.one(hunt_id)
@@ -55,7 +56,10 @@ view EditClue(hunt_id: Text, clue_id: Text) at "/hunts/{hunt_id}/trail/{clue_id}
     clue = @clues[at]
     <h2>{clue.form.title}</h2>
     <div class="with-aside">
-      <ClueEditor hunt_id={hunt_id} clue={clue} earlier={@clues[..at]} key={clue.id}/>
+      <div class="stack">
+        <ClueEditor hunt_id={hunt_id} clue={clue} earlier={@clues[..at]} key={clue.id}/>
+        <PictureCard hunt_id={hunt_id} clue={clue} key={clue.id}/>
+      </div>
       <aside class="stack">
         <AnswersCard hunt_id={hunt_id} clue={clue} key={clue.id}/>
         <HintsCard hunt_id={hunt_id} clue={clue} key={clue.id}/>

@@ -1,0 +1,54 @@
+import codec
+import test_tabs { css }
+import server/scenarios { anonymous, becomes_true }
+import ./account { joined }
+import ./main { play }
+import ./scene { running_hunt }
+
+with scenarios, test_tabs
+
+const one_pixel =
+  "iVBORw0KGgoAAAANSUhEUgAAAAEAAAABCAAAAAA6fptVAAAACklEQVR42mNgAAAAAgAB5Sfe/AAAAABJRU5ErkJggg=="
+
+pub fn png() -> Upload<5_000_000> {
+  bytes = codec.from_base64(one_pixel) else panic("that's base64")
+  Upload { client_file_name: "gold.png", client_content_type: "image/png", bytes }
+}
+
+test "a picture is only sent to those who may read its clue, and without its name" {
+  play(() => {
+    (hunt, ann, bo) = running_hunt()
+    hunt.olga.send(Server.pictures.set(hunt.hunt_id, hunt.id("Vault"), png()))
+    _ = (hunt.guess(ann, "Anchor", "harbor"), hunt.guess(ann, "Candle", "wick"))
+    address = "/pictures/{hunt.hunt_id}/{hunt.id("Vault")}"
+    people = [copy hunt.olga, copy ann, bo, joined("mal"), anonymous()]
+    expect people.map(person => Int(person.get(address).status())) == [200, 200, 404, 403, 401]
+    expect not ann.get(address).header("content-disposition").contains("gold")
+  })
+}
+
+test "only the organizer sets or removes one, and it has to be a picture" {
+  play(() => {
+    (hunt, ann, _) = running_hunt()
+    (hunt_id, bell) = (hunt.hunt_id, hunt.id("Bell"))
+    expect ann.send(Server.pictures.set(hunt_id, bell, png())) fails e and e.kind is :forbidden
+    expect ann.send(Server.pictures.remove(hunt_id, bell)) fails e and e.kind is :forbidden
+    var script = png()
+    script.bytes = "<script>".bytes
+    expect hunt.olga.send(Server.pictures.set(hunt_id, bell, script)) fails e
+      and e.message.starts_with("Choose a PNG")
+  })
+}
+
+test "a picture that's dropped on the editor appears for a team that has the clue open" {
+  play(() => {
+    (hunt, ann, _) = running_hunt()
+    (olga, anns) =
+      (hunt.tab(hunt.olga, "/trail/{hunt.id("Bell")}"), hunt.tab(ann, "/clues/{hunt.id("Bell")}"))
+    olga.add_file("dome.png", "image/png", png().bytes)
+    olga.drop_files(css(".drop-zone"), ["dome.png"])
+    expect becomes_true(5s, () => anns.count(css(".riddle img")) == 1)
+    olga.click("Remove the picture")
+    expect becomes_true(5s, () => anns.count(css(".riddle img")) == 0)
+  })
+}
