@@ -19,7 +19,7 @@ h3 { font: 600 1.2rem/1.25 var(--font-heading) }
 
 /* Signing in */
 .lobby > .brand { display: grid; justify-items: center; gap: .5rem; margin-top: 6vh; font-size: 1.9rem; color: inherit; text-decoration: none }
-.lobby > .brand svg { width: 3.5rem; height: 3.5rem }
+.lobby > .brand svg { width: 3.5rem; height: 3.5rem; color: var(--primary-text) }
 .lobby h1 { font-size: 1.4rem }
 .lobby > .pitch { text-align: center; margin-inline: auto }
 .sign-in { width: 100%; max-width: 24rem; margin-inline: auto }
@@ -69,6 +69,7 @@ a.tile:hover { border-color: var(--primary) }
   .stats.card { grid-template-columns: repeat(4, auto); gap: .5rem }
   .stats.card dd { font-size: 1.4rem }
   .sections svg { display: none }
+  .with-aside > aside:has(.inviting) { order: -1 }
   .countdown { width: 100% }
 }
 
@@ -90,12 +91,15 @@ a.tile:hover { border-color: var(--primary) }
 .players { display: grid; gap: .5rem; padding: 0; list-style: none }
 
 /* A team's clues */
+.stats.card { margin-bottom: 1.5rem }
 .stats.card > div { padding-top: 0; border: 0 }
 .clue { border-top: 3px solid var(--primary) }
 .card.solved { border-color: color-mix(in srgb, var(--success-mark) 40%, transparent); background: var(--success-soft) }
 .riddle { padding: clamp(1.25rem, 4vw, 2.5rem) }
 .riddle h2 { font-size: 1.7rem }
+.riddle > * { margin-block: 0 }
 .picture { overflow: hidden; border-radius: var(--radius) }
+.picture img { min-height: 4rem; object-fit: contain }
 .outcome { display: contents }
 .guess input, .guess button { height: 2.9rem; font-size: 1.1rem }
 .attempts .phrase { justify-self: start; align-self: start }

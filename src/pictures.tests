@@ -48,6 +48,8 @@ test "a picture that's dropped on the editor appears for a team that has the clu
     olga.add_file("dome.png", "image/png", png().bytes)
     olga.drop_files(css(".drop-zone"), ["dome.png"])
     expect becomes_true(5s, () => anns.count(css(".riddle img")) == 1)
+    expect ann.get(anns.attribute(css(".riddle img"), "src") else "/missing").header("content-type")
+      == "image/png"
     olga.click("Remove the picture")
     expect becomes_true(5s, () => anns.count(css(".riddle img")) == 0)
   })

@@ -28,7 +28,7 @@ view ClueScreen(hunt_id: Text, clue_id: Text) at "/hunts/{hunt_id}/clues/{clue_i
         }
         if @clue.revised_at is some(at) {
           <small class="warning">
-            "The organizer changed this clue " <RelativeTime at={at} is_past={true}/> "."
+            "The organizer changed this clue on {locale.date_time(at)}."
           </small>
         }
       </article>

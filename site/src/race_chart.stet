@@ -23,7 +23,12 @@ pub view RaceChart(standings: [Standing], starts: Moment) {
         aria-label="Clues solved over time"
       >
         for i, team in reverse @leaders key team.team_id {
-          <path class="line series-{i}" d={staircase(team.solves, starts, latest, top)}/>
+          // Each line is a little lower than the last, so that teams which are level all show.
+          <path
+            class="line series-{i}"
+            transform="translate(0 {i * 12})"
+            d={staircase(team.solves, starts, latest, top)}
+          />
         }
       </svg>
       <div class="times">

@@ -20,7 +20,7 @@ view Standings(hunt_id: Text) at "/hunts/{hunt_id}/standings" in HuntLayout {
 
 view StandingsTable(hunt: Summary, rows: List<Standing>) {
   live columns = [
-    data_table.column("rank", "Team"),
+    data_table.column("rank", "Rank"),
     data_table.column("solved", "Solved"),
     data_table.column("reached_at", "Got there", numeric: true),
   ]
