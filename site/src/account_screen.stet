@@ -1,9 +1,11 @@
 // A user's own account.
+import editing { Draft }
 import ../../src/account
 import ./layout { Field, Shell }
 
 view AccountScreen() at "/account" in Shell {
   live is_admin = await Server.account.is_admin()
+  live name = await Server.account.my_name()
   var is_changed = false
 
   <title>"Your account"</title>
@@ -12,6 +14,7 @@ view AccountScreen() at "/account" in Shell {
     if @is_admin { <a href="/people">"People"</a> }
   </nav>
   <h1>"Your account"</h1>
+  <NameForm name={@name}/>
   <form
     class="card sheet"
     on.submit={
@@ -39,5 +42,14 @@ view AccountScreen() at "/account" in Shell {
     <p role="status">
       if @is_changed { "Your password has been changed." }
     </p>
+  </form>
+}
+
+view NameForm(name: account.UserName) {
+  var draft = Draft.of(name)
+
+  <form class="card sheet" edits={edit @draft} key={1} on.submit={await Server.account.rename(form)}>
+    <Field label="The name that others see" value={edit @draft} required/>
+    <button>"Change name"</button>
   </form>
 }
