@@ -68,6 +68,19 @@ export mutation update(
   details
 }
 
+export mutation delete_draft(user: User, edit db: State, hunt_id: Text) {
+  if access.own_hunt(db, user, hunt_id).stage is not :draft {
+    fail calls.invalid("A hunt that has been published can't be deleted.")
+  }
+
+  if db.guesses.count_under(hunt_id) > 0 { panic("nobody can guess in a draft") }
+  _ = db.answers.remove_range(:under(hunt_id))
+  _ = db.clues.remove_range(:under(hunt_id))
+  _ = db.announcements.remove_range(:under(hunt_id))
+  db.trails.remove(hunt_id)
+  db.hunts.remove(hunt_id)
+}
+
 fn check_order(details: Details) {
   if details.ends <= details.starts {
     fail calls.invalid("The hunt has to end after it starts.", field: "ends")

@@ -2,6 +2,7 @@ import test_tabs { css, open_tab }
 import server/scenarios { anonymous }
 import ./account { join_by_form, joined, signed_in }
 import ./main { play }
+import ./scene { draft_hunt, published_hunt, running_hunt }
 
 with scenarios, test_tabs
 
@@ -48,5 +49,41 @@ test "a hunt has to end after it starts, and in the future" {
     past = Details { ..spring, starts: monday - 2h, ends: monday - 1h }
     expect admin.send(Server.hunts.create(past)) fails e
       and e.message == "That end has already passed."
+  })
+}
+
+test "an organizer deletes their draft" {
+  play(() => {
+    hunt = draft_hunt()
+    expect signed_in("admin").send(Server.hunts.delete_draft(hunt.hunt_id)) fails e
+      and e.kind is :not_found
+    tab = hunt.tab(hunt.olga, "/settings")
+    tab.click("Delete this draft")
+    tab.click("Delete it")
+    expect tab.has_text(css(".empty"), "no hunts yet")
+  })
+}
+
+test "a published hunt can't be deleted, and only its organizer can edit it" {
+  play(() => {
+    (hunt, ann) = (published_hunt(), joined("ann"))
+    expect hunt.olga.send(Server.hunts.delete_draft(hunt.hunt_id)) fails e
+      and e.message.contains("can't be deleted")
+    expect ann.send(Server.hunts.update(hunt.hunt_id, Edit.of(spring, spring))) fails e
+      and e.kind is :forbidden
+    expect hunt.tab(ann, "/settings").is_visible("Only this hunt's organizer can change it.")
+  })
+}
+
+test "a hunt's tile has its figures, and takes a player straight to their clues" {
+  play(() => {
+    (hunt, ann, _) = running_hunt()
+    tab = ann.open_tab("/")
+    expect tab.texts(css(".tile-foot")) == ["5 clues · 2 teams · Organized by olga"]
+    tab.click(css(".tile"))
+    expect tab.address() == "/hunts/{hunt.hunt_id}/clues"
+    tab.click("Overview")
+    expect tab.texts(css(".facts dd")).map(it => Text(it.cut(',').0))
+      == ["Mar 1", "Apr 1", "Up to 3", "olga"]
   })
 }

@@ -16,11 +16,11 @@ pub fn only_organizers_create_hunts(before: State, after: State, tx: Tx) -> Bool
     or after.hunts.all_changes(before.hunts, (_, old_hunt, _) => old_hunt is not none)
 }
 
-// A hunt also begins by itself, and never goes back a stage.
+// A hunt also begins by itself, and never goes back a stage. Only a draft can be removed.
 pub fn only_own_hunts(before: State, after: State, tx: Tx) -> Bool {
   after.hunts.all_changes(before.hunts, (_, old_hunt, new_hunt) => {
-    hunt = new_hunt else return false
-    previous = old_hunt else return hunt.organizer_id == tx.user_id
+    previous = old_hunt else return new_hunt?.organizer_id == tx.user_id
+    hunt = new_hunt else return previous.stage is :draft and previous.organizer_id == tx.user_id
     begins_on_time = previous.stage is :published
       and hunt.stage is :begun
       and hunt.details == previous.details
@@ -33,20 +33,27 @@ pub fn only_own_hunts(before: State, after: State, tx: Tx) -> Bool {
 
 // ## Clues
 
-// A hunt's organizer never changes, and going by `after` lets a hunt be added with its clues.
 pub fn only_own_clues(before: State, after: State, tx: Tx) -> Bool {
-  after.trails.all_changes(before.trails, (hunt_id, _, _) => organizes(after, tx, hunt_id))
-    and after.clues.all_changes(before.clues, (key, _, _) => organizes(after, tx, key.0))
-    and after.answers.all_changes(before.answers, (key, _, _) => organizes(after, tx, key.0))
+  after.trails.all_changes(before.trails, (hunt_id, _, _) => organizes(before, after, tx, hunt_id))
+    and after.clues.all_changes(before.clues, (key, _, _) => organizes(before, after, tx, key.0))
+    and after.answers.all_changes(
+      before.answers,
+      (key, _, _) => organizes(before, after, tx, key.0),
+    )
     and after.announcements.all_changes(
       before.announcements,
-      (key, _, _) => organizes(after, tx, key.0),
+      (key, _, _) => organizes(before, after, tx, key.0),
     )
-    and after.dismissed.all_changes(before.dismissed, (key, _, _) => organizes(after, tx, key.0))
+    and after.dismissed.all_changes(
+      before.dismissed,
+      (key, _, _) => organizes(before, after, tx, key.0),
+    )
 }
 
-fn organizes(db: State, tx: Tx, hunt_id: Str) -> Bool {
-  db.hunts.get(hunt_id)?.organizer_id == tx.user_id
+// A change may add or remove the hunt along with its clues.
+fn organizes(before: State, after: State, tx: Tx, hunt_id: Str) -> Bool {
+  hunt = before.hunts.get(hunt_id) else after.hunts.get(hunt_id) else return false
+  hunt.organizer_id == tx.user_id
 }
 
 // ## Teams
@@ -54,7 +61,7 @@ fn organizes(db: State, tx: Tx, hunt_id: Str) -> Bool {
 // A player's row is keyed by the hunt, so nobody can be on two of its teams.
 pub fn players_join_fairly(before: State, after: State, tx: Tx) -> Bool {
   after.players.all_changes(before.players, ((hunt_id, user_id), old_team, new_team) => {
-    is_organizer = organizes(before, tx, hunt_id)
+    is_organizer = organizes(before, after, tx, hunt_id)
     if new_team is none { return user_id == tx.user_id or is_organizer }
     old_team is none and user_id == tx.user_id and not is_organizer
   })

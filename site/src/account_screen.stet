@@ -48,7 +48,12 @@ view AccountScreen() at "/account" in Shell {
 view NameForm(name: account.UserName) {
   var draft = Draft.of(name)
 
-  <form class="card sheet" edits={edit @draft} key={1} on.submit={await Server.account.rename(form)}>
+  <form
+    class="card sheet"
+    edits={edit @draft}
+    key={1}
+    on.submit={await Server.account.rename(form)}
+  >
     <Field label="The name that others see" value={edit @draft} required/>
     <button>"Change name"</button>
   </form>

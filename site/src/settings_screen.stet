@@ -2,6 +2,7 @@
 import calls
 import editing { Draft }
 import locale
+import router
 import widgets/dialog
 import widgets/toasts
 import ../../src/hunts { Summary }
@@ -16,7 +17,10 @@ view Settings(hunt_id: Text) at "/hunts/{hunt_id}/settings" in HuntLayout {
   if @hunt.is_organizer {
     <div class="with-aside">
       <DetailsForm hunt={@hunt} key={@hunt.id}/>
-      <aside><NextStage hunt={@hunt}/></aside>
+      <aside class="stack">
+        <NextStage hunt={@hunt}/>
+        if @hunt.phase is :draft { <DeleteButton hunt_id={hunt_id}/> }
+      </aside>
     </div>
   } else {
     <p class="empty">"Only this hunt's organizer can change it."</p>
@@ -38,6 +42,18 @@ view DetailsForm(hunt: Summary) {
     <DetailsFields draft={edit @draft} has_begun={hunt.phase is :running | :ended}/>
     <footer><button class="primary">"Save"</button></footer>
   </form>
+}
+
+view DeleteButton(hunt_id: Str) {
+  fn delete() {
+    title = "Delete this draft and all its clues?"
+    if await dialog.confirm(title, accept: "Delete it", is_destructive: true) {
+      await Server.hunts.delete_draft(hunt_id)
+      router.push("/")
+    }
+  }
+
+  <button class="danger" on.click={await delete()}>"Delete this draft"</button>
 }
 
 pub view NextStage(hunt: Summary) {
