@@ -1,9 +1,24 @@
+import calls { Edit, Seen }
+import extra/data_table { Query }
 import server/access_test { Customer }
-import server/scenarios { anonymous }
+import server/scenarios { TestClient, anonymous }
 import server/two_worlds
 import ./account { joined, signed_in }
+import ./board
+import ./guessing
+import ./hunts { spring }
 import ./main { play }
+import ./news
+import ./notes
 import ./people { invited }
+import ./pictures { png }
+import ./repair
+import ./review { Pick }
+import ./rows { Details }
+import ./scene { Scene, running_hunt }
+import ./schedule
+import ./teams
+import ./writing { ClueForm }
 
 // This fails if a user can see or change what's another's, or use what's only for admins. It finds
 // each export by itself. What's meant to be shared is listed here.
@@ -19,12 +34,72 @@ test "each route keeps users apart" with scenarios {
     :shared("/_calls/standings/list"),
     :shared("/_calls/teams/list"),
     :shared("/_calls/teams/create"),
+    :shared("/_calls/teams/join"),  // A code works for whoever has it.
   ])
 }
 
-// The test above lets a `:shared` route send anything. This one plays a scene twice, changing only
-// a secret, and fails if any route then sends an outsider something different. Copy it for each
-// thing that your app hides, such as a private title or a bid.
+// The test above lets a `:shared` route send anything. Each of these plays a scene twice, changing
+// only a secret, and fails if any route then sends an outsider something different.
+
+test "a team can't tell what a locked clue says, or what opens it" with scenarios {
+  set_time_limit(10m)
+  two_worlds.run(play, worlds => {
+    (hunt, ann, _) = running_hunt()
+    (vault, was) = (hunt.id("Vault"), hunt.written("Vault").form)
+    first = ClueForm { ..was, text: "One" }
+    second = ClueForm { ..was, title: "Crypt", text: "Two", needed: 3 }
+    _ = worlds.secretly_either(
+      owner: hunt.olga,
+      outsiders: [copy ann],
+      () => hunt.olga.post_call(Server.writing.update(hunt.hunt_id, vault, Edit.of(was, first))),
+      () => hunt.olga.post_call(Server.writing.update(hunt.hunt_id, vault, Edit.of(was, second))),
+    )
+    snoop(hunt, ann)
+  })
+}
+
+test "a team can't tell an open clue's answers, except by guessing" with scenarios {
+  set_time_limit(10m)
+  two_worlds.run(
+    play,
+    worlds => {
+      (hunt, ann, _) = running_hunt()
+      _ = worlds.secretly_either(
+        owner: hunt.olga,
+        outsiders: [copy ann],
+        () => hunt.olga.post_call(Server.repair.accept(hunt.hunt_id, hunt.id("Bell"), "ding")),
+        () => hunt.olga.post_call(Server.repair.accept(hunt.hunt_id, hunt.id("Bell"), "clang")),
+      )
+      snoop(hunt, ann)
+    },
+    except: ["POST /_calls/guessing/send"],
+  )
+}
+
+test "a team can't tell what a rival guessed, or at which clue" with scenarios {
+  set_time_limit(10m)
+  two_worlds.run(play, worlds => {
+    (hunt, ann, bo) = running_hunt()
+    _ = worlds.secretly_either(
+      owner: ann,
+      outsiders: [copy bo],
+      () => ann.post_call(Server.guessing.send(hunt.hunt_id, hunt.id("Bell"), "ding")),
+      () => ann.post_call(Server.guessing.send(hunt.hunt_id, hunt.id("Candle"), "flame")),
+    )
+    snoop(hunt, bo)
+  })
+}
+
+// Sends the reads that have too many combinations of arguments for `two_worlds` to try.
+fn snoop(hunt: Scene, player: TestClient) {
+  _ = player.post_call(Server.review.list(hunt.hunt_id, :waiting, Query {}))
+  for _, clue_id in hunt.clue_ids {
+    _ = player.post_call(Server.guessing.clue(hunt.hunt_id, clue_id))
+    _ = player.post_call(Server.repair.preview(hunt.hunt_id, clue_id, "ding"))
+    _ = player.get("/pictures/{hunt.hunt_id}/{clue_id}")
+  }
+}
+
 test "only admins can tell what a player's email address is" with scenarios {
   set_time_limit(5m)
   two_worlds.run(play, worlds => {
@@ -45,11 +120,65 @@ fn set_up_users(name: Str) -> Customer {
     (invited(name, :organizer).0, joined("old-{name}"), signed_in("admin"))
   expect signed_out.post("/_calls/sign_out", "").status() == 204
   (leaver, leaver_id) = invited("left-{name}", :admin)
+  player = joined("player-{name}")
+  play_a_hunt(name, user, player)
   Customer {
-    people: [user],
+    people: [user, player],
     staff: [copy admin],
     staff_only: ["/_calls/people/*"],
     refused: [(signed_out, "/_calls/account/my_name")],
     leavers: [(leaver, admin.new_call(Server.people.set_disabled(leaver_id, true)))],
   }
+}
+
+// Sends the calls that the test can't make up by itself, since their ids have to agree.
+fn play_a_hunt(name: Str, organizer: TestClient, player: TestClient) {
+  details = Details { ..spring, title: "{name}'s hunt" }
+  hunt_id = organizer.send(Server.hunts.create(details))
+  clue_id = write_clues(name, organizer, hunt_id)
+  organizer.send(Server.schedule.publish(hunt_id, Seen.of(details)))
+  organizer.send(Server.schedule.start_now(hunt_id))
+  form_team(name, organizer, player, hunt_id)
+  organizer.send(Server.notes.announce(hunt_id, "Welcome"))
+  announcement_id = organizer.send(Server.news.list(hunt_id))[0].id
+  organizer.send(Server.notes.remove_announcement(hunt_id, announcement_id))
+
+  _ = player.send(Server.guessing.send(hunt_id, clue_id, "{name}'s guess"))
+  _ = player.send(Server.guessing.clue(hunt_id, clue_id))
+  _ = player.send(Server.board.cards(hunt_id))
+  _ = player.get("/pictures/{hunt_id}/{clue_id}")
+  organizer.send(Server.review.move_to(hunt_id, :waiting, [
+    Pick { clue_id, text: "{name}'s guess" },
+  ]))
+  _ = organizer.send(Server.review.list(hunt_id, :waiting, Query {}))
+  _ = organizer.send(Server.repair.preview(hunt_id, clue_id, "{name}'s guess"))
+}
+
+// Returns the id of the one that's kept.
+fn write_clues(name: Str, organizer: TestClient, hunt_id: Str) -> Text {
+  form = ClueForm { title: "{name}'s clue", text: "{name}'s riddle" }
+  spare_id = organizer.send(Server.writing.add(hunt_id, form, "spare"))
+  organizer.send(Server.writing.delete(hunt_id, spare_id, Seen.of(form)))
+
+  clue_id = organizer.send(Server.writing.add(hunt_id, form, "{name}'s answer"))
+  _ = organizer.send(Server.writing.update(hunt_id, clue_id, Edit.of(form, form)))
+  organizer.send(Server.writing.move(hunt_id, clue_id, none))
+  organizer.send(Server.repair.accept(hunt_id, clue_id, "{name}'s typo"))
+  organizer.send(Server.repair.withdraw(hunt_id, clue_id, "{name}'s typo"))
+  organizer.send(Server.pictures.remove(hunt_id, clue_id))
+  organizer.send(Server.pictures.set(hunt_id, clue_id, png()))
+  organizer.send(Server.notes.add_hint(hunt_id, clue_id, "{name}'s hint"))
+  organizer.send(Server.notes.remove_hint(hunt_id, clue_id, "{name}'s hint"))
+  clue_id
+}
+
+fn form_team(name: Str, organizer: TestClient, captain: TestClient, hunt_id: Str) {
+  captain.send(Server.teams.create(hunt_id, "{name}'s team"))
+  team = copy captain.send(Server.teams.list(hunt_id))[0]
+  (friend, friend_id) = invited("friend-{name}")
+  joining = Server.teams.join(hunt_id, team.code else panic("a team sees its code"))
+  friend.send(joining)
+  captain.send(Server.teams.leave(hunt_id, team.id))
+  captain.send(joining)
+  organizer.send(Server.teams.remove_player(hunt_id, team.id, friend_id))
 }
