@@ -1,0 +1,134 @@
+#!/usr/bin/env python3
+"""Plays a large hunt on the built server, repairs a clue, and checks the standings after a crash.
+
+The teams all play at once. The script prints how long the heaviest calls then take.
+"""
+import http.client
+import json
+import os
+import re
+import subprocess
+import time
+from concurrent.futures import ThreadPoolExecutor
+from contextlib import closing, contextmanager
+from pathlib import Path
+
+TEAMS, CLUES, WRONG_GUESSES = 30, 60, 5
+LOG = Path("server.log")
+SETTINGS = {"ADMIN_EMAIL": "olga@example.com", "ADMIN_PASSWORD": "a-password", "SMTP": "log"}
+
+
+def wait_for_log(pattern):
+    deadline = time.monotonic() + 60
+    while not (found := re.search(pattern, LOG.read_text())):
+        assert time.monotonic() < deadline, f"the server never logged {pattern}"
+        time.sleep(0.05)
+    return found
+
+
+@contextmanager
+def running_server():
+    with LOG.open("w") as log:
+        server = subprocess.Popen(
+            [os.environ["PROGRAM"]], env=os.environ | SETTINGS, stdout=log, stderr=log
+        )
+    try:
+        wait_for_log(r"ready \d+")
+        yield
+    finally:
+        server.kill()
+        server.wait()
+
+
+class Person:
+    def __init__(self):
+        self.headers = {"content-type": "application/json"}
+
+    def call(self, export, **arguments):
+        with closing(http.client.HTTPConnection("127.0.0.1", os.environ["PORT"], 60)) as connection:
+            connection.request("POST", f"/_calls/{export}", json.dumps(arguments), self.headers)
+            reply = connection.getresponse()
+            body = reply.read()
+        assert reply.status == 200, (export, reply.status, body)
+        if cookie := reply.getheader("set-cookie"):
+            self.headers["cookie"] = cookie.split(";")[0]
+        return json.loads(body)
+
+    def timed(self, export, **arguments):
+        start = time.monotonic()
+        result = self.call(export, **arguments)
+        print(f"{export}: {(time.monotonic() - start) * 1000:.0f} ms")
+        return result
+
+
+def write_hunt(olga):
+    """The clues come in fives, and any two of each five open the next."""
+    details = {
+        "title": "A Large Hunt",
+        "introduction": "",
+        "starts": "2100-01-01T00:00:00Z",
+        "ends": "2100-02-01T00:00:00Z",
+        "team_size": 4,
+    }
+    hunt_id, clue_ids = olga.call("hunts/create", details=details), []
+    for number in range(CLUES):
+        sources = clue_ids[: number - number % 5][-5:]
+        form = {"title": f"Clue {number}", "text": "Hm? " * 2500, "sources": sources, "needed": 2}
+        clue_ids.append(olga.call("writing/add", hunt_id=hunt_id, form=form, answer_lines="right"))
+    olga.call("schedule/publish", hunt_id=hunt_id, seen=details)
+    return hunt_id, clue_ids
+
+
+def start_team(hunt_id, number):
+    captain = Person()
+    account = {"name": f"P{number}", "email": f"p{number}@example.com", "password": "a-password"}
+    captain.call("account/join", **account)
+    code = wait_for_log(rf'(?s)to "{account["email"]}".*?mail: +(\w+-\w+-\w+)\n')[1]
+    captain.call("account/join", **account, code=code)
+    captain.call("teams/create", hunt_id=hunt_id, name=f"Team {number}")
+    return captain
+
+
+def guess(player, hunt_id, clue_id, text):
+    return player.call("guessing/send", hunt_id=hunt_id, clue_id=clue_id, text=text)
+
+
+def solve(player, number, hunt_id, clue_ids):
+    for clue_id in clue_ids:
+        for attempt in range(WRONG_GUESSES):
+            assert guess(player, hunt_id, clue_id, f"team {number} try {attempt}") == "wrong"
+        assert guess(player, hunt_id, clue_id, "Right!") == "right"
+
+
+def main():
+    olga = Person()
+    with running_server():
+        olga.call("account/sign_in", email="olga@example.com", password="a-password")
+        hunt_id, (*clue_ids, last_id) = write_hunt(olga)
+        players = [start_team(hunt_id, number) for number in range(TEAMS)]
+        olga.timed("schedule/start_now", hunt_id=hunt_id)
+        with ThreadPoolExecutor(TEAMS) as pool:
+            list(pool.map(lambda n: solve(players[n], n, hunt_id, clue_ids), range(TEAMS)))
+
+        # Each team comes close on the last clue, from the last team to the first. Only the first
+        # gets it right, so it leads until the repair.
+        for player in reversed(players):
+            guess(player, hunt_id, last_id, "nearly")
+        guess(players[0], hunt_id, last_id, "right")
+        assert olga.timed("standings/list", hunt_id=hunt_id)[0]["team"] == "Team 0"
+
+        wrong = olga.timed("review/list", hunt_id=hunt_id, pile="waiting", query={})
+        assert wrong["total"] == TEAMS * (CLUES - 1) * WRONG_GUESSES + 1
+        assert wrong["rows"][0]["text"] == "nearly"
+        olga.timed("repair/preview", hunt_id=hunt_id, clue_id=last_id, text="nearly")
+        olga.timed("repair/accept", hunt_id=hunt_id, clue_id=last_id, text="nearly")
+
+    with running_server():
+        standings = [(it["team"], it["solved"]) for it in olga.call("standings/list", hunt_id=hunt_id)]
+        assert standings == [(f"Team {number}", CLUES) for number in reversed(range(TEAMS))]
+        assert len(players[1].timed("board/cards", hunt_id=hunt_id)) == CLUES
+        assert len(players[1].timed("news/list", hunt_id=hunt_id)) == CLUES
+
+
+if __name__ == "__main__":
+    main()
