@@ -50,6 +50,18 @@ pub fn only_own_clues(before: State, after: State, tx: Tx) -> Bool {
     )
 }
 
+pub fn clues_have_answers(before: State, after: State) -> Bool {
+  after.clues.all_changes(before.clues, (key, _, _) => is_answerable(after, key))
+    and after.answers.all_changes(
+      before.answers,
+      (key, _, _) => is_answerable(after, (key.0, key.1)),
+    )
+}
+
+fn is_answerable(db: State, clue_key: (Text, Text)) -> Bool {
+  not db.clues.has(clue_key) or db.answers.count_under(clue_key) > 0
+}
+
 // A change may add or remove the hunt along with its clues.
 fn organizes(before: State, after: State, tx: Tx, hunt_id: Str) -> Bool {
   hunt = before.hunts.get(hunt_id) else after.hunts.get(hunt_id) else return false

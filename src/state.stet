@@ -139,6 +139,8 @@ pub State is saved_state.Stored {
     )
     proved require kept_clues
 
+    tx.guard_rule("every clue has an answer", rules.clues_have_answers(before, after))
+
     kept_players = tx.keeps_rule(
       "players join for themselves, and never in their own hunt",
       rules.players_join_fairly(before, after, tx),

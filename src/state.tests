@@ -13,6 +13,7 @@ pub fn sample() -> State {
   db.clues.insert(("hunt", "bell"), clue_in("hunt"))
   db.answers.insert(("hunt", "bell", "ring"), answer("ring"))
   db.clues.insert(("hunt", "vault"), clue_in("hunt"))
+  for text in ["gold", "silver"] { db.answers.insert(("hunt", "vault", text), answer(text)) }
   db.trails.insert("hunt", Trail { steps: [bell, vault] })
   for id in ["owls", "foxes"] {
     db.teams.insert(("hunt", id), Team { name: "Team", code: Private(id, Text("code")) })
@@ -90,12 +91,18 @@ test "only its organizer writes a hunt's clues and notes" {
   note = Note { text: "Hello", posted_at: monday }
   expect is_olga == is_allowed(user_id, db => db.announcements.put(("hunt", "new"), note))
   expect is_olga == is_allowed(user_id, db => db.dismissed.put(("hunt", "bell", "dong"), monday))
-  expect is_olga == is_allowed(user_id, db => db.clues.put(("hunt", "new"), clue_in("hunt")))
+  reworded = Private("hunt", Clue { title: "Clue", text: "Well?" })
+  expect is_olga == is_allowed(user_id, db => db.clues.put(("hunt", "bell"), reworded))
   expect is_olga
     == is_allowed(user_id, db => db.answers.put(("hunt", "bell", "toll"), answer("toll")))
-  expect is_olga == is_allowed(user_id, db => db.answers.remove(("hunt", "bell", "ring")))
+  expect is_olga == is_allowed(user_id, db => db.answers.remove(("hunt", "vault", "gold")))
   expect is_olga == is_allowed(user_id, db => db.trails.put("hunt", Trail { steps: [bell] }))
   expect is_olga == is_allowed(user_id, db => db.clues.remove(("hunt", "vault")))
+}
+
+test "every clue has an answer" {
+  expect not is_allowed("olga", db => db.clues.put(("hunt", "new"), clue_in("hunt")))
+  expect not is_allowed("olga", db => db.answers.remove(("hunt", "bell", "ring")))
 }
 
 test "players join for themselves, and never in their own hunt" {
@@ -125,6 +132,7 @@ test "a team that's in use isn't removed" {
 test "a guess stays as it was, and so do its team and the answer that it matches" {
   var solved = sample()
   key: GuessKey = ("hunt", "bell", "ring", "foxes")
+  solved.answers.insert(("hunt", "bell", "toll"), answer("toll"))
   solved.guesses.insert(key, guess("bo", monday))
   expect not is_allowed("olga", before: solved, db => db.guesses.remove(key))
   expect not is_allowed("olga", before: solved, db => db.guesses.put(key, guess("bo", monday + 1h)))
