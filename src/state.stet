@@ -5,6 +5,7 @@ import server/private_rows { Private }
 import server/saved_state
 import server/store
 import ./credit
+import ./indexes { GuessIndexes, HuntIndexes, OpeningIndexes, PlayerIndexes }
 import ./roles { Role }
 import ./rows { Answer, Clue, Guess, Hunt, Note, Team, UserName }
 import ./rules
@@ -56,36 +57,6 @@ pub fn State.has_guessed(self, team_id: Str) -> Bool {
 
 // How many teams have opened the clue.
 pub fn State.opened_count(self, clue_id: Str) -> Int { @openings.count_by(it => it.clue, clue_id) }
-
-pub data HuntIndexes { begins: store.Due }
-
-pub HuntIndexes is store.Indexes<Text, Hunt> {
-  fn add_keys(edit self, _id: Text, hunt: Hunt) {
-    if hunt.stage is :published { @begins.add(hunt.details.starts) }
-  }
-}
-
-pub data PlayerIndexes { team: store.Index<Text> }
-
-pub PlayerIndexes is store.Indexes<(Text, Text), Text> {
-  fn add_keys(edit self, _key: (Text, Text), team_id: Text) { @team.add(team_id) }
-}
-
-// By team, clue and time.
-pub data GuessIndexes { sent: store.Index<(Text, Text, Moment)> }
-
-pub GuessIndexes is store.Indexes<GuessKey, Guess> {
-  fn add_keys(edit self, key: GuessKey, guess: Guess) {
-    (_, clue_id, _, team_id) = key
-    @sent.add((team_id, clue_id, guess.sent_at))
-  }
-}
-
-pub data OpeningIndexes { clue: store.Index<Text> }
-
-pub OpeningIndexes is store.Indexes<OpeningKey, Moment> {
-  fn add_keys(edit self, key: OpeningKey, _opened_at: Moment) { @clue.add(key.2) }
-}
 
 pub const database = saved_state.Database<State>.new()
 

@@ -50,6 +50,10 @@ view Review(
   live verb = if @pile is :waiting { "Dismiss" } else { "Restore" }
   var proposal: Proposal? = none
 
+  fn propose(guess: WrongGuess) {
+    @proposal = Proposal { clue_id: guess.clue_id, clue: guess.clue, text: guess.text }
+  }
+
   fn move(guesses: [WrongGuess]) {
     picks = guesses.map(it => Pick { clue_id: it.clue_id, text: it.text })
     await Server.review.move_to(
@@ -100,26 +104,7 @@ view Review(
       }
       view cell(guess, field) {
         if field == "actions" {
-          <div class="verdicts">
-            <button
-              class="small"
-              aria-label="Accept {guess.text} for {guess.clue}"
-              on.click={@proposal = Proposal {
-                clue_id: guess.clue_id,
-                clue: guess.clue,
-                text: guess.text,
-              }}
-            >
-              "Accept…"
-            </button>
-            <button
-              class="ghost small"
-              aria-label="{@verb} {guess.text} for {guess.clue}"
-              on.click={await move([copy guess])}
-            >
-              {@verb}
-            </button>
-          </div>
+          <Verdicts guess={guess} verb={@verb} on.accept={propose(guess)} on.move={await move([copy guess])}/>
         } else {
           <GuessCell guess={guess} field={field}/>
         }
@@ -149,4 +134,12 @@ view GuessCell(guess: WrongGuess, field: Str) {
     "teams" => "{locale.list(guess.teams)}"
     else => <RelativeTime at={guess.first_sent} is_past={true}/>
   }
+}
+
+view Verdicts(guess: WrongGuess, verb: Str, on.accept, on.move) {
+  subject = "{guess.text} for {guess.clue}"
+  <div class="verdicts">
+    <button class="small" aria-label="Accept {subject}" on.click={on.accept()}>"Accept…"</button>
+    <button class="ghost small" aria-label="{verb} {subject}" on.click={await on.move()}>{verb}</button>
+  </div>
 }
