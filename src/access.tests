@@ -120,7 +120,9 @@ fn set_up_users(name: Str) -> Customer {
     (invited(name, :organizer).0, joined("old-{name}"), signed_in("admin"))
   expect signed_out.post("/_calls/sign_out", "").status() == 204
   (leaver, leaver_id) = invited("left-{name}", :admin)
-  player = joined("player-{name}")
+  newcomer = joined("player-{name}")
+  changing = Server.account.change_password("a-password", "a-password")
+  player = newcomer.with_login(newcomer.post_call(changing))
   play_a_hunt(name, user, player)
   Customer {
     people: [user, player],
