@@ -65,6 +65,9 @@ test "teammates see each other's guesses, and a solve leads on to what it opened
       () => anns.texts(css(".attempts span")) == ["W I C K", "Right", "Flame", "Wrong"],
     )
     expect anns.texts(css(".attempts small")).map(it => Text(it.cut(',').0)) == ["cy", "ann"]
+
+    _ = hunt.guess(ann, "Vault", "gold")
+    expect becomes_true(3s, () => not cys.is_visible("On to Vault"))
   })
 }
 

@@ -82,6 +82,7 @@ test "a hunt's tile has its figures, and takes a player straight to their clues"
     expect tab.texts(css(".tile-foot")) == ["5 clues · 2 teams · Organized by olga"]
     tab.click(css(".tile"))
     expect tab.address() == "/hunts/{hunt.hunt_id}/clues"
+    expect tab.texts(css(".countdown")) == ["Ends in 1 month"]
     tab.click("Overview")
     expect tab.texts(css(".facts dd")).map(it => Text(it.cut(',').0))
       == ["Mar 1", "Apr 1", "Up to 3", "olga"]

@@ -1,5 +1,6 @@
 import test_tabs
 import server/scenarios { wait }
+import ./board
 import ./main { play }
 import ./scene { published_hunt }
 
@@ -25,6 +26,17 @@ test "a clue stays open when its gate is tightened, even if the team never looke
     hunt.set_gate("Candle", 2, ["Anchor", "Bell"])
     expect hunt.open_titles(ann) == ["Anchor", "Bell", "Candle"]
     expect hunt.open_titles(hunt.captain("bo", "Foxes")) == ["Anchor", "Bell"]
+  })
+}
+
+test "an open clue doesn't name a locked one that also leads to it" {
+  play(() => {
+    hunt = published_hunt()
+    hunt.set_gate("Summit", 1, ["Candle", "Vault"])
+    ann = hunt.captain("ann", "Owls")
+    hunt.start()
+    _ = hunt.guess(ann, "Candle", "wick")
+    expect ann.send(Server.board.cards(hunt.hunt_id))[3].sources == [hunt.id("Candle")]
   })
 }
 

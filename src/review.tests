@@ -33,6 +33,15 @@ test "wrong guesses are grouped, with the most shared first, until one is accept
   })
 }
 
+test "a guess that many teams sent names the first, and counts the rest" {
+  play(() => {
+    hunt = hunt_with_guesses()
+    _ = hunt.guess(hunt.captain("cy", "Elks"), "Candle", "flame")
+    _ = hunt.guess(hunt.captain("di", "Moles"), "Candle", "flame")
+    expect column(hunt.tab(hunt.olga, "/review"), 4)[0] == "Foxes and 3 other teams"
+  })
+}
+
 test "dismissed guesses wait in a pile of their own, and can be restored" {
   play(() => {
     hunt = hunt_with_guesses()

@@ -1,5 +1,5 @@
 import calls { Seen }
-import test_tabs
+import test_tabs { css }
 import server/scenarios
 import ./account { joined }
 import ./main { play }
@@ -29,7 +29,10 @@ test "the sample can be played to its end" {
       expect hunt.guess(ann, clue.title, clue.answers.lines()[0]) is :right
     }
 
-    expect hunt.tab(ann, "/clues").is_visible("Your team has solved every clue!")
+    tab = hunt.tab(ann, "/clues")
+    expect tab.is_visible("Your team has solved every clue!") and tab.count(css(".news li")) == 6
+    tab.click("Show older news")
+    expect tab.count(css(".news li")) == 9
   })
 }
 

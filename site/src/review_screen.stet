@@ -104,7 +104,12 @@ view Review(
       }
       view cell(guess, field) {
         if field == "actions" {
-          <Verdicts guess={guess} verb={@verb} on.accept={propose(guess)} on.move={await move([copy guess])}/>
+          <Verdicts
+            guess={guess}
+            verb={@verb}
+            on.accept={propose(guess)}
+            on.move={await move([copy guess])}
+          />
         } else {
           <GuessCell guess={guess} field={field}/>
         }
@@ -138,8 +143,11 @@ view GuessCell(guess: WrongGuess, field: Str) {
 
 view Verdicts(guess: WrongGuess, verb: Str, on.accept, on.move) {
   subject = "{guess.text} for {guess.clue}"
+
   <div class="verdicts">
     <button class="small" aria-label="Accept {subject}" on.click={on.accept()}>"Accept…"</button>
-    <button class="ghost small" aria-label="{verb} {subject}" on.click={await on.move()}>{verb}</button>
+    <button class="ghost small" aria-label="{verb} {subject}" on.click={await on.move()}>
+      {verb}
+    </button>
   </div>
 }
