@@ -102,7 +102,6 @@ a.tile:hover { border-color: var(--primary) }
 .picture img { min-height: 4rem; object-fit: contain }
 .outcome { display: contents }
 .guess input, .guess button { height: 2.9rem; font-size: 1.1rem }
-.attempts .phrase { justify-self: start; align-self: start }
 
 /* Tables */
 @media screen { .ledger { max-height: 75vh } }
