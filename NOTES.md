@@ -8,6 +8,7 @@ The brief leaves these open. Each has the answer that the app gives today.
 - **Can an answer that was accepted by mistake be taken back?** Only while no team has sent it, since that would take credit away. So the organizer is shown what accepting will do, and has to confirm it.
 - **Do accents and symbols decide a guess?** Accents do, so "cafe" isn't "café" until the organizer accepts it. Symbols are treated as punctuation, so "C++" is "c", "-5" is "5" and "3.14" is "314".
 - **Is everything revealed when a hunt ends?** No. A team still sees only the clues that it opened.
+- **Should guessing be limited?** The brief doesn't say. It is, as below, so that a script can't work through a dictionary. Someone with several accounts can still start several teams, so for a closed group turn off `anyone_may_join` in share/joining.stet.
 
 ## Rules that always hold
 Who may see and do what:
@@ -29,3 +30,29 @@ Fair play:
 - A guess is only taken from a player on the team, for a clue that it has opened, before the hunt ends.
 - Teams rank by clues solved, and then by who got there first.
 - Nobody is on two teams in one hunt, or plays in a hunt that they organize.
+- Every clue has at least one answer.
+
+## Other rules that people will notice
+Hunts:
+- A hunt has one organizer, who keeps it even if an admin later makes them a player.
+- A published hunt begins by itself at its start, which can't change after that. Only a draft can be deleted.
+- Its end can be moved to any time in the future, which reopens a hunt that has ended.
+- The organizer can still accept answers after the end, and the standings follow.
+
+Clues:
+- A clue that's added midway, or made easier to open, opens at once for each team that has earned it. Making one harder to open only affects the teams that haven't opened it.
+- A clue that leads to another can't be deleted.
+- A hint or a picture goes to every team that has opened its clue. A picture is sent as it was uploaded, with any location that's saved in it, but without its file's name.
+
+Guesses:
+- A guess or an answer needs a letter or a digit, and has up to 100 characters.
+- A team gets 10 guesses at one clue in any 5 minutes. One that's refused isn't saved, so it earns no credit later.
+- A guess that the team has already tried, or one at a clue that it has solved, isn't saved again and doesn't count toward that limit.
+- Dismissing a wrong guess only tidies the organizer's list. It stays dismissed if more teams send it, and can still be accepted.
+
+Teams:
+- Anyone can start a team, or join one by its code, from publication until the end. Names are unique in a hunt, whatever their capitals.
+- Lowering the team size removes nobody.
+- A player can leave until their team sends its first guess. After that only the organizer can remove them, which changes the team's code and frees them to join another.
+- A team goes when its last player does, unless it has guessed.
+- A team that has solved nothing is listed without a rank.
