@@ -3,7 +3,7 @@
 ## Open questions
 The brief leaves these open. Each has the answer that the app gives today.
 
-- **What does "got there first" mean?** Of two teams with as many clues solved, the one whose latest solve is earlier ranks higher. Teams that are level on both share a rank.
+- **What does "got there first" mean?** Of two teams with as many clues solved, the one whose latest solve is earlier ranks higher. Teams that are level on both, to the millisecond, share a rank.
 - **Does a repair make up for lost time further on?** No. The repaired clue counts from the first guess, but the clues behind it open at the repair, and count from when the team answers them.
 - **Can an answer that was accepted by mistake be taken back?** Only while no team has sent it, since that would take credit away. So the organizer is shown what accepting will do, and has to confirm it.
 - **Do accents and symbols decide a guess?** Accents do, so "cafe" isn't "café" until the organizer accepts it. Symbols are treated as punctuation, so "C++" is "c", "-5" is "5" and "3.14" is "314".

@@ -114,6 +114,7 @@ def main():
         # gets it right, so it leads until the repair.
         for player in reversed(players):
             guess(player, hunt_id, last_id, "nearly")
+            time.sleep(0.01)  # Guesses in the same millisecond would be level.
         guess(players[0], hunt_id, last_id, "right")
         assert olga.timed("standings/list", hunt_id=hunt_id)[0]["team"] == "Team 0"
 
