@@ -22,7 +22,7 @@ pub fn of_clue(db: State, user: User, hunt_id: Str, clue_id: Str) -> List<Accept
 // Saves the answers of a new clue, which are typed one to a line.
 pub fn add_lines(edit db: State, edit tx: Tx, hunt_id: Str, clue_id: Str, lines: Str) {
   for line in lines.lines() {
-    invariant all_stay(old db, db)
+    invariant are_only_added(old db, db, hunt_id)
 
     if line.is_blank() { continue }
     text = Phrase.of(line.trim())
@@ -38,28 +38,12 @@ pub fn add_lines(edit db: State, edit tx: Tx, hunt_id: Str, clue_id: Str, lines:
   }
 }
 
-pub spec fn all_stay(before: State, after: State) -> Bool {
+// Whether the answers differ only by new ones in this hunt.
+pub spec fn are_only_added(before: State, after: State, hunt_id: Str) -> Bool {
   every key: AnswerKey {
-    before.answers.row(key) is none or after.answers.row(key) is not none
+    identical(before.answers.row(key), after.answers.row(key))
+      or (key.0 == hunt_id and before.answers.row(key) is none)
   }
-}
-
-pub fn remove_all(edit db: State, hunt_id: Str, clue_id: Str) {
-  for key in db.answers.all().under((hunt_id, clue_id)).keys() {
-    invariant every sent: AnswerKey {
-      db.guesses.count_under(sent) == 0 or identical(db.answers.row(sent), old db.answers.row(sent))
-    }
-
-    remove_unsent(edit db, key)
-  }
-}
-
-pub fn remove_unsent(edit db: State, key: AnswerKey) {
-  if db.guesses.count_under(key) > 0 {
-    fail calls.invalid("A team has been given credit for that answer, so it has to stay.")
-  }
-
-  db.answers.remove(key)
 }
 
 // Refuses a text that nothing could match. `field` is where the form shows why.

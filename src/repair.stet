@@ -32,7 +32,12 @@ export mutation accept(
 }
 
 export mutation withdraw(user: User, edit db: State, hunt_id: Text, clue_id: Text, text: Phrase) {
-  answers.remove_unsent(edit db, own_key(db, user, hunt_id, clue_id, text))
+  key = own_key(db, user, hunt_id, clue_id, text)
+  if db.guesses.count_under(key) > 0 {
+    fail calls.invalid("A team has been given credit for that answer, so it has to stay.")
+  }
+
+  db.answers.remove(key)
   if db.answers.count_under((hunt_id, clue_id)) == 0 {
     fail calls.invalid("A clue needs an answer, so add another one first.")
   }

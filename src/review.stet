@@ -100,6 +100,10 @@ export mutation move_to(
 ) {
   _ = access.own_hunt(db, user, hunt_id)
   for pick in picks {
+    invariant every other: AnswerKey {
+      other.0 == hunt_id or db.dismissed.row(other) == old db.dismissed.row(other)
+    }
+
     key = repair.own_key(db, user, hunt_id, pick.clue_id, pick.text)
     if db.guesses.count_under(key) == 0 { fail calls.not_found("No team has sent that guess.") }
     if pile is :dismissed { db.dismissed.put(key, tx.now) } else { db.dismissed.remove(key) }

@@ -20,7 +20,8 @@ export mutation load(user: User, edit db: State, edit tx: Tx) -> Text {
   hunt_id = hunts.create(user, edit db, edit tx, details)
   var ids = List<Text>()
   for clue in clues {
-    invariant answers.all_stay(old db, db)
+    invariant answers.are_only_added(old db, db, hunt_id)
+    invariant other_clues_stay(old db, db, hunt_id)
 
     form = ClueForm {
       title: clue.title,
@@ -33,6 +34,16 @@ export mutation load(user: User, edit db: State, edit tx: Tx) -> Text {
   }
 
   hunt_id
+}
+
+spec fn other_clues_stay(before: State, after: State, hunt_id: Str) -> Bool {
+  every other_id: Text {
+    if other_id != hunt_id {
+      identical(before.trails.row(other_id), after.trails.row(other_id)) and every id: Text {
+        identical(before.clues.row((other_id, id)), after.clues.row((other_id, id)))
+      }
+    }
+  }
 }
 
 // `after` has the positions of the clues that lead to this one.

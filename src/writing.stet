@@ -127,7 +127,8 @@ export mutation delete(
   }
 
   save_trail(edit db, user, hunt_id, steps)
-  answers.remove_all(edit db, hunt_id, clue_id)
+  if db.guesses.count_under((hunt_id, clue_id)) > 0 { panic("nobody can guess at a locked clue") }
+  _ = db.answers.remove_range(:under((hunt_id, clue_id)))
   db.clues.remove((hunt_id, clue_id))
 }
 
