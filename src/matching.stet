@@ -11,6 +11,24 @@ pub fn fingerprint(text: Str) -> Text? {
   if letters.is_empty() { none } else { codec.hex(sha256.sha256(letters)) }
 }
 
+// A character that's ignored by itself is ignored anywhere in any text. So a test only has to try
+// each one once.
+pub proof fn ignores_it_anywhere(start: Str, mark: Str, end: Str, marked: Str, plain: Str) {
+  require letters_and_digits(mark).is_empty()
+  require marked.bytes == start.bytes + mark.bytes + end.bytes
+  require plain.bytes == start.bytes + end.bytes
+  claim fingerprint(marked) == fingerprint(plain)
+
+  utf8_join(start, mark)
+  utf8_chars_join(start.bytes + mark.bytes, end)
+  utf8_chars_join(start, mark)
+  utf8_chars_join(start, end)
+  prove utf8_chars(mark).filter(code_counts).is_empty()
+  prove utf8_chars(marked).filter(code_counts) == utf8_chars(plain).filter(code_counts)
+  utf8_back(letters_and_digits(marked), letters_and_digits(plain))
+  prove letters_and_digits(marked) == letters_and_digits(plain)
+}
+
 // Returns the letters and digits of a text, in lower case.
 fn essence(text: Str) -> Text {
   // Punctuation goes first, since decomposing a "´" that was typed for an apostrophe would leave an
@@ -23,12 +41,18 @@ fn essence(text: Str) -> Text {
 }
 
 fn letters_and_digits(text: Str) -> Text {
+  claim utf8_chars(result) == utf8_chars(text).filter(code_counts)
+
   var kept = ""
   for char in text.chars {
     if counts(char) { kept.push_char(char) }
   }
 
   kept
+}
+
+spec fn code_counts(code: Int) -> Bool {
+  0 <= code <= 0x10ffff and Char.of(code) is some(char) and counts(char)
 }
 
 fn counts(char: Char) -> Bool {

@@ -36,6 +36,43 @@ test "every character matches its own capital and small forms" {
   }
 }
 
+// This goes by Unicode's own categories, and not by `counts`.
+fn is_noise(char: Char) -> Bool {
+  label = unicode.category(char).label
+  label[0] is 'P' | 'S' | 'Z' or label == "Cc" or label == "Cf"
+}
+
+test "every space, punctuation mark and symbol is ignored, wherever it goes" {
+  set_time_limit(2m)
+  var tried = 0
+  for code in 0..=0x10ffff {
+    mark = Char.of(code) else continue
+    if not is_noise(mark) { continue }
+    expect fingerprint("{mark}") is none
+
+    // Between a letter and its accent too, and after a Σ, whose small form depends on what follows.
+    expect essence("{mark}E{mark}\u{301}Σ{mark}{mark}1{mark}") == "e\u{301}σ1"
+    tried += 1
+  }
+
+  expect tried > 9_000
+}
+
+test "every letter and digit counts, apart from a few that look like apostrophes or spaces" {
+  set_time_limit(2m)
+  var ignored = ""
+  for code in 0..=0x10ffff {
+    char = Char.of(code) else continue
+    if unicode.category(char).label[0] is 'L' | 'N' and essence("{char}").is_empty() {
+      ignored.push_char(char)
+    }
+  }
+
+  apostrophes = "\u{2b9}\u{2ba}\u{2bb}\u{2bc}\u{2bd}\u{2be}\u{2bf}\u{374}"
+  hangul_fillers = "\u{115f}\u{1160}\u{3164}\u{ffa0}"
+  expect ignored == "{apostrophes}{hangul_fillers}"
+}
+
 const noise = [" ", "\t", "\n", ".", ",", "'", "\"", "-", "_", "!", "?", "&", "(", "’", "—", "、"]
 
 test "punctuation can go anywhere" (start: Text, end: Text) {
