@@ -1,20 +1,23 @@
 // Opening clues. Unlike a solve, an opening is saved, so that it outlasts any change to the gate.
 // Whatever might earn a team a clue has to call one of these.
 import ./credit
+import ./earning { has_earned, opens_only_earned_clues }
 import ./state { OpeningKey, State }
 
 // Opens each clue whose gate the team has met, once the hunt has begun.
 pub fn open_earned(edit db: State, hunt_id: Str, team_id: Str, now: Moment) {
-  claim every clue_id in earned(old db, hunt_id, team_id) {
-    db.openings.row((hunt_id, team_id, clue_id)) is not none
+  claim every clue_id: Text {
+    if has_earned(db, hunt_id, team_id, clue_id) {
+      db.openings.row((hunt_id, team_id, clue_id)) is not none
+    }
   }
 
-  claim stay_open(old db, db)
+  claim stay_open(old db, db) and opens_only_earned_clues(old db, db)
 
   clue_ids = earned(db, hunt_id, team_id)
   for done, clue_id in clue_ids {
     invariant every id in clue_ids[..done] { db.openings.row((hunt_id, team_id, id)) is not none }
-    invariant stay_open(old db, db)
+    invariant stay_open(old db, db) and opens_only_earned_clues(old db, db)
 
     key: OpeningKey = (hunt_id, team_id, clue_id)
     if not db.openings.has(key) { db.openings.insert(key, now) }
@@ -22,10 +25,10 @@ pub fn open_earned(edit db: State, hunt_id: Str, team_id: Str, now: Moment) {
 }
 
 pub fn open_earned_for_all(edit db: State, hunt_id: Str, now: Moment) {
-  claim stay_open(old db, db)
+  claim stay_open(old db, db) and opens_only_earned_clues(old db, db)
 
   for (_, team_id) in db.teams.all().under(hunt_id).keys() {
-    invariant stay_open(old db, db)
+    invariant stay_open(old db, db) and opens_only_earned_clues(old db, db)
 
     open_earned(edit db, hunt_id, team_id, now)
   }
@@ -33,10 +36,26 @@ pub fn open_earned_for_all(edit db: State, hunt_id: Str, now: Moment) {
 
 // Returns the ids of the clues whose gates the team has met.
 pub fn earned(db: State, hunt_id: Str, team_id: Str) -> List<Text> {
+  claim every clue_id: Text {
+    result.has(clue_id) == has_earned(db, hunt_id, team_id, clue_id)
+  }
+
   if db.hunts.get(hunt_id)?.stage != :begun { return [] }
   trail = db.trail(hunt_id)
   solved =
     Set.of(trail.clue_ids().filter(id => credit.solved_at(db, hunt_id, team_id, id) is not none))
+
+  proof trail.has_every_source()
+  prove every step in trail.steps {
+    step.gate.is_met(solved) == earning.has_met(db, hunt_id, team_id, step.gate)
+  } by {
+    count_same(
+      step.gate.sources,
+      id => solved.has(id),
+      id => credit.has_solved(db.answers, db.guesses, hunt_id, team_id, id),
+    )
+  }
+
   trail.steps.filter(step => step.gate.is_met(solved)).map(step => copy step.clue_id)
 }
 

@@ -5,6 +5,7 @@ import server/private_rows { Private }
 import server/saved_state
 import server/store
 import ./credit
+import ./earning
 import ./indexes { GuessIndexes, HuntIndexes, OpeningIndexes, PlayerIndexes }
 import ./roles { Role }
 import ./rows { Answer, Clue, Guess, Hunt, Note, Team, UserName }
@@ -18,14 +19,14 @@ pub type State {
   pub announcements: store.Table<(Text, Text), Note> = store.Table(),  // by hunt and id
   pub trails: store.Table<Text, Trail> = store.Table(),  // by hunt
   pub clues: store.Table<(Text, Text), Private<Clue>> = store.Table(),  // by hunt and id
-  pub answers: store.Table<AnswerKey, Answer> = store.Table(),
+  pub answers: Answers = store.Table(),
 
   pub teams: store.Table<(Text, Text), Team> = store.Table(),  // by hunt and id
 
   // The id of each player's team, by hunt and user.
   pub players: store.Table<(Text, Text), Text, store.InMemory, PlayerIndexes> = store.Table(),
 
-  pub guesses: store.Table<GuessKey, Guess, store.InMemory, GuessIndexes> = store.Table(),
+  pub guesses: Guesses = store.Table(),
   pub openings: store.Table<OpeningKey, Moment, store.InMemory, OpeningIndexes> = store.Table(),
 
   // When the organizer set each wrong guess aside.
@@ -33,6 +34,9 @@ pub type State {
 }
 
 pub State is store.Tables
+
+pub type Answers = store.Table<AnswerKey, Answer>
+pub type Guesses = store.Table<GuessKey, Guess, store.InMemory, GuessIndexes>
 
 // The hunt, the clue and the text's fingerprint (matching.stet).
 pub type AnswerKey = (Text, Text, Text)
@@ -122,6 +126,10 @@ pub State is saved_state.Stored {
     tx.guard_rule("a team that's in use isn't removed", rules.teams_stay(before, after))
 
     tx.guard_rule("a clue only opens once it's earned", rules.only_earned_clues_open(before, after))
+    if not tx.skips_proof {
+      proved require earning.opens_only_earned_clues(before, after)
+    }
+
     tx.guard_rule("an opened clue isn't deleted", rules.opened_clues_stay(before, after))
 
     kept_open = tx.keeps_rule("a clue never locks again", rules.openings_stay(before, after))

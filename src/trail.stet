@@ -8,6 +8,9 @@ pub data Step { clue_id: Text, gate: Gate }
 pub data Trail { steps: List<Step> = [] } where first_out_of_order(steps) is none
 
 pub fn Gate.is_met(self, solved: Set<Text>) -> Bool {
+  // A team may leave out just as many sources as the gate has to spare.
+  claim result == (@sources.count(source => not solved.has(source)) <= @sources.size - @needed)
+
   @sources.count(source => solved.has(source)) >= @needed
 }
 
@@ -27,6 +30,16 @@ fn follows_its_sources(steps: [Step], at: Size) -> Bool {
   require at < steps.size
 
   steps[at].gate.sources.all(source => steps[..at].any(step => step.clue_id == source))
+}
+
+pub proof fn Trail.has_every_source(self) {
+  claim every step in @steps {
+    every source in step.gate.sources {
+      any other in @steps { other.clue_id == source }
+    }
+  }
+
+  prove every at in 0..@steps.size { follows_its_sources(@steps, at) }
 }
 
 // Whatever a team has solved, if any clue is left then it has earned one that it hasn't solved.

@@ -1,0 +1,36 @@
+// What it means to have earned a clue, in the brief's words. Only proofs use this. It shares no
+// code with opening.stet, so that a slip there can't change what it's judged by.
+import ./credit { has_solved }
+import ./state { OpeningKey, State }
+import ./trail { Gate }
+
+pub spec fn has_earned(db: State, hunt_id: Text, team_id: Text, clue_id: Text) -> Bool {
+  db.hunts.row(hunt_id)?.stage == :begun
+    and db.trails.row(hunt_id) is some(trail)
+    and any step in trail.steps {
+      step.clue_id == clue_id and has_met(db, hunt_id, team_id, step.gate)
+    }
+}
+
+pub spec fn has_met(db: State, hunt_id: Text, team_id: Text, gate: Gate) -> Bool {
+  solved_count(db.answers, db.guesses, hunt_id, team_id, gate.sources) >= gate.needed
+}
+
+pub spec fn solved_count(
+  answers: state.Answers,
+  guesses: state.Guesses,
+  hunt_id: Text,
+  team_id: Text,
+  clue_ids: [Text],
+) -> Int {
+  clue_ids.count(clue_id => has_solved(answers, guesses, hunt_id, team_id, clue_id))
+}
+
+// `State.rules` has this proved of every change.
+pub spec fn opens_only_earned_clues(before: State, after: State) -> Bool {
+  every key: OpeningKey {
+    if before.openings.row(key) is none and after.openings.row(key) is not none {
+      has_earned(after, key.0, key.1, key.2)
+    }
+  }
+}
