@@ -26,11 +26,11 @@ pub spec fn solved_count(
   clue_ids.count(clue_id => has_solved(answers, guesses, hunt_id, team_id, clue_id))
 }
 
+pub spec fn is_open(db: State, key: OpeningKey) -> Bool { db.openings.row(key) is not none }
+
 // `State.rules` has this proved of every change.
 pub spec fn opens_only_earned_clues(before: State, after: State) -> Bool {
   every key: OpeningKey {
-    if before.openings.row(key) is none and after.openings.row(key) is not none {
-      has_earned(after, key.0, key.1, key.2)
-    }
+    if is_open(after, key) and not is_open(before, key) { has_earned(after, key.0, key.1, key.2) }
   }
 }

@@ -1,23 +1,28 @@
 // Opening clues. Unlike a solve, an opening is saved, so that it outlasts any change to the gate.
 // Whatever might earn a team a clue has to call one of these.
 import ./credit
-import ./earning { has_earned, opens_only_earned_clues }
+import ./earning { has_earned, is_open }
 import ./state { OpeningKey, State }
 
 // Opens each clue whose gate the team has met, once the hunt has begun.
 pub fn open_earned(edit db: State, hunt_id: Str, team_id: Str, now: Moment) {
-  claim every clue_id: Text {
-    if has_earned(db, hunt_id, team_id, clue_id) {
-      db.openings.row((hunt_id, team_id, clue_id)) is not none
-    }
+  claim every key: OpeningKey {
+    is_open(db, key)
+      == (is_open(old db, key)
+        or (key.0 == hunt_id and key.1 == team_id and has_earned(db, key.0, key.1, key.2)))
   }
 
-  claim stay_open(old db, db) and opens_only_earned_clues(old db, db)
+  claim stay_open(old db, db)
 
   clue_ids = earned(db, hunt_id, team_id)
   for done, clue_id in clue_ids {
-    invariant every id in clue_ids[..done] { db.openings.row((hunt_id, team_id, id)) is not none }
-    invariant stay_open(old db, db) and opens_only_earned_clues(old db, db)
+    invariant every key: OpeningKey {
+      is_open(db, key)
+        == (is_open(old db, key)
+          or (key.0 == hunt_id and key.1 == team_id and clue_ids[..done].has(key.2)))
+    }
+
+    invariant stay_open(old db, db)
 
     key: OpeningKey = (hunt_id, team_id, clue_id)
     if not db.openings.has(key) { db.openings.insert(key, now) }
@@ -25,10 +30,25 @@ pub fn open_earned(edit db: State, hunt_id: Str, team_id: Str, now: Moment) {
 }
 
 pub fn open_earned_for_all(edit db: State, hunt_id: Str, now: Moment) {
-  claim stay_open(old db, db) and opens_only_earned_clues(old db, db)
+  claim every key: OpeningKey {
+    is_open(db, key)
+      == (is_open(old db, key)
+        or (key.0 == hunt_id
+          and db.teams.row((key.0, key.1)) is not none
+          and has_earned(db, key.0, key.1, key.2)))
+  }
 
-  for (_, team_id) in db.teams.all().under(hunt_id).keys() {
-    invariant stay_open(old db, db) and opens_only_earned_clues(old db, db)
+  claim stay_open(old db, db)
+
+  teams = db.teams.all().under(hunt_id).keys()
+  for done, (_, team_id) in teams {
+    invariant every key: OpeningKey {
+      is_open(db, key)
+        == (is_open(old db, key)
+          or (teams[..done].has((key.0, key.1)) and has_earned(db, key.0, key.1, key.2)))
+    }
+
+    invariant stay_open(old db, db)
 
     open_earned(edit db, hunt_id, team_id, now)
   }

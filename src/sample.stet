@@ -3,7 +3,8 @@ import server/backend { Tx, User }
 import ./answers
 import ./hunts
 import ./rows { ClueText, Details, Title }
-import ./state { State }
+import ./state { OpeningKey, State }
+import ./validity { is_valid }
 import ./writing { ClueForm }
 
 // Adds the sample as a draft of the user's own, and returns its id.
@@ -18,10 +19,19 @@ export mutation load(user: User, edit db: State, edit tx: Tx) -> Text {
   }
 
   hunt_id = hunts.create(user, edit db, edit tx, details)
+  add_clues(user, edit db, edit tx, hunt_id)
+  hunt_id
+}
+
+fn add_clues(user: User, edit db: State, edit tx: Tx, hunt_id: Text) {
+  proved require db.hunts.row(hunt_id)?.stage == :draft
+  claim if succeeds { adds_only_clues(old db, db, hunt_id) }
+  claim if succeeds and is_valid(old db) { is_valid(db) }
+
   var ids = List<Text>()
   for clue in clues {
-    invariant answers.are_only_added(old db, db, hunt_id)
-    invariant other_clues_stay(old db, db, hunt_id)
+    invariant adds_only_clues(old db, db, hunt_id)
+    invariant if is_valid(old db) { is_valid(db) }
 
     form = ClueForm {
       title: clue.title,
@@ -32,8 +42,12 @@ export mutation load(user: User, edit db: State, edit tx: Tx) -> Text {
 
     ids.push(writing.add(user, edit db, edit tx, hunt_id, form, clue.answers))
   }
+}
 
-  hunt_id
+spec fn adds_only_clues(before: State, after: State, hunt_id: Str) -> Bool {
+  answers.are_only_added(before, after, hunt_id)
+    and other_clues_stay(before, after, hunt_id)
+    and every key: OpeningKey { after.openings.row(key) == before.openings.row(key) }
 }
 
 spec fn other_clues_stay(before: State, after: State, hunt_id: Str) -> Bool {

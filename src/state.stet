@@ -11,6 +11,7 @@ import ./roles { Role }
 import ./rows { Answer, Clue, Guess, Hunt, Note, Team, UserName }
 import ./rules
 import ./trail { Trail }
+import ./validity { is_valid }
 
 pub type State {
   // By user id. Show these to others, and not email addresses.
@@ -56,11 +57,17 @@ pub fn State.player_ids(self, team_id: Str) -> List<Text> {
 pub fn State.player_count(self, team_id: Str) -> Int { @players.count_by(it => it.team, team_id) }
 
 pub fn State.has_guessed(self, team_id: Str) -> Bool {
-  @guesses.all_by(it => it.sent).under(team_id).limit(1).count() > 0
+  claim result or every key: GuessKey { key.3 != team_id or @guesses.row(key) is none }
+
+  not @guesses.all_by(it => it.sent).under(team_id).limit(1).keys().is_empty()
 }
 
 // How many teams have opened the clue.
-pub fn State.opened_count(self, clue_id: Str) -> Int { @openings.count_by(it => it.clue, clue_id) }
+pub fn State.opened_count(self, clue_id: Str) -> Int {
+  claim result > 0 or every key: OpeningKey { key.2 != clue_id or @openings.row(key) is none }
+
+  @openings.count_by(it => it.clue, clue_id)
+}
 
 pub const database = saved_state.Database<State>.new()
 
@@ -154,6 +161,30 @@ pub State is saved_state.Stored {
     // This is the harm that those two are there to prevent.
     if not tx.skips_proof {
       proved require credit.right_guesses_stay_right(before, after)
+    }
+  }
+
+  // Each of these facts is proved of every change. Its test reads every row, so that only runs when
+  // `before` is empty, as it is when the server starts on rows that another build saved.
+  fn invariants(before: State, after: State, edit checks: saved_state.Checks) {
+    is_change = before.hunts.size() > 0
+    trails_pass = is_change or validity.test_trails(after)
+    openings_pass = is_change or validity.test_openings(after)
+    guesses_pass = is_change or validity.test_guesses(after)
+
+    checks.guard_rule("a trail names only clues that exist, and none twice", trails_pass)
+    checks.guard_rule("an opening is for a team and a clue in a hunt that has begun", openings_pass)
+    checks.guard_rule("a guess is at a clue that its team has opened", guesses_pass)
+
+    if checks.have_passed() {
+      proved require if is_valid(before) and trails_pass { validity.trails_are_sound(after) }
+      proved require if is_valid(before) and openings_pass { validity.openings_are_sound(after) }
+      proved require if is_valid(before) and guesses_pass { validity.guesses_are_sound(after) }
+
+      // This fails if a fact is added to `is_valid` without its lines above.
+      proved require if is_valid(before) and trails_pass and openings_pass and guesses_pass {
+        is_valid(after)
+      }
     }
   }
 }

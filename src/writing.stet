@@ -10,6 +10,7 @@ import ./pictures
 import ./rows { Clue, ClueText, Title }
 import ./state { State }
 import ./trail { Gate, Step, Trail, first_out_of_order }
+import ./validity { is_valid }
 
 // What the clue editor's form holds. A clue with no sources is open from the start.
 pub data ClueForm { title: Title, text: ClueText, sources: List<Text> = [], needed: Int = 1 }
@@ -62,6 +63,8 @@ export mutation add(
   form: ClueForm,
   answer_lines: ClueText,
 ) -> Text {
+  claim if succeeds and is_valid(old db) { is_valid(db) }
+
   var steps = access.own_trail(db, user, hunt_id).steps
   clue_id = tx.new_id()
   steps.push(Step { clue_id, gate: gate_from(form, steps) })
@@ -103,6 +106,7 @@ export mutation move(user: User, edit db: State, hunt_id: Text, clue_id: Text, b
   to = if before is some(next_id) { position(db, hunt_id, next_id) } else { steps.size }
   moved = steps.remove(from)
   steps.insert(if to > from { to - 1 } else { to }, moved)
+  proof trail.reordering_keeps_the_clues(steps, db.trail(hunt_id).steps)
   save_trail(edit db, user, hunt_id, steps)
 }
 
@@ -137,6 +141,10 @@ fn position(db: State, hunt_id: Str, clue_id: Str) -> Size {
 }
 
 fn gate_from(form: ClueForm, earlier: [Step]) -> Gate {
+  claim if succeeds and earlier.all_distinct(step => step.clue_id) {
+    result.sources.all_distinct(id => id)
+  }
+
   // Going by the trail leaves out repeats, which would count one solve twice.
   sources = earlier.map(step => copy step.clue_id).filter(id => form.sources.has(id))
   if not form.sources.all(id => sources.has(id)) {

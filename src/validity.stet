@@ -1,0 +1,68 @@
+// What's true of the saved rows at all times. Each fact has a spec, which every change is proved to
+// keep, and a test, which a start runs on rows that another build saved.
+import ./state { GuessKey, OpeningKey, State }
+import ./trail { has_clue, has_no_repeats }
+
+pub spec fn is_valid(db: State) -> Bool {
+  trails_are_sound(db) and openings_are_sound(db) and guesses_are_sound(db)
+}
+
+pub proof fn new_state_is_valid() { claim is_valid(State {}) }
+
+// ## A trail names only clues that exist, and none twice
+
+pub spec fn trails_are_sound(db: State) -> Bool {
+  every hunt_id: Text {
+    if db.trails.row(hunt_id) is some(trail) {
+      has_no_repeats(trail.steps)
+        and every step in trail.steps { db.clues.row((hunt_id, step.clue_id)) is not none }
+    }
+  }
+}
+
+pub fn test_trails(db: State) -> Bool {
+  claim result == trails_are_sound(db)
+
+  db.trails.all().to_list().all(((hunt_id, trail)) => {
+    not trail.repeats_a_clue() and trail.steps.all(step => db.clues.has((hunt_id, step.clue_id)))
+  })
+}
+
+// ## An opening is for a team and a clue in a hunt that has begun
+
+pub spec fn openings_are_sound(db: State) -> Bool {
+  every key: OpeningKey {
+    if db.openings.row(key) is not none {
+      db.hunts.row(key.0)?.stage == :begun
+        and db.teams.row((key.0, key.1)) is not none
+        and db.trails.row(key.0) is some(trail)
+        and has_clue(trail.steps, key.2)
+    }
+  }
+}
+
+pub fn test_openings(db: State) -> Bool {
+  claim result == openings_are_sound(db)
+
+  db.openings.all().keys().all(((hunt_id, team_id, clue_id)) => {
+    db.hunts.get(hunt_id)?.stage == :begun
+      and db.teams.has((hunt_id, team_id))
+      and db.trail(hunt_id).position(clue_id) is not none
+  })
+}
+
+// ## A guess is at a clue that its team has opened, which is where the standings look for it
+
+pub spec fn guesses_are_sound(db: State) -> Bool {
+  every key: GuessKey {
+    if db.guesses.row(key) is not none { db.openings.row((key.0, key.3, key.1)) is not none }
+  }
+}
+
+pub fn test_guesses(db: State) -> Bool {
+  claim result == guesses_are_sound(db)
+
+  db.guesses.all()
+    .keys()
+    .all(((hunt_id, clue_id, _, team_id)) => db.openings.has((hunt_id, team_id, clue_id)))
+}

@@ -1,0 +1,36 @@
+// No change can save rows like these, so nothing else would notice if a start let them through.
+import ./hunts { monday }
+import ./state { guess, sample }
+import ./trail { Gate, Step, Trail }
+
+fn step(clue_id: Str, sources: List<Text> = []) -> Step {
+  Step { clue_id, gate: Gate { needed: sources.size, sources } }
+}
+
+test "a trail can't name a clue or a source twice, or a clue that isn't there" {
+  var db = sample()
+  expect test_trails(db)
+  last = each(step("bell"), step("vault", ["bell", "bell"]), step("ghost"))
+  db.trails.put("hunt", Trail { steps: [step("bell"), last] })
+  expect not test_trails(db)
+}
+
+test "an opening needs its team, its clue and a hunt that has begun" {
+  var db = sample()
+  expect test_openings(db)
+  match each(0, 1, 2) {
+    0 => db.teams.remove(("hunt", "owls"))
+    1 => db.trails.put("hunt", Trail { steps: [step("vault")] })
+    else => _ = db.hunts.update("hunt", hunt => { hunt.stage = :published })
+  }
+
+  expect not test_openings(db)
+}
+
+test "a guess needs its clue to be open" {
+  var db = sample()
+  db.guesses.insert(("hunt", "bell", "dong", "owls"), guess("ann", monday))
+  expect test_guesses(db)
+  db.guesses.insert(("hunt", "vault", "dong", "owls"), guess("ann", monday))
+  expect not test_guesses(db)
+}
