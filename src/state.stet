@@ -171,18 +171,25 @@ pub State is saved_state.Stored {
     trails_pass = is_change or validity.test_trails(after)
     openings_pass = is_change or validity.test_openings(after)
     guesses_pass = is_change or validity.test_guesses(after)
+    earnings_pass = is_change or validity.test_earned_clues(after)
 
     checks.guard_rule("a trail names only clues that exist, and none twice", trails_pass)
     checks.guard_rule("an opening is for a team and a clue in a hunt that has begun", openings_pass)
     checks.guard_rule("a guess is at a clue that its team has opened", guesses_pass)
+    checks.guard_rule("every clue that a team has earned is open", earnings_pass)
 
     if checks.have_passed() {
       proved require if is_valid(before) and trails_pass { validity.trails_are_sound(after) }
       proved require if is_valid(before) and openings_pass { validity.openings_are_sound(after) }
       proved require if is_valid(before) and guesses_pass { validity.guesses_are_sound(after) }
+      proved require if is_valid(before) and earnings_pass { validity.earned_clues_are_open(after) }
 
       // This fails if a fact is added to `is_valid` without its lines above.
-      proved require if is_valid(before) and trails_pass and openings_pass and guesses_pass {
+      proved require if is_valid(before)
+          and trails_pass
+          and openings_pass
+          and guesses_pass
+          and earnings_pass {
         is_valid(after)
       }
     }

@@ -1,10 +1,15 @@
 // What's true of the saved rows at all times. Each fact has a spec, which every change is proved to
 // keep, and a test, which a start runs on rows that another build saved.
+import ./earning { has_earned, is_open }
+import ./opening
 import ./state { GuessKey, OpeningKey, State }
 import ./trail { has_clue, has_no_repeats }
 
 pub spec fn is_valid(db: State) -> Bool {
-  trails_are_sound(db) and openings_are_sound(db) and guesses_are_sound(db)
+  trails_are_sound(db)
+    and openings_are_sound(db)
+    and guesses_are_sound(db)
+    and earned_clues_are_open(db)
 }
 
 pub proof fn new_state_is_valid() { claim is_valid(State {}) }
@@ -65,4 +70,32 @@ pub fn test_guesses(db: State) -> Bool {
   db.guesses.all()
     .keys()
     .all(((hunt_id, clue_id, _, team_id)) => db.openings.has((hunt_id, team_id, clue_id)))
+}
+
+// ## Every clue that a team has earned is open
+
+pub spec fn earned_clues_are_open(db: State) -> Bool {
+  every key: OpeningKey {
+    if db.teams.row((key.0, key.1)) is not none and has_earned(db, key.0, key.1, key.2) {
+      is_open(db, key)
+    }
+  }
+}
+
+pub fn test_earned_clues(db: State) -> Bool {
+  claim if result { earned_clues_are_open(db) }
+
+  teams = db.teams.all().keys()
+  for done, (hunt_id, team_id) in teams {
+    invariant every key: OpeningKey {
+      if teams[..done].has((key.0, key.1)) and has_earned(db, key.0, key.1, key.2) {
+        is_open(db, key)
+      }
+    }
+
+    clue_ids = opening.earned(db, hunt_id, team_id)
+    if not clue_ids.all(id => db.openings.has((hunt_id, team_id, id))) { return false }
+  }
+
+  true
 }

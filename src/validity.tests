@@ -34,3 +34,14 @@ test "a guess needs its clue to be open" {
   db.guesses.insert(("hunt", "vault", "dong", "owls"), guess("ann", monday))
   expect not test_guesses(db)
 }
+
+test "each team needs every clue that it has earned to be open" {
+  var db = sample()
+  expect not test_earned_clues(db)
+  db.openings.insert(("hunt", "foxes", "bell"), monday)
+  expect test_earned_clues(db)
+  db.guesses.insert(("hunt", "bell", "ring", "owls"), guess("ann", monday))
+  expect not test_earned_clues(db)
+  db.openings.insert(("hunt", "owls", "vault"), monday)
+  expect test_earned_clues(db)
+}
