@@ -6,6 +6,7 @@ import ./access
 import ./matching
 import ./rows { Answer, Phrase }
 import ./state { AnswerKey, State }
+import ./validity { answers_are_filed_right }
 
 pub data Accepted { key text: Phrase, sent_count: Int }
 
@@ -21,8 +22,16 @@ pub fn of_clue(db: State, user: User, hunt_id: Str, clue_id: Str) -> List<Accept
 
 // Saves the answers of a new clue, which are typed one to a line.
 pub fn add_lines(edit db: State, edit tx: Tx, hunt_id: Str, clue_id: Str, lines: Str) {
+  claim if succeeds and answers_are_filed_right(old db.answers) {
+    answers_are_filed_right(db.answers)
+  }
+
+  claim if succeeds { other_clues_keep_theirs(old db, db, hunt_id, clue_id) }
+
   for line in lines.lines() {
     invariant are_only_added(old db, db, hunt_id)
+    invariant other_clues_keep_theirs(old db, db, hunt_id, clue_id)
+    invariant if answers_are_filed_right(old db.answers) { answers_are_filed_right(db.answers) }
 
     if line.is_blank() { continue }
     text = Phrase.of(line.trim())
@@ -43,6 +52,13 @@ pub spec fn are_only_added(before: State, after: State, hunt_id: Str) -> Bool {
   every key: AnswerKey {
     identical(before.answers.row(key), after.answers.row(key))
       or (key.0 == hunt_id and before.answers.row(key) is none)
+  }
+}
+
+spec fn other_clues_keep_theirs(before: State, after: State, hunt_id: Str, clue_id: Str) -> Bool {
+  every key: AnswerKey {
+    (key.0 == hunt_id and key.1 == clue_id)
+      or identical(before.answers.row(key), after.answers.row(key))
   }
 }
 

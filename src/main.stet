@@ -16,12 +16,15 @@ import ./access
 import ./people
 import ./routes
 import ./state { database }
+import ./validity
 
-// Only these can look inside a private row, and each claims whom it does that for.
+// Only these can look inside a private row. The first three each claim whom they do that for, and
+// the last gives just one yes or no for the whole store.
 claim never uses private_rows.read_as except [
   access.organizer_reader,
   access.team_secret,
   access.opened_clue,
+  validity.test_filing,
 ]
 
 fn main() {

@@ -4,7 +4,7 @@ import ./answers
 import ./hunts
 import ./rows { ClueText, Details, Title }
 import ./state { OpeningKey, State }
-import ./validity { is_valid }
+import ./validity { answers_are_filed_right, is_valid }
 import ./writing { ClueForm }
 
 // Adds the sample as a draft of the user's own, and returns its id.
@@ -27,11 +27,15 @@ fn add_clues(user: User, edit db: State, edit tx: Tx, hunt_id: Text) {
   proved require db.hunts.row(hunt_id)?.stage == :draft
   claim if succeeds { adds_only_clues(old db, db, hunt_id) }
   claim if succeeds and is_valid(old db) { is_valid(db) }
+  claim if succeeds and answers_are_filed_right(old db.answers) {
+    answers_are_filed_right(db.answers)
+  }
 
   var ids = List<Text>()
   for clue in clues {
     invariant adds_only_clues(old db, db, hunt_id)
     invariant if is_valid(old db) { is_valid(db) }
+    invariant if answers_are_filed_right(old db.answers) { answers_are_filed_right(db.answers) }
 
     form = ClueForm {
       title: clue.title,

@@ -172,17 +172,22 @@ pub State is saved_state.Stored {
     openings_pass = is_change or validity.test_openings(after)
     guesses_pass = is_change or validity.test_guesses(after)
     earnings_pass = is_change or validity.test_earned_clues(after)
+    texts_pass = is_change or validity.test_filing(after)
 
     checks.guard_rule("a trail names only clues that exist, and none twice", trails_pass)
     checks.guard_rule("an opening is for a team and a clue in a hunt that has begun", openings_pass)
     checks.guard_rule("a guess is at a clue that its team has opened", guesses_pass)
     checks.guard_rule("every clue that a team has earned is open", earnings_pass)
+    checks.guard_rule("a guess or an answer is filed under its own fingerprint", texts_pass)
 
     if checks.have_passed() {
       proved require if is_valid(before) and trails_pass { validity.trails_are_sound(after) }
       proved require if is_valid(before) and openings_pass { validity.openings_are_sound(after) }
       proved require if is_valid(before) and guesses_pass { validity.guesses_are_sound(after) }
       proved require if is_valid(before) and earnings_pass { validity.earned_clues_are_open(after) }
+      proved require if validity.texts_are_filed_right(before) and texts_pass {
+        validity.texts_are_filed_right(after)
+      }
 
       // This fails if a fact is added to `is_valid` without its lines above.
       proved require if is_valid(before)

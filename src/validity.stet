@@ -1,8 +1,11 @@
 // What's true of the saved rows at all times. Each fact has a spec, which every change is proved to
 // keep, and a test, which a start runs on rows that another build saved.
+import server/private_rows { Private }
 import ./earning { has_earned, is_open }
+import ./matching
 import ./opening
-import ./state { GuessKey, OpeningKey, State }
+import ./rows { Phrase }
+import ./state { AnswerKey, Answers, GuessKey, Guesses, OpeningKey, State }
 import ./trail { has_clue, has_no_repeats }
 
 pub spec fn is_valid(db: State) -> Bool {
@@ -12,7 +15,7 @@ pub spec fn is_valid(db: State) -> Bool {
     and earned_clues_are_open(db)
 }
 
-pub proof fn new_state_is_valid() { claim is_valid(State {}) }
+pub proof fn new_state_is_valid() { claim is_valid(State {}) and texts_are_filed_right(State {}) }
 
 // ## A trail names only clues that exist, and none twice
 
@@ -98,4 +101,46 @@ pub fn test_earned_clues(db: State) -> Bool {
   }
 
   true
+}
+
+// ## A guess or an answer is filed under the fingerprint of its own text
+
+// Credit goes by keys, so this is what ties it to what people typed.
+pub spec fn texts_are_filed_right(db: State) -> Bool {
+  answers_are_filed_right(db.answers) and guesses_are_filed_right(db.guesses)
+}
+
+pub spec fn answers_are_filed_right(answers: Answers) -> Bool {
+  every key: AnswerKey {
+    if answers.row(key) is some(answer) {
+      answer.text.owner == key.0 and has_fingerprint(answer.text, key.2)
+    }
+  }
+}
+
+spec fn guesses_are_filed_right(guesses: Guesses) -> Bool {
+  every key: GuessKey {
+    if guesses.row(key) is some(guess) {
+      guess.text.owner == key.3 and has_fingerprint(guess.text, key.2)
+    }
+  }
+}
+
+spec fn has_fingerprint(saved: Private<Phrase>, fingerprint: Text) -> Bool {
+  if fingerprint_in(saved) returns found { found == fingerprint }
+}
+
+pub fn test_filing(db: State) -> Bool {
+  claim if result { texts_are_filed_right(db) }
+
+  db.answers.all().to_list().all(((key, answer)) => {
+    answer.text.owner == key.0 and fingerprint_in(answer.text) == key.2
+  })
+    and db.guesses.all().to_list().all(((key, guess)) => {
+      guess.text.owner == key.3 and fingerprint_in(guess.text) == key.2
+    })
+}
+
+fn fingerprint_in(saved: Private<Phrase>) -> Text? {
+  matching.fingerprint(try saved.read(private_rows.read_as(saved.owner)))
 }

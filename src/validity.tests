@@ -1,6 +1,6 @@
 // No change can save rows like these, so nothing else would notice if a start let them through.
 import ./hunts { monday }
-import ./state { guess, sample }
+import ./state { answer, guess, sample }
 import ./trail { Gate, Step, Trail }
 
 fn step(clue_id: Str, sources: List<Text> = []) -> Step {
@@ -44,4 +44,23 @@ test "each team needs every clue that it has earned to be open" {
   expect not test_earned_clues(db)
   db.openings.insert(("hunt", "owls", "vault"), monday)
   expect test_earned_clues(db)
+}
+
+// These are spelled out because saved rows have them. If they change, so must the saved keys.
+const a_guess = "3f97f6ee0cdcb1e282dc05feee4599387bda2e5a988a1299c19ee14ac33d75b6"
+const cafe_no_5 = "5611c10b0d616b7aa5573b9b2cdb97d474efeb02ea595e83833ee5cc2e10a190"
+
+test "a guess or an answer has to be under its own fingerprint, and belong to its team or hunt" {
+  var db = State {}
+  db.answers.insert(("hunt", "bell", cafe_no_5), answer("Café No. 5"))
+  db.guesses.insert(("hunt", "bell", a_guess, "owls"), guess("ann", monday))
+  expect test_filing(db)
+  match each(0, 1, 2, 3) {
+    0 => db.answers.insert(("hunt", "bell", a_guess), answer("Café No. 5"))
+    1 => db.answers.insert(("other", "bell", cafe_no_5), answer("Café No. 5"))
+    2 => db.guesses.insert(("hunt", "bell", cafe_no_5, "owls"), guess("ann", monday))
+    else => db.guesses.insert(("hunt", "bell", a_guess, "foxes"), guess("ann", monday))
+  }
+
+  expect not test_filing(db)
 }

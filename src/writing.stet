@@ -10,7 +10,7 @@ import ./pictures
 import ./rows { Clue, ClueText, Title }
 import ./state { State }
 import ./trail { Gate, Step, Trail, first_out_of_order }
-import ./validity { is_valid }
+import ./validity { answers_are_filed_right, is_valid }
 
 // What the clue editor's form holds. A clue with no sources is open from the start.
 pub data ClueForm { title: Title, text: ClueText, sources: List<Text> = [], needed: Int = 1 }
@@ -64,6 +64,9 @@ export mutation add(
   answer_lines: ClueText,
 ) -> Text {
   claim if succeeds and is_valid(old db) { is_valid(db) }
+  claim if succeeds and answers_are_filed_right(old db.answers) {
+    answers_are_filed_right(db.answers)
+  }
 
   var steps = access.own_trail(db, user, hunt_id).steps
   clue_id = tx.new_id()
