@@ -5,11 +5,13 @@ import server/private_rows { Private }
 import ./access
 import ./account
 import ./answers
-import ./credit
+import ./credit { has_solved }
+import ./matching
 import ./opening
 import ./pictures
 import ./rows { Guess, Phrase }
 import ./state { GuessKey, State }
+import ./validity { is_valid }
 
 // A guess that's `accepted_later` was wrong when it was sent.
 pub type Mark = wrong | right | accepted_later
@@ -63,6 +65,27 @@ export mutation send(
   clue_id: Text,
   text: Phrase,
 ) -> Verdict {
+  claim if is_valid(old db) {
+    succeeds == is_welcome(old db, user.id, hunt_id, clue_id, matching.fingerprint(text), tx.now)
+  }
+
+  claim if succeeds {
+    db.players.row((hunt_id, user.id)) is some(team)
+      and (result is :already_solved)
+        == has_solved(old db.answers, old db.guesses, hunt_id, team, clue_id)
+      and (result is :right | :already_solved)
+        == has_solved(db.answers, db.guesses, hunt_id, team, clue_id)
+  }
+
+  // Unless it had solved the clue, the team gets credit for this text whenever that's accepted.
+  claim if succeeds and result is not :already_solved {
+    db.players.row((hunt_id, user.id)) is some(team)
+      and matching.fingerprint(text) is some(found)
+      and db.guesses.row((hunt_id, clue_id, found, team)) is some(saved)
+      and (result is :right) == (db.answers.row((hunt_id, clue_id, found)) is not none)
+      and (result is :already_tried(_) or saved.sent_at == tx.now)
+  }
+
   team_id = access.guessing_team(db, user, hunt_id, clue_id, tx.now)
   if credit.solved_at(db, hunt_id, team_id, clue_id) is not none { return :already_solved }
 
@@ -85,16 +108,40 @@ export mutation send(
   :right
 }
 
+// Whether a guess has to be taken. A text with no letter or digit has no fingerprint.
+spec fn is_welcome(
+  db: State,
+  user_id: Text,
+  hunt_id: Text,
+  clue_id: Text,
+  fingerprint: Text?,
+  now: Moment,
+) -> Bool {
+  team_id = db.players.row((hunt_id, user_id)) else return false
+  hunt = db.hunts.row(hunt_id) else return false
+  if db.openings.row((hunt_id, team_id, clue_id)) is none or now >= hunt.details.ends {
+    return false
+  }
+
+  if has_solved(db.answers, db.guesses, hunt_id, team_id, clue_id) { return true }
+  found = fingerprint else return false
+  db.guesses.row((hunt_id, clue_id, found, team_id)) is not none
+    or recent_count(db, team_id, clue_id, now) < 10
+}
+
 // This is enough for people, and too slow for a script that works through a dictionary.
 const most_guesses = 10
 const pace_minutes = 5
 
 fn check_pace(db: State, team_id: Str, clue_id: Str, now: Moment) {
-  since = (Text(team_id), Text(clue_id), now - 1m * pace_minutes)
-  if db.guesses.all_by(it => it.sent).under((team_id, clue_id)).after(since).count()
-      >= most_guesses {
+  if recent_count(db, team_id, clue_id, now) >= most_guesses {
     fail calls.invalid(
       "That guess wasn't taken. A team gets {most_guesses} tries at a clue every {pace_minutes} minutes."
     )
   }
+}
+
+fn recent_count(db: State, team_id: Str, clue_id: Str, now: Moment) -> Size {
+  since = (Text(team_id), Text(clue_id), now - 1m * pace_minutes)
+  db.guesses.all_by(it => it.sent).under((team_id, clue_id)).after(since).count()
 }

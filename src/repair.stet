@@ -4,11 +4,12 @@ import server/backend { Tx, User }
 import server/private_rows { Private }
 import ./access
 import ./answers
-import ./credit
+import ./credit { sent_right }
+import ./matching
 import ./opening
 import ./rows { Answer, Phrase }
 import ./standings { Standing }
-import ./state { AnswerKey, State }
+import ./state { AnswerKey, GuessKey, State }
 
 // Every team that has sent this text gets credit from when it did, and the clues that it has then
 // earned.
@@ -20,6 +21,24 @@ export mutation accept(
   clue_id: Text,
   text: Phrase,
 ) {
+  claim succeeds
+    == (db.hunts.row(hunt_id)?.organizer_id == user.id
+      and db.clues.row((hunt_id, clue_id))?.owner == hunt_id
+      and matching.fingerprint(text) is some(found)
+      and old db.answers.row((hunt_id, clue_id, found)) is none)
+
+  // Each guess of this text at this clue is now right, as of when it was sent. No other is
+  // affected.
+  claim if succeeds and matching.fingerprint(text) is some(found) {
+    every sent: GuessKey {
+      if sent.0 == hunt_id and sent.1 == clue_id and sent.2 == found {
+        sent_right(db, sent) == old db.guesses.row(sent)?.sent_at
+      } else {
+        sent_right(db, sent) == sent_right(old db, sent)
+      }
+    }
+  }
+
   key = own_key(db, user, hunt_id, clue_id, text)
   if db.answers.has(key) { fail calls.invalid("That's already an accepted answer.") }
   db.answers.insert(key, Answer {

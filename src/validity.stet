@@ -23,7 +23,7 @@ pub spec fn trails_are_sound(db: State) -> Bool {
   every hunt_id: Text {
     if db.trails.row(hunt_id) is some(trail) {
       has_no_repeats(trail.steps)
-        and every step in trail.steps { db.clues.row((hunt_id, step.clue_id)) is not none }
+        and every step in trail.steps { db.clues.row((hunt_id, step.clue_id))?.owner == hunt_id }
     }
   }
 }
@@ -32,7 +32,8 @@ pub fn test_trails(db: State) -> Bool {
   claim result == trails_are_sound(db)
 
   db.trails.all().to_list().all(((hunt_id, trail)) => {
-    not trail.repeats_a_clue() and trail.steps.all(step => db.clues.has((hunt_id, step.clue_id)))
+    not trail.repeats_a_clue()
+      and trail.steps.all(step => db.clues.get((hunt_id, step.clue_id))?.owner == hunt_id)
   })
 }
 

@@ -15,6 +15,12 @@ test "a trail can't name a clue or a source twice, or a clue that isn't there" {
   expect not test_trails(db)
 }
 
+test "nor one that belongs to another hunt, which its teams couldn't read" {
+  var db = sample()
+  db.clues.put(("hunt", "bell"), Private("other", rows.Clue { title: "Clue", text: "Hm?" }))
+  expect not test_trails(db)
+}
+
 test "an opening needs its team, its clue and a hunt that has begun" {
   var db = sample()
   expect test_openings(db)
