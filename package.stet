@@ -9,6 +9,9 @@ limits src/main.stet
   may edit ($DATA or data) including $MORE_DATA
   // So that no route can opt out of the proof that credit is never lost.
   nobody may use saved_state.Tx.skip_proof
+  // Each of these could be used to try out guesses at a secret.
+  only src/teams may use src/access.team_with_code
+  only src/state may use src/validity.test_filing
 
 // The sites that the page may load from or send to. It checks each address against this as it runs (stet doc NEEDS, Pages).
 limits site

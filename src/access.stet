@@ -7,6 +7,7 @@ import ./roles { Role }
 import ./rows { Answer, Clue, Guess, Hunt, Phrase }
 import ./state { State }
 import ./trail { Trail }
+import ./validity { is_valid }
 
 // ## Hunts
 
@@ -106,6 +107,17 @@ pub fn team_secret<T>(db: State, user: User, hunt_id: Str, secret: Private<T>) -
   if may_read { secret.read(private_rows.read_as(team_id)) } else { none }
 }
 
+// This confirms a code without reading it, so it needs no Reader. package.stet limits who calls it.
+pub fn team_with_code(db: State, hunt_id: Str, code: Text) -> Text? {
+  claim if result is some(id) { db.teams.row((hunt_id, id))?.code == Private(id, code) }
+
+  for ((_, team_id), team) in db.teams.all().under(hunt_id).to_list() {
+    if team.code == Private(team_id, code) { return team_id }
+  }
+
+  none
+}
+
 // ## What a team has opened
 
 // Returns the id of the user's team.
@@ -117,6 +129,13 @@ pub fn own_team(db: State, user: User, hunt_id: Str) -> Text {
 pub data OpenedStep { clue_id: Text, opened_at: Moment, sources: List<Text> }
 
 pub fn opened_steps(db: State, user: User, hunt_id: Str) -> List<OpenedStep> {
+  claim if succeeds {
+    db.players.row((hunt_id, user.id)) is some(team) and every shown in result {
+      db.openings.row((hunt_id, team, shown.clue_id)) == shown.opened_at
+        and every id in shown.sources { db.openings.row((hunt_id, team, id)) is not none }
+    }
+  }
+
   team_id = own_team(db, user, hunt_id)
   db.trail(hunt_id).steps.filter_map(step => OpenedStep {
     clue_id: step.clue_id,
@@ -130,6 +149,15 @@ pub fn opened_clue(db: State, user: User, hunt_id: Str, clue_id: Str) -> Clue {
   claim if succeeds {
     db.players.row((hunt_id, user.id)) is some(team)
       and db.openings.row((hunt_id, team, clue_id)) is not none
+      and db.clues.row((hunt_id, clue_id)) is some(saved)
+      and identical(saved, Private(hunt_id, result))
+  }
+
+  // So an open clue never looks locked.
+  claim if is_valid(db)
+      and db.players.row((hunt_id, user.id)) is some(team)
+      and db.openings.row((hunt_id, team, clue_id)) is not none {
+    succeeds
   }
 
   team_id = own_team(db, user, hunt_id)

@@ -50,8 +50,13 @@ export mutation create(user: User, edit db: State, edit tx: Tx, hunt_id: Text, n
 }
 
 export mutation join(user: User, edit db: State, edit tx: Tx, hunt_id: Text, code: Text) {
+  claim if succeeds {
+    db.players.row((hunt_id, user.id)) is some(id)
+      and db.teams.row((hunt_id, id))?.code == Private(id, unicode.trim(code).upper_ascii())
+  }
+
   hunt = access.hunt_to_join(db, user, hunt_id, tx.now)
-  team_id = team_with_code(db, hunt_id, unicode.trim(code).upper_ascii())
+  team_id = access.team_with_code(db, hunt_id, unicode.trim(code).upper_ascii())
     else fail calls.invalid("No team in this hunt has that code.", field: "code")
 
   if db.player_count(team_id) >= hunt.details.team_size {
@@ -104,12 +109,4 @@ fn take_off(edit db: State, hunt_id: Str, team_id: Str, player_id: Str) {
 // The last ten digits of an id are random.
 fn new_code(edit tx: Tx, team_id: Str) -> Private<Text> {
   Private(team_id, tx.new_id()[22..].upper_ascii())
-}
-
-fn team_with_code(db: State, hunt_id: Str, code: Text) -> Text? {
-  for ((_, team_id), team) in db.teams.all().under(hunt_id).to_list() {
-    if team.code == Private(team_id, code) { return team_id }
-  }
-
-  none
 }
