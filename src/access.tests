@@ -15,7 +15,7 @@ import ./pictures { png }
 import ./repair
 import ./review { Pick }
 import ./rows { Details }
-import ./scene { Scene, running_hunt }
+import ./scene { Scene, draft_hunt, running_hunt }
 import ./schedule
 import ./teams
 import ./writing { ClueForm }
@@ -55,6 +55,21 @@ test "a team can't tell what a locked clue says, or what opens it" with scenario
       () => hunt.olga.post_call(Server.writing.update(hunt.hunt_id, vault, Edit.of(was, second))),
     )
     snoop(hunt, ann)
+    change_to_the_foxes(hunt, ann)
+  })
+}
+
+test "nor that a locked clue has a hint or a picture" with scenarios {
+  set_time_limit(10m)
+  two_worlds.run(play, worlds => {
+    (hunt, ann, _) = running_hunt()
+    _ = worlds.secretly(owner: hunt.olga, outsiders: [copy ann], () => {
+      hunt.olga.send(Server.pictures.set(hunt.hunt_id, hunt.id("Vault"), png()))
+      hunt.olga.post_call(Server.notes.add_hint(hunt.hunt_id, hunt.id("Vault"), "It glitters."))
+    })
+
+    snoop(hunt, ann)
+    change_to_the_foxes(hunt, ann)
   })
 }
 
@@ -71,6 +86,7 @@ test "a team can't tell an open clue's answers, except by guessing" with scenari
         () => hunt.olga.post_call(Server.repair.accept(hunt.hunt_id, hunt.id("Bell"), "clang")),
       )
       snoop(hunt, ann)
+      change_to_the_foxes(hunt, ann)
     },
     except: ["POST /_calls/guessing/send"],
   )
@@ -90,14 +106,82 @@ test "a team can't tell what a rival guessed, or at which clue" with scenarios {
   })
 }
 
-// Sends the reads that have too many combinations of arguments for `two_worlds` to try.
+test "a team can't tell which clue a rival solved, or what that opened" with scenarios {
+  set_time_limit(10m)
+  two_worlds.run(play, worlds => {
+    (hunt, ann, bo) = running_hunt()
+    hunt.set_gate("Summit", 1, ["Candle"])
+    _ = worlds.secretly_either(
+      owner: ann,
+      outsiders: [copy bo],
+      () => ann.post_call(Server.guessing.send(hunt.hunt_id, hunt.id("Anchor"), "harbor")),
+      () => ann.post_call(Server.guessing.send(hunt.hunt_id, hunt.id("Candle"), "wick")),
+    )
+    expect hunt.table() == ["1 Owls 1", "2 Foxes 0"]
+    snoop(hunt, bo)
+  })
+}
+
+// `two_worlds` would hand them the code to join with. `snoop` still compares a wrong one's refusal.
+test "neither a rival nor a player who was removed can tell a team's code" with scenarios {
+  set_time_limit(10m)
+  two_worlds.run(
+    play,
+    worlds => {
+      (hunt, ann, bo) = running_hunt()
+      (cy, di) = (hunt.teammate("cy", "Owls"), hunt.teammate("di", "Owls"))
+      owls = hunt.team("Owls")
+      hunt.olga.send(Server.teams.remove_player(hunt.hunt_id, owls.id, owls.players[1].id))
+
+      // Di goes either way, but the code only changes again if she's removed.
+      _ = worlds.secretly_either(
+        owner: ann,
+        outsiders: [copy bo, copy cy],
+        () => di.post_call(Server.teams.leave(hunt.hunt_id, owls.id)),
+        () => hunt.olga.post_call(
+          Server.teams.remove_player(hunt.hunt_id, owls.id, owls.players[2].id)
+        ),
+      )
+      for outsider in [bo, cy] { snoop(hunt, outsider) }
+    },
+    except: ["POST /_calls/teams/join"],
+  )
+}
+
+test "not even an admin can tell that someone has a draft" with scenarios {
+  set_time_limit(10m)
+  two_worlds.run(play, worlds => {
+    (hunt, admin) = (draft_hunt(), signed_in("admin"))
+    hunt.olga.send(Server.notes.announce(hunt.hunt_id, "Coming soon"))
+    _ = worlds.secretly(
+      owner: hunt.olga,
+      outsiders: [copy admin],
+      () => hunt.olga.post_call(Server.hunts.delete_draft(hunt.hunt_id)),
+    )
+    snoop(hunt, admin)
+  })
+}
+
+// Sends the calls that `two_worlds` can't find arguments for, or has too many to try.
 fn snoop(hunt: Scene, player: TestClient) {
-  _ = player.post_call(Server.review.list(hunt.hunt_id, :waiting, Query {}))
+  (hunt_id, form) = (hunt.hunt_id, ClueForm { title: "Vault", text: "One" })
+  _ = player.post_call(Server.review.list(hunt_id, :waiting, Query {}))
+  _ = player.post_call(Server.hunts.update(hunt_id, Edit.of(spring, spring)))
+  _ = player.post_call(Server.teams.join(hunt_id, "0123456789"))
   for _, clue_id in hunt.clue_ids {
-    _ = player.post_call(Server.guessing.clue(hunt.hunt_id, clue_id))
-    _ = player.post_call(Server.repair.preview(hunt.hunt_id, clue_id, "ding"))
-    _ = player.get("/pictures/{hunt.hunt_id}/{clue_id}")
+    _ = player.post_call(Server.guessing.clue(hunt_id, clue_id))
+    _ = player.post_call(Server.repair.preview(hunt_id, clue_id, "ding"))
+    _ = player.get("/pictures/{hunt_id}/{clue_id}")
+    _ = player.post_call(Server.pictures.set(hunt_id, clue_id, png()))
+    _ = player.post_call(Server.writing.update(hunt_id, clue_id, Edit.of(form, form)))
+    _ = player.post_call(Server.writing.move(hunt_id, clue_id, none))
+    _ = player.post_call(Server.writing.delete(hunt_id, clue_id, Seen.of(form)))
   }
+}
+
+fn change_to_the_foxes(hunt: Scene, owl: TestClient) {
+  owl.send(Server.teams.leave(hunt.hunt_id, hunt.team("Owls").id))
+  owl.send(Server.teams.join(hunt.hunt_id, hunt.code("Foxes")))
 }
 
 test "only admins can tell what a player's email address is" with scenarios {
