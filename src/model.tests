@@ -1,94 +1,141 @@
-// Three teams guess at random while the organizer accepts answers and changes gates. The model
-// knows only the brief: it keeps every guess in a list, and goes through that for each question.
-// Teams, clues and words go by number, and a guess's time is its place in the list.
-import random
-import server/scenarios { TestClient, wait }
-import ./board
-import ./main { play }
-import ./scene { Scene, running_hunt }
-import ./standings
+// A plain model of the brief and NOTES.md. It keeps every guess in a list, and goes through that
+// for each question. Teams and clues go by name, and times by the number of the turn.
 
-const team_names = ["Owls", "Foxes", "Elks"]
-const titles = ["Anchor", "Bell", "Candle", "Vault", "Summit"]
-const words = ["harbor", "st pauls", "wick", "gold", "flag"]
+pub data Clue { title: Text, answers: List<Text>, needed: Int = 0, sources: List<Text> = [] }
 
-type Model {
-  guesses: List<(Int, Int, Int)> = [],                                    // team, clue and word
-  accepted: List<(Int, Int)> = [(0, 0), (1, 1), (2, 2), (3, 3), (4, 4)],  // clue and word
-  gates: List<(Int, List<Int>)> = [(0, []), (0, []), (0, []), (2, [0, 1, 2]), (1, [3])],
-  opened: Set<(Int, Int)> = Set(),  // team and clue
+// The server doesn't save a guess that `is_late`, at a clue that was already solved.
+pub data Guess { team: Text, clue: Text, word: Text, turn: Int, is_late: Bool }
+
+pub data Card { clue: Text, opened_at: Int, solved_at: Int? }
+pub data Row { rank: Int, team: Text, solved: Int, reached_at: Int?, solves: List<Int> }
+
+// `solved_at` is only there if it changed.
+pub data Change { team: Text, is_earlier: Bool, solved_at: Int?, old_rank: Int?, new_rank: Int? }
+
+// It begins as scene.tests does.
+pub data Model {
+  turn: Int = 0,
+  has_ended: Bool = false,
+  teams: List<Text> = ["Owls", "Foxes"],
+  clues: List<Clue> = [
+    Clue { title: "Anchor", answers: ["harbor", "harbour"] },
+    Clue { title: "Bell", answers: ["st pauls"] },
+    Clue { title: "Candle", answers: ["wick"] },
+    Clue { title: "Vault", answers: ["gold"], needed: 2, sources: ["Anchor", "Bell", "Candle"] },
+    Clue { title: "Summit", answers: ["flag"], needed: 1, sources: ["Vault"] },
+  ],
+  guesses: List<Guess> = [],
+  opened: Map<(Text, Text), Int> = Map(),  // by team and clue
 }
 
-fn Model.solve_time(self, team: Int, clue: Int) -> Int? {
-  @guesses.find_where(it => (it.0, it.1) == (team, clue) and @accepted.has((clue, it.2)))
+// ## What people see
+
+fn Model.solve_time(self, team: Str, clue: Clue) -> Int? {
+  @guesses.first_where(
+    it => it.team == team and it.clue == clue.title and clue.answers.has(it.word)
+  )?.turn
 }
 
-fn Model.open_clues(edit self) {
-  for team in 0..3 {
-    for clue, (needed, sources) in copy @gates {
-      if sources.count(it => @solve_time(team, it) is not none) >= needed {
-        _ = @opened.add((team, clue))
+pub fn Model.board(self, team: Str) -> List<Card> {
+  @clues.filter_map(clue => Card {
+    clue: clue.title,
+    opened_at: try @opened.get((team, clue.title)),
+    solved_at: @solve_time(team, clue),
+  })
+}
+
+pub fn Model.standings(self) -> List<Row> {
+  var rows = @teams.map(team => {
+    solves = @clues.filter_map(clue => @solve_time(team, clue)).sorted()
+    Row { rank: 1, team, solved: solves.size, reached_at: solves.max(), solves }
+  })
+
+  rows.sort_by(row => (-row.solved, row.reached_at else 0))
+  for at in 1..rows.size {
+    is_level =
+      (rows[at].solved, rows[at].reached_at) == (rows[at - 1].solved, rows[at - 1].reached_at)
+    rows[at].rank = if is_level { rows[at - 1].rank } else { at + 1 }
+  }
+
+  rows
+}
+
+// What a new answer to the clue at this position has done to each team.
+pub fn Model.changes_since(self, earlier: Model, at: Size) -> List<Change> {
+  changes = @standings().map(row => {
+    old_row =
+      copy (earlier.standings().first_where(it => it.team == row.team) else panic("no such team"))
+    (was, now) =
+      (earlier.solve_time(row.team, earlier.clues[at]), @solve_time(row.team, @clues[at]))
+    Change {
+      team: row.team,
+      is_earlier: was is not none and was != now,
+      solved_at: if was != now { now } else { none },
+      old_rank: if old_row.solved > 0 { old_row.rank } else { none },
+      new_rank: if row.solved > 0 { row.rank } else { none },
+    }
+  })
+
+  changes.filter(it => it.solved_at is not none or it.old_rank != it.new_rank)
+}
+
+// ## What people do
+// Each of these that returns a Bool says whether it's allowed, and otherwise changes nothing.
+
+pub fn Model.open_clues(edit self) {
+  for team in copy @teams {
+    solved = @clues.filter(clue => @solve_time(team, clue) is not none)
+    for clue in copy @clues {
+      if solved.count(it => clue.sources.has(it.title)) >= clue.needed {
+        _ = @opened.get_or_insert((team, clue.title), @turn)
       }
     }
   }
 }
 
-fn Model.board(self, team: Int) -> List<(Text, Bool)> {
-  clues = [0, 1, 2, 3, 4].filter(clue => @opened.has((team, clue)))
-  clues.map(clue => (Text(titles[clue]), @solve_time(team, clue) is not none))
+pub type Outcome = locked | too_late | already_solved | already_tried | right | wrong
+
+pub fn Model.guess(edit self, team: Str, at: Size, word: Str) -> Outcome {
+  clue = copy @clues[at]
+  if not @opened.has((team, clue.title)) { return :locked }
+  if @has_ended { return :too_late }
+
+  is_late = @solve_time(team, clue) is not none
+  is_repeat = @guesses.any(it => it.team == team and it.clue == clue.title and it.word == word)
+  @guesses.push(Guess { team, clue: clue.title, word, turn: @turn, is_late })
+  if is_late { return :already_solved }
+  if is_repeat { return :already_tried }
+  if clue.answers.has(word) { :right } else { :wrong }
 }
 
-fn Model.standings(self) -> List<Text> {
-  rows = [0, 1, 2].map(team => {
-    times = [0, 1, 2, 3, 4].filter_map(clue => @solve_time(team, clue))
-    (-times.size, times.max() else 0, team)
-  })
-
-  rows.sorted().map(((minus_solved, _, team)) => "{team_names[team]} {-minus_solved}")
+pub fn Model.accept(edit self, at: Size, word: Str) -> Bool {
+  if @clues[at].answers.has(word) { return false }
+  @clues[at].answers.push(word)
+  true
 }
 
-fn take_a_turn(edit model: Model, edit rng: random.Rng, hunt: Scene, players: [TestClient]) {
-  (team, clue, word) = (rng.below(3), rng.below(5), rng.below(5))
-  text = if rng.below(2) == 0 { Text(words[word]) } else { " {words[word].upper_ascii()}?!" }
-  match rng.below(12) {
-    0 | 1 if not model.accepted.has((clue, word)) => {
-      hunt.accept(titles[clue], text)
-      model.accepted.push((clue, word))
-    }
-    2 => {
-      sources = [0, 1, 2, 3].filter(source => source < clue and rng.below(3) > 0)
-      needed = if sources.is_empty() { 0 } else { 1 + rng.below(sources.size) }
-      hunt.set_gate(titles[clue], needed, sources.map(source => titles[source]))
-      model.gates[clue] = (needed, sources)
-    }
-    _ if model.opened.has((team, clue)) => {
-      _ = hunt.guess(players[team], titles[clue], text)
-      model.guesses.push((team, clue, word))
-    }
-    else => {
-      expect hunt.guess(players[team], titles[clue], text) fails e and e.kind is :not_found
-    }
-  }
+pub fn Model.withdraw(edit self, at: Size, word: Str) -> Bool {
+  was_sent = @guesses.any(it => it.clue == @clues[at].title and it.word == word and not it.is_late)
+  if was_sent or @clues[at].answers.all(answer => answer == word) { return false }
+  @clues[at].answers.retain(answer => answer != word)
+  true
 }
 
-test "the boards and the standings match the model after every turn" with scenarios {
-  set_time_limit(3m)
-  seed = each(1..=12)
-  play(() => {
-    (hunt, ann, bo) = running_hunt()
-    players = [ann, bo, hunt.captain("cy", "Elks")]
-    var model = Model {}, rng = random.new(seed)
-    model.open_clues()
-    for _ in 0..70 {
-      wait(1s)
-      take_a_turn(edit model, edit rng, hunt, players)
-      model.open_clues()
-      expect hunt.olga.send(Server.standings.list(hunt.hunt_id)).map(it => "{it.team} {it.solved}")
-        == model.standings()
-      for team, player in players {
-        cards = player.send(Server.board.cards(hunt.hunt_id))
-        expect cards.map(it => (copy it.title, it.solved_at is not none)) == model.board(team)
-      }
-    }
-  })
+// `to` is its position afterward.
+pub fn Model.move(edit self, at: Size, to: Size) -> Bool {
+  var clues = copy @clues
+  moved = clues.remove(at)
+  if clues[..to].any(it => it.sources.has(moved.title)) { return false }
+  if clues[to..].any(it => moved.sources.has(it.title)) { return false }
+  clues.insert(to, moved)
+  @clues = clues
+  true
+}
+
+pub fn Model.delete(edit self, at: Size) -> Bool {
+  title = copy @clues[at].title
+  if @teams.any(team => @opened.has((team, title))) { return false }
+  if @clues.any(it => it.sources.has(title)) { return false }
+  _ = @clues.remove(at)
+  true
 }

@@ -1,0 +1,187 @@
+// Teams guess at random while the organizer changes the hunt under them. Each turn is taken both on
+// the server and in model.tests.
+import calls { CallError, Edit }
+import random { Rng }
+import server/scenarios { TestClient, kill, start, wait }
+import ./account { joined }
+import ./board
+import ./hunts
+import ./main { play }
+import ./model { Card, Change, Clue, Model, Outcome, Row }
+import ./repair
+import ./rows { Details }
+import ./scene { Scene, running_hunt }
+import ./schedule
+import ./standings
+import ./teams
+import ./writing
+
+const words = ["harbor", "st pauls", "wick", "gold", "flag"]
+const turn_time = 10s
+
+type Game {
+  hunt: Scene,
+  players: List<TestClient>,
+  began: Moment,
+  rng: Rng,
+  model: Model = Model {},
+}
+
+test "the verdicts, boards, standings and previews match the model at every turn" with scenarios {
+  set_time_limit(10m)
+  seed = each(1..=12)
+  play(() => {
+    began = Clock.now()
+    (hunt, ann, bo) = running_hunt()
+    var game = Game { hunt, players: [ann, bo], began, rng: random.new(seed) }
+    game.add_team()
+    game.model.open_clues()
+    for turn in 1..=120 {
+      wait(began + turn_time * turn + 1s - Clock.now())
+      game.model.turn = turn
+      game.take_a_turn()
+      game.model.open_clues()
+      game.compare()
+    }
+  })
+}
+
+fn Game.turn_at(self, time: Moment) -> Int { (time - @began).ms() / turn_time.ms() }
+
+fn Game.compare(self) {
+  rows = @hunt.olga.send(Server.standings.list(@hunt.hunt_id)).map(it => Row {
+    rank: it.rank,
+    team: it.team,
+    solved: it.solved,
+    reached_at: it.reached_at.map(time => @turn_at(time)),
+    solves: it.solves.map(time => @turn_at(time)),
+  })
+
+  expect rows == @model.standings()
+  for at, player in @players {
+    cards = player.send(Server.board.cards(@hunt.hunt_id)).map(it => Card {
+      clue: it.title,
+      opened_at: @turn_at(it.opened_at),
+      solved_at: it.solved_at.map(time => @turn_at(time)),
+    })
+
+    expect cards == @model.board(@model.teams[at])
+  }
+}
+
+fn Game.take_a_turn(edit self) {
+  (at, word) = (@rng.below(@model.clues.size), words[@rng.below(words.size)])
+  text = if @rng.below(2) == 0 { Text(word) } else { " {word.upper_ascii()}?!" }
+  title = copy @model.clues[at].title
+  match @rng.below(48) {
+    0..=5 => @accept(at, word, text)
+    6..=9 => {
+      (needed, sources) = @draw_gate(at)
+      @hunt.set_gate(title, needed, sources.map(it => it[..]))
+      @model.clues[at] = Clue { ..@model.clues[at], needed, sources }
+    }
+    10..=12 => {
+      withdrawing = Server.repair.withdraw(@hunt.hunt_id, @hunt.id(title), text)
+      expect is_taken(() => @hunt.olga.send(withdrawing)) == @model.withdraw(at, word)
+    }
+    13 | 14 => @add_clue(word, text)
+    15 | 16 => @move(at)
+    17..=19 => {
+      expect is_taken(() => @hunt.delete(title)) == @model.delete(at)
+    }
+    20 => @add_team()
+    21 => {
+      kill()
+      start([])
+    }
+    22 if not @model.has_ended => {
+      @hunt.olga.send(Server.schedule.end_now(@hunt.hunt_id))
+      @model.has_ended = true
+    }
+    22..=28 if @model.has_ended => @reopen()
+    else => @guess(at, word, text)
+  }
+}
+
+// Any failure but a refusal fails the test.
+fn is_taken(call: fn() fails CallError) -> Bool {
+  call() catch e {
+    expect e.kind is :invalid
+    return false
+  }
+
+  true
+}
+
+fn Game.guess(edit self, at: Size, word: Str, text: Str) {
+  team = @rng.below(@players.size)
+  expected = @model.guess(copy @model.teams[team], at, word)
+  expect @outcome(@players[team], @model.clues[at].title, text) == expected
+}
+
+fn Game.outcome(self, player: TestClient, title: Str, text: Str) -> Outcome {
+  verdict = @hunt.guess(player, title, text) catch e {
+    if e.kind is :not_found { return :locked }
+    expect e.message.starts_with("The hunt has ended")
+    return :too_late
+  }
+
+  match verdict {
+    :right => :right
+    :wrong => :wrong
+    :already_tried(_) => :already_tried
+    :already_solved => :already_solved
+  }
+}
+
+// `compare` then checks that accepting did the same as it did in the model.
+fn Game.accept(edit self, at: Size, word: Str, text: Str) {
+  (earlier, title) = (copy @model, copy @model.clues[at].title)
+  effects = @hunt.olga.send(Server.repair.preview(@hunt.hunt_id, @hunt.id(title), text))
+  expect is_taken(() => @hunt.accept(title, text)) == @model.accept(at, word)
+  foretold = effects.map(it => Change {
+    team: it.team,
+    is_earlier: it.gain is :earlier_time(_),
+    solved_at: if it.gain is :solve(time) | :earlier_time(time) { @turn_at(time) } else { none },
+    old_rank: it.old_rank,
+    new_rank: it.new_rank,
+  })
+
+  expect foretold == @model.changes_since(earlier, at)
+}
+
+// Returns how many solves the clue at this position will need, and of which clues.
+fn Game.draw_gate(edit self, at: Size) -> (Int, List<Text>) {
+  sources = @model.clues[..at].map(it => copy it.title).filter(_ => @rng.below(3) > 0)
+  (if sources.is_empty() { 0 } else { 1 + @rng.below(sources.size) }, sources)
+}
+
+fn Game.add_clue(edit self, word: Str, text: Str) {
+  title = "Clue {@model.turn}"
+  (needed, sources) = @draw_gate(@model.clues.size)
+  @hunt.write(title, text, needed: needed, after: sources.map(it => it[..]))
+  @model.clues.push(Clue { title, answers: [word], needed, sources })
+}
+
+fn Game.move(edit self, at: Size) {
+  var ids = @model.clues.map(it => @hunt.id(it.title))
+  moved_id = ids.remove(at)
+  to = @rng.below(ids.size + 1)
+  moving = Server.writing.move(@hunt.hunt_id, moved_id, ids.get(to))
+  expect is_taken(() => @hunt.olga.send(moving)) == @model.move(at, to)
+}
+
+fn Game.add_team(edit self) {
+  (player, name) = (joined("player-{@model.turn}"), "Team {@model.turn}")
+  expect is_taken(() => player.send(Server.teams.create(@hunt.hunt_id, name))) != @model.has_ended
+  if @model.has_ended { return }
+  @players.push(player)
+  @model.teams.push(name)
+}
+
+fn Game.reopen(edit self) {
+  was = @hunt.olga.send(Server.hunts.one(@hunt.hunt_id)).details
+  change = Edit.of(was, Details { ..was, ends: hunts.spring.ends })
+  _ = @hunt.olga.send(Server.hunts.update(@hunt.hunt_id, change))
+  @model.has_ended = false
+}
