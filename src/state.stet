@@ -105,11 +105,17 @@ pub State is saved_state.Stored {
       dismissed: _,
     } = after
 
-    tx.guard_rule("only an admin sets someone else's name", rules.only_own_name(before, after, tx))
-    tx.guard_rule(
+    kept_names = tx.keeps_rule(
+      "only an admin sets someone else's name",
+      rules.only_own_name(before, after, tx),
+    )
+    proved require kept_names
+
+    kept_roles = tx.keeps_rule(
       "only organizers create hunts",
       rules.only_organizers_create_hunts(before, after, tx),
     )
+    proved require kept_roles
 
     kept_hunts =
       tx.keeps_rule("only its organizer changes a hunt", rules.only_own_hunts(before, after, tx))
@@ -130,7 +136,10 @@ pub State is saved_state.Stored {
     proved require kept_players
 
     tx.guard_rule("nobody joins a full team", rules.teams_have_room(before, after))
-    tx.guard_rule("a team that's in use isn't removed", rules.teams_stay(before, after))
+
+    kept_teams =
+      tx.keeps_rule("a team that's in use isn't removed", rules.teams_stay(before, after))
+    proved require kept_teams
 
     tx.guard_rule("a clue only opens once it's earned", rules.only_earned_clues_open(before, after))
     if not tx.skips_proof {
