@@ -26,6 +26,7 @@ pub fn add_lines(edit db: State, edit tx: Tx, hunt_id: Str, clue_id: Str, lines:
     answers_are_filed_right(db.answers)
   }
 
+  claim if succeeds { are_only_added(old db, db, hunt_id) }
   claim if succeeds { other_clues_keep_theirs(old db, db, hunt_id, clue_id) }
 
   for line in lines.lines() {

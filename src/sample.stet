@@ -5,7 +5,7 @@ import ./hunts
 import ./rows { ClueText, Details, Title }
 import ./state { OpeningKey, State }
 import ./validity { answers_are_filed_right, is_valid }
-import ./writing { ClueForm }
+import ./writing { ClueForm, other_clues_stay }
 
 // Adds the sample as a draft of the user's own, and returns its id.
 export mutation load(user: User, edit db: State, edit tx: Tx) -> Text {
@@ -25,7 +25,11 @@ export mutation load(user: User, edit db: State, edit tx: Tx) -> Text {
 
 fn add_clues(user: User, edit db: State, edit tx: Tx, hunt_id: Text) {
   proved require db.hunts.row(hunt_id)?.stage == :draft
-  claim if succeeds { adds_only_clues(old db, db, hunt_id) }
+  claim if succeeds { answers.are_only_added(old db, db, hunt_id) }
+  claim if succeeds {
+    other_clues_stay(old db, db, hunt_id) and opens_nothing(old db, db)
+  }
+
   claim if succeeds and is_valid(old db) { is_valid(db) }
   claim if succeeds and answers_are_filed_right(old db.answers) {
     answers_are_filed_right(db.answers)
@@ -33,7 +37,9 @@ fn add_clues(user: User, edit db: State, edit tx: Tx, hunt_id: Text) {
 
   var ids = List<Text>()
   for clue in clues {
-    invariant adds_only_clues(old db, db, hunt_id)
+    invariant answers.are_only_added(old db, db, hunt_id)
+    invariant other_clues_stay(old db, db, hunt_id)
+    invariant opens_nothing(old db, db)
     invariant if is_valid(old db) { is_valid(db) }
     invariant if answers_are_filed_right(old db.answers) { answers_are_filed_right(db.answers) }
 
@@ -48,20 +54,8 @@ fn add_clues(user: User, edit db: State, edit tx: Tx, hunt_id: Text) {
   }
 }
 
-spec fn adds_only_clues(before: State, after: State, hunt_id: Str) -> Bool {
-  answers.are_only_added(before, after, hunt_id)
-    and other_clues_stay(before, after, hunt_id)
-    and every key: OpeningKey { after.openings.row(key) == before.openings.row(key) }
-}
-
-spec fn other_clues_stay(before: State, after: State, hunt_id: Str) -> Bool {
-  every other_id: Text {
-    if other_id != hunt_id {
-      identical(before.trails.row(other_id), after.trails.row(other_id)) and every id: Text {
-        identical(before.clues.row((other_id, id)), after.clues.row((other_id, id)))
-      }
-    }
-  }
+spec fn opens_nothing(before: State, after: State) -> Bool {
+  every key: OpeningKey { after.openings.row(key) == before.openings.row(key) }
 }
 
 // `after` has the positions of the clues that lead to this one.

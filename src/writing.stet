@@ -63,6 +63,9 @@ export mutation add(
   form: ClueForm,
   answer_lines: ClueText,
 ) -> Text {
+  // sample.stet calls this in a loop, so its proof goes by these claims.
+  claim if succeeds { answers.are_only_added(old db, db, hunt_id) }
+  claim if succeeds { other_clues_stay(old db, db, hunt_id) }
   claim if succeeds and is_valid(old db) { is_valid(db) }
   claim if succeeds and answers_are_filed_right(old db.answers) {
     answers_are_filed_right(db.answers)
@@ -76,6 +79,16 @@ export mutation add(
   save_trail(edit db, user, hunt_id, steps)
   opening.open_earned_for_all(edit db, hunt_id, tx.now)
   clue_id
+}
+
+pub spec fn other_clues_stay(before: State, after: State, hunt_id: Str) -> Bool {
+  every other_id: Text {
+    if other_id != hunt_id {
+      identical(before.trails.row(other_id), after.trails.row(other_id)) and every id: Text {
+        identical(before.clues.row((other_id, id)), after.clues.row((other_id, id)))
+      }
+    }
+  }
 }
 
 export mutation update(
