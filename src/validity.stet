@@ -1,12 +1,13 @@
 // What's true of the saved rows at all times. Each fact has a spec, which every change is proved to
 // keep, and a test, which a start runs on rows that another build saved.
 import server/private_rows { Private }
+import ./credit
 import ./earning { has_earned, is_open }
 import ./matching
 import ./opening
 import ./rows { Phrase }
 import ./state { AnswerKey, Answers, GuessKey, Guesses, OpeningKey, State }
-import ./trail { has_clue, has_no_repeats }
+import ./trail { Trail, has_clue, has_no_repeats }
 
 pub spec fn is_valid(db: State) -> Bool {
   trails_are_sound(db)
@@ -84,6 +85,31 @@ pub spec fn earned_clues_are_open(db: State) -> Bool {
       is_open(db, key)
     }
   }
+}
+
+// So while a team has any clue left to solve, one of those is open to it.
+pub proof fn no_team_is_ever_stuck(db: State, hunt_id: Text, team_id: Text, trail: Trail) {
+  require is_valid(db) and identical(db.trails.row(hunt_id), some(trail))
+  require db.hunts.row(hunt_id)?.stage == :begun and db.teams.row((hunt_id, team_id)) is not none
+  claim if any step in trail.steps { is_left(db, hunt_id, team_id, step.clue_id) } {
+    any step in trail.steps {
+      is_left(db, hunt_id, team_id, step.clue_id) and is_open(db, (hunt_id, team_id, step.clue_id))
+    }
+  }
+
+  // The first clue that's left has only solved ones before it.
+  if trail.steps.find_where(step => is_left(db, hunt_id, team_id, step.clue_id)) is some(first) {
+    next = trail.steps[first]
+    prove every source in next.gate.sources { has_clue(trail.steps[..first], source) }
+    prove every source in next.gate.sources { not is_left(db, hunt_id, team_id, source) }
+    prove earning.has_met(db, hunt_id, team_id, next.gate)
+    prove has_earned(db, hunt_id, team_id, next.clue_id)
+    prove is_open(db, (hunt_id, team_id, next.clue_id))
+  }
+}
+
+spec fn is_left(db: State, hunt_id: Text, team_id: Text, clue_id: Text) -> Bool {
+  not credit.has_solved(db.answers, db.guesses, hunt_id, team_id, clue_id)
 }
 
 pub fn test_earned_clues(db: State) -> Bool {
