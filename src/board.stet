@@ -15,6 +15,13 @@ pub data Card {
 
 // Gives the team's clues, in the hunt's order.
 export query cards(user: User, db: State, hunt_id: Text) -> List<Card> {
+  claim if succeeds {
+    db.players.row((hunt_id, user.id)) is some(team) and every card in result {
+      db.openings.row((hunt_id, team, card.id)) is not none
+        and every id in card.sources { db.openings.row((hunt_id, team, id)) is not none }
+    }
+  }
+
   team_id = access.own_team(db, user, hunt_id)
   access.opened_steps(db, user, hunt_id).map(step => {
     clue = access.opened_clue(db, user, hunt_id, step.clue_id)

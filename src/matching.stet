@@ -11,8 +11,8 @@ pub fn fingerprint(text: Str) -> Text? {
   if letters.is_empty() { none } else { codec.hex(sha256.sha256(letters)) }
 }
 
-// A character that's ignored by itself is ignored anywhere in any text. So a test only has to try
-// each one once.
+// A mark that's stripped by itself makes no difference anywhere in any text. So a test only has to
+// try each one once.
 pub proof fn ignores_it_anywhere(start: Str, mark: Str, end: Str, marked: Str, plain: Str) {
   require letters_and_digits(mark).is_empty()
   require marked.bytes == start.bytes + mark.bytes + end.bytes

@@ -48,7 +48,7 @@ test "every space, punctuation mark and symbol is ignored, wherever it goes" {
   for code in 0..=0x10ffff {
     mark = Char.of(code) else continue
     if not is_noise(mark) { continue }
-    expect fingerprint("{mark}") is none
+    expect letters_and_digits("{mark}").is_empty() and fingerprint("{mark}") is none
 
     // Between a letter and its accent too, and after a Σ, whose small form depends on what follows.
     expect essence("{mark}E{mark}\u{301}Σ{mark}{mark}1{mark}") == "e\u{301}σ1"
