@@ -9,6 +9,7 @@ The brief leaves these open. Each has the answer that the app gives today.
 - **Do accents and symbols decide a guess?** Accents do, so "cafe" isn't "café" until the organizer accepts it. Symbols are treated as punctuation, so "C++" is "c", "-5" is "5" and "3.14" is "314".
 - **Is everything revealed when a hunt ends?** No. A team still sees only the clues that it opened.
 - **Should guessing be limited?** The brief doesn't say. It is, as below, so that a script can't work through a dictionary. Someone with several accounts can still start several teams, so for a closed group turn off `anyone_may_join` in share/joining.stet.
+- **What should happen to saved guesses if the way of matching changes?** Nothing refiles them. A build that would give any saved guess or answer another fingerprint, even by a newer version of Unicode, refuses to start on that data. Its log says how to start anyway.
 
 ## Rules that always hold
 Who may see and do what:
@@ -23,6 +24,7 @@ Fair play:
 - A clue opens for a team once the hunt has begun and the team has solved enough of the clues that lead to it.
 - A clue that a team has opened never locks again, and can't be deleted.
 - A clue is only opened by earlier clues, and never needs more of them than there are. So a hunt has no dead ends.
+- A solve counts once, both toward opening a clue and in the standings.
 - Capitals, spaces and punctuation never decide whether a guess is right.
 - A clue counts as solved from the first time that the team sent any answer that's now accepted.
 - A guess is saved with who sent it and when, and is never changed or removed.

@@ -10,22 +10,40 @@ Open http://127.0.0.1:8081, sign in, and press **Try a sample** or **New hunt**.
 An admin makes other people organizers at /people. Admins can also demote or disable each other.
 
 ## What's proved
-- **Credit is right.** A clue's solve time is that of the team's earliest guess which matches an answer that's now accepted. With no such guess, it's unsolved.
-- **Credit is never lost.** No change that the server can make takes a solve away, or makes it later.
-- **An opened clue stays open** for as long as the team exists.
+Each of these holds for every change that the server can make, or every call of what it names.
+
+Credit:
+- **Credit is right.** A clue's solve time is that of the team's earliest guess which matches an answer that's now accepted. With no such guess, it's unsolved. Two texts match when they have the same fingerprint, and each saved guess and answer is filed under that of its own text. Which texts share a fingerprint is mostly only tested (below).
+- **Credit is never lost.** No change takes a solve away, or makes it later.
 - **A guess is saved** only with its real sender and time, for their own team, at a clue that it has opened, while the hunt is under way. It's never changed or removed.
-- **One team ranks above another** exactly when it has more solves, or as many and its last came sooner. Gathering each team's solves for that is only tested.
-- **A hunt has no dead ends.** While any clue is unsolved, a team has met the condition for an unsolved one. That the clue then opens is only tested.
-- **Only its organizer changes a hunt** or its clues, apart from its beginning by itself on time. An organizer never joins a team in their own hunt.
-- **Only three functions can read** a saved clue, the text of an answer or a guess, or a team's code. Each refuses anyone but the hunt's organizer, a team that has opened the clue, or the team that owns the guess or code.
+- **A fair guess is taken.** Before the end, a player's guess at an open clue is only refused if it has no letter or digit, or the team has made 10 there lately. Counting those is only tested. The verdict is "right" exactly when the guess has just solved the clue, and "already solved" exactly when it was solved before. Otherwise the team's guess is on record, ready for a repair.
+- **A repair is taken** whenever the organizer gives a clue a new answer that has a letter or a digit. Every guess of it at that clue then counts from when it was sent, and no other guess is affected.
+- **The standings are right.** They list each team once, with the time of each clue that it has solved, once. Its rank is one more than the number of teams that have more solves, or as many and got there sooner, and the rows come in that order. No change lowers a team's number of solves, or keeps it and makes its time later. This stops at the server's reply, so drawing it is only tested.
 
-## What's checked or only tested
-The server checks every change, and saves nothing if it would open a clue that isn't earned, delete one that's open, leave one with no answer, overfill a team, or remove a team that has players or guesses.
+Clues:
+- **A clue opens exactly when it's earned,** in the same change. No trail names a clue twice and no condition names one twice, so a solve can't count double.
+- **An opened clue stays open,** and its team is allowed to read it, for as long as the team exists. A team that has players or guesses isn't removed.
+- **No team gets stuck.** Once the hunt has begun, if a team has any clues left to solve then one of those is open.
 
-Everything else is only tested, including all of the page. In particular:
-- That capitals, spaces and punctuation don't matter (src/matching.tests).
-- That clues open as soon as they're earned, and that the standings follow each repair. src/model.tests compares random hunts with a plain model.
-- That no reply gives away a locked clue, an answer or a rival's guess (src/access.tests).
+Who may do what:
+- **Only its organizer changes a hunt** or its clues, apart from its beginning by itself on time. Only organizers and admins create hunts, and only an admin sets someone else's name.
+- **The call to join a team only works with that team's code.** An organizer never joins a team in their own hunt.
+- **Only three functions can hand out the text** of a saved clue, answer or guess, or a team's code. Each refuses anyone but the hunt's organizer, a team that has opened the clue, or the team that owns the guess or code. A fourth reads answers and guesses to check their filing, and says only whether all passed. The board names no locked clue, even as one that leads to an open one.
+
+That last proof doesn't show that secrets are kept. Any code on the server can still read the trail, who has opened what, and the fingerprints, which a dictionary would turn back into most answers. It can also compare a private text with one that it has, as joining does with a code. That no reply gives those away is only tested.
+
+The proofs trust Stet's store, sign-in and Unicode tables. They say nothing of a call that panics, or that's refused by the server's limits or by the checks below.
+
+## What's checked as it runs
+The server checks every change, and saves nothing if it would leave a clue with no answer, or overfill a team. It checks most of the proved rules about changes again too.
+
+When it starts on data that another build saved, it checks all of that against the facts in src/validity.stet, which the proofs rest on. If one is false, it doesn't start.
+
+## What's only tested
+Everything else, including all of the page. In particular:
+- That capitals, spaces and punctuation don't matter, and that letters and digits do. src/matching.tests goes through Unicode a character at a time. It's proved that a mark which is stripped from a text makes no difference wherever it stands.
+- That a repair's preview is what accepting then does, and that the organizer's other edits do what was asked. src/random_hunts.tests compares random hunts with the plain model in src/model.tests.
+- That no reply gives away a locked clue or its condition, hints or picture, an answer, a team's code, a draft, a rival's guess, or which clue a rival solved (src/access.tests).
 - Races, lost replies and crashes. test/large_hunt.py plays 30 teams, 60 clues and 10,000 guesses on the built server.
 
 To run it all, use `stet prove --thorough` and `stet test --thorough --scripts`. The tests need Chromium and Python 3.
@@ -34,6 +52,7 @@ To run it all, use `stet prove --thorough` and `stet test --thorough --scripts`.
 NOTES.md has the rules, and the questions that the brief left open.
 
 - src/ is the server. Start with rows.stet and state.stet for what's saved, and access.stet for who may see it. The game itself is in matching, trail, credit, opening and ranking.stet. Most other files export what a screen calls.
+- earning.stet, tally.stet and standings_proofs.stet are only for proofs. validity.stet has what's true of the saved rows at all times.
 - No solve is saved. It's worked out from the guesses and the answers, so a repair only adds an answer. Openings are saved, since they have to outlast any later edit.
 - site/ is the page. It uses Stet's data table, sortable list, zoomable frame, uploads, dialogs, tabs, toasts and MultiSelect. The map of clues is drawn by hand, since a clue can have several parents and extra/tree_view shows a tree. So is the chart, for which there's no part. Answers are typed one to a line, since MultiSelect would split one at its comma. No screen has enough actions to need a menu.
 - After changing a saved type, run `stet accept` and commit saved/.
