@@ -44,7 +44,7 @@ Everything else, including all of the page. In particular:
 - That capitals, spaces and punctuation don't matter, and that letters and digits do. src/matching.tests goes through Unicode a character at a time. It's proved that a mark which is stripped from a text makes no difference wherever it stands.
 - That a repair's preview is what accepting then does, and that the organizer's other edits do what was asked. src/random_hunts.tests compares random hunts with the plain model in src/model.tests.
 - That no reply gives away a locked clue or its condition, hints or picture, an answer, a team's code, a draft, a rival's guess, or which clue a rival solved (src/access.tests).
-- Races, lost replies and crashes. test/large_hunt.py plays 30 teams, 60 clues and 10,000 guesses on the built server.
+- Races, in only 8 to 10 orders each, and lost replies and crashes. test/large_hunt.py plays 30 teams, 60 clues and 10,000 guesses on the built server.
 
 To run it all, use `stet prove --thorough` and `stet test --thorough --scripts`. The tests need Chromium and Python 3.
 
