@@ -27,6 +27,16 @@ test "a player joins by a code, which only the team and the organizer see" {
   })
 }
 
+// Wrong codes aren't limited, and the built server refuses about 15,000 of them a second.
+test "a script that tries codes for a month is unlikely to get onto any of 30 teams" {
+  play(() => {
+    hunt = published_hunt()
+    _ = hunt.captain("ann", "Owls")
+    tries = 15_000.0 * 86_400.0 * 30.0
+    expect 30.0 * tries / F64(16).pow(F64(hunt.code("Owls").size)) < 0.000_001
+  })
+}
+
 test "nobody is on two teams, takes another team's name, or plays their own hunt" {
   play(() => {
     hunt = published_hunt()
