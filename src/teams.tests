@@ -37,6 +37,41 @@ test "a script that tries codes for a month is unlikely to get onto any of 30 te
   })
 }
 
+test "every code has 16 digits that an outsider can't foresee, however it was issued" {
+  play(() => {
+    (hunt, ann, bo) = (published_hunt(), joined("ann"), joined("bo"))
+    var first_codes = List<Text>(), later_codes = List<Text>()
+    for _ in 0..50 {
+      ann.send(Server.teams.create(hunt.hunt_id, "Owls"))
+      first = hunt.code("Owls")
+      bo.send(Server.teams.join(hunt.hunt_id, first))
+      owls = hunt.team("Owls")
+      hunt.olga.send(Server.teams.remove_player(hunt.hunt_id, owls.id, owls.players[1].id))
+      later = hunt.code("Owls")
+      ann.send(Server.teams.leave(hunt.hunt_id, owls.id))
+
+      expect not shares_digits(first, owls.id) and not shares_digits(later, "{owls.id} {first}")
+      first_codes.push(first)
+      later_codes.push(later)
+    }
+
+    expect varied_places(first_codes) >= 16 and varied_places(later_codes) >= 16
+  })
+}
+
+fn shares_digits(code: Str, known: Str) -> Bool {
+  for end in 7..=code.size {
+    if known.upper_ascii().contains(code[end - 7..end]) { return true }
+  }
+
+  false
+}
+
+// Counts the places at which most of the 16 digits turn up.
+fn varied_places(codes: [Text]) -> Int {
+  List.filled_by(codes[0].size, at => Set.of(codes.map(code => code[at])).size).count(n => n > 10)
+}
+
 test "nobody is on two teams, takes another team's name, or plays their own hunt" {
   play(() => {
     hunt = published_hunt()
