@@ -106,7 +106,7 @@ fn take_off(edit db: State, hunt_id: Str, team_id: Str, player_id: Str) {
   _ = db.openings.remove_range(:under((hunt_id, team_id)))
 }
 
-// The last ten digits of an id are random.
+// Wrong codes aren't limited, so there have to be too many to try. An id ends in 18 random digits.
 fn new_code(edit tx: Tx, team_id: Str) -> Private<Text> {
-  Private(team_id, tx.new_id()[22..].upper_ascii())
+  Private(team_id, tx.new_id()[16..].upper_ascii())
 }
