@@ -1,8 +1,14 @@
 import test_tabs { css }
+import server/backend { fake_user }
+import server/private_rows { Private }
 import server/scenarios { wait }
+import ./answers
+import ./hunts { monday }
 import ./main { play }
+import ./rows { Guess }
 import ./scene { Scene, running_hunt }
 import ./standings { column }
+import ./state { answer, sample }
 
 with scenarios, test_tabs
 
@@ -65,6 +71,56 @@ test "the list can be searched, filtered, sorted and paged" {
     expect listed(hunt, Query { sort: "clue" }) == ["flame", "Flame", "beeswax"]
     expect listed(hunt, Query { sort: "-text", page: 2, page_size: 2 }) == ["beeswax"]
   })
+}
+
+type Word = Int where 0 <= it <= 9
+type PageNumber = Int where 1 <= it <= 4
+type Order = text | first_sent | teams
+type Sent { word: Word, is_owls: Bool }
+
+// Word 0 is an answer, and word 1 has been dismissed.
+fn after_sending(sent: [Sent]) -> State {
+  var db = sample()
+  db.answers.insert(("hunt", "bell", answers.fingerprint_of("0", field: "")), answer("0"))
+  db.dismissed.insert(("hunt", "bell", answers.fingerprint_of("1", field: "")), monday)
+  for minute, it in sent {
+    text: Phrase = "{it.word}"
+    team_id = if it.is_owls { "owls" } else { "foxes" }
+    key: state.GuessKey = ("hunt", "bell", answers.fingerprint_of(text, field: ""), team_id)
+    guess = Guess { player_id: "ann", text: Private(team_id, text), sent_at: monday + 1m * minute }
+    if not db.guesses.has(key) { db.guesses.insert(key, guess) }
+  }
+
+  db
+}
+
+test "each page is its part of the whole sorted list" (
+  sent: List<Sent>,
+  order: Order,
+  is_descending: Bool,
+  page: PageNumber,
+) {
+  var words = List<Word>()
+  for it in sent {
+    if it.word > 1 and not words.has(it.word) { words.push(it.word) }
+  }
+
+  match order {
+    :text => words.sort()
+    :first_sent => {}
+    :teams => words.sort_by(word => Set.of(sent.filter(it => it.word == word)).size)
+  }
+
+  if is_descending { words.reverse() }
+  sort = if is_descending { "-{order.name}" } else { Text(order.name) }
+  query = Query { sort, page, page_size: 2 }
+  found = list(fake_user("olga"), after_sending(sent), "hunt", :waiting, query)
+
+  // Past the end, it's the last page.
+  from = 2 * min(page - 1, max(words.size - 1, 0) / 2)
+  expect found.total == words.size
+  expect found.rows.map(it => Text(it.text))
+    == words[from..min(from + 2, words.size)].map(word => "{word}")
 }
 
 test "the organizer's list of clues says how many teams have solved each" {
