@@ -1,12 +1,12 @@
 // The wrong guesses that an organizer looks through, for any that ought to be right.
-import calls
+import calls { CallError }
 import fields
 import text_search
 import extra/data_table { Query, ServerPage }
 import server/backend { Tx, User }
 import ./access
 import ./repair
-import ./rows { Phrase }
+import ./rows { Guess, Phrase }
 import ./state { AnswerKey, State }
 
 // One text that was sent for one clue, as the first team to send it spelled it.
@@ -26,6 +26,7 @@ pub type Pile = waiting | dismissed
 // A guess that several teams came to is the likeliest sign of a broken clue.
 const usual_order = "-teams"
 
+// A script can send a million guesses in a month, so this only keeps those up to the page's end.
 export query list(
   user: User,
   db: State,
@@ -34,29 +35,78 @@ export query list(
   query: Query,
 ) -> ServerPage<WrongGuess> {
   (words, chosen_ids) = (query.search_words(), query.filter_values("clue"))
-  var found = List<WrongGuess>()
-  for clue_id in access.own_trail(db, user, hunt_id).clue_ids() {
+  (order, room) = (query.order(usual_order), query.offset() + query.limit())
+  clue_ids = access.own_trail(db, user, hunt_id).clue_ids()
+  titles = clue_ids.map(id => access.own_clue(db, user, hunt_id, id).title)
+  var leaders = List<Entry>(), total = 0
+  for clue_at, clue_id in clue_ids {
     if not chosen_ids.is_empty() and not chosen_ids.has(clue_id) { continue }
-    title = access.own_clue(db, user, hunt_id, clue_id).title
-    found += keys_in_pile(db, hunt_id, clue_id, pile).map(key => gather(db, user, key, title))
+    each_text_sent(db, hunt_id, clue_id, sent => {
+      if not is_in_pile(db, sent.key, pile) { return }
+      text = access.guess_text(db, user, hunt_id, sent.first)
+      if not words.all(word => text_search.contains(text, word)) { return }
+
+      total += 1
+      leaders.push(Entry {
+        place: place(sent, text, titles[clue_at], order.field),
+        clue_at,
+        fingerprint: sent.key.2,
+      })
+
+      if leaders.size >= 2 * room { keep_leaders(edit leaders, order, room) }
+    })
   }
 
-  found.retain(guess => words.all(word => text_search.contains(guess.text, word)))
-  sort(edit found, query.order(usual_order))
-  query.page_of(found)
+  keep_leaders(edit leaders, order, room)
+  page = query.page_of(leaders)
+  rows = page.rows.map(
+    it => gather(db, user, (hunt_id, clue_ids[it.clue_at], it.fingerprint), titles[it.clue_at])
+  )
+
+  ServerPage { rows, total, query: page.query }
 }
 
-// Returns the key that each wrong guess would have if it were accepted.
-fn keys_in_pile(db: State, hunt_id: Str, clue_id: Str, pile: Pile) -> List<AnswerKey> {
-  var keys = List<AnswerKey>()
-  for fingerprint in Set.of(
-    db.guesses.all().under((hunt_id, clue_id)).keys().map(key => copy key.2)
-  ) {
-    key: AnswerKey = (hunt_id, clue_id, fingerprint)
-    if not db.answers.has(key) and db.dismissed.has(key) == (pile is :dismissed) { keys.push(key) }
+// The guesses of one text at one clue. `key` is the one that it would have as an answer.
+type SentText { key: AnswerKey, first: Guess, team_count: Int = 1 }
+
+fn each_text_sent(db: State, hunt_id: Str, clue_id: Str, visit: fn(SentText) fails CallError) {
+  var current: SentText? = none
+  for row in db.guesses.all().under((hunt_id, clue_id)) {
+    ((_, _, fingerprint, _), guess) = (row.key(), row.value())
+    if edit current is some(sent) and sent.key.2 == fingerprint {
+      sent.team_count += 1
+      if guess.sent_at < sent.first.sent_at { sent.first = guess }
+    } else {
+      if current is some(finished) { visit(finished) }
+      current = SentText { key: (hunt_id, clue_id, fingerprint), first: guess }
+    }
   }
 
-  keys
+  if current is some(last) { visit(last) }
+}
+
+fn is_in_pile(db: State, key: AnswerKey, pile: Pile) -> Bool {
+  not db.answers.has(key) and db.dismissed.has(key) == (pile is :dismissed)
+}
+
+// Just enough of a wrong guess to sort it and find it again.
+type Entry { place: (Int, Text, Moment), clue_at: Size, fingerprint: Text }
+
+Entry is Ordered
+
+fn place(sent: SentText, text: Str, clue: Str, field: Str) -> (Int, Text, Moment) {
+  match field {
+    "text" => (0, text_search.fold(text), sent.first.sent_at)
+    "clue" => (0, clue, sent.first.sent_at)
+    "first_sent" => (0, "", sent.first.sent_at)
+    else => (sent.team_count, "", sent.first.sent_at)
+  }
+}
+
+fn keep_leaders(edit entries: List<Entry>, order: data_table.Sort, count: Int) {
+  entries.sort()
+  if order.is_descending { entries.reverse() }
+  entries.truncate(count)
 }
 
 fn gather(db: State, user: User, key: AnswerKey, clue: Str) -> WrongGuess {
@@ -74,17 +124,6 @@ fn gather(db: State, user: User, key: AnswerKey, clue: Str) -> WrongGuess {
     ),
     first_sent: first.sent_at,
   }
-}
-
-fn sort(edit guesses: List<WrongGuess>, order: data_table.Sort) {
-  match order.field {
-    "text" => guesses.sort_by(it => text_search.fold(it.text))
-    "clue" => guesses.sort_by(it => (it.clue[..], it.first_sent))
-    "first_sent" => guesses.sort_by(it => it.first_sent)
-    else => guesses.sort_by(it => (it.teams.size, it.first_sent))
-  }
-
-  if order.is_descending { guesses.reverse() }
 }
 
 pub data Pick { clue_id: Text, text: Phrase }
