@@ -1,19 +1,24 @@
 // Hunts that are too large to play in a scene. These build the rows, and call the exports directly.
 import tasks
 import extra/data_table { Query }
-import server/backend { fake_user }
+import server/backend { Tx, fake_user }
 import server/private_rows { Private }
+import server/saved_state
 import ./answers
 import ./board
 import ./guessing
 import ./hunts { spring }
 import ./news
 import ./review { Pile }
-import ./rows { Guess, Phrase }
+import ./rows { Clue, Guess, Hunt, Phrase, Team }
+import ./schedule
 import ./standings
-import ./state { State, sample }
+import ./state { State, answer, sample }
 import ./teams
+import ./trail { Gate, Step, Trail }
 import ./writing
+
+// ## A flood of guesses
 
 const week_of_guesses = 7 * 24 * 120
 
@@ -72,4 +77,52 @@ test "a flood stops nothing else that the organizer or a rival reads" {
     expect board.cards(bo, db, "hunt").size == 1 and news.list(bo, db, "hunt").is_empty()
     expect guessing.clue(bo, db, "hunt", "bell").attempts.is_empty()
   })
+}
+
+// ## Many clues opening at once
+
+// A published hunt, in which `gate` opens every clue but clue 0. Each one's answer is "right".
+fn wide_hunt(team_count: Int, clue_count: Int, gate: Gate = Gate {}) -> State {
+  var db = State {}, steps = List<Step>()
+  db.hunts.insert("hunt", Hunt { organizer_id: "olga", details: spring, stage: :published })
+  for number in 0..clue_count {
+    id = "clue {number}"
+    steps.push(Step { clue_id: id, gate: if number == 0 { Gate {} } else { gate } })
+    db.clues.insert(("hunt", id), Private("hunt", Clue { title: "Clue", text: "Hm?" }))
+    db.answers.insert(("hunt", id, answers.fingerprint_of("right", field: "")), answer("right"))
+  }
+
+  db.trails.insert("hunt", Trail { steps })
+  for number in 0..team_count {
+    id = "team {number}"
+    db.teams.insert(("hunt", id), Team { name: "Team", code: Private(id, Text("code")) })
+    db.players.insert(("hunt", "player {number}"), id)
+  }
+
+  db
+}
+
+// Makes a change and checks it against the rules, as the server does while other changes wait.
+fn change_within<E: Copy>(
+  cpu: Duration,
+  before: State,
+  user_id: Str,
+  change: concurrent fn(edit State, edit Tx) fails E,
+) -> State {
+  tasks.isolated(limits: tasks.Limits { cpu: :total(cpu) }, () => {
+    var after = copy before, tx = saved_state.fake_tx(user_id, spring.starts, 0)
+    change(edit after, edit tx)
+    saved_state.run_rules(before, after, edit tx)
+    expect tx.broken_rule is none
+    after
+  })
+}
+
+test "a hunt with 400 teams and 150 first clues begins within a request's limit" {
+  set_time_limit(3m)
+  begun = change_within(10s, wide_hunt(400, 150), "olga", (db, tx) => {
+    schedule.start_now(fake_user("olga"), edit db, edit tx, "hunt")
+  })
+
+  expect begun.openings.size() == 400 * 150
 }
