@@ -17,6 +17,7 @@ import ./state { State, answer, sample }
 import ./teams
 import ./trail { Gate, Step, Trail }
 import ./writing
+import ./repair
 
 // ## A flood of guesses
 
@@ -125,4 +126,33 @@ test "a hunt with 400 teams and 150 first clues begins within a request's limit"
   })
 
   expect begun.openings.size() == 400 * 150
+}
+
+// A test counts CPU time in steps, so this doesn't depend on the machine.
+const time_per_opening = 0.1ms
+
+test "however clues come to open, the work is in proportion to their number" {
+  set_time_limit(3m)
+  (olga, clue_count) = (fake_user("olga"), each(50, 400))
+  budget = time_per_opening * (10 * clue_count)
+  var db = wide_hunt(10, clue_count, gate: Gate { needed: 1, sources: ["clue 0"] })
+  db = change_within(
+    budget,
+    db,
+    "olga",
+    (it, tx) => schedule.start_now(olga, edit it, edit tx, "hunt"),
+  )
+  for number in 0..10 {
+    (player_id, text) = ("player {number}", if number == 0 { "right" } else { "nearly" })
+    db = change_within(budget, db, player_id, (it, tx) => {
+      _ = guessing.send(fake_user(player_id), edit it, edit tx, "hunt", "clue 0", text)
+    })
+  }
+
+  expect db.openings.size() == clue_count + 9
+  db = change_within(budget, db, "olga", (it, tx) => {
+    repair.accept(olga, edit it, edit tx, "hunt", "clue 0", "nearly")
+  })
+
+  expect db.openings.size() == 10 * clue_count
 }
