@@ -96,8 +96,13 @@ pub fn teams_stay(before: State, after: State) -> Bool {
 // ## Openings
 
 pub fn only_earned_clues_open(before: State, after: State) -> Bool {
+  // By hunt and team. A change may open many clues for a team, and `earned` reads the whole trail.
+  var earned = Map<(Text, Text), Set<Text>>()
   after.openings.all_changes(before.openings, ((hunt_id, team_id, clue_id), _, opened_at) => {
-    opened_at is none or opening.earned(after, hunt_id, team_id).has(clue_id)
+    if opened_at is none { return true }
+    team: (Text, Text) = (hunt_id, team_id)
+    if not earned.has(team) { earned[team] = Set.of(opening.earned(after, hunt_id, team_id)) }
+    earned.get(team)?.has(clue_id) == true
   })
 }
 

@@ -145,6 +145,20 @@ test "a clue only opens once it's earned" {
   expect not is_allowed("olga", db => db.openings.put(("hunt", "owls", "vault"), monday))
 }
 
+test "what one team has earned doesn't open for another in the same change" {
+  var before = sample()
+  solver = each("foxes", "owls")
+  before.guesses.insert(("hunt", "bell", "ring", solver), guess("ann", monday))
+  expect is_allowed(
+    "olga",
+    before: before,
+    db => db.openings.put(("hunt", solver, "vault"), monday),
+  )
+  expect not is_allowed("olga", before: before, db => {
+    for team_id in ["foxes", "owls"] { db.openings.put(("hunt", team_id, "vault"), monday) }
+  })
+}
+
 test "an opened clue never locks again, and isn't deleted" {
   expect not is_allowed("olga", db => db.openings.remove(("hunt", "owls", "bell")))
   expect not is_allowed("olga", db => db.clues.remove(("hunt", "bell")))
