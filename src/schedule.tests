@@ -3,6 +3,7 @@ import server/scenarios { TestClient, becomes_true, kill, start, wait }
 import ./account { joined, signed_in }
 import ./hunts { spring }
 import ./main { play }
+import ./scene { published_hunt }
 
 with scenarios, test_tabs
 
@@ -83,5 +84,21 @@ test "a hunt's start can't be moved once it has begun" {
     later = calls.Edit.of(spring, Details { ..spring, starts: spring.starts + 48h })
     expect admin.send(Server.hunts.update(hunt_id, later)) fails e
       and e.message == "The hunt has begun, so its start can't change."
+  })
+}
+
+test "mistyping a published hunt's start doesn't give away its first clues" {
+  play(() => {
+    hunt = published_hunt()
+    (ann, tab) = (hunt.captain("ann", "Owls"), hunt.tab(hunt.olga, "/settings"))
+    tab.type("Starts", "2027-02-09T09:00")
+    tab.click("Save")
+    wait(5s)
+    expect hunt.open_titles(ann).is_empty()
+    expect tab.has_text(css("form"), "That start has already passed.")
+
+    tab.type("Starts", "2027-03-09T09:00")
+    tab.click("Save")
+    expect ann.send(Server.hunts.one(hunt.hunt_id)).details.starts == spring.starts + 168h
   })
 }
