@@ -31,6 +31,17 @@ pub fn only_own_hunts(before: State, after: State, tx: Tx) -> Bool {
   })
 }
 
+// Once a hunt is published, its start only moves to a time that hasn't passed. Once it has begun,
+// its start stays.
+pub fn starts_are_not_backdated(before: State, after: State, tx: Tx) -> Bool {
+  after.hunts.all_changes(before.hunts, (_, old_hunt, new_hunt) => {
+    (some(previous), some(hunt)) = (old_hunt, new_hunt) else return true
+    previous.stage is :draft
+      or hunt.details.starts == previous.details.starts
+      or (previous.stage is :published and hunt.details.starts >= tx.now)
+  })
+}
+
 // ## Clues
 
 pub fn only_own_clues(before: State, after: State, tx: Tx) -> Bool {

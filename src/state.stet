@@ -121,6 +121,12 @@ pub State is saved_state.Stored {
       tx.keeps_rule("only its organizer changes a hunt", rules.only_own_hunts(before, after, tx))
     proved require kept_hunts
 
+    kept_starts = tx.keeps_rule(
+      "a published hunt's start isn't backdated",
+      rules.starts_are_not_backdated(before, after, tx),
+    )
+    proved require kept_starts
+
     kept_clues = tx.keeps_rule(
       "only its organizer writes a hunt's clues and notes",
       rules.only_own_clues(before, after, tx),

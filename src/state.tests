@@ -85,6 +85,15 @@ test "a hunt begins by itself only at its start, and never goes back" {
   expect not is_allowed("olga", db => db.hunts.put("hunt", published))
 }
 
+test "only a draft's start can move into the past, and no start moves once its hunt has begun" {
+  (stage, starts) = (each(rows.Stage.draft, :published, :begun), each(monday - 1ms, monday))
+  var before = State {}
+  before.hunts.insert("hunt", Hunt { organizer_id: "olga", details: spring, stage })
+  moved = Hunt { organizer_id: "olga", details: rows.Details { ..spring, starts }, stage }
+  expect is_allowed("olga", now: monday, before: before, db => db.hunts.put("hunt", moved))
+    == (stage is :draft or (stage is :published and starts == monday))
+}
+
 test "only its organizer writes a hunt's clues and notes" {
   user_id = each("olga", "ann")
   is_olga = user_id == "olga"
