@@ -37,7 +37,7 @@ Fair play:
 ## Other rules that people will notice
 Hunts:
 - A hunt has one organizer, who keeps it even if an admin later makes them a player.
-- A published hunt begins by itself at its start, which can't change after that. Only a draft can be deleted.
+- A published hunt begins by itself at its start. That can be moved to any time in the future, until it has begun. Only a draft can be deleted.
 - Its end can be moved to any time in the future, which reopens a hunt that has ended.
 - The organizer can still accept answers after the end, and the standings follow.
 

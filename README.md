@@ -23,6 +23,7 @@ Credit:
 Clues:
 - **A clue opens exactly when it's earned,** in the same change. No trail names a clue twice and no condition names one twice, so a solve can't count double.
 - **An opened clue stays open,** and its team is allowed to read it, for as long as the team exists. A team that has players or guesses isn't removed.
+- **A published hunt's start is never moved into the past,** and doesn't move at all once it has begun.
 - **No team gets stuck.** Once the hunt has begun, if a team has any clues left to solve then one of those is open.
 
 Who may do what:

@@ -3,7 +3,7 @@ import calls { Edit }
 import server/backend { Now, Tx, User }
 import ./access
 import ./account
-import ./rows { Details, Hunt, Phase }
+import ./rows { Details, Hunt, Phase, Stage }
 import ./state { State }
 
 pub data Summary {
@@ -58,10 +58,7 @@ export mutation update(
 ) -> Details {
   hunt = access.own_hunt(db, user, hunt_id)
   details = change.over(hunt.details)
-  if hunt.stage is :begun and details.starts != hunt.details.starts {
-    fail calls.invalid("The hunt has begun, so its start can't change.", field: "starts")
-  }
-
+  if details.starts != hunt.details.starts { check_new_start(hunt.stage, details.starts, tx.now) }
   check_order(details)
   if details.ends != hunt.details.ends { check_end(details, tx.now) }
   db.hunts.put(hunt_id, Hunt { ..hunt, details })
@@ -84,6 +81,17 @@ export mutation delete_draft(user: User, edit db: State, hunt_id: Text) {
 fn check_order(details: Details) {
   if details.ends <= details.starts {
     fail calls.invalid("The hunt has to end after it starts.", field: "ends")
+  }
+}
+
+fn check_new_start(stage: Stage, starts: Moment, now: Moment) {
+  if stage is :begun {
+    fail calls.invalid("The hunt has begun, so its start can't change.", field: "starts")
+  }
+
+  // The hunt would begin at once, which can't be undone.
+  if stage is :published and starts <= now {
+    fail calls.invalid("That start has already passed. To begin, press Start now.", field: "starts")
   }
 }
 
