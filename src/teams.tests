@@ -90,6 +90,14 @@ test "nobody is on two teams, takes another team's name, or plays their own hunt
   })
 }
 
+test "a second space doesn't make a new name, since a browser draws only one" {
+  play(() => {
+    hunt = published_hunt()
+    _ = hunt.captain("ann", "Night Owls")
+    expect hunt.captain("bo", "Night  Owls") fails e and e.message == "Another team has that name."
+  })
+}
+
 test "there's no joining a draft" {
   play(() => {
     expect draft_hunt().captain("ann", "Owls") fails e and e.kind is :not_found
