@@ -98,6 +98,25 @@ test "a second space doesn't make a new name, since a browser draws only one" {
   })
 }
 
+test "a name is new only if it differs in something that shows" {
+  play(() => {
+    (hunt, bo) = (published_hunt(), joined("bo"))
+    _ = hunt.captain("ann", "Night Owls")
+    for gap in [" ", "\t", "\n", "\u{a0}", "\u{2009}"] {
+      for unseen in ["", "\u{ad}", "\u{200b}", "\u{200e}", "\u{2060}", "\u{fe0f}"] {
+        for name in ["Ni{unseen}ght{gap}Owls", "{unseen}{gap}Night{gap}{unseen}{gap}Owls{unseen}"] {
+          expect bo.send(Server.teams.create(hunt.hunt_id, name)) fails e
+            and e.message == "Another team has that name."
+        }
+      }
+    }
+
+    for at, name in ["NightOwls", "Night Owls!", "Night Öwls", "🦉", "🦊"] {
+      _ = hunt.captain("player-{at}", name)
+    }
+  })
+}
+
 test "there's no joining a draft" {
   play(() => {
     expect draft_hunt().captain("ann", "Owls") fails e and e.kind is :not_found
