@@ -53,7 +53,7 @@ Guesses:
 - Dismissing a wrong guess only tidies the organizer's list. It stays dismissed if more teams send it, and can still be accepted.
 
 Teams:
-- Anyone can start a team, or join one by its code, from publication until the end. Names are unique in a hunt, whatever their capitals.
+- Anyone can start a team, or join one by its code, from publication until the end. Names are unique in a hunt, whatever their capitals, extra spaces or invisible characters. A look-alike letter from another alphabet still makes a new name.
 - Lowering the team size removes nobody.
 - A player can leave until their team sends its first guess. After that only the organizer can remove them, which changes the team's code and frees them to join another.
 - A team goes when its last player does, unless it has guessed.

@@ -38,8 +38,8 @@ export query list(user: User, db: State, hunt_id: Text) -> List<Roster> {
 
 export mutation create(user: User, edit db: State, edit tx: Tx, hunt_id: Text, name: TeamName) {
   _ = access.hunt_to_join(db, user, hunt_id, tx.now)
-  name_key = unicode.name_key(name)
-  if db.teams.all().under(hunt_id).values().any(team => unicode.name_key(team.name) == name_key) {
+  wanted = as_seen(name)
+  if db.teams.all().under(hunt_id).values().any(team => as_seen(team.name) == wanted) {
     fail calls.invalid("Another team has that name.", field: "name")
   }
 
@@ -47,6 +47,12 @@ export mutation create(user: User, edit db: State, edit tx: Tx, hunt_id: Text, n
   db.teams.insert((hunt_id, team_id), Team { name, code: new_code(edit tx, team_id) })
   db.players.insert((hunt_id, user.id), team_id)
   opening.open_earned(edit db, hunt_id, team_id, tx.now)
+}
+
+// A page draws a run of spaces as one, and doesn't draw some characters at all.
+fn as_seen(name: Str) -> Text {
+  visible = unicode.split_where(name, unicode.is_default_ignorable).join("")
+  unicode.name_key(unicode.words(visible).join(" "))
 }
 
 export mutation join(user: User, edit db: State, edit tx: Tx, hunt_id: Text, code: Text) {
