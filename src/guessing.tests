@@ -1,10 +1,14 @@
 import tasks
 import test_tabs
+import server/backend { fake_user }
+import server/saved_state
 import server/scenarios { anonymous, wait }
 import ./account { joined }
+import ./hunts { spring }
 import ./main { play }
 import ./scene { published_hunt, running_hunt }
 import ./schedule
+import ./state { sample }
 import ./teams
 
 with scenarios, test_tabs
@@ -83,6 +87,41 @@ test "after ten quick guesses a team waits, even with the right answer" {
       and hunt.guess(bo, "Candle", "wick") is :right
     wait(1m)
     expect hunt.guess(ann, "Candle", "wick") is :right
+  })
+}
+
+type Pause = Int where 0 <= it <= 12
+type Flurry = Int where 1 <= it <= 12
+
+test "a guess waits exactly when ten were taken in the last five minutes" (
+  flurries: List<(Pause, Flurry)>,
+) {
+  var db = sample(), now = spring.starts, taken = List<Moment>()
+  for (half_minutes, count) in flurries {
+    now += 30s * half_minutes
+    for _ in 0..count {
+      var tx = saved_state.fake_tx("ann", now, 0)
+      (ann, text) = (fake_user("ann"), "guess {taken.size}")
+      if taken.count(time => now - time < 5m) < 10 {
+        expect send(ann, edit db, edit tx, "hunt", "bell", text) is :wrong
+        taken.push(now)
+      } else {
+        expect send(ann, edit db, edit tx, "hunt", "bell", text) fails _
+      }
+    }
+  }
+}
+
+test "of three guesses that race for a team's last try, one is taken" {
+  play(() => {
+    (hunt, ann, _) = running_hunt()
+    for number in 1..=9 { _ = hunt.guess(ann, "Candle", "{number}") }
+    replies = simulate(only: [], () => tasks.map_index(3, i => {
+      ann.post_call(Server.guessing.send(hunt.hunt_id, hunt.id("Candle"), "last {i}"))
+    }))
+
+    expect replies.count(reply => reply.contains("10 tries")) == 2
+    expect hunt.clue(ann, "Candle").attempts.size == 10
   })
 }
 
