@@ -90,15 +90,17 @@ test "after ten quick guesses a team waits, even with the right answer" {
   })
 }
 
-type Pause = Int where 0 <= it <= 12
+const pauses = [0s, 1ms, 1m, 4m, 5m - 1ms, 5m]
+
+type Pause = Int where 0 <= it < pauses.size
 type Flurry = Int where 1 <= it <= 12
 
 test "a guess waits exactly when ten were taken in the last five minutes" (
   flurries: List<(Pause, Flurry)>,
 ) {
   var db = sample(), now = spring.starts, taken = List<Moment>()
-  for (half_minutes, count) in flurries {
-    now += 30s * half_minutes
+  for (pause, count) in flurries {
+    now += pauses[pause]
     for _ in 0..count {
       var tx = saved_state.fake_tx("ann", now, 0)
       (ann, text) = (fake_user("ann"), "guess {taken.size}")

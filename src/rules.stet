@@ -112,7 +112,10 @@ pub fn only_earned_clues_open(before: State, after: State) -> Bool {
   after.openings.all_changes(before.openings, ((hunt_id, team_id, clue_id), _, opened_at) => {
     if opened_at is none { return true }
     team: (Text, Text) = (hunt_id, team_id)
-    if not earned.has(team) { earned[team] = Set.of(opening.earned(after, hunt_id, team_id)) }
+    if not earned.has(team) {
+      earned[team] = Set.of(opening.earned(after, hunt_id, team_id))
+    }
+
     earned.get(team)?.has(clue_id) == true
   })
 }
