@@ -1,15 +1,19 @@
 # Notes
 
 ## Open questions
-The brief leaves these open. Each has the answer that the app gives today.
+The brief leaves these open. Each has the answer that the app gives today. The first two can decide who wins, so they need the owner's answer before a release.
 
+- **Should a guess that's over the limit count if it's accepted later?** It doesn't. The team is told that it wasn't taken, so a rival who sends the same text during their wait gets there first. The brief says "from when the team first sent it". Saving it unjudged would keep to that, but would let a script stake a claim to a whole dictionary.
+- **Does a repair make up for lost time further on?** No. The repaired clue counts from the first guess, but the clues behind it open at the repair, and count from when the team answers them. After the end, they open but can't be answered, unless the organizer reopens the hunt for everyone. The alternative is to take the team's wait off its later times.
 - **What does "got there first" mean?** Of two teams with as many clues solved, the one whose latest solve is earlier ranks higher. Teams that are level on both, to the millisecond, share a rank.
-- **Does a repair make up for lost time further on?** No. The repaired clue counts from the first guess, but the clues behind it open at the repair, and count from when the team answers them.
 - **Can an answer that was accepted by mistake be taken back?** Only while no team has sent it, since that would take credit away. So the organizer is shown what accepting will do, and has to confirm it.
-- **Do accents and symbols decide a guess?** Accents do, so "cafe" isn't "café" until the organizer accepts it. Symbols are treated as punctuation, so "C++" is "c", "-5" is "5" and "3.14" is "314".
+- **Do accents and symbols decide a guess?** Accents do, so "cafe" isn't "café" until the organizer accepts it. That includes capitals which are written without theirs, so "ΟΔΟΣ" isn't "οδός". Symbols are treated as punctuation, so "C++" is "c", "-5" is "5" and "3.14" is "314". Unicode decides what's a symbol, so "º", "ˆ" and the frame of "1️⃣" all count.
 - **Is everything revealed when a hunt ends?** No. A team still sees only the clues that it opened.
-- **Should guessing be limited?** The brief doesn't say. It is, as below, so that a script can't work through a dictionary. Someone with several accounts can still start several teams, so for a closed group turn off `anyone_may_join` in share/joining.stet.
-- **What should happen to saved guesses if the way of matching changes?** Nothing refiles them. A build that would give any saved guess or answer another fingerprint, even by a newer version of Unicode, refuses to start on that data. Its log says how to start anyway.
+- **Should guessing be limited?** The brief doesn't say. It is, as below, so that a script can't work through a dictionary. Someone with several accounts can still start several teams, so for a closed group turn off `anyone_may_join` in share/joining.stet. There's no limit on the total, so a script can send 86,400 guesses at each clue in a month. At ten clues the Review screen then takes 2 seconds. At about 60 it would need a filter by clue to load at all.
+- **What should happen to saved guesses if the way of matching changes?** Nothing refiles them. A build that would give any saved guess or answer another fingerprint, even by a newer version of Unicode, refuses to start on that data. One guess with a character that's new to Unicode is enough. Its log says how to start anyway. The alternative is to refile them at the start, which could take a solve away.
+- **Should a picture's hidden details be removed?** They aren't, and a location or a title in the file can give away the answer. The editor warns of that. Stet's extra/exif would remove them, but this copy of Stet lacks it.
+- **Should a team's code change when a player leaves?** It only changes when one is removed. So a player who leaves for a rival can come back with a second account, and read the team's answers. Changing it would also end the invitations that the team has sent.
+- **Should anyone be able to take over a hunt?** Nobody can, not even an admin. While its organizer is away or disabled, it can't be repaired.
 
 ## Rules that always hold
 Who may see and do what:
@@ -44,16 +48,17 @@ Hunts:
 Clues:
 - A clue that's added midway, or made easier to open, opens at once for each team that has earned it. Making one harder to open only affects the teams that haven't opened it.
 - A clue that leads to another can't be deleted.
-- A hint or a picture goes to every team that has opened its clue. A picture is sent as it was uploaded, with any location that's saved in it, but without its file's name.
+- A hint or a picture goes to every team that has opened its clue. A picture is sent without its file's name.
 
 Guesses:
-- A guess or an answer needs a letter or a digit, and has up to 100 characters.
-- A team gets 10 guesses at one clue in any 5 minutes. One that's refused isn't saved, so it earns no credit later.
+- A guess or an answer needs a letter or a digit, though a lone accent also passes. It has up to 100 characters, counting its spaces and punctuation.
+- A team gets 10 guesses at one clue in any 5 minutes.
 - A guess that the team has already tried, or one at a clue that it has solved, isn't saved again and doesn't count toward that limit.
 - Dismissing a wrong guess only tidies the organizer's list. It stays dismissed if more teams send it, and can still be accepted.
 
 Teams:
 - Anyone can start a team, or join one by its code, from publication until the end. Names are unique in a hunt, whatever their capitals, extra spaces or invisible characters. A look-alike letter from another alphabet still makes a new name.
+- A new code has 16 random hex digits. Wrong ones aren't limited.
 - Lowering the team size removes nobody.
 - A player can leave until their team sends its first guess. After that only the organizer can remove them, which changes the team's code and frees them to join another.
 - A team goes when its last player does, unless it has guessed.

@@ -16,12 +16,12 @@ Credit:
 - **Credit is right.** A clue's solve time is that of the team's earliest guess which matches an answer that's now accepted. With no such guess, it's unsolved. Two texts match when they have the same fingerprint, and each saved guess and answer is filed under that of its own text. Which texts share a fingerprint is mostly only tested (below).
 - **Credit is never lost.** No change takes a solve away, or makes it later.
 - **A guess is saved** only with its real sender and time, for their own team, at a clue that it has opened, while the hunt is under way. It's never changed or removed.
-- **A fair guess is taken.** Before the end, a player's guess at an open clue is only refused if it has no letter or digit, or the team has made 10 there lately. Counting those is only tested. The verdict is "right" exactly when the guess has just solved the clue, and "already solved" exactly when it was solved before. Otherwise the team's guess is on record, ready for a repair.
-- **A repair is taken** whenever the organizer gives a clue a new answer that has a letter or a digit. Every guess of it at that clue then counts from when it was sent, and no other guess is affected.
+- **A fair guess is taken.** Before the end, a player's guess of up to 100 characters at an open clue is only refused if it has no letter or digit, or the team has made 10 there lately. Counting those is only tested. The verdict is "right" exactly when the guess has just solved the clue, and "already solved" exactly when it was solved before. Otherwise the team's guess is on record, ready for a repair.
+- **A repair is taken** whenever the organizer gives a clue a new answer that has a letter or a digit, in up to 100 characters. Every guess of it at that clue then counts from when it was sent, and no other guess is affected.
 - **The standings are right.** They list each team once, with the time of each clue that it has solved, once. Its rank is one more than the number of teams that have more solves, or as many and got there sooner, and the rows come in that order. No change lowers a team's number of solves, or keeps it and makes its time later. This stops at the server's reply, so drawing it is only tested.
 
 Clues:
-- **A clue opens exactly when it's earned,** in the same change. No trail names a clue twice and no condition names one twice, so a solve can't count double.
+- **A clue opens exactly when it's earned,** in the same change. No trail names a clue twice and no condition names one twice, so a solve can't count double. This goes by the saved condition, and saving the one that the organizer chose is only tested.
 - **An opened clue stays open,** and its team is allowed to read it, for as long as the team exists. A team that has players or guesses isn't removed.
 - **A published hunt's start is never moved into the past,** and doesn't move at all once it has begun.
 - **No team gets stuck.** Once the hunt has begun, if a team has any clues left to solve then one of those is open.
@@ -45,6 +45,8 @@ Everything else, including all of the page. In particular:
 - That capitals, spaces and punctuation don't matter, and that letters and digits do. src/matching.tests goes through Unicode a character at a time. It's proved that a mark which is stripped from a text makes no difference wherever it stands.
 - That a repair's preview is what accepting then does, and that the organizer's other edits do what was asked. src/random_hunts.tests compares random hunts with the plain model in src/model.tests.
 - That no reply gives away a locked clue or its condition, hints or picture, an answer, a team's code, a draft, a rival's guess, or which clue a rival solved (src/access.tests).
+- That a team's code is too hard to guess, that nobody leaves a team once it has guessed, and that a clue's screen shows all of the team's guesses.
+- That a flood of guesses doesn't use up a request's memory, unless it's the flooding team's own or for a far page of the review, and that opening many clues at once is cheap (src/load.tests).
 - Races, in only 8 to 10 orders each, and lost replies and crashes. test/large_hunt.py plays 30 teams, 60 clues and 10,000 guesses on the built server.
 
 To run it all, use `stet prove --thorough` and `stet test --thorough --scripts`. The tests need Chromium and Python 3.
