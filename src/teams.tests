@@ -1,6 +1,6 @@
 import tasks
 import test_tabs { css }
-import server/scenarios { TestClient, becomes_true }
+import server/scenarios { TestClient, becomes_true, kill, start }
 import ./account { joined }
 import ./main { play }
 import ./scene { Scene, draft_hunt, published_hunt }
@@ -168,6 +168,37 @@ test "only the organizer removes a player, whose code then stops working" {
     hunt.olga.send(removing)
     expect rosters(hunt, bo) == ["Owls: ann"]
     expect bo.send(Server.teams.join(hunt.hunt_id, old_code)) fails e and e.kind is :invalid
+  })
+}
+
+fn Scene.leave(self, player: TestClient, team: Str) {
+  player.send(Server.teams.leave(@hunt_id, @team(team).id))
+}
+
+// Whether the player gets just the reply that a made-up code gets.
+fn Scene.refuses(self, player: TestClient, code: Str) -> Bool {
+  (reply, made_up) = (
+    player.post_call(Server.teams.join(@hunt_id, code)),
+    player.post_call(Server.teams.join(@hunt_id, "0123456789ABCDEF")),
+  )
+
+  reply.status() >= 400 and (reply.status(), reply.body) == (made_up.status(), made_up.body)
+}
+
+test "the code that a player kept lets nobody in once they've left" {
+  play(() => {
+    hunt = published_hunt()
+    (ann, bo, cy) = (hunt.captain("ann", "Owls"), hunt.teammate("bo", "Owls"), joined("cy"))
+    old_code = hunt.code("Owls")
+    hunt.leave(bo, "Owls")
+    expect hunt.refuses(cy, old_code) and hunt.refuses(bo, old_code)
+    expect bo.send(Server.teams.list(hunt.hunt_id))[0].code is none
+
+    new_code = ann.send(Server.teams.list(hunt.hunt_id))[0].code else panic("Ann sees her code")
+    cy.send(Server.teams.join(hunt.hunt_id, new_code))
+    kill()
+    start([])
+    expect hunt.refuses(bo, old_code) and rosters(hunt, bo) == ["Owls: ann, cy"]
   })
 }
 
