@@ -104,6 +104,24 @@ pub fn teams_stay(before: State, after: State) -> Bool {
   })
 }
 
+// A player who goes has seen the code, so it has to change, unless the team goes too.
+pub fn lost_players_end_codes(before: State, after: State) -> Bool {
+  after.players.all_changes(before.players, ((hunt_id, _), old_team, _) => {
+    team_id = old_team else return true
+    team = after.teams.get((hunt_id, team_id)) else return true
+    before.teams.get((hunt_id, team_id))?.code != team.code
+  })
+}
+
+// A new code ends the invitations that the team has sent, so nothing else may bring one.
+pub fn codes_stay(before: State, after: State) -> Bool {
+  after.teams.all_changes(before.teams, ((hunt_id, team_id), old_team, new_team) => {
+    (some(previous), some(team)) = (old_team, new_team) else return true
+    team.code == previous.code
+      or before.player_ids(team_id).any(id => after.players.get((hunt_id, id)) != team_id)
+  })
+}
+
 // ## Openings
 
 pub fn only_earned_clues_open(before: State, after: State) -> Bool {

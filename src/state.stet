@@ -147,6 +147,16 @@ pub State is saved_state.Stored {
       tx.keeps_rule("a team that's in use isn't removed", rules.teams_stay(before, after))
     proved require kept_teams
 
+    // A proof can't know that a random code differs from the last one.
+    tx.guard_rule(
+      "a team that loses a player gets a new code",
+      rules.lost_players_end_codes(before, after),
+    )
+
+    kept_codes =
+      tx.keeps_rule("a code only changes when a player goes", rules.codes_stay(before, after))
+    proved require kept_codes
+
     tx.guard_rule("a clue only opens once it's earned", rules.only_earned_clues_open(before, after))
     if not tx.skips_proof {
       proved require earning.opens_only_earned_clues(before, after)

@@ -118,9 +118,32 @@ test "players join for themselves, and never in their own hunt" {
   expect is_allowed("bo", db => db.players.put(("hunt", "bo"), "owls"))
   expect not is_allowed(each("ann", "olga"), db => db.players.put(("hunt", "bo"), "owls"))
   expect not is_allowed("olga", db => db.players.put(("hunt", "olga"), "owls"))
-  expect not is_allowed("ann", db => db.players.put(("hunt", "ann"), "foxes"))
-  expect is_allowed(each("ann", "olga"), db => db.players.remove(("hunt", "ann")))
-  expect not is_allowed("bo", db => db.players.remove(("hunt", "ann")))
+  expect not is_allowed("ann", db => {
+    take_ann_off(edit db)
+    db.players.put(("hunt", "ann"), "foxes")
+  })
+
+  expect is_allowed(each("ann", "olga"), db => take_ann_off(edit db))
+  expect not is_allowed("bo", db => take_ann_off(edit db))
+}
+
+fn take_ann_off(edit db: State) {
+  db.players.remove(("hunt", "ann"))
+  change_code(edit db, "owls")
+}
+
+fn change_code(edit db: State, team_id: Str) {
+  _ = db.teams.update(("hunt", team_id), team => { team.code = Private(team_id, Text("new")) })
+}
+
+test "a team's code changes when it loses a player, and only then" {
+  user_id = each("ann", "olga")
+  expect not is_allowed(user_id, db => db.players.remove(("hunt", "ann")))
+  expect not is_allowed(user_id, db => change_code(edit db, "owls"))
+  expect not is_allowed(user_id, db => {
+    take_ann_off(edit db)
+    change_code(edit db, "foxes")
+  })
 }
 
 test "nobody joins a full team, or one that isn't there" {

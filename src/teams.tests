@@ -3,6 +3,7 @@ import test_tabs { css }
 import server/scenarios { TestClient, becomes_true, kill, start }
 import ./account { joined }
 import ./main { play }
+import ./people { invited }
 import ./scene { Scene, draft_hunt, published_hunt }
 import ./schedule
 
@@ -199,6 +200,37 @@ test "the code that a player kept lets nobody in once they've left" {
     kill()
     start([])
     expect hunt.refuses(bo, old_code) and rosters(hunt, bo) == ["Owls: ann, cy"]
+  })
+}
+
+type Person = Int where 0 <= it < 2
+type Exit = leaves | is_removed
+
+// A person who is on the team goes by that exit, and one who isn't joins.
+type Moves = List<(Person, Exit)> where it.size <= 12
+
+test "once a player is off a team, no code that they saw on it lets anyone in" (moves: Moves) {
+  set_time_limit(2m)
+  play(() => {
+    hunt = published_hunt()
+    (_, spy, people) = (hunt.captain("ann", "Owls"), joined("spy"), [invited("bo"), invited("cy")])
+    var seen = List.filled(people.size, Set<Text>())
+    for (mover, exit) in moves {
+      ((player, player_id), owls) = (people[mover], hunt.team("Owls"))
+      if not owls.players.any(it => it.id == player_id) {
+        player.send(Server.teams.join(hunt.hunt_id, hunt.code("Owls")))
+      } else if exit is :leaves {
+        hunt.leave(player, "Owls")
+      } else {
+        hunt.olga.send(Server.teams.remove_player(hunt.hunt_id, owls.id, player_id))
+      }
+
+      for at, (person, _) in people {
+        team = copy person.send(Server.teams.list(hunt.hunt_id))[0]
+        if team.code is some(code) { _ = seen[at].add(code) }
+        if not team.is_mine { expect seen[at].all(code => hunt.refuses(spy, code)) }
+      }
+    }
   })
 }
 
