@@ -12,7 +12,6 @@ The brief leaves these open. Each has the answer that the app gives today. The f
 - **Should guessing be limited?** The brief doesn't say. It is, as below, so that a script can't work through a dictionary. Someone with several accounts can still start several teams, so for a closed group turn off `anyone_may_join` in share/joining.stet. There's no limit on the total, so a script can send 86,400 guesses at each clue in a month. At ten clues the Review screen then takes 2 seconds. At about 60 it would need a filter by clue to load at all.
 - **What should happen to saved guesses if the way of matching changes?** Nothing refiles them. A build that would give any saved guess or answer another fingerprint, even by a newer version of Unicode, refuses to start on that data. One guess with a character that's new to Unicode is enough. Its log says how to start anyway. The alternative is to refile them at the start, which could take a solve away.
 - **Should a picture's hidden details be removed?** They aren't, and a location or a title in the file can give away the answer. The editor warns of that. Stet's extra/exif would remove them, but this copy of Stet lacks it.
-- **Should a team's code change when a player leaves?** It only changes when one is removed. So a player who leaves for a rival can come back with a second account, and read the team's answers. Changing it would also end the invitations that the team has sent.
 - **Should anyone be able to take over a hunt?** Nobody can, not even an admin. While its organizer is away or disabled, it can't be repaired.
 
 ## Rules that always hold
@@ -21,6 +20,7 @@ Who may see and do what:
 - Anyone who is signed in sees each published hunt: its dates, its number of clues, its announcements, its teams and their players, and its standings. Those say when a team solved a clue, but not which.
 - A player sees the clues that their team has opened, and nothing of the others but how many there are.
 - A team's guesses and its invitation code are seen only by its players and the hunt's organizer.
+- Once a player is off a team, however that happened, no code that they saw on it lets anyone in. Nothing but a leaving or a removal changes a code.
 - Only a hunt's own organizer changes it, or sees its draft and its answers. Other organizers and admins are ordinary players there.
 - Only organizers and admins create hunts, and only admins give roles.
 
@@ -59,7 +59,9 @@ Guesses:
 Teams:
 - Anyone can start a team, or join one by its code, from publication until the end. Names are unique in a hunt, whatever their capitals, extra spaces or invisible characters. A look-alike letter from another alphabet still makes a new name.
 - A new code has 16 random hex digits. Wrong ones aren't limited.
+- A team gets a new code whenever a player leaves or is removed, and the question before either warns of that. The old code, and any link that has it, is then refused just like a made-up one, with the advice to ask the team for its current code.
+- Saved codes weren't changed when leaving began to end them. So a code that someone kept before then works until that team next loses a player.
 - Lowering the team size removes nobody.
-- A player can leave until their team sends its first guess. After that only the organizer can remove them, which changes the team's code and frees them to join another.
+- A player can leave until their team sends its first guess. After that only the organizer can remove them, which frees them to join another.
 - A team goes when its last player does, unless it has guessed.
 - A team that has solved nothing is listed without a rank.

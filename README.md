@@ -29,6 +29,7 @@ Clues:
 Who may do what:
 - **Only its organizer changes a hunt** or its clues, apart from its beginning by itself on time. Only organizers and admins create hunts, and only an admin sets someone else's name.
 - **The call to join a team only works with that team's code.** An organizer never joins a team in their own hunt.
+- **A team's code only changes when it loses a player.** That it does change then is checked as the server runs (below).
 - **Only three functions can hand out the text** of a saved clue, answer or guess, or a team's code. Each refuses anyone but the hunt's organizer, a team that has opened the clue, or the team that owns the guess or code. A fourth reads answers and guesses to check their filing, and says only whether all passed. The board names no locked clue, even as one that leads to an open one.
 
 That last proof doesn't show that secrets are kept. Any code on the server can still read the trail, who has opened what, and the fingerprints, which a dictionary would turn back into most answers. It can also compare a private text with one that it has, as joining does with a code. That no reply gives those away is only tested.
@@ -36,7 +37,7 @@ That last proof doesn't show that secrets are kept. Any code on the server can s
 The proofs trust Stet's store, sign-in and Unicode tables. They say nothing of a call that panics, or that's refused by the server's limits or by the checks below.
 
 ## What's checked as it runs
-The server checks every change, and saves nothing if it would leave a clue with no answer, or overfill a team. It checks most of the proved rules about changes again too.
+The server checks every change, and saves nothing if it would leave a clue with no answer, overfill a team, or take a player off a team and leave its code as it was. It checks most of the proved rules about changes again too.
 
 When it starts on data that another build saved, it checks all of that against the facts in src/validity.stet, which the proofs rest on. If one is false, it doesn't start.
 
@@ -45,7 +46,7 @@ Everything else, including all of the page. In particular:
 - That capitals, spaces and punctuation don't matter, and that letters and digits do. src/matching.tests goes through Unicode a character at a time. It's proved that a mark which is stripped from a text makes no difference wherever it stands.
 - That a repair's preview is what accepting then does, and that the organizer's other edits do what was asked. src/random_hunts.tests compares random hunts with the plain model in src/model.tests.
 - That no reply gives away a locked clue or its condition, hints or picture, an answer, a team's code, a draft, a rival's guess, or which clue a rival solved (src/access.tests).
-- That a team's code is too hard to guess, that nobody leaves a team once it has guessed, and that a clue's screen shows all of the team's guesses.
+- That a team's code is too hard to guess, that an earlier one never comes back, that nobody leaves a team once it has guessed, and that a clue's screen shows all of the team's guesses.
 - That a flood of guesses doesn't use up a request's memory, unless it's the flooding team's own or for a far page of the review, and that opening many clues at once is cheap (src/load.tests).
 - Races, in only 8 to 10 orders each, and lost replies and crashes. test/large_hunt.py plays 30 teams, 60 clues and 10,000 guesses on the built server.
 

@@ -123,8 +123,9 @@ test "a team can't tell which clue a rival solved, or what that opened" with sce
 }
 
 // `two_worlds` would hand them the code to join with. `snoop` still compares a wrong one's refusal.
-test "neither a rival nor a player who was removed can tell a team's code" with scenarios {
+test "neither a rival nor a player who left or was removed can tell a team's code" with scenarios {
   set_time_limit(10m)
+  di_leaves = each(true, false)
   two_worlds.run(
     play,
     worlds => {
@@ -132,17 +133,28 @@ test "neither a rival nor a player who was removed can tell a team's code" with 
       (cy, di) = (hunt.teammate("cy", "Owls"), hunt.teammate("di", "Owls"))
       owls = hunt.team("Owls")
       hunt.olga.send(Server.teams.remove_player(hunt.hunt_id, owls.id, owls.players[1].id))
+      going = if di_leaves {
+        di.with_header("idempotency-key", "going")
+          .new_call(Server.teams.leave(hunt.hunt_id, owls.id))
+      } else {
+        hunt.olga.new_call(Server.teams.remove_player(hunt.hunt_id, owls.id, owls.players[2].id))
+      }
 
-      // Di goes either way, but the code only changes again if she's removed.
+      // Di goes in both worlds. In one, a draft that no player sees has used up some random digits
+      // first, so the new code is all that Ann can tell apart.
       _ = worlds.secretly_either(
         owner: ann,
-        outsiders: [copy bo, copy cy],
-        () => di.post_call(Server.teams.leave(hunt.hunt_id, owls.id)),
-        () => hunt.olga.post_call(
-          Server.teams.remove_player(hunt.hunt_id, owls.id, owls.players[2].id)
-        ),
+        outsiders: [copy bo, copy cy, copy di],
+        () => going.send(),
+        () => {
+          _ = hunt.olga.send(Server.hunts.create(spring))
+          going.send()
+        },
       )
-      for outsider in [bo, cy] { snoop(hunt, outsider) }
+
+      // The secret's own replies aren't compared, but a repeat gets the same one again.
+      if di_leaves { expect going.send().status() == 200 }
+      for outsider in [bo, cy, di] { snoop(hunt, outsider) }
     },
     except: ["POST /_calls/teams/join"],
   )
@@ -262,9 +274,9 @@ fn form_team(name: Str, organizer: TestClient, captain: TestClient, hunt_id: Str
   captain.send(Server.teams.create(hunt_id, "{name}'s team"))
   team = copy captain.send(Server.teams.list(hunt_id))[0]
   (friend, friend_id) = invited("friend-{name}")
-  joining = Server.teams.join(hunt_id, team.code else panic("a team sees its code"))
-  friend.send(joining)
+  friend.send(Server.teams.join(hunt_id, team.code else panic("a team sees its code")))
   captain.send(Server.teams.leave(hunt_id, team.id))
-  captain.send(joining)
+  new_code = friend.send(Server.teams.list(hunt_id))[0].code else panic("a team sees its code")
+  captain.send(Server.teams.join(hunt_id, new_code))
   organizer.send(Server.teams.remove_player(hunt_id, team.id, friend_id))
 }

@@ -63,7 +63,10 @@ export mutation join(user: User, edit db: State, edit tx: Tx, hunt_id: Text, cod
 
   hunt = access.hunt_to_join(db, user, hunt_id, tx.now)
   team_id = access.team_with_code(db, hunt_id, unicode.trim(code).upper_ascii())
-    else fail calls.invalid("No team in this hunt has that code.", field: "code")
+    else fail calls.invalid(
+      "No team in this hunt has that code. Ask the team for its current code.",
+      field: "code",
+    )
 
   if db.player_count(team_id) >= hunt.details.team_size {
     fail calls.invalid("That team is full.", field: "code")
@@ -73,7 +76,7 @@ export mutation join(user: User, edit db: State, edit tx: Tx, hunt_id: Text, cod
 }
 
 // This names the team, so that a late call can't take the user off one that they've joined since.
-export mutation leave(user: User, edit db: State, hunt_id: Text, team_id: Text) {
+export mutation leave(user: User, edit db: State, edit tx: Tx, hunt_id: Text, team_id: Text) {
   if access.find_team(db, user, hunt_id) != team_id {
     fail calls.not_found("You aren't on that team.")
   }
@@ -82,10 +85,9 @@ export mutation leave(user: User, edit db: State, hunt_id: Text, team_id: Text) 
     fail calls.forbidden("Your team has begun guessing, so only the organizer can take you off it.")
   }
 
-  take_off(edit db, hunt_id, team_id, user.id)
+  take_off(edit db, edit tx, hunt_id, team_id, user.id)
 }
 
-// The team gets a new code, or else the player could walk straight back in.
 export mutation remove_player(
   user: User,
   edit db: State,
@@ -99,17 +101,20 @@ export mutation remove_player(
     fail calls.not_found("They're no longer on that team.")
   }
 
-  code = new_code(edit tx, team_id)
-  _ = db.teams.update((hunt_id, team_id), team => { team.code = code })
-  take_off(edit db, hunt_id, team_id, player_id)
+  take_off(edit db, edit tx, hunt_id, team_id, player_id)
 }
 
-// A team goes with its last player, unless it has played.
-fn take_off(edit db: State, hunt_id: Str, team_id: Str, player_id: Str) {
+// A team goes with its last player, unless it has played. One that stays gets a new code, or else
+// the player could walk straight back in.
+fn take_off(edit db: State, edit tx: Tx, hunt_id: Str, team_id: Str, player_id: Str) {
   db.players.remove((hunt_id, player_id))
-  if db.player_count(team_id) > 0 or db.has_guessed(team_id) { return }
-  db.teams.remove((hunt_id, team_id))
-  _ = db.openings.remove_range(:under((hunt_id, team_id)))
+  if db.player_count(team_id) > 0 or db.has_guessed(team_id) {
+    code = new_code(edit tx, team_id)
+    _ = db.teams.update((hunt_id, team_id), team => { team.code = code })
+  } else {
+    db.teams.remove((hunt_id, team_id))
+    _ = db.openings.remove_range(:under((hunt_id, team_id)))
+  }
 }
 
 // Wrong codes aren't limited, so there have to be too many to try. An id ends in 18 random digits.

@@ -4,10 +4,12 @@ import server/scenarios { TestClient, becomes_true, kill, start }
 import ./account { joined }
 import ./main { play }
 import ./people { invited }
-import ./scene { Scene, draft_hunt, published_hunt }
+import ./scene { Scene, draft_hunt, published_hunt, running_hunt }
 import ./schedule
 
 with scenarios, test_tabs
+
+const unknown_code = "No team in this hunt has that code. Ask the team for its current code."
 
 fn rosters(hunt: Scene, viewer: TestClient) -> List<Text> {
   viewer.send(Server.teams.list(hunt.hunt_id)).map(team => {
@@ -22,7 +24,7 @@ test "a player joins by a code, which only the team and the organizer see" {
     expect bo.send(Server.teams.list(hunt.hunt_id))[0].code is none
     expect ann.send(Server.teams.list(hunt.hunt_id))[0].code == hunt.code("Owls")
     expect bo.send(Server.teams.join(hunt.hunt_id, each("", "0123456789"))) fails e
-      and e.message == "No team in this hunt has that code."
+      and e.message == unknown_code
     bo.send(Server.teams.join(hunt.hunt_id, " {hunt.code("Owls").lower_ascii()} "))
     expect rosters(hunt, bo) == ["Owls: ann, bo"]
   })
@@ -41,7 +43,7 @@ test "a script that tries codes for a month is unlikely to get onto any of 30 te
 test "every code has 16 digits that an outsider can't foresee, however it was issued" {
   play(() => {
     (hunt, ann, bo) = (published_hunt(), joined("ann"), joined("bo"))
-    var first_codes = List<Text>(), later_codes = List<Text>()
+    var first_codes = List<Text>(), later_codes = List<Text>(), last_codes = List<Text>()
     for _ in 0..50 {
       ann.send(Server.teams.create(hunt.hunt_id, "Owls"))
       first = hunt.code("Owls")
@@ -49,14 +51,19 @@ test "every code has 16 digits that an outsider can't foresee, however it was is
       owls = hunt.team("Owls")
       hunt.olga.send(Server.teams.remove_player(hunt.hunt_id, owls.id, owls.players[1].id))
       later = hunt.code("Owls")
-      ann.send(Server.teams.leave(hunt.hunt_id, owls.id))
+      bo.send(Server.teams.join(hunt.hunt_id, later))
+      hunt.leave(bo, "Owls")
+      last = hunt.code("Owls")
+      hunt.leave(ann, "Owls")
 
       expect not shares_digits(first, owls.id) and not shares_digits(later, "{owls.id} {first}")
+      expect not shares_digits(last, "{owls.id} {first} {later}")
       first_codes.push(first)
       later_codes.push(later)
+      last_codes.push(last)
     }
 
-    expect varied_places(first_codes) >= 16 and varied_places(later_codes) >= 16
+    expect [first_codes, later_codes, last_codes].all(codes => varied_places(codes) >= 16)
   })
 }
 
@@ -203,6 +210,53 @@ test "the code that a player kept lets nobody in once they've left" {
   })
 }
 
+test "each leaving ends a code, and neither a joining nor another team's leaving does" {
+  play(() => {
+    hunt = published_hunt()
+    (_, _, spy) = (hunt.captain("ann", "Owls"), hunt.captain("di", "Foxes"), joined("spy"))
+    (first, foxes) = (hunt.code("Owls"), hunt.code("Foxes"))
+    (bo, _) = (hunt.teammate("bo", "Owls"), hunt.teammate("cy", "Owls"))
+    expect (hunt.code("Owls"), hunt.code("Foxes")) == (first, foxes)
+
+    hunt.leave(bo, "Owls")
+    second = hunt.code("Owls")
+    bo.send(Server.teams.join(hunt.hunt_id, second))
+    expect hunt.code("Foxes") == foxes
+    hunt.leave(bo, "Owls")
+    expect hunt.refuses(spy, first) and hunt.refuses(spy, second) and hunt.code("Foxes") == foxes
+    spy.send(Server.teams.join(hunt.hunt_id, hunt.code("Owls")))
+    expect rosters(hunt, spy) == ["Owls: ann, cy, spy", "Foxes: di"]
+  })
+}
+
+test "a call to leave that's refused leaves the code working" {
+  play(() => {
+    (hunt, ann, _) = running_hunt()
+    code = hunt.code("Owls")
+    _ = hunt.guess(ann, "Bell", "ring")
+    expect hunt.leave(ann, "Owls") fails e and e.kind is :forbidden
+    expect hunt.code("Owls") == code
+    joined("di").send(Server.teams.join(hunt.hunt_id, code))
+    expect rosters(hunt, ann)[0] == "Owls: ann, di"
+  })
+}
+
+test "a join that races a leaving is either taken first, or refused like a made-up code" {
+  play(() => {
+    hunt = published_hunt()
+    (_, bo, cy) = (hunt.captain("ann", "Owls"), hunt.teammate("bo", "Owls"), joined("cy"))
+    (owls, code) = (hunt.team("Owls"), hunt.code("Owls"))
+    calls = [
+      bo.new_call(Server.teams.leave(hunt.hunt_id, owls.id)),
+      cy.new_call(Server.teams.join(hunt.hunt_id, code)),
+    ]
+    replies = simulate(only: [], () => tasks.map_index(2, i => calls[i].send()))
+    expect rosters(hunt, bo)
+      == [if replies[1].contains(unknown_code) { "Owls: ann" } else { "Owls: ann, cy" }]
+    expect hunt.refuses(bo, code)
+  })
+}
+
 type Person = Int where 0 <= it < 2
 type Exit = leaves | is_removed
 
@@ -250,8 +304,14 @@ test "a player starts a team, and a friend joins by its link and then leaves" {
     bo.click("Join team")
     expect becomes_true(3s, () => ann.texts(css(".player")) == ["ann", "bo"])
     bo.click("Leave this team")
+    expect bo.is_visible("The team's invitations will stop working.")
     bo.click("Leave")
     expect bo.is_visible("Start a team")
+
+    cy = hunt.tab(joined("cy"), query)
+    cy.click("Join team")
+    expect cy.is_visible(unknown_code)
+    expect becomes_true(3s, () => ann.texts(css(".phrase")) == [hunt.code("Owls")])
   })
 }
 

@@ -28,7 +28,8 @@ pub view JoinCard(hunt_id: Str, code: Str) {
 
 pub view TeamCard(hunt_id: Str, team: Roster, is_organizer: Bool = false) {
   fn leave() {
-    if await dialog.confirm("Leave {team.name}?", accept: "Leave") {
+    detail = "The team's invitations will stop working."
+    if await dialog.confirm("Leave {team.name}?", detail: detail, accept: "Leave") {
       await Server.teams.leave(hunt_id, team.id)
     }
   }
