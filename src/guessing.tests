@@ -1,11 +1,13 @@
 import tasks
 import test_tabs
+import extra/data_table { Query }
 import server/backend { fake_user }
 import server/saved_state
 import server/scenarios { anonymous, wait }
 import ./account { joined }
 import ./hunts { spring }
 import ./main { play }
+import ./review
 import ./scene { published_hunt, running_hunt }
 import ./schedule
 import ./state { sample }
@@ -73,6 +75,23 @@ test "guesses are only taken between the start and the end" {
     hunt.olga.send(Server.schedule.end_now(hunt.hunt_id))
     expect hunt.guess(ann, "Candle", "wick") fails e and e.message.contains("has ended")
     expect hunt.open_titles(ann) == ["Anchor", "Bell", "Candle"]
+  })
+}
+
+const unrecognized = "That guess has a character that we don't recognize. Remove it and try again."
+
+test "a guess with a character that Unicode hasn't assigned isn't saved, and uses no try" {
+  play(() => {
+    (hunt, ann, _) = running_hunt()
+    for number in 1..=9 { _ = hunt.guess(ann, "Candle", "{number}") }
+    for text in ["oak\u{378}", "wick\u{378}"] {
+      expect hunt.guess(ann, "Candle", text) fails e and e.message == unrecognized
+    }
+
+    expect hunt.clue(ann, "Candle").attempts.size == 9
+    expect hunt.olga.send(Server.review.list(hunt.hunt_id, :waiting, Query {})).total == 9
+    expect hunt.guess(ann, "Candle", "Wick!\u{1f56f}") is :right
+    expect hunt.guess(ann, "Candle", "oak\u{378}") is :already_solved
   })
 }
 
