@@ -1,5 +1,7 @@
+import calls { CallError }
 import tasks
 import test_tabs
+import unicode
 import extra/data_table { Query }
 import server/backend { fake_user }
 import server/saved_state
@@ -93,6 +95,31 @@ test "a guess with a character that Unicode hasn't assigned isn't saved, and use
     expect hunt.guess(ann, "Candle", "Wick!\u{1f56f}") is :right
     expect hunt.guess(ann, "Candle", "oak\u{378}") is :already_solved
   })
+}
+
+test "a guess is refused just when it has an unassigned character, whatever the rest of it says" {
+  set_time_limit(2m)
+  var tried = sample(), tx = saved_state.fake_tx("ann", spring.starts, 0)
+  ann = fake_user("ann")
+  _ = send(ann, edit tried, edit tx, "hunt", "bell", "oak")
+
+  // Each end of each run of assigned characters, and the unassigned one beside it.
+  bounds = unicode.property_ranges("Assigned") else panic("Unicode has that property")
+  expect bounds.size > 1_400
+  for run in bounds.chunks(2) {
+    for code in [run[0] - 1, run[0], run[1], run[1] + 1] {
+      char = Char.of(code) else continue
+      var db = copy tried
+      if run[0] <= code <= run[1] {
+        expect send(ann, edit db, edit tx, "hunt", "bell", "el{char}m") is :wrong
+      } else {
+        for text in ["{char}elm", "el{char}m", "oak{char}", "{char}"] {
+          expect send(ann, edit db, edit tx, "hunt", "bell", text) fails CallError(e)
+            and e.message == unrecognized
+        }
+      }
+    }
+  }
 }
 
 test "after ten quick guesses a team waits, even with the right answer" {

@@ -11,6 +11,15 @@ pub fn fingerprint(text: Str) -> Text? {
   if letters.is_empty() { none } else { codec.hex(sha256.sha256(letters)) }
 }
 
+// A later Unicode may make an unassigned character a letter, and so change a text's fingerprint.
+pub fn is_all_assigned(text: Str) -> Bool {
+  for char in text.chars {
+    if unicode.category(char) is :unassigned { return false }
+  }
+
+  true
+}
+
 // A mark that's stripped by itself makes no difference anywhere in any text. So a test only has to
 // try each one once.
 pub proof fn ignores_it_anywhere(start: Str, mark: Str, end: Str, marked: Str, plain: Str) {

@@ -173,6 +173,10 @@ pub State is saved_state.Stored {
     )
     proved require kept_fair
 
+    if not tx.skips_proof {
+      proved require validity.new_guesses_are_all_assigned(before, after)
+    }
+
     kept_guesses =
       tx.keeps_rule("a guess is never changed or removed", rules.guesses_stay(before, after))
     proved require kept_guesses
