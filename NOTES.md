@@ -10,7 +10,6 @@ The brief leaves these open. Each has the answer that the app gives today. The f
 - **Do accents and symbols decide a guess?** Accents do, so "cafe" isn't "café" until the organizer accepts it. That includes capitals which are written without theirs, so "ΟΔΟΣ" isn't "οδός". Symbols are treated as punctuation, so "C++" is "c", "-5" is "5" and "3.14" is "314". Unicode decides what's a symbol, so "º", "ˆ" and the frame of "1️⃣" all count.
 - **Is everything revealed when a hunt ends?** No. A team still sees only the clues that it opened.
 - **Should guessing be limited?** The brief doesn't say. It is, as below, so that a script can't work through a dictionary. Someone with several accounts can still start several teams, so for a closed group turn off `anyone_may_join` in share/joining.stet. There's no limit on the total, so a script can send 86,400 guesses at each clue in a month. At ten clues the Review screen then takes 2 seconds. At about 60 it would need a filter by clue to load at all.
-- **What should happen to saved guesses if the way of matching changes?** Nothing refiles them. A build that would give any saved guess or answer another fingerprint, even by a newer version of Unicode, refuses to start on that data. One guess with a character that's new to Unicode is enough. Its log says how to start anyway. The alternative is to refile them at the start, which could take a solve away.
 - **Should a picture's hidden details be removed?** They aren't, and a location or a title in the file can give away the answer. The editor warns of that. Stet's extra/exif would remove them, but this copy of Stet lacks it.
 - **Should anyone be able to take over a hunt?** Nobody can, not even an admin. While its organizer is away or disabled, it can't be repaired.
 
@@ -34,6 +33,7 @@ Fair play:
 - A guess is saved with who sent it and when, and is never changed or removed.
 - Nobody loses credit: a solve is never taken away, and its time never gets later.
 - A guess is only taken from a player on the team, for a clue that it has opened, before the hunt ends.
+- A guess that's refused, for any reason, saves nothing and uses no try.
 - Teams rank by clues solved, and then by who got there first.
 - Nobody is on two teams in one hunt, or plays in a hunt that they organize.
 - Every clue has at least one answer.
@@ -52,6 +52,8 @@ Clues:
 
 Guesses:
 - A guess or an answer needs a letter or a digit, though a lone accent also passes. It has up to 100 characters, counting its spaces and punctuation.
+- A guess is refused if it has a character that the server's version of Unicode hasn't assigned, even if the rest is right or a repeat. At a solved clue the reply is still "already solved". The organizer's answers may have such characters, and a guess that's already saved with one can still be dismissed or accepted.
+- Saved guesses and answers are never matched afresh, since that could take a solve away. A build that would match one differently doesn't start on that data (README.md, Upgrading).
 - A team gets 10 guesses at one clue in any 5 minutes.
 - A guess that the team has already tried, or one at a clue that it has solved, isn't saved again and doesn't count toward that limit.
 - Dismissing a wrong guess only tidies the organizer's list. It stays dismissed if more teams send it, and can still be accepted.

@@ -16,7 +16,8 @@ Credit:
 - **Credit is right.** A clue's solve time is that of the team's earliest guess which matches an answer that's now accepted. With no such guess, it's unsolved. Two texts match when they have the same fingerprint, and each saved guess and answer is filed under that of its own text. Which texts share a fingerprint is mostly only tested (below).
 - **Credit is never lost.** No change takes a solve away, or makes it later.
 - **A guess is saved** only with its real sender and time, for their own team, at a clue that it has opened, while the hunt is under way. It's never changed or removed.
-- **A fair guess is taken.** Before the end, a player's guess of up to 100 characters at an open clue is only refused if it has no letter or digit, or the team has made 10 there lately. Counting those is only tested. The verdict is "right" exactly when the guess has just solved the clue, and "already solved" exactly when it was solved before. Otherwise the team's guess is on record, ready for a repair.
+- **A fair guess is taken.** Before the end, a player's guess of up to 100 characters at an open clue is only refused if it has no letter or digit, or has a character that Unicode hasn't assigned, or the team has made 10 there lately. Counting those is only tested. The verdict is "right" exactly when the guess has just solved the clue, and "already solved" exactly when it was solved before. Otherwise the team's guess is on record, ready for a repair.
+- **A refused guess changes nothing,** so it uses no try. No new guess is saved with an unassigned character. Which characters those are is only tested.
 - **A repair is taken** whenever the organizer gives a clue a new answer that has a letter or a digit, in up to 100 characters. Every guess of it at that clue then counts from when it was sent, and no other guess is affected.
 - **The standings are right.** They list each team once, with the time of each clue that it has solved, once. Its rank is one more than the number of teams that have more solves, or as many and got there sooner, and the rows come in that order. No change lowers a team's number of solves, or keeps it and makes its time later. This stops at the server's reply, so drawing it is only tested.
 
@@ -70,3 +71,12 @@ For a hosting service, run `stet release --verify --target x86_64-linux-gnu` and
 - DATA is the folder that it saves in, which has to be on a disk that lasts. After the first start, set DATA_THERE=1, so that it won't start empty if that disk is missing. Back it up with `out/backup --from FOLDER --to NEW_FOLDER`, and never with cp.
 - ADMIN_EMAIL and ADMIN_PASSWORD add an admin. Use an address that's yours, since its mail can reset the password. If no admin can sign in, a new address adds another.
 - SMTP is the mail relay's HOST:PORT, and SMTP_LOGIN is user:password@HOST if it needs a login. MAIL_FROM is the sender's address, and SITE_URL is where a mail's links lead.
+
+## Upgrading
+Each guess and answer is saved under a fingerprint of its letters and digits. A build that would give any of them another fingerprint refuses to start on that data, and changes nothing. A player can't cause that with a character that's new to Unicode, since such a guess is refused. An upgrade can still run into:
+- A guess with an unassigned character that was saved before those were refused, once a newer Unicode makes it a letter, a digit or an accent.
+- An organizer's answer with such a character, including one that was accepted from such a guess.
+- A newer Unicode that reclassifies a character which is already assigned, or changes its capitals. That's rare, but any saved guess could have the character.
+- A change to src/matching.stet that affects a saved text.
+
+So try a new build on a backup first. If it's refused, keep the old build, or start anyway as its log says. Each text then keeps its old fingerprint, so nobody loses a solve, but it no longer matches the same text typed again. The proofs about credit don't cover those rows.

@@ -52,6 +52,10 @@ test "teammates see each other's guesses, and a solve leads on to what it opened
     for (text, reply) in [
       ("flame!", "ann has already tried that."),
       ("???", "An answer needs at least one letter or digit."),
+      (
+        "wick\u{378}",
+        "That guess has a character that we don't recognize. Remove it and try again.",
+      ),
       ("W I C K", "On to Vault"),
     ] {
       wait(1s)

@@ -66,8 +66,11 @@ export mutation send(
   text: Phrase,
 ) -> Verdict {
   claim if is_valid(old db) {
-    succeeds == is_welcome(old db, user.id, hunt_id, clue_id, matching.fingerprint(text), tx.now)
+    succeeds == is_welcome(old db, user.id, hunt_id, clue_id, text, tx.now)
   }
+
+  // So a guess that's refused uses no try either.
+  claim if fails { identical(db, old db) }
 
   claim if succeeds {
     db.players.row((hunt_id, user.id)) is some(team)
@@ -88,6 +91,13 @@ export mutation send(
 
   team_id = access.guessing_team(db, user, hunt_id, clue_id, tx.now)
   if credit.solved_at(db, hunt_id, team_id, clue_id) is not none { return :already_solved }
+
+  if not matching.is_all_assigned(text) {
+    fail calls.invalid(
+      "That guess has a character that we don't recognize. Remove it and try again.",
+      field: "text",
+    )
+  }
 
   fingerprint = answers.fingerprint_of(text, field: "text")
   key: GuessKey = (hunt_id, clue_id, fingerprint, team_id)
@@ -114,7 +124,7 @@ spec fn is_welcome(
   user_id: Text,
   hunt_id: Text,
   clue_id: Text,
-  fingerprint: Text?,
+  text: Str,
   now: Moment,
 ) -> Bool {
   team_id = db.players.row((hunt_id, user_id)) else return false
@@ -124,7 +134,8 @@ spec fn is_welcome(
   }
 
   if has_solved(db.answers, db.guesses, hunt_id, team_id, clue_id) { return true }
-  found = fingerprint else return false
+  if not matching.is_all_assigned(text) { return false }
+  found = matching.fingerprint(text) else return false
   db.guesses.row((hunt_id, clue_id, found, team_id)) is not none
     or recent_count(db, team_id, clue_id, now) < 10
 }

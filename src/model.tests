@@ -93,14 +93,16 @@ pub fn Model.open_clues(edit self) {
   }
 }
 
-pub type Outcome = locked | too_late | already_solved | already_tried | right | wrong
+pub type Outcome = locked | too_late | already_solved | unrecognized | already_tried | right | wrong
 
-pub fn Model.guess(edit self, team: Str, at: Size, word: Str) -> Outcome {
+// A word that `is_garbled` was typed with a character that Unicode hasn't assigned.
+pub fn Model.guess(edit self, team: Str, at: Size, word: Str, is_garbled: Bool) -> Outcome {
   clue = copy @clues[at]
   if not @opened.has((team, clue.title)) { return :locked }
   if @has_ended { return :too_late }
 
   is_late = @solve_time(team, clue) is not none
+  if is_garbled { return if is_late { :already_solved } else { :unrecognized } }
   is_repeat = @guesses.any(it => it.team == team and it.clue == clue.title and it.word == word)
   @guesses.push(Guess { team, clue: clue.title, word, turn: @turn, is_late })
   if is_late { return :already_solved }

@@ -17,6 +17,7 @@ import ./teams
 import ./writing
 
 const words = ["harbor", "st pauls", "wick", "gold", "flag"]
+const unassigned = "\u{378}"
 const turn_time = 10s
 
 type Game {
@@ -71,7 +72,8 @@ fn Game.compare(self) {
 
 fn Game.take_a_turn(edit self) {
   (at, word) = (@rng.below(@model.clues.size), words[@rng.below(words.size)])
-  text = if @rng.below(2) == 0 { Text(word) } else { " {word.upper_ascii()}?!" }
+  spellings = [Text(word), " {word.upper_ascii()}?!", "{word}{unassigned}"]
+  text = spellings[if @rng.below(8) == 0 { 2 } else { @rng.below(2) }]
   title = copy @model.clues[at].title
   match @rng.below(48) {
     0..=5 => @accept(at, word, text)
@@ -115,13 +117,14 @@ fn is_taken(call: fn() fails CallError) -> Bool {
 
 fn Game.guess(edit self, at: Size, word: Str, text: Str) {
   team = @rng.below(@players.size)
-  expected = @model.guess(copy @model.teams[team], at, word)
+  expected = @model.guess(copy @model.teams[team], at, word, text.contains(unassigned))
   expect @outcome(@players[team], @model.clues[at].title, text) == expected
 }
 
 fn Game.outcome(self, player: TestClient, title: Str, text: Str) -> Outcome {
   verdict = @hunt.guess(player, title, text) catch e {
     if e.kind is :not_found { return :locked }
+    if e.message.contains("we don't recognize") { return :unrecognized }
     expect e.message.starts_with("The hunt has ended")
     return :too_late
   }

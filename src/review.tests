@@ -1,14 +1,17 @@
 import test_tabs { css }
 import server/backend { fake_user }
 import server/private_rows { Private }
-import server/scenarios { wait }
+import server/rules
+import server/saved_state
+import server/scenarios { kill, main_host, start_build, wait }
 import ./answers
 import ./hunts { monday }
 import ./main { play }
 import ./rows { Guess }
 import ./scene { Scene, running_hunt }
 import ./standings { column }
-import ./state { answer, sample }
+import ./state { answer, database, sample }
+import ./teams { Roster }
 
 with scenarios, test_tabs
 
@@ -140,5 +143,47 @@ test "a player can't see or sort the wrong guesses" {
     expect ann.send(Server.review.move_to(hunt.hunt_id, :dismissed, picks)) fails e
       and e.kind is :forbidden
     expect hunt.tab(ann, "/review").is_visible("Only this hunt's organizer can do that.")
+  })
+}
+
+// Saves a guess at the Candle as an earlier build could, while the server is stopped.
+fn save_old_guess(hunt: Scene, team: Roster, text: Phrase) {
+  key = (
+    copy hunt.hunt_id,
+    hunt.id("Candle"),
+    answers.fingerprint_of(text, field: ""),
+    copy team.id,
+  )
+  player_id = team.players[0].id
+  main_host().run_function(() => {
+    with saved_state.Store = database.open(state.store_options) {
+      database.change(rules.no_caller(), (db, tx) => {
+        saved_state.act_as(edit tx, player_id)
+        db.guesses.insert(key, Guess { player_id, text: Private(team.id, text), sent_at: tx.now })
+      })
+    }
+  })
+}
+
+test "a saved guess with an unassigned character still loads, and can be dismissed and accepted" {
+  play(() => {
+    (hunt, ann, _) = running_hunt()
+    (owls, flame) = (hunt.team("Owls"), "flame\u{378}")
+    kill()
+    save_old_guess(hunt, owls, flame)
+    start_build(1, [])
+    wait(1h)
+    sent_at = hunt.clue(ann, "Candle").attempts[0].sent_at
+
+    tab = hunt.tab(hunt.olga, "/review")
+    tab.click("Dismiss {flame} for Candle")
+    tab.click("Dismissed")
+    wait(1s)
+    tab.click("Restore {flame} for Candle")
+    tab.click("To review")
+    wait(1s)
+    tab.click("Accept {flame} for Candle")
+    tab.click("Accept it")
+    expect hunt.clue(ann, "Candle").solved_at == sent_at and hunt.table()[0] == "1 Owls 1"
   })
 }
