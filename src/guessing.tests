@@ -136,6 +136,32 @@ test "after ten quick guesses a team waits, even with the right answer" {
   })
 }
 
+fn over_the_limit(time_left: Str) -> Text {
+  "That guess wasn't taken, so it won't count. A team gets 10 tries at a clue every 5 minutes. "
+    + "Send it again in {time_left}."
+}
+
+// A scene's calls take time, so this sends a guess at the bell directly.
+fn send_at(edit db: State, now: Moment, player: Str, text: Phrase) -> Verdict {
+  var tx = saved_state.fake_tx(player, now, 0)
+  send(fake_user(player), edit db, edit tx, "hunt", "bell", text)
+}
+
+const noon = spring.starts + 3h
+
+test "a team that's over the limit is told how long to wait, rounded up to whole seconds" {
+  var db = sample()
+  for number in 0..10 { _ = send_at(edit db, noon + 10s * number, "ann", "{number}") }
+  for (later, left) in [(2m, "180 seconds"), (2m + 400ms, "180 seconds"), (5m - 1ms, "1 second")] {
+    expect send_at(edit db, noon + later, "ann", "flame") fails CallError(e)
+      and e.message == over_the_limit(left)
+  }
+
+  expect send_at(edit db, noon + 5m, "ann", "flame") is :wrong
+  expect send_at(edit db, noon + 5m + 1s, "ann", "smoke") fails CallError(e)
+    and e.message == over_the_limit("9 seconds")
+}
+
 const pauses = [0s, 1ms, 1m, 4m, 5m - 1ms, 5m]
 
 type Pause = Int where 0 <= it < pauses.size
