@@ -186,6 +186,36 @@ test "a guess waits exactly when ten were taken in the last five minutes" (
   }
 }
 
+// Returns how many seconds Ann is told to wait, or none if her guess is taken.
+fn told_to_wait(edit db: State, now: Moment) -> Int? {
+  _ = send_at(edit db, now, "ann", "guess {db.guesses.size()}") catch CallError(e) {
+    after_rule = e.message.cut_text("Send it again in ").1 else panic("no wait in: {e.message}")
+    return after_rule.cut(' ').0.to_int() else panic("no number in: {e.message}")
+  }
+
+  none
+}
+
+// The server's clock can be set back, which leaves more than ten guesses that count.
+const steps = [0s, 1ms, 999ms, 1s, 1m, 4m, 5m, -2m]
+
+type Step = Int where 0 <= it < steps.size
+
+test "a team that waits as long as it was told has a try, and had none a second sooner" (
+  flurries: List<(Step, Flurry)>,
+) {
+  var db = sample(), now = noon
+  for (step, count) in flurries {
+    now += steps[step]
+    for _ in 0..count {
+      seconds = told_to_wait(edit db, now) else continue
+      var later = copy db
+      expect told_to_wait(edit later, now + 1s * (seconds - 1)) == 1
+      expect told_to_wait(edit later, now + 1s * seconds) is none
+    }
+  }
+}
+
 test "of three guesses that race for a team's last try, one is taken" {
   play(() => {
     (hunt, ann, _) = running_hunt()
