@@ -1,9 +1,8 @@
 # Notes
 
 ## Open questions
-The brief leaves these open. Each has the answer that the app gives today. The first two can decide who wins, so they need the owner's answer before a release.
+The brief leaves these open. Each has the answer that the app gives today.
 
-- **Should a guess that's over the limit count if it's accepted later?** It doesn't. The team is told that it wasn't taken, so a rival who sends the same text during their wait gets there first. The brief says "from when the team first sent it". Saving it unjudged would keep to that, but would let a script stake a claim to a whole dictionary.
 - **Does a repair make up for lost time further on?** No. The repaired clue counts from the first guess, but the clues behind it open at the repair, and count from when the team answers them. After the end, they open but can't be answered, unless the organizer reopens the hunt for everyone. The alternative is to take the team's wait off its later times.
 - **What does "got there first" mean?** Of two teams with as many clues solved, the one whose latest solve is earlier ranks higher. Teams that are level on both, to the millisecond, share a rank.
 - **Can an answer that was accepted by mistake be taken back?** Only while no team has sent it, since that would take credit away. So the organizer is shown what accepting will do, and has to confirm it.
@@ -34,6 +33,7 @@ Fair play:
 - Nobody loses credit: a solve is never taken away, and its time never gets later.
 - A guess is only taken from a player on the team, for a clue that it has opened, before the hunt ends.
 - A guess that's refused, for any reason, saves nothing and uses no try.
+- A team that waits as long as it was told has a try at that clue, unless a teammate used it or the hunt ended.
 - Teams rank by clues solved, and then by who got there first.
 - Nobody is on two teams in one hunt, or plays in a hunt that they organize.
 - Every clue has at least one answer.
@@ -54,7 +54,7 @@ Guesses:
 - A guess or an answer needs a letter or a digit, though a lone accent also passes. It has up to 100 characters, counting its spaces and punctuation.
 - A guess is refused if it has a character that the server's version of Unicode hasn't assigned, even if the rest is right or a repeat. At a solved clue the reply is still "already solved". The organizer's answers may have such characters, and a guess that's already saved with one can still be dismissed or accepted.
 - Saved guesses and answers are never matched afresh, since that could take a solve away. A build that would match one differently doesn't start on that data (README.md, Upgrading).
-- A team gets 10 guesses at one clue in any 5 minutes.
+- A team gets 10 guesses at one clue in any 5 minutes. One that's over the limit was never sent, so it earns nothing in a repair. The refusal says so, and gives the time until the team's next try there, rounded up to whole seconds. The text stays in the box.
 - A guess that the team has already tried, or one at a clue that it has solved, isn't saved again and doesn't count toward that limit.
 - Dismissing a wrong guess only tidies the organizer's list. It stays dismissed if more teams send it, and can still be accepted.
 

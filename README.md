@@ -18,6 +18,7 @@ Credit:
 - **A guess is saved** only with its real sender and time, for their own team, at a clue that it has opened, while the hunt is under way. It's never changed or removed.
 - **A fair guess is taken.** Before the end, a player's guess of up to 100 characters at an open clue is only refused if it has no letter or digit, or has a character that Unicode hasn't assigned, or the team has made 10 there lately. Counting those is only tested. The verdict is "right" exactly when the guess has just solved the clue, and "already solved" exactly when it was solved before. Otherwise the team's guess is on record, ready for a repair.
 - **A refused guess changes nothing,** so it uses no try. No new guess is saved with an unassigned character. Which characters those are is only tested.
+- **The wait is worked out right.** Given the times of a team's recent guesses at a clue, it's the fewest whole seconds after which under 10 of them are less than 5 minutes old. Finding those guesses, and putting the number in the refusal, are only tested.
 - **A repair is taken** whenever the organizer gives a clue a new answer that has a letter or a digit, in up to 100 characters. Every guess of it at that clue then counts from when it was sent, and no other guess is affected.
 - **The standings are right.** They list each team once, with the time of each clue that it has solved, once. Its rank is one more than the number of teams that have more solves, or as many and got there sooner, and the rows come in that order. No change lowers a team's number of solves, or keeps it and makes its time later. This stops at the server's reply, so drawing it is only tested.
 

@@ -137,7 +137,7 @@ spec fn is_welcome(
   if not matching.is_all_assigned(text) { return false }
   found = matching.fingerprint(text) else return false
   db.guesses.row((hunt_id, clue_id, found, team_id)) is not none
-    or recent_count(db, team_id, clue_id, now) < 10
+    or recent_times(db, team_id, clue_id, now).size < 10
 }
 
 // This is enough for people, and too slow for a script that works through a dictionary.
@@ -145,14 +145,47 @@ const most_guesses = 10
 const pace_minutes = 5
 
 fn check_pace(db: State, team_id: Str, clue_id: Str, now: Moment) {
-  if recent_count(db, team_id, clue_id, now) >= most_guesses {
+  recent = recent_times(db, team_id, clue_id, now)
+  if recent.size >= most_guesses {
     fail calls.invalid(
-      "That guess wasn't taken. A team gets {most_guesses} tries at a clue every {pace_minutes} minutes."
+      "That guess wasn't taken, so it won't count. "
+        + "A team gets {most_guesses} tries at a clue every {pace_minutes} minutes. "
+        + "Send it again in {seconds_to_wait(recent, now).with_noun("second")}."
     )
   }
 }
 
-fn recent_count(db: State, team_id: Str, clue_id: Str, now: Moment) -> Size {
+// When the team sent the guesses at this clue that count toward its limit.
+fn recent_times(db: State, team_id: Str, clue_id: Str, now: Moment) -> List<Moment> {
   since = (Text(team_id), Text(clue_id), now - 1m * pace_minutes)
-  db.guesses.all_by(it => it.sent).under((team_id, clue_id)).after(since).count()
+  db.guesses
+    .all_by(it => it.sent)
+    .under((team_id, clue_id))
+    .after(since)
+    .map(row => row.value().sent_at)
+}
+
+// A try comes back when the tenth latest guess stops counting. That's the oldest of them, unless
+// the clock was set back.
+fn seconds_to_wait(recent: [Moment], now: Moment) -> Int {
+  require recent.size >= most_guesses
+  claim still_counting(recent, now, result) < 10 <= still_counting(recent, now, result - 1)
+
+  times = recent.sorted()
+  tenth = times.size - most_guesses
+  seconds = 60 * pace_minutes + (times[tenth] - now).micros().ceil_div(1_000_000)
+
+  prove still_counting(times[..tenth + 1], now, seconds) == 0
+  prove still_counting(times[tenth + 1..], now, seconds) <= 9
+  prove times == times[..tenth + 1] + times[tenth + 1..]
+  prove still_counting(times, now, seconds) < 10
+  prove still_counting(times[tenth..], now, seconds - 1) == 10
+  prove times == times[..tenth] + times[tenth..]
+  prove still_counting(times, now, seconds - 1) >= 10
+  seconds
+}
+
+// How many of the guesses will be under five minutes old, that many seconds from now.
+spec fn still_counting(sent: [Moment], now: Moment, seconds: Int) -> Int {
+  sent.count(time => now.micros() + seconds * 1_000_000 - time.micros() < 300_000_000)
 }

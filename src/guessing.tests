@@ -12,6 +12,7 @@ import ./main { play }
 import ./review
 import ./scene { published_hunt, running_hunt }
 import ./schedule
+import ./standings
 import ./state { sample }
 import ./teams
 
@@ -184,6 +185,39 @@ test "a guess waits exactly when ten were taken in the last five minutes" (
       }
     }
   }
+}
+
+test "a refused guess stays in the box, and earns nothing in a repair until it's sent again" {
+  play(() => {
+    (hunt, ann, bo) = running_hunt()
+    tab = hunt.tab(ann, "/clues/{hunt.id("Candle")}")
+    began = Clock.now()
+    for number in 0..10 {
+      wait(began + 10s * number - Clock.now())
+      _ = hunt.guess(ann, "Candle", "{number}")
+    }
+
+    first = hunt.clue(ann, "Candle").attempts[9].sent_at
+    tab.type("Your guess", "flame")
+    wait(first + 2m - Clock.now())
+    tab.click("Guess")
+    expect tab.is_visible(over_the_limit("180 seconds")) and tab.value("Your guess") == "flame"
+
+    wait(first + 3m - Clock.now())
+    expect hunt.guess(bo, "Candle", "flame") is :wrong
+    wait(first + 299s - Clock.now())
+    tab.click("Guess")
+    expect tab.is_visible(over_the_limit("1 second")) and tab.value("Your guess") == "flame"
+    wait(1s)
+    tab.click("Guess")
+    expect tab.is_visible("That's not it. Keep trying!")
+
+    wait(first + 1h - Clock.now())
+    hunt.accept("Candle", "flame")
+    expect hunt.table() == ["1 Foxes 1", "2 Owls 1"]
+    standings = hunt.olga.send(Server.standings.list(hunt.hunt_id))
+    expect standings.map(it => (it.solves[0] - first).seconds()) == [180, 300]
+  })
 }
 
 // Returns how many seconds Ann is told to wait, or none if her guess is taken.
