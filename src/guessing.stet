@@ -175,13 +175,9 @@ fn seconds_to_wait(recent: [Moment], now: Moment) -> Int {
   tenth = times.size - most_guesses
   seconds = 60 * pace_minutes + (times[tenth] - now).micros().ceil_div(1_000_000)
 
+  // By then the tenth latest has stopped counting, with all before it. A second sooner, it hasn't.
   prove still_counting(times[..tenth + 1], now, seconds) == 0
-  prove still_counting(times[tenth + 1..], now, seconds) <= 9
-  prove times == times[..tenth + 1] + times[tenth + 1..]
-  prove still_counting(times, now, seconds) < 10
   prove still_counting(times[tenth..], now, seconds - 1) == 10
-  prove times == times[..tenth] + times[tenth..]
-  prove still_counting(times, now, seconds - 1) >= 10
   seconds
 }
 

@@ -102,7 +102,10 @@ pub fn Model.guess(edit self, team: Str, at: Size, word: Str, is_garbled: Bool) 
   if @has_ended { return :too_late }
 
   is_late = @solve_time(team, clue) is not none
-  if is_garbled { return if is_late { :already_solved } else { :unrecognized } }
+  if is_garbled {
+    return if is_late { :already_solved } else { :unrecognized }
+  }
+
   is_repeat = @guesses.any(it => it.team == team and it.clue == clue.title and it.word == word)
   @guesses.push(Guess { team, clue: clue.title, word, turn: @turn, is_late })
   if is_late { return :already_solved }
