@@ -75,6 +75,21 @@ test "teammates see each other's guesses, and a solve leads on to what it opened
   })
 }
 
+test "accents count, in Greek capitals too, and the page says so wherever it says what doesn't" {
+  play(() => {
+    var hunt = published_hunt()
+    hunt.write("Street", "οδός")
+    ann = hunt.captain("ann", "Owls")
+    hunt.start()
+    advice = "Capitals, spaces and punctuation don't matter, but accents do."
+    expect hunt.tab(ann).is_visible(advice)
+    expect hunt.tab(ann, "/clues/{hunt.id("Street")}").is_visible(advice)
+    expect hunt.tab(hunt.olga, "/trail/new").is_visible("Put one on each line. {advice}")
+    expect hunt.guess(ann, "Street", "ΟΔΟΣ") is :wrong
+    expect hunt.guess(ann, "Street", "ΟΔΌΣ") is :right
+  })
+}
+
 test "a guess gets its verdict once, whatever the network does" {
   play(() => {
     (hunt, ann, _) = running_hunt()

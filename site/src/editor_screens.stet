@@ -32,7 +32,7 @@ view NewClue(hunt_id: Text) at "/hunts/{hunt_id}/trail/new" in HuntLayout {
     <div class="stack tight">
       <label>"Accepted answers" <textarea name="answer_lines" rows="2" required></textarea></label>
       <small class="muted">
-        "Put one on each line. Capitals, spaces and punctuation are ignored."
+        "Put one on each line. Capitals, spaces and punctuation don't matter, but accents do."
       </small>
     </div>
     <GateFields draft={edit @draft} earlier={@clues}/>

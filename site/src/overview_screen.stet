@@ -50,7 +50,7 @@ view HowItWorks() {
   <h2>"How it works"</h2>
   <ul class="how muted">
     <li>"Solving clues opens new ones. A clue that's open stays open."</li>
-    <li>"Capitals, spaces and punctuation don't matter."</li>
+    <li>"Capitals, spaces and punctuation don't matter, but accents do."</li>
     <li>"A wrong guess costs nothing, but after a flurry of them you'll have to wait a little."</li>
     <li>"You can change teams until yours sends its first guess."</li>
     <li>"If the organizer later accepts one of your guesses, it counts from when you sent it."</li>
