@@ -1,16 +1,7 @@
 # Notes
 
 ## Open questions
-The brief leaves these open. Each has the answer that the app gives today.
-
-- **Does a repair make up for lost time further on?** No. The repaired clue counts from the first guess, but the clues behind it open at the repair, and count from when the team answers them. After the end, they open but can't be answered, unless the organizer reopens the hunt for everyone. The alternative is to take the team's wait off its later times.
-- **What does "got there first" mean?** Of two teams with as many clues solved, the one whose latest solve is earlier ranks higher. Teams that are level on both, to the millisecond, share a rank.
-- **Can an answer that was accepted by mistake be taken back?** Only while no team has sent it, since that would take credit away. So the organizer is shown what accepting will do, and has to confirm it.
-- **Do accents and symbols decide a guess?** Accents do, so "cafe" isn't "café" until the organizer accepts it. That includes capitals which are written without theirs, so "ΟΔΟΣ" isn't "οδός". Symbols are treated as punctuation, so "C++" is "c", "-5" is "5" and "3.14" is "314". Unicode decides what's a symbol, so "º", "ˆ" and the frame of "1️⃣" all count.
-- **Is everything revealed when a hunt ends?** No. A team still sees only the clues that it opened.
-- **Should guessing be limited?** The brief doesn't say. It is, as below, so that a script can't work through a dictionary. Someone with several accounts can still start several teams, so for a closed group turn off `anyone_may_join` in share/joining.stet. There's no limit on the total, so a script can send 86,400 guesses at each clue in a month. At ten clues the Review screen then takes 2 seconds. At about 60 it would need a filter by clue to load at all.
-- **Should a picture's hidden details be removed?** They aren't, and a location or a title in the file can give away the answer. The editor warns of that. Stet's extra/exif would remove them, but this copy of Stet lacks it.
-- **Should anyone be able to take over a hunt?** Nobody can, not even an admin. While its organizer is away or disabled, it can't be repaired.
+There are none.
 
 ## Rules that always hold
 Who may see and do what:
@@ -40,22 +31,33 @@ Fair play:
 
 ## Other rules that people will notice
 Hunts:
-- A hunt has one organizer, who keeps it even if an admin later makes them a player.
+- A hunt has one organizer, who keeps it even if an admin later makes them a player. Nobody can take it over, not even an admin, so it can't be repaired while they're away or disabled.
 - A published hunt begins by itself at its start. That can be moved to any time in the future, until it has begun. Only a draft can be deleted.
 - Its end can be moved to any time in the future, which reopens a hunt that has ended.
-- The organizer can still accept answers after the end, and the standings follow.
+- The end reveals nothing. A team still sees only the clues that it opened.
+
+Repairs and standings:
+- A repair backdates only the repaired clue. The clues behind it open at the repair, and count from when the team answers them.
+- The organizer can still accept answers after the end, and the standings follow. Clues that open then can't be answered, unless the hunt is reopened.
+- An answer can only be taken back while no team has sent it. So the organizer is shown what accepting will do, and has to confirm it.
+- Of two teams with as many clues solved, the one whose latest solve is earlier got there first. Teams that are level on both, to the millisecond, share a rank.
+- A team that has solved nothing is listed without a rank.
 
 Clues:
 - A clue that's added midway, or made easier to open, opens at once for each team that has earned it. Making one harder to open only affects the teams that haven't opened it.
 - A clue that leads to another can't be deleted.
 - A hint or a picture goes to every team that has opened its clue. A picture is sent without its file's name.
+- A picture is otherwise sent as it is, since a puzzle may hide something in one on purpose. The editor warns that a location or a title in the file can give away the answer.
 
 Guesses:
+- Accents count, so "cafe" isn't "café" until the organizer accepts it. They count in capitals too, so "ΟΔΟΣ" isn't "οδός". The page says that accents matter wherever it says what doesn't.
+- Symbols are treated as punctuation, so "C++" is "c", "-5" is "5" and "3.14" is "314". Unicode decides what's a symbol, so "º", "ˆ" and the frame of "1️⃣" all count.
 - A guess or an answer needs a letter or a digit, though a lone accent also passes. It has up to 100 characters, counting its spaces and punctuation.
 - A guess is refused if it has a character that the server's version of Unicode hasn't assigned, even if the rest is right or a repeat. At a solved clue the reply is still "already solved". The organizer's answers may have such characters, and a guess that's already saved with one can still be dismissed or accepted.
 - Saved guesses and answers are never matched afresh, since that could take a solve away. A build that would match one differently doesn't start on that data (README.md, Upgrading).
 - A team gets 10 guesses at one clue in any 5 minutes. One that's over the limit was never sent, so it earns nothing in a repair. The refusal says so, and gives the time until the team's next try there, rounded up to whole seconds. The text stays in the box.
 - A guess that the team has already tried, or one at a clue that it has solved, isn't saved again and doesn't count toward that limit.
+- There's no cap on a team's total guesses, and the limit is for each team, so someone with several accounts can start several.
 - Dismissing a wrong guess only tidies the organizer's list. It stays dismissed if more teams send it, and can still be accepted.
 
 Teams:
@@ -66,4 +68,3 @@ Teams:
 - Lowering the team size removes nobody.
 - A player can leave until their team sends its first guess. After that only the organizer can remove them, which frees them to join another.
 - A team goes when its last player does, unless it has guessed.
-- A team that has solved nothing is listed without a rank.

@@ -45,7 +45,7 @@ When it starts on data that another build saved, it checks all of that against t
 
 ## What's only tested
 Everything else, including all of the page. In particular:
-- That capitals, spaces and punctuation don't matter, and that letters and digits do. src/matching.tests goes through Unicode a character at a time. It's proved that a mark which is stripped from a text makes no difference wherever it stands.
+- That capitals, spaces and punctuation don't matter, and that letters, digits and accents do. src/matching.tests goes through Unicode a character at a time. It's proved that a mark which is stripped from a text makes no difference wherever it stands.
 - That a repair's preview is what accepting then does, and that the organizer's other edits do what was asked. src/random_hunts.tests compares random hunts with the plain model in src/model.tests.
 - That no reply gives away a locked clue or its condition, hints or picture, an answer, a team's code, a draft, a rival's guess, or which clue a rival solved (src/access.tests).
 - That a team's code is too hard to guess, that an earlier one never comes back, that nobody leaves a team once it has guessed, and that a clue's screen shows all of the team's guesses.
@@ -55,7 +55,7 @@ Everything else, including all of the page. In particular:
 To run it all, use `stet prove --thorough` and `stet test --thorough --scripts`. The tests need Chromium and Python 3.
 
 ## Reading the code
-NOTES.md has the rules, and the questions that the brief left open.
+NOTES.md has the rules, including those that the brief doesn't give.
 
 - src/ is the server. Start with rows.stet and state.stet for what's saved, and access.stet for who may see it. The game itself is in matching, trail, credit, opening and ranking.stet. Most other files export what a screen calls.
 - earning.stet, tally.stet and standings_proofs.stet are only for proofs. validity.stet has what's true of the saved rows at all times.
@@ -72,6 +72,8 @@ For a hosting service, run `stet release --verify --target x86_64-linux-gnu` and
 - DATA is the folder that it saves in, which has to be on a disk that lasts. After the first start, set DATA_THERE=1, so that it won't start empty if that disk is missing. Back it up with `out/backup --from FOLDER --to NEW_FOLDER`, and never with cp.
 - ADMIN_EMAIL and ADMIN_PASSWORD add an admin. Use an address that's yours, since its mail can reset the password. If no admin can sign in, a new address adds another.
 - SMTP is the mail relay's HOST:PORT, and SMTP_LOGIN is user:password@HOST if it needs a login. MAIL_FROM is the sender's address, and SITE_URL is where a mail's links lead.
+
+Anyone can create an account, so for a closed group turn off `anyone_may_join` in share/joining.stet. A script can send 86,400 guesses at each clue in a month. At ten clues the Review screen then takes 2 seconds, and at about 60 it would need its filter by clue to load at all.
 
 ## Upgrading
 Each guess and answer is saved under a fingerprint of its letters and digits. A build that would give any of them another fingerprint refuses to start on that data, and changes nothing. A player can't cause that with a character that's new to Unicode, since such a guess is refused. An upgrade can still run into:
