@@ -86,7 +86,9 @@ view GuessForm(hunt_id: Str, clue_id: Str) {
         some(:already_tried(player)) => <span class="warning">
           "{player} has already tried that."
         </span>
-        else => <span class="muted">"Capitals, spaces and punctuation don't matter, but accents do."</span>
+        else => <span class="muted">
+          "Capitals, spaces and punctuation don't matter, but accents do."
+        </span>
       }
     </p>
   </form>
