@@ -1,8 +1,10 @@
 // The tests behind `State.rules`. Each compares the State before a change with the State after it.
+import server/private_rows
 import server/saved_state { Tx }
+import ./matching
 import ./opening
 import ./roles { Role }
-import ./state { State }
+import ./state { GuessKey, State }
 
 pub fn only_own_name(before: State, after: State, tx: Tx) -> Bool {
   tx.role >= Role.admin.rank()
@@ -167,6 +169,17 @@ pub fn guesses_are_fair(before: State, after: State, tx: Tx) -> Bool {
       and before.openings.has((hunt_id, team_id, clue_id))
       and before.hunts.get(hunt_id)?.phase(tx.now) == :running
   })
+}
+
+// An unassigned character could keep a later build from starting. Earlier builds saved some, so
+// this isn't a fact about all the rows. It's only proved, since a rule can't read a guess.
+pub spec fn new_guesses_are_all_assigned(before: State, after: State) -> Bool {
+  every key: GuessKey {
+    if before.guesses.row(key) is none and after.guesses.row(key) is some(guess) {
+      guess.text.read(private_rows.read_as(guess.text.owner)) is some(text)
+        and matching.is_all_assigned(text)
+    }
+  }
 }
 
 pub fn guesses_stay(before: State, after: State) -> Bool {

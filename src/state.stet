@@ -174,7 +174,7 @@ pub State is saved_state.Stored {
     proved require kept_fair
 
     if not tx.skips_proof {
-      proved require validity.new_guesses_are_all_assigned(before, after)
+      proved require rules.new_guesses_are_all_assigned(before, after)
     }
 
     kept_guesses =

@@ -171,14 +171,3 @@ pub fn test_filing(db: State) -> Bool {
 fn fingerprint_in(saved: Private<Phrase>) -> Text? {
   matching.fingerprint(try saved.read(private_rows.read_as(saved.owner)))
 }
-
-// A start refuses a text whose fingerprint has changed, so no change may save a guess that's likely
-// to. This isn't a fact about all the rows, since earlier builds saved such guesses.
-pub spec fn new_guesses_are_all_assigned(before: State, after: State) -> Bool {
-  every key: GuessKey {
-    if before.guesses.row(key) is none and after.guesses.row(key) is some(guess) {
-      guess.text.read(private_rows.read_as(guess.text.owner)) is some(text)
-        and matching.is_all_assigned(text)
-    }
-  }
-}
