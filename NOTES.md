@@ -9,6 +9,7 @@ Who may see and do what:
 - Anyone who is signed in sees each published hunt: its dates, its number of clues, its announcements, its teams and their players, and its standings. Those say when a team solved a clue, but not which.
 - A player sees the clues that their team has opened, and nothing of the others but how many there are.
 - A team's guesses and its invitation code are seen only by its players and the hunt's organizer.
+- Only a team's present players and the hunt's organizer can see a help request's question or reply, or which clue it's about.
 - Once a player is off a team, however that happened, no code that they saw on it lets anyone in. Nothing but a leaving or a removal changes a code.
 - Only a hunt's own organizer changes it, or sees its draft and its answers. Other organizers and admins are ordinary players there.
 - Only organizers and admins create hunts, and only admins give roles.
@@ -28,6 +29,13 @@ Fair play:
 - Teams rank by clues solved, and then by who got there first.
 - Nobody is on two teams in one hunt, or plays in a hunt that they organize.
 - Every clue has at least one answer.
+
+Help:
+- No team has ever used more requests than it has been allowed so far, and none is given back twice.
+- A broken clue never costs a team help: no request asked at a clue after the team's solve time there counts as used.
+- Help never changes a solve, an opening or the standings.
+- A question is only taken from a player on the team, at a clue that it has opened and not solved, while the hunt is under way. One that's refused uses nothing.
+- Only a waiting request can be answered or withdrawn. A reply is never changed or removed.
 
 ## Other rules that people will notice
 Hunts:
@@ -60,11 +68,27 @@ Guesses:
 - There's no cap on a team's total guesses, and the limit is for each team, so someone with several accounts can start several.
 - Dismissing a wrong guess only tidies the organizer's list. It stays dismissed if more teams send it, and can still be accepted.
 
+Help requests:
+- A hunt allows 0 to 20 a week. The form for a new hunt suggests 2. The sample, and hunts that were saved before there was help, have 0.
+- Every team, however late it formed, gets that many at the hunt's start, and again every 168 hours before its end. Unused ones carry over. Reopening a hunt also brings those of the weeks that it was closed.
+- A change to the number applies to all the weeks so far. Lowering it is refused if some team, even one with no players, has used more than it would allow.
+- Ending a hunt in the very millisecond that a week begins would take that week's requests away. If a team has already used one of them, the hunt ends a millisecond later.
+- If the server's clock is set back into an earlier week, that week's allowance applies. A team that has used more has none left, and its requests stand.
+- A question or a reply has up to 1,000 characters, and isn't blank. A question uses a request from when it's asked. It's refused if the team has none left, or has one waiting at that clue.
+- A refusal says why, and the text stays in the box. So a box that has text in it stays, even once the clue is solved or the hunt has ended.
+- At 0 a week, neither a clue nor the overview offers help. Questions that are on record can still be read.
+- Any teammate can withdraw a waiting request, which is given back and disappears. The organizer can't.
+- The organizer replies once. A reply that's marked as free gives the request back. The team reads it at the clue and in its news.
+- A request that's waiting at the end can still be answered or withdrawn.
+- A solve, by a guess or a repair, closes the team's waiting request at that clue and gives it back.
+- An answered request stays used, unless a repair dates the team's solve from before it was asked. One that was asked in the same millisecond stays used. Its reply can be read either way. A repair's preview gives the number for each team that gets any back.
+- The Help screen lists the waiting requests oldest first, and the finished ones apart, newest first, ten to a page. Each has the team's latest 20 guesses at that clue, and a button for the rest.
+
 Teams:
 - Anyone can start a team, or join one by its code, from publication until the end. Names are unique in a hunt, whatever their capitals, extra spaces or invisible characters. A look-alike letter from another alphabet still makes a new name.
 - A new code has 16 random hex digits. Wrong ones aren't limited.
 - A team gets a new code whenever a player leaves or is removed, and the question before either warns of that. The old code, and any link that has it, is then refused just like a made-up one, with the advice to ask the team for its current code.
 - Saved codes weren't changed when leaving began to end them. So a code that someone kept before then works until that team next loses a player.
 - Lowering the team size removes nobody.
-- A player can leave until their team sends its first guess. After that only the organizer can remove them, which frees them to join another.
-- A team goes when its last player does, unless it has guessed.
+- A player can leave while their team has no guess and no help request on record. After that only the organizer can remove them, which frees them to join another. A withdrawn request isn't on record, but a free one is.
+- A team goes when its last player does, unless it has a guess or a help request on record.
