@@ -88,3 +88,21 @@ test "a hunt's tile has its figures, and takes a player straight to their clues"
       == ["Mar 1", "Apr 1", "Up to 3", "olga"]
   })
 }
+
+test "the form suggests two help requests a week, and takes from 0 to 20" {
+  play(() => {
+    admin = signed_in("admin")
+    tab = admin.open_tab("/new-hunt")
+    tab.type("Title", "Spring Hunt")
+    tab.click("Create hunt")
+    expect admin.send(Server.hunts.list())[0].details.help_per_week == 2
+
+    tab.click("Settings")
+    for (typed, saved) in [(-1, 2), (21, 2), (20, 20), (0, 0)] {
+      tab.type("Help requests a week", "{typed}")
+      tab.click("Save")
+      expect tab.is_visible("Choose a number from 0 to 20.") == (typed != saved)
+      expect admin.send(Server.hunts.list())[0].details.help_per_week == saved
+    }
+  })
+}

@@ -12,6 +12,7 @@ pub type Title = Text
 
 pub type Introduction = Text where it.char_count() <= 2_000, "Keep it to 2,000 characters."
 pub type TeamSize = Int where 1 <= it <= 50, "Choose a number from 1 to 50."
+pub type HelpPerWeek = Int where 0 <= it <= 20, "Choose a number from 0 to 20."
 
 pub data Details {
   title: Title,
@@ -19,6 +20,7 @@ pub data Details {
   starts: Moment,
   ends: Moment,
   team_size: TeamSize,
+  help_per_week: HelpPerWeek = 0,
 }
 
 // A hunt goes through these in order. Whether it has ended depends only on the clock.

@@ -69,6 +69,7 @@ view NewHunt() at "/new-hunt" in Shell {
     new.starts.set(@tomorrow)
     new.ends.set(@tomorrow + a_month)
     new.team_size.set(6)
+    new.help_per_week.set(2)
   })
 
   <title>"New hunt"</title>

@@ -39,5 +39,6 @@ pub view DetailsFields(edit draft: Draft<Details>, has_begun: Bool = false) {
     />
     <Field label="Ends" type="datetime-local" value={edit @draft.ends} required/>
     <Field label="Most players on a team" type="number" value={edit @draft.team_size} required/>
+    <Field label="Help requests a week" type="number" value={edit @draft.help_per_week} required/>
   </div>
 }
