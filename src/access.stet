@@ -4,7 +4,7 @@ import calls
 import server/backend { User }
 import server/private_rows { Private, Reader }
 import ./roles { Role }
-import ./rows { Answer, Clue, Guess, Hunt, Phrase }
+import ./rows { Answer, Clue, Guess, HelpText, Hunt, Phrase }
 import ./state { State }
 import ./trail { Trail }
 import ./validity { is_valid }
@@ -188,4 +188,9 @@ pub fn guessing_team(db: State, user: User, hunt_id: Str, clue_id: Str, now: Mom
 
 pub fn guess_text(db: State, user: User, hunt_id: Str, guess: Guess) -> Phrase {
   team_secret(db, user, hunt_id, guess.text) else fail calls.not_found()
+}
+
+// Gives a question or a reply.
+pub fn help_text(db: State, user: User, hunt_id: Str, text: Private<HelpText>) -> HelpText {
+  team_secret(db, user, hunt_id, text) else fail calls.not_found()
 }

@@ -6,6 +6,7 @@ import server/two_worlds
 import ./account { joined, signed_in }
 import ./board
 import ./guessing
+import ./help
 import ./hunts { spring }
 import ./main { play }
 import ./news
@@ -182,6 +183,7 @@ fn snoop(hunt: Scene, player: TestClient) {
   _ = player.post_call(Server.teams.join(hunt_id, "0123456789"))
   for _, clue_id in hunt.clue_ids {
     _ = player.post_call(Server.guessing.clue(hunt_id, clue_id))
+    _ = player.post_call(Server.help.at_clue(hunt_id, clue_id))
     _ = player.post_call(Server.repair.preview(hunt_id, clue_id, "ding"))
     _ = player.get("/pictures/{hunt_id}/{clue_id}")
     _ = player.post_call(Server.pictures.set(hunt_id, clue_id, png()))
@@ -231,7 +233,7 @@ fn set_up_users(name: Str) -> Customer {
 
 // Sends the calls that the test can't make up by itself, since their ids have to agree.
 fn play_a_hunt(name: Str, organizer: TestClient, player: TestClient) {
-  details = Details { ..spring, title: "{name}'s hunt" }
+  details = Details { ..spring, title: "{name}'s hunt", help_per_week: 20 }
   hunt_id = organizer.send(Server.hunts.create(details))
   clue_id = write_clues(name, organizer, hunt_id)
   organizer.send(Server.schedule.publish(hunt_id, Seen.of(details)))
@@ -250,6 +252,13 @@ fn play_a_hunt(name: Str, organizer: TestClient, player: TestClient) {
   ]))
   _ = organizer.send(Server.review.list(hunt_id, :waiting, Query {}))
   _ = organizer.send(Server.repair.preview(hunt_id, clue_id, "{name}'s guess"))
+  ask_for_help(name, player, hunt_id, clue_id)
+}
+
+fn ask_for_help(name: Str, player: TestClient, hunt_id: Str, clue_id: Str) {
+  player.send(Server.help.ask(hunt_id, clue_id, "{name}'s slip"))
+  slip_id = player.send(Server.help.at_clue(hunt_id, clue_id)).requests[0].id
+  player.send(Server.help.withdraw(hunt_id, clue_id, slip_id))
 }
 
 // Returns the id of the one that's kept.

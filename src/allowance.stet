@@ -1,5 +1,10 @@
-// How many help requests a team is allowed.
+// How many help requests a team is allowed, and how many it has used. No balance is saved. It's
+// worked out from the requests and the solves as they are now, so nothing can be given back twice.
+import ./credit
 import ./rows { Details, Hunt }
+import ./state { RequestKey, State }
+
+// ## What's allowed
 
 const week = 168h
 
@@ -18,4 +23,24 @@ pub fn more_at(details: Details, now: Moment) -> Moment? {
 fn weeks_begun(details: Details, now: Moment) -> Int {
   latest = min(now, details.ends - 1us)
   if latest < details.starts { 1 } else { 1 + (latest - details.starts) / week }
+}
+
+// ## What's used
+
+// A request is `closed` if its clue was solved while it waited.
+pub type Fate = waiting | closed
+
+// Returns none if there's no such request, as when it has been withdrawn.
+pub fn fate(db: State, key: RequestKey) -> Fate? {
+  _ = try db.requests.get(key)
+  if credit.solved_at(db, key.0, key.1, key.2) is none { :waiting } else { :closed }
+}
+
+pub fn used(db: State, hunt_id: Str, team_id: Str) -> Int {
+  db.requests.all().under((hunt_id, team_id)).keys().count(key => fate(db, key) is some(:waiting))
+}
+
+// A team can only have used more than it's allowed if the clock has been set back.
+pub fn left(db: State, hunt_id: Str, hunt: Hunt, team_id: Str, now: Moment) -> Int {
+  max(allowed(hunt, now) - used(db, hunt_id, team_id), 0)
 }

@@ -6,6 +6,7 @@ import ./account
 import ./account_mail
 import ./board
 import ./guessing
+import ./help
 import ./hunts
 import ./news
 import ./notes
@@ -33,6 +34,7 @@ pub fn add(edit router: backend.Router) {
   account.add_routes(edit router)
   board.add_routes(edit router)
   guessing.add_routes(edit router)
+  help.add_routes(edit router)
   hunts.add_routes(edit router)
   news.add_routes(edit router)
   notes.add_routes(edit router)

@@ -82,3 +82,13 @@ pub data Team { name: TeamName, code: Private<Text> }
 pub data Guess { player_id: Text, text: Private<Phrase>, sent_at: Moment }
 
 pub fn Guess.came_before(self, answer: Answer) -> Bool { @sent_at < answer.accepted_at }
+
+// ## Help
+
+pub type HelpText = Text
+  where not it.is_blank() and it.char_count() <= 1_000,
+    "Write something, in up to 1,000 characters."
+
+// A team's question at a clue. The text belongs to the team. Whether a solve has closed it or given
+// it back isn't saved, since that follows from the solve's time (allowance.stet).
+pub data HelpRequest { player_id: Text, question: Private<HelpText>, asked_at: Moment }

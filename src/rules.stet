@@ -1,6 +1,7 @@
 // The tests behind `State.rules`. Each compares the State before a change with the State after it.
 import server/private_rows
 import server/saved_state { Tx }
+import ./credit
 import ./matching
 import ./opening
 import ./roles { Role }
@@ -101,8 +102,11 @@ pub fn teams_have_room(before: State, after: State) -> Bool {
 }
 
 pub fn teams_stay(before: State, after: State) -> Bool {
-  after.teams.all_changes(before.teams, ((_, team_id), _, team) => {
-    team is not none or (after.player_count(team_id) == 0 and not after.has_guessed(team_id))
+  after.teams.all_changes(before.teams, ((hunt_id, team_id), _, team) => {
+    team is not none
+      or (after.player_count(team_id) == 0
+        and not after.has_guessed(team_id)
+        and not after.has_asked(hunt_id, team_id))
   })
 }
 
@@ -189,5 +193,30 @@ pub fn guesses_stay(before: State, after: State) -> Bool {
 pub fn sent_answers_stay(before: State, after: State) -> Bool {
   after.answers.all_changes(before.answers, (key, _, answer) => {
     answer is not none or after.guesses.count_under(key) == 0
+  })
+}
+
+// ## Help
+
+// A question bears its asker's name and the present time. They're on its team, which has opened the
+// clue and not solved it, and the hunt is under way.
+pub fn questions_are_fair(before: State, after: State, tx: Tx) -> Bool {
+  after.requests.all_changes(before.requests, ((hunt_id, team_id, clue_id, _), was, request) => {
+    (none, some(asked)) = (was, request) else return true
+    (asked.player_id, asked.asked_at, asked.question.owner) == (tx.user_id, tx.now, team_id)
+      and before.players.get((hunt_id, tx.user_id)) == team_id
+      and before.openings.has((hunt_id, team_id, clue_id))
+      and credit.solved_at(before, hunt_id, team_id, clue_id) is none
+      and before.hunts.get(hunt_id)?.phase(tx.now) == :running
+  })
+}
+
+// Its team can withdraw it.
+pub fn only_waiting_requests_change(before: State, after: State, tx: Tx) -> Bool {
+  after.requests.all_changes(before.requests, ((hunt_id, team_id, clue_id, _), was, request) => {
+    if was is none { return true }
+    credit.solved_at(before, hunt_id, team_id, clue_id) is none
+      and request is none
+      and before.players.get((hunt_id, tx.user_id)) == team_id
   })
 }

@@ -2,14 +2,16 @@
 // the Summit.
 import calls { Edit, Seen }
 import test_tabs { BrowserTab }
-import server/scenarios { TestClient }
+import server/scenarios { TestClient, checkpoint, move_clock, wait }
 import ./account { joined }
+import ./allowance { march, noon_on }
 import ./board
 import ./guessing { OpenClue, Verdict }
+import ./help { ClueHelp }
 import ./hunts { spring }
 import ./people { invited }
 import ./repair
-import ./rows { TeamName, Title }
+import ./rows { Details, HelpPerWeek, TeamName, Title }
 import ./schedule
 import ./standings
 import ./teams { Roster }
@@ -119,4 +121,40 @@ pub fn Scene.table(self) -> List<Text> {
 // Opens one of the hunt's screens, such as "/standings".
 pub fn Scene.tab(self, person: TestClient, screen: Str = "") -> BrowserTab {
   person.open_tab("/hunts/{@hunt_id}{screen}")
+}
+
+// ## The hunt that the scenes about help play
+
+// Candle and Map are open from the start, and Vault opens after Candle. It has just begun. Also
+// returns Ann and Bo, of the Owls, and Cy, of the Foxes.
+pub fn march_hunt(help_per_week: HelpPerWeek = 2) -> (Scene, TestClient, TestClient, TestClient) {
+  (olga, details) = (invited("olga", :organizer).0, Details { ..march, help_per_week })
+  var hunt = Scene { olga, hunt_id: olga.send(Server.hunts.create(details)) }
+  hunt.write("Candle", "wick")
+  hunt.write("Map", "north")
+  hunt.write("Vault", "gold", after: ["Candle"])
+  olga.send(Server.schedule.publish(hunt.hunt_id, Seen.of(details)))
+  (ann, bo) = (hunt.captain("ann", "Owls"), hunt.teammate("bo", "Owls"))
+  cy = hunt.captain("cy", "Foxes")
+  skip_to(noon_on(1))
+  wait(3s)
+  (hunt, ann, bo, cy)
+}
+
+pub fn skip_to(time: Moment) { move_clock(time - Moment.from_ms(checkpoint().at)) }
+
+pub fn Scene.help(self, player: TestClient, title: Str) -> ClueHelp {
+  player.send(Server.help.at_clue(@hunt_id, @id(title)))
+}
+
+pub fn Scene.left(self, player: TestClient) -> Int { @help(player, "Map").left }
+
+// Returns the request's id.
+pub fn Scene.ask(self, player: TestClient, title: Str, question: Str = "Help?") -> Text {
+  player.send(Server.help.ask(@hunt_id, @id(title), question))
+  @help(player, title).requests.last()?.id else panic("it was taken")
+}
+
+pub fn Scene.withdraw(self, player: TestClient, title: Str, id: Str) {
+  player.send(Server.help.withdraw(@hunt_id, @id(title), id))
 }

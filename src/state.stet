@@ -8,7 +8,7 @@ import ./credit
 import ./earning
 import ./indexes { GuessIndexes, HuntIndexes, OpeningIndexes, PlayerIndexes }
 import ./roles { Role }
-import ./rows { Answer, Clue, Guess, Hunt, Note, Team, UserName }
+import ./rows { Answer, Clue, Guess, HelpRequest, Hunt, Note, Team, UserName }
 import ./rules
 import ./trail { Trail }
 import ./validity { is_valid }
@@ -32,6 +32,8 @@ pub type State {
 
   // When the organizer set each wrong guess aside.
   pub dismissed: store.Table<AnswerKey, Moment> = store.Table(),
+
+  pub requests: store.Table<RequestKey, HelpRequest> = store.Table(),
 }
 
 pub State is store.Tables
@@ -48,6 +50,9 @@ pub type GuessKey = (Text, Text, Text, Text)
 // The hunt, the team and the clue.
 pub type OpeningKey = (Text, Text, Text)
 
+// The same, and then the help request's id. Later requests have greater ids.
+pub type RequestKey = (Text, Text, Text, Text)
+
 pub fn State.trail(self, hunt_id: Str) -> Trail { @trails.get(hunt_id) else Trail {} }
 
 pub fn State.player_ids(self, team_id: Str) -> List<Text> {
@@ -60,6 +65,10 @@ pub fn State.has_guessed(self, team_id: Str) -> Bool {
   claim result or every key: GuessKey { key.3 != team_id or @guesses.row(key) is none }
 
   not @guesses.all_by(it => it.sent).under(team_id).limit(1).keys().is_empty()
+}
+
+pub fn State.has_asked(self, hunt_id: Str, team_id: Str) -> Bool {
+  @requests.count_under((hunt_id, team_id)) > 0
 }
 
 // How many teams have opened the clue.
@@ -103,6 +112,7 @@ pub State is saved_state.Stored {
       guesses: _,
       openings: _,
       dismissed: _,
+      requests: _,
     } = after
 
     kept_names = tx.keeps_rule(
@@ -191,6 +201,18 @@ pub State is saved_state.Stored {
     if not tx.skips_proof {
       proved require credit.right_guesses_stay_right(before, after)
     }
+
+    kept_questions = tx.keeps_rule(
+      "a question is a player's own, at an open and unsolved clue, in time",
+      rules.questions_are_fair(before, after, tx),
+    )
+    proved require kept_questions
+
+    kept_requests = tx.keeps_rule(
+      "a help request only changes while it's waiting",
+      rules.only_waiting_requests_change(before, after, tx),
+    )
+    proved require kept_requests
   }
 
   // Each of these facts is proved of every change. Its test reads every row, so that only runs when

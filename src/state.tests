@@ -213,3 +213,57 @@ test "a guess is a player's own, at an open clue, in time" {
     db => db.guesses.put(key, guess("ann", spring.ends)),
   )
 }
+
+pub fn request(player_id: Str, asked_at: Moment) -> HelpRequest {
+  question: rows.HelpText = "A question"
+  HelpRequest { player_id, question: Private("owls", question), asked_at }
+}
+
+const at_the_bell: RequestKey = ("hunt", "owls", "bell", "first")
+
+fn solve_the_bell(edit db: State) {
+  db.guesses.insert(("hunt", "bell", "ring", "owls"), guess("ann", monday))
+}
+
+test "a question is a player's own, at an open and unsolved clue, in time" {
+  (key, now) = (at_the_bell, monday + 48h)
+  expect is_allowed("ann", db => db.requests.put(key, request("ann", now)))
+  expect not is_allowed("ann", db => db.requests.put(key, request("ann", now - 1ms)))
+  expect not is_allowed(each("ann", "bo"), db => db.requests.put(key, request("bo", now)))
+  expect not is_allowed(
+    "ann",
+    db => db.requests.put(("hunt", "owls", "vault", "first"), request("ann", now)),
+  )
+  expect not is_allowed(
+    "ann",
+    now: spring.ends,
+    db => db.requests.put(key, request("ann", spring.ends)),
+  )
+
+  var leaked = request("ann", now), solved = sample()
+  leaked.question = Private("foxes", rows.HelpText("A question"))
+  expect not is_allowed("ann", db => db.requests.put(key, leaked))
+  solve_the_bell(edit solved)
+  expect not is_allowed("ann", before: solved, db => db.requests.put(key, request("ann", now)))
+}
+
+test "only its team withdraws a request, and only while it's waiting" {
+  var asked = sample()
+  asked.requests.insert(at_the_bell, request("cy", monday))
+  expect is_allowed("ann", before: asked, db => db.requests.remove(at_the_bell))
+  expect not is_allowed(each("bo", "olga"), before: asked, db => db.requests.remove(at_the_bell))
+  expect not is_allowed(
+    "ann",
+    before: asked,
+    db => db.requests.put(at_the_bell, request("cy", monday + 1h)),
+  )
+
+  solve_the_bell(edit asked)
+  expect not is_allowed("ann", before: asked, db => db.requests.remove(at_the_bell))
+}
+
+test "a team that has a request on record isn't removed" {
+  var asked = sample()
+  asked.requests.insert(("hunt", "foxes", "bell", "first"), request("bo", monday))
+  expect not is_allowed("olga", before: asked, db => db.teams.remove(("hunt", "foxes")))
+}

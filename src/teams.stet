@@ -31,7 +31,7 @@ export query list(user: User, db: State, hunt_id: Text) -> List<Roster> {
       .map(it => Player { id: it, name: account.name_of(db, it) })
       .sorted_by(it => unicode.name_key(it.name)),
     is_mine: own_id == id,
-    may_leave: own_id == id and not db.has_guessed(id),
+    may_leave: own_id == id and not db.has_guessed(id) and not db.has_asked(hunt_id, id),
     code: access.team_secret(db, user, hunt_id, team.code),
   })
 }
@@ -85,6 +85,11 @@ export mutation leave(user: User, edit db: State, edit tx: Tx, hunt_id: Text, te
     fail calls.forbidden("Your team has begun guessing, so only the organizer can take you off it.")
   }
 
+  // Otherwise they could take the help to a new team, with a fresh allowance.
+  if db.has_asked(hunt_id, team_id) {
+    fail calls.forbidden("Your team has asked for help, so only the organizer can take you off it.")
+  }
+
   take_off(edit db, edit tx, hunt_id, team_id, user.id)
 }
 
@@ -104,11 +109,11 @@ export mutation remove_player(
   take_off(edit db, edit tx, hunt_id, team_id, player_id)
 }
 
-// A team goes with its last player, unless it has played. One that stays gets a new code, or else
-// the player could walk straight back in.
+// A team goes with its last player, unless it has guessed or asked for help. One that stays gets a
+// new code, or else the player could walk straight back in.
 fn take_off(edit db: State, edit tx: Tx, hunt_id: Str, team_id: Str, player_id: Str) {
   db.players.remove((hunt_id, player_id))
-  if db.player_count(team_id) > 0 or db.has_guessed(team_id) {
+  if db.player_count(team_id) > 0 or db.has_guessed(team_id) or db.has_asked(hunt_id, team_id) {
     code = new_code(edit tx, team_id)
     _ = db.teams.update((hunt_id, team_id), team => { team.code = code })
   } else {

@@ -1,0 +1,87 @@
+// Asking the organizer for help at a clue.
+import calls
+import server/backend { Now, Tx, User }
+import server/private_rows { Private }
+import ./access
+import ./account
+import ./allowance { Fate }
+import ./credit
+import ./rows { HelpRequest, HelpText }
+import ./state { RequestKey, State }
+
+pub data Request { key id: Text, player: Text, asked_at: Moment, question: Text, fate: Fate }
+
+// `requests` are the team's at this clue, oldest first. `left` is for all of its clues.
+pub data ClueHelp { requests: List<Request>, left: Int, more_at: Moment? }
+
+export query at_clue(user: User, db: State, now: Now, hunt_id: Text, clue_id: Text) -> ClueHelp {
+  _ = access.opened_clue(db, user, hunt_id, clue_id)
+  (hunt, team_id) = (access.hunt(db, user, hunt_id), access.own_team(db, user, hunt_id))
+  keys = db.requests.all().under((hunt_id, team_id, clue_id)).keys()
+  ClueHelp {
+    requests: keys.map(key => shown(db, user, key)),
+    left: allowance.left(db, hunt_id, hunt, team_id, now),
+    more_at: allowance.more_at(hunt.details, now),
+  }
+}
+
+pub fn shown(db: State, user: User, key: RequestKey) -> Request {
+  saved = db.requests.get(key) else panic("the key came from the table")
+  Request {
+    id: key.3,
+    player: account.name_of(db, saved.player_id),
+    asked_at: saved.asked_at,
+    question: access.help_text(db, user, key.0, saved.question),
+    fate: allowance.fate(db, key) else panic("the key came from the table"),
+  }
+}
+
+export mutation ask(
+  user: User,
+  edit db: State,
+  edit tx: Tx,
+  hunt_id: Text,
+  clue_id: Text,
+  question: HelpText,
+) {
+  _ = access.opened_clue(db, user, hunt_id, clue_id)
+  (hunt, team_id) = (access.hunt(db, user, hunt_id), access.own_team(db, user, hunt_id))
+  if hunt.phase(tx.now) is not :running {
+    fail calls.invalid("The hunt has ended, so it's taking no more questions.")
+  }
+
+  if credit.solved_at(db, hunt_id, team_id, clue_id) is not none {
+    fail calls.invalid("Your team has already solved this clue.")
+  }
+
+  earlier = db.requests.all().under((hunt_id, team_id, clue_id)).keys()
+  if earlier.any(key => allowance.fate(db, key) is some(:waiting)) {
+    fail calls.invalid("Your team already has a question waiting at this clue.")
+  }
+
+  if hunt.details.help_per_week == 0 { fail calls.invalid("This hunt doesn't offer help.") }
+  if allowance.left(db, hunt_id, hunt, team_id, tx.now) == 0 {
+    fail calls.invalid("Your team has no help requests left.")
+  }
+
+  db.requests.insert((hunt_id, team_id, clue_id, tx.new_id()), HelpRequest {
+    player_id: user.id,
+    question: Private(team_id, question),
+    asked_at: tx.now,
+  })
+}
+
+// This names the request, so that a late call can't withdraw one that has been asked since.
+export mutation withdraw(user: User, edit db: State, hunt_id: Text, clue_id: Text, id: Text) {
+  key: RequestKey = (hunt_id, access.own_team(db, user, hunt_id), clue_id, id)
+  check_waiting(db, key)
+  db.requests.remove(key)
+}
+
+pub fn check_waiting(db: State, key: RequestKey) {
+  match allowance.fate(db, key) {
+    some(:waiting) => return
+    some(:closed) => fail calls.invalid("That request closed when the team solved the clue.")
+    none => fail calls.not_found("That request has been withdrawn.")
+  }
+}

@@ -1,0 +1,134 @@
+import json
+import tasks
+import server/scenarios { TestClient }
+import ./allowance { noon_on }
+import ./main { play }
+import ./scene { Scene, march_hunt, skip_to }
+import ./schedule
+import ./teams
+
+with scenarios
+
+fn fates(hunt: Scene, player: TestClient, title: Str) -> List<Fate> {
+  hunt.help(player, title).requests.map(it => it.fate)
+}
+
+test "a question uses one of the team's requests, and every team gets more each week" {
+  play(() => {
+    (hunt, ann, bo, cy) = march_hunt()
+    _ = hunt.ask(ann, "Candle")
+    expect hunt.left(bo) == 1
+    expect hunt.ask(bo, "Candle") fails e
+      and e.message == "Your team already has a question waiting at this clue."
+    _ = hunt.ask(bo, "Map")
+    expect (hunt.left(ann), hunt.left(cy)) == (0, 2)
+
+    skip_to(noon_on(9))
+    expect (hunt.left(cy), hunt.left(hunt.captain("di", "Elks"))) == (4, 4)
+    expect hunt.help(cy, "Map").more_at == noon_on(15)
+    skip_to(noon_on(22))
+    expect hunt.help(cy, "Map") == ClueHelp { requests: [], left: 8, more_at: none }
+  })
+}
+
+test "a question needs a clue that's open and unsolved, and a hunt that's under way" {
+  play(() => {
+    (hunt, ann, _, cy) = march_hunt()
+    replies = [hunt.id("Vault"), "no-such-clue"].map(
+      id => ann.post_call(Server.help.ask(hunt.hunt_id, id, "Help?"))
+    )
+    expect replies.all(it => it.status() == 404 and it.body == replies[0].body)
+    _ = hunt.guess(ann, "Map", "north")
+    expect hunt.ask(ann, "Map") fails e and e.message == "Your team has already solved this clue."
+    expect hunt.ask(hunt.olga, "Candle") fails e and e.kind is :forbidden
+
+    hunt.olga.send(Server.schedule.end_now(hunt.hunt_id))
+    expect hunt.ask(cy, "Candle") fails e
+      and e.message == "The hunt has ended, so it's taking no more questions."
+    expect (hunt.left(ann), hunt.left(cy)) == (2, 2)
+  })
+}
+
+test "a question has up to 1,000 characters, and isn't blank" {
+  play(() => {
+    (hunt, ann, _, _) = march_hunt()
+    for question in ["", " \n", "\u{a0}\u{200b}", "é".repeat(1_001)] {
+      body = json.fill(
+        `{"hunt_id": ?, "clue_id": ?, "question": ?}`,
+        hunt.hunt_id,
+        hunt.id("Candle"),
+        question,
+      )
+
+      expect ann.post("/_calls/help/ask", body).contains("in up to 1,000 characters.")
+    }
+
+    expect hunt.left(ann) == 2
+    _ = hunt.ask(ann, "Candle", "é".repeat(1_000))
+    expect hunt.help(ann, "Candle").requests[0].question == "é".repeat(1_000)
+  })
+}
+
+test "no question is taken at 0 a week" {
+  play(() => {
+    (hunt, ann, _, _) = march_hunt(help_per_week: 0)
+    expect hunt.ask(ann, "Candle") fails e and e.message == "This hunt doesn't offer help."
+  })
+}
+
+test "a request that's withdrawn disappears, one that's overtaken closes, and both come back" {
+  play(() => {
+    (hunt, ann, bo, _) = march_hunt()
+    first = hunt.ask(ann, "Candle")
+    hunt.withdraw(bo, "Candle", first)
+    expect hunt.left(ann) == 2 and fates(hunt, ann, "Candle").is_empty()
+
+    second = hunt.ask(ann, "Candle")
+    expect hunt.withdraw(bo, "Candle", first) fails e
+      and e.message == "That request has been withdrawn."
+    _ = hunt.guess(bo, "Candle", "wick")
+    expect hunt.left(ann) == 2 and fates(hunt, ann, "Candle") == [:closed]
+    expect hunt.withdraw(bo, "Candle", second) fails e
+      and e.message == "That request closed when the team solved the clue."
+  })
+}
+
+test "two teammates race for the last request, or to ask at one clue, and one is taken" {
+  (help_per_week, bos_clue) = each((1, "Map"), (2, "Candle"))
+  play(() => {
+    (hunt, ann, bo, _) = march_hunt(help_per_week: help_per_week)
+    asks = [
+      ann.new_call(Server.help.ask(hunt.hunt_id, hunt.id("Candle"), "Help?")),
+      bo.new_call(Server.help.ask(hunt.hunt_id, hunt.id(bos_clue), "Help!")),
+    ]
+    replies = simulate(only: [], () => tasks.map_index(2, i => asks[i].send()))
+    expect replies.count(reply => reply.status() == 200) == 1
+    expect replies.count(reply => reply.contains("Your team ")) == 1
+    expect hunt.left(ann) == help_per_week - 1
+  })
+}
+
+test "a request belongs to its team, which nobody leaves and which stays" {
+  play(() => {
+    (hunt, ann, bo, cy) = march_hunt()
+    (hunt_id, owls) = (hunt.hunt_id, hunt.team("Owls"))
+    _ = hunt.ask(ann, "Candle", "Is it wax?")
+    expect not bo.send(Server.teams.list(hunt_id))[0].may_leave
+    expect bo.send(Server.teams.leave(hunt_id, owls.id)) fails e
+      and e.message == "Your team has asked for help, so only the organizer can take you off it."
+    hunt.olga.send(Server.teams.remove_player(hunt_id, owls.id, owls.players[1].id))
+    expect hunt.help(bo, "Candle") fails e and e.kind is :forbidden
+    expect hunt.help(hunt.teammate("di", "Owls"), "Candle").requests[0].question == "Is it wax?"
+
+    for player in hunt.team("Owls").players {
+      hunt.olga.send(Server.teams.remove_player(hunt_id, owls.id, player.id))
+    }
+
+    expect hunt.team("Owls").players.is_empty()
+    expect fates(hunt, hunt.teammate("ed", "Owls"), "Candle") == [:waiting]
+
+    hunt.withdraw(cy, "Map", hunt.ask(cy, "Map"))
+    cy.send(Server.teams.leave(hunt_id, hunt.team("Foxes").id))
+    expect hunt.table() == ["1 Owls 0"]
+  })
+}
