@@ -7,6 +7,7 @@ import ./account { joined, signed_in }
 import ./board
 import ./guessing
 import ./help
+import ./help_desk
 import ./hunts { spring }
 import ./main { play }
 import ./news
@@ -252,13 +253,18 @@ fn play_a_hunt(name: Str, organizer: TestClient, player: TestClient) {
   ]))
   _ = organizer.send(Server.review.list(hunt_id, :waiting, Query {}))
   _ = organizer.send(Server.repair.preview(hunt_id, clue_id, "{name}'s guess"))
-  ask_for_help(name, player, hunt_id, clue_id)
+  ask_for_help(name, organizer, player, hunt_id, clue_id)
 }
 
-fn ask_for_help(name: Str, player: TestClient, hunt_id: Str, clue_id: Str) {
+fn ask_for_help(name: Str, organizer: TestClient, player: TestClient, hunt_id: Str, clue_id: Str) {
   player.send(Server.help.ask(hunt_id, clue_id, "{name}'s slip"))
   slip_id = player.send(Server.help.at_clue(hunt_id, clue_id)).requests[0].id
   player.send(Server.help.withdraw(hunt_id, clue_id, slip_id))
+
+  player.send(Server.help.ask(hunt_id, clue_id, "{name}'s question"))
+  team_id = player.send(Server.teams.list(hunt_id))[0].id
+  id = player.send(Server.help.at_clue(hunt_id, clue_id)).requests[0].id
+  organizer.send(Server.help_desk.reply(hunt_id, team_id, clue_id, id, "{name}'s reply", false))
 }
 
 // Returns the id of the one that's kept.

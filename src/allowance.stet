@@ -27,17 +27,28 @@ fn weeks_begun(details: Details, now: Moment) -> Int {
 
 // ## What's used
 
-// A request is `closed` if its clue was solved while it waited.
-pub type Fate = waiting | closed
+pub table Fate | is_used: Bool {
+  waiting | true
+  answered | true
+  free | false  // The organizer marked the reply as free.
+  repaired | false  // It was answered, but the clue now counts as solved from before it was asked.
+  closed | false  // The clue was solved while it waited.
+}
 
 // Returns none if there's no such request, as when it has been withdrawn.
 pub fn fate(db: State, key: RequestKey) -> Fate? {
-  _ = try db.requests.get(key)
-  if credit.solved_at(db, key.0, key.1, key.2) is none { :waiting } else { :closed }
+  request = try db.requests.get(key)
+  match (request.reply?.is_free, credit.solved_at(db, key.0, key.1, key.2)) {
+    (none, none) => :waiting
+    (none, some(_)) => :closed
+    (some(true), _) => :free
+    (some(false), some(solved_at)) if request.asked_at > solved_at => :repaired
+    (some(false), _) => :answered
+  }
 }
 
 pub fn used(db: State, hunt_id: Str, team_id: Str) -> Int {
-  db.requests.all().under((hunt_id, team_id)).keys().count(key => fate(db, key) is some(:waiting))
+  db.requests.all().under((hunt_id, team_id)).keys().count(key => fate(db, key)?.is_used == true)
 }
 
 // A team can only have used more than it's allowed if the clock has been set back.

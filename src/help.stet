@@ -9,7 +9,16 @@ import ./credit
 import ./rows { HelpRequest, HelpText }
 import ./state { RequestKey, State }
 
-pub data Request { key id: Text, player: Text, asked_at: Moment, question: Text, fate: Fate }
+pub data Reply { text: Text, sent_at: Moment }
+
+pub data Request {
+  key id: Text,
+  player: Text,
+  asked_at: Moment,
+  question: Text,
+  reply: Reply?,
+  fate: Fate,
+}
 
 // `requests` are the team's at this clue, oldest first. `left` is for all of its clues.
 pub data ClueHelp { requests: List<Request>, left: Int, more_at: Moment? }
@@ -32,6 +41,10 @@ pub fn shown(db: State, user: User, key: RequestKey) -> Request {
     player: account.name_of(db, saved.player_id),
     asked_at: saved.asked_at,
     question: access.help_text(db, user, key.0, saved.question),
+    reply: saved.reply.map(it => Reply {
+      text: access.help_text(db, user, key.0, it.text),
+      sent_at: it.sent_at,
+    }),
     fate: allowance.fate(db, key) else panic("the key came from the table"),
   }
 }
@@ -81,6 +94,8 @@ export mutation withdraw(user: User, edit db: State, hunt_id: Text, clue_id: Tex
 pub fn check_waiting(db: State, key: RequestKey) {
   match allowance.fate(db, key) {
     some(:waiting) => return
+    some(:answered | :free | :repaired) =>
+      fail calls.invalid("That request has already been answered.")
     some(:closed) => fail calls.invalid("That request closed when the team solved the clue.")
     none => fail calls.not_found("That request has been withdrawn.")
   }

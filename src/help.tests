@@ -1,10 +1,14 @@
+import calls { CallError }
 import json
 import tasks
+import server/backend { fake_user }
+import server/saved_state
 import server/scenarios { TestClient }
-import ./allowance { noon_on }
+import ./allowance { march, noon_on }
 import ./main { play }
 import ./scene { Scene, march_hunt, skip_to }
 import ./schedule
+import ./state { answered, sample }
 import ./teams
 
 with scenarios
@@ -16,12 +20,15 @@ fn fates(hunt: Scene, player: TestClient, title: Str) -> List<Fate> {
 test "a question uses one of the team's requests, and every team gets more each week" {
   play(() => {
     (hunt, ann, bo, cy) = march_hunt()
-    _ = hunt.ask(ann, "Candle")
+    at_candle = hunt.ask(ann, "Candle")
     expect hunt.left(bo) == 1
     expect hunt.ask(bo, "Candle") fails e
       and e.message == "Your team already has a question waiting at this clue."
-    _ = hunt.ask(bo, "Map")
+    at_map = hunt.ask(bo, "Map")
     expect (hunt.left(ann), hunt.left(cy)) == (0, 2)
+    hunt.reply("Owls", "Candle", at_candle)
+    hunt.reply("Owls", "Map", at_map)
+    expect hunt.ask(ann, "Candle") fails e and e.message == "Your team has no help requests left."
 
     skip_to(noon_on(9))
     expect (hunt.left(cy), hunt.left(hunt.captain("di", "Elks"))) == (4, 4)
@@ -29,6 +36,25 @@ test "a question uses one of the team's requests, and every team gets more each 
     skip_to(noon_on(22))
     expect hunt.help(cy, "Map") == ClueHelp { requests: [], left: 8, more_at: none }
   })
+}
+
+// A scene's calls take time, so this asks at the bell directly.
+fn ask_at(edit db: State, now: Moment) {
+  var tx = saved_state.fake_tx("ann", now, 0)
+  ask(fake_user("ann"), edit db, edit tx, "hunt", "bell", "Help?")
+}
+
+test "the next week's requests come to the millisecond" {
+  var db = sample()
+  _ = db.hunts.update("hunt", hunt => { hunt.details = march })
+  for id in ["1", "2"] {
+    db.requests.insert(("hunt", "owls", "bell", id), answered(noon_on(1)))
+  }
+
+  expect ask_at(edit db, noon_on(8) - 1ms) fails CallError(e)
+    and e.message == "Your team has no help requests left."
+  ask_at(edit db, noon_on(8))
+  expect at_clue(fake_user("ann"), db, noon_on(8), "hunt", "bell").left == 1
 }
 
 test "a question needs a clue that's open and unsolved, and a hunt that's under way" {

@@ -10,6 +10,7 @@ pub type Event =
   | revised
   | solved(player: Text)
   | accepted(guess: Text, sent_at: Moment)
+  | replied(Text)
 
 pub data ClueLink { id: Text, title: Text }
 
@@ -41,6 +42,7 @@ fn of_clue(db: State, user: User, hunt_id: Str, step: OpenedStep) -> List<Item> 
   if clue.revised_at is some(at) { events.push((at, :revised)) }
   events.retain(((at, _)) => at > step.opened_at)
   events += right_guesses(db, user, hunt_id, step.clue_id)
+  events += replies(db, user, hunt_id, step.clue_id)
 
   var items = List<Item>()
   for i, (at, event) in events {
@@ -67,5 +69,13 @@ fn right_guesses(db: State, user: User, hunt_id: Str, clue_id: Str) -> List<(Mom
     } else {
       (guess.sent_at, Event.solved(account.name_of(db, guess.player_id)))
     }
+  })
+}
+
+fn replies(db: State, user: User, hunt_id: Str, clue_id: Str) -> List<(Moment, Event)> {
+  team_id = access.own_team(db, user, hunt_id)
+  db.requests.all().under((hunt_id, team_id, clue_id)).values().filter_map(request => {
+    reply = try request.reply
+    (reply.sent_at, Event.replied(access.help_text(db, user, hunt_id, reply.text)))
   })
 }

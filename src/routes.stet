@@ -7,6 +7,7 @@ import ./account_mail
 import ./board
 import ./guessing
 import ./help
+import ./help_desk
 import ./hunts
 import ./news
 import ./notes
@@ -35,6 +36,7 @@ pub fn add(edit router: backend.Router) {
   board.add_routes(edit router)
   guessing.add_routes(edit router)
   help.add_routes(edit router)
+  help_desk.add_routes(edit router)
   hunts.add_routes(edit router)
   news.add_routes(edit router)
   notes.add_routes(edit router)

@@ -5,6 +5,7 @@ import ./credit
 import ./matching
 import ./opening
 import ./roles { Role }
+import ./rows { HelpRequest }
 import ./state { GuessKey, State }
 
 pub fn only_own_name(before: State, after: State, tx: Tx) -> Bool {
@@ -204,6 +205,7 @@ pub fn questions_are_fair(before: State, after: State, tx: Tx) -> Bool {
   after.requests.all_changes(before.requests, ((hunt_id, team_id, clue_id, _), was, request) => {
     (none, some(asked)) = (was, request) else return true
     (asked.player_id, asked.asked_at, asked.question.owner) == (tx.user_id, tx.now, team_id)
+      and asked.reply is none
       and before.players.get((hunt_id, tx.user_id)) == team_id
       and before.openings.has((hunt_id, team_id, clue_id))
       and credit.solved_at(before, hunt_id, team_id, clue_id) is none
@@ -211,12 +213,16 @@ pub fn questions_are_fair(before: State, after: State, tx: Tx) -> Bool {
   })
 }
 
-// Its team can withdraw it.
+// Its team can withdraw it, and the organizer can add a reply.
 pub fn only_waiting_requests_change(before: State, after: State, tx: Tx) -> Bool {
   after.requests.all_changes(before.requests, ((hunt_id, team_id, clue_id, _), was, request) => {
-    if was is none { return true }
-    credit.solved_at(before, hunt_id, team_id, clue_id) is none
-      and request is none
-      and before.players.get((hunt_id, tx.user_id)) == team_id
+    asked = was else return true
+    is_waiting = asked.reply is none and credit.solved_at(before, hunt_id, team_id, clue_id) is none
+    if not is_waiting { return false }
+    answered = request else return before.players.get((hunt_id, tx.user_id)) == team_id
+    answered.reply is some(reply)
+      and answered == HelpRequest { ..asked, reply }
+      and (reply.sent_at, reply.text.owner) == (tx.now, team_id)
+      and organizes(before, after, tx, hunt_id)
   })
 }

@@ -8,6 +8,7 @@ import ./allowance { march, noon_on }
 import ./board
 import ./guessing { OpenClue, Verdict }
 import ./help { ClueHelp }
+import ./help_desk
 import ./hunts { spring }
 import ./people { invited }
 import ./repair
@@ -157,4 +158,15 @@ pub fn Scene.ask(self, player: TestClient, title: Str, question: Str = "Help?") 
 
 pub fn Scene.withdraw(self, player: TestClient, title: Str, id: Str) {
   player.send(Server.help.withdraw(@hunt_id, @id(title), id))
+}
+
+pub fn Scene.reply(
+  self,
+  team: Str,
+  title: Str,
+  id: Str,
+  text: Str = "Think again.",
+  is_free: Bool = false,
+) {
+  @olga.send(Server.help_desk.reply(@hunt_id, @team(team).id, @id(title), id, text, is_free))
 }

@@ -267,3 +267,36 @@ test "a team that has a request on record isn't removed" {
   asked.requests.insert(("hunt", "foxes", "bell", "first"), request("bo", monday))
   expect not is_allowed("olga", before: asked, db => db.teams.remove(("hunt", "foxes")))
 }
+
+// Ann asked at that time, and Olga replied at once.
+pub fn answered(at: Moment, is_free: Bool = false, owner: Str = "owls") -> HelpRequest {
+  text: rows.HelpText = "A reply"
+  reply = rows.HelpReply { text: Private(owner, text), sent_at: at, is_free }
+  HelpRequest { ..request("ann", at), reply }
+}
+
+test "only the organizer replies, to a waiting request, and for good" {
+  (key, now) = (at_the_bell, monday + 48h)
+  var asked = sample()
+  expect not is_allowed("ann", db => db.requests.put(key, answered(now)))
+  asked.requests.insert(key, request("ann", now))
+  expect is_allowed("olga", before: asked, db => db.requests.put(key, answered(now)))
+  expect not is_allowed("ann", before: asked, db => db.requests.put(key, answered(now)))
+  for forged in [
+    answered(now, owner: "foxes"),
+    HelpRequest { ..answered(now), player_id: "cy" },
+    HelpRequest { ..answered(now - 1ms), asked_at: now },
+  ] {
+    expect not is_allowed("olga", before: asked, db => db.requests.put(key, forged))
+  }
+
+  if each(true, false) {
+    solve_the_bell(edit asked)
+  } else {
+    asked.requests.put(key, answered(now))
+  }
+
+  free = answered(now, is_free: true)
+  expect not is_allowed("olga", before: asked, db => db.requests.put(key, free))
+  expect not is_allowed("ann", before: asked, db => db.requests.remove(key))
+}

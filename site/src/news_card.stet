@@ -54,6 +54,7 @@ view NewsRow(hunt_id: Str, item: Item, may_remove: Bool) {
       :revised => <Icon name={icons.pencil} class="warning"/>
       :solved(_) => <Icon name={icons.circle_check} class="success"/>
       :accepted(_, _) => <Icon name={icons.wrench} class="success"/>
+      :replied(_) => <Icon name={icons.life_buoy} class="primary"/>
     }
     <div>
       <p>
@@ -84,5 +85,6 @@ fn describe(event: Event) -> Text {
     :solved(player) => "{player} solved it."
     :accepted(guess, sent_at) =>
       "Your guess “{guess}” was accepted, as of {locale.date_time(sent_at)}."
+    :replied(text) => "The organizer replied to your team. {text}"
   }
 }
