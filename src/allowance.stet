@@ -28,11 +28,11 @@ fn weeks_begun(details: Details, now: Moment) -> Int {
 // ## What's used
 
 pub table Fate | is_used: Bool {
-  waiting | true
-  answered | true
-  free | false  // The organizer marked the reply as free.
-  repaired | false  // It was answered, but the clue now counts as solved from before it was asked.
-  closed | false  // The clue was solved while it waited.
+  waiting      | true
+  answered     | true
+  free         | false  // The organizer marked the reply as free.
+  repaired     | false  // It was answered, but the clue now counts as solved from before it was asked.
+  closed       | false  // The clue was solved while it waited.
 }
 
 // Returns none if there's no such request, as when it has been withdrawn.

@@ -1,4 +1,5 @@
 import ./hunts { monday }
+import ./state { answered, guess, sample }
 
 // The ticket's hunt, from 1 March at 12:00 to 29 March at 12:00.
 pub const march = Details {
@@ -37,4 +38,12 @@ test "a hunt that has begun has had its first week, however short it was or earl
 test "none come at 0 a week, or before the hunt has begun" {
   expect outlook(Details { ..march, help_per_week: 0 }, noon_on(9)) == (0, none)
   expect allowed(Hunt { organizer_id: "olga", details: march, stage: :published }, noon_on(9)) == 0
+}
+
+test "an answered request is given back only if it was asked later than the solve" {
+  var db = sample()
+  (delay, is_used) = each((-1ms, true), (0s, true), (1ms, false))
+  db.guesses.insert(("hunt", "bell", "ring", "owls"), guess("ann", noon_on(2)))
+  db.requests.insert(("hunt", "owls", "bell", "first"), answered(noon_on(2) + delay))
+  expect used(db, "hunt", "owls") == Int(is_used)
 }

@@ -3,6 +3,7 @@ import calls
 import server/backend { Tx, User }
 import server/private_rows { Private }
 import ./access
+import ./allowance
 import ./answers
 import ./credit { sent_right }
 import ./matching
@@ -65,7 +66,13 @@ export mutation withdraw(user: User, edit db: State, hunt_id: Text, clue_id: Tex
 pub type Gain = solve(Moment) | earlier_time(Moment) | nothing
 
 // What accepting an answer would do for one team. A team that has solved nothing has no rank.
-pub data Effect { key team: Text, gain: Gain, old_rank: Int?, new_rank: Int? }
+pub data Effect {
+  key team: Text,
+  gain: Gain,
+  old_rank: Int?,
+  new_rank: Int?,
+  given_back: Int = 0,  // help requests
+}
 
 // Gives the teams whose credit or rank would change, by trying the answer on a copy of the data.
 export query preview(
@@ -94,6 +101,8 @@ export query preview(
     ),
     old_rank: old_ranks.get(standing.team_id) else panic("the copy has the same teams"),
     new_rank: shown_rank(standing),
+    given_back: allowance.used(db, hunt_id, standing.team_id)
+      - allowance.used(trial, hunt_id, standing.team_id),
   })
 
   effects.filter(effect => effect.gain is not :nothing or effect.old_rank != effect.new_rank)

@@ -2,8 +2,9 @@ import tasks
 import test_tabs { css }
 import server/scenarios { becomes_true, kill, start, wait }
 import ./account { signed_in }
+import ./allowance { noon_on }
 import ./main { play }
-import ./scene { running_hunt }
+import ./scene { march_hunt, running_hunt, skip_to }
 import ./schedule
 
 with scenarios, test_tabs
@@ -125,5 +126,64 @@ test "the organizer adds an answer in the editor, and sees who gains before agre
     wait(1s)
     olga.click("Remove harbour")
     expect olga.texts(css("aside li > *")) == ["harbor", "Sent by 1 team", "Port", "Sent by 1 team"]
+  })
+}
+
+// ## Help that a repair gives back
+
+test "a repair gives back the requests that were asked after the new solve, and says so first" {
+  play(() => {
+    (hunt, ann, _, cy) = march_hunt(help_per_week: 4)
+    for hour in 13..=17 {
+      skip_to(noon_on(1) + 1h * (hour - 12))
+      if hour == 14 {
+        _ = (hunt.guess(ann, "Candle", "flame"), hunt.ask(cy, "Candle"))
+      } else {
+        id = hunt.ask(ann, "Candle")
+        if hour < 17 {
+          hunt.reply("Owls", "Candle", id, "At {hour}", is_free: hour == 16)
+        }
+      }
+    }
+
+    expect hunt.left(ann) == 1
+    olga = hunt.tab(hunt.olga, "/review")
+    olga.click("Accept flame for Candle")
+    expect olga.texts(css(".effects strong, .effects small + small"))
+      == ["Owls", "Gets 2 help requests back"]
+    olga.click("Accept it")
+
+    expect hunt.clue(ann, "Candle").solved_at?.round_down(1m) == noon_on(1) + 2h
+    expect (hunt.left(ann), hunt.left(cy)) == (3, 3)
+    requests = hunt.help(ann, "Candle").requests
+    expect requests.map(it => it.fate) == [:answered, :repaired, :free, :closed]
+    expect requests.filter_map(it => it.reply?.text) == ["At 13", "At 15", "At 16"]
+  })
+}
+
+test "so does one that only makes a solve earlier, but not twice, and not at another clue" {
+  play(() => {
+    (hunt, _, _, cy) = march_hunt()
+    for (minutes, text) in [(30, "fire"), (60, "flame")] {
+      skip_to(noon_on(1) + 1m * minutes)
+      _ = hunt.guess(cy, "Candle", text)
+    }
+
+    for (minutes, title) in [(120, "Candle"), (150, "Map")] {
+      skip_to(noon_on(1) + 1m * minutes)
+      hunt.reply("Foxes", title, hunt.ask(cy, title))
+    }
+
+    skip_to(noon_on(1) + 3h)
+    _ = hunt.guess(cy, "Candle", "wick")
+    expect hunt.left(cy) == 0
+    for (text, given_back) in [("flame", 1), ("fire", 0)] {
+      effects = hunt.olga.send(Server.repair.preview(hunt.hunt_id, hunt.id("Candle"), text))
+      expect effects.map(it => it.given_back) == [given_back]
+      hunt.accept("Candle", text)
+      expect hunt.left(cy) == 1
+    }
+
+    expect hunt.clue(cy, "Candle").solved_at?.round_down(1m) == noon_on(1) + 30m
   })
 }

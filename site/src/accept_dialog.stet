@@ -39,7 +39,13 @@ view Effects(effects: [Effect]) {
     <ul class="list effects">
       for effect in effects {
         <li>
-          <div><strong>{effect.team}</strong><small>{describe_gain(effect)}</small></div>
+          <div>
+            <strong>{effect.team}</strong>
+            <small>{describe_gain(effect)}</small>
+            if effect.given_back > 0 {
+              <small>"Gets {effect.given_back.with_noun("help request")} back"</small>
+            }
+          </div>
           <RankChange effect={effect}/>
         </li>
       }
