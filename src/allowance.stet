@@ -55,3 +55,9 @@ pub fn used(db: State, hunt_id: Str, team_id: Str) -> Int {
 pub fn left(db: State, hunt_id: Str, hunt: Hunt, team_id: Str, now: Moment) -> Int {
   max(allowed(hunt, now) - used(db, hunt_id, team_id), 0)
 }
+
+// Whether no team in the hunt has used more than this many.
+pub fn is_enough(db: State, hunt_id: Str, count: Int) -> Bool {
+  team_ids = Set.of(db.requests.all().under(hunt_id).keys().map(key => copy key.1))
+  team_ids.all(team_id => used(db, hunt_id, team_id) <= count)
+}

@@ -1,6 +1,7 @@
 import calls { CallError }
 import json
 import tasks
+import test_tabs
 import server/backend { fake_user }
 import server/saved_state
 import server/scenarios { TestClient }
@@ -11,7 +12,7 @@ import ./schedule
 import ./state { answered, sample }
 import ./teams
 
-with scenarios
+with scenarios, test_tabs
 
 fn fates(hunt: Scene, player: TestClient, title: Str) -> List<Fate> {
   hunt.help(player, title).requests.map(it => it.fate)
@@ -156,5 +157,59 @@ test "a request belongs to its team, which nobody leaves and which stays" {
     hunt.withdraw(cy, "Map", hunt.ask(cy, "Map"))
     cy.send(Server.teams.leave(hunt_id, hunt.team("Foxes").id))
     expect hunt.table() == ["1 Owls 0"]
+  })
+}
+
+// ## Changing the allowance
+
+test "a new number applies to all the weeks so far, unless a team has used more" {
+  play(() => {
+    (hunt, ann, _, cy) = march_hunt()
+    skip_to(noon_on(9))
+    for _ in 0..3 { hunt.reply("Owls", "Candle", hunt.ask(ann, "Candle")) }
+    olga = hunt.tab(hunt.olga, "/settings")
+    olga.type("Help requests a week", "1")
+    olga.click("Save")
+    expect olga.is_visible("A team has already used more requests than that would allow.")
+    expect (hunt.left(ann), hunt.left(cy)) == (1, 4)
+    hunt.allow_help(3)
+    expect (hunt.left(ann), hunt.left(cy)) == (3, 6)
+    hunt.allow_help(2)
+    expect (hunt.left(ann), hunt.left(cy)) == (1, 4)
+  })
+}
+
+test "a hunt that had no help can be given some in its second week" {
+  play(() => {
+    (hunt, ann, _, cy) = march_hunt(help_per_week: 0)
+    skip_to(noon_on(9))
+    hunt.allow_help(2)
+    expect (hunt.left(ann), hunt.left(cy)) == (4, 4)
+  })
+}
+
+test "ending a hunt just as a week begins takes back no request that has been used" {
+  var db = sample()
+  _ = db.hunts.update("hunt", hunt => { hunt.details = march })
+  for id in ["1", "2"] {
+    db.requests.insert(("hunt", "owls", "bell", id), answered(noon_on(1)))
+  }
+
+  (has_asked, ends, left) = each((false, noon_on(8), 0), (true, noon_on(8) + 1ms, 1))
+  if has_asked { ask_at(edit db, noon_on(8)) }
+  var tx = saved_state.fake_tx("olga", noon_on(8), 0)
+  schedule.end_now(fake_user("olga"), edit db, edit tx, "hunt")
+  expect db.hunts.get("hunt")?.details.ends == ends
+  expect at_clue(fake_user("ann"), db, noon_on(9), "hunt", "bell").left == left
+}
+
+test "a team that has used a later week's requests has none if the clock is set back" {
+  play(() => {
+    (hunt, ann, _, _) = march_hunt()
+    skip_to(noon_on(8))
+    for _ in 0..3 { hunt.reply("Owls", "Candle", hunt.ask(ann, "Candle")) }
+    skip_to(noon_on(7))
+    expect hunt.left(ann) == 0
+    expect hunt.ask(ann, "Map") fails e and e.message == "Your team has no help requests left."
   })
 }

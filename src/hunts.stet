@@ -3,6 +3,7 @@ import calls { Edit }
 import server/backend { Now, Tx, User }
 import ./access
 import ./account
+import ./allowance
 import ./rows { Details, Hunt, Phase, Stage }
 import ./state { State }
 
@@ -61,7 +62,16 @@ export mutation update(
   if details.starts != hunt.details.starts { check_new_start(hunt.stage, details.starts, tx.now) }
   check_order(details)
   if details.ends != hunt.details.ends { check_end(details, tx.now) }
-  db.hunts.put(hunt_id, Hunt { ..hunt, details })
+  changed = Hunt { ..hunt, details }
+  if details.help_per_week < hunt.details.help_per_week
+      and not allowance.is_enough(db, hunt_id, allowance.allowed(changed, tx.now)) {
+    fail calls.invalid(
+      "A team has already used more requests than that would allow.",
+      field: "help_per_week",
+    )
+  }
+
+  db.hunts.put(hunt_id, changed)
   details
 }
 

@@ -1,6 +1,7 @@
 // The tests behind `State.rules`. Each compares the State before a change with the State after it.
 import server/private_rows
 import server/saved_state { Tx }
+import ./allowance
 import ./credit
 import ./matching
 import ./opening
@@ -225,4 +226,19 @@ pub fn only_waiting_requests_change(before: State, after: State, tx: Tx) -> Bool
       and (reply.sent_at, reply.text.owner) == (tx.now, team_id)
       and organizes(before, after, tx, hunt_id)
   })
+}
+
+// A team could go over by asking, or by a change to its hunt that allows less.
+pub fn allowances_hold(before: State, after: State, tx: Tx) -> Bool {
+  after.requests.all_changes(before.requests, ((hunt_id, team_id, _, _), was, _) => {
+    was is not none or allowance.used(after, hunt_id, team_id) <= allowed(after, hunt_id, tx.now)
+  })
+    and after.hunts.all_changes(before.hunts, (hunt_id, _, _) => {
+      count = allowed(after, hunt_id, tx.now)
+      count >= allowed(before, hunt_id, tx.now) or allowance.is_enough(after, hunt_id, count)
+    })
+}
+
+fn allowed(db: State, hunt_id: Str, now: Moment) -> Int {
+  allowance.allowed(db.hunts.get(hunt_id) else return 0, now)
 }

@@ -170,3 +170,8 @@ pub fn Scene.reply(
 ) {
   @olga.send(Server.help_desk.reply(@hunt_id, @team(team).id, @id(title), id, text, is_free))
 }
+
+pub fn Scene.allow_help(self, help_per_week: HelpPerWeek) {
+  was = @olga.send(Server.hunts.one(@hunt_id)).details
+  _ = @olga.send(Server.hunts.update(@hunt_id, Edit.of(was, Details { ..was, help_per_week })))
+}

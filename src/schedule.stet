@@ -3,6 +3,7 @@ import calls { Seen }
 import server/backend { Tx, User }
 import server/jobs
 import ./access
+import ./allowance
 import ./opening
 import ./rows { Details }
 import ./state { database, State }
@@ -40,6 +41,12 @@ export mutation end_now(user: User, edit db: State, edit tx: Tx, hunt_id: Text) 
   var hunt = access.own_hunt(db, user, hunt_id)
   if hunt.phase(tx.now) is not :running { fail calls.invalid("This hunt isn't under way.") }
   hunt.details.ends = tx.now
+
+  // A week that began in this very millisecond has to count, if a team has used its requests.
+  if not allowance.is_enough(db, hunt_id, allowance.allowed(hunt, tx.now)) {
+    hunt.details.ends += 1ms
+  }
+
   db.hunts.put(hunt_id, hunt)
 }
 

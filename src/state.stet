@@ -213,6 +213,12 @@ pub State is saved_state.Stored {
       rules.only_waiting_requests_change(before, after, tx),
     )
     proved require kept_requests
+
+    kept_allowances = tx.keeps_rule(
+      "no team uses more help than it's allowed",
+      rules.allowances_hold(before, after, tx),
+    )
+    proved require kept_allowances
   }
 
   // Each of these facts is proved of every change. Its test reads every row, so that only runs when

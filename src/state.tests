@@ -9,7 +9,8 @@ const vault = Step { clue_id: "vault", gate: Gate { needed: 1, sources: ["bell"]
 // Olga's hunt has begun, and Ann is on the Owls, who have opened the bell. That leads to the vault.
 pub fn sample() -> State {
   var db = State {}
-  db.hunts.insert("hunt", Hunt { organizer_id: "olga", details: spring, stage: :begun })
+  details = rows.Details { ..spring, help_per_week: 1 }
+  db.hunts.insert("hunt", Hunt { organizer_id: "olga", details, stage: :begun })
   db.clues.insert(("hunt", "bell"), clue_in("hunt"))
   db.answers.insert(("hunt", "bell", "ring"), answer("ring"))
   db.clues.insert(("hunt", "vault"), clue_in("hunt"))
@@ -299,4 +300,23 @@ test "only the organizer replies, to a waiting request, and for good" {
   free = answered(now, is_free: true)
   expect not is_allowed("olga", before: asked, db => db.requests.put(key, free))
   expect not is_allowed("ann", before: asked, db => db.requests.remove(key))
+}
+
+test "no team uses more help than it's allowed" {
+  var db = sample()
+  second_week = spring.starts + 168h
+  db.requests.insert(at_the_bell, answered(spring.starts))
+  key: RequestKey = ("hunt", "owls", "bell", "second")
+  for now in [second_week - 1ms, second_week] {
+    expect is_allowed("ann", now: now, before: db, it => it.requests.put(key, request("ann", now)))
+      == (now == second_week)
+  }
+
+  db.requests.insert(key, request("ann", second_week))
+  for (help_per_week, ends) in [(1, second_week + 1ms), (1, second_week), (0, spring.ends)] {
+    details = rows.Details { ..spring, help_per_week, ends }
+    changed = Hunt { organizer_id: "olga", details, stage: :begun }
+    expect is_allowed("olga", now: second_week, before: db, it => it.hunts.put("hunt", changed))
+      == (ends == second_week + 1ms)
+  }
 }
