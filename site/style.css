@@ -103,6 +103,11 @@ a.tile:hover { border-color: var(--primary) }
 .outcome { display: contents }
 .guess input, .guess button { height: 2.9rem; font-size: 1.1rem }
 
+/* Help requests */
+.exchange p { margin: 0; max-width: none; white-space: pre-wrap }
+.exchange + .exchange { padding-top: 1rem; border-top: 1px solid var(--border) }
+.reply { padding-inline-start: .75rem; border-inline-start: 3px solid var(--primary) }
+
 /* Tables */
 @media screen { .ledger { max-height: 75vh } }
 tr:has(.mine) { --row-background: var(--warning-soft) }

@@ -1,10 +1,10 @@
 import calls { CallError }
 import json
 import tasks
-import test_tabs
+import test_tabs { css }
 import server/backend { fake_user }
 import server/saved_state
-import server/scenarios { TestClient }
+import server/scenarios { TestClient, becomes_true, wait }
 import ./allowance { march, noon_on }
 import ./main { play }
 import ./scene { Scene, march_hunt, skip_to }
@@ -211,5 +211,110 @@ test "a team that has used a later week's requests has none if the clock is set 
     skip_to(noon_on(7))
     expect hunt.left(ann) == 0
     expect hunt.ask(ann, "Map") fails e and e.message == "Your team has no help requests left."
+  })
+}
+
+// ## Through the page
+
+const shown_parts = ".exchange .badge, .exchange p"
+
+test "a clue's screen shows the team's questions, and keeps one that's refused" {
+  play(() => {
+    (hunt, ann, bo, _) = march_hunt()
+    hunt.reply("Owls", "Map", hunt.ask(bo, "Map"))
+    tab = hunt.tab(ann, "/clues/{hunt.id("Candle")}")
+    expect tab.has_text(
+      css(".allowance"),
+      "has 1 help request left. More come on Mar 8, 2027, 12:00",
+    )
+    for question in [Text(" "), "x".repeat(1_001)] {
+      tab.type("Your question", question)
+      tab.click("Ask for help")
+      expect tab.is_visible("Write something, in up to 1,000 characters.")
+      expect tab.value("Your question") == question
+    }
+
+    tab.type("Your question", "Is it wax?")
+    tab.click("Ask for help")
+    expect tab.texts(css(shown_parts)) == ["Waiting", "Is it wax?"]
+    expect tab.has_text(css(".exchange small"), "ann, ") and tab.value("Your question") == ""
+    hunt.reply("Owls", "Candle", hunt.help(bo, "Candle").requests[0].id, "No.")
+    expect becomes_true(3s, () => tab.texts(css(shown_parts)) == ["Answered", "Is it wax?", "No."])
+
+    skip_to(noon_on(8) - 10s)
+    tab.type("Your question", "Is it smoke?")
+    tab.click("Ask for help")
+    expect tab.is_visible("Your team has no help requests left.")
+    expect tab.value("Your question") == "Is it smoke?"
+    wait(13s)
+    expect tab.has_text(css(".allowance"), "has 2 help requests left. More come on Mar 15")
+    tab.click("Ask for help")
+    expect tab.has_text(css(".allowance"), "has 1 help request left.")
+
+    skip_to(noon_on(22))
+    tab.reload()
+    expect tab.texts(css(".allowance")) == ["Your team has 5 help requests left."]
+  })
+}
+
+test "a teammate withdraws a question, and a solve closes one" {
+  play(() => {
+    (hunt, ann, bo, _) = march_hunt()
+    _ = hunt.ask(ann, "Candle")
+    tab = hunt.tab(bo, "/clues/{hunt.id("Candle")}")
+    tab.click("Withdraw")
+    tab.click("Withdraw it")
+    expect tab.count(css(".exchange")) == 0 and tab.has_text(css(".allowance"), "has 2 help")
+
+    _ = hunt.ask(ann, "Candle")
+    tab.type("Your guess", "wick")
+    tab.click("Guess")
+    expect tab.texts(css(shown_parts)) == ["Closed by the solve, and given back", "Help?"]
+    expect not tab.is_visible("Withdraw") and not tab.is_visible("Ask for help")
+  })
+}
+
+test "a question stays in its box when a solve, the end or the organizer overtakes it" {
+  play(() => {
+    (hunt, ann, bo, _) = march_hunt()
+    tab = hunt.tab(ann, "/clues/{hunt.id("Map")}")
+    tab.type("Your question", "Which way up?")
+    (event, refusal) = each(
+      (0, "Your team has already solved this clue."),
+      (1, "The hunt has ended, so it's taking no more questions."),
+      (2, "This hunt doesn't offer help."),
+    )
+
+    match event {
+      0 => _ = hunt.guess(bo, "Map", "north")
+      1 => hunt.olga.send(Server.schedule.end_now(hunt.hunt_id))
+      else => hunt.allow_help(0)
+    }
+
+    wait(5s)
+    tab.click("Ask for help")
+    expect tab.is_visible(refusal) and tab.value("Your question") == "Which way up?"
+  })
+}
+
+test "the overview explains the allowance, and at 0 neither it nor a clue offers help" {
+  play(() => {
+    (hunt, ann, _, cy) = march_hunt()
+    (how, candle) = (css(".how"), "/clues/{hunt.id("Candle")}")
+    expect hunt.tab(cy).has_text(how, "Every team gets 2 help requests at the start")
+    expect hunt.tab(cy).has_text(how, "until yours sends its first guess or asks for help.")
+
+    hunt.reply("Owls", "Candle", hunt.ask(ann, "Candle"), "It's fine.", is_free: true)
+    hunt.allow_help(0)
+    for screen in ["", candle] {
+      expect not hunt.tab(cy, screen).screen().lower_ascii().contains("help")
+    }
+
+    // The Owls still have theirs on record.
+    tab = hunt.tab(ann, candle)
+    expect tab.texts(css(shown_parts)) == ["Answered for free", "Help?", "It's fine."]
+    expect not tab.is_visible("Ask for help") and tab.count(css(".allowance")) == 0
+    tab.click("Overview")
+    expect tab.has_text(how, "or asks for help.") and not tab.has_text(how, "Every team gets")
   })
 }

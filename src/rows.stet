@@ -89,8 +89,8 @@ pub type HelpText = Text
   where not it.is_blank() and it.char_count() <= 1_000,
     "Write something, in up to 1,000 characters."
 
-// A team's question at a clue. It and its reply belong to the team. Whether a solve has closed it or
-// given it back isn't saved, since that follows from the solve's time (allowance.stet).
+// A team's question at a clue. It and its reply belong to the team. Whether a solve has closed it
+// or given it back isn't saved, since that follows from the solve's time (allowance.stet).
 pub data HelpRequest {
   player_id: Text,
   question: Private<HelpText>,

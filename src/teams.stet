@@ -18,6 +18,7 @@ pub data Roster {
   players: List<Player>,
   is_mine: Bool,
   may_leave: Bool,
+  has_asked: Bool,  // for help, if it's the user's own team
   code: Text?,
 }
 
@@ -32,6 +33,7 @@ export query list(user: User, db: State, hunt_id: Text) -> List<Roster> {
       .sorted_by(it => unicode.name_key(it.name)),
     is_mine: own_id == id,
     may_leave: own_id == id and not db.has_guessed(id) and not db.has_asked(hunt_id, id),
+    has_asked: own_id == id and db.has_asked(hunt_id, id),
     code: access.team_secret(db, user, hunt_id, team.code),
   })
 }

@@ -4,13 +4,16 @@ import locale
 import widgets/relative_time { RelativeTime }
 import ../../src/board { Card }
 import ../../src/guessing { Attempt, Verdict }
+import ../../src/help
 import ../../src/hunts
+import ./help_parts { HelpCard }
 import ./hunt_layout { HuntLayout }
 import ./picture_parts { Picture }
 
 view ClueScreen(hunt_id: Text, clue_id: Text) at "/hunts/{hunt_id}/clues/{clue_id}" in HuntLayout {
   live hunt = await Server.hunts.one(hunt_id)
   live clue = await Server.guessing.clue(hunt_id, clue_id)
+  live clue_help = await Server.help.at_clue(hunt_id, clue_id)
   live cards = await Server.board.cards(hunt_id)
   live next = @cards.filter(card => card.sources.has(clue_id) and card.solved_at is none)
 
@@ -44,6 +47,12 @@ view ClueScreen(hunt_id: Text, clue_id: Text) at "/hunts/{hunt_id}/clues/{clue_i
           <p class="alert">"The hunt has ended, so it's taking no more guesses."</p>
         }
       }
+      <HelpCard
+        hunt={@hunt}
+        clue_id={clue_id}
+        is_solved={@clue.solved_at is not none}
+        clue_help={@clue_help}
+      />
     </div>
     <aside class="card stack">
       <h3>"Your team's guesses"</h3>

@@ -19,7 +19,10 @@ view Overview(hunt_id: Text, code: Text = "") at "/hunts/{hunt_id}" in HuntLayou
         <p class="card prose">{@hunt.details.introduction}</p>
       }
       <NewsCard hunt_id={hunt_id} items={@items} is_organizer={@hunt.is_organizer}/>
-      <HowItWorks/>
+      <HowItWorks
+        help_per_week={@hunt.details.help_per_week}
+        has_asked={@rosters.any(it => it.has_asked)}
+      />
     </div>
     <aside class="stack">
       if @rosters.first_where(it => it.is_mine) is some(team) {
@@ -46,13 +49,27 @@ view Facts(hunt: Summary) {
   </dl>
 }
 
-view HowItWorks() {
+view HowItWorks(help_per_week: Int, has_asked: Bool) {
   <h2>"How it works"</h2>
   <ul class="how muted">
     <li>"Solving clues opens new ones. A clue that's open stays open."</li>
     <li>"Capitals, spaces and punctuation don't matter, but accents do."</li>
     <li>"A wrong guess costs nothing, but after a flurry of them you'll have to wait a little."</li>
-    <li>"You can change teams until yours sends its first guess."</li>
+    if help_per_week > 0 {
+      <li>
+        "If you're stuck, ask the organizer privately at the clue. "
+        "Every team gets {help_per_week.with_noun("help request")} at the start, "
+        "and again each week until the end. Unused ones carry over."
+      </li>
+    }
+    if help_per_week > 0 or has_asked {
+      <li>
+        "You can change teams until yours sends its first guess or asks for help. "
+        "A request that's withdrawn doesn't count."
+      </li>
+    } else {
+      <li>"You can change teams until yours sends its first guess."</li>
+    }
     <li>"If the organizer later accepts one of your guesses, it counts from when you sent it."</li>
     <li>
       "The team with the most clues solved wins. If it's level, whoever got there first does."
