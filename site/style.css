@@ -107,6 +107,8 @@ a.tile:hover { border-color: var(--primary) }
 .exchange p { margin: 0; max-width: none; white-space: pre-wrap }
 .exchange + .exchange { padding-top: 1rem; border-top: 1px solid var(--border) }
 .reply { padding-inline-start: .75rem; border-inline-start: 3px solid var(--primary) }
+.case h4 { margin: 0 }
+.case > aside { --gap: .5rem }
 
 /* Tables */
 @media screen { .ledger { max-height: 75vh } }

@@ -265,6 +265,8 @@ fn ask_for_help(name: Str, organizer: TestClient, player: TestClient, hunt_id: S
   team_id = player.send(Server.teams.list(hunt_id))[0].id
   id = player.send(Server.help.at_clue(hunt_id, clue_id)).requests[0].id
   organizer.send(Server.help_desk.reply(hunt_id, team_id, clue_id, id, "{name}'s reply", false))
+  _ = organizer.send(Server.help_desk.list(hunt_id, :finished, 1))
+  _ = organizer.send(Server.help_desk.guesses(hunt_id, team_id, clue_id))
 }
 
 // Returns the id of the one that's kept.

@@ -40,12 +40,16 @@ export query clue(user: User, db: State, hunt_id: Text, clue_id: Text) -> OpenCl
     hints: found.hints.map(hint => Text(hint.text)),
     revised_at: if found.revised_at is some(at) and at > opened_at { at } else { none },
     solved_at: credit.solved_at(db, hunt_id, team_id, clue_id),
-    attempts: guesses.map(((key, guess)) => Attempt {
-      text: access.guess_text(db, user, hunt_id, guess),
-      player: account.name_of(db, guess.player_id),
-      sent_at: guess.sent_at,
-      mark: mark(db, key, guess),
-    }),
+    attempts: guesses.map(((key, guess)) => attempt(db, user, key, guess)),
+  }
+}
+
+pub fn attempt(db: State, user: User, key: GuessKey, guess: Guess) -> Attempt {
+  Attempt {
+    text: access.guess_text(db, user, key.0, guess),
+    player: account.name_of(db, guess.player_id),
+    sent_at: guess.sent_at,
+    mark: mark(db, key, guess),
   }
 }
 

@@ -1,6 +1,6 @@
 import tasks
 import test_tabs { css }
-import server/scenarios { kill, start }
+import server/scenarios { becomes_true, kill, start, wait }
 import ./account { signed_in }
 import ./main { play }
 import ./scene { march_hunt }
@@ -30,7 +30,7 @@ test "the organizer replies once, and the team reads that at the clue and in its
   })
 }
 
-test "neither a rival nor another admin can answer or withdraw a request, or tell that it's there" {
+test "neither a rival nor another admin can read, answer or withdraw a request" {
   play(() => {
     (hunt, ann, bo, cy) = march_hunt()
     (hunt_id, owls, candle) = (hunt.hunt_id, hunt.team("Owls").id, hunt.id("Candle"))
@@ -42,6 +42,14 @@ test "neither a rival nor another admin can answer or withdraw a request, or tel
     }
 
     for other in [copy cy, copy admin, copy bo] {
+      for reply in [
+        other.post_call(Server.help_desk.list(hunt_id, :waiting, 1)),
+        other.post_call(Server.help_desk.waiting_count(hunt_id)),
+        other.post_call(Server.help_desk.guesses(hunt_id, owls, candle)),
+      ] {
+        expect reply.status() == 403
+      }
+
       for id in ids {
         expect other.send(Server.help_desk.reply(hunt_id, owls, candle, id, "No.", false)) fails e
           and e.kind is :forbidden
@@ -101,5 +109,100 @@ test "of a reply and a withdrawal that race, just one is taken" {
     } else {
       expect replies[0].contains("withdrawn") and replies[1].status() == 200 and hunt.left(ann) == 2
     }
+  })
+}
+
+// ## Through the page
+
+const waiting_badge = ".sections .badge"
+
+test "the organizer sees a question with what's needed to answer it, and replies" {
+  play(() => {
+    (hunt, ann, bo, cy) = march_hunt()
+    _ = (hunt.guess(bo, "Candle", "wax"), hunt.guess(cy, "Candle", "flame"))
+    _ = hunt.guess(bo, "Map", "south")
+    (olga, cys) = (hunt.tab(hunt.olga), hunt.tab(cy, "/clues/{hunt.id("Candle")}"))
+    unchanged = cys.screen()
+    expect olga.count(css(waiting_badge)) == 0
+    _ = hunt.ask(ann, "Candle", "Is it part of the candle?")
+    expect becomes_true(3s, () => olga.texts(css(waiting_badge)) == ["1 waiting"])
+
+    olga.click(css(".sections a[href$=help]"))
+    expect olga.texts(css(".case h3, .case .question, .case .phrase"))
+      == ["Owls, at Candle", "Is it part of the candle?", "wick", "wax"]
+    olga.type("Reply to Owls at Candle", "Look inside it.")
+    olga.click("Send reply")
+    expect olga.is_visible("No questions are waiting.") and olga.count(css(waiting_badge)) == 0
+    expect hunt.left(ann) == 1
+
+    _ = hunt.ask(bo, "Candle", "Inside what?")
+    wait(2s)
+    expect olga.texts(css(".case .earlier p")) == ["Is it part of the candle?", "Look inside it."]
+    olga.type("Reply to Owls at Candle", "The candle.")
+    olga.click("Free: give the request back")
+    olga.click("Send reply")
+    expect hunt.left(ann) == 1
+
+    olga.click("Finished")
+    expect olga.texts(css(".case > div > .exchange .badge")) == ["Answered for free", "Answered"]
+    expect olga.count(css(".earlier")) == 1 and not olga.is_visible("Send reply")
+    expect cys.screen() == unchanged and not cys.received_text().contains("nside")
+  })
+}
+
+test "the waiting requests come oldest first, ten to a page, and a closed one is finished" {
+  play(() => {
+    (hunt, ann, _, cy) = march_hunt()
+    players = [cy, copy ann] + [3, 2, 1, 0].map(n => hunt.captain("player-{n}", "Team {n}"))
+    for title in ["Map", "Candle"] {
+      for at, player in players { _ = hunt.ask(player, title, "{title} {at}") }
+    }
+
+    _ = hunt.guess(ann, "Map", "north")
+    olga = hunt.tab(hunt.olga, "/help")
+    expect olga.texts(css(waiting_badge)) == ["11 waiting"]
+    expect olga.texts(css(".question")).join(",")
+      == "Map 0,Map 2,Map 3,Map 4,Map 5,Candle 0,Candle 1,Candle 2,Candle 3,Candle 4"
+    olga.click(css("nav button", text: "2"))
+    expect olga.texts(css(".question")) == ["Candle 5"]
+    olga.type("Reply to Team 0 at Candle", "Hm.")
+    olga.click("Send reply")
+    expect olga.count(css(".question")) == 10
+    _ = hunt.ask(hunt.captain("di", "Elks"), "Map")
+    wait(2s)
+    expect olga.texts(css(".question"))[0] == "Map 0"
+    olga.click("Finished")
+    expect olga.texts(css(".question")) == ["Candle 5", "Map 1"]
+  })
+}
+
+test "a long list of guesses shows the latest 20, and the rest on request" {
+  play(() => {
+    (hunt, ann, _, _) = march_hunt()
+    for number in 1..=21 {
+      _ = hunt.guess(ann, "Candle", "{number}")
+      scenarios.move_clock(1m)
+    }
+
+    _ = hunt.ask(ann, "Candle")
+    (olga, guesses) = (hunt.tab(hunt.olga, "/help"), css(".attempts .phrase"))
+    expect olga.texts(guesses) == List.filled_by(20, at => "{21 - at}")
+    olga.click("Show all 21 guesses")
+    expect olga.texts(guesses) == List.filled_by(21, at => "{21 - at}")
+  })
+}
+
+test "the organizer is told why, if a request goes while the reply is on its way" {
+  play(() => {
+    (hunt, ann, _, _) = march_hunt()
+    id = hunt.ask(ann, "Candle")
+    olga = hunt.tab(hunt.olga, "/help")
+    olga.type("Reply to Owls at Candle", "Look inside it.")
+    olga.set_network(:late_request(5s))
+    olga.click("Send reply")
+    hunt.withdraw(ann, "Candle", id)
+    olga.set_network(:ok)
+    wait(7s)
+    expect olga.screen().contains("That request has been withdrawn.")
   })
 }

@@ -6,6 +6,7 @@ import ./account_screen
 import ./board_screen
 import ./clue_screen
 import ./editor_screens
+import ./help_screen
 import ./home_screen
 import ./layout { Layout, Lobby }
 import ./overview_screen

@@ -118,7 +118,7 @@ view Solved(hunt_id: Str, solved_at: Moment, next: [Card]) {
   </div>
 }
 
-view AttemptRow(attempt: Attempt) {
+pub view AttemptRow(attempt: Attempt) {
   <li>
     <div>
       <span class="phrase">{attempt.text}</span>

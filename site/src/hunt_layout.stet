@@ -2,6 +2,7 @@
 import icons { Icon }
 import router
 import widgets/relative_time { RelativeTime }
+import ../../src/help_desk
 import ../../src/hunts { Summary }
 import ./hunt_parts { PhaseBadge }
 import ./layout { Shell }
@@ -25,6 +26,7 @@ pub view HuntLayout(hunt_id: Text, children: view()) at "/hunts/{hunt_id}" in Sh
         <Section name="review" href="/hunts/{hunt_id}/review">
           <Icon name={icons.search_check}/>"Review"
         </Section>
+        <HelpSection hunt_id={hunt_id}/>
       } else if @hunt.team_id is not none {
         <Section name="clues" href="/hunts/{hunt_id}/clues">
           <Icon name={icons.waypoints}/>"Clues"
@@ -53,6 +55,17 @@ view Section(name: Str, children: view(), ...a) {
   <a aria-current={if @is_current { "page" }} ...>
     children()
   </a>
+}
+
+view HelpSection(hunt_id: Str) {
+  live waiting = Server.help_desk.waiting_count(hunt_id)
+
+  <Section name="help" href="/hunts/{hunt_id}/help">
+    <Icon name={icons.life_buoy}/>"Help"
+    if @waiting is some(count) and count > 0 {
+      <span class="badge primary">"{count}" <span class="sr-only">" waiting"</span></span>
+    }
+  </Section>
 }
 
 view Countdown(hunt: Summary) {
