@@ -64,7 +64,7 @@ a.tile:hover { border-color: var(--primary) }
 @media (width < 52rem) {
   h1 { font-size: 1.6rem }
   .with-aside { grid-template-columns: minmax(0, 1fr) }
-  .sections { gap: 0; font-size: .85rem }
+  .sections { flex-wrap: wrap; gap: 0; font-size: .85rem }
   .sections a { flex: auto; justify-content: center; padding-inline: .25rem }
   .stats.card { grid-template-columns: repeat(4, auto); gap: .5rem }
   .stats.card dd { font-size: 1.4rem }
@@ -109,6 +109,7 @@ a.tile:hover { border-color: var(--primary) }
 .reply { padding-inline-start: .75rem; border-inline-start: 3px solid var(--primary) }
 .case h4 { margin: 0 }
 .case > aside { --gap: .5rem }
+.case .answers { margin-bottom: .75rem }
 
 /* Tables */
 @media screen { .ledger { max-height: 75vh } }

@@ -91,8 +91,8 @@ view ReplyForm(hunt_id: Str, case: Case) {
       ></textarea>
     </div>
     <div class="row">
-      <button class="primary">"Send reply"</button>
       <label><input name="is_free" type="checkbox"/> "Free: give the request back"</label>
+      <button class="primary end">"Send reply"</button>
     </div>
   </form>
 }
