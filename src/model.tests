@@ -10,12 +10,27 @@ pub data Card { clue: Text, opened_at: Int, solved_at: Int? }
 pub data Row { rank: Int, team: Text, solved: Int, reached_at: Int?, solves: List<Int> }
 
 // `solved_at` is only there if it changed.
-pub data Change { team: Text, is_earlier: Bool, solved_at: Int?, old_rank: Int?, new_rank: Int? }
+pub data Change {
+  team: Text,
+  is_earlier: Bool,
+  solved_at: Int?,
+  old_rank: Int?,
+  new_rank: Int?,
+  given_back: Int,
+}
+
+// A request for help is made at the end of its turn, after any guess.
+pub data Request { team: Text, clue: Text, turn: Int, status: Status = :waiting }
+
+pub type Status = waiting | answered | free | repaired | closed | withdrawn
+
+pub const hours_a_turn = 5
 
 // It begins as scene.tests does.
 pub data Model {
   turn: Int = 0,
   has_ended: Bool = false,
+  last_turn_under_way: Int = 0,
   teams: List<Text> = ["Owls", "Foxes"],
   clues: List<Clue> = [
     Clue { title: "Anchor", answers: ["harbor", "harbour"] },
@@ -26,6 +41,11 @@ pub data Model {
   ],
   guesses: List<Guess> = [],
   opened: Map<(Text, Text), Int> = Map(),  // by team and clue
+  help_per_week: Int = 0,
+  requests: List<Request> = [],
+
+  // By team. Unlike the server, this counts each request out and back.
+  used: Map<Text, Int> = Map(),
 }
 
 // ## What people see
@@ -60,6 +80,12 @@ pub fn Model.standings(self) -> List<Row> {
   rows
 }
 
+fn Model.weeks(self) -> Int { 1 + @last_turn_under_way * hours_a_turn / 168 }
+
+pub fn Model.help_left(self, team: Str) -> Int {
+  @help_per_week * @weeks() - (@used.get(team) else 0)
+}
+
 // What a new answer to the clue at this position has done to each team.
 pub fn Model.changes_since(self, earlier: Model, at: Size) -> List<Change> {
   changes = @standings().map(row => {
@@ -73,6 +99,7 @@ pub fn Model.changes_since(self, earlier: Model, at: Size) -> List<Change> {
       solved_at: if was != now { now } else { none },
       old_rank: if old_row.solved > 0 { old_row.rank } else { none },
       new_rank: if row.solved > 0 { row.rank } else { none },
+      given_back: @help_left(row.team) - earlier.help_left(row.team),
     }
   })
 
@@ -110,12 +137,15 @@ pub fn Model.guess(edit self, team: Str, at: Size, word: Str, is_garbled: Bool) 
   @guesses.push(Guess { team, clue: clue.title, word, turn: @turn, is_late })
   if is_late { return :already_solved }
   if is_repeat { return :already_tried }
-  if clue.answers.has(word) { :right } else { :wrong }
+  if not clue.answers.has(word) { return :wrong }
+  @give_back_help(at)
+  :right
 }
 
 pub fn Model.accept(edit self, at: Size, word: Str) -> Bool {
   if @clues[at].answers.has(word) { return false }
   @clues[at].answers.push(word)
+  @give_back_help(at)
   true
 }
 
@@ -143,4 +173,46 @@ pub fn Model.delete(edit self, at: Size) -> Bool {
   if @clues.any(it => it.sources.has(title)) { return false }
   _ = @clues.remove(at)
   true
+}
+
+// ## Help
+
+pub fn Model.allow_help(edit self, per_week: Int) -> Bool {
+  if @used.any((_, count) => count > per_week * @weeks()) { return false }
+  @help_per_week = per_week
+  true
+}
+
+pub fn Model.ask(edit self, team: Str, at: Size) -> Bool {
+  clue = copy @clues[at]
+  if @has_ended or not @opened.has((team, clue.title)) { return false }
+  if @solve_time(team, clue) is not none or @help_left(team) == 0 { return false }
+  if @requests.any(it => it.team == team and it.clue == clue.title and it.status is :waiting) {
+    return false
+  }
+
+  @requests.push(Request { team, clue: clue.title, turn: @turn })
+  @used.get_or_insert(team, 0) += 1
+  true
+}
+
+// Answers or withdraws the request at this position.
+pub fn Model.finish(edit self, number: Size, status: Status) -> Bool {
+  if @requests[number].status is not :waiting { return false }
+  @settle(number, status)
+  true
+}
+
+fn Model.give_back_help(edit self, at: Size) {
+  for number, request in copy @requests {
+    if request.clue != @clues[at].title { continue }
+    solved_at = @solve_time(request.team, @clues[at]) else continue
+    if request.status is :waiting { @settle(number, :closed) }
+    if request.status is :answered and request.turn >= solved_at { @settle(number, :repaired) }
+  }
+}
+
+fn Model.settle(edit self, number: Size, status: Status) {
+  @requests[number].status = status
+  if status is not :answered { @used.get_or_insert(copy @requests[number].team, 0) -= 1 }
 }

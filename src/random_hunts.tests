@@ -5,9 +5,10 @@ import random { Rng }
 import server/scenarios { TestClient, kill, start, wait }
 import ./account { joined }
 import ./board
+import ./help_desk
 import ./hunts
 import ./main { play }
-import ./model { Card, Change, Clue, Model, Outcome, Row }
+import ./model { Card, Change, Clue, Model, Outcome, Row, Status }
 import ./repair
 import ./rows { Details }
 import ./scene { Scene, running_hunt }
@@ -18,7 +19,7 @@ import ./writing
 
 const words = ["harbor", "st pauls", "wick", "gold", "flag"]
 const unassigned = "\u{378}"
-const turn_time = 10s
+const turn_time = 1h * model.hours_a_turn
 
 type Game {
   hunt: Scene,
@@ -26,9 +27,11 @@ type Game {
   began: Moment,
   rng: Rng,
   model: Model = Model {},
+  request_ids: List<Text> = [],  // in the model's order
 }
 
-test "the verdicts, boards, standings and previews match the model at every turn" with scenarios {
+test "the verdicts, boards, standings, previews and help match the model at every turn"
+    with scenarios {
   set_time_limit(10m)
   seed = each(1..=12)
   play(() => {
@@ -36,12 +39,15 @@ test "the verdicts, boards, standings and previews match the model at every turn
     (hunt, ann, bo) = running_hunt()
     var game = Game { hunt, players: [ann, bo], began, rng: random.new(seed) }
     game.add_team()
+    game.allow_help(3)
     game.model.open_clues()
     for turn in 1..=120 {
-      wait(began + turn_time * turn + 1s - Clock.now())
+      wait(began + turn_time * turn + 1s - Clock.now(), jumps: 1)
       game.model.turn = turn
+      if not game.model.has_ended { game.model.last_turn_under_way = turn }
       game.take_a_turn()
       game.model.open_clues()
+      game.see_to_help()
       game.compare()
     }
   })
@@ -67,6 +73,23 @@ fn Game.compare(self) {
     })
 
     expect cards == @model.board(@model.teams[at])
+    if not cards.is_empty() { @compare_help(player, @model.teams[at], cards) }
+  }
+
+  expect @hunt.olga.send(Server.help_desk.waiting_count(@hunt.hunt_id))
+    == @model.requests.count(it => it.status is :waiting)
+}
+
+fn Game.compare_help(self, player: TestClient, team: Str, cards: [Card]) {
+  for card in cards {
+    shown = @hunt.help(player, card.clue)
+    expected = @model.requests.filter(
+      it => it.team == team and it.clue == card.clue and it.status is not :withdrawn
+    )
+
+    expect shown.left == @model.help_left(team)
+    expect shown.requests.map(it => (@turn_at(it.asked_at), it.fate.name))
+      == expected.map(it => (it.turn, it.status.name))
   }
 }
 
@@ -148,6 +171,7 @@ fn Game.accept(edit self, at: Size, word: Str, text: Str) {
     solved_at: if it.gain is :solve(time) | :earlier_time(time) { @turn_at(time) } else { none },
     old_rank: it.old_rank,
     new_rank: it.new_rank,
+    given_back: it.given_back,
   })
 
   expect foretold == @model.changes_since(earlier, at)
@@ -187,4 +211,51 @@ fn Game.reopen(edit self) {
   change = Edit.of(was, Details { ..was, ends: hunts.spring.ends })
   _ = @hunt.olga.send(Server.hunts.update(@hunt.hunt_id, change))
   @model.has_ended = false
+  @model.last_turn_under_way = @model.turn
+}
+
+// Each turn ends with one of these.
+fn Game.see_to_help(edit self) {
+  match @rng.below(16) {
+    0 => @allow_help(@rng.below(5))
+    1..=7 if not @request_ids.is_empty() => @finish_a_request()
+    else => @ask()
+  }
+}
+
+fn Game.allow_help(edit self, per_week: Int) {
+  expect is_taken(() => @hunt.allow_help(per_week)) == @model.allow_help(per_week)
+}
+
+fn Game.ask(edit self) {
+  (team, at) = (@rng.below(@players.size), @rng.below(@model.clues.size))
+  is_welcome = @model.ask(copy @model.teams[team], at)
+  id = @hunt.ask(@players[team], @model.clues[at].title) catch e {
+    expect not is_welcome and e.kind is :invalid | :not_found
+    return
+  }
+
+  expect is_welcome
+  @request_ids.push(id)
+}
+
+// This picks one of the latest few, which may or may not still be waiting.
+fn Game.finish_a_request(edit self) {
+  number = @request_ids.size - 1 - @rng.below(min(@request_ids.size, 3))
+  (request, id) = (copy @model.requests[number], copy @request_ids[number])
+  player = copy @players[@model.teams.find(request.team) else panic("no such team")]
+  status = [Status.withdrawn, :free, :answered, :answered, :answered][@rng.below(5)]
+  was_waiting = @model.finish(number, status)
+  {
+    if status is :withdrawn {
+      @hunt.withdraw(player, request.clue, id)
+    } else {
+      @hunt.reply(request.team, request.clue, id, is_free: status is :free)
+    }
+  } catch e {
+    expect not was_waiting and e.message.starts_with("That request ")
+    return
+  }
+
+  expect was_waiting
 }
