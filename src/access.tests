@@ -7,7 +7,7 @@ import ./account { joined, signed_in }
 import ./board
 import ./guessing
 import ./help
-import ./help_desk
+import ./help_desk { Tray }
 import ./hunts { spring }
 import ./main { play }
 import ./news
@@ -17,7 +17,7 @@ import ./pictures { png }
 import ./repair
 import ./review { Pick }
 import ./rows { Details }
-import ./scene { Scene, draft_hunt, running_hunt }
+import ./scene { Scene, draft_hunt, march_hunt, running_hunt }
 import ./schedule
 import ./teams
 import ./writing { ClueForm }
@@ -124,6 +124,58 @@ test "a team can't tell which clue a rival solved, or what that opened" with sce
   })
 }
 
+test "no outsider can tell what a team asked, or at which clue" with scenarios {
+  set_time_limit(10m)
+  two_worlds.run(
+    play,
+    worlds => {
+      (hunt, ann, bo, cy) = march_hunt()
+      (owls, admin) = (hunt.team("Owls"), signed_in("admin"))
+      hunt.olga.send(Server.teams.remove_player(hunt.hunt_id, owls.id, owls.players[1].id))
+      _ = worlds.secretly_either(
+        owner: ann,
+        outsiders: [copy bo, copy cy, copy admin],
+        () => ann.post_call(Server.help.ask(hunt.hunt_id, hunt.id("Candle"), "Is it wax?")),
+        () => ann.post_call(Server.help.ask(hunt.hunt_id, hunt.id("Map"), "Which way up?")),
+      )
+
+      asked = hunt.olga.send(Server.help_desk.list(hunt.hunt_id, :waiting, 1)).cases
+      for outsider in [bo, cy, admin] { meddle_with_a_request(hunt, outsider, asked[0].id) }
+    },
+    except: ["POST /_calls/teams/join"],
+  )
+}
+
+test "a team can't tell what a rival was told, or whether that was free" with scenarios {
+  set_time_limit(10m)
+  two_worlds.run(
+    play,
+    worlds => {
+      (hunt, ann, _, cy) = march_hunt()
+      (hunt_id, owls, candle) = (hunt.hunt_id, hunt.team("Owls").id, hunt.id("Candle"))
+      id = hunt.ask(ann, "Candle")
+      _ = worlds.secretly_either(
+        owner: hunt.olga,
+        outsiders: [copy cy],
+        () => hunt.olga.post_call(Server.help_desk.reply(hunt_id, owls, candle, id, "Yes.", true)),
+        () => hunt.olga.post_call(Server.help_desk.reply(hunt_id, owls, candle, id, "No.", false)),
+      )
+      meddle_with_a_request(hunt, cy, id)
+    },
+    except: ["POST /_calls/teams/join"],
+  )
+}
+
+// These are sent as if the outsider had got hold of the id of the Owls' request.
+fn meddle_with_a_request(hunt: Scene, outsider: TestClient, id: Str) {
+  snoop(hunt, outsider)
+  (hunt_id, owls) = (hunt.hunt_id, hunt.team("Owls").id)
+  for _, clue_id in hunt.clue_ids {
+    _ = outsider.post_call(Server.help.withdraw(hunt_id, clue_id, id))
+    _ = outsider.post_call(Server.help_desk.reply(hunt_id, owls, clue_id, id, "Yes.", false))
+  }
+}
+
 // `two_worlds` would hand them the code to join with. `snoop` still compares a wrong one's refusal.
 test "neither a rival nor a player who left or was removed can tell a team's code" with scenarios {
   set_time_limit(10m)
@@ -178,19 +230,44 @@ test "not even an admin can tell that someone has a draft" with scenarios {
 
 // Sends the calls that `two_worlds` can't find arguments for, or has too many to try.
 fn snoop(hunt: Scene, player: TestClient) {
+  // This reads times back, so it goes before the uploads, which can leave the clocks apart.
+  try_help(hunt, player)
   (hunt_id, form) = (hunt.hunt_id, ClueForm { title: "Vault", text: "One" })
   _ = player.post_call(Server.review.list(hunt_id, :waiting, Query {}))
   _ = player.post_call(Server.hunts.update(hunt_id, Edit.of(spring, spring)))
   _ = player.post_call(Server.teams.join(hunt_id, "0123456789"))
   for _, clue_id in hunt.clue_ids {
     _ = player.post_call(Server.guessing.clue(hunt_id, clue_id))
-    _ = player.post_call(Server.help.at_clue(hunt_id, clue_id))
     _ = player.post_call(Server.repair.preview(hunt_id, clue_id, "ding"))
     _ = player.get("/pictures/{hunt_id}/{clue_id}")
     _ = player.post_call(Server.pictures.set(hunt_id, clue_id, png()))
     _ = player.post_call(Server.writing.update(hunt_id, clue_id, Edit.of(form, form)))
     _ = player.post_call(Server.writing.move(hunt_id, clue_id, none))
     _ = player.post_call(Server.writing.delete(hunt_id, clue_id, Seen.of(form)))
+  }
+}
+
+fn try_help(hunt: Scene, player: TestClient) {
+  hunt_id = hunt.hunt_id
+  for tray in Tray.all {
+    _ = player.post_call(Server.help_desk.list(hunt_id, tray, 1))
+  }
+
+  team_ids = player.send(Server.teams.list(hunt_id)).map(it => copy it.id) catch e {
+    expect e.kind is :not_found  // It's a draft.
+    []
+  }
+
+  for _, clue_id in hunt.clue_ids {
+    _ = player.post_call(Server.help.at_clue(hunt_id, clue_id))
+    if player.post_call(Server.help.ask(hunt_id, clue_id, "Help?")).status() == 200 {
+      id = player.send(Server.help.at_clue(hunt_id, clue_id)).requests[0].id
+      player.send(Server.help.withdraw(hunt_id, clue_id, id))
+    }
+
+    for id in team_ids {
+      _ = player.post_call(Server.help_desk.guesses(hunt_id, id, clue_id))
+    }
   }
 }
 
@@ -234,7 +311,7 @@ fn set_up_users(name: Str) -> Customer {
 
 // Sends the calls that the test can't make up by itself, since their ids have to agree.
 fn play_a_hunt(name: Str, organizer: TestClient, player: TestClient) {
-  details = Details { ..spring, title: "{name}'s hunt", help_per_week: 20 }
+  details = Details { ..spring, title: "{name}'s hunt" }
   hunt_id = organizer.send(Server.hunts.create(details))
   clue_id = write_clues(name, organizer, hunt_id)
   organizer.send(Server.schedule.publish(hunt_id, Seen.of(details)))

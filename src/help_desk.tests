@@ -3,6 +3,7 @@ import test_tabs { css }
 import server/scenarios { becomes_true, kill, start, wait }
 import ./account { signed_in }
 import ./main { play }
+import ./sample
 import ./scene { march_hunt }
 import ./schedule
 
@@ -56,6 +57,12 @@ test "neither a rival nor another admin can read, answer or withdraw a request" 
       }
     }
 
+    // Nor does a hunt of the admin's own open a way in.
+    own_id = admin.send(Server.sample.load())
+    expect admin.send(Server.help_desk.guesses(own_id, owls, candle)) fails e
+      and e.kind is :not_found
+    expect admin.send(Server.help_desk.reply(own_id, owls, candle, ids[0], "No.", false)) fails e
+      and e.kind is :not_found
     expect hunt.help(admin, "Candle") fails e and e.kind is :forbidden
     expect hunt.help(cy, "Candle").requests.is_empty()
     expect hunt.help(ann, "Candle").requests.map(it => it.fate) == [:waiting]

@@ -16,6 +16,7 @@ pub const spring = Details {
   starts: monday + 24h,
   ends: monday + 744h,
   team_size: 3,
+  help_per_week: 2,
 }
 
 test "an organizer creates a draft, which nobody else sees" {

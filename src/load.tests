@@ -7,13 +7,15 @@ import server/saved_state
 import ./answers
 import ./board
 import ./guessing
+import ./help
+import ./help_desk
 import ./hunts { spring }
 import ./news
 import ./review { Pile }
 import ./rows { Clue, Guess, Hunt, Phrase, Team }
 import ./schedule
 import ./standings
-import ./state { State, answer, sample }
+import ./state { State, answer, request, sample }
 import ./teams
 import ./trail { Gate, Step, Trail }
 import ./writing
@@ -70,6 +72,7 @@ test "a flood stops nothing else that the organizer or a rival reads" {
   var db = flooded_hunt()
   db.players.insert(("hunt", "bo"), "foxes")
   db.openings.insert(("hunt", "foxes", "bell"), spring.starts)
+  db.requests.insert(("hunt", "owls", "bell", "first"), request("ann", spring.starts))
   tasks.isolated(limits: share_of_memory, () => {
     (olga, bo) = (fake_user("olga"), fake_user("bo"))
     expect writing.list(olga, db, "hunt").size == 2
@@ -77,6 +80,9 @@ test "a flood stops nothing else that the organizer or a rival reads" {
     expect standings.list(bo, db, "hunt").size == 2 and teams.list(bo, db, "hunt").size == 2
     expect board.cards(bo, db, "hunt").size == 1 and news.list(bo, db, "hunt").is_empty()
     expect guessing.clue(bo, db, "hunt", "bell").attempts.is_empty()
+    expect help.at_clue(bo, db, spring.starts, "hunt", "bell").requests.is_empty()
+    expect help_desk.waiting_count(olga, db, "hunt") == 1
+    expect help_desk.list(olga, db, "hunt", :waiting, 1).cases[0].guess_count == week_of_guesses
   })
 }
 
