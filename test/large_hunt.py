@@ -13,7 +13,8 @@ from concurrent.futures import ThreadPoolExecutor
 from contextlib import closing, contextmanager
 from pathlib import Path
 
-TEAMS, CLUES, WRONG_GUESSES = 30, 60, 5
+TEAMS, CLUES, WRONG_GUESSES, REQUESTS = 30, 60, 5, 20
+LONGEST_TEXT = "🕯" * 1000
 LOG = Path("server.log")
 SETTINGS = {"ADMIN_EMAIL": "olga@example.com", "ADMIN_PASSWORD": "a-password", "SMTP": "log"}
 
@@ -69,6 +70,7 @@ def write_hunt(olga):
         "starts": "2100-01-01T00:00:00Z",
         "ends": "2100-02-01T00:00:00Z",
         "team_size": 4,
+        "help_per_week": REQUESTS,
     }
     hunt_id, clue_ids = olga.call("hunts/create", details=details), []
     for number in range(CLUES):
@@ -100,6 +102,19 @@ def solve(player, number, hunt_id, clue_ids):
         assert guess(player, hunt_id, clue_id, "Right!") == "right"
 
 
+def use_up_help(olga, player, hunt_id, clue_id):
+    """All but the last request are answered."""
+    team_id = player.call("hunts/one", hunt_id=hunt_id)["team_id"]
+    place = {"hunt_id": hunt_id, "clue_id": clue_id}
+    for number in range(1, REQUESTS + 1):
+        player.call("help/ask", **place, question=LONGEST_TEXT)
+        shown = player.call("help/at_clue", **place)
+        assert shown["left"] == REQUESTS - number
+        if number < REQUESTS:
+            request = {"team_id": team_id, "id": shown["requests"][-1]["id"]}
+            olga.call("help_desk/reply", **place, **request, text=LONGEST_TEXT, is_free=False)
+
+
 def main():
     olga = Person()
     with running_server():
@@ -115,20 +130,29 @@ def main():
         for player in reversed(players):
             guess(player, hunt_id, last_id, "nearly")
             time.sleep(0.01)  # Guesses in the same millisecond would be level.
+        with ThreadPoolExecutor(TEAMS) as pool:
+            list(pool.map(lambda player: use_up_help(olga, player, hunt_id, last_id), players))
+        assert olga.timed("help_desk/waiting_count", hunt_id=hunt_id) == TEAMS
+        waiting = olga.timed("help_desk/list", hunt_id=hunt_id, tray="waiting", page=1)
+        assert [len(case["earlier"]) for case in waiting["cases"]] == [REQUESTS - 1] * 10
+
         guess(players[0], hunt_id, last_id, "right")
         assert olga.timed("standings/list", hunt_id=hunt_id)[0]["team"] == "Team 0"
 
         wrong = olga.timed("review/list", hunt_id=hunt_id, pile="waiting", query={})
         assert wrong["total"] == TEAMS * (CLUES - 1) * WRONG_GUESSES + 1
         assert wrong["rows"][0]["text"] == "nearly"
-        olga.timed("repair/preview", hunt_id=hunt_id, clue_id=last_id, text="nearly")
+        effects = olga.timed("repair/preview", hunt_id=hunt_id, clue_id=last_id, text="nearly")
+        assert [it["given_back"] for it in effects] == [REQUESTS] * (TEAMS - 1) + [REQUESTS - 1]
         olga.timed("repair/accept", hunt_id=hunt_id, clue_id=last_id, text="nearly")
 
     with running_server():
         standings = [(it["team"], it["solved"]) for it in olga.call("standings/list", hunt_id=hunt_id)]
         assert standings == [(f"Team {number}", CLUES) for number in reversed(range(TEAMS))]
         assert len(players[1].timed("board/cards", hunt_id=hunt_id)) == CLUES
-        assert len(players[1].timed("news/list", hunt_id=hunt_id)) == CLUES
+        assert len(players[1].timed("news/list", hunt_id=hunt_id)) == CLUES + REQUESTS - 1
+        shown = players[1].timed("help/at_clue", hunt_id=hunt_id, clue_id=last_id)
+        assert shown["left"] == REQUESTS
 
 
 if __name__ == "__main__":
