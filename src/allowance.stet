@@ -1,6 +1,7 @@
 // How many help requests a team is allowed, and how many it has used. No balance is saved. It's
 // worked out from the requests and the solves as they are now, so nothing can be given back twice.
 import ./credit
+import ./rationing { costs_the_team, spent }
 import ./rows { Details, Hunt }
 import ./state { RequestKey, State }
 
@@ -21,8 +22,20 @@ pub fn more_at(details: Details, now: Moment) -> Moment? {
 
 // The first week always counts, and a later one if it begins before the end.
 fn weeks_begun(details: Details, now: Moment) -> Int {
+  claim result >= 1 and every weeks: Int {
+    if weeks >= 1 {
+      (weeks < result)
+        == (week_start(details, weeks) <= now.micros()
+          and week_start(details, weeks) < details.ends.micros())
+    }
+  }
+
   latest = min(now, details.ends - 1us)
   if latest < details.starts { 1 } else { 1 + (latest - details.starts) / week }
+}
+
+spec fn week_start(details: Details, weeks: Int) -> Int {
+  details.starts.micros() + weeks * 168 * 3_600_000_000
 }
 
 // ## What's used
@@ -37,6 +50,13 @@ pub table Fate | is_used: Bool {
 
 // Returns none if there's no such request, as when it has been withdrawn.
 pub fn fate(db: State, key: RequestKey) -> Fate? {
+  claim (result is none) == (db.requests.row(key) is none)
+  claim (result == :waiting)
+    == (db.requests.row(key) is some(saved)
+      and saved.reply is none
+      and not credit.has_solved(db.answers, db.guesses, key.0, key.1, key.2))
+  claim (result?.is_used == true) == costs_the_team(db, key)
+
   request = try db.requests.get(key)
   match (request.reply?.is_free, credit.solved_at(db, key.0, key.1, key.2)) {
     (none, none) => :waiting
@@ -48,7 +68,18 @@ pub fn fate(db: State, key: RequestKey) -> Fate? {
 }
 
 pub fn used(db: State, hunt_id: Str, team_id: Str) -> Int {
-  db.requests.all().under((hunt_id, team_id)).keys().count(key => fate(db, key)?.is_used == true)
+  claim result == spent(db, hunt_id, team_id)
+
+  keys = db.requests.all().under((hunt_id, team_id)).keys()
+  var count = 0
+  for done, key in keys {
+    invariant count == keys[..done].count(it => costs_the_team(db, it))
+
+    if fate(db, key)?.is_used == true { count += 1 }
+  }
+
+  proof rationing.own_keys_are_enough(keys, db, hunt_id, team_id)
+  count
 }
 
 // A team can only have used more than it's allowed if the clock has been set back.
@@ -58,6 +89,10 @@ pub fn left(db: State, hunt_id: Str, hunt: Hunt, team_id: Str, now: Moment) -> I
 
 // Whether no team in the hunt has used more than this many.
 pub fn is_enough(db: State, hunt_id: Str, count: Int) -> Bool {
+  claim if count >= 0 {
+    result == every team_id: Text { spent(db, hunt_id, team_id) <= count }
+  }
+
   team_ids = Set.of(db.requests.all().under(hunt_id).keys().map(key => copy key.1))
   team_ids.all(team_id => used(db, hunt_id, team_id) <= count)
 }

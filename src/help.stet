@@ -6,8 +6,10 @@ import ./access
 import ./account
 import ./allowance { Fate }
 import ./credit
+import ./rationing
 import ./rows { HelpRequest, HelpText }
 import ./state { RequestKey, State }
+import ./validity { is_valid }
 
 pub data Reply { text: Text, sent_at: Moment }
 
@@ -57,6 +59,13 @@ export mutation ask(
   clue_id: Text,
   question: HelpText,
 ) {
+  claim if is_valid(old db) {
+    succeeds == is_welcome(old db, user.id, hunt_id, clue_id, tx.now)
+  }
+
+  claim if fails { identical(db, old db) }
+  claim identical(db, State { ..old db, requests: db.requests })
+
   _ = access.opened_clue(db, user, hunt_id, clue_id)
   (hunt, team_id) = (access.hunt(db, user, hunt_id), access.own_team(db, user, hunt_id))
   if hunt.phase(tx.now) is not :running {
@@ -68,7 +77,7 @@ export mutation ask(
   }
 
   earlier = db.requests.all().under((hunt_id, team_id, clue_id)).keys()
-  if earlier.any(key => allowance.fate(db, key) is some(:waiting)) {
+  if earlier.any(it => allowance.fate(db, it) is some(:waiting)) {
     fail calls.invalid("Your team already has a question waiting at this clue.")
   }
 
@@ -77,15 +86,35 @@ export mutation ask(
     fail calls.invalid("Your team has no help requests left.")
   }
 
-  db.requests.insert((hunt_id, team_id, clue_id, tx.new_id()), HelpRequest {
+  key: RequestKey = (hunt_id, team_id, clue_id, tx.new_id())
+  db.requests.insert(key, HelpRequest {
     player_id: user.id,
     question: Private(team_id, question),
     asked_at: tx.now,
   })
+
+  proof rationing.a_question_uses_one(old db, db, key)
+}
+
+// Whether a question has to be taken.
+spec fn is_welcome(db: State, user_id: Text, hunt_id: Text, clue_id: Text, now: Moment) -> Bool {
+  team_id = db.players.row((hunt_id, user_id)) else return false
+  hunt = db.hunts.row(hunt_id) else return false
+  db.openings.row((hunt_id, team_id, clue_id)) is not none
+    and now < hunt.details.ends
+    and not credit.has_solved(db.answers, db.guesses, hunt_id, team_id, clue_id)
+    and rationing.spent(db, hunt_id, team_id) < allowance.allowed(hunt, now)
+    and every id: Text {
+      if db.requests.row((hunt_id, team_id, clue_id, id)) is some(earlier) {
+        earlier.reply is not none
+      }
+    }
 }
 
 // This names the request, so that a late call can't withdraw one that has been asked since.
 export mutation withdraw(user: User, edit db: State, hunt_id: Text, clue_id: Text, id: Text) {
+  claim identical(db, State { ..old db, requests: db.requests })
+
   key: RequestKey = (hunt_id, access.own_team(db, user, hunt_id), clue_id, id)
   check_waiting(db, key)
   db.requests.remove(key)

@@ -96,6 +96,8 @@ export mutation reply(
   text: HelpText,
   is_free: Bool,
 ) {
+  claim identical(db, State { ..old db, requests: db.requests })
+
   _ = access.own_hunt(db, user, hunt_id)
   key: RequestKey = (hunt_id, team_id, clue_id, id)
   help.check_waiting(db, key)

@@ -7,6 +7,7 @@ import server/store
 import ./credit
 import ./earning
 import ./indexes { GuessIndexes, HuntIndexes, OpeningIndexes, PlayerIndexes }
+import ./rationing
 import ./roles { Role }
 import ./rows { Answer, Clue, Guess, HelpRequest, Hunt, Note, Team, UserName }
 import ./rules
@@ -214,11 +215,14 @@ pub State is saved_state.Stored {
     )
     proved require kept_requests
 
-    kept_allowances = tx.keeps_rule(
+    tx.guard_rule(
       "no team uses more help than it's allowed",
       rules.allowances_hold(before, after, tx),
     )
-    proved require kept_allowances
+    if not tx.skips_proof {
+      proved require rationing.given_back_stays_so(before, after)
+      proved require rationing.no_team_goes_over(before, after, tx.now)
+    }
   }
 
   // Each of these facts is proved of every change. Its test reads every row, so that only runs when

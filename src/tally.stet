@@ -97,11 +97,11 @@ proof fn solves_are_on_the_trail(db: State, hunt_id: Text, team_id: Text, until:
   }
 }
 
-proof fn counts_no_more(
-  ids: [Text],
-  counts: fn(Text) -> Bool,
-  others: [Text],
-  other_counts: fn(Text) -> Bool,
+pub proof fn counts_no_more<T: Exact + Equal + Copy>(
+  ids: [T],
+  counts: fn(T) -> Bool,
+  others: [T],
+  other_counts: fn(T) -> Bool,
 ) {
   require ids.all_distinct(id => id)
   require every id in ids {
