@@ -6,6 +6,7 @@ import server/backend { fake_user }
 import server/saved_state
 import server/scenarios { TestClient, becomes_true, wait }
 import ./allowance { march, noon_on }
+import ./help_desk
 import ./main { play }
 import ./scene { Scene, march_hunt, skip_to }
 import ./schedule
@@ -152,6 +153,8 @@ test "a request belongs to its team, which nobody leaves and which stays" {
     }
 
     expect hunt.team("Owls").players.is_empty()
+    waiting = hunt.olga.send(Server.help_desk.list(hunt_id, :waiting, 1)).cases
+    expect waiting.map(it => (it.team, it.request.question)) == [("Owls", "Is it wax?")]
     expect fates(hunt, hunt.teammate("ed", "Owls"), "Candle") == [:waiting]
 
     hunt.withdraw(cy, "Map", hunt.ask(cy, "Map"))
