@@ -1,6 +1,6 @@
 # The Month Long Hunt
 
-A web app for a team clue hunt, written in Stet. An organizer writes clues, their answers and what opens each one. Teams guess together, and each solve opens new branches. If a clue turns out to be broken, the organizer accepts a wrong guess as another answer, and every team that sent it gets credit from when it first did.
+A web app for a team clue hunt, written in Stet. An organizer writes clues, their answers and what opens each one. Teams guess together, and each solve opens new branches. If a clue turns out to be broken, the organizer accepts a wrong guess as another answer, and every team that sent it gets credit from when it first did. A team that's stuck can ask the organizer privately, from a weekly allowance of help requests.
 
 ## Starting it
     ADMIN_EMAIL=you@example.com ADMIN_PASSWORD=choose-a-password stet run --watch
@@ -24,17 +24,25 @@ Credit:
 
 Clues:
 - **A clue opens exactly when it's earned,** in the same change. No trail names a clue twice and no condition names one twice, so a solve can't count double. This goes by the saved condition, and saving the one that the organizer chose is only tested.
-- **An opened clue stays open,** and its team is allowed to read it, for as long as the team exists. A team that has players or guesses isn't removed.
+- **An opened clue stays open,** and its team is allowed to read it, for as long as the team exists. A team that has players, guesses or help requests isn't removed.
 - **A published hunt's start is never moved into the past,** and doesn't move at all once it has begun.
 - **No team gets stuck.** Once the hunt has begun, if a team has any clues left to solve then one of those is open.
+
+Help:
+- **No team goes over its allowance.** No change takes a team past what it has been allowed so far, and nor does time, unless the clock is set back. The weeks are counted from the start, in steps of 168 hours that begin before the end. Multiplying them by the hunt's number is only tested.
+- **Used requests are counted right.** A request counts as used exactly when it's waiting, or has a reply that isn't free and was asked no later than any solve of its clue. So a broken clue never costs a team help. This stops at the count, so the figures on a clue's screen and in a repair's preview are only tested.
+- **A request that's given back stays so,** and can't be given back again. One that's withdrawn is gone.
+- **A question is taken exactly when** it comes from a player before the end, at a clue that their team has opened and not solved, with none waiting there and a request left. It's saved with its real asker and time. One that's refused changes nothing. Its length is checked as the call is read.
+- **Only a waiting request changes.** Its team can remove it, and the hunt's organizer can add a reply, which then stays as it is. That those two calls are taken, and save what was sent, is only tested.
+- **Asking, withdrawing and replying change nothing but the requests,** so they don't affect a solve, an opening or the standings.
 
 Who may do what:
 - **Only its organizer changes a hunt** or its clues, apart from its beginning by itself on time. Only organizers and admins create hunts, and only an admin sets someone else's name.
 - **The call to join a team only works with that team's code.** An organizer never joins a team in their own hunt.
 - **A team's code only changes when it loses a player.** That it does change then is checked as the server runs (below).
-- **Only three functions can hand out the text** of a saved clue, answer or guess, or a team's code. Each refuses anyone but the hunt's organizer, a team that has opened the clue, or the team that owns the guess or code. A fourth reads answers and guesses to check their filing, and says only whether all passed. The board names no locked clue, even as one that leads to an open one.
+- **Only three functions can hand out the text** of a saved clue, answer, guess, question or reply, or a team's code. Each refuses anyone but the hunt's organizer, a team that has opened the clue, or the team that owns the guess, request or code. A fourth reads answers and guesses to check their filing, and says only whether all passed. The board names no locked clue, even as one that leads to an open one.
 
-That last proof doesn't show that secrets are kept. Any code on the server can still read the trail, who has opened what, and the fingerprints, which a dictionary would turn back into most answers. It can also compare a private text with one that it has, as joining does with a code. That no reply gives those away is only tested.
+That last proof doesn't show that secrets are kept. Any code on the server can still read the trail, who has opened what, who has asked for help where, and the fingerprints, which a dictionary would turn back into most answers. It can also compare a private text with one that it has, as joining does with a code. That no reply gives those away is only tested.
 
 The proofs trust Stet's store, sign-in and Unicode tables. They say nothing of a call that panics, or that's refused by the server's limits or by the checks below.
 
@@ -47,20 +55,22 @@ When it starts on data that another build saved, it checks all of that against t
 Everything else, including all of the page. In particular:
 - That capitals, spaces and punctuation don't matter, and that letters, digits and accents do. src/matching.tests goes through Unicode a character at a time. It's proved that a mark which is stripped from a text makes no difference wherever it stands.
 - That a repair's preview is what accepting then does, and that the organizer's other edits do what was asked. src/random_hunts.tests compares random hunts with the plain model in src/model.tests.
-- That no reply gives away a locked clue or its condition, hints or picture, an answer, a team's code, a draft, a rival's guess, or which clue a rival solved (src/access.tests).
-- That a team's code is too hard to guess, that an earlier one never comes back, that nobody leaves a team once it has guessed, and that a clue's screen shows all of the team's guesses.
-- That a flood of guesses doesn't use up a request's memory, unless it's the flooding team's own or for a far page of the review, and that opening many clues at once is cheap (src/load.tests).
-- Races, in only 8 to 10 orders each, and lost replies and crashes. test/large_hunt.py plays 30 teams, 60 clues and 10,000 guesses on the built server.
+- That no reply gives away a locked clue or its condition, hints or picture, an answer, a team's code, a draft, a rival's guess, question or reply, or which clue a rival solved or asked about (src/access.tests).
+- That a team's code is too hard to guess, that an earlier one never comes back, that nobody leaves a team once it has guessed or asked for help, and that a clue's screen shows all of the team's guesses.
+- That the Help screen and the news show the right requests, when more are promised, and that a lower allowance is taken if every team is within it.
+- That a flood of guesses doesn't use up a request's memory, unless it's the flooding team's own, for a far page of the review, or for all of that team's guesses on the Help screen, and that opening many clues at once is cheap (src/load.tests).
+- Races, in only about ten orders each, and lost replies and crashes. test/large_hunt.py plays 30 teams, 60 clues, 10,000 guesses and 600 help requests on the built server.
 
 To run it all, use `stet prove --thorough` and `stet test --thorough --scripts`. The tests need Chromium and Python 3.
 
 ## Reading the code
 NOTES.md has the rules, including those that the brief doesn't give.
 
-- src/ is the server. Start with rows.stet and state.stet for what's saved, and access.stet for who may see it. The game itself is in matching, trail, credit, opening and ranking.stet. Most other files export what a screen calls.
-- earning.stet, tally.stet and standings_proofs.stet are only for proofs. validity.stet has what's true of the saved rows at all times.
+- src/ is the server. Start with rows.stet and state.stet for what's saved, and access.stet for who may see it. The game itself is in matching, trail, credit, opening, ranking and allowance.stet. Most other files export what a screen calls.
+- earning.stet, rationing.stet, tally.stet and standings_proofs.stet are only for proofs. validity.stet has what's true of the saved rows at all times.
 - No solve is saved. It's worked out from the guesses and the answers, so a repair only adds an answer. Openings are saved, since they have to outlast any later edit.
-- site/ is the page. It uses Stet's data table, sortable list, zoomable frame, uploads, dialogs, tabs, toasts and MultiSelect. The map of clues is drawn by hand, since a clue can have several parents and extra/tree_view shows a tree. So is the chart, for which there's no part. Answers are typed one to a line, since MultiSelect would split one at its comma. No screen has enough actions to need a menu.
+- No balance of help is saved either. What became of a request follows from its reply and the solve's time, so neither a guess nor a repair has to touch it.
+- site/ is the page. It uses Stet's data table, pagination, sortable list, zoomable frame, uploads, dialogs, tabs, toasts and MultiSelect. The map of clues is drawn by hand, since a clue can have several parents and extra/tree_view shows a tree. So is the chart, for which there's no part. Answers are typed one to a line, since MultiSelect would split one at its comma. The Help screen has cards and not a data table, since each holds a form and two lists. No screen has enough actions to need a menu.
 - After changing a saved type, run `stet accept` and commit saved/.
 
 ## Putting it online
@@ -76,6 +86,8 @@ For a hosting service, run `stet release --verify --target x86_64-linux-gnu` and
 Anyone can create an account, so for a closed group turn off `anyone_may_join` in share/joining.stet. A script can send 86,400 guesses at each clue in a month. At ten clues the Review screen then takes 2 seconds, and at about 60 it would need its filter by clue to load at all.
 
 ## Upgrading
+A hunt that was saved before there were help requests opens with 0 a week. Once this build has saved a hunt or a request, the builds before it may refuse the data, so take a backup first.
+
 Each guess and answer is saved under a fingerprint of its letters and digits. A build that would give any of them another fingerprint refuses to start on that data, and changes nothing. A player can't cause that with a character that's new to Unicode, since such a guess is refused. An upgrade can still run into:
 - A guess with an unassigned character that was saved before those were refused, once a newer Unicode makes it a letter, a digit or an accent.
 - An organizer's answer with such a character, including one that was accepted from such a guess.
