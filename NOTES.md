@@ -1,7 +1,8 @@
 # Notes
 
 ## Open questions
-There are none.
+- **May a hunt be handed to someone who is playing in it?** The ticket on handing over asks only that the colleague be an organizer or an admin who can sign in. But nobody plays in a hunt that they organize, and a handover leaves the teams as they are. So for now it's refused until they're off their team.
+- **May a former organizer play in the hunt?** They've seen its answers and its teams' codes, and a handover changes neither. Nothing forbids it, so for now they can start or join a team like anyone else.
 
 ## Rules that always hold
 Who may see and do what:
@@ -12,6 +13,7 @@ Who may see and do what:
 - Only a team's present players and the hunt's organizer can see a help request's question or reply, or which clue it's about.
 - Once a player is off a team, however that happened, no code that they saw on it lets anyone in. Nothing but a leaving or a removal changes a code.
 - Only a hunt's own organizer changes it, or sees its draft and its answers. Other organizers and admins are ordinary players there.
+- A hunt always has exactly one organizer, and only that person can change who it is.
 - Only organizers and admins create hunts, and only admins give roles.
 
 Fair play:
@@ -28,6 +30,7 @@ Fair play:
 - A team that waits as long as it was told has a try at that clue, unless a teammate used it or the hunt ended.
 - Teams rank by clues solved, and then by who got there first.
 - Nobody is on two teams in one hunt, or plays in a hunt that they organize.
+- A handover never changes a team's solves, open clues, rank or help left.
 - Every clue has at least one answer.
 
 Help:
@@ -39,10 +42,17 @@ Help:
 
 ## Other rules that people will notice
 Hunts:
-- A hunt has one organizer, who keeps it even if an admin later makes them a player. Nobody can take it over, not even an admin, so it can't be repaired while they're away or disabled.
+- A hunt's organizer keeps it, and can still hand it over, even if an admin later makes them a player. Nobody can take it, not even an admin, so unless they've handed it over it can't be repaired while they're away or disabled.
 - A published hunt begins by itself at its start. That can be moved to any time in the future, until it has begun. Only a draft can be deleted.
 - Its end can be moved to any time in the future, which reopens a hunt that has ended.
 - The end reveals nothing. A team still sees only the clues that it opened.
+
+Handing over:
+- The organizer can hand over a hunt at any stage, by typing a colleague's email address. As when signing in, its capitals and the spaces around it don't matter. They first confirm a warning that they can't take the hunt back themselves.
+- The colleague has to be an organizer or an admin who can sign in. An unknown address, a player's, a disabled account's and an unaccepted invitation's are all refused in the same words.
+- The organizer's own address is refused in other words, and so is that of a colleague who is on a team in the hunt. A refusal changes nothing, and the address stays in the box.
+- It takes effect at once, and changes nothing but who the organizer is. The colleague isn't asked or mailed. The hunt shows their name, and never an address.
+- The new organizer can do all that the last one could, including handing it on or back. The last one loses the organizer's screens and calls, even in a tab that's open, and no longer sees the hunt if it's a draft.
 
 Repairs and standings:
 - A repair backdates only the repaired clue. The clues behind it open at the repair, and count from when the team answers them.
@@ -66,12 +76,13 @@ Guesses:
 - A team gets 10 guesses at one clue in any 5 minutes. One that's over the limit was never sent, so it earns nothing in a repair. The refusal says so, and gives the time until the team's next try there, rounded up to whole seconds. The text stays in the box.
 - A guess that the team has already tried, or one at a clue that it has solved, isn't saved again and doesn't count toward that limit.
 - There's no cap on a team's total guesses, and the limit is for each team, so someone with several accounts can start several.
+- Review shows each wrong guess with its clue's accepted answers.
 - Dismissing a wrong guess only tidies the organizer's list. It stays dismissed if more teams send it, and can still be accepted.
 
 Help requests:
 - A hunt allows 0 to 20 a week. The form for a new hunt suggests 2. The sample, and hunts that were saved before there was help, have 0.
 - Every team, however late it formed, gets that many at the hunt's start, and again every 168 hours before its end. Unused ones carry over. Reopening a hunt also brings those of the weeks that it was closed.
-- A change to the number applies to all the weeks so far. Lowering it is refused if some team, even one with no players, has used more than it would allow.
+- A change to the number applies to all the weeks so far, as Settings says. Lowering it is refused if some team, even one with no players, has used more than it would allow.
 - Ending a hunt in the very millisecond that a week begins would take that week's requests away. If a team has already used one of them, the hunt ends a millisecond later.
 - If the server's clock is set back into an earlier week, that week's allowance applies. A team that has used more has none left, and its requests stand.
 - A question or a reply has up to 1,000 characters, and isn't blank. A question uses a request from when it's asked. It's refused if the team has none left, or has one waiting at that clue.
