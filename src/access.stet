@@ -2,6 +2,7 @@
 // test the user themselves.
 import calls
 import server/backend { User }
+import server/members { Member }
 import server/private_rows { Private, Reader }
 import ./roles { Role }
 import ./rows { Answer, Clue, Guess, HelpText, Hunt, Phrase }
@@ -42,6 +43,32 @@ pub fn own_hunt(db: State, user: User, hunt_id: Str) -> Hunt {
   }
 
   found
+}
+
+// Returns the id of an account to which the user may hand their hunt. `found` is the account that
+// has the address they typed, if any does.
+pub fn successor(db: State, user: User, hunt_id: Str, found: Member?) -> Text {
+  if found?.id == user.id {
+    fail calls.invalid("That's your own address.", field: "email")
+  }
+
+  if found is some(colleague) and is_fit_to_organize(colleague) {
+    if not db.players.has((hunt_id, colleague.id)) { return colleague.id }
+    fail calls.invalid(
+      "They're on a team in this hunt, and nobody can play in a hunt that they organize.",
+      field: "email",
+    )
+  }
+
+  // The rest share one refusal, so that it doesn't tell who has an account.
+  fail calls.invalid(
+    "That isn't the address of an organizer or an admin who can sign in.",
+    field: "email",
+  )
+}
+
+fn is_fit_to_organize(member: Member) -> Bool {
+  member.role >= Role.organizer.rank() and not member.disabled and not member.invited
 }
 
 // ## What only the organizer sees

@@ -6,6 +6,7 @@ import server/two_worlds
 import ./account { joined, signed_in }
 import ./board
 import ./guessing
+import ./handover
 import ./help
 import ./help_desk { Tray }
 import ./hunts { spring }
@@ -331,6 +332,13 @@ fn play_a_hunt(name: Str, organizer: TestClient, player: TestClient) {
   _ = organizer.send(Server.review.list(hunt_id, :waiting, Query {}))
   _ = organizer.send(Server.repair.preview(hunt_id, clue_id, "{name}'s guess"))
   ask_for_help(name, organizer, player, hunt_id, clue_id)
+  hand_over_and_back(name, organizer, hunt_id)
+}
+
+fn hand_over_and_back(name: Str, organizer: TestClient, hunt_id: Str) {
+  (deputy, _) = invited("deputy-{name}", :organizer)
+  _ = organizer.send(Server.handover.give(hunt_id, "deputy-{name}@example.com"))
+  _ = deputy.send(Server.handover.give(hunt_id, "{name}@example.com"))
 }
 
 fn ask_for_help(name: Str, organizer: TestClient, player: TestClient, hunt_id: Str, clue_id: Str) {

@@ -6,6 +6,7 @@ import ./account
 import ./account_mail
 import ./board
 import ./guessing
+import ./handover
 import ./help
 import ./help_desk
 import ./hunts
@@ -35,6 +36,7 @@ pub fn add(edit router: backend.Router) {
   account.add_routes(edit router)
   board.add_routes(edit router)
   guessing.add_routes(edit router)
+  handover.add_routes(edit router)
   help.add_routes(edit router)
   help_desk.add_routes(edit router)
   hunts.add_routes(edit router)

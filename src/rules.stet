@@ -21,18 +21,29 @@ pub fn only_organizers_create_hunts(before: State, after: State, tx: Tx) -> Bool
     or after.hunts.all_changes(before.hunts, (_, old_hunt, _) => old_hunt is not none)
 }
 
-// A hunt also begins by itself, and never goes back a stage. Only a draft can be removed.
+// That includes who its organizer is. A hunt also begins by itself, and never goes back a stage.
+// Only a draft can be removed.
 pub fn only_own_hunts(before: State, after: State, tx: Tx) -> Bool {
   after.hunts.all_changes(before.hunts, (_, old_hunt, new_hunt) => {
     previous = old_hunt else return new_hunt?.organizer_id == tx.user_id
     hunt = new_hunt else return previous.stage is :draft and previous.organizer_id == tx.user_id
     begins_on_time = previous.stage is :published
       and hunt.stage is :begun
+      and hunt.organizer_id == previous.organizer_id
       and hunt.details == previous.details
       and hunt.details.starts <= tx.now
+    Int(previous.stage) <= Int(hunt.stage)
+      and (previous.organizer_id == tx.user_id or begins_on_time)
+  })
+}
+
+// `players_join_fairly` keeps an organizer off the teams, and this keeps a player from becoming
+// one.
+pub fn hunts_are_not_handed_to_players(before: State, after: State) -> Bool {
+  after.hunts.all_changes(before.hunts, (hunt_id, old_hunt, new_hunt) => {
+    (some(previous), some(hunt)) = (old_hunt, new_hunt) else return true
     hunt.organizer_id == previous.organizer_id
-      and Int(previous.stage) <= Int(hunt.stage)
-      and (hunt.organizer_id == tx.user_id or begins_on_time)
+      or not after.players.has((hunt_id, hunt.organizer_id))
   })
 }
 

@@ -7,6 +7,7 @@ import ./account { joined }
 import ./allowance { march, noon_on }
 import ./board
 import ./guessing { OpenClue, Verdict }
+import ./handover
 import ./help { ClueHelp }
 import ./help_desk
 import ./hunts { spring }
@@ -112,6 +113,11 @@ pub fn Scene.guess(self, player: TestClient, title: Str, text: Str) -> Verdict {
 
 pub fn Scene.accept(self, title: Str, text: Str) {
   @olga.send(Server.repair.accept(@hunt_id, @id(title), text))
+}
+
+// Returns the name that the server gives for the new organizer.
+pub fn Scene.hand_over(self, from: TestClient, to: Str) -> Text {
+  from.send(Server.handover.give(@hunt_id, "{to}@example.com"))
 }
 
 // Returns each team's rank, name and number of solves, as in "1 Owls 3".

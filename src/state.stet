@@ -132,6 +132,12 @@ pub State is saved_state.Stored {
       tx.keeps_rule("only its organizer changes a hunt", rules.only_own_hunts(before, after, tx))
     proved require kept_hunts
 
+    kept_handovers = tx.keeps_rule(
+      "a hunt isn't handed to someone who plays in it",
+      rules.hunts_are_not_handed_to_players(before, after),
+    )
+    proved require kept_handovers
+
     kept_starts = tx.keeps_rule(
       "a published hunt's start isn't backdated",
       rules.starts_are_not_backdated(before, after, tx),

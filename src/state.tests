@@ -76,6 +76,16 @@ test "only its organizer changes a hunt" {
   expect not is_allowed("olga", db => db.hunts.remove("hunt"))
 }
 
+fn hand_to(edit db: State, user_id: Str) {
+  _ = db.hunts.update("hunt", hunt => { hunt.organizer_id = user_id })
+}
+
+test "only its organizer hands a hunt over, and never to someone who plays in it" {
+  expect is_allowed("olga", db => hand_to(edit db, "pat"))
+  expect not is_allowed(each("pat", "ada", ""), role: :admin, db => hand_to(edit db, "pat"))
+  expect not is_allowed("olga", db => hand_to(edit db, "ann"))
+}
+
 test "a hunt begins by itself only at its start, and never goes back" {
   published = Hunt { organizer_id: "olga", details: spring, stage: :published }
   var before = State {}
@@ -84,6 +94,14 @@ test "a hunt begins by itself only at its start, and never goes back" {
   expect is_allowed("", now: spring.starts, before: before, db => db.hunts.put("hunt", begun))
   expect not is_allowed("", now: monday, before: before, db => db.hunts.put("hunt", begun))
   expect not is_allowed("olga", db => db.hunts.put("hunt", published))
+
+  taken = Hunt { ..begun, organizer_id: "pat" }
+  expect not is_allowed(
+    "pat",
+    now: spring.starts,
+    before: before,
+    db => db.hunts.put("hunt", taken),
+  )
 }
 
 test "only a draft's start can move into the past, and no start moves once its hunt has begun" {
