@@ -1,18 +1,25 @@
 import calls { Edit, Seen }
 import tasks
-import test_tabs { css }
-import server/scenarios { TestClient, anonymous, wait }
+import test_tabs { BrowserTab, css }
+import extra/data_table { Query }
+import server/scenarios { TestClient, anonymous, becomes_true, kill, start, wait }
 import ./account { joined, signed_in }
-import ./hunts { spring }
+import ./allowance { march }
+import ./help_desk
+import ./hunts { monday, spring }
 import ./main { play }
 import ./people { id_of, invited }
 import ./pictures { png }
-import ./scene { Scene, draft_hunt, march_hunt }
+import ./review { Pick }
+import ./rows { Details }
+import ./scene { Scene, draft_hunt, march_hunt, published_hunt }
 import ./schedule
+import ./standings
 import ./teams
+import ./writing
 import ./repair
 
-with scenarios
+with scenarios, test_tabs
 
 const not_the_organizer = "Only this hunt's organizer can do that."
 const not_a_colleague = "That isn't the address of an organizer or an admin who can sign in."
@@ -114,7 +121,7 @@ test "of a handover and its colleague's joining a team that race, just one is ta
   })
 }
 
-test "of two handovers that race, just one is taken" with test_tabs {
+test "of two handovers that race, just one is taken" {
   play(() => {
     (hunt, pat, ann, _) = olgas_hunt()
     (names, colleagues) = (["pat", "quinn"], [pat, invited("quinn", :organizer).0])
@@ -142,5 +149,195 @@ test "a hunt that has ended stays so, and its new organizer can repair it" {
     pat.send(Server.repair.accept(hunt.hunt_id, hunt.id("Candle"), "fire"))
     expect hunt.table() == ["1 Foxes 1", "2 Owls 0"]
       and hunt.clue(cy, "Candle").solved_at == sent_at
+  })
+}
+
+// ## Through the page
+
+const email_box = "Colleague's email"
+
+fn hand_over_by_form(settings: BrowserTab, email: Str) {
+  settings.type(email_box, email)
+  settings.click("Hand over")
+  settings.click("Hand it over")
+}
+
+test "the new organizer finds the hunt as it was, and carries on with it" {
+  play(() => {
+    (hunt, pat, ann, cy) = olgas_hunt()
+    (hunt_id, candle) = (hunt.hunt_id, hunt.id("Candle"))
+    _ = hunt.guess(ann, "Candle", "flame")
+    _ = hunt.ask(ann, "Candle")
+    _ = (hunt.guess(cy, "Candle", "wax"), hunt.guess(cy, "Map", "north"))
+    hunt.olga.send(Server.review.move_to(hunt_id, :dismissed, [
+      Pick { clue_id: candle, text: "wax" },
+    ]))
+    before = all_that_is_kept(hunt, hunt.olga)
+
+    olga = hunt.tab(hunt.olga, "/settings")
+    hand_over_by_form(olga, " Pat@Example.com ")
+    expect olga.address() == "/hunts/{hunt_id}"
+      and olga.is_visible("pat now organizes {march.title}.")
+    expect all_that_is_kept(hunt, pat) == before and hunt.table() == ["1 Foxes 1", "2 Owls 0"]
+    if each(false, true) { restart() }
+
+    pats = hunt.tab(pat, "/review")
+    expect pats.texts(css("tbody .phrase")) == ["flame"]
+    pats.click("Dismissed")
+    wait(1s)
+    expect pats.texts(css("tbody .phrase")) == ["wax"]
+    expect pats.texts(css(".sections .badge")) == ["1 waiting"]
+    pats.visit("/hunts/{hunt_id}/help")
+    pats.type("Reply to Owls at Candle", "Look inside it.")
+    pats.click("Send reply")
+    expect hunt.left(ann) == 1
+    pats.click("Review")
+    pats.click("Accept flame for Candle")
+    pats.click("Accept it")
+
+    for _ in 0..2 {
+      anns = hunt.tab(ann)
+      expect anns.texts(css(".facts dd"))[3] == "pat"
+        and not anns.received_text().contains("@example")
+      expect pat.get("/pictures/{hunt_id}/{candle}").header("content-type") == "image/png"
+      clue = hunt.clue(ann, "Candle")
+      expect clue.solved_at == clue.attempts[0].sent_at and hunt.open_titles(ann).has("Vault")
+      expect hunt.table() == ["1 Owls 1", "2 Foxes 1"] and hunt.left(ann) == 2
+      restart()
+    }
+  })
+}
+
+fn restart() {
+  kill()
+  start([])
+}
+
+// The replies that show the organizer a hunt's dates, clues, teams, guesses, help and standings.
+fn all_that_is_kept(hunt: Scene, organizer: TestClient) -> (Details, List<Text>) {
+  hunt_id = hunt.hunt_id
+  replies = [
+    organizer.post_call(Server.writing.list(hunt_id)),
+    organizer.post_call(Server.teams.list(hunt_id)),
+    organizer.post_call(Server.review.list(hunt_id, :waiting, Query {})),
+    organizer.post_call(Server.review.list(hunt_id, :dismissed, Query {})),
+    organizer.post_call(Server.help_desk.list(hunt_id, :waiting, 1)),
+    organizer.post_call(Server.standings.list(hunt_id)),
+  ]
+
+  expect replies.all(it => it.status() == 200)
+  (organizer.send(Server.hunts.one(hunt_id)).details, replies.map(it => copy it.body))
+}
+
+test "the last organizer loses the screens and the calls, even in an open tab" {
+  play(() => {
+    (hunt, pat, ann, _) = olgas_hunt()
+    (olga, hunt_id, candle) = (hunt.olga, hunt.hunt_id, hunt.id("Candle"))
+    (owls, form) = (hunt.team("Owls"), hunt.written("Candle").form)
+    _ = hunt.guess(ann, "Candle", "flame")
+    id = hunt.ask(ann, "Candle", "Is it hot?")
+    (screen, secret) = each(
+      ("/help", "Is it hot?"),
+      ("/review", "flame"),
+      ("/trail", "wick"),
+      ("/trail/{candle}", "wick"),
+      ("/teams", hunt.code("Owls")[..]),
+      ("/settings", "End now"),
+    )
+    second = hunt.tab(olga, screen)
+    expect second.screen().contains(secret)
+
+    hand_over_by_form(hunt.tab(olga, "/settings"), "pat@example.com")
+    expect becomes_true(3s, () => not second.screen().contains(secret))
+    expect not second.is_visible("Review")
+    for reply in [
+      olga.post_call(Server.help_desk.reply(hunt_id, owls.id, candle, id, "Yes.", false)),
+      olga.post_call(Server.repair.accept(hunt_id, candle, "flame")),
+      olga.post_call(Server.writing.update(hunt_id, candle, Edit.of(form, form))),
+      olga.post_call(Server.schedule.end_now(hunt_id)),
+      olga.post_call(Server.review.list(hunt_id, :waiting, Query {})),
+      olga.get("/pictures/{hunt_id}/{candle}"),
+    ] {
+      expect reply.status() == 403
+    }
+
+    expect olga.send(Server.teams.list(hunt_id)).map(it => it.code) == [none, none]
+    _ = hunt.hand_over(pat, to: "olga")
+    expect hunt.tab(olga, screen).screen().contains(secret)
+  })
+}
+
+test "a refusal says why and leaves the address, and canceling does nothing" {
+  play(() => {
+    (hunt, _, ann, _) = olgas_hunt()
+    ((ada, _), (_, quinn_id), _) =
+      (invited("ada", :admin), invited("quinn", :organizer), joined("di"))
+    ada.send(Server.people.set_disabled(quinn_id, true))
+    ada.send(Server.people.invite("rae", "rae@example.com", :organizer))
+    (olga, before) = (hunt.tab(hunt.olga, "/settings"), all_that_is_kept(hunt, hunt.olga))
+    for name in ["nobody", "quinn", "olga", "rae", "di"] {
+      hand_over_by_form(olga, "{name}@example.com")
+      expect olga.is_visible(if name == "olga" { own_address } else { not_a_colleague })
+      expect olga.value(email_box) == "{name}@example.com"
+    }
+
+    olga.type(email_box, "pat@example.com")
+    olga.click("Hand over")
+    expect olga.has_text(css("dialog"), "You can't take it back yourself.")
+    olga.click("Cancel")
+    expect organizer_of(hunt, ann) == "olga" and all_that_is_kept(hunt, hunt.olga) == before
+
+    ada.send(Server.people.set_disabled(quinn_id, false))
+    hand_over_by_form(olga, "quinn@example.com")
+    expect organizer_of(hunt, ann) == "quinn"
+  })
+}
+
+test "a draft goes with its organizer, and a published hunt still begins on time" {
+  play(() => {
+    (hunt, (pat, _), _) = (draft_hunt(), invited("pat", :organizer), invited("quinn", :organizer))
+    olga = hunt.tab(hunt.olga, "/settings")
+    hand_over_by_form(olga, "pat@example.com")
+    expect olga.address() == "/" and olga.has_text(css(".empty"), "no hunts yet")
+    expect hunt.tab(hunt.olga).is_visible("There's no such hunt.")
+
+    details = Details { ..spring, starts: monday + 1h }
+    _ = pat.send(Server.hunts.update(hunt.hunt_id, Edit.of(spring, details)))
+    pat.send(Server.schedule.publish(hunt.hunt_id, Seen.of(details)))
+    ann = hunt.captain("ann", "Owls")
+    hand_over_by_form(hunt.tab(pat, "/settings"), "quinn@example.com")
+    wait(details.starts - 1s - Clock.now())
+    expect ann.send(Server.hunts.one(hunt.hunt_id)).phase is :upcoming
+    wait(2s)
+    expect hunt.open_titles(ann) == ["Anchor", "Bell", "Candle"]
+      and organizer_of(hunt, ann) == "quinn"
+  })
+}
+
+test "a handover whose reply is lost is still reported as taken" {
+  play(() => {
+    hunt = if each(true, false) { draft_hunt() } else { published_hunt() }
+    (pat, _) = invited("pat", :organizer)
+    olga = hunt.tab(hunt.olga, "/settings")
+    olga.type(email_box, "pat@example.com")
+    olga.click("Hand over")
+    olga.set_network(:lost_reply(1))
+    olga.click("Hand it over")
+    expect becomes_true(10s, () => olga.is_visible("pat now organizes Spring Hunt."))
+    expect not olga.address().ends_with("/settings") and organizer_of(hunt, pat) == "pat"
+  })
+}
+
+test "a handover that another overtakes on its way says why it's refused" {
+  play(() => {
+    (hunt, _, ann, _) = olgas_hunt()
+    _ = invited("quinn", :organizer)
+    olga = hunt.tab(hunt.olga, "/settings")
+    olga.set_network(:late_request(5s))
+    hand_over_by_form(olga, "quinn@example.com")
+    _ = hunt.hand_over(hunt.olga, to: "pat")
+    olga.set_network(:ok)
+    wait(7s)
+    expect olga.screen().contains(not_the_organizer) and organizer_of(hunt, ann) == "pat"
   })
 }

@@ -1,14 +1,16 @@
-// Where the organizer edits a hunt's details, and publishes, starts or ends it.
+// Where the organizer edits a hunt's details, and publishes, starts, ends or hands it over.
 import calls
 import editing { Draft }
 import locale
 import router
 import widgets/dialog
 import widgets/toasts
+import ../../src/handover
 import ../../src/hunts { Summary }
 import ../../src/schedule
 import ./hunt_layout { HuntLayout }
 import ./hunt_parts { DetailsFields }
+import ./layout { Field }
 
 view Settings(hunt_id: Text) at "/hunts/{hunt_id}/settings" in HuntLayout {
   live hunt = await Server.hunts.one(hunt_id)
@@ -19,6 +21,7 @@ view Settings(hunt_id: Text) at "/hunts/{hunt_id}/settings" in HuntLayout {
       <DetailsForm hunt={@hunt} key={@hunt.id}/>
       <aside class="stack">
         <NextStage hunt={@hunt}/>
+        <HandoverForm hunt={@hunt}/>
         if @hunt.phase is :draft { <DeleteButton hunt_id={hunt_id}/> }
       </aside>
     </div>
@@ -41,6 +44,29 @@ view DetailsForm(hunt: Summary) {
   >
     <DetailsFields draft={edit @draft} has_begun={hunt.phase is :running | :ended}/>
     <footer><button class="primary">"Save"</button></footer>
+  </form>
+}
+
+view HandoverForm(hunt: Summary) {
+  fn hand_over(email: Text) {
+    if await dialog.confirm(
+      "Hand this hunt to {email.trim()}?",
+      detail: "They'll be its only organizer from now on. You can't take it back yourself.",
+      accept: "Hand it over",
+      is_destructive: true,
+    ) {
+      name = await Server.handover.give(hunt.id, email)
+      toasts.show("{name} now organizes {hunt.details.title}.", kind: :success)
+
+      // Only its organizer can see a draft.
+      if hunt.phase is :draft { router.push("/") } else { router.push("/hunts/{hunt.id}") }
+    }
+  }
+
+  <form class="card stack" on.submit={await hand_over(form)}>
+    <p>"Going away? Another organizer or an admin can run this hunt in your place."</p>
+    <Field label="Colleague's email" name="email" type="email" required autocomplete="off"/>
+    <button>"Hand over"</button>
   </form>
 }
 
