@@ -123,6 +123,8 @@ tr:has(.mine) { --row-background: var(--warning-soft) }
 .rank-3 { background: #e5b08a }
 .tally { display: inline-grid; grid-template-columns: clamp(4rem, 16vw, 14rem) 4.2rem; gap: .5rem; align-items: center }
 .tally progress { width: 100% }
+@media (width < 64rem) { .ledger .wrap { min-width: 5.5rem } }  /* so that Accept stays in view on a tablet */
+.ledger .answers .phrase { background: var(--success-soft) }
 .verdicts { display: flex; justify-content: end; gap: .25rem }
 .accepting { width: 36rem }
 

@@ -182,10 +182,10 @@ test "the new organizer finds the hunt as it was, and carries on with it" {
     if each(false, true) { restart() }
 
     pats = hunt.tab(pat, "/review")
-    expect pats.texts(css("tbody .phrase")) == ["flame"]
+    expect pats.texts(css("tbody .phrase")) == ["flame", "wick"]
     pats.click("Dismissed")
     wait(1s)
-    expect pats.texts(css("tbody .phrase")) == ["wax"]
+    expect pats.texts(css("tbody .phrase")) == ["wax", "wick"]
     expect pats.texts(css(".sections .badge")) == ["1 waiting"]
     pats.visit("/hunts/{hunt_id}/help")
     pats.type("Reply to Owls at Candle", "Look inside it.")

@@ -32,8 +32,8 @@ test "wrong guesses are grouped, with the most shared first, until one is accept
     hunt = hunt_with_guesses()
     tab = hunt.tab(hunt.olga, "/review")
     expect column(tab, 2) == ["Flame", "beeswax", "flame"]
-    expect column(tab, 3) == ["Candle", "Candle", "Bell"]
-    expect column(tab, 4) == ["Foxes and Owls", "Owls", "Owls"]
+    expect column(tab, 4) == ["Candle", "Candle", "Bell"]
+    expect column(tab, 5) == ["Foxes and Owls", "Owls", "Owls"]
 
     tab.click("Accept Flame for Candle")
     expect tab.texts(css(".effects .badge")) == ["Stays at 1", "Enters at 2"]
@@ -42,12 +42,28 @@ test "wrong guesses are grouped, with the most shared first, until one is accept
   })
 }
 
+test "each wrong guess has its own clue's answers beside it, as they are now" {
+  play(() => {
+    hunt = hunt_with_guesses()
+    (tab, shown) = (hunt.tab(hunt.olga, "/review"), css("tbody .phrase"))
+    expect tab.texts(shown) == ["Flame", "wick", "beeswax", "wick", "flame", "St. Paul's"]
+    expect tab.count(css("th button", text: "Accepted answers")) == 0  // It can't be sorted by.
+    tab.click("Accept Flame for Candle")
+    tab.click("Accept it")
+    expect tab.texts(shown) == ["beeswax", "wick", "Flame", "flame", "St. Paul's"]
+    tab.click("Dismiss beeswax for Candle")
+    tab.click("Dismissed")
+    wait(1s)
+    expect tab.texts(shown) == ["beeswax", "wick", "Flame"]
+  })
+}
+
 test "a guess that many teams sent names the first, and counts the rest" {
   play(() => {
     hunt = hunt_with_guesses()
     _ = hunt.guess(hunt.captain("cy", "Elks"), "Candle", "flame")
     _ = hunt.guess(hunt.captain("di", "Moles"), "Candle", "flame")
-    expect column(hunt.tab(hunt.olga, "/review"), 4)[0] == "Foxes and 3 other teams"
+    expect column(hunt.tab(hunt.olga, "/review"), 5)[0] == "Foxes and 3 other teams"
   })
 }
 

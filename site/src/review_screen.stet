@@ -4,7 +4,7 @@ import extra/data_table { DataTable, FilterOption, Query }
 import widgets/relative_time { RelativeTime }
 import widgets/tabs
 import ../../src/review { Pick, Pile, WrongGuess }
-import ../../src/writing
+import ../../src/writing { WrittenClue }
 import ./accept_dialog { AcceptDialog, Proposal }
 import ./hunt_layout { HuntLayout }
 
@@ -111,7 +111,7 @@ view Review(
             on.move={await move([copy guess])}
           />
         } else {
-          <GuessCell guess={guess} field={field}/>
+          <GuessCell guess={guess} field={field} clues={@clues}/>
         }
       }
     </DataTable>
@@ -124,6 +124,7 @@ view Review(
 fn columns_for(clues: [FilterOption]) -> List<data_table.Column> {
   [
     data_table.column("text", "Guess", cell_class: "wrap"),
+    data_table.column("answers", "Accepted answers", cell_class: "wrap", has_data: false),
     data_table.column("clue", "Clue", options: clues, cell_class: "wrap"),
     data_table.column("teams", "Sent by", cell_class: "wrap"),
     data_table.column("first_sent", "First sent"),
@@ -131,9 +132,14 @@ fn columns_for(clues: [FilterOption]) -> List<data_table.Column> {
   ]
 }
 
-view GuessCell(guess: WrongGuess, field: Str) {
+view GuessCell(guess: WrongGuess, field: Str, clues: [WrittenClue]) {
   match field {
     "text" => <span class="phrase">{guess.text}</span>
+    "answers" => if clues.first_where(it => it.id == guess.clue_id) is some(clue) {
+      <div class="row answers">
+        for answer in clue.answers { <span class="phrase">{answer.text}</span> }
+      </div>
+    }
     "clue" => "{guess.clue}"
     "teams" if guess.teams.size > 3 => "{guess.teams[0]} and {guess.teams.size - 1} other teams"
     "teams" => "{locale.list(guess.teams)}"
