@@ -114,6 +114,7 @@ a.tile:hover { border-color: var(--primary) }
 /* Tables */
 @media screen { .ledger { max-height: 75vh } }
 tr:has(.mine) { --row-background: var(--warning-soft) }
+.standings tbody tr { padding-inline: .6rem }  /* This only affects the cards that rows become on a phone. */
 .standings tr > :first-child { text-align: start }
 .standings th:first-child button { flex-direction: row }
 .rank { margin-inline-end: .75rem; display: inline-grid; place-items: center; min-width: 1.8rem; height: 1.8rem; border-radius: 1rem; font-weight: 600 }

@@ -99,6 +99,7 @@ test "the form suggests two help requests a week, and takes from 0 to 20" {
     expect admin.send(Server.hunts.list())[0].details.help_per_week == 2
 
     tab.click("Settings")
+    expect tab.is_visible("Changing “Help requests a week” applies to all the weeks so far.")
     for (typed, saved) in [(-1, 2), (21, 2), (20, 20), (0, 0)] {
       tab.type("Help requests a week", "{typed}")
       tab.click("Save")

@@ -42,6 +42,18 @@ test "the standings go by clues solved and then by who got there first, as it ha
   })
 }
 
+test "on a phone, the text in your own team's row is clear of its left edge" {
+  play(() => {
+    (hunt, ann, _) = running_hunt()
+    tab = hunt.tab(ann, "/standings")
+    tab.resize(390, 800)
+    row = tab.bounding_box(css("tr:has(.mine)"))
+    cells = tab.bounding_boxes(css("tr:has(.mine) :is(.rank, .tally)"))
+    expect cells.size == 2 and cells.all(it => it.x >= row.x + 8.0)
+    expect not tab.overflows_horizontally(css(".standings"))
+  })
+}
+
 test "standings with no teams say so" {
   play(() => {
     hunt = published_hunt()

@@ -43,6 +43,7 @@ view DetailsForm(hunt: Summary) {
     }
   >
     <DetailsFields draft={edit @draft} has_begun={hunt.phase is :running | :ended}/>
+    <small class="muted">"Changing “Help requests a week” applies to all the weeks so far."</small>
     <footer><button class="primary">"Save"</button></footer>
   </form>
 }
