@@ -229,6 +229,21 @@ test "not even an admin can tell that someone has a draft" with scenarios {
   })
 }
 
+test "a hunt's last organizer can't tell what its new one writes" with scenarios {
+  set_time_limit(10m)
+  two_worlds.run(play, worlds => {
+    ((hunt, _, _), (pat, _)) = (running_hunt(), invited("pat", :organizer))
+    _ = hunt.hand_over(hunt.olga, to: "pat")
+    _ = worlds.secretly(owner: pat, outsiders: [copy hunt.olga], () => {
+      pat.send(Server.repair.accept(hunt.hunt_id, hunt.id("Bell"), "ding"))
+      pat.send(Server.pictures.set(hunt.hunt_id, hunt.id("Bell"), png()))
+      pat.post_call(Server.notes.add_hint(hunt.hunt_id, hunt.id("Bell"), "It rings."))
+    })
+
+    snoop(hunt, hunt.olga)
+  })
+}
+
 // Sends the calls that `two_worlds` can't find arguments for, or has too many to try.
 fn snoop(hunt: Scene, player: TestClient) {
   // This reads times back, so it goes before the uploads, which can leave the clocks apart.
@@ -280,13 +295,17 @@ fn change_to_the_foxes(hunt: Scene, owl: TestClient) {
 test "only admins can tell what a player's email address is" with scenarios {
   set_time_limit(5m)
   two_worlds.run(play, worlds => {
-    (admin, (bo, _)) = (signed_in("admin"), invited("bo"))
+    (admin, (bo, _), (olga, _)) = (signed_in("admin"), invited("bo"), invited("olga", :organizer))
+    hunt_id = olga.send(Server.hunts.create(spring))
     _ = worlds.secretly_either(
       owner: admin,
-      outsiders: [bo, anonymous()],
+      outsiders: [copy bo, copy olga, anonymous()],
       () => admin.post_call(Server.people.invite("Ann", "ann@example.com", :player)),
       () => admin.post_call(Server.people.invite("Ann", "amy@example.com", :player)),
     )
+    for outsider in [bo, olga] {
+      _ = outsider.post_call(Server.handover.give(hunt_id, "ann@example.com"))
+    }
   })
 }
 

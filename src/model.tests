@@ -29,6 +29,7 @@ pub const hours_a_turn = 5
 // It begins as scene.tests does.
 pub data Model {
   turn: Int = 0,
+  organizer: Text = "olga",
   has_ended: Bool = false,
   last_turn_under_way: Int = 0,
   teams: List<Text> = ["Owls", "Foxes"],
@@ -172,6 +173,13 @@ pub fn Model.delete(edit self, at: Size) -> Bool {
   if @teams.any(team => @opened.has((team, title))) { return false }
   if @clues.any(it => it.sources.has(title)) { return false }
   _ = @clues.remove(at)
+  true
+}
+
+// Olga and Pat are the organizers, and neither plays.
+pub fn Model.hand_over(edit self, to: Str) -> Bool {
+  if to == @organizer or to is not "olga" | "pat" { return false }
+  @organizer = to
   true
 }
 

@@ -9,6 +9,7 @@ import ./help_desk
 import ./hunts
 import ./main { play }
 import ./model { Card, Change, Clue, Model, Outcome, Row, Status }
+import ./people { invited }
 import ./repair
 import ./rows { Details }
 import ./scene { Scene, running_hunt }
@@ -23,6 +24,7 @@ const turn_time = 1h * model.hours_a_turn
 
 type Game {
   hunt: Scene,
+  colleague: TestClient,  // A handover swaps them with `hunt.olga`.
   players: List<TestClient>,
   began: Moment,
   rng: Rng,
@@ -37,7 +39,8 @@ test "the verdicts, boards, standings, previews and help match the model at ever
   play(() => {
     began = Clock.now()
     (hunt, ann, bo) = running_hunt()
-    var game = Game { hunt, players: [ann, bo], began, rng: random.new(seed) }
+    (colleague, _) = invited("pat", :organizer)
+    var game = Game { hunt, colleague, players: [ann, bo], began, rng: random.new(seed) }
     game.add_team()
     game.allow_help(3)
     game.model.open_clues()
@@ -65,6 +68,7 @@ fn Game.compare(self) {
   })
 
   expect rows == @model.standings()
+  expect @colleague.send(Server.hunts.one(@hunt.hunt_id)).organizer == @model.organizer
   for at, player in @players {
     cards = player.send(Server.board.cards(@hunt.hunt_id)).map(it => Card {
       clue: it.title,
@@ -98,7 +102,7 @@ fn Game.take_a_turn(edit self) {
   spellings = [Text(word), " {word.upper_ascii()}?!", "{word}{unassigned}"]
   text = spellings[if @rng.below(8) == 0 { 2 } else { @rng.below(2) }]
   title = copy @model.clues[at].title
-  match @rng.below(48) {
+  match @rng.below(51) {
     0..=5 => @accept(at, word, text)
     6..=9 => {
       (needed, sources) = @draw_gate(at)
@@ -124,6 +128,7 @@ fn Game.take_a_turn(edit self) {
       @model.has_ended = true
     }
     22..=28 if @model.has_ended => @reopen()
+    29..=31 => @hand_over()
     else => @guess(at, word, text)
   }
 }
@@ -212,6 +217,14 @@ fn Game.reopen(edit self) {
   _ = @hunt.olga.send(Server.hunts.update(@hunt.hunt_id, change))
   @model.has_ended = false
   @model.last_turn_under_way = @model.turn
+}
+
+fn Game.hand_over(edit self) {
+  to = ["olga", "pat", "ann"][@rng.below(3)]
+  expect @hunt.hand_over(@colleague, to) fails e and e.kind is :forbidden
+  is_welcome = @model.hand_over(to)
+  expect is_taken(() => { _ = @hunt.hand_over(@hunt.olga, to) }) == is_welcome
+  if is_welcome { @colleague = replace(edit @hunt.olga, copy @colleague) }
 }
 
 // Each turn ends with one of these.
