@@ -1,7 +1,8 @@
 #!/usr/bin/env python3
-"""Plays a large hunt on the built server, repairs a clue, and checks the standings after a crash.
+"""Plays a large hunt on the built server, repairs a clue and hands the hunt over.
 
-The teams all play at once. The script prints how long the heaviest calls then take.
+It checks the standings after a crash. The teams all play at once. The script prints how long the
+heaviest calls then take.
 """
 import http.client
 import json
@@ -81,12 +82,17 @@ def write_hunt(olga):
     return hunt_id, clue_ids
 
 
-def start_team(hunt_id, number):
-    captain = Person()
-    account = {"name": f"P{number}", "email": f"p{number}@example.com", "password": "a-password"}
-    captain.call("account/join", **account)
+def joined(name):
+    person = Person()
+    account = {"name": name, "email": f"{name.lower()}@example.com", "password": "a-password"}
+    person.call("account/join", **account)
     code = wait_for_log(rf'(?s)to "{account["email"]}".*?mail: +(\w+-\w+-\w+)\n')[1]
-    captain.call("account/join", **account, code=code)
+    person.call("account/join", **account, code=code)
+    return person
+
+
+def start_team(hunt_id, number):
+    captain = joined(f"P{number}")
     captain.call("teams/create", hunt_id=hunt_id, name=f"Team {number}")
     return captain
 
@@ -146,7 +152,13 @@ def main():
         assert [it["given_back"] for it in effects] == [REQUESTS] * (TEAMS - 1) + [REQUESTS - 1]
         olga.timed("repair/accept", hunt_id=hunt_id, clue_id=last_id, text="nearly")
 
+        pat = joined("Pat")
+        pat_id = next(it["id"] for it in olga.call("people/list") if it["name"] == "Pat")
+        olga.call("people/set_role", id=pat_id, role="organizer")
+        olga.timed("handover/give", hunt_id=hunt_id, email="pat@example.com")
+
     with running_server():
+        assert len(pat.timed("writing/list", hunt_id=hunt_id)) == CLUES
         standings = [(it["team"], it["solved"]) for it in olga.call("standings/list", hunt_id=hunt_id)]
         assert standings == [(f"Team {number}", CLUES) for number in reversed(range(TEAMS))]
         assert len(players[1].timed("board/cards", hunt_id=hunt_id)) == CLUES
