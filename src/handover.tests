@@ -152,6 +152,23 @@ test "a hunt that has ended stays so, and its new organizer can repair it" {
   })
 }
 
+test "the new organizer can replace or delete what the last one uploaded, once she has left" {
+  play(() => {
+    (hunt, (pat, _), admin) = (draft_hunt(), invited("pat", :organizer), signed_in("admin"))
+    (hunt_id, bell) = (hunt.hunt_id, hunt.id("Bell"))
+    for title in ["Bell", "Candle"] {
+      hunt.olga.send(Server.pictures.set(hunt_id, hunt.id(title), png()))
+    }
+
+    _ = hunt.hand_over(hunt.olga, to: "pat")
+    admin.send(Server.people.set_disabled(id_of(admin, "olga"), true))
+    expect pat.get("/pictures/{hunt_id}/{bell}").status() == 200
+    pat.send(Server.pictures.set(hunt_id, bell, png()))
+    pat.send(Server.hunts.delete_draft(hunt_id))
+    expect pat.send(Server.hunts.list()).is_empty()
+  })
+}
+
 // ## Through the page
 
 const email_box = "Colleague's email"
