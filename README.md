@@ -7,7 +7,7 @@ A web app for a team clue hunt, written in Stet. An organizer writes clues, thei
 
 Open http://127.0.0.1:8081, sign in, and press **Try a sample** or **New hunt**. Publish it and start it under Settings. An organizer can't play their own hunt, so create a second account in another browser. Its code to join is printed in place of being mailed. This needs Node 22.15 or later.
 
-An admin makes other people organizers at /people. Admins can also demote or disable each other.
+An admin makes other people organizers at /people. Admins can also demote or disable each other. An organizer who will be away can hand their hunt to another, or to an admin, under Settings.
 
 ## What's proved
 Each of these holds for every change that the server can make, or every call of what it names.
@@ -37,8 +37,10 @@ Help:
 - **Asking, withdrawing and replying change nothing but the requests,** so they don't affect a solve, an opening or the standings.
 
 Who may do what:
-- **Only its organizer changes a hunt** or its clues, apart from its beginning by itself on time. Only organizers and admins create hunts, and only an admin sets someone else's name.
-- **The call to join a team only works with that team's code.** An organizer never joins a team in their own hunt.
+- **Only its organizer changes a hunt** or its clues, apart from its beginning by itself on time. A hunt has one organizer, and only they can change who that is. Only organizers and admins create hunts, and only an admin sets someone else's name.
+- **A handover is taken exactly when** it comes from the hunt's organizer, and the account that's found for the address is another organizer's or admin's, isn't disabled or only invited, and isn't on a team in the hunt. That account then organizes it. Matching the address as signing in does, and the words of a refusal, are only tested.
+- **A handover changes nothing but that hunt's organizer,** so it doesn't affect a solve, an opening, a code, the standings or any team's help. One that's refused changes nothing.
+- **The call to join a team only works with that team's code.** An organizer never joins a team in their own hunt, and no change hands a hunt to someone who is on one of its teams.
 - **A team's code only changes when it loses a player.** That it does change then is checked as the server runs (below).
 - **Only three functions can hand out the text** of a saved clue, answer, guess, question or reply, or a team's code. Each refuses anyone but the hunt's organizer, a team that has opened the clue, or the team that owns the guess, request or code. A fourth reads answers and guesses to check their filing, and says only whether all passed. The board names no locked clue, even as one that leads to an open one.
 
@@ -56,6 +58,7 @@ Everything else, including all of the page. In particular:
 - That capitals, spaces and punctuation don't matter, and that letters, digits and accents do. src/matching.tests goes through Unicode a character at a time. It's proved that a mark which is stripped from a text makes no difference wherever it stands.
 - That a repair's preview is what accepting then does, and that the organizer's other edits do what was asked. src/random_hunts.tests compares random hunts with the plain model in src/model.tests.
 - That no reply gives away a locked clue or its condition, hints or picture, an answer, a team's code, a draft, a rival's guess, question or reply, or which clue a rival solved or asked about (src/access.tests).
+- That a hunt's last organizer is refused its pictures and screens, even in an open tab, and that a handover doesn't give away a player's address (src/handover.tests and src/access.tests).
 - That a team's code is too hard to guess, that an earlier one never comes back, that nobody leaves a team once it has guessed or asked for help, and that a clue's screen shows all of the team's guesses.
 - That the Help screen and the news show the right requests, when more are promised, and that a lower allowance is taken if every team is within it.
 - That a flood of guesses doesn't use up a request's memory, unless it's the flooding team's own, for a far page of the review, or for all of that team's guesses on the Help screen, and that opening many clues at once is cheap (src/load.tests).
