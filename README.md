@@ -10,41 +10,47 @@ Open http://127.0.0.1:8081, sign in, and press **Try a sample** or **New hunt**.
 An admin makes other people organizers at /people. Admins can also demote or disable each other. An organizer who will be away can hand their hunt to another, or to an admin, under Settings.
 
 ## What's proved
-Each of these holds for every change that the server can make, or every call of what it names.
+These rules are proved of the server: of every change that it can make, or every call that a rule names. They stop short of the screens. What the page sends and draws is only tested, and so are the lists and figures that the server gives it, unless a rule below says otherwise.
 
 Credit:
-- **Credit is right.** A clue's solve time is that of the team's earliest guess which matches an answer that's now accepted. With no such guess, it's unsolved. Two texts match when they have the same fingerprint, and each saved guess and answer is filed under that of its own text. Which texts share a fingerprint is mostly only tested (below).
+- **Credit is right.** A team's solve dates from its earliest guess that matches an answer which is now accepted. With no such guess, the clue is unsolved. Which texts match each other is mostly only tested (below).
 - **Credit is never lost.** No change takes a solve away, or makes it later.
-- **A guess is saved** only with its real sender and time, for their own team, at a clue that it has opened, while the hunt is under way. It's never changed or removed.
-- **A fair guess is taken.** Before the end, a player's guess of up to 100 characters at an open clue is only refused if it has no letter or digit, or has a character that Unicode hasn't assigned, or the team has made 10 there lately. Counting those is only tested. The verdict is "right" exactly when the guess has just solved the clue, and "already solved" exactly when it was solved before. Otherwise the team's guess is on record, ready for a repair.
-- **A refused guess changes nothing,** so it uses no try. No new guess is saved with an unassigned character. Which characters those are is only tested.
-- **The wait is worked out right.** Given the times of a team's recent guesses at a clue, it's the fewest whole seconds after which under 10 of them are less than 5 minutes old. Finding those guesses, and putting the number in the refusal, are only tested.
+- **A guess can't be faked.** It's only saved with its real sender and time, for their own team, at a clue that the team has opened, while the hunt is under way. It's never changed or removed.
+- **A fair guess is taken.** Before the end, a player's guess of up to 100 characters at an open clue is refused for just three reasons: it has no letter or digit, it has a character that Unicode hasn't assigned, or the team has made 10 guesses there lately. Finding those characters and those recent guesses is only tested.
+- **The verdict is true.** It's "right" exactly when the guess has just solved the clue, and "already solved" exactly when the clue was solved before. With any other verdict, the guess is on record for a repair.
+- **A refused guess changes nothing,** so it uses no try. No new guess is saved with an unassigned character.
+- **The wait is worked out right.** It's the fewest whole seconds until fewer than 10 of the team's recent guesses are under 5 minutes old. Putting that number in the refusal is only tested.
 - **A repair is taken** whenever the organizer gives a clue a new answer that has a letter or a digit, in up to 100 characters. Every guess of it at that clue then counts from when it was sent, and no other guess is affected.
-- **The standings are right.** They list each team once, with the time of each clue that it has solved, once. Its rank is one more than the number of teams that have more solves, or as many and got there sooner, and the rows come in that order. No change lowers a team's number of solves, or keeps it and makes its time later. This stops at the server's reply, so drawing it is only tested.
+- **The standings that the server sends are right.** They list each team once, in order of rank, with one time for each clue that it has solved. A team's rank is one more than the number of teams that have more solves, or as many and got there sooner. No change lowers its number of solves, or leaves it with as many at a later time.
 
 Clues:
-- **A clue opens exactly when it's earned,** in the same change. No trail names a clue twice and no condition names one twice, so a solve can't count double. This goes by the saved condition, and saving the one that the organizer chose is only tested.
-- **An opened clue stays open,** and its team is allowed to read it, for as long as the team exists. A team that has players, guesses or help requests isn't removed.
-- **A published hunt's start is never moved into the past,** and doesn't move at all once it has begun.
+- **A clue opens exactly when it's earned,** with no delay, and no solve counts twice toward that. This goes by the condition that was saved. That it's the one the organizer meant is only tested.
+- **An opened clue stays open,** and its team is allowed to read it, for as long as the team exists.
+- **A team that's in use isn't removed.** That's one with guesses, players or help requests. Finding its players and requests is only tested.
+- **The board names no locked clue,** even as one that leads to an open one. That it lists every open clue is only tested.
+- **A published hunt's start is never moved into the past,** and doesn't move at all once the hunt has begun. That the hunt begins when its start comes is only tested.
 - **No team gets stuck.** Once the hunt has begun, if a team has any clues left to solve then one of those is open.
 
 Help:
-- **No team goes over its allowance.** No change takes a team past what it has been allowed so far, and nor does time, unless the clock is set back. The weeks are counted from the start, in steps of 168 hours that begin before the end. Multiplying them by the hunt's number is only tested.
-- **Used requests are counted right.** A request counts as used exactly when it's waiting, or has a reply that isn't free and was asked no later than any solve of its clue. So a broken clue never costs a team help. This stops at the count, so the figures on a clue's screen and in a repair's preview are only tested.
-- **A request that's given back stays so,** and can't be given back again. One that's withdrawn is gone.
-- **A question is taken exactly when** it comes from a player before the end, at a clue that their team has opened and not solved, with none waiting there and a request left. It's saved with its real asker and time. One that's refused changes nothing. Its length is checked as the call is read.
-- **Only a waiting request changes.** Its team can remove it, and the hunt's organizer can add a reply, which then stays as it is. That those two calls are taken, and save what was sent, is only tested.
+- **No team goes over its allowance,** unless the clock is set back. The weeks are counted right too: one begins at the start, and another every 168 hours before the end. Multiplying them by the hunt's weekly number is only tested.
+- **Used requests are counted right.** A waiting request counts until the clue is solved. An answered one counts unless the reply was free, or the team's solve dates from before it asked. So a broken clue never costs a team help.
+- **A request that a solve or a free reply gives back stays so,** and can't be given back again.
+- **A question is taken exactly when** a player asks it before the end, at a clue that their team has opened and not solved, with none waiting there and a request left. One that's refused changes nothing. Its length is checked as the call is read.
+- **A request can't be faked, and only changes while it's waiting.** It bears its real asker and time. Only its team can withdraw it, and only the hunt's organizer can reply. A reply then stays as it is.
 - **Asking, withdrawing and replying change nothing but the requests,** so they don't affect a solve, an opening or the standings.
+
+It's only tested that those three do their job: that a question which is taken is saved as it was typed, that a withdrawal removes it, and that a reply is taken and saved.
 
 Who may do what:
 - **Only its organizer changes a hunt** or its clues, apart from its beginning by itself on time. A hunt has one organizer, and only they can change who that is. Only organizers and admins create hunts, and only an admin sets someone else's name.
-- **A handover is taken exactly when** it comes from the hunt's organizer, and the account that's found for the address is another organizer's or admin's, isn't disabled or only invited, and isn't on a team in the hunt. That account then organizes it. Matching the address as signing in does, and the words of a refusal, are only tested.
+- **A handover is taken exactly when** the hunt's organizer asks, and the colleague is another organizer or admin who isn't disabled, only invited, or on a team in the hunt. That colleague then organizes it. Finding their account from the address, and the words of a refusal, are only tested.
 - **A handover changes nothing but that hunt's organizer,** so it doesn't affect a solve, an opening, a code, the standings or any team's help. One that's refused changes nothing.
-- **The call to join a team only works with that team's code.** An organizer never joins a team in their own hunt, and no change hands a hunt to someone who is on one of its teams.
+- **Nobody plays in a hunt while they organize it.** Its organizer can't join a team, and it can't be handed to someone who is on one. A former organizer can play.
+- **The call to join a team only works with that team's code.** That the right code gets a player in, and that no other call does, are only tested.
 - **A team's code only changes when it loses a player.** That it does change then is checked as the server runs (below).
-- **Only three functions can hand out the text** of a saved clue, answer, guess, question or reply, or a team's code. Each refuses anyone but the hunt's organizer, a team that has opened the clue, or the team that owns the guess, request or code. A fourth reads answers and guesses to check their filing, and says only whether all passed. The board names no locked clue, even as one that leads to an open one.
+- **Private text is only unlocked for those who may read it.** The organizer can read all of it in their hunt. A team can read the clues that it has opened, and its own guesses, questions, replies and code. A check at startup also reads answers and guesses, and says only whether all passed.
 
-That last proof doesn't show that secrets are kept. Any code on the server can still read the trail, who has opened what, who has asked for help where, and the fingerprints, which a dictionary would turn back into most answers. It can also compare a private text with one that it has, as joining does with a code. That no reply gives those away is only tested.
+That last proof doesn't show that secrets are kept. Any code on the server can still read what opens each clue, who has opened what, and who has asked for help where. It can read the fingerprints (hashes) by which texts are matched, which a dictionary would turn back into most answers. It can also compare a private text with one that it has, as joining does with a code. That no reply gives those away is only tested.
 
 The proofs trust Stet's store, sign-in and Unicode tables. They say nothing of a call that panics, or that's refused by the server's limits or by the checks below.
 
