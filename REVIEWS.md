@@ -37,3 +37,32 @@ These follow README.md and NOTES.md, but could hurt someone. Each was seen.
 - **A second account gets round the limits on guesses and help.** Its own team had 10 more tries at a clue and could ask a question, and the real team's tries and requests were untouched. Anyone can create an account.
 - **A hunt whose organizer is disabled can't be repaired or handed over.** An admin's handover is refused, so the only way out is to enable that account again and have its owner act.
 - **Some marks that a player would take for punctuation decide a guess.** "90º" is wrong for "90°", "100℃" for "100°C", and "Paulˊs" (U+02CA) for "Paul's". So is an Arabic word that's stretched with a tatweel (U+0640). The organizer can accept each of them.
+
+## 2027-01-08, at 0d6db97
+This looked where the review above didn't. The code is the same, so that one's findings stand.
+
+### What was tried
+This was on the built server, by its calls and in Chromium, apart from the passing of weeks, which was in a scene. Only what's listed further down went wrong.
+- Accounts: joining with an address that's invited or taken, odd addresses, an invitation link as a visitor, and a second person on the same browser.
+- Mail, through a stand-in SMTP relay: refused and deferred addresses among good ones, and a crash with mail waiting. That was sent five minutes later.
+- Data files: cut short, emptied, missing, with a bit flipped, behind a link, and shared by two servers. The server refused to start, or logged what it had dropped. A missing or cut picture gave an error. A crash among eight callers lost no guess that had been answered.
+- Pictures: empty, SVG, 5 MB and a byte over, very tall or wide, and still there after four weeks.
+- The page: conflicting edits in two tabs, a reply whose request moves or closes, a guess while offline, double clicks, a new week's help in an open tab, and the longest texts on a phone.
+- Matching: about 40 more pairs, in eight scripts.
+- The flood: 864,000 guesses of 100 characters, which is a month at ten clues. They were saved by a scratch build that skipped the wait, and then read by this one. Review took 1 to 2 seconds, as README.md says.
+
+Not tried: a relay with TLS or a login, out/backup, and hundreds of open tabs at once.
+
+### Bugs
+**1. Capitals decide an Armenian guess that has the letter "և".** It's a small one, since the organizer can accept the other form.
+- Input: the answer is "Երևան" (Yerevan), and a team guesses "ԵՐԵՎԱՆ", which is how Armenia writes it in capitals. Or the other way round.
+- Right answer: right. SPEC.md says that capitals never decide a guess. NOTES.md's exception is for accents, and this has none.
+- What it did: it called the guess wrong, both ways round. "ՀԱՅԱՍՏԱՆ" does match "Հայաստան".
+
+### For the owner to decide
+Each was seen. None breaks a written rule, but they could hurt someone.
+- **One player's flood can stop the whole hunt on a small server.** The 864,000 guesses, all from one team, left the server using about 400 MB. With STET_MEMORY=512M, a rival's right guess, a question and the organizer's repair were all refused with "This site has no room to save that." Removing the player didn't help, and guesses can't be removed. With 1G, a guess and a repair were still taken. NOTES.md says that there's no cap, but README.md warns only that Review slows down.
+- **Swapping one clue in "Opened by" can weaken the condition, and open the clue for good.** Summit needs "All 2" of Candle and Map, and the Owls have solved only Candle. The organizer removes Map, picks Bell and presses Save. "How many must be solved" has changed by itself to "Any 1 of the 2", so Summit opens for the Owls. The form does show that, but nothing points it out. Unlike New clue, the editor doesn't warn that saving can open a clue at once. "All 3" becomes "Any 2 of the 3" in the same way.
+- **A broken clue can still cost a team the win.** Vault opens after Candle. The Owls send "flame" at Candle first, and the Foxes then solve both. The organizer accepts "flame", and the Owls answer Vault as soon as it opens. They rank second, since they can't make up the time that it was locked. NOTES.md chooses this, but SPEC.md promises a repair "without cheating anyone of credit".
+- **A team that cheats can't be taken out of the standings.** With its only player removed, it still ranked first, and that player could start a new team at once. Nor is there a way to change an offensive team name.
+- **A new guess moves Review's rows under the pointer.** The organizer aimed at Dismiss beside "junk", a team sent "due north", and the click dismissed that instead. It can be restored, but only if they notice.
