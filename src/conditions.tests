@@ -1,4 +1,5 @@
 // What opens a clue, as the organizer sets it in New clue and in the editor.
+import random { Rng }
 import test_tabs { BrowserTab, css, role }
 import server/scenarios
 import ./main { play }
@@ -87,4 +88,78 @@ test "so is the editor, until the box is empty or has only spaces" {
     expect tab.is_visible(was_saved) and not tab.is_visible(not_picked)
     expect hunt.condition("Vault").after.is_empty() and hunt.open_titles(cy).has("Vault")
   })
+}
+
+// ## Random use of both forms
+
+const earlier = ["Candle", "Map", "Bell", "Vault"]
+const how_many = "How many must be solved"
+
+// Gives none while the box has text, since the form then shows no condition that can be saved.
+fn shown_condition(tab: BrowserTab) -> Condition? {
+  if not tab.value(box).is_blank() { return none }
+  after = earlier.filter(title => tab.is_visible("Remove: {title}")).map(title => Text(title))
+  Condition { needed: if after.size > 1 { try tab.value(how_many).to_int() } else { 1 }, after }
+}
+
+fn wording(needed: Int, picked: Int) -> Text {
+  if needed == picked { "All {needed}" } else { "Any {needed} of the {picked}" }
+}
+
+// Olga is writing the clue that has this title, which is only saved once she has added it.
+type Sitting { hunt: Scene, tab: BrowserTab, title: Text, rng: Rng }
+
+test "a clue is only saved with the condition that its form shows" {
+  set_time_limit(5m)
+  (seed, is_new) = (each(1..=3), each(true, false))
+  play(() => {
+    (hunt, _, _) = candle_hunt()
+    (tab, title) = if is_new {
+      (hunt.new_garden(), "Garden")
+    } else {
+      (hunt.editor("Summit"), "Summit")
+    }
+
+    var sitting = Sitting { hunt, tab, title, rng: random.new(seed) }
+    for _ in 0..8 {
+      for _ in 0..1 + sitting.rng.below(8) { sitting.make_a_move() }
+      sitting.save()
+    }
+  })
+}
+
+fn Sitting.make_a_move(edit self) {
+  title = earlier[@rng.below(earlier.size)]
+  picked = earlier.count(it => @tab.is_visible("Remove: {it}"))
+  match @rng.below(8) {
+    0 | 1 => @tab.type(box, [title, title[..2], "Valt", " {title} ", "?", " ", ""][@rng.below(7)])
+    2 | 3 if picked > 1 => @tab.type(how_many, wording(1 + @rng.below(picked), picked))
+    _ if @tab.is_visible("Remove: {title}") => remove(@tab, [title])
+    else => pick(@tab, [title])
+  }
+
+  @tab.focus("Title")  // This closes the list, which may cover the other controls.
+}
+
+fn Sitting.save(edit self) {
+  (hunt_id, shown, typed) = (copy @hunt.hunt_id, shown_condition(@tab), @tab.value(box))
+  (before, is_new) = (@hunt.olga.send(Server.writing.list(hunt_id)), not @hunt.clue_ids.has(@title))
+  match @rng.below(2) {
+    0 => @tab.press_in("Title", "enter")
+    else => @tab.click(if is_new { "Add clue" } else { "Save" })
+  }
+
+  if shown is none {
+    expect @hunt.olga.send(Server.writing.list(hunt_id)) == before
+    expect is_refused_at_the_box(@tab) and @tab.value(box) == typed
+    return
+  }
+
+  expect @hunt.condition(@title) == shown
+  if is_new {
+    @hunt.clue_ids[@title] = @hunt.written(@title).id
+    @tab.click(css(".trail a", text: @title))
+  }
+
+  expect shown_condition(@tab) == shown
 }
