@@ -18,6 +18,7 @@ Who may see and do what:
 
 Fair play:
 - A clue opens for a team once the hunt has begun and the team has solved enough of the clues that lead to it.
+- A clue is only saved with the condition that its form shows.
 - A clue that a team has opened never locks again, and can't be deleted.
 - A clue is only opened by earlier clues, and never needs more of them than there are. So a hunt has no dead ends.
 - A solve counts once, both toward opening a clue and in the standings.
@@ -63,6 +64,7 @@ Repairs and standings:
 
 Clues:
 - A clue that's added midway, or made easier to open, opens at once for each team that has earned it. Making one harder to open only affects the teams that haven't opened it.
+- While "Opened by" holds text that hasn't been picked from its list, even an exact title, New clue and the editor are refused. They say why at the box, save nothing and keep all that was typed. Spaces alone don't count.
 - A clue that leads to another can't be deleted.
 - A hint or a picture goes to every team that has opened its clue. A picture is sent without its file's name.
 - A picture is otherwise sent as it is, since a puzzle may hide something in one on purpose. The editor warns that a location or a title in the file can give away the answer.

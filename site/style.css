@@ -36,6 +36,7 @@ fieldset[name=code] { display: contents }
 .entry { display: grid; grid-template-columns: minmax(0, 1fr) auto; gap: .5rem; align-items: start }
 .entry input { width: 100% }
 .field-row { display: grid; grid-template-columns: repeat(auto-fit, minmax(13.5rem, 1fr)); gap: 1rem }
+#sources ~ .field-error { flex-basis: 100% }  /* It's drawn inside the box, where it would squeeze the text. */
 
 /* Grids of hunts, clues and teams */
 .tiles { display: grid; grid-template-columns: repeat(auto-fill, minmax(min(var(--tile, 14rem), 100%), 1fr)); gap: .9rem; padding: 0; list-style: none }

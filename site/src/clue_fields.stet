@@ -27,6 +27,8 @@ pub view GateFields(edit draft: Draft<ClueForm>, earlier: [WrittenClue]) {
       <label for="sources">"Opened by"</label>
       <MultiSelect
         id="sources"
+        form-part={edit @draft.sources}
+        form-problem={if not @search.is_blank() { "Pick a clue from the list, or empty this box." }}
         chosen={@chosen}
         options={@options.filter(option => text_search.contains(option.label, @search))}
         on.search={@search = value}
