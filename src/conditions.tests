@@ -1,14 +1,18 @@
 // What opens a clue, as the organizer sets it in New clue and in the editor.
+import calls { Seen }
 import random { Rng }
 import test_tabs { BrowserTab, css, role }
-import server/scenarios
+import server/scenarios { wait }
+import ./hunts { spring }
 import ./main { play }
-import ./scene { Scene, candle_hunt }
+import ./scene { Scene, candle_hunt, draft_hunt }
+import ./schedule
 import ./writing
 
 with scenarios, test_tabs
 
 const box = "Opened by"
+const how_many = "How many must be solved"
 const not_picked = "Pick a clue from the list, or empty this box."
 const was_saved = "The clue was saved."
 
@@ -90,10 +94,66 @@ test "so is the editor, until the box is empty or has only spaces" {
   })
 }
 
+// Gives the words that "How many must be solved" shows.
+fn reading(tab: BrowserTab) -> Text {
+  tab.texts(css("select option[value='{tab.value(how_many)}']")).join(" ")
+}
+
+test "swapping a clue doesn't weaken the condition" {
+  play(() => {
+    (hunt, ann, _) = candle_hunt()
+    tab = hunt.editor("Summit")
+    remove(tab, ["Map"])
+    pick(tab, ["Bell"])
+    expect reading(tab) == "All 2"
+    tab.click("Save")
+    expect tab.is_visible(was_saved) and not hunt.open_titles(ann).has("Summit")
+    expect hunt.guess(ann, "Bell", "ding") is :right and hunt.open_titles(ann).has("Summit")
+  })
+}
+
+test "all are needed while too few are picked, and the number comes back with more" {
+  play(() => {
+    (hunt, ann, cy) = candle_hunt()
+    hunt.set_gate("Summit", 3, ["Candle", "Map", "Bell"])
+    tab = hunt.editor("Summit")
+    remove(tab, ["Map", "Bell"])
+    pick(tab, ["Vault"])
+    expect reading(tab) == "All 2"
+    pick(tab, ["Bell"])
+    expect reading(tab) == "All 3"
+
+    tab.type(how_many, "Any 2 of the 3")
+    remove(tab, ["Candle", "Bell", "Vault"])
+    pick(tab, ["Map", "Bell", "Vault"])
+    expect reading(tab) == "Any 2 of the 3"
+
+    remove(tab, ["Bell", "Vault"])
+    tab.click("Save")
+    expect hunt.condition("Summit") == Condition { needed: 1, after: ["Map"] }
+    expect not hunt.open_titles(ann).has("Summit") and not hunt.open_titles(cy).has("Summit")
+  })
+}
+
+test "the editor warns that saving can open the clue, once the hunt has begun" {
+  play(() => {
+    hunt = draft_hunt()
+    expect not hunt.editor("Summit").screen().contains("at once")
+    hunt.olga.send(Server.schedule.publish(hunt.hunt_id, Seen.of(spring)))
+    expect not hunt.editor("Summit").screen().contains("at once")
+
+    warning = "The hunt has begun, so saving can open this clue at once"
+    hunt.start()
+    expect hunt.editor("Summit").screen().contains(warning)
+    wait(1h)
+    hunt.olga.send(Server.schedule.end_now(hunt.hunt_id))
+    expect hunt.editor("Summit").screen().contains(warning)
+  })
+}
+
 // ## Random use of both forms
 
 const earlier = ["Candle", "Map", "Bell", "Vault"]
-const how_many = "How many must be solved"
 
 // Gives none while the box has text, since the form then shows no condition that can be saved.
 fn shown_condition(tab: BrowserTab) -> Condition? {
