@@ -155,10 +155,14 @@ test "the editor warns that saving can open the clue, once the hunt has begun" {
 
 const earlier = ["Candle", "Map", "Bell", "Vault"]
 
+fn picked_titles(tab: BrowserTab) -> List<Text> {
+  earlier.filter(title => tab.is_visible("Remove: {title}")).map(title => Text(title))
+}
+
 // Gives none while the box has text, since the form then shows no condition that can be saved.
 fn shown_condition(tab: BrowserTab) -> Condition? {
   if not tab.value(box).is_blank() { return none }
-  after = earlier.filter(title => tab.is_visible("Remove: {title}")).map(title => Text(title))
+  after = picked_titles(tab)
   Condition { needed: if after.size > 1 { try tab.value(how_many).to_int() } else { 1 }, after }
 }
 
@@ -167,9 +171,15 @@ fn wording(needed: Int, picked: Int) -> Text {
 }
 
 // Olga is writing the clue that has this title, which is only saved once she has added it.
-type Sitting { hunt: Scene, tab: BrowserTab, title: Text, rng: Rng }
+type Sitting {
+  hunt: Scene,
+  tab: BrowserTab,
+  title: Text,
+  rng: Rng,
+  wanted: Int,  // the number that she last chose or saved
+}
 
-test "a clue is only saved with the condition that its form shows" {
+test "a form keeps the number that was chosen, and only saves the condition that it shows" {
   set_time_limit(5m)
   (seed, is_new) = (each(1..=3), each(true, false))
   play(() => {
@@ -180,9 +190,20 @@ test "a clue is only saved with the condition that its form shows" {
       (hunt.editor("Summit"), "Summit")
     }
 
-    var sitting = Sitting { hunt, tab, title, rng: random.new(seed) }
+    var sitting = Sitting {
+      hunt,
+      tab,
+      title,
+      rng: random.new(seed),
+      wanted: if is_new { 1 } else { 2 },
+    }
+
     for _ in 0..8 {
-      for _ in 0..1 + sitting.rng.below(8) { sitting.make_a_move() }
+      for _ in 0..1 + sitting.rng.below(8) {
+        sitting.make_a_move()
+        sitting.check_the_number()
+      }
+
       sitting.save()
     }
   })
@@ -190,15 +211,27 @@ test "a clue is only saved with the condition that its form shows" {
 
 fn Sitting.make_a_move(edit self) {
   title = earlier[@rng.below(earlier.size)]
-  picked = earlier.count(it => @tab.is_visible("Remove: {it}"))
+  picked = picked_titles(@tab).size
   match @rng.below(8) {
     0 | 1 => @tab.type(box, [title, title[..2], "Valt", " {title} ", "?", " ", ""][@rng.below(7)])
-    2 | 3 if picked > 1 => @tab.type(how_many, wording(1 + @rng.below(picked), picked))
+    2 | 3 if picked > 1 => {
+      // A browser only reports a choice that differs from what's shown.
+      @wanted = (min(@wanted, picked) + @rng.below(picked - 1)) % picked + 1
+      @tab.type(how_many, wording(@wanted, picked))
+    }
     _ if @tab.is_visible("Remove: {title}") => remove(@tab, [title])
     else => pick(@tab, [title])
   }
 
   @tab.focus("Title")  // This closes the list, which may cover the other controls.
+}
+
+fn Sitting.check_the_number(self) {
+  picked = picked_titles(@tab).size
+  expect @tab.is_visible(how_many) == (picked > 1)
+  if picked > 1 {
+    expect reading(@tab) == wording(min(@wanted, picked), picked)
+  }
 }
 
 fn Sitting.save(edit self) {
@@ -215,7 +248,9 @@ fn Sitting.save(edit self) {
     return
   }
 
-  expect @hunt.condition(@title) == shown
+  saved = @hunt.condition(@title)
+  expect saved == shown
+  @wanted = saved.needed
   if is_new {
     @hunt.clue_ids[@title] = @hunt.written(@title).id
     @tab.click(css(".trail a", text: @title))
