@@ -63,8 +63,9 @@ Repairs and standings:
 - A team that has solved nothing is listed without a rank.
 
 Clues:
-- A clue that's added midway, or made easier to open, opens at once for each team that has earned it. Making one harder to open only affects the teams that haven't opened it.
+- A clue that's added midway, or made easier to open, opens at once for each team that has earned it. Making one harder to open only affects the teams that haven't opened it. Once the hunt has begun, both New clue and the editor warn that saving can open it.
 - While "Opened by" holds text that hasn't been picked from its list, even an exact title, New clue and the editor are refused. They say why at the box, save nothing and keep all that was typed. Spaces alone don't count.
+- "How many must be solved" keeps the number that was last chosen or saved, which for a new clue starts at 1. While fewer clues than that are picked, the form shows and saves all of them as needed, and the number comes back as more are picked.
 - A clue that leads to another can't be deleted.
 - A hint or a picture goes to every team that has opened its clue. A picture is sent without its file's name.
 - A picture is otherwise sent as it is, since a puzzle may hide something in one on purpose. The editor warns that a location or a title in the file can give away the answer.

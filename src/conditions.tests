@@ -135,6 +135,57 @@ test "all are needed while too few are picked, and the number comes back with mo
   })
 }
 
+test "the number outlasts a refusal and a team's solve, but not a save" {
+  play(() => {
+    (hunt, _, cy) = candle_hunt()
+    tab = hunt.editor("Vault")
+    pick(tab, ["Map"])
+    tab.type(how_many, "All 2")
+    remove(tab, ["Map"])
+    tab.type(box, "Valt")
+    tab.press("enter")
+    expect is_refused_at_the_box(tab) and hunt.guess(cy, "Candle", "wick") is :right
+    wait(3s)
+    pick(tab, ["Bell"])
+    expect reading(tab) == "All 2"
+
+    remove(tab, ["Bell"])
+    tab.click("Save")
+    pick(tab, ["Bell"])
+    expect reading(tab) == "Any 1 of the 2"
+  })
+}
+
+test "the number follows what's saved in another tab" {
+  play(() => {
+    (hunt, _, _) = candle_hunt()
+    hunt.set_gate("Summit", 3, ["Candle", "Map", "Bell"])
+    tab = hunt.editor("Summit")
+    remove(tab, ["Map"])
+    (needed, after, expected) = each(
+      (3, ["Candle", "Map", "Bell", "Vault"][..], "Any 3 of the 4"),
+      (1, ["Candle", "Map", "Bell"][..], "Any 1 of the 2"),
+    )
+    hunt.set_gate("Summit", needed, after)
+    wait(3s)
+    tab.click("Save")
+    tab.click("Use theirs")
+    expect reading(tab) == expected
+  })
+}
+
+test "a picked clue that's deleted in another tab doesn't leave a new one open to all" {
+  play(() => {
+    (hunt, _, _) = candle_hunt()
+    tab = hunt.new_garden()
+    pick(tab, ["Summit"])
+    hunt.delete("Summit")
+    wait(3s)
+    tab.click("Add clue")
+    expect tab.screen().contains("clues that come before it") and hunt.clue_count() == 4
+  })
+}
+
 test "the editor warns that saving can open the clue, once the hunt has begun" {
   play(() => {
     hunt = draft_hunt()

@@ -4,7 +4,7 @@ import editing { Draft }
 import router
 import widgets/dialog
 import widgets/toasts
-import ../../src/hunts
+import ../../src/hunts { Summary }
 import ../../src/writing { ClueForm, WrittenClue }
 import ./answers_card { AnswersCard }
 import ./clue_fields { GateFields, WordingFields }
@@ -16,6 +16,7 @@ view NewClue(hunt_id: Text) at "/hunts/{hunt_id}/trail/new" in HuntLayout {
   live hunt = await Server.hunts.one(hunt_id)
   live clues = await Server.writing.list(hunt_id)
   var draft = Draft<ClueForm>.blank()
+  var set_aside: Int? = none
 
   <title>"New clue"</title>
   <h2>"New clue"</h2>
@@ -35,7 +36,7 @@ view NewClue(hunt_id: Text) at "/hunts/{hunt_id}/trail/new" in HuntLayout {
         "Put one on each line. Capitals, spaces and punctuation don't matter, but accents do."
       </small>
     </div>
-    <GateFields draft={edit @draft} earlier={@clues}/>
+    <GateFields draft={edit @draft} set_aside={edit @set_aside} earlier={@clues}/>
     if @hunt.phase is :running | :ended {
       <p class="alert warning">
         "The hunt has begun, so this opens at once for any team that has earned it."
@@ -49,6 +50,7 @@ view NewClue(hunt_id: Text) at "/hunts/{hunt_id}/trail/new" in HuntLayout {
 }
 
 view EditClue(hunt_id: Text, clue_id: Text) at "/hunts/{hunt_id}/trail/{clue_id}" in HuntLayout {
+  live hunt = await Server.hunts.one(hunt_id)
   live clues = await Server.writing.list(hunt_id)
 
   <title>"Edit a clue"</title>
@@ -57,7 +59,7 @@ view EditClue(hunt_id: Text, clue_id: Text) at "/hunts/{hunt_id}/trail/{clue_id}
     <h2>{clue.form.title}</h2>
     <div class="with-aside">
       <div class="stack">
-        <ClueEditor hunt_id={hunt_id} clue={clue} earlier={@clues[..at]} key={clue.id}/>
+        <ClueEditor hunt={@hunt} clue={clue} earlier={@clues[..at]} key={clue.id}/>
         <PictureCard hunt_id={hunt_id} clue={clue} key={clue.id}/>
       </div>
       <aside class="stack">
@@ -77,20 +79,34 @@ view EditClue(hunt_id: Text, clue_id: Text) at "/hunts/{hunt_id}/trail/{clue_id}
   }
 }
 
-view ClueEditor(hunt_id: Str, clue: WrittenClue, earlier: [WrittenClue]) {
+view ClueEditor(hunt: Summary, clue: WrittenClue, earlier: [WrittenClue]) {
   var draft = Draft.of(clue.form)
+  var set_aside: Int? = none
+
+  // A number that's saved, here or in another tab, takes the place of one that was chosen earlier.
+  task follow_the_saved_number {
+    restart on clue.form.needed
+
+    @set_aside = none
+  }
 
   <form
     class="card"
     edits={edit @draft}
     key={clue.id}
     on.submit={
-      await Server.writing.update(hunt_id, clue.id, form)
+      await Server.writing.update(hunt.id, clue.id, form)
+      @set_aside = none
       toasts.show("The clue was saved.", kind: :success)
     }
   >
     <WordingFields draft={edit @draft}/>
-    <GateFields draft={edit @draft} earlier={earlier}/>
+    <GateFields draft={edit @draft} set_aside={edit @set_aside} earlier={earlier}/>
+    if hunt.phase is :running | :ended {
+      <p class="alert warning">
+        "The hunt has begun, so saving can open this clue at once for any team that has earned it."
+      </p>
+    }
     <footer><button class="primary">"Save"</button></footer>
   </form>
 }
