@@ -12,7 +12,7 @@ import ./people { id_of, invited }
 import ./pictures { png }
 import ./review { Pick }
 import ./rows { Details }
-import ./scene { Scene, draft_hunt, march_hunt, published_hunt }
+import ./scene { Scene, candle_hunt, draft_hunt, march_hunt, published_hunt }
 import ./schedule
 import ./standings
 import ./teams
@@ -25,6 +25,7 @@ const not_the_organizer = "Only this hunt's organizer can do that."
 const not_a_colleague = "That isn't the address of an organizer or an admin who can sign in."
 const own_address = "That's your own address."
 const playing = "They're on a team in this hunt, and nobody can play in a hunt that they organize."
+const organized = "You've organized this hunt, so you can't play in it."
 
 // Candle has a picture. Also returns Pat, who is an organizer too, Ann of the Owls, and Cy of the
 // Foxes.
@@ -169,6 +170,56 @@ test "the new organizer can replace or delete what the last one uploaded, once s
   })
 }
 
+// Whether they're refused for having organized the hunt, however they try to get onto a team.
+fn is_barred(hunt: Scene, person: TestClient, code: Str) -> Bool {
+  [
+    person.post_call(Server.teams.create(hunt.hunt_id, "Ringers")),
+    person.post_call(Server.teams.join(hunt.hunt_id, code)),
+    person.post_call(Server.teams.join(hunt.hunt_id, "0123456789ABCDEF")),
+  ].all(reply => reply.status() == 403 and reply.contains(organized))
+}
+
+test "nobody who has organized a hunt can play in it, however many handovers follow" {
+  play(() => {
+    (hunt, _, _) = candle_hunt()
+    (olga, code) = (hunt.olga, hunt.code("Owls"))
+    ((pat, _), (quinn, _)) = (invited("pat", :organizer), invited("quinn", :organizer))
+    _ = (hunt.hand_over(olga, to: "pat"), hunt.hand_over(pat, to: "quinn"))
+    restart()
+    for former in [olga, pat] {
+      expect is_barred(hunt, former, code)
+      for query in ["", "?code={code}"] {
+        tab = hunt.tab(former, query)
+        expect tab.is_visible(organized) and tab.count(css("aside form")) == 0
+      }
+
+      expect former.send(Server.standings.list(hunt.hunt_id)).map(it => (it.team, it.solved))
+        == [("Owls", 1), ("Foxes", 0)]
+    }
+
+    other_id = quinn.send(Server.hunts.create(spring))
+    quinn.send(Server.schedule.publish(other_id, Seen.of(spring)))
+    olga.send(Server.teams.create(other_id, "Ringers"))
+
+    expect hunt.hand_over(quinn, to: "olga") == "olga"
+    expect is_barred(hunt, quinn, code) and is_barred(hunt, pat, code)
+    expect not hunt.tab(olga).is_visible(organized)
+  })
+}
+
+test "nor can someone who only organized it as a draft" {
+  play(() => {
+    (hunt, (pat, _)) = (draft_hunt(), invited("pat", :organizer))
+    _ = hunt.hand_over(hunt.olga, to: "pat")
+    expect hunt.olga.send(Server.teams.create(hunt.hunt_id, "Ringers")) fails e
+      and e.kind is :not_found
+
+    pat.send(Server.schedule.publish(hunt.hunt_id, Seen.of(spring)))
+    _ = hunt.captain("ann", "Owls")
+    expect is_barred(hunt, hunt.olga, Scene { ..hunt, olga: pat }.code("Owls"))
+  })
+}
+
 // ## Through the page
 
 const email_box = "Colleague's email"
@@ -301,6 +352,7 @@ test "a refusal says why and leaves the address, and canceling does nothing" {
     olga.type(email_box, "pat@example.com")
     olga.click("Hand over")
     expect olga.has_text(css("dialog"), "You can't take it back yourself.")
+    expect olga.has_text(css("dialog"), "Neither of you can play in this hunt afterward.")
     olga.click("Cancel")
     expect organizer_of(hunt, ann) == "olga" and all_that_is_kept(hunt, hunt.olga) == before
 
