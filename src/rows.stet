@@ -26,7 +26,14 @@ pub data Details {
 // A hunt goes through these in order. Whether it has ended depends only on the clock.
 pub type Stage = draft | published | begun
 
-pub data Hunt { organizer_id: Text, details: Details, stage: Stage = :draft }
+pub data Hunt {
+  organizer_id: Text,
+  details: Details,
+  stage: Stage = :draft,
+
+  // Everyone who has handed it over, even if it has since come back to them.
+  former_organizer_ids: Set<Text> = Set(),
+}
 
 pub type Phase = draft | upcoming | running | ended
 

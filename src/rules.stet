@@ -47,6 +47,15 @@ pub fn hunts_are_not_handed_to_players(before: State, after: State) -> Bool {
   })
 }
 
+pub fn organizers_are_remembered(before: State, after: State) -> Bool {
+  after.hunts.all_changes(before.hunts, (_, old_hunt, new_hunt) => {
+    (some(previous), some(hunt)) = (old_hunt, new_hunt) else return true
+    remembered = hunt.former_organizer_ids
+    previous.former_organizer_ids.all(id => remembered.has(id))
+      and (hunt.organizer_id == previous.organizer_id or remembered.has(previous.organizer_id))
+  })
+}
+
 // Once a hunt is published, its start only moves to a time that hasn't passed. Once it has begun,
 // its start stays.
 pub fn starts_are_not_backdated(before: State, after: State, tx: Tx) -> Bool {
@@ -103,6 +112,13 @@ pub fn players_join_fairly(before: State, after: State, tx: Tx) -> Bool {
     is_organizer = organizes(before, after, tx, hunt_id)
     if new_team is none { return user_id == tx.user_id or is_organizer }
     old_team is none and user_id == tx.user_id and not is_organizer
+  })
+}
+
+// They've seen the hunt's answers and its teams' codes.
+pub fn former_organizers_stay_out(before: State, after: State) -> Bool {
+  after.players.all_changes(before.players, ((hunt_id, user_id), _, new_team) => {
+    new_team is none or after.hunts.get(hunt_id)?.former_organizer_ids.has(user_id) != true
   })
 }
 

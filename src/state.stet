@@ -138,6 +138,12 @@ pub State is saved_state.Stored {
     )
     proved require kept_handovers
 
+    kept_organizers = tx.keeps_rule(
+      "a hunt remembers everyone who has organized it",
+      rules.organizers_are_remembered(before, after),
+    )
+    proved require kept_organizers
+
     kept_starts = tx.keeps_rule(
       "a published hunt's start isn't backdated",
       rules.starts_are_not_backdated(before, after, tx),
@@ -157,6 +163,12 @@ pub State is saved_state.Stored {
       rules.players_join_fairly(before, after, tx),
     )
     proved require kept_players
+
+    kept_out = tx.keeps_rule(
+      "nobody joins a team in a hunt that they once organized",
+      rules.former_organizers_stay_out(before, after),
+    )
+    proved require kept_out
 
     tx.guard_rule("nobody joins a full team", rules.teams_have_room(before, after))
 

@@ -77,13 +77,38 @@ test "only its organizer changes a hunt" {
 }
 
 fn hand_to(edit db: State, user_id: Str) {
-  _ = db.hunts.update("hunt", hunt => { hunt.organizer_id = user_id })
+  _ = db.hunts.update("hunt", hunt => {
+    _ = hunt.former_organizer_ids.add(copy hunt.organizer_id)
+    hunt.organizer_id = user_id
+  })
 }
 
 test "only its organizer hands a hunt over, and never to someone who plays in it" {
   expect is_allowed("olga", db => hand_to(edit db, "pat"))
   expect not is_allowed(each("pat", "ada", ""), role: :admin, db => hand_to(edit db, "pat"))
   expect not is_allowed("olga", db => hand_to(edit db, "ann"))
+}
+
+test "a hunt remembers everyone who has organized it" {
+  expect not is_allowed("olga", db => {
+    _ = db.hunts.update("hunt", hunt => { hunt.organizer_id = "pat" })
+  })
+
+  var pats = sample()
+  hand_to(edit pats, "pat")
+  expect is_allowed("pat", before: pats, db => hand_to(edit db, each("quinn", "olga")))
+  expect not is_allowed("pat", before: pats, db => {
+    _ = db.hunts.update("hunt", hunt => { hunt.former_organizer_ids = Set() })
+    hand_to(edit db, each("pat", "quinn"))
+  })
+}
+
+test "nobody joins a team in a hunt that they once organized" {
+  var quinns = sample()
+  for user_id in ["pat", "quinn"] { hand_to(edit quinns, user_id) }
+  user_id = each("olga", "pat", "bo")
+  expect is_allowed(user_id, before: quinns, db => db.players.put(("hunt", user_id), "owls"))
+    == (user_id == "bo")
 }
 
 test "a hunt begins by itself only at its start, and never goes back" {
