@@ -1,8 +1,7 @@
 # Notes
 
 ## Open questions
-- **May a hunt be handed to someone who is playing in it?** The ticket on handing over asks only that the colleague be an organizer or an admin who can sign in. But nobody plays in a hunt that they organize, and a handover leaves the teams as they are. So for now it's refused until they're off their team.
-- **May a former organizer play in the hunt?** They've seen its answers and its teams' codes, and a handover changes neither. Nothing forbids it, so for now they can start or join a team like anyone else.
+None.
 
 ## Rules that always hold
 Who may see and do what:
@@ -31,6 +30,7 @@ Fair play:
 - A team that waits as long as it was told has a try at that clue, unless a teammate used it or the hunt ended.
 - Teams rank by clues solved, and then by who got there first.
 - Nobody is on two teams in one hunt, or plays in a hunt that they organize.
+- Nobody starts or joins a team in a hunt that they have organized, even as a draft. README.md gives the limit for hunts that were handed over before this rule.
 - A handover never changes a team's solves, open clues, rank or help left.
 - Every clue has at least one answer.
 
@@ -49,11 +49,12 @@ Hunts:
 - The end reveals nothing. A team still sees only the clues that it opened.
 
 Handing over:
-- The organizer can hand over a hunt at any stage, by typing a colleague's email address. As when signing in, its capitals and the spaces around it don't matter. They first confirm a warning that they can't take the hunt back themselves.
+- The organizer can hand over a hunt at any stage, by typing a colleague's email address. As when signing in, its capitals and the spaces around it don't matter. They first confirm a warning that they can't take the hunt back themselves, and that neither person can play in it afterward.
 - The colleague has to be an organizer or an admin who can sign in. An unknown address, a player's, a disabled account's and an unaccepted invitation's are all refused in the same words.
 - The organizer's own address is refused in other words, and so is that of a colleague who is on a team in the hunt. A refusal changes nothing, and the address stays in the box.
-- It takes effect at once, and changes nothing but who the organizer is. The colleague isn't asked or mailed. The hunt shows their name, and never an address.
+- It takes effect at once, and changes nothing but who the organizer is and has been. The colleague isn't asked or mailed. The hunt shows their name, and never an address.
 - The new organizer can do all that the last one could, including handing it on or back. The last one loses the organizer's screens and calls, even in a tab that's open, and no longer sees the hunt if it's a draft.
+- A former organizer who tries to start or join a team is told why they can't. The overview gives that reason in place of those forms, even from an invitation link. They still see what anyone who is signed in does, can play other hunts, and can be handed this one back.
 
 Repairs and standings:
 - A repair backdates only the repaired clue. The clues behind it open at the repair, and count from when the team answers them.
@@ -99,7 +100,7 @@ Help requests:
 - The Help screen lists the waiting requests oldest first, and the finished ones apart, newest first, ten to a page. Each has the team's latest 20 guesses at that clue, and a button for the rest.
 
 Teams:
-- Anyone can start a team, or join one by its code, from publication until the end. Names are unique in a hunt, whatever their capitals, extra spaces or invisible characters. A look-alike letter from another alphabet still makes a new name.
+- Anyone who hasn't organized the hunt can start a team, or join one by its code, from publication until the end. Names are unique in a hunt, whatever their capitals, extra spaces or invisible characters. A look-alike letter from another alphabet still makes a new name.
 - A new code has 16 random hex digits. Wrong ones aren't limited.
 - A team gets a new code whenever a player leaves or is removed, and the question before either warns of that. The old code, and any link that has it, is then refused just like a made-up one, with the advice to ask the team for its current code.
 - Saved codes weren't changed when leaving began to end them. So a code that someone kept before then works until that team next loses a player.

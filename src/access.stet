@@ -104,10 +104,20 @@ pub fn find_team(db: State, user: User, hunt_id: Str) -> Text? {
   db.players.get((hunt_id, user.id))
 }
 
+// Says why, if the user may never play in this hunt.
+pub fn why_barred(user: User, hunt: Hunt) -> Text? {
+  if organizes(user, hunt) { return "You can't play in your own hunt." }
+  if hunt.former_organizer_ids.has(user.id) {
+    return "You've organized this hunt, so you can't play in it."
+  }
+
+  none
+}
+
 // Returns a hunt in which the user may start or join a team.
 pub fn hunt_to_join(db: State, user: User, hunt_id: Str, now: Moment) -> Hunt {
   found = hunt(db, user, hunt_id)
-  if organizes(user, found) { fail calls.forbidden("You can't play in your own hunt.") }
+  if why_barred(user, found) is some(reason) { fail calls.forbidden(reason) }
   if found.phase(now) is :ended { fail calls.invalid("This hunt has ended.") }
   if find_team(db, user, hunt_id) is not none {
     fail calls.invalid("You're already on a team in this hunt.")

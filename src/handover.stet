@@ -7,7 +7,6 @@ import ./account
 import ./allowance
 import ./rationing { spent }
 import ./roles
-import ./rows { Hunt }
 import ./state { State }
 
 // Returns the new organizer's name.
@@ -24,6 +23,13 @@ export mutation give(user: User, edit db: State, edit tx: Tx, hunt_id: Text, ema
     now?.details == was?.details and now?.stage == was?.stage and (id == hunt_id or now == was)
   }
 
+  // It makes a former organizer of the user, and of nobody else.
+  claim if succeeds and (old db).hunts.row(hunt_id) is some(was) {
+    db.hunts.row(hunt_id) is some(now) and every id: Text {
+      now.former_organizer_ids.has(id) == (id == user.id or was.former_organizer_ids.has(id))
+    }
+  }
+
   // No team gains or loses help.
   claim if (old db).hunts.row(hunt_id) is some(was) and db.hunts.row(hunt_id) is some(now) {
     allowance.allowed(now, tx.now) == allowance.allowed(was, tx.now) and every team_id: Text {
@@ -31,10 +37,11 @@ export mutation give(user: User, edit db: State, edit tx: Tx, hunt_id: Text, ema
     }
   }
 
-  hunt = access.own_hunt(db, user, hunt_id)
-  organizer_id = access.successor(db, user, hunt_id, tx.members.by_name(email))
-  db.hunts.put(hunt_id, Hunt { ..hunt, organizer_id })
-  account.name_of(db, organizer_id)
+  var hunt = access.own_hunt(db, user, hunt_id)
+  hunt.organizer_id = access.successor(db, user, hunt_id, tx.members.by_name(email))
+  _ = hunt.former_organizer_ids.add(user.id)
+  db.hunts.put(hunt_id, hunt)
+  account.name_of(db, hunt.organizer_id)
 }
 
 // Whether a handover has to be taken.

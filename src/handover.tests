@@ -100,8 +100,10 @@ test "a hunt isn't handed to a colleague who is on one of its teams, until they'
     expect hunt.hand_over(hunt.olga, to: "pat") == "pat"
     expect pat.send(Server.teams.create(hunt.hunt_id, "Elks")) fails e
       and e.message == "You can't play in your own hunt."
-    hunt.olga.send(Server.teams.create(hunt.hunt_id, "Elks"))
-    expect hunt.hand_over(pat, to: "olga") fails e and e.message == playing
+    expect hunt.olga.send(Server.teams.create(hunt.hunt_id, "Elks")) fails e
+      and e.message == organized
+    invited("quinn", :organizer).0.send(Server.teams.create(hunt.hunt_id, "Elks"))
+    expect hunt.hand_over(pat, to: "quinn") fails e and e.message == playing
   })
 }
 
@@ -119,6 +121,19 @@ test "of a handover and its colleague's joining a team that race, just one is ta
       expect replies[0].contains(playing) and replies[1].status() == 200
       expect organizer_of(hunt, ann) == "olga"
     }
+  })
+}
+
+test "an organizer can't slip onto a team while her handover is on its way" {
+  play(() => {
+    (hunt, _, ann, _) = olgas_hunt()
+    racers = [
+      hunt.olga.new_call(Server.handover.give(hunt.hunt_id, "pat@example.com")),
+      hunt.olga.new_call(Server.teams.join(hunt.hunt_id, hunt.code("Foxes"))),
+      hunt.olga.new_call(Server.teams.create(hunt.hunt_id, "Ringers")),
+    ]
+    replies = simulate(only: [], () => tasks.map_index(3, i => racers[i].send()))
+    expect replies.map(it => it.status()) == [200, 403, 403] and organizer_of(hunt, ann) == "pat"
   })
 }
 

@@ -15,7 +15,8 @@ pub data Summary {
   clue_count: Int,
   team_count: Int,
   is_organizer: Bool,
-  team_id: Text?,  // the user's
+  team_id: Text?,     // the user's
+  why_barred: Text?,  // if the user may never play in it
 }
 
 fn summary(db: State, user: User, now: Moment, id: Str, hunt: Hunt) -> Summary {
@@ -28,6 +29,7 @@ fn summary(db: State, user: User, now: Moment, id: Str, hunt: Hunt) -> Summary {
     team_count: db.teams.count_under(id),
     is_organizer: access.organizes(user, hunt),
     team_id: access.find_team(db, user, id),
+    why_barred: access.why_barred(user, hunt),
   }
 }
 

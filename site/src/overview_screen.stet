@@ -33,7 +33,11 @@ view Overview(hunt_id: Text, code: Text = "") at "/hunts/{hunt_id}" in HuntLayou
       } else if @hunt.phase is :draft {
         <NextStage hunt={@hunt}/>
       } else if not @hunt.is_organizer and @hunt.phase is not :ended {
-        <JoinCard hunt_id={hunt_id} code={code}/>
+        if @hunt.why_barred is some(reason) {
+          <p class="card inviting">{reason}</p>
+        } else {
+          <JoinCard hunt_id={hunt_id} code={code}/>
+        }
       }
       <Facts hunt={@hunt}/>
     </aside>

@@ -52,7 +52,7 @@ view HandoverForm(hunt: Summary) {
   fn hand_over(email: Text) {
     if await dialog.confirm(
       "Hand this hunt to {email.trim()}?",
-      detail: "They'll be its only organizer from now on. You can't take it back yourself.",
+      detail: "They'll be its only organizer from now on. You can't take it back yourself. Neither of you can play in this hunt afterward.",
       accept: "Hand it over",
       is_destructive: true,
     ) {
