@@ -10,7 +10,7 @@ import ./account { joined }
 import ./hunts { spring }
 import ./main { play }
 import ./review
-import ./scene { published_hunt, running_hunt }
+import ./scene { candle_hunt, published_hunt, running_hunt }
 import ./schedule
 import ./standings
 import ./state { sample }
@@ -29,6 +29,20 @@ test "solving any two of three opens the next clue, for that team alone" {
     expect hunt.guess(ann, "Candle", "wick") is :right
     expect hunt.open_titles(ann) == ["Anchor", "Bell", "Candle", "Vault"]
     expect hunt.open_titles(bo) == ["Anchor", "Bell", "Candle"]
+  })
+}
+
+test "capitals don't decide an Armenian guess" {
+  play(() => {
+    (hunt, ann, _) = candle_hunt()
+    hunt.accept("Bell", "Երևան")
+    for at, text in ["ԵՐԵՎԱՆ", "ԵՐԵՒԱՆ", "Երեվան", "Երեւան"] {
+      expect hunt.guess(hunt.captain("player-{at}", "Team {at}"), "Bell", text) is :right
+    }
+
+    expect hunt.guess(ann, "Bell", "Երեան") is :wrong
+    for answer in ["ՍԵՎԱՆ", "հաւ"] { hunt.accept("Map", answer) }
+    expect hunt.guess(ann, "Map", "հավ") is :wrong and hunt.guess(ann, "Map", "Սևան") is :right
   })
 }
 

@@ -17,6 +17,11 @@ test "nor does the way that a keyboard encodes a letter" {
   expect are_same("light\u{200b}house\u{fe0f}", "lighthouse")
 }
 
+test "Armenian's և is the same as եւ and եվ, in any capitals" {
+  expect are_same(each("ԵՐԵՎԱՆ", "ԵՐԵՒԱՆ", "Երեվան", "Երեւան"), "Երևան")
+  expect not are_same("Երեան", "Երևան") and not are_same("հավ", "հաւ")
+}
+
 test "letters, digits, accents and their order all do" {
   expect not are_same(each("maps", "amp", "a map", "map1", "máp"), "map")
   expect not are_same("1066", "1067") and not are_same("東京", "京都")
