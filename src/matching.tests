@@ -89,3 +89,39 @@ test "punctuation can go anywhere" (start: Text, end: Text) {
 test "any text can be shouted" (text: Text) {
   expect fingerprint(unicode.upper(text)) == fingerprint(text)
 }
+
+// Each row has the ways to write one thing. They're spelled out, since Unicode's default capitals
+// don't suit every language.
+const spellings: List<List<Text>> = [
+  ["և", "եւ", "եվ", "Եւ", "Եվ", "ԵՒ", "ԵՎ", "եՎ"],  // Armenian
+  ["եա", "ԵԱ"],
+  ["ւ", "Ւ"],
+  ["վ", "Վ"],
+  ["i", "İ", "ı", "I"],    // Turkish
+  ["ß", "ss", "SS", "ẞ"],  // German
+  ["σ", "ς", "Σ"],         // Greek
+]
+
+// Gives every word of three spellings, after the rows that they came from.
+pub fn spelled_words() -> List<(List<Int>, Text)> {
+  var words: List<(List<Int>, Text)> = [([], "")]
+  for _ in 0..3 {
+    for (rows, start) in replace(edit words, []) {
+      for row, ways in spellings {
+        for way in ways { words.push((rows + [row], start + way)) }
+      }
+    }
+  }
+
+  words
+}
+
+test "two texts match exactly when they spell the same word, in any language's capitals" {
+  var first_spelling = Map<List<Int>, Text>()
+  for (rows, word) in spelled_words() {
+    first = copy first_spelling.get_or_insert(rows, word)
+    expect are_same(word, first) and are_same(unicode.graphemes(word).list().join("՛ "), first)
+  }
+
+  expect Set.of(first_spelling.values().map(word => essence(word))).size == first_spelling.size
+}
