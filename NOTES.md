@@ -73,6 +73,7 @@ Clues:
 
 Guesses:
 - Accents count, so "cafe" isn't "café" until the organizer accepts it. They count in capitals too, so "ΟΔΟΣ" isn't "οδός". The page says that accents matter wherever it says what doesn't.
+- In Armenian, "և", "եւ" and "եվ" count as the same, in any capitals. Elsewhere "ւ" and "վ" differ.
 - Symbols are treated as punctuation, so "C++" is "c", "-5" is "5" and "3.14" is "314". Unicode decides what's a symbol, so "º", "ˆ" and the frame of "1️⃣" all count.
 - A guess or an answer needs a letter or a digit, though a lone accent also passes. It has up to 100 characters, counting its spaces and punctuation.
 - A guess is refused if it has a character that the server's version of Unicode hasn't assigned, even if the rest is right or a repeat. At a solved clue the reply is still "already solved". The organizer's answers may have such characters, and a guess that's already saved with one can still be dismissed or accepted.

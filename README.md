@@ -101,6 +101,7 @@ Each guess and answer is saved under a fingerprint of its letters and digits. A 
 - A guess with an unassigned character that was saved before those were refused, once a newer Unicode makes it a letter, a digit or an accent.
 - An organizer's answer with such a character, including one that was accepted from such a guess.
 - A newer Unicode that reclassifies a character which is already assigned, or changes its capitals. That's rare, but any saved guess could have the character.
-- A change to src/matching.stet that affects a saved text.
+- A guess or an answer that has the Armenian "եվ", in any capitals and even with spaces or punctuation between those two letters, if it was saved before "և", "եւ" and "եվ" counted as the same. One that only has "և" or "եւ" keeps its fingerprint.
+- Any other change to src/matching.stet that affects a saved text.
 
 So try a new build on a backup first. If it's refused, keep the old build, or start anyway as its log says. Each text then keeps its old fingerprint, so nobody loses a solve, but it no longer matches the same text typed again. The proofs about credit don't cover those rows.

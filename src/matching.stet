@@ -45,8 +45,9 @@ fn essence(text: Str) -> Text {
   decomposed = unicode.nfkd(letters_and_digits(text))
   folded = unicode.fold_full(unicode.upper(decomposed))
 
-  // Decomposing can bring in punctuation, as ½ does. Folding İ leaves a dot that i already has.
-  unicode.nfd(letters_and_digits(folded)).replace("i\u{307}", "i")
+  // Decomposing can bring in punctuation, as ½ does. Folding İ leaves a dot that i already has. The
+  // Armenian և has become եւ by now, but in capitals it's written ԵՎ.
+  unicode.nfd(letters_and_digits(folded)).replace("i\u{307}", "i").replace("եվ", "եւ")
 }
 
 fn letters_and_digits(text: Str) -> Text {
