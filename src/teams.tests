@@ -4,12 +4,15 @@ import server/scenarios { TestClient, becomes_true, kill, start }
 import ./account { joined }
 import ./main { play }
 import ./people { invited }
+import ./rows { TeamName }
 import ./scene { Scene, draft_hunt, published_hunt, running_hunt }
 import ./schedule
 
 with scenarios, test_tabs
 
 const unknown_code = "No team in this hunt has that code. Ask the team for its current code."
+const name_is_taken = "Another team has that name."
+const name_is_blank = "Enter a name of up to 40 characters."
 
 fn rosters(hunt: Scene, viewer: TestClient) -> List<Text> {
   viewer.send(Server.teams.list(hunt.hunt_id)).map(team => {
@@ -94,7 +97,7 @@ test "nobody is on two teams, takes another team's name, or plays their own hunt
     }
 
     expect joined("cy").send(Server.teams.create(hunt.hunt_id, " OWLS")) fails e
-      and e.message == "Another team has that name."
+      and e.message == name_is_taken
   })
 }
 
@@ -102,7 +105,7 @@ test "a second space doesn't make a new name, since a browser draws only one" {
   play(() => {
     hunt = published_hunt()
     _ = hunt.captain("ann", "Night Owls")
-    expect hunt.captain("bo", "Night  Owls") fails e and e.message == "Another team has that name."
+    expect hunt.captain("bo", "Night  Owls") fails e and e.message == name_is_taken
   })
 }
 
@@ -114,13 +117,49 @@ test "a name is new only if it differs in something that shows" {
       for unseen in ["", "\u{ad}", "\u{200b}", "\u{200e}", "\u{2060}", "\u{fe0f}"] {
         for name in ["Ni{unseen}ght{gap}Owls", "{unseen}{gap}Night{gap}{unseen}{gap}Owls{unseen}"] {
           expect bo.send(Server.teams.create(hunt.hunt_id, name)) fails e
-            and e.message == "Another team has that name."
+            and e.message == name_is_taken
         }
       }
     }
 
     for at, name in ["NightOwls", "Night Owls!", "Night Öwls", "🦉", "🦊"] {
       _ = hunt.captain("player-{at}", name)
+    }
+  })
+}
+
+test "Turkish capitals, a braille blank and a control character don't make a new name" {
+  play(() => {
+    (hunt, bo) = (published_hunt(), joined("bo"))
+    names: List<TeamName> = ["Owls", "Işık", "İzmir", "Night Owls"]
+    for at, name in names { _ = hunt.captain("first-{at}", name) }
+    for name in [
+      "IŞIK",
+      "izmir",
+      "Owls\u{2800}",
+      "Ow\u{0}ls",
+      "Ow\u{7}ls",
+      "Night\u{2800}Owls",
+      "Night\tOwls",
+    ] {
+      expect bo.send(Server.teams.create(hunt.hunt_id, name)) fails e and e.message == name_is_taken
+    }
+
+    for at, name in ["Owls!", "Öwls", "NightOwls", "🦉", "🦊", "Ｏｗｌｓ"] {
+      _ = hunt.captain("second-{at}", name)
+    }
+  })
+}
+
+test "a name in which nothing shows is refused as a blank one is" {
+  play(() => {
+    (hunt, bo) = (published_hunt(), joined("bo"))
+    for name in [" ", "\u{ad}", "\u{3164}", "\u{2800}", "\u{0}", "\u{ad} \u{2800}"] {
+      tab = hunt.tab(bo)
+      tab.type("New team's name", name)
+      tab.click("Start a team")
+      expect rosters(hunt, bo).is_empty() and tab.texts(css(".field-error")) == [name_is_blank]
+      tab.close()
     }
   })
 }
