@@ -3,6 +3,7 @@ import test_tabs { css }
 import server/scenarios { TestClient, becomes_true, kill, start }
 import ./account { joined }
 import ./main { play }
+import ./matching
 import ./people { invited }
 import ./rows { TeamName }
 import ./scene { Scene, draft_hunt, published_hunt, running_hunt }
@@ -162,6 +163,35 @@ test "a name in which nothing shows is refused as a blank one is" {
       tab.close()
     }
   })
+}
+
+test "two names are the same exactly when they'd be the same guess, if they only have letters" {
+  var names = Map<Text?, Text>()  // by fingerprint
+  for (_, word) in matching.spelled_words() {
+    expect as_seen(word) == names.get_or_insert(matching.fingerprint(word), as_seen(word))
+  }
+
+  expect Set.of(names.values()).size == names.size
+}
+
+test "every character in a name is a space, or is invisible, or counts in any capitals" {
+  set_time_limit(2m)
+  (joined_up, spaced) = (as_seen("az"), as_seen("a z"))
+  for code in 0..=0x10ffff {
+    char = Char.of(code) else continue
+    (label, name) = (unicode.category(char).label, "a{char}z")
+    if char.is_space() or char == '\u{2800}' {
+      expect as_seen(name) == spaced and as_seen("{char}").is_empty()
+    } else if label == "Cc" or unicode.is_default_ignorable(char) {
+      expect as_seen(name) == joined_up and as_seen("{char}").is_empty()
+    } else if label != "Cn" and label != "Co" {
+      seen = as_seen(name)
+      expect seen != joined_up and seen != spaced and not as_seen("{char}").is_empty()
+      expect [unicode.upper(name), unicode.lower(name), unicode.nfd(name)].all(
+        it => as_seen(it) == seen
+      )
+    }
+  }
 }
 
 test "there's no joining a draft" {
