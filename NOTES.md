@@ -101,7 +101,9 @@ Help requests:
 - The Help screen lists the waiting requests oldest first, and the finished ones apart, newest first, ten to a page. Each has the team's latest 20 guesses at that clue, and a button for the rest.
 
 Teams:
-- Anyone who hasn't organized the hunt can start a team, or join one by its code, from publication until the end. Names are unique in a hunt, whatever their capitals, extra spaces or invisible characters. A look-alike letter from another alphabet still makes a new name.
+- Anyone who hasn't organized the hunt can start a team, or join one by its code, from publication until the end.
+- A new team's name has to differ from the others in its hunt by more than capitals, extra spaces or invisible characters. Capitals are ignored just as in a guess. U+2800 counts as a space, and a control character that isn't a space counts as invisible.
+- A name with only spaces and invisible characters is refused as a blank one is. Saved teams keep their names, even if those would now be refused.
 - A new code has 16 random hex digits. Wrong ones aren't limited.
 - A team gets a new code whenever a player leaves or is removed, and the question before either warns of that. The old code, and any link that has it, is then refused just like a made-up one, with the advice to ask the team for its current code.
 - Saved codes weren't changed when leaving began to end them. So a code that someone kept before then works until that team next loses a player.

@@ -41,13 +41,18 @@ pub proof fn ignores_it_anywhere(start: Str, mark: Str, end: Str, marked: Str, p
 // Returns the letters and digits of a text, in lower case.
 fn essence(text: Str) -> Text {
   // Punctuation goes first, since decomposing a "´" that was typed for an apostrophe would leave an
-  // accent behind. Going through upper case makes the Turkish ı agree with its capital, I.
-  decomposed = unicode.nfkd(letters_and_digits(text))
-  folded = unicode.fold_full(unicode.upper(decomposed))
+  // accent behind. It goes again since decomposing can bring some in, as ½ does.
+  without_capitals(letters_and_digits(unicode.nfkd(letters_and_digits(text))))
+}
 
-  // Decomposing can bring in punctuation, as ½ does. Folding İ leaves a dot that i already has. The
-  // Armenian և has become եւ by now, but in capitals it's written ԵՎ.
-  unicode.nfd(letters_and_digits(folded)).replace("i\u{307}", "i").replace("եվ", "եւ")
+// Takes a text whose accents are apart from their letters. Team names go through this too.
+pub fn without_capitals(decomposed: Str) -> Text {
+  // Going through upper case makes the Turkish ı agree with its capital, I.
+  folded = unicode.nfd(unicode.fold_full(unicode.upper(decomposed)))
+
+  // Folding İ leaves a dot that i already has. The Armenian և has become եւ, but in capitals it's
+  // written ԵՎ.
+  folded.replace("i\u{307}", "i").replace("եվ", "եւ")
 }
 
 fn letters_and_digits(text: Str) -> Text {

@@ -5,6 +5,7 @@ import server/backend { Tx, User }
 import server/private_rows { Private }
 import ./access
 import ./account
+import ./matching
 import ./opening
 import ./rows { Team, TeamName }
 import ./state { State }
@@ -41,6 +42,12 @@ export query list(user: User, db: State, hunt_id: Text) -> List<Roster> {
 export mutation create(user: User, edit db: State, edit tx: Tx, hunt_id: Text, name: TeamName) {
   _ = access.hunt_to_join(db, user, hunt_id, tx.now)
   wanted = as_seen(name)
+
+  // TeamName can't rule this out, since earlier builds saved such names.
+  if wanted.is_empty() {
+    fail calls.invalid("Enter a name of up to 40 characters.", field: "name")
+  }
+
   if db.teams.all().under(hunt_id).values().any(team => as_seen(team.name) == wanted) {
     fail calls.invalid("Another team has that name.", field: "name")
   }
@@ -53,8 +60,14 @@ export mutation create(user: User, edit db: State, edit tx: Tx, hunt_id: Text, n
 
 // A page draws a run of spaces as one, and doesn't draw some characters at all.
 fn as_seen(name: Str) -> Text {
-  visible = unicode.split_where(name, unicode.is_default_ignorable).join("")
-  unicode.name_key(unicode.words(visible).join(" "))
+  visible = unicode.split_where(name, is_invisible).join("").replace(braille_blank, " ")
+  matching.without_capitals(unicode.nfd(unicode.words(visible).join(" ")))
+}
+
+const braille_blank = "\u{2800}"
+
+fn is_invisible(char: Char) -> Bool {
+  unicode.is_default_ignorable(char) or (unicode.category(char) is :control and not char.is_space())
 }
 
 export mutation join(user: User, edit db: State, edit tx: Tx, hunt_id: Text, code: Text) {
