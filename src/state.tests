@@ -111,6 +111,24 @@ test "nobody joins a team in a hunt that they once organized" {
     == (user_id == "bo")
 }
 
+// Olga handed the hunt to Pat before that was recorded, and joined the Owls.
+test "the teams and players that an earlier build saved carry on" {
+  var saved = sample()
+  _ = saved.hunts.update("hunt", hunt => { hunt.organizer_id = "pat" })
+  saved.players.insert(("hunt", "olga"), "owls")
+  names: List<rows.TeamName> = ["Işık", "IŞIK", "\u{ad}"]
+  for name in names {
+    saved.teams.insert(("hunt", name), Team { name, code: Private(name, Text("code")) })
+  }
+
+  expect is_allowed("pat", before: saved, db => hand_to(edit db, "quinn"))
+  hand_to(edit saved, "quinn")
+  expect not is_allowed("pat", before: saved, db => db.players.put(("hunt", "pat"), "foxes"))
+  expect is_allowed("olga", before: saved, db => {
+    db.guesses.put(("hunt", "bell", "dong", "owls"), guess("olga", monday + 48h))
+  })
+}
+
 test "a hunt begins by itself only at its start, and never goes back" {
   published = Hunt { organizer_id: "olga", details: spring, stage: :published }
   var before = State {}

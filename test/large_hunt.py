@@ -159,6 +159,7 @@ def main():
 
     with running_server():
         assert len(pat.timed("writing/list", hunt_id=hunt_id)) == CLUES
+        assert "organized this hunt" in olga.call("hunts/one", hunt_id=hunt_id)["why_barred"]
         standings = [(it["team"], it["solved"]) for it in olga.call("standings/list", hunt_id=hunt_id)]
         assert standings == [(f"Team {number}", CLUES) for number in reversed(range(TEAMS))]
         assert len(players[1].timed("board/cards", hunt_id=hunt_id)) == CLUES
