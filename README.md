@@ -7,7 +7,9 @@ A web app for a team clue hunt, written in Stet. An organizer writes clues, thei
 
 Open http://127.0.0.1:8081, sign in, and press **Try a sample** or **New hunt**. Publish it and start it under Settings. An organizer can't play their own hunt, so create a second account in another browser. Its code to join is printed in place of being mailed. This needs Node 22.15 or later.
 
-An admin makes other people organizers at /people. Admins can also demote or disable each other. An organizer who will be away can hand their hunt to another, or to an admin, under Settings.
+An admin makes other people organizers at /people. Admins can also demote or disable each other. An organizer who will be away can hand their hunt to another, or to an admin, under Settings. Neither of them can play in it afterward.
+
+Two teams in a hunt can't have names that differ only in capitals, extra spaces or invisible characters, but they can still look alike. Punctuation, accents and emoji make a different name, and so does any other look-alike, such as a letter from another alphabet. Emoji that differ only in invisible characters, as the flags of England and Scotland do, count as the same.
 
 ## What's proved
 These rules are proved of the server: of every change that it can make, or every call that a rule names. They stop short of the screens. What the page sends and draws is only tested, and so are the lists and figures that the server gives it, unless a rule below says otherwise.
@@ -24,7 +26,7 @@ Credit:
 - **The standings that the server sends are right.** They list each team once, in order of rank, with one time for each clue that it has solved. A team's rank is one more than the number of teams that have more solves, or as many and got there sooner. No change lowers its number of solves, or leaves it with as many at a later time.
 
 Clues:
-- **A clue opens exactly when it's earned,** with no delay, and no solve counts twice toward that. This goes by the condition that was saved. That it's the one the organizer meant is only tested.
+- **A clue opens exactly when it's earned,** with no delay, and no solve counts twice toward that. This goes by the condition that was saved. That it's the one that the form showed is only tested.
 - **An opened clue stays open,** and its team is allowed to read it, for as long as the team exists.
 - **A team that's in use isn't removed.** That's one with guesses, players or help requests. Finding its players and requests is only tested.
 - **The board names no locked clue,** even as one that leads to an open one. That it lists every open clue is only tested.
@@ -44,8 +46,8 @@ It's only tested that those three do their job: that a question which is taken i
 Who may do what:
 - **Only its organizer changes a hunt** or its clues, apart from its beginning by itself on time. A hunt has one organizer, and only they can change who that is. Only organizers and admins create hunts, and only an admin sets someone else's name.
 - **A handover is taken exactly when** the hunt's organizer asks, and the colleague is another organizer or admin who isn't disabled, only invited, or on a team in the hunt. That colleague then organizes it. Finding their account from the address, and the words of a refusal, are only tested.
-- **A handover changes nothing but that hunt's organizer,** so it doesn't affect a solve, an opening, a code, the standings or any team's help. One that's refused changes nothing.
-- **Nobody plays in a hunt while they organize it.** Its organizer can't join a team, and it can't be handed to someone who is on one. A former organizer can play.
+- **A handover changes nothing but who organizes that hunt, and who once did,** so it doesn't affect a solve, an opening, a code, the standings or any team's help. One that's refused changes nothing.
+- **Nobody starts or joins a team in a hunt that they have organized,** even as a draft, however many handovers follow. Nor can a hunt be handed to someone who is on one of its teams. This goes by accounts, so it doesn't stop someone from using a second one, and it leaves out handovers from before the rule (Upgrading, below). That other people are let in, and the words of the refusal, are only tested.
 - **The call to join a team only works with that team's code.** That the right code gets a player in, and that no other call does, are only tested.
 - **A team's code only changes when it loses a player.** That it does change then is checked as the server runs (below).
 - **Private text is only unlocked for those who may read it.** The organizer can read all of it in their hunt. A team can read the clues that it has opened, and its own guesses, questions, replies and code. A check at startup also reads answers and guesses, and says only whether all passed.
@@ -61,7 +63,9 @@ When it starts on data that another build saved, it checks all of that against t
 
 ## What's only tested
 Everything else, including all of the page. In particular:
-- That capitals, spaces and punctuation don't matter, and that letters, digits and accents do. src/matching.tests goes through Unicode a character at a time. It's proved that a mark which is stripped from a text makes no difference wherever it stands.
+- That capitals, spaces and punctuation don't matter, and that letters, digits and accents do. src/matching.tests goes through Unicode a character at a time, and spells out the capitals of Armenian, Turkish, German and Greek. It's proved that a mark which is stripped from a text makes no difference wherever it stands.
+- That a new team's name shows, and differs from the others (src/teams.tests).
+- That a clue's form keeps the number that was chosen, and saves just the condition that it shows. src/conditions.tests uses both forms at random.
 - That a repair's preview is what accepting then does, and that the organizer's other edits do what was asked. src/random_hunts.tests compares random hunts with the plain model in src/model.tests.
 - That no reply gives away a locked clue or its condition, hints or picture, an answer, a team's code, a draft, a rival's guess, question or reply, or which clue a rival solved or asked about (src/access.tests).
 - That a hunt's last organizer is refused its pictures and screens, even in an open tab, and that a handover doesn't give away a player's address (src/handover.tests and src/access.tests).
@@ -96,6 +100,8 @@ Anyone can create an account, so for a closed group turn off `anyone_may_join` i
 
 ## Upgrading
 A hunt that was saved before there were help requests opens with 0 a week. Once this build has saved a hunt or a request, the builds before it may refuse the data, so take a backup first.
+
+Earlier builds didn't record a hunt's former organizers. So in a hunt that one of them saved, the rule against playing covers its present organizer and all later ones, but not someone who had already handed it over. Nobody is taken off a team. Saved teams also keep their names, even if two are the same or one is invisible.
 
 Each guess and answer is saved under a fingerprint of its letters and digits. A build that would give any of them another fingerprint refuses to start on that data, and changes nothing. A player can't cause that with a character that's new to Unicode, since such a guess is refused. An upgrade can still run into:
 - A guess with an unassigned character that was saved before those were refused, once a newer Unicode makes it a letter, a digit or an accent.
