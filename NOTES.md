@@ -8,11 +8,9 @@ Who may see and do what:
 - A visitor can only sign in or create an account.
 - Anyone who is signed in sees each published hunt: its dates, its number of clues, its announcements, its teams and their players, and its standings. Those say when a team solved a clue, but not which.
 - A player sees the clues that their team has opened, and nothing of the others but how many there are.
-- A team's guesses and its invitation code are seen only by its players and the hunt's organizer.
-- Only a team's present players and the hunt's organizer can see a help request's question or reply, or which clue it's about.
-- Once a player is off a team, however that happened, no code that they saw on it lets anyone in. Nothing but a leaving or a removal changes a code.
-- Only a hunt's own organizer changes it, or sees its draft and its answers. Other organizers and admins are ordinary players there.
-- A hunt always has exactly one organizer, and only that person can change who it is.
+- Only a team's present players and the hunt's organizer see its guesses, its invitation code and its help requests, including which clue each is about.
+- A team gets a new code whenever a player leaves or is removed, and at no other time. So once a player is off a team, no code that they saw on it lets anyone in.
+- A hunt always has exactly one organizer. Only they change it, hand it over, or see its draft and its answers. Other organizers and admins are ordinary players there.
 - Only organizers and admins create hunts, and only admins give roles.
 
 Fair play:
@@ -25,36 +23,36 @@ Fair play:
 - A clue counts as solved from the first time that the team sent any answer that's now accepted.
 - A guess is saved with who sent it and when, and is never changed or removed.
 - Nobody loses credit: a solve is never taken away, and its time never gets later.
-- A guess is only taken from a player on the team, for a clue that it has opened, before the hunt ends.
-- A guess that's refused, for any reason, saves nothing and uses no try.
+- A guess is only taken from a player on the team, at a clue that it has opened, while the hunt is under way.
+- A guess or a question that's refused, for any reason, saves nothing, and uses no try or request.
 - A team that waits as long as it was told has a try at that clue, unless a teammate used it or the hunt ended.
 - Teams rank by clues solved, and then by who got there first.
-- Nobody is on two teams in one hunt, or plays in a hunt that they organize.
-- Nobody starts or joins a team in a hunt that they have organized, even as a draft. README.md gives the limit for hunts that were handed over before this rule.
-- A handover never changes a team's solves, open clues, rank or help left.
+- Nobody is on two teams in one hunt.
+- Organizers don't play. A hunt's organizer is never on one of its teams, and nobody starts or joins a team in a hunt that they have organized, even as a draft.
+- A handover changes nothing but who the organizer is and has been, so never a team's solves, open clues, rank or help left.
 - Every clue has at least one answer.
 
 Help:
 - No team has ever used more requests than it has been allowed so far, and none is given back twice.
 - A broken clue never costs a team help: no request asked at a clue after the team's solve time there counts as used.
 - Help never changes a solve, an opening or the standings.
-- A question is only taken from a player on the team, at a clue that it has opened and not solved, while the hunt is under way. One that's refused uses nothing.
+- A question is only taken from a player on the team, at a clue that it has opened and not solved, while the hunt is under way.
 - Only a waiting request can be answered or withdrawn. A reply is never changed or removed.
 
 ## Other rules that people will notice
 Hunts:
-- A hunt's organizer keeps it, and can still hand it over, even if an admin later makes them a player. Nobody can take it, not even an admin, so unless they've handed it over it can't be repaired while they're away or disabled.
+- A hunt's organizer keeps it, and can still hand it over, even if an admin later makes them a player.
 - A published hunt begins by itself at its start. That can be moved to any time in the future, until it has begun. Only a draft can be deleted.
 - Its end can be moved to any time in the future, which reopens a hunt that has ended.
 - The end reveals nothing. A team still sees only the clues that it opened.
 
 Handing over:
-- The organizer can hand over a hunt at any stage, by typing a colleague's email address. As when signing in, its capitals and the spaces around it don't matter. They first confirm a warning that they can't take the hunt back themselves, and that neither person can play in it afterward.
+- The organizer can hand over a hunt at any stage, by typing a colleague's email address. Its capitals and the spaces around it don't matter. They first confirm a warning that they can't take the hunt back themselves, and that neither person can play in it afterward.
 - The colleague has to be an organizer or an admin who can sign in. An unknown address, a player's, a disabled account's and an unaccepted invitation's are all refused in the same words.
 - The organizer's own address is refused in other words, and so is that of a colleague who is on a team in the hunt. A refusal changes nothing, and the address stays in the box.
-- It takes effect at once, and changes nothing but who the organizer is and has been. The colleague isn't asked or mailed. The hunt shows their name, and never an address.
+- A handover takes effect at once, and the colleague isn't asked or mailed. The hunt shows their name, and never an address.
 - The new organizer can do all that the last one could, including handing it on or back. The last one loses the organizer's screens and calls, even in a tab that's open, and no longer sees the hunt if it's a draft.
-- A former organizer who tries to start or join a team is told why they can't. The overview gives that reason in place of those forms, even from an invitation link. They still see what anyone who is signed in does, can play other hunts, and can be handed this one back.
+- A former organizer who tries to start or join a team is told why they can't. The overview gives that reason in place of those forms, even from an invitation link.
 
 Repairs and standings:
 - A repair backdates only the repaired clue. The clues behind it open at the repair, and count from when the team answers them.
@@ -69,23 +67,22 @@ Clues:
 - "How many must be solved" keeps the number that was last chosen or saved, which for a new clue starts at 1. While fewer clues than that are picked, the form shows and saves all of them as needed, and the number comes back as more are picked.
 - A clue that leads to another can't be deleted.
 - A hint or a picture goes to every team that has opened its clue. A picture is sent without its file's name.
-- A picture is otherwise sent as it is, since a puzzle may hide something in one on purpose. The editor warns that a location or a title in the file can give away the answer.
+- A picture is otherwise sent as it is, since a puzzle may hide something in one on purpose. The editor says that teams get any location that a camera saved in the file.
 
 Guesses:
 - Accents count, so "cafe" isn't "café" until the organizer accepts it. They count in capitals too, so "ΟΔΟΣ" isn't "οδός". The page says that accents matter wherever it says what doesn't.
 - In Armenian, "և", "եւ" and "եվ" count as the same, in any capitals. Elsewhere "ւ" and "վ" differ.
 - Symbols are treated as punctuation, so "C++" is "c", "-5" is "5" and "3.14" is "314". Unicode decides what's a symbol, so "º", "ˆ" and the frame of "1️⃣" all count.
 - A guess or an answer needs a letter or a digit, though a lone accent also passes. It has up to 100 characters, counting its spaces and punctuation.
-- A guess is refused if it has a character that the server's version of Unicode hasn't assigned, even if the rest is right or a repeat. At a solved clue the reply is still "already solved". The organizer's answers may have such characters, and a guess that's already saved with one can still be dismissed or accepted.
-- Saved guesses and answers are never matched afresh, since that could take a solve away. A build that would match one differently doesn't start on that data (README.md, Upgrading).
-- A team gets 10 guesses at one clue in any 5 minutes. One that's over the limit was never sent, so it earns nothing in a repair. The refusal says so, and gives the time until the team's next try there, rounded up to whole seconds. The text stays in the box.
+- A guess is refused if it has a character that the server's version of Unicode hasn't assigned, even if the rest is right or a repeat. At a solved clue the reply is still "already solved". The organizer's answers may have such characters.
+- A team gets 10 guesses at one clue in any 5 minutes. One that's over the limit earns nothing in a repair. The refusal says that it wasn't taken, and gives the time until the team's next try there, rounded up to whole seconds. The text stays in the box.
 - A guess that the team has already tried, or one at a clue that it has solved, isn't saved again and doesn't count toward that limit.
 - There's no cap on a team's total guesses, and the limit is for each team, so someone with several accounts can start several.
 - Review shows each wrong guess with its clue's accepted answers.
 - Dismissing a wrong guess only tidies the organizer's list. It stays dismissed if more teams send it, and can still be accepted.
 
 Help requests:
-- A hunt allows 0 to 20 a week. The form for a new hunt suggests 2. The sample, and hunts that were saved before there was help, have 0.
+- A hunt allows 0 to 20 a week. The form for a new hunt suggests 2. The sample has 0.
 - Every team, however late it formed, gets that many at the hunt's start, and again every 168 hours before its end. Unused ones carry over. Reopening a hunt also brings those of the weeks that it was closed.
 - A change to the number applies to all the weeks so far, as Settings says. Lowering it is refused if some team, even one with no players, has used more than it would allow.
 - Ending a hunt in the very millisecond that a week begins would take that week's requests away. If a team has already used one of them, the hunt ends a millisecond later.
@@ -101,12 +98,10 @@ Help requests:
 - The Help screen lists the waiting requests oldest first, and the finished ones apart, newest first, ten to a page. Each has the team's latest 20 guesses at that clue, and a button for the rest.
 
 Teams:
-- Anyone who hasn't organized the hunt can start a team, or join one by its code, from publication until the end.
+- Teams can be started, and joined by their codes, from a hunt's publication until its end.
 - A new team's name has to differ from the others in its hunt by more than capitals, extra spaces or invisible characters. Capitals are ignored just as in a guess. U+2800 counts as a space, and a control character that isn't a space counts as invisible.
-- A name with only spaces and invisible characters is refused as a blank one is. Saved teams keep their names, even if those would now be refused.
-- A new code has 16 random hex digits. Wrong ones aren't limited.
-- A team gets a new code whenever a player leaves or is removed, and the question before either warns of that. The old code, and any link that has it, is then refused just like a made-up one, with the advice to ask the team for its current code.
-- Saved codes weren't changed when leaving began to end them. So a code that someone kept before then works until that team next loses a player.
+- A name with only spaces and invisible characters is refused as a blank one is.
+- A code has 16 random hex digits, and wrong ones aren't limited. The question before a leaving or a removal warns that the code will change. An old code or link is refused just like a made-up one, with the advice to ask the team for its current code.
 - Lowering the team size removes nobody.
 - A player can leave while their team has no guess and no help request on record. After that only the organizer can remove them, which frees them to join another. A withdrawn request isn't on record, but a free one is.
 - A team goes when its last player does, unless it has a guess or a help request on record.
