@@ -5,16 +5,17 @@ import server/scenarios { TestClient, anonymous }
 import server/two_worlds
 import ./account { joined, signed_in }
 import ./board
+import ./fixtures { png, spring }
 import ./guessing
 import ./handover
 import ./help
 import ./help_desk { Tray }
-import ./hunts { spring }
+import ./hunts
 import ./main { play }
 import ./news
 import ./notes
 import ./people { invited }
-import ./pictures { png }
+import ./pictures
 import ./repair
 import ./review { Pick }
 import ./rows { Details }

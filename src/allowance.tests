@@ -1,5 +1,4 @@
-import ./hunts { monday }
-import ./state { answered, guess, sample }
+import ./fixtures { answered, guess, monday, small_state }
 
 // The ticket's hunt, from 1 March at 12:00 to 29 March at 12:00.
 pub const march = Details {
@@ -41,7 +40,7 @@ test "none come at 0 a week, or before the hunt has begun" {
 }
 
 test "an answered request is given back only if it was asked later than the solve" {
-  var db = sample()
+  var db = small_state()
   (delay, is_used) = each((-1ms, true), (0s, true), (1ms, false))
   db.guesses.insert(("hunt", "bell", "ring", "owls"), guess("ann", noon_on(2)))
   db.requests.insert(("hunt", "owls", "bell", "first"), answered(noon_on(2) + delay))

@@ -3,7 +3,7 @@ import calls { Seen }
 import random { Rng }
 import test_tabs { BrowserTab, css, role }
 import server/scenarios { wait }
-import ./hunts { spring }
+import ./fixtures { spring }
 import ./main { play }
 import ./scene { Scene, candle_hunt, draft_hunt }
 import ./schedule

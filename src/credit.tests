@@ -1,8 +1,7 @@
-import ./hunts { monday }
-import ./state { answer, guess, sample }
+import ./fixtures { answer, guess, monday, small_state }
 
 test "a clue counts from the earliest guess that's now right, even if it was already solved" {
-  var db = sample()
+  var db = small_state()
   db.guesses.insert(("hunt", "bell", "dong", "owls"), guess("ann", monday + 1h))
   db.guesses.insert(("hunt", "bell", "toll", "owls"), guess("ann", monday + 2h))
   expect solved_at(db, "hunt", "owls", "bell") is none
@@ -15,7 +14,7 @@ test "a clue counts from the earliest guess that's now right, even if it was alr
 }
 
 test "it doesn't count for another team, or another clue with the same answer" {
-  var db = sample()
+  var db = small_state()
   db.answers.insert(("hunt", "bells", "ring"), answer("ring"))
   db.guesses.insert(("hunt", "bells", "ring", "owls"), guess("ann", monday))
   expect solved_at(db, "hunt", "foxes", "bells") is none

@@ -7,13 +7,12 @@ import server/backend { fake_user }
 import server/saved_state
 import server/scenarios { anonymous, wait }
 import ./account { joined }
-import ./hunts { spring }
+import ./fixtures { small_state, spring }
 import ./main { play }
 import ./review
 import ./scene { candle_hunt, published_hunt, running_hunt }
 import ./schedule
 import ./standings
-import ./state { sample }
 import ./teams
 
 with scenarios, test_tabs
@@ -114,7 +113,7 @@ test "a guess with a character that Unicode hasn't assigned isn't saved, and use
 
 test "a guess is refused just when it has an unassigned character, whatever the rest of it says" {
   set_time_limit(2m)
-  var tried = sample(), tx = saved_state.fake_tx("ann", spring.starts, 0)
+  var tried = small_state(), tx = saved_state.fake_tx("ann", spring.starts, 0)
   ann = fake_user("ann")
   _ = send(ann, edit tried, edit tx, "hunt", "bell", "oak")
 
@@ -165,7 +164,7 @@ fn send_at(edit db: State, now: Moment, player: Str, text: Phrase) -> Verdict {
 const noon = spring.starts + 3h
 
 test "a team that's over the limit is told how long to wait, rounded up to whole seconds" {
-  var db = sample()
+  var db = small_state()
   for number in 0..10 { _ = send_at(edit db, noon + 10s * number, "ann", "{number}") }
   for (later, left) in [(2m, "180 seconds"), (2m + 400ms, "180 seconds"), (5m - 1ms, "1 second")] {
     expect send_at(edit db, noon + later, "ann", "flame") fails CallError(e)
@@ -185,7 +184,7 @@ type Flurry = Int where 1 <= it <= 12
 test "a guess waits exactly when ten were taken in the last five minutes" (
   flurries: List<(Pause, Flurry)>,
 ) {
-  var db = sample(), now = spring.starts, taken = List<Moment>()
+  var db = small_state(), now = spring.starts, taken = List<Moment>()
   for (pause, count) in flurries {
     now += pauses[pause]
     for _ in 0..count {
@@ -252,7 +251,7 @@ type Step = Int where 0 <= it < steps.size
 test "a team that waits as long as it was told has a try, and had none a second sooner" (
   flurries: List<(Step, Flurry)>,
 ) {
-  var db = sample(), now = noon
+  var db = small_state(), now = noon
   for (step, count) in flurries {
     now += steps[step]
     for _ in 0..count {

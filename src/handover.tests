@@ -5,11 +5,12 @@ import extra/data_table { Query }
 import server/scenarios { TestClient, anonymous, becomes_true, kill, start, wait }
 import ./account { joined, signed_in }
 import ./allowance { march }
+import ./fixtures { monday, png, spring }
 import ./help_desk
-import ./hunts { monday, spring }
+import ./hunts
 import ./main { play }
 import ./people { id_of, invited }
-import ./pictures { png }
+import ./pictures
 import ./review { Pick }
 import ./rows { Details }
 import ./scene { Scene, candle_hunt, draft_hunt, march_hunt, published_hunt }

@@ -6,11 +6,11 @@ import server/backend { fake_user }
 import server/saved_state
 import server/scenarios { TestClient, becomes_true, wait }
 import ./allowance { march, noon_on }
+import ./fixtures { answered, small_state }
 import ./help_desk
 import ./main { play }
 import ./scene { Scene, march_hunt, skip_to }
 import ./schedule
-import ./state { answered, sample }
 import ./teams
 
 with scenarios, test_tabs
@@ -47,7 +47,7 @@ fn ask_at(edit db: State, now: Moment) {
 }
 
 test "the next week's requests come to the millisecond" {
-  var db = sample()
+  var db = small_state()
   _ = db.hunts.update("hunt", hunt => { hunt.details = march })
   for id in ["1", "2"] {
     db.requests.insert(("hunt", "owls", "bell", id), answered(noon_on(1)))
@@ -192,7 +192,7 @@ test "a hunt that had no help can be given some in its second week" {
 }
 
 test "ending a hunt just as a week begins takes back no request that has been used" {
-  var db = sample()
+  var db = small_state()
   _ = db.hunts.update("hunt", hunt => { hunt.details = march })
   for id in ["1", "2"] {
     db.requests.insert(("hunt", "owls", "bell", id), answered(noon_on(1)))

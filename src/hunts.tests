@@ -1,23 +1,11 @@
 import test_tabs { css, open_tab }
 import server/scenarios { anonymous }
 import ./account { join_by_form, joined, signed_in }
+import ./fixtures { monday, spring }
 import ./main { play }
 import ./scene { draft_hunt, published_hunt, running_hunt }
 
 with scenarios, test_tabs
-
-// A scene begins just after this.
-pub const monday = Moment.from_seconds(1_803_891_600)
-
-// A hunt that's set for Tuesday, and lasts 30 days.
-pub const spring = Details {
-  title: "Spring Hunt",
-  introduction: "Bring a pencil.",
-  starts: monday + 24h,
-  ends: monday + 744h,
-  team_size: 3,
-  help_per_week: 2,
-}
 
 test "an organizer creates a draft, which nobody else sees" {
   play(() => {

@@ -6,16 +6,17 @@ import server/private_rows { Private }
 import server/saved_state
 import ./answers
 import ./board
+import ./fixtures { answer, request, small_state, spring }
 import ./guessing
 import ./help
 import ./help_desk
-import ./hunts { spring }
+import ./hunts
 import ./news
 import ./review { Pile }
 import ./rows { Clue, Guess, Hunt, Phrase, Team }
 import ./schedule
 import ./standings
-import ./state { State, answer, request, sample }
+import ./state { State }
 import ./teams
 import ./trail { Gate, Step, Trail }
 import ./writing
@@ -27,7 +28,7 @@ const week_of_guesses = 7 * 24 * 120
 
 // Ann's script has guessed at the bell for a week, as fast as it's allowed to.
 fn flooded_hunt() -> State {
-  var db = sample()
+  var db = small_state()
   for number in 0..week_of_guesses {
     text: Phrase = "guess {number}".pad_end(100, fill: 'x')
     db.guesses.insert(("hunt", "bell", answers.fingerprint_of(text, field: ""), "owls"), Guess {

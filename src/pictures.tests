@@ -1,19 +1,11 @@
-import codec
 import test_tabs { css }
 import server/scenarios { anonymous, becomes_true }
 import ./account { joined }
+import ./fixtures { png }
 import ./main { play }
 import ./scene { running_hunt }
 
 with scenarios, test_tabs
-
-const one_pixel =
-  "iVBORw0KGgoAAAANSUhEUgAAAAEAAAABCAAAAAA6fptVAAAACklEQVR42mNgAAAAAgAB5Sfe/AAAAABJRU5ErkJggg=="
-
-pub fn png() -> Upload<5_000_000> {
-  bytes = codec.from_base64(one_pixel) else panic("that's base64")
-  Upload { client_file_name: "gold.png", client_content_type: "image/png", bytes }
-}
 
 test "a picture is only sent to those who may read its clue, and without its name" {
   play(() => {

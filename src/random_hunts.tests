@@ -5,6 +5,7 @@ import random { Rng }
 import server/scenarios { TestClient, kill, start, wait }
 import ./account { joined }
 import ./board
+import ./fixtures { spring }
 import ./help_desk
 import ./hunts
 import ./main { play }
@@ -213,7 +214,7 @@ fn Game.add_team(edit self) {
 
 fn Game.reopen(edit self) {
   was = @hunt.olga.send(Server.hunts.one(@hunt.hunt_id)).details
-  change = Edit.of(was, Details { ..was, ends: hunts.spring.ends })
+  change = Edit.of(was, Details { ..was, ends: spring.ends })
   _ = @hunt.olga.send(Server.hunts.update(@hunt.hunt_id, change))
   @model.has_ended = false
   @model.last_turn_under_way = @model.turn

@@ -5,12 +5,12 @@ import server/rules
 import server/saved_state
 import server/scenarios { kill, main_host, start_build, wait }
 import ./answers
-import ./hunts { monday }
+import ./fixtures { answer, monday, small_state }
 import ./main { play }
 import ./rows { Guess }
 import ./scene { Scene, running_hunt }
 import ./standings { column }
-import ./state { answer, database, sample }
+import ./state { database }
 import ./teams { Roster }
 
 with scenarios, test_tabs
@@ -99,7 +99,7 @@ type Sent { word: Word, is_owls: Bool }
 
 // Word 0 is an answer, and word 1 has been dismissed.
 fn after_sending(sent: [Sent]) -> State {
-  var db = sample()
+  var db = small_state()
   db.answers.insert(("hunt", "bell", answers.fingerprint_of("0", field: "")), answer("0"))
   db.dismissed.insert(("hunt", "bell", answers.fingerprint_of("1", field: "")), monday)
   for minute, it in sent {

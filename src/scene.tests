@@ -6,11 +6,12 @@ import server/scenarios { TestClient, checkpoint, move_clock, wait }
 import ./account { joined }
 import ./allowance { march, noon_on }
 import ./board
+import ./fixtures { spring }
 import ./guessing { OpenClue, Verdict }
 import ./handover
 import ./help { ClueHelp }
 import ./help_desk
-import ./hunts { spring }
+import ./hunts
 import ./people { invited }
 import ./repair
 import ./rows { Details, HelpPerWeek, TeamName, Title }

@@ -1,7 +1,8 @@
 import test_tabs { css }
 import server/scenarios { TestClient, becomes_true, kill, start, wait }
 import ./account { joined, signed_in }
-import ./hunts { spring }
+import ./fixtures { spring }
+import ./hunts
 import ./main { play }
 import ./scene { published_hunt }
 

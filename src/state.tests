@@ -1,47 +1,13 @@
 // These tests break each rule in `State.rules` on purpose. The mutations never do, so nothing else
 // would notice if a rule were weakened or removed.
-import ./hunts { monday, spring }
-import ./trail { Gate, Step }
-
-const bell = Step { clue_id: "bell", gate: Gate {} }
-const vault = Step { clue_id: "vault", gate: Gate { needed: 1, sources: ["bell"] } }
-
-// Olga's hunt has begun, and Ann is on the Owls, who have opened the bell. That leads to the vault.
-pub fn sample() -> State {
-  var db = State {}
-  details = rows.Details { ..spring, help_per_week: 1 }
-  db.hunts.insert("hunt", Hunt { organizer_id: "olga", details, stage: :begun })
-  db.clues.insert(("hunt", "bell"), clue_in("hunt"))
-  db.answers.insert(("hunt", "bell", "ring"), answer("ring"))
-  db.clues.insert(("hunt", "vault"), clue_in("hunt"))
-  for text in ["gold", "silver"] { db.answers.insert(("hunt", "vault", text), answer(text)) }
-  db.trails.insert("hunt", Trail { steps: [bell, vault] })
-  for id in ["owls", "foxes"] {
-    db.teams.insert(("hunt", id), Team { name: "Team", code: Private(id, Text("code")) })
-  }
-
-  db.players.insert(("hunt", "ann"), "owls")
-  db.openings.insert(("hunt", "owls", "bell"), spring.starts)
-  db
-}
-
-fn clue_in(hunt_id: Str) -> Private<Clue> { Private(hunt_id, Clue { title: "Clue", text: "Hm?" }) }
-
-pub fn guess(player_id: Str, sent_at: Moment) -> Guess {
-  text: rows.Phrase = "A guess"
-  Guess { player_id, text: Private("owls", text), sent_at }
-}
-
-pub fn answer(text: rows.Phrase) -> Answer {
-  Answer { id: text, text: Private("hunt", text), accepted_at: monday }
-}
+import ./fixtures { answer, answered, clue_in, guess, monday, request, small_state, spring, step }
 
 // Returns whether the rules let `user_id` make this edit.
 fn is_allowed(
   user_id: Str,
   role: Role = :player,
   now: Moment = monday + 48h,
-  before: State = sample(),
+  before: State = small_state(),
   make_edit: fn(edit State),
 ) -> Bool {
   var after = copy before, tx = saved_state.fake_tx(user_id, now, role.rank())
@@ -94,7 +60,7 @@ test "a hunt remembers everyone who has organized it" {
     _ = db.hunts.update("hunt", hunt => { hunt.organizer_id = "pat" })
   })
 
-  var pats = sample()
+  var pats = small_state()
   hand_to(edit pats, "pat")
   expect is_allowed("pat", before: pats, db => hand_to(edit db, each("quinn", "olga")))
   expect not is_allowed("pat", before: pats, db => {
@@ -104,7 +70,7 @@ test "a hunt remembers everyone who has organized it" {
 }
 
 test "nobody joins a team in a hunt that they once organized" {
-  var quinns = sample()
+  var quinns = small_state()
   for user_id in ["pat", "quinn"] { hand_to(edit quinns, user_id) }
   user_id = each("olga", "pat", "bo")
   expect is_allowed(user_id, before: quinns, db => db.players.put(("hunt", user_id), "owls"))
@@ -113,7 +79,7 @@ test "nobody joins a team in a hunt that they once organized" {
 
 // Olga handed the hunt to Pat before that was recorded, and joined the Owls.
 test "the teams and players that an earlier build saved carry on" {
-  var saved = sample()
+  var saved = small_state()
   _ = saved.hunts.update("hunt", hunt => { hunt.organizer_id = "pat" })
   saved.players.insert(("hunt", "olga"), "owls")
   names: List<rows.TeamName> = ["Işık", "IŞIK", "\u{ad}"]
@@ -167,7 +133,8 @@ test "only its organizer writes a hunt's clues and notes" {
   expect is_olga
     == is_allowed(user_id, db => db.answers.put(("hunt", "bell", "toll"), answer("toll")))
   expect is_olga == is_allowed(user_id, db => db.answers.remove(("hunt", "vault", "gold")))
-  expect is_olga == is_allowed(user_id, db => db.trails.put("hunt", Trail { steps: [bell] }))
+  expect is_olga
+    == is_allowed(user_id, db => db.trails.put("hunt", Trail { steps: [step("bell")] }))
   expect is_olga == is_allowed(user_id, db => db.clues.remove(("hunt", "vault")))
 }
 
@@ -209,7 +176,7 @@ test "a team's code changes when it loses a player, and only then" {
 }
 
 test "nobody joins a full team, or one that isn't there" {
-  var full = sample()
+  var full = small_state()
   for user_id in ["cy", "di"] { full.players.insert(("hunt", user_id), "owls") }
   expect not is_allowed(
     "bo",
@@ -224,7 +191,7 @@ test "a team that's in use isn't removed" {
 }
 
 test "a guess stays as it was, and so do its team and the answer that it matches" {
-  var solved = sample()
+  var solved = small_state()
   key: GuessKey = ("hunt", "bell", "ring", "foxes")
   solved.answers.insert(("hunt", "bell", "toll"), answer("toll"))
   solved.guesses.insert(key, guess("bo", monday))
@@ -240,7 +207,7 @@ test "a clue only opens once it's earned" {
 }
 
 test "what one team has earned doesn't open for another in the same change" {
-  var before = sample()
+  var before = small_state()
   solver = each("foxes", "owls")
   before.guesses.insert(("hunt", "bell", "ring", solver), guess("ann", monday))
   expect is_allowed(
@@ -276,11 +243,6 @@ test "a guess is a player's own, at an open clue, in time" {
   )
 }
 
-pub fn request(player_id: Str, asked_at: Moment) -> HelpRequest {
-  question: rows.HelpText = "A question"
-  HelpRequest { player_id, question: Private("owls", question), asked_at }
-}
-
 const at_the_bell: RequestKey = ("hunt", "owls", "bell", "first")
 
 fn solve_the_bell(edit db: State) {
@@ -302,7 +264,7 @@ test "a question is a player's own, at an open and unsolved clue, in time" {
     db => db.requests.put(key, request("ann", spring.ends)),
   )
 
-  var leaked = request("ann", now), solved = sample()
+  var leaked = request("ann", now), solved = small_state()
   leaked.question = Private("foxes", rows.HelpText("A question"))
   expect not is_allowed("ann", db => db.requests.put(key, leaked))
   solve_the_bell(edit solved)
@@ -310,7 +272,7 @@ test "a question is a player's own, at an open and unsolved clue, in time" {
 }
 
 test "only its team withdraws a request, and only while it's waiting" {
-  var asked = sample()
+  var asked = small_state()
   asked.requests.insert(at_the_bell, request("cy", monday))
   expect is_allowed("ann", before: asked, db => db.requests.remove(at_the_bell))
   expect not is_allowed(each("bo", "olga"), before: asked, db => db.requests.remove(at_the_bell))
@@ -325,21 +287,14 @@ test "only its team withdraws a request, and only while it's waiting" {
 }
 
 test "a team that has a request on record isn't removed" {
-  var asked = sample()
+  var asked = small_state()
   asked.requests.insert(("hunt", "foxes", "bell", "first"), request("bo", monday))
   expect not is_allowed("olga", before: asked, db => db.teams.remove(("hunt", "foxes")))
 }
 
-// Ann asked at that time, and Olga replied at once.
-pub fn answered(at: Moment, is_free: Bool = false, owner: Str = "owls") -> HelpRequest {
-  text: rows.HelpText = "A reply"
-  reply = rows.HelpReply { text: Private(owner, text), sent_at: at, is_free }
-  HelpRequest { ..request("ann", at), reply }
-}
-
 test "only the organizer replies, to a waiting request, and for good" {
   (key, now) = (at_the_bell, monday + 48h)
-  var asked = sample()
+  var asked = small_state()
   expect not is_allowed("ann", db => db.requests.put(key, answered(now)))
   asked.requests.insert(key, request("ann", now))
   expect is_allowed("olga", before: asked, db => db.requests.put(key, answered(now)))
@@ -364,7 +319,7 @@ test "only the organizer replies, to a waiting request, and for good" {
 }
 
 test "no team uses more help than it's allowed" {
-  var db = sample()
+  var db = small_state()
   second_week = spring.starts + 168h
   db.requests.insert(at_the_bell, answered(spring.starts))
   key: RequestKey = ("hunt", "owls", "bell", "second")

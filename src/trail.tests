@@ -1,6 +1,4 @@
-fn step(clue_id: Str, sources: List<Text> = []) -> Step {
-  Step { clue_id, gate: Gate { needed: sources.size, sources } }
-}
+import ./fixtures { step }
 
 fn is_opened_by(gate: Gate, solved: List<Text>) -> Bool { gate.is_met(Set.of(solved)) }
 

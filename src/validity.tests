@@ -1,14 +1,9 @@
 // No change can save rows like these, so nothing else would notice if a start let them through.
-import ./hunts { monday }
-import ./state { answer, guess, sample }
+import ./fixtures { answer, guess, monday, small_state, step }
 import ./trail { Gate, Step, Trail }
 
-fn step(clue_id: Str, sources: List<Text> = []) -> Step {
-  Step { clue_id, gate: Gate { needed: sources.size, sources } }
-}
-
 test "a trail can't name a clue or a source twice, or a clue that isn't there" {
-  var db = sample()
+  var db = small_state()
   expect test_trails(db)
   last = each(step("bell"), step("vault", ["bell", "bell"]), step("ghost"))
   db.trails.put("hunt", Trail { steps: [step("bell"), last] })
@@ -16,13 +11,13 @@ test "a trail can't name a clue or a source twice, or a clue that isn't there" {
 }
 
 test "nor one that belongs to another hunt, which its teams couldn't read" {
-  var db = sample()
+  var db = small_state()
   db.clues.put(("hunt", "bell"), Private("other", rows.Clue { title: "Clue", text: "Hm?" }))
   expect not test_trails(db)
 }
 
 test "an opening needs its team, its clue and a hunt that has begun" {
-  var db = sample()
+  var db = small_state()
   expect test_openings(db)
   match each(0, 1, 2) {
     0 => db.teams.remove(("hunt", "owls"))
@@ -34,7 +29,7 @@ test "an opening needs its team, its clue and a hunt that has begun" {
 }
 
 test "a guess needs its clue to be open" {
-  var db = sample()
+  var db = small_state()
   db.guesses.insert(("hunt", "bell", "dong", "owls"), guess("ann", monday))
   expect test_guesses(db)
   db.guesses.insert(("hunt", "vault", "dong", "owls"), guess("ann", monday))
@@ -42,7 +37,7 @@ test "a guess needs its clue to be open" {
 }
 
 test "each team needs every clue that it has earned to be open" {
-  var db = sample()
+  var db = small_state()
   expect not test_earned_clues(db)
   db.openings.insert(("hunt", "foxes", "bell"), monday)
   expect test_earned_clues(db)

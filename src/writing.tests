@@ -1,7 +1,8 @@
 import test_tabs { css, role }
 import server/scenarios
 import ./account { joined, signed_in }
-import ./hunts { spring }
+import ./fixtures { spring }
+import ./hunts
 import ./main { play }
 import ./scene { Scene, draft_hunt, published_hunt }
 
