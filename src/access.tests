@@ -289,7 +289,7 @@ fn try_help(hunt: Scene, player: TestClient) {
 }
 
 fn change_to_the_foxes(hunt: Scene, owl: TestClient) {
-  owl.send(Server.teams.leave(hunt.hunt_id, hunt.team("Owls").id))
+  hunt.leave(owl, "Owls")
   owl.send(Server.teams.join(hunt.hunt_id, hunt.code("Foxes")))
 }
 

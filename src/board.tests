@@ -4,7 +4,6 @@ import test_tabs { css }
 import server/scenarios { becomes_true, wait }
 import ./main { play }
 import ./scene { published_hunt, running_hunt }
-import ./schedule
 import ./writing { ClueForm }
 
 with scenarios, test_tabs
@@ -34,7 +33,7 @@ test "a waiting player's clues appear when the hunt starts, and their guess box 
     wait(4s)
     tab.click(css(".clue h3", text: "Bell"))
     expect tab.is_visible("The riddle of the Bell.") and tab.is_visible("Your guess")
-    hunt.olga.send(Server.schedule.end_now(hunt.hunt_id))
+    hunt.end()
     expect becomes_true(4s, () => not tab.is_visible("Your guess"))
   })
 }

@@ -1,11 +1,11 @@
 // What opens a clue, as the organizer sets it in New clue and in the editor.
 import calls { Seen }
 import random { Rng }
-import test_tabs { BrowserTab, css, role }
+import test_tabs { BrowserTab, css }
 import server/scenarios { wait }
 import ./fixtures { spring }
 import ./main { play }
-import ./scene { Scene, candle_hunt, draft_hunt }
+import ./scene { Scene, candle_hunt, draft_hunt, pick }
 import ./schedule
 import ./writing
 
@@ -25,10 +25,6 @@ fn Scene.condition(self, title: Str) -> Condition {
   Condition { needed: form.needed, after }
 }
 
-fn Scene.clue_count(self) -> Int { @olga.send(Server.writing.list(@hunt_id)).size }
-
-fn Scene.editor(self, title: Str) -> BrowserTab { @tab(@olga, "/trail/{@id(title)}") }
-
 // Opens New clue, and fills in all but the condition.
 fn Scene.new_garden(self) -> BrowserTab {
   tab = @tab(@olga, "/trail/new")
@@ -36,13 +32,6 @@ fn Scene.new_garden(self) -> BrowserTab {
   tab.type("Clue", "What grows here?")
   tab.type("Accepted answers", "rose")
   tab
-}
-
-fn pick(tab: BrowserTab, titles: [Str]) {
-  for title in titles {
-    tab.type(box, title)
-    tab.click(role(:option, title))
-  }
 }
 
 fn remove(tab: BrowserTab, titles: [Str]) {
@@ -197,7 +186,7 @@ test "the editor warns that saving can open the clue, once the hunt has begun" {
     hunt.start()
     expect hunt.editor("Summit").screen().contains(warning)
     wait(1h)
-    hunt.olga.send(Server.schedule.end_now(hunt.hunt_id))
+    hunt.end()
     expect hunt.editor("Summit").screen().contains(warning)
   })
 }

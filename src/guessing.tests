@@ -11,9 +11,7 @@ import ./fixtures { small_state, spring }
 import ./main { play }
 import ./review
 import ./scene { candle_hunt, published_hunt, running_hunt }
-import ./schedule
 import ./standings
-import ./teams
 
 with scenarios, test_tabs
 
@@ -88,7 +86,7 @@ test "guesses are only taken between the start and the end" {
     ann = hunt.captain("ann", "Owls")
     expect hunt.guess(ann, "Candle", "wick") fails e and e.kind is :not_found
     hunt.start()
-    hunt.olga.send(Server.schedule.end_now(hunt.hunt_id))
+    hunt.end()
     expect hunt.guess(ann, "Candle", "wick") fails e and e.message.contains("has ended")
     expect hunt.open_titles(ann) == ["Anchor", "Bell", "Candle"]
   })
@@ -310,8 +308,7 @@ test "nobody walks off to a rival once their team has guessed" {
   play(() => {
     (hunt, ann, _) = running_hunt()
     _ = hunt.guess(ann, "Bell", "ring")
-    expect ann.send(Server.teams.leave(hunt.hunt_id, hunt.team("Owls").id)) fails e
-      and e.message.contains("only the organizer")
+    expect hunt.leave(ann, "Owls") fails e and e.message.contains("only the organizer")
     expect not hunt.tab(ann).is_visible("Leave this team")
   })
 }

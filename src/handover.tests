@@ -2,7 +2,7 @@ import calls { Edit, Seen }
 import tasks
 import test_tabs { BrowserTab, css }
 import extra/data_table { Query }
-import server/scenarios { TestClient, anonymous, becomes_true, kill, start, wait }
+import server/scenarios { TestClient, anonymous, becomes_true, wait }
 import ./account { joined, signed_in }
 import ./allowance { march }
 import ./fixtures { monday, png, spring }
@@ -13,7 +13,7 @@ import ./people { id_of, invited }
 import ./pictures
 import ./review { Pick }
 import ./rows { Details }
-import ./scene { Scene, candle_hunt, draft_hunt, march_hunt, published_hunt }
+import ./scene { Scene, candle_hunt, draft_hunt, march_hunt, published_hunt, restart }
 import ./schedule
 import ./standings
 import ./teams
@@ -160,7 +160,7 @@ test "a hunt that has ended stays so, and its new organizer can repair it" {
     _ = hunt.guess(cy, "Candle", "fire")
     sent_at = hunt.clue(cy, "Candle").attempts[0].sent_at
     wait(1h)
-    hunt.olga.send(Server.schedule.end_now(hunt.hunt_id))
+    hunt.end()
     _ = hunt.hand_over(hunt.olga, to: "pat")
     expect cy.send(Server.hunts.one(hunt.hunt_id)).phase is :ended
     pat.send(Server.repair.accept(hunt.hunt_id, hunt.id("Candle"), "fire"))
@@ -290,11 +290,6 @@ test "the new organizer finds the hunt as it was, and carries on with it" {
       restart()
     }
   })
-}
-
-fn restart() {
-  kill()
-  start([])
 }
 
 // The replies that show the organizer a hunt's dates, clues, teams, guesses, help and standings.

@@ -70,7 +70,7 @@ test "a question needs a clue that's open and unsolved, and a hunt that's under 
     expect hunt.ask(ann, "Map") fails e and e.message == "Your team has already solved this clue."
     expect hunt.ask(hunt.olga, "Candle") fails e and e.kind is :forbidden
 
-    hunt.olga.send(Server.schedule.end_now(hunt.hunt_id))
+    hunt.end()
     expect hunt.ask(cy, "Candle") fails e
       and e.message == "The hunt has ended, so it's taking no more questions."
     expect (hunt.left(ann), hunt.left(cy)) == (2, 2)
@@ -158,7 +158,7 @@ test "a request belongs to its team, which nobody leaves and which stays" {
     expect fates(hunt, hunt.teammate("ed", "Owls"), "Candle") == [:waiting]
 
     hunt.withdraw(cy, "Map", hunt.ask(cy, "Map"))
-    cy.send(Server.teams.leave(hunt_id, hunt.team("Foxes").id))
+    hunt.leave(cy, "Foxes")
     expect hunt.table() == ["1 Owls 0"]
   })
 }
@@ -290,7 +290,7 @@ test "a question stays in its box when a solve, the end or the organizer overtak
 
     match event {
       0 => _ = hunt.guess(bo, "Map", "north")
-      1 => hunt.olga.send(Server.schedule.end_now(hunt.hunt_id))
+      1 => hunt.end()
       else => hunt.allow_help(0)
     }
 

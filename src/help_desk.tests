@@ -1,11 +1,10 @@
 import tasks
 import test_tabs { css }
-import server/scenarios { becomes_true, kill, start, wait }
+import server/scenarios { becomes_true, wait }
 import ./account { signed_in }
 import ./main { play }
 import ./sample
-import ./scene { march_hunt }
-import ./schedule
+import ./scene { march_hunt, restart }
 
 with scenarios, test_tabs
 
@@ -25,8 +24,7 @@ test "the organizer replies once, and the team reads that at the clue and in its
         == ["Candle: The organizer replied to your team. Look inside it."]
       expect hunt.tab(cy).is_visible("There's no news yet.")
       expect (hunt.left(bo), hunt.left(cy)) == (1, 2)
-      kill()
-      start([])
+      restart()
     }
   })
 }
@@ -93,7 +91,7 @@ test "a free reply gives the request back, and one that waits at the end can sti
   play(() => {
     (hunt, ann, _, cy) = march_hunt()
     (anns, cys) = (hunt.ask(ann, "Candle"), hunt.ask(cy, "Candle"))
-    hunt.olga.send(Server.schedule.end_now(hunt.hunt_id))
+    hunt.end()
     hunt.reply("Owls", "Candle", anns, is_free: true)
     hunt.withdraw(cy, "Candle", cys)
     expect hunt.help(ann, "Candle").requests.map(it => it.fate) == [:free]

@@ -30,8 +30,7 @@ test "a team's news has its own solves and repairs, and hints on what it has ope
 test "the organizer posts a hint and an announcement, and removes them" {
   play(() => {
     (hunt, ann, _) = running_hunt()
-    (olga, anns) =
-      (hunt.tab(hunt.olga, "/trail/{hunt.id("Bell")}"), hunt.tab(ann, "/clues/{hunt.id("Bell")}"))
+    (olga, anns) = (hunt.editor("Bell"), hunt.tab(ann, "/clues/{hunt.id("Bell")}"))
     olga.type("New hint", "Think of a dome.")
     olga.click("Post")
     expect becomes_true(3s, () => anns.texts(css(".hint")) == ["Hint: Think of a dome."])

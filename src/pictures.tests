@@ -35,8 +35,7 @@ test "only the organizer sets or removes one, and it has to be a picture" {
 test "a picture that's dropped on the editor appears for a team that has the clue open" {
   play(() => {
     (hunt, ann, _) = running_hunt()
-    (olga, anns) =
-      (hunt.tab(hunt.olga, "/trail/{hunt.id("Bell")}"), hunt.tab(ann, "/clues/{hunt.id("Bell")}"))
+    (olga, anns) = (hunt.editor("Bell"), hunt.tab(ann, "/clues/{hunt.id("Bell")}"))
     olga.add_file("dome.png", "image/png", png().bytes)
     olga.drop_files(css(".drop-zone"), ["dome.png"])
     expect becomes_true(5s, () => anns.count(css(".riddle img")) == 1)

@@ -2,7 +2,7 @@
 // the server and in model.tests.
 import calls { CallError, Edit }
 import random { Rng }
-import server/scenarios { TestClient, kill, start, wait }
+import server/scenarios { TestClient, wait }
 import ./account { joined }
 import ./board
 import ./fixtures { spring }
@@ -13,8 +13,7 @@ import ./model { Card, Change, Clue, Model, Outcome, Row, Status }
 import ./people { invited }
 import ./repair
 import ./rows { Details }
-import ./scene { Scene, running_hunt }
-import ./schedule
+import ./scene { Scene, restart, running_hunt }
 import ./standings
 import ./teams
 import ./writing
@@ -120,12 +119,9 @@ fn Game.take_a_turn(edit self) {
       expect is_taken(() => @hunt.delete(title)) == @model.delete(at)
     }
     20 => @add_team()
-    21 => {
-      kill()
-      start([])
-    }
+    21 => { restart() }
     22 if not @model.has_ended => {
-      @hunt.olga.send(Server.schedule.end_now(@hunt.hunt_id))
+      @hunt.end()
       @model.has_ended = true
     }
     22..=28 if @model.has_ended => @reopen()

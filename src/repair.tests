@@ -1,11 +1,10 @@
 import tasks
 import test_tabs { css }
-import server/scenarios { becomes_true, kill, start, wait }
+import server/scenarios { becomes_true, wait }
 import ./account { signed_in }
 import ./allowance { noon_on }
 import ./main { play }
-import ./scene { march_hunt, running_hunt, skip_to }
-import ./schedule
+import ./scene { march_hunt, restart, running_hunt, skip_to }
 
 with scenarios, test_tabs
 
@@ -22,8 +21,7 @@ test "an accepted guess counts from when it was first sent, and opens what it ea
     expect hunt.table() == ["1 Foxes 2", "2 Owls 1"]
 
     hunt.accept("Bell", "saintpauls")
-    kill()
-    start([])
+    restart()
     expect hunt.table() == ["1 Owls 2", "2 Foxes 2"]
     bell = hunt.clue(ann, "Bell")
     expect bell.solved_at == first_sent and bell.attempts[0].mark is :accepted_later
@@ -67,7 +65,7 @@ test "a clue can still be repaired after the hunt has ended" {
   play(() => {
     (hunt, _, bo) = running_hunt()
     _ = hunt.guess(bo, "Candle", "flame")
-    hunt.olga.send(Server.schedule.end_now(hunt.hunt_id))
+    hunt.end()
     hunt.accept("Candle", "flame")
     expect hunt.table() == ["1 Foxes 1", "2 Owls 0"]
     expect hunt.accept("Candle", "FLAME") fails e and e.message.contains("already")
@@ -109,7 +107,7 @@ test "the organizer adds an answer in the editor, and sees who gains before agre
     _ = hunt.guess(ann, "Anchor", "port")
     wait(2h)
     _ = (hunt.guess(bo, "Anchor", "harbor"), hunt.guess(ann, "Candle", "wick"))
-    olga = hunt.tab(hunt.olga, "/trail/{hunt.id("Anchor")}")
+    olga = hunt.editor("Anchor")
     anns = hunt.tab(ann, "/clues/{hunt.id("Anchor")}")
     olga.type("Another answer", "?")
     olga.click("Add")

@@ -8,8 +8,7 @@ import ./answers
 import ./fixtures { answer, monday, small_state }
 import ./main { play }
 import ./rows { Guess }
-import ./scene { Scene, running_hunt }
-import ./standings { column }
+import ./scene { Scene, column, running_hunt }
 import ./state { database }
 import ./teams { Roster }
 

@@ -1,8 +1,8 @@
 // The hunt that most scenes play. Any two of its first three clues open the Vault, and that opens
 // the Summit.
 import calls { Edit, Seen }
-import test_tabs { BrowserTab }
-import server/scenarios { TestClient, checkpoint, move_clock, wait }
+import test_tabs { BrowserTab, css, role }
+import server/scenarios { TestClient, checkpoint, kill, move_clock, start, wait }
 import ./account { joined }
 import ./allowance { march, noon_on }
 import ./board
@@ -67,6 +67,8 @@ pub fn Scene.written(self, title: Str) -> WrittenClue {
   copy (clues.first_where(clue => clue.form.title == title) else panic("no such clue"))
 }
 
+pub fn Scene.clue_count(self) -> Int { @olga.send(Server.writing.list(@hunt_id)).size }
+
 pub fn Scene.set_gate(self, title: Str, needed: Int, after: [Str]) {
   was = @written(title).form
   change = Edit.of(was, ClueForm { ..was, needed, sources: after.map(source => @id(source)) })
@@ -78,6 +80,8 @@ pub fn Scene.delete(self, title: Str) {
 }
 
 pub fn Scene.start(self) { @olga.send(Server.schedule.start_now(@hunt_id)) }
+
+pub fn Scene.end(self) { @olga.send(Server.schedule.end_now(@hunt_id)) }
 
 // Returns a new user, who has started a team.
 pub fn Scene.captain(self, name: Str, team: TeamName) -> TestClient {
@@ -91,6 +95,10 @@ pub fn Scene.teammate(self, name: Str, team: Str) -> TestClient {
   person = joined(name)
   person.send(Server.teams.join(@hunt_id, @code(team)))
   person
+}
+
+pub fn Scene.leave(self, player: TestClient, team: Str) {
+  player.send(Server.teams.leave(@hunt_id, @team(team).id))
 }
 
 pub fn Scene.team(self, name: Str) -> Roster {
@@ -126,9 +134,32 @@ pub fn Scene.table(self) -> List<Text> {
   @olga.send(Server.standings.list(@hunt_id)).map(it => "{it.rank} {it.team} {it.solved}")
 }
 
+// The server crashes, and starts again on what it had saved.
+pub fn restart() {
+  kill()
+  start([])
+}
+
+// ## The page
+
 // Opens one of the hunt's screens, such as "/standings".
 pub fn Scene.tab(self, person: TestClient, screen: Str = "") -> BrowserTab {
   person.open_tab("/hunts/{@hunt_id}{screen}")
+}
+
+pub fn Scene.editor(self, title: Str) -> BrowserTab { @tab(@olga, "/trail/{@id(title)}") }
+
+// Picks these clues in a form's "Opened by".
+pub fn pick(tab: BrowserTab, titles: [Str]) {
+  for title in titles {
+    tab.type("Opened by", title)
+    tab.click(role(:option, title))
+  }
+}
+
+// Reads down a table. Its columns count from 1.
+pub fn column(tab: BrowserTab, number: Int) -> List<Text> {
+  tab.texts(css("tbody tr:not([aria-hidden]) > :nth-child({number})"))
 }
 
 // ## A hunt that one team has made a start on

@@ -1,10 +1,10 @@
 import test_tabs { css }
-import server/scenarios { TestClient, becomes_true, kill, start, wait }
+import server/scenarios { TestClient, becomes_true, wait }
 import ./account { joined, signed_in }
 import ./fixtures { spring }
 import ./hunts
 import ./main { play }
-import ./scene { published_hunt }
+import ./scene { published_hunt, restart }
 
 with scenarios, test_tabs
 
@@ -19,8 +19,7 @@ test "a published hunt begins and ends by itself, even if the server restarts" {
     admin.send(
       Server.schedule.publish(hunt_id, Seen.of(admin.send(Server.hunts.one(hunt_id)).details))
     )
-    kill()
-    start([])
+    restart()
     wait(23h + 58m)
     expect phase_of(admin, hunt_id) is :upcoming
     wait(3m)

@@ -1,13 +1,9 @@
-import test_tabs { BrowserTab, css }
+import test_tabs { css }
 import server/scenarios { becomes_true, wait }
 import ./main { play }
-import ./scene { published_hunt, running_hunt }
+import ./scene { column, published_hunt, running_hunt }
 
 with scenarios, test_tabs
-
-pub fn column(tab: BrowserTab, number: Int) -> List<Text> {
-  tab.texts(css("tbody tr:not([aria-hidden]) > :nth-child({number})"))
-}
 
 test "the standings go by clues solved and then by who got there first, as it happens" {
   play(() => {

@@ -1,13 +1,12 @@
 import tasks
 import test_tabs { css }
-import server/scenarios { TestClient, becomes_true, kill, start }
+import server/scenarios { TestClient, becomes_true }
 import ./account { joined }
 import ./main { play }
 import ./matching
 import ./people { invited }
 import ./rows { TeamName }
-import ./scene { Scene, draft_hunt, published_hunt, running_hunt }
-import ./schedule
+import ./scene { Scene, draft_hunt, published_hunt, restart, running_hunt }
 
 with scenarios, test_tabs
 
@@ -204,7 +203,7 @@ test "there's no joining a hunt that has ended" {
   play(() => {
     hunt = published_hunt()
     hunt.start()
-    hunt.olga.send(Server.schedule.end_now(hunt.hunt_id))
+    hunt.end()
     expect hunt.captain("ann", "Owls") fails e and e.message == "This hunt has ended."
   })
 }
@@ -248,10 +247,6 @@ test "only the organizer removes a player, whose code then stops working" {
   })
 }
 
-fn Scene.leave(self, player: TestClient, team: Str) {
-  player.send(Server.teams.leave(@hunt_id, @team(team).id))
-}
-
 // Whether the player gets just the reply that a made-up code gets.
 fn Scene.refuses(self, player: TestClient, code: Str) -> Bool {
   (reply, made_up) = (
@@ -273,8 +268,7 @@ test "the code that a player kept lets nobody in once they've left" {
 
     new_code = ann.send(Server.teams.list(hunt.hunt_id))[0].code else panic("Ann sees her code")
     cy.send(Server.teams.join(hunt.hunt_id, new_code))
-    kill()
-    start([])
+    restart()
     expect hunt.refuses(bo, old_code) and rosters(hunt, bo) == ["Owls: ann, cy"]
   })
 }

@@ -1,10 +1,10 @@
-import test_tabs { css, role }
+import test_tabs { css }
 import server/scenarios
 import ./account { joined, signed_in }
 import ./fixtures { spring }
 import ./hunts
 import ./main { play }
-import ./scene { Scene, draft_hunt, published_hunt }
+import ./scene { Scene, draft_hunt, pick, published_hunt }
 
 with scenarios, test_tabs
 
@@ -101,11 +101,7 @@ test "an organizer writes a clue that any two of three open, renames it and dele
     tab.type("Title", "Garden")
     tab.type("Clue", "What grows here?")
     tab.type("Accepted answers", "rose\nroses")
-    for title in ["Anchor", "Candle", "Summit"] {
-      tab.type("Opened by", title)
-      tab.click(role(:option, title))
-    }
-
+    pick(tab, ["Anchor", "Candle", "Summit"])
     tab.type("How many must be solved", "Any 2 of the 3")
     tab.click("Add clue")
     expect tab.texts(css(".gate"))[5] == "Opens after any 2 of Anchor, Candle, and Summit"
