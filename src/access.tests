@@ -53,10 +53,14 @@ test "a team can't tell what a locked clue says, or what opens it" with scenario
     first = ClueForm { ..was, text: "One" }
     second = ClueForm { ..was, title: "Crypt", text: "Two", needed: 3 }
     _ = worlds.secretly_either(
-      owner: hunt.olga,
+      owner: hunt.organizer,
       outsiders: [copy ann],
-      () => hunt.olga.post_call(Server.writing.update(hunt.hunt_id, vault, Edit.of(was, first))),
-      () => hunt.olga.post_call(Server.writing.update(hunt.hunt_id, vault, Edit.of(was, second))),
+      () => hunt.organizer.post_call(
+        Server.writing.update(hunt.hunt_id, vault, Edit.of(was, first))
+      ),
+      () => hunt.organizer.post_call(
+        Server.writing.update(hunt.hunt_id, vault, Edit.of(was, second))
+      ),
     )
     snoop(hunt, ann)
     change_to_the_foxes(hunt, ann)
@@ -67,9 +71,11 @@ test "nor that a locked clue has a hint or a picture" with scenarios {
   set_time_limit(10m)
   two_worlds.run(play, worlds => {
     (hunt, ann, _) = running_hunt()
-    _ = worlds.secretly(owner: hunt.olga, outsiders: [copy ann], () => {
-      hunt.olga.send(Server.pictures.set(hunt.hunt_id, hunt.id("Vault"), png()))
-      hunt.olga.post_call(Server.notes.add_hint(hunt.hunt_id, hunt.id("Vault"), "It glitters."))
+    _ = worlds.secretly(owner: hunt.organizer, outsiders: [copy ann], () => {
+      hunt.organizer.send(Server.pictures.set(hunt.hunt_id, hunt.id("Vault"), png()))
+      hunt.organizer.post_call(
+        Server.notes.add_hint(hunt.hunt_id, hunt.id("Vault"), "It glitters.")
+      )
     })
 
     snoop(hunt, ann)
@@ -84,10 +90,12 @@ test "a team can't tell an open clue's answers, except by guessing" with scenari
     worlds => {
       (hunt, ann, _) = running_hunt()
       _ = worlds.secretly_either(
-        owner: hunt.olga,
+        owner: hunt.organizer,
         outsiders: [copy ann],
-        () => hunt.olga.post_call(Server.repair.accept(hunt.hunt_id, hunt.id("Bell"), "ding")),
-        () => hunt.olga.post_call(Server.repair.accept(hunt.hunt_id, hunt.id("Bell"), "clang")),
+        () => hunt.organizer.post_call(Server.repair.accept(hunt.hunt_id, hunt.id("Bell"), "ding")),
+        () => hunt.organizer.post_call(
+          Server.repair.accept(hunt.hunt_id, hunt.id("Bell"), "clang")
+        ),
       )
       snoop(hunt, ann)
       change_to_the_foxes(hunt, ann)
@@ -133,7 +141,7 @@ test "no outsider can tell what a team asked, or at which clue" with scenarios {
     worlds => {
       (hunt, ann, bo, cy) = march_hunt()
       (owls, admin) = (hunt.team("Owls"), signed_in("admin"))
-      hunt.olga.send(Server.teams.remove_player(hunt.hunt_id, owls.id, owls.players[1].id))
+      hunt.organizer.send(Server.teams.remove_player(hunt.hunt_id, owls.id, owls.players[1].id))
       _ = worlds.secretly_either(
         owner: ann,
         outsiders: [copy bo, copy cy, copy admin],
@@ -141,7 +149,7 @@ test "no outsider can tell what a team asked, or at which clue" with scenarios {
         () => ann.post_call(Server.help.ask(hunt.hunt_id, hunt.id("Map"), "Which way up?")),
       )
 
-      asked = hunt.olga.send(Server.help_desk.list(hunt.hunt_id, :waiting, 1)).cases
+      asked = hunt.organizer.send(Server.help_desk.list(hunt.hunt_id, :waiting, 1)).cases
       for outsider in [bo, cy, admin] { meddle_with_a_request(hunt, outsider, asked[0].id) }
     },
     except: ["POST /_calls/teams/join"],
@@ -157,10 +165,14 @@ test "a team can't tell what a rival was told, or whether that was free" with sc
       (hunt_id, owls, candle) = (hunt.hunt_id, hunt.team("Owls").id, hunt.id("Candle"))
       id = hunt.ask(ann, "Candle")
       _ = worlds.secretly_either(
-        owner: hunt.olga,
+        owner: hunt.organizer,
         outsiders: [copy cy],
-        () => hunt.olga.post_call(Server.help_desk.reply(hunt_id, owls, candle, id, "Yes.", true)),
-        () => hunt.olga.post_call(Server.help_desk.reply(hunt_id, owls, candle, id, "No.", false)),
+        () => hunt.organizer.post_call(
+          Server.help_desk.reply(hunt_id, owls, candle, id, "Yes.", true)
+        ),
+        () => hunt.organizer.post_call(
+          Server.help_desk.reply(hunt_id, owls, candle, id, "No.", false)
+        ),
       )
       meddle_with_a_request(hunt, cy, id)
     },
@@ -188,12 +200,14 @@ test "neither a rival nor a player who left or was removed can tell a team's cod
       (hunt, ann, bo) = running_hunt()
       (cy, di) = (hunt.teammate("cy", "Owls"), hunt.teammate("di", "Owls"))
       owls = hunt.team("Owls")
-      hunt.olga.send(Server.teams.remove_player(hunt.hunt_id, owls.id, owls.players[1].id))
+      hunt.organizer.send(Server.teams.remove_player(hunt.hunt_id, owls.id, owls.players[1].id))
       going = if di_leaves {
         di.with_header("idempotency-key", "going")
           .new_call(Server.teams.leave(hunt.hunt_id, owls.id))
       } else {
-        hunt.olga.new_call(Server.teams.remove_player(hunt.hunt_id, owls.id, owls.players[2].id))
+        hunt.organizer.new_call(
+          Server.teams.remove_player(hunt.hunt_id, owls.id, owls.players[2].id)
+        )
       }
 
       // Di goes in both worlds. In one, a draft that no player sees has used up some random digits
@@ -203,7 +217,7 @@ test "neither a rival nor a player who left or was removed can tell a team's cod
         outsiders: [copy bo, copy cy, copy di],
         () => going.send(),
         () => {
-          _ = hunt.olga.send(Server.hunts.create(spring))
+          _ = hunt.organizer.send(Server.hunts.create(spring))
           going.send()
         },
       )
@@ -220,11 +234,11 @@ test "not even an admin can tell that someone has a draft" with scenarios {
   set_time_limit(10m)
   two_worlds.run(play, worlds => {
     (hunt, admin) = (draft_hunt(), signed_in("admin"))
-    hunt.olga.send(Server.notes.announce(hunt.hunt_id, "Coming soon"))
+    hunt.organizer.send(Server.notes.announce(hunt.hunt_id, "Coming soon"))
     _ = worlds.secretly(
-      owner: hunt.olga,
+      owner: hunt.organizer,
       outsiders: [copy admin],
-      () => hunt.olga.post_call(Server.hunts.delete_draft(hunt.hunt_id)),
+      () => hunt.organizer.post_call(Server.hunts.delete_draft(hunt.hunt_id)),
     )
     snoop(hunt, admin)
   })
@@ -234,14 +248,15 @@ test "a hunt's last organizer can't tell what its new one writes" with scenarios
   set_time_limit(10m)
   two_worlds.run(play, worlds => {
     ((hunt, _, _), (pat, _)) = (running_hunt(), invited("pat", :organizer))
-    _ = hunt.hand_over(hunt.olga, to: "pat")
-    _ = worlds.secretly(owner: pat, outsiders: [copy hunt.olga], () => {
+    olga = hunt.organizer
+    _ = hunt.hand_over(olga, to: "pat")
+    _ = worlds.secretly(owner: pat, outsiders: [copy olga], () => {
       pat.send(Server.repair.accept(hunt.hunt_id, hunt.id("Bell"), "ding"))
       pat.send(Server.pictures.set(hunt.hunt_id, hunt.id("Bell"), png()))
       pat.post_call(Server.notes.add_hint(hunt.hunt_id, hunt.id("Bell"), "It rings."))
     })
 
-    snoop(hunt, hunt.olga)
+    snoop(hunt, olga)
   })
 }
 

@@ -83,7 +83,7 @@ test "accents count, in Greek capitals too, and the page says so wherever it say
     advice = "Capitals, spaces and punctuation don't matter, but accents do."
     expect hunt.tab(ann).is_visible(advice)
     expect hunt.tab(ann, "/clues/{hunt.id("Street")}").is_visible(advice)
-    expect hunt.tab(hunt.olga, "/trail/new").is_visible("Put one on each line. {advice}")
+    expect hunt.tab(hunt.organizer, "/trail/new").is_visible("Put one on each line. {advice}")
     expect hunt.guess(ann, "Street", "ΟΔΟΣ") is :wrong
     expect hunt.guess(ann, "Street", "ΟΔΌΣ") is :right
   })
@@ -106,7 +106,7 @@ test "a team is told that a clue was reworded only if it had already opened it" 
     (hunt, ann, _) = running_hunt()
     was = hunt.written("Bell").form
     rewording = Edit.of(was, ClueForm { ..was, text: "Ding?" })
-    _ = hunt.olga.send(Server.writing.update(hunt.hunt_id, hunt.id("Bell"), rewording))
+    _ = hunt.organizer.send(Server.writing.update(hunt.hunt_id, hunt.id("Bell"), rewording))
     tab = hunt.tab(ann, "/clues/{hunt.id("Bell")}")
     expect tab.is_visible("Ding?")
       and tab.has_text(css(".riddle"), "The organizer changed this clue")
@@ -118,7 +118,7 @@ test "a team's map has only what it has opened, and the organizer's has everythi
   play(() => {
     (hunt, ann, _) = running_hunt()
     _ = (hunt.guess(ann, "Anchor", "harbor"), hunt.guess(ann, "Candle", "wick"))
-    (anns, olgas) = (hunt.tab(ann, "/clues"), hunt.tab(hunt.olga, "/trail"))
+    (anns, olgas) = (hunt.tab(ann, "/clues"), hunt.tab(hunt.organizer, "/trail"))
     expect anns.texts(css(".stop-title")) == ["Anchor", "Bell", "Candle", "Vault"]
     expect anns.texts(css(".stop-note")) == ["Solved", "To solve", "Solved", "To solve"]
     expect anns.count(css(".way")) == 3 and anns.count(css(".way.walked")) == 2

@@ -27,7 +27,7 @@ fn Scene.condition(self, title: Str) -> Condition {
 
 // Opens New clue, and fills in all but the condition.
 fn Scene.new_garden(self) -> BrowserTab {
-  tab = @tab(@olga, "/trail/new")
+  tab = @tab(@organizer, "/trail/new")
   tab.type("Title", "Garden")
   tab.type("Clue", "What grows here?")
   tab.type("Accepted answers", "rose")
@@ -179,7 +179,7 @@ test "the editor warns that saving can open the clue, once the hunt has begun" {
   play(() => {
     hunt = draft_hunt()
     expect not hunt.editor("Summit").screen().contains("at once")
-    hunt.olga.send(Server.schedule.publish(hunt.hunt_id, Seen.of(spring)))
+    hunt.organizer.send(Server.schedule.publish(hunt.hunt_id, Seen.of(spring)))
     expect not hunt.editor("Summit").screen().contains("at once")
 
     warning = "The hunt has begun, so saving can open this clue at once"
@@ -276,14 +276,15 @@ fn Sitting.check_the_number(self) {
 
 fn Sitting.save(edit self) {
   (hunt_id, shown, typed) = (copy @hunt.hunt_id, shown_condition(@tab), @tab.value(box))
-  (before, is_new) = (@hunt.olga.send(Server.writing.list(hunt_id)), not @hunt.clue_ids.has(@title))
+  (before, is_new) =
+    (@hunt.organizer.send(Server.writing.list(hunt_id)), not @hunt.clue_ids.has(@title))
   match @rng.below(2) {
     0 => @tab.press_in("Title", "enter")
     else => @tab.click(if is_new { "Add clue" } else { "Save" })
   }
 
   if shown is none {
-    expect @hunt.olga.send(Server.writing.list(hunt_id)) == before
+    expect @hunt.organizer.send(Server.writing.list(hunt_id)) == before
     expect is_refused_at_the_box(@tab) and @tab.value(box) == typed
     return
   }

@@ -70,7 +70,7 @@ test "a locked clue can't be read or guessed at, and looks like one that isn't t
 test "only a team's players read clues or guess" {
   play(() => {
     (hunt, _, _) = running_hunt()
-    for outsider in [joined("mal"), copy hunt.olga] {
+    for outsider in [joined("mal"), copy hunt.organizer] {
       expect hunt.open_titles(outsider) fails e and e.kind is :forbidden
       expect hunt.clue(outsider, "Bell") fails e and e.kind is :forbidden
       expect hunt.guess(outsider, "Bell", "ring") fails e and e.kind is :forbidden
@@ -103,7 +103,7 @@ test "a guess with a character that Unicode hasn't assigned isn't saved, and use
     }
 
     expect hunt.clue(ann, "Candle").attempts.size == 9
-    expect hunt.olga.send(Server.review.list(hunt.hunt_id, :waiting, Query {})).total == 9
+    expect hunt.organizer.send(Server.review.list(hunt.hunt_id, :waiting, Query {})).total == 9
     expect hunt.guess(ann, "Candle", "Wick!\u{1f56f}") is :right
     expect hunt.guess(ann, "Candle", "oak\u{378}") is :already_solved
   })
@@ -226,7 +226,7 @@ test "a refused guess stays in the box, and earns nothing in a repair until it's
     wait(first + 1h - Clock.now())
     hunt.accept("Candle", "flame")
     expect hunt.table() == ["1 Foxes 1", "2 Owls 1"]
-    standings = hunt.olga.send(Server.standings.list(hunt.hunt_id))
+    standings = hunt.organizer.send(Server.standings.list(hunt.hunt_id))
     expect standings.map(it => (it.solves[0] - first).seconds()) == [180, 300]
   })
 }

@@ -32,7 +32,7 @@ const organized = "You've organized this hunt, so you can't play in it."
 // Foxes.
 fn olgas_hunt() -> (Scene, TestClient, TestClient, TestClient) {
   (hunt, ann, _, cy) = march_hunt()
-  hunt.olga.send(Server.pictures.set(hunt.hunt_id, hunt.id("Candle"), png()))
+  hunt.organizer.send(Server.pictures.set(hunt.hunt_id, hunt.id("Candle"), png()))
   (hunt, invited("pat", :organizer).0, ann, cy)
 }
 
@@ -43,6 +43,7 @@ fn organizer_of(hunt: Scene, viewer: TestClient) -> Text {
 test "only the present organizer hands a hunt over, even once their role is lowered" {
   play(() => {
     (hunt, pat, ann, _) = olgas_hunt()
+    olga = hunt.organizer
     ((ada, _), _) = (invited("ada", :admin), invited("quinn", :organizer))
     for other in [copy ada, pat, copy ann] {
       expect hunt.hand_over(other, to: "quinn") fails e and e.message == not_the_organizer
@@ -50,9 +51,9 @@ test "only the present organizer hands a hunt over, even once their role is lowe
 
     expect hunt.hand_over(ada, to: "ada") fails e and e.message == not_the_organizer
     ada.send(Server.people.set_role(id_of(ada, "olga"), :player))
-    expect hunt.hand_over(hunt.olga, to: "olga") fails e and e.message == own_address
-    expect hunt.hand_over(hunt.olga, to: "ada") == "ada"
-    expect hunt.hand_over(hunt.olga, to: "quinn") fails e and e.message == not_the_organizer
+    expect hunt.hand_over(olga, to: "olga") fails e and e.message == own_address
+    expect hunt.hand_over(olga, to: "ada") == "ada"
+    expect hunt.hand_over(olga, to: "quinn") fails e and e.message == not_the_organizer
     expect hunt.hand_over(ada, to: "olga") fails e and e.message == not_a_colleague
     expect organizer_of(hunt, ann) == "ada"
 
@@ -64,6 +65,7 @@ test "only the present organizer hands a hunt over, even once their role is lowe
 test "an address is matched just as it is when signing in" {
   play(() => {
     (hunt, (pat, _)) = (draft_hunt(), invited("pat", :organizer))
+    olga = hunt.organizer
     for (email, is_pats) in [
       (" Pat@Example.com ", true),
       ("\tPAT@EXAMPLE.COM\r\n", true),
@@ -74,7 +76,7 @@ test "an address is matched just as it is when signing in" {
       ("", false),
     ] {
       signing_in = anonymous().post_call(Server.account.sign_in(email, "a-password"))
-      giving = hunt.olga.post_call(Server.handover.give(hunt.hunt_id, email))
+      giving = olga.post_call(Server.handover.give(hunt.hunt_id, email))
       expect (signing_in.status() == 200, giving.status() == 200) == (is_pats, is_pats)
       if is_pats {
         _ = hunt.hand_over(pat, to: "olga")
@@ -84,25 +86,25 @@ test "an address is matched just as it is when signing in" {
     }
 
     // The first admin's address came from a setting, and wasn't confirmed by mail.
-    expect hunt.hand_over(hunt.olga, to: "admin") == "Admin"
+    expect hunt.hand_over(olga, to: "admin") == "Admin"
   })
 }
 
 test "a hunt isn't handed to a colleague who is on one of its teams, until they're off it" {
   play(() => {
     (hunt, pat, _, _) = olgas_hunt()
+    olga = hunt.organizer
     pat.send(Server.teams.join(hunt.hunt_id, hunt.code("Foxes")))
     foxes = hunt.team("Foxes")
-    expect hunt.hand_over(hunt.olga, to: "pat") fails e and e.message == playing
-    expect hunt.hand_over(hunt.olga, to: "ann") fails e and e.message == not_a_colleague
+    expect hunt.hand_over(olga, to: "pat") fails e and e.message == playing
+    expect hunt.hand_over(olga, to: "ann") fails e and e.message == not_a_colleague
     expect hunt.team("Foxes") == foxes
 
     pat.send(Server.teams.leave(hunt.hunt_id, foxes.id))
-    expect hunt.hand_over(hunt.olga, to: "pat") == "pat"
+    expect hunt.hand_over(olga, to: "pat") == "pat"
     expect pat.send(Server.teams.create(hunt.hunt_id, "Elks")) fails e
       and e.message == "You can't play in your own hunt."
-    expect hunt.olga.send(Server.teams.create(hunt.hunt_id, "Elks")) fails e
-      and e.message == organized
+    expect olga.send(Server.teams.create(hunt.hunt_id, "Elks")) fails e and e.message == organized
     invited("quinn", :organizer).0.send(Server.teams.create(hunt.hunt_id, "Elks"))
     expect hunt.hand_over(pat, to: "quinn") fails e and e.message == playing
   })
@@ -111,8 +113,9 @@ test "a hunt isn't handed to a colleague who is on one of its teams, until they'
 test "of a handover and its colleague's joining a team that race, just one is taken" {
   play(() => {
     (hunt, pat, ann, _) = olgas_hunt()
+    olga = hunt.organizer
     racers = [
-      hunt.olga.new_call(Server.handover.give(hunt.hunt_id, "pat@example.com")),
+      olga.new_call(Server.handover.give(hunt.hunt_id, "pat@example.com")),
       pat.new_call(Server.teams.join(hunt.hunt_id, hunt.code("Foxes"))),
     ]
     replies = simulate(only: [], () => tasks.map_index(2, i => racers[i].send()))
@@ -128,10 +131,11 @@ test "of a handover and its colleague's joining a team that race, just one is ta
 test "an organizer can't slip onto a team while her handover is on its way" {
   play(() => {
     (hunt, _, ann, _) = olgas_hunt()
+    olga = hunt.organizer
     racers = [
-      hunt.olga.new_call(Server.handover.give(hunt.hunt_id, "pat@example.com")),
-      hunt.olga.new_call(Server.teams.join(hunt.hunt_id, hunt.code("Foxes"))),
-      hunt.olga.new_call(Server.teams.create(hunt.hunt_id, "Ringers")),
+      olga.new_call(Server.handover.give(hunt.hunt_id, "pat@example.com")),
+      olga.new_call(Server.teams.join(hunt.hunt_id, hunt.code("Foxes"))),
+      olga.new_call(Server.teams.create(hunt.hunt_id, "Ringers")),
     ]
     replies = simulate(only: [], () => tasks.map_index(3, i => racers[i].send()))
     expect replies.map(it => it.status()) == [200, 403, 403] and organizer_of(hunt, ann) == "pat"
@@ -141,10 +145,10 @@ test "an organizer can't slip onto a team while her handover is on its way" {
 test "of two handovers that race, just one is taken" {
   play(() => {
     (hunt, pat, ann, _) = olgas_hunt()
+    olga = hunt.organizer
     (names, colleagues) = (["pat", "quinn"], [pat, invited("quinn", :organizer).0])
-    racers = names.map(
-      name => hunt.olga.new_call(Server.handover.give(hunt.hunt_id, "{name}@example.com"))
-    )
+    racers =
+      names.map(name => olga.new_call(Server.handover.give(hunt.hunt_id, "{name}@example.com")))
     replies = simulate(only: [], () => tasks.map_index(2, i => racers[i].send()))
     (winner, loser) = if replies[0].status() == 200 { (0, 1) } else { (1, 0) }
     expect replies[winner].status() == 200 and replies[loser].contains(not_the_organizer)
@@ -157,11 +161,12 @@ test "of two handovers that race, just one is taken" {
 test "a hunt that has ended stays so, and its new organizer can repair it" {
   play(() => {
     (hunt, pat, _, cy) = olgas_hunt()
+    olga = hunt.organizer
     _ = hunt.guess(cy, "Candle", "fire")
     sent_at = hunt.clue(cy, "Candle").attempts[0].sent_at
     wait(1h)
     hunt.end()
-    _ = hunt.hand_over(hunt.olga, to: "pat")
+    _ = hunt.hand_over(olga, to: "pat")
     expect cy.send(Server.hunts.one(hunt.hunt_id)).phase is :ended
     pat.send(Server.repair.accept(hunt.hunt_id, hunt.id("Candle"), "fire"))
     expect hunt.table() == ["1 Foxes 1", "2 Owls 0"]
@@ -172,12 +177,13 @@ test "a hunt that has ended stays so, and its new organizer can repair it" {
 test "the new organizer can replace or delete what the last one uploaded, once she has left" {
   play(() => {
     (hunt, (pat, _), admin) = (draft_hunt(), invited("pat", :organizer), signed_in("admin"))
+    olga = hunt.organizer
     (hunt_id, bell) = (hunt.hunt_id, hunt.id("Bell"))
     for title in ["Bell", "Candle"] {
-      hunt.olga.send(Server.pictures.set(hunt_id, hunt.id(title), png()))
+      olga.send(Server.pictures.set(hunt_id, hunt.id(title), png()))
     }
 
-    _ = hunt.hand_over(hunt.olga, to: "pat")
+    _ = hunt.hand_over(olga, to: "pat")
     admin.send(Server.people.set_disabled(id_of(admin, "olga"), true))
     expect pat.get("/pictures/{hunt_id}/{bell}").status() == 200
     pat.send(Server.pictures.set(hunt_id, bell, png()))
@@ -198,7 +204,7 @@ fn is_barred(hunt: Scene, person: TestClient, code: Str) -> Bool {
 test "nobody who has organized a hunt can play in it, however many handovers follow" {
   play(() => {
     (hunt, _, _) = candle_hunt()
-    (olga, code) = (hunt.olga, hunt.code("Owls"))
+    (olga, code) = (hunt.organizer, hunt.code("Owls"))
     ((pat, _), (quinn, _)) = (invited("pat", :organizer), invited("quinn", :organizer))
     _ = (hunt.hand_over(olga, to: "pat"), hunt.hand_over(pat, to: "quinn"))
     restart()
@@ -226,13 +232,13 @@ test "nobody who has organized a hunt can play in it, however many handovers fol
 test "nor can someone who only organized it as a draft" {
   play(() => {
     (hunt, (pat, _)) = (draft_hunt(), invited("pat", :organizer))
-    _ = hunt.hand_over(hunt.olga, to: "pat")
-    expect hunt.olga.send(Server.teams.create(hunt.hunt_id, "Ringers")) fails e
-      and e.kind is :not_found
+    olga = hunt.organizer
+    _ = hunt.hand_over(olga, to: "pat")
+    expect olga.send(Server.teams.create(hunt.hunt_id, "Ringers")) fails e and e.kind is :not_found
 
     pat.send(Server.schedule.publish(hunt.hunt_id, Seen.of(spring)))
     _ = hunt.captain("ann", "Owls")
-    expect is_barred(hunt, hunt.olga, Scene { ..hunt, olga: pat }.code("Owls"))
+    expect is_barred(hunt, olga, Scene { ..hunt, organizer: pat }.code("Owls"))
   })
 }
 
@@ -249,19 +255,18 @@ fn hand_over_by_form(settings: BrowserTab, email: Str) {
 test "the new organizer finds the hunt as it was, and carries on with it" {
   play(() => {
     (hunt, pat, ann, cy) = olgas_hunt()
+    olga = hunt.organizer
     (hunt_id, candle) = (hunt.hunt_id, hunt.id("Candle"))
     _ = hunt.guess(ann, "Candle", "flame")
     _ = hunt.ask(ann, "Candle")
     _ = (hunt.guess(cy, "Candle", "wax"), hunt.guess(cy, "Map", "north"))
-    hunt.olga.send(Server.review.move_to(hunt_id, :dismissed, [
-      Pick { clue_id: candle, text: "wax" },
-    ]))
-    before = all_that_is_kept(hunt, hunt.olga)
+    olga.send(Server.review.move_to(hunt_id, :dismissed, [Pick { clue_id: candle, text: "wax" }]))
+    before = all_that_is_kept(hunt, olga)
 
-    olga = hunt.tab(hunt.olga, "/settings")
-    hand_over_by_form(olga, " Pat@Example.com ")
-    expect olga.address() == "/hunts/{hunt_id}"
-      and olga.is_visible("pat now organizes {march.title}.")
+    olgas = hunt.tab(olga, "/settings")
+    hand_over_by_form(olgas, " Pat@Example.com ")
+    expect olgas.address() == "/hunts/{hunt_id}"
+      and olgas.is_visible("pat now organizes {march.title}.")
     expect all_that_is_kept(hunt, pat) == before and hunt.table() == ["1 Foxes 1", "2 Owls 0"]
     if each(false, true) { restart() }
 
@@ -311,7 +316,7 @@ fn all_that_is_kept(hunt: Scene, organizer: TestClient) -> (Details, List<Text>)
 test "the last organizer loses the screens and the calls, even in an open tab" {
   play(() => {
     (hunt, pat, ann, _) = olgas_hunt()
-    (olga, hunt_id, candle) = (hunt.olga, hunt.hunt_id, hunt.id("Candle"))
+    (olga, hunt_id, candle) = (hunt.organizer, hunt.hunt_id, hunt.id("Candle"))
     (owls, form) = (hunt.team("Owls"), hunt.written("Candle").form)
     _ = hunt.guess(ann, "Candle", "flame")
     id = hunt.ask(ann, "Candle", "Is it hot?")
@@ -349,26 +354,27 @@ test "the last organizer loses the screens and the calls, even in an open tab" {
 test "a refusal says why and leaves the address, and canceling does nothing" {
   play(() => {
     (hunt, _, ann, _) = olgas_hunt()
+    olga = hunt.organizer
     ((ada, _), (_, quinn_id), _) =
       (invited("ada", :admin), invited("quinn", :organizer), joined("di"))
     ada.send(Server.people.set_disabled(quinn_id, true))
     ada.send(Server.people.invite("rae", "rae@example.com", :organizer))
-    (olga, before) = (hunt.tab(hunt.olga, "/settings"), all_that_is_kept(hunt, hunt.olga))
+    (olgas, before) = (hunt.tab(olga, "/settings"), all_that_is_kept(hunt, olga))
     for name in ["nobody", "quinn", "olga", "rae", "di"] {
-      hand_over_by_form(olga, "{name}@example.com")
-      expect olga.is_visible(if name == "olga" { own_address } else { not_a_colleague })
-      expect olga.value(email_box) == "{name}@example.com"
+      hand_over_by_form(olgas, "{name}@example.com")
+      expect olgas.is_visible(if name == "olga" { own_address } else { not_a_colleague })
+      expect olgas.value(email_box) == "{name}@example.com"
     }
 
-    olga.type(email_box, "pat@example.com")
-    olga.click("Hand over")
-    expect olga.has_text(css("dialog"), "You can't take it back yourself.")
-    expect olga.has_text(css("dialog"), "Neither of you can play in this hunt afterward.")
-    olga.click("Cancel")
-    expect organizer_of(hunt, ann) == "olga" and all_that_is_kept(hunt, hunt.olga) == before
+    olgas.type(email_box, "pat@example.com")
+    olgas.click("Hand over")
+    expect olgas.has_text(css("dialog"), "You can't take it back yourself.")
+    expect olgas.has_text(css("dialog"), "Neither of you can play in this hunt afterward.")
+    olgas.click("Cancel")
+    expect organizer_of(hunt, ann) == "olga" and all_that_is_kept(hunt, olga) == before
 
     ada.send(Server.people.set_disabled(quinn_id, false))
-    hand_over_by_form(olga, "quinn@example.com")
+    hand_over_by_form(olgas, "quinn@example.com")
     expect organizer_of(hunt, ann) == "quinn"
   })
 }
@@ -376,10 +382,11 @@ test "a refusal says why and leaves the address, and canceling does nothing" {
 test "a draft goes with its organizer, and a published hunt still begins on time" {
   play(() => {
     (hunt, (pat, _), _) = (draft_hunt(), invited("pat", :organizer), invited("quinn", :organizer))
-    olga = hunt.tab(hunt.olga, "/settings")
-    hand_over_by_form(olga, "pat@example.com")
-    expect olga.address() == "/" and olga.has_text(css(".empty"), "no hunts yet")
-    expect hunt.tab(hunt.olga).is_visible("There's no such hunt.")
+    olga = hunt.organizer
+    olgas = hunt.tab(olga, "/settings")
+    hand_over_by_form(olgas, "pat@example.com")
+    expect olgas.address() == "/" and olgas.has_text(css(".empty"), "no hunts yet")
+    expect hunt.tab(olga).is_visible("There's no such hunt.")
 
     details = Details { ..spring, starts: monday + 1h }
     _ = pat.send(Server.hunts.update(hunt.hunt_id, Edit.of(spring, details)))
@@ -397,27 +404,29 @@ test "a draft goes with its organizer, and a published hunt still begins on time
 test "a handover whose reply is lost is still reported as taken" {
   play(() => {
     hunt = if each(true, false) { draft_hunt() } else { published_hunt() }
+    olga = hunt.organizer
     (pat, _) = invited("pat", :organizer)
-    olga = hunt.tab(hunt.olga, "/settings")
-    olga.type(email_box, "pat@example.com")
-    olga.click("Hand over")
-    olga.set_network(:lost_reply(1))
-    olga.click("Hand it over")
-    expect becomes_true(10s, () => olga.is_visible("pat now organizes Spring Hunt."))
-    expect not olga.address().ends_with("/settings") and organizer_of(hunt, pat) == "pat"
+    olgas = hunt.tab(olga, "/settings")
+    olgas.type(email_box, "pat@example.com")
+    olgas.click("Hand over")
+    olgas.set_network(:lost_reply(1))
+    olgas.click("Hand it over")
+    expect becomes_true(10s, () => olgas.is_visible("pat now organizes Spring Hunt."))
+    expect not olgas.address().ends_with("/settings") and organizer_of(hunt, pat) == "pat"
   })
 }
 
 test "a handover that another overtakes on its way says why it's refused" {
   play(() => {
     (hunt, _, ann, _) = olgas_hunt()
+    olga = hunt.organizer
     _ = invited("quinn", :organizer)
-    olga = hunt.tab(hunt.olga, "/settings")
-    olga.set_network(:late_request(5s))
-    hand_over_by_form(olga, "quinn@example.com")
-    _ = hunt.hand_over(hunt.olga, to: "pat")
-    olga.set_network(:ok)
+    olgas = hunt.tab(olga, "/settings")
+    olgas.set_network(:late_request(5s))
+    hand_over_by_form(olgas, "quinn@example.com")
+    _ = hunt.hand_over(olga, to: "pat")
+    olgas.set_network(:ok)
     wait(7s)
-    expect olga.screen().contains(not_the_organizer) and organizer_of(hunt, ann) == "pat"
+    expect olgas.screen().contains(not_the_organizer) and organizer_of(hunt, ann) == "pat"
   })
 }

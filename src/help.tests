@@ -68,7 +68,7 @@ test "a question needs a clue that's open and unsolved, and a hunt that's under 
     expect replies.all(it => it.status() == 404 and it.body == replies[0].body)
     _ = hunt.guess(ann, "Map", "north")
     expect hunt.ask(ann, "Map") fails e and e.message == "Your team has already solved this clue."
-    expect hunt.ask(hunt.olga, "Candle") fails e and e.kind is :forbidden
+    expect hunt.ask(hunt.organizer, "Candle") fails e and e.kind is :forbidden
 
     hunt.end()
     expect hunt.ask(cy, "Candle") fails e
@@ -144,16 +144,16 @@ test "a request belongs to its team, which nobody leaves and which stays" {
     expect not bo.send(Server.teams.list(hunt_id))[0].may_leave
     expect bo.send(Server.teams.leave(hunt_id, owls.id)) fails e
       and e.message == "Your team has asked for help, so only the organizer can take you off it."
-    hunt.olga.send(Server.teams.remove_player(hunt_id, owls.id, owls.players[1].id))
+    hunt.organizer.send(Server.teams.remove_player(hunt_id, owls.id, owls.players[1].id))
     expect hunt.help(bo, "Candle") fails e and e.kind is :forbidden
     expect hunt.help(hunt.teammate("di", "Owls"), "Candle").requests[0].question == "Is it wax?"
 
     for player in hunt.team("Owls").players {
-      hunt.olga.send(Server.teams.remove_player(hunt_id, owls.id, player.id))
+      hunt.organizer.send(Server.teams.remove_player(hunt_id, owls.id, player.id))
     }
 
     expect hunt.team("Owls").players.is_empty()
-    waiting = hunt.olga.send(Server.help_desk.list(hunt_id, :waiting, 1)).cases
+    waiting = hunt.organizer.send(Server.help_desk.list(hunt_id, :waiting, 1)).cases
     expect waiting.map(it => (it.team, it.request.question)) == [("Owls", "Is it wax?")]
     expect fates(hunt, hunt.teammate("ed", "Owls"), "Candle") == [:waiting]
 
@@ -170,7 +170,7 @@ test "a new number applies to all the weeks so far, unless a team has used more"
     (hunt, ann, _, cy) = march_hunt()
     skip_to(noon_on(9))
     for _ in 0..3 { hunt.reply("Owls", "Candle", hunt.ask(ann, "Candle")) }
-    olga = hunt.tab(hunt.olga, "/settings")
+    olga = hunt.tab(hunt.organizer, "/settings")
     olga.type("Help requests a week", "1")
     olga.click("Save")
     expect olga.is_visible("A team has already used more requests than that would allow.")

@@ -35,7 +35,7 @@ test "neither a rival nor another admin can read, answer or withdraw a request" 
     (hunt_id, owls, candle) = (hunt.hunt_id, hunt.team("Owls").id, hunt.id("Candle"))
     ids = [hunt.ask(ann, "Candle"), "no-such-request"]
     admin = signed_in("admin")
-    for other in [copy cy, copy admin, copy hunt.olga] {
+    for other in [copy cy, copy admin, copy hunt.organizer] {
       replies = ids.map(id => other.post_call(Server.help.withdraw(hunt_id, candle, id)))
       expect replies.all(it => it.status() >= 400 and it.body == replies[0].body)
     }
@@ -105,7 +105,7 @@ test "of a reply and a withdrawal that race, just one is taken" {
     (hunt_id, owls, candle) = (hunt.hunt_id, hunt.team("Owls").id, hunt.id("Candle"))
     id = hunt.ask(ann, "Candle")
     racers = [
-      hunt.olga.new_call(Server.help_desk.reply(hunt_id, owls, candle, id, "No.", false)),
+      hunt.organizer.new_call(Server.help_desk.reply(hunt_id, owls, candle, id, "No.", false)),
       bo.new_call(Server.help.withdraw(hunt_id, candle, id)),
     ]
     replies = simulate(only: [], () => tasks.map_index(2, i => racers[i].send()))
@@ -126,7 +126,7 @@ test "the organizer sees a question with what's needed to answer it, and replies
     (hunt, ann, bo, cy) = march_hunt()
     _ = (hunt.guess(bo, "Candle", "wax"), hunt.guess(cy, "Candle", "flame"))
     _ = hunt.guess(bo, "Map", "south")
-    (olga, cys) = (hunt.tab(hunt.olga), hunt.tab(cy, "/clues/{hunt.id("Candle")}"))
+    (olga, cys) = (hunt.tab(hunt.organizer), hunt.tab(cy, "/clues/{hunt.id("Candle")}"))
     unchanged = cys.screen()
     expect olga.count(css(waiting_badge)) == 0
     _ = hunt.ask(ann, "Candle", "Is it part of the candle?")
@@ -164,7 +164,7 @@ test "the waiting requests come oldest first, ten to a page, and a closed one is
     }
 
     _ = hunt.guess(ann, "Map", "north")
-    olga = hunt.tab(hunt.olga, "/help")
+    olga = hunt.tab(hunt.organizer, "/help")
     expect olga.texts(css(waiting_badge)) == ["11 waiting"]
     expect olga.texts(css(".question")).join(",")
       == "Map 0,Map 2,Map 3,Map 4,Map 5,Candle 0,Candle 1,Candle 2,Candle 3,Candle 4"
@@ -190,7 +190,7 @@ test "a long list of guesses shows the latest 20, and the rest on request" {
     }
 
     _ = hunt.ask(ann, "Candle")
-    (olga, guesses) = (hunt.tab(hunt.olga, "/help"), css(".attempts .phrase"))
+    (olga, guesses) = (hunt.tab(hunt.organizer, "/help"), css(".attempts .phrase"))
     expect olga.texts(guesses) == List.filled_by(20, at => "{21 - at}")
     olga.click("Show all 21 guesses")
     expect olga.texts(guesses) == List.filled_by(21, at => "{21 - at}")
@@ -201,7 +201,7 @@ test "the organizer is told why, if a request goes while the reply is on its way
   play(() => {
     (hunt, ann, _, _) = march_hunt()
     id = hunt.ask(ann, "Candle")
-    olga = hunt.tab(hunt.olga, "/help")
+    olga = hunt.tab(hunt.organizer, "/help")
     olga.type("Reply to Owls at Candle", "Look inside it.")
     olga.set_network(:late_request(5s))
     olga.click("Send reply")

@@ -46,7 +46,7 @@ test "an organizer deletes their draft" {
     hunt = draft_hunt()
     expect signed_in("admin").send(Server.hunts.delete_draft(hunt.hunt_id)) fails e
       and e.kind is :not_found
-    tab = hunt.tab(hunt.olga, "/settings")
+    tab = hunt.tab(hunt.organizer, "/settings")
     tab.click("Delete this draft")
     tab.click("Delete it")
     expect tab.has_text(css(".empty"), "no hunts yet")
@@ -56,7 +56,7 @@ test "an organizer deletes their draft" {
 test "a published hunt can't be deleted, and only its organizer can edit it" {
   play(() => {
     (hunt, ann) = (published_hunt(), joined("ann"))
-    expect hunt.olga.send(Server.hunts.delete_draft(hunt.hunt_id)) fails e
+    expect hunt.organizer.send(Server.hunts.delete_draft(hunt.hunt_id)) fails e
       and e.message.contains("can't be deleted")
     expect ann.send(Server.hunts.update(hunt.hunt_id, Edit.of(spring, spring))) fails e
       and e.kind is :forbidden

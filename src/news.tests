@@ -10,12 +10,12 @@ with scenarios, test_tabs
 test "a team's news has its own solves and repairs, and hints on what it has opened" {
   play(() => {
     (hunt, ann, bo) = running_hunt()
-    hunt.olga.send(Server.notes.announce(hunt.hunt_id, "Good luck!"))
-    hunt.olga.send(Server.notes.add_hint(hunt.hunt_id, hunt.id("Vault"), "It glitters."))
+    hunt.organizer.send(Server.notes.announce(hunt.hunt_id, "Good luck!"))
+    hunt.organizer.send(Server.notes.add_hint(hunt.hunt_id, hunt.id("Vault"), "It glitters."))
     _ = (hunt.guess(ann, "Candle", "Flame"), hunt.guess(ann, "Anchor", "harbor"))
     wait(2h)
     hunt.accept("Candle", "flame")
-    hunt.olga.send(Server.notes.add_hint(hunt.hunt_id, hunt.id("Vault"), "It's Au."))
+    hunt.organizer.send(Server.notes.add_hint(hunt.hunt_id, hunt.id("Vault"), "It's Au."))
 
     news = hunt.tab(ann, "/clues").texts(css(".news p"))
     expect news[0] == "Vault: There's a new hint. It's Au."
@@ -50,8 +50,8 @@ test "a player can't post or remove either" {
   play(() => {
     (hunt, ann, _) = running_hunt()
     (hunt_id, bell) = (hunt.hunt_id, hunt.id("Bell"))
-    hunt.olga.send(Server.notes.announce(hunt_id, "Hello"))
-    hunt.olga.send(Server.notes.add_hint(hunt_id, bell, "Ding"))
+    hunt.organizer.send(Server.notes.announce(hunt_id, "Hello"))
+    hunt.organizer.send(Server.notes.add_hint(hunt_id, bell, "Ding"))
     for call in [
       Server.notes.announce(hunt_id, "We win"),
       Server.notes.add_hint(hunt_id, bell, "Give up"),

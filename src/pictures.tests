@@ -10,10 +10,10 @@ with scenarios, test_tabs
 test "a picture is only sent to those who may read its clue, and without its name" {
   play(() => {
     (hunt, ann, bo) = running_hunt()
-    hunt.olga.send(Server.pictures.set(hunt.hunt_id, hunt.id("Vault"), png()))
+    hunt.organizer.send(Server.pictures.set(hunt.hunt_id, hunt.id("Vault"), png()))
     _ = (hunt.guess(ann, "Anchor", "harbor"), hunt.guess(ann, "Candle", "wick"))
     address = "/pictures/{hunt.hunt_id}/{hunt.id("Vault")}"
-    people = [copy hunt.olga, copy ann, bo, joined("mal"), anonymous()]
+    people = [copy hunt.organizer, copy ann, bo, joined("mal"), anonymous()]
     expect people.map(person => Int(person.get(address).status())) == [200, 200, 404, 403, 401]
     expect not ann.get(address).header("content-disposition").contains("gold")
   })
@@ -27,7 +27,7 @@ test "only the organizer sets or removes one, and it has to be a picture" {
     expect ann.send(Server.pictures.remove(hunt_id, bell)) fails e and e.kind is :forbidden
     var script = png()
     script.bytes = "<script>".bytes
-    expect hunt.olga.send(Server.pictures.set(hunt_id, bell, script)) fails e
+    expect hunt.organizer.send(Server.pictures.set(hunt_id, bell, script)) fails e
       and e.message.starts_with("Choose a PNG")
   })
 }

@@ -24,7 +24,7 @@ const turn_time = 1h * model.hours_a_turn
 
 type Game {
   hunt: Scene,
-  colleague: TestClient,  // A handover swaps them with `hunt.olga`.
+  colleague: TestClient,  // A handover swaps them with `hunt.organizer`.
   players: List<TestClient>,
   began: Moment,
   rng: Rng,
@@ -59,7 +59,7 @@ test "the verdicts, boards, standings, previews and help match the model at ever
 fn Game.turn_at(self, time: Moment) -> Int { (time - @began).ms() / turn_time.ms() }
 
 fn Game.compare(self) {
-  rows = @hunt.olga.send(Server.standings.list(@hunt.hunt_id)).map(it => Row {
+  rows = @hunt.organizer.send(Server.standings.list(@hunt.hunt_id)).map(it => Row {
     rank: it.rank,
     team: it.team,
     solved: it.solved,
@@ -80,7 +80,7 @@ fn Game.compare(self) {
     if not cards.is_empty() { @compare_help(player, @model.teams[at], cards) }
   }
 
-  expect @hunt.olga.send(Server.help_desk.waiting_count(@hunt.hunt_id))
+  expect @hunt.organizer.send(Server.help_desk.waiting_count(@hunt.hunt_id))
     == @model.requests.count(it => it.status is :waiting)
 }
 
@@ -111,7 +111,7 @@ fn Game.take_a_turn(edit self) {
     }
     10..=12 => {
       withdrawing = Server.repair.withdraw(@hunt.hunt_id, @hunt.id(title), text)
-      expect is_taken(() => @hunt.olga.send(withdrawing)) == @model.withdraw(at, word)
+      expect is_taken(() => @hunt.organizer.send(withdrawing)) == @model.withdraw(at, word)
     }
     13 | 14 => @add_clue(word, text)
     15 | 16 => @move(at)
@@ -165,7 +165,7 @@ fn Game.outcome(self, player: TestClient, title: Str, text: Str) -> Outcome {
 // `compare` then checks that accepting did the same as it did in the model.
 fn Game.accept(edit self, at: Size, word: Str, text: Str) {
   (earlier, title) = (copy @model, copy @model.clues[at].title)
-  effects = @hunt.olga.send(Server.repair.preview(@hunt.hunt_id, @hunt.id(title), text))
+  effects = @hunt.organizer.send(Server.repair.preview(@hunt.hunt_id, @hunt.id(title), text))
   expect is_taken(() => @hunt.accept(title, text)) == @model.accept(at, word)
   foretold = effects.map(it => Change {
     team: it.team,
@@ -197,7 +197,7 @@ fn Game.move(edit self, at: Size) {
   moved_id = ids.remove(at)
   to = @rng.below(ids.size + 1)
   moving = Server.writing.move(@hunt.hunt_id, moved_id, ids.get(to))
-  expect is_taken(() => @hunt.olga.send(moving)) == @model.move(at, to)
+  expect is_taken(() => @hunt.organizer.send(moving)) == @model.move(at, to)
 }
 
 fn Game.add_team(edit self) {
@@ -209,9 +209,9 @@ fn Game.add_team(edit self) {
 }
 
 fn Game.reopen(edit self) {
-  was = @hunt.olga.send(Server.hunts.one(@hunt.hunt_id)).details
+  was = @hunt.organizer.send(Server.hunts.one(@hunt.hunt_id)).details
   change = Edit.of(was, Details { ..was, ends: spring.ends })
-  _ = @hunt.olga.send(Server.hunts.update(@hunt.hunt_id, change))
+  _ = @hunt.organizer.send(Server.hunts.update(@hunt.hunt_id, change))
   @model.has_ended = false
   @model.last_turn_under_way = @model.turn
 }
@@ -220,8 +220,8 @@ fn Game.hand_over(edit self) {
   to = ["olga", "pat", "ann"][@rng.below(3)]
   expect @hunt.hand_over(@colleague, to) fails e and e.kind is :forbidden
   is_welcome = @model.hand_over(to)
-  expect is_taken(() => { _ = @hunt.hand_over(@hunt.olga, to) }) == is_welcome
-  if is_welcome { @colleague = replace(edit @hunt.olga, copy @colleague) }
+  expect is_taken(() => { _ = @hunt.hand_over(@hunt.organizer, to) }) == is_welcome
+  if is_welcome { @colleague = replace(edit @hunt.organizer, copy @colleague) }
 }
 
 // Each turn ends with one of these.

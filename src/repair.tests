@@ -38,7 +38,7 @@ test "a preview says what accepting would do, and doesn't do it" {
     _ = (hunt.guess(bo, "Candle", "wick"), hunt.guess(ann, "Candle", "wick"))
     (anns, cys) =
       (hunt.clue(ann, "Candle").attempts[1].sent_at, hunt.clue(cy, "Candle").attempts[0].sent_at)
-    expect hunt.olga.send(Server.repair.preview(hunt.hunt_id, hunt.id("Candle"), "Flame")) == [
+    expect hunt.organizer.send(Server.repair.preview(hunt.hunt_id, hunt.id("Candle"), "Flame")) == [
       Effect { team: "Owls", gain: :earlier_time(anns), old_rank: 2, new_rank: 1 },
       Effect { team: "Elks", gain: :solve(cys), old_rank: none, new_rank: 2 },
       Effect { team: "Foxes", gain: :nothing, old_rank: 1, new_rank: 3 },
@@ -75,7 +75,7 @@ test "a clue can still be repaired after the hunt has ended" {
 test "an answer can be withdrawn unless a team has sent it, or it's the last" {
   play(() => {
     (hunt, ann, _) = running_hunt()
-    (olga, hunt_id, anchor) = (hunt.olga, hunt.hunt_id, hunt.id("Anchor"))
+    (olga, hunt_id, anchor) = (hunt.organizer, hunt.hunt_id, hunt.id("Anchor"))
     _ = hunt.guess(ann, "Anchor", "harbor")
     expect olga.send(Server.repair.withdraw(hunt_id, anchor, "harbor")) fails e
       and e.message.contains("given credit")
@@ -145,7 +145,7 @@ test "a repair gives back the requests that were asked after the new solve, and 
     }
 
     expect hunt.left(ann) == 1
-    olga = hunt.tab(hunt.olga, "/review")
+    olga = hunt.tab(hunt.organizer, "/review")
     olga.click("Accept flame for Candle")
     expect olga.texts(css(".effects strong, .effects small + small"))
       == ["Owls", "Gets 2 help requests back"]
@@ -176,7 +176,7 @@ test "so does one that only makes a solve earlier, but not twice, and not at ano
     _ = hunt.guess(cy, "Candle", "wick")
     expect hunt.left(cy) == 0
     for (text, given_back) in [("flame", 1), ("fire", 0)] {
-      effects = hunt.olga.send(Server.repair.preview(hunt.hunt_id, hunt.id("Candle"), text))
+      effects = hunt.organizer.send(Server.repair.preview(hunt.hunt_id, hunt.id("Candle"), text))
       expect effects.map(it => it.given_back) == [given_back]
       hunt.accept("Candle", text)
       expect hunt.left(cy) == 1

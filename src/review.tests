@@ -23,13 +23,14 @@ fn hunt_with_guesses() -> Scene {
 }
 
 fn listed(hunt: Scene, query: Query) -> List<Text> {
-  hunt.olga.send(Server.review.list(hunt.hunt_id, :waiting, query)).rows.map(it => Text(it.text))
+  hunt.organizer.send(Server.review.list(hunt.hunt_id, :waiting, query)).rows
+    .map(it => Text(it.text))
 }
 
 test "wrong guesses are grouped, with the most shared first, until one is accepted" {
   play(() => {
     hunt = hunt_with_guesses()
-    tab = hunt.tab(hunt.olga, "/review")
+    tab = hunt.tab(hunt.organizer, "/review")
     expect column(tab, 2) == ["Flame", "beeswax", "flame"]
     expect column(tab, 4) == ["Candle", "Candle", "Bell"]
     expect column(tab, 5) == ["Foxes and Owls", "Owls", "Owls"]
@@ -44,7 +45,7 @@ test "wrong guesses are grouped, with the most shared first, until one is accept
 test "each wrong guess has its own clue's answers beside it, as they are now" {
   play(() => {
     hunt = hunt_with_guesses()
-    (tab, shown) = (hunt.tab(hunt.olga, "/review"), css("tbody .phrase"))
+    (tab, shown) = (hunt.tab(hunt.organizer, "/review"), css("tbody .phrase"))
     expect tab.texts(shown) == ["Flame", "wick", "beeswax", "wick", "flame", "St. Paul's"]
     expect tab.count(css("th button", text: "Accepted answers")) == 0  // It can't be sorted by.
     tab.click("Accept Flame for Candle")
@@ -62,14 +63,14 @@ test "a guess that many teams sent names the first, and counts the rest" {
     hunt = hunt_with_guesses()
     _ = hunt.guess(hunt.captain("cy", "Elks"), "Candle", "flame")
     _ = hunt.guess(hunt.captain("di", "Moles"), "Candle", "flame")
-    expect column(hunt.tab(hunt.olga, "/review"), 5)[0] == "Foxes and 3 other teams"
+    expect column(hunt.tab(hunt.organizer, "/review"), 5)[0] == "Foxes and 3 other teams"
   })
 }
 
 test "dismissed guesses wait in a pile of their own, and can be restored" {
   play(() => {
     hunt = hunt_with_guesses()
-    tab = hunt.tab(hunt.olga, "/review")
+    tab = hunt.tab(hunt.organizer, "/review")
     tab.click(css("thead input"))
     tab.click("Dismiss 3 selected")
     expect tab.is_visible("There are no guesses here.")
@@ -144,7 +145,7 @@ test "each page is its part of the whole sorted list" (
 test "the organizer's list of clues says how many teams have solved each" {
   play(() => {
     hunt = hunt_with_guesses()
-    expect hunt.tab(hunt.olga, "/trail").texts(css(".reach"))[..4]
+    expect hunt.tab(hunt.organizer, "/trail").texts(css(".reach"))[..4]
       == ["Solved by 1 of 2", "Solved by 0 of 2", "Solved by 0 of 2", "Not opened yet"]
   })
 }
@@ -190,7 +191,7 @@ test "a saved guess with an unassigned character still loads, and can be dismiss
     wait(1h)
     sent_at = hunt.clue(ann, "Candle").attempts[0].sent_at
 
-    tab = hunt.tab(hunt.olga, "/review")
+    tab = hunt.tab(hunt.organizer, "/review")
     tab.click("Dismiss {flame} for Candle")
     tab.click("Dismissed")
     wait(1s)

@@ -18,7 +18,7 @@ pub fn sample_hunt() -> Scene {
   olga.send(Server.schedule.start_now(hunt_id))
   clue_ids =
     Map.of(olga.send(Server.writing.list(hunt_id)), it => (Text(it.form.title), copy it.id))
-  Scene { olga, hunt_id, clue_ids }
+  Scene { organizer: olga, hunt_id, clue_ids }
 }
 
 test "the sample can be played to its end" {

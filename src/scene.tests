@@ -20,12 +20,13 @@ import ./standings
 import ./teams { Roster }
 import ./writing { ClueForm, WrittenClue }
 
-// Olga is the organizer. Clues go by their titles.
-pub data Scene { olga: TestClient, hunt_id: Text, clue_ids: Map<Text, Text> = Map() }
+// The helpers act as `organizer`, who is Olga unless a test puts her successor there. Clues go by
+// their titles.
+pub data Scene { organizer: TestClient, hunt_id: Text, clue_ids: Map<Text, Text> = Map() }
 
 pub fn draft_hunt() -> Scene {
   (olga, _) = invited("olga", :organizer)
-  var scene = Scene { olga, hunt_id: olga.send(Server.hunts.create(spring)) }
+  var scene = Scene { organizer: olga, hunt_id: olga.send(Server.hunts.create(spring)) }
   scene.write("Anchor", "harbor\nharbour")
   scene.write("Bell", "St. Paul's")
   scene.write("Candle", "wick")
@@ -36,7 +37,7 @@ pub fn draft_hunt() -> Scene {
 
 pub fn published_hunt() -> Scene {
   scene = draft_hunt()
-  scene.olga.send(Server.schedule.publish(scene.hunt_id, Seen.of(spring)))
+  scene.organizer.send(Server.schedule.publish(scene.hunt_id, Seen.of(spring)))
   scene
 }
 
@@ -59,29 +60,29 @@ pub fn Scene.write(
 ) {
   sources = after.map(source => @id(source))
   form = ClueForm { title, text: "The riddle of the {title}.", sources, needed }
-  @clue_ids[title] = @olga.send(Server.writing.add(@hunt_id, form, answers))
+  @clue_ids[title] = @organizer.send(Server.writing.add(@hunt_id, form, answers))
 }
 
 pub fn Scene.written(self, title: Str) -> WrittenClue {
-  clues = @olga.send(Server.writing.list(@hunt_id))
+  clues = @organizer.send(Server.writing.list(@hunt_id))
   copy (clues.first_where(clue => clue.form.title == title) else panic("no such clue"))
 }
 
-pub fn Scene.clue_count(self) -> Int { @olga.send(Server.writing.list(@hunt_id)).size }
+pub fn Scene.clue_count(self) -> Int { @organizer.send(Server.writing.list(@hunt_id)).size }
 
 pub fn Scene.set_gate(self, title: Str, needed: Int, after: [Str]) {
   was = @written(title).form
   change = Edit.of(was, ClueForm { ..was, needed, sources: after.map(source => @id(source)) })
-  _ = @olga.send(Server.writing.update(@hunt_id, @id(title), change))
+  _ = @organizer.send(Server.writing.update(@hunt_id, @id(title), change))
 }
 
 pub fn Scene.delete(self, title: Str) {
-  @olga.send(Server.writing.delete(@hunt_id, @id(title), Seen.of(@written(title).form)))
+  @organizer.send(Server.writing.delete(@hunt_id, @id(title), Seen.of(@written(title).form)))
 }
 
-pub fn Scene.start(self) { @olga.send(Server.schedule.start_now(@hunt_id)) }
+pub fn Scene.start(self) { @organizer.send(Server.schedule.start_now(@hunt_id)) }
 
-pub fn Scene.end(self) { @olga.send(Server.schedule.end_now(@hunt_id)) }
+pub fn Scene.end(self) { @organizer.send(Server.schedule.end_now(@hunt_id)) }
 
 // Returns a new user, who has started a team.
 pub fn Scene.captain(self, name: Str, team: TeamName) -> TestClient {
@@ -102,11 +103,13 @@ pub fn Scene.leave(self, player: TestClient, team: Str) {
 }
 
 pub fn Scene.team(self, name: Str) -> Roster {
-  rosters = @olga.send(Server.teams.list(@hunt_id))
+  rosters = @organizer.send(Server.teams.list(@hunt_id))
   copy (rosters.first_where(it => it.name == name) else panic("no such team"))
 }
 
-pub fn Scene.code(self, team: Str) -> Text { @team(team).code else panic("Olga sees every code") }
+pub fn Scene.code(self, team: Str) -> Text {
+  @team(team).code else panic("the organizer sees every code")
+}
 
 pub fn Scene.open_titles(self, player: TestClient) -> List<Text> {
   player.send(Server.board.cards(@hunt_id)).map(card => copy card.title)
@@ -121,7 +124,7 @@ pub fn Scene.guess(self, player: TestClient, title: Str, text: Str) -> Verdict {
 }
 
 pub fn Scene.accept(self, title: Str, text: Str) {
-  @olga.send(Server.repair.accept(@hunt_id, @id(title), text))
+  @organizer.send(Server.repair.accept(@hunt_id, @id(title), text))
 }
 
 // Returns the name that the server gives for the new organizer.
@@ -131,7 +134,7 @@ pub fn Scene.hand_over(self, from: TestClient, to: Str) -> Text {
 
 // Returns each team's rank, name and number of solves, as in "1 Owls 3".
 pub fn Scene.table(self) -> List<Text> {
-  @olga.send(Server.standings.list(@hunt_id)).map(it => "{it.rank} {it.team} {it.solved}")
+  @organizer.send(Server.standings.list(@hunt_id)).map(it => "{it.rank} {it.team} {it.solved}")
 }
 
 // The server crashes, and starts again on what it had saved.
@@ -147,7 +150,7 @@ pub fn Scene.tab(self, person: TestClient, screen: Str = "") -> BrowserTab {
   person.open_tab("/hunts/{@hunt_id}{screen}")
 }
 
-pub fn Scene.editor(self, title: Str) -> BrowserTab { @tab(@olga, "/trail/{@id(title)}") }
+pub fn Scene.editor(self, title: Str) -> BrowserTab { @tab(@organizer, "/trail/{@id(title)}") }
 
 // Picks these clues in a form's "Opened by".
 pub fn pick(tab: BrowserTab, titles: [Str]) {
@@ -168,7 +171,7 @@ pub fn column(tab: BrowserTab, number: Int) -> List<Text> {
 // and Map. Also returns Ann, of the Owls, who have solved Candle, and Cy, of the Foxes.
 pub fn candle_hunt() -> (Scene, TestClient, TestClient) {
   (olga, _) = invited("olga", :organizer)
-  var hunt = Scene { olga, hunt_id: olga.send(Server.hunts.create(spring)) }
+  var hunt = Scene { organizer: olga, hunt_id: olga.send(Server.hunts.create(spring)) }
   hunt.write("Candle", "wick")
   hunt.write("Map", "north")
   hunt.write("Bell", "ding")
@@ -187,7 +190,7 @@ pub fn candle_hunt() -> (Scene, TestClient, TestClient) {
 // returns Ann and Bo, of the Owls, and Cy, of the Foxes.
 pub fn march_hunt(help_per_week: HelpPerWeek = 2) -> (Scene, TestClient, TestClient, TestClient) {
   (olga, details) = (invited("olga", :organizer).0, Details { ..march, help_per_week })
-  var hunt = Scene { olga, hunt_id: olga.send(Server.hunts.create(details)) }
+  var hunt = Scene { organizer: olga, hunt_id: olga.send(Server.hunts.create(details)) }
   hunt.write("Candle", "wick")
   hunt.write("Map", "north")
   hunt.write("Vault", "gold", after: ["Candle"])
@@ -225,10 +228,10 @@ pub fn Scene.reply(
   text: Str = "Think again.",
   is_free: Bool = false,
 ) {
-  @olga.send(Server.help_desk.reply(@hunt_id, @team(team).id, @id(title), id, text, is_free))
+  @organizer.send(Server.help_desk.reply(@hunt_id, @team(team).id, @id(title), id, text, is_free))
 }
 
 pub fn Scene.allow_help(self, help_per_week: HelpPerWeek) {
-  was = @olga.send(Server.hunts.one(@hunt_id)).details
-  _ = @olga.send(Server.hunts.update(@hunt_id, Edit.of(was, Details { ..was, help_per_week })))
+  was = @organizer.send(Server.hunts.one(@hunt_id)).details
+  _ = @organizer.send(Server.hunts.update(@hunt_id, Edit.of(was, Details { ..was, help_per_week })))
 }

@@ -90,7 +90,7 @@ test "a hunt's start can't be moved once it has begun" {
 test "mistyping a published hunt's start doesn't give away its first clues" {
   play(() => {
     hunt = published_hunt()
-    (ann, tab) = (hunt.captain("ann", "Owls"), hunt.tab(hunt.olga, "/settings"))
+    (ann, tab) = (hunt.captain("ann", "Owls"), hunt.tab(hunt.organizer, "/settings"))
     tab.type("Starts", "2027-02-09T09:00")
     tab.click("Save")
     wait(5s)

@@ -53,6 +53,6 @@ test "on a phone, the text in your own team's row is clear of its left edge" {
 test "standings with no teams say so" {
   play(() => {
     hunt = published_hunt()
-    expect hunt.tab(hunt.olga, "/standings").is_visible("There are no teams yet.")
+    expect hunt.tab(hunt.organizer, "/standings").is_visible("There are no teams yet.")
   })
 }

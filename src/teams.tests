@@ -52,7 +52,7 @@ test "every code has 16 digits that an outsider can't foresee, however it was is
       first = hunt.code("Owls")
       bo.send(Server.teams.join(hunt.hunt_id, first))
       owls = hunt.team("Owls")
-      hunt.olga.send(Server.teams.remove_player(hunt.hunt_id, owls.id, owls.players[1].id))
+      hunt.organizer.send(Server.teams.remove_player(hunt.hunt_id, owls.id, owls.players[1].id))
       later = hunt.code("Owls")
       bo.send(Server.teams.join(hunt.hunt_id, later))
       hunt.leave(bo, "Owls")
@@ -93,7 +93,7 @@ test "nobody is on two teams, takes another team's name, or plays their own hunt
     )
     for call in [joining, creating] {
       expect ann.send(call) fails e and e.message == "You're already on a team in this hunt."
-      expect hunt.olga.send(call) fails e and e.message == "You can't play in your own hunt."
+      expect hunt.organizer.send(call) fails e and e.message == "You can't play in your own hunt."
     }
 
     expect joined("cy").send(Server.teams.create(hunt.hunt_id, " OWLS")) fails e
@@ -241,7 +241,7 @@ test "only the organizer removes a player, whose code then stops working" {
     (owls, old_code) = (hunt.team("Owls"), hunt.code("Owls"))
     removing = Server.teams.remove_player(hunt.hunt_id, owls.id, owls.players[1].id)
     expect ann.send(removing) fails e and e.kind is :forbidden
-    hunt.olga.send(removing)
+    hunt.organizer.send(removing)
     expect rosters(hunt, bo) == ["Owls: ann"]
     expect bo.send(Server.teams.join(hunt.hunt_id, old_code)) fails e and e.kind is :invalid
   })
@@ -339,7 +339,7 @@ test "once a player is off a team, no code that they saw on it lets anyone in" (
       } else if exit is :leaves {
         hunt.leave(player, "Owls")
       } else {
-        hunt.olga.send(Server.teams.remove_player(hunt.hunt_id, owls.id, player_id))
+        hunt.organizer.send(Server.teams.remove_player(hunt.hunt_id, owls.id, player_id))
       }
 
       for at, (person, _) in people {
@@ -383,7 +383,7 @@ test "the organizer removes a player on the list of teams, where others only loo
     hunt = published_hunt()
     (ann, _, _) =
       (hunt.captain("ann", "Owls"), hunt.teammate("bo", "Owls"), hunt.captain("cy", "Foxes"))
-    (anns, olgas) = (hunt.tab(ann, "/teams"), hunt.tab(hunt.olga, "/teams"))
+    (anns, olgas) = (hunt.tab(ann, "/teams"), hunt.tab(hunt.organizer, "/teams"))
     expect anns.texts(css(".phrase")) == [hunt.code("Owls")] and not anns.is_visible("Remove bo")
     olgas.click("Remove bo")
     olgas.click("Remove them")

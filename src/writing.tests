@@ -9,7 +9,7 @@ import ./scene { Scene, draft_hunt, pick, published_hunt }
 with scenarios, test_tabs
 
 fn titles(hunt: Scene) -> List<Text> {
-  hunt.olga.send(Server.writing.list(hunt.hunt_id)).map(clue => Text(clue.form.title))
+  hunt.organizer.send(Server.writing.list(hunt.hunt_id)).map(clue => Text(clue.form.title))
 }
 
 test "a clue keeps its answers in order, and one spelling of each" {
@@ -40,9 +40,9 @@ test "a clue can't be made impossible to open" {
 test "a clue can be moved, but not past one that it opens or is opened by" {
   play(() => {
     hunt = draft_hunt()
-    hunt.olga.send(Server.writing.move(hunt.hunt_id, hunt.id("Anchor"), hunt.id("Vault")))
-    hunt.olga.send(Server.writing.move(hunt.hunt_id, hunt.id("Candle"), hunt.id("Bell")))
-    expect hunt.olga.send(Server.writing.move(hunt.hunt_id, hunt.id("Bell"), none)) fails e
+    hunt.organizer.send(Server.writing.move(hunt.hunt_id, hunt.id("Anchor"), hunt.id("Vault")))
+    hunt.organizer.send(Server.writing.move(hunt.hunt_id, hunt.id("Candle"), hunt.id("Bell")))
+    expect hunt.organizer.send(Server.writing.move(hunt.hunt_id, hunt.id("Bell"), none)) fails e
       and e.message == "“Vault” has to come after the clues that open it."
     expect titles(hunt) == ["Candle", "Bell", "Anchor", "Vault", "Summit"]
   })
@@ -80,7 +80,7 @@ test "the list says what opens each clue, and what answers it" {
     var hunt = draft_hunt()
     hunt.write("Either", "x", after: ["Bell", "Summit"])
     hunt.write("Both", "y", needed: 2, after: ["Bell", "Summit"])
-    tab = hunt.tab(hunt.olga, "/trail")
+    tab = hunt.tab(hunt.organizer, "/trail")
     expect tab.is_visible("7 clues")
     expect tab.texts(css(".gate"))[2..] == [
       "Open from the start",
@@ -96,7 +96,7 @@ test "the list says what opens each clue, and what answers it" {
 test "an organizer writes a clue that any two of three open, renames it and deletes it" {
   play(() => {
     hunt = draft_hunt()
-    tab = hunt.tab(hunt.olga, "/trail")
+    tab = hunt.tab(hunt.organizer, "/trail")
     tab.click("New clue")
     tab.type("Title", "Garden")
     tab.type("Clue", "What grows here?")
@@ -120,7 +120,8 @@ test "an edit doesn't overwrite one from another device unasked" {
   play(() => {
     hunt = draft_hunt()
     address = "/hunts/{hunt.hunt_id}/trail/{hunt.id("Bell")}"
-    (laptop, phone) = (hunt.olga.open_tab(address), hunt.olga.open_tab(address, browser: "phone"))
+    (laptop, phone) =
+      (hunt.organizer.open_tab(address), hunt.organizer.open_tab(address, browser: "phone"))
     laptop.type("Title", "Chime")
     phone.type("Title", "Gong")
     laptop.click("Save")
@@ -133,7 +134,7 @@ test "an edit doesn't overwrite one from another device unasked" {
 test "a clue is moved by its handle" {
   play(() => {
     hunt = draft_hunt()
-    tab = hunt.tab(hunt.olga, "/trail")
+    tab = hunt.tab(hunt.organizer, "/trail")
     tab.click(css(".trail li:first-child button"))
     tab.press("arrowdown")
     tab.press("enter")
