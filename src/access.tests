@@ -107,30 +107,30 @@ test "a team can't tell an open clue's answers, except by guessing" with scenari
 test "a team can't tell what a rival guessed, or at which clue" with scenarios {
   set_time_limit(10m)
   two_worlds.run(play, worlds => {
-    (hunt, ann, bo) = running_hunt()
+    (hunt, ann, cy) = running_hunt()
     _ = worlds.secretly_either(
       owner: ann,
-      outsiders: [copy bo],
+      outsiders: [copy cy],
       () => ann.post_call(Server.guessing.send(hunt.hunt_id, hunt.id("Bell"), "ding")),
       () => ann.post_call(Server.guessing.send(hunt.hunt_id, hunt.id("Candle"), "flame")),
     )
-    snoop(hunt, bo)
+    snoop(hunt, cy)
   })
 }
 
 test "a team can't tell which clue a rival solved, or what that opened" with scenarios {
   set_time_limit(10m)
   two_worlds.run(play, worlds => {
-    (hunt, ann, bo) = running_hunt()
+    (hunt, ann, cy) = running_hunt()
     hunt.set_gate("Summit", 1, ["Candle"])
     _ = worlds.secretly_either(
       owner: ann,
-      outsiders: [copy bo],
+      outsiders: [copy cy],
       () => ann.post_call(Server.guessing.send(hunt.hunt_id, hunt.id("Anchor"), "harbor")),
       () => ann.post_call(Server.guessing.send(hunt.hunt_id, hunt.id("Candle"), "wick")),
     )
     expect hunt.table() == ["1 Owls 1", "2 Foxes 0"]
-    snoop(hunt, bo)
+    snoop(hunt, cy)
   })
 }
 
@@ -197,8 +197,8 @@ test "neither a rival nor a player who left or was removed can tell a team's cod
   two_worlds.run(
     play,
     worlds => {
-      (hunt, ann, bo) = running_hunt()
-      (cy, di) = (hunt.teammate("cy", "Owls"), hunt.teammate("di", "Owls"))
+      (hunt, ann, cy) = running_hunt()
+      (bo, di) = (hunt.teammate("bo", "Owls"), hunt.teammate("di", "Owls"))
       owls = hunt.team("Owls")
       hunt.organizer.send(Server.teams.remove_player(hunt.hunt_id, owls.id, owls.players[1].id))
       going = if di_leaves {
@@ -214,7 +214,7 @@ test "neither a rival nor a player who left or was removed can tell a team's cod
       // first, so the new code is all that Ann can tell apart.
       _ = worlds.secretly_either(
         owner: ann,
-        outsiders: [copy bo, copy cy, copy di],
+        outsiders: [copy cy, copy bo, copy di],
         () => going.send(),
         () => {
           _ = hunt.organizer.send(Server.hunts.create(spring))
@@ -224,7 +224,7 @@ test "neither a rival nor a player who left or was removed can tell a team's cod
 
       // The secret's own replies aren't compared, but a repeat gets the same one again.
       if di_leaves { expect going.send().status() == 200 }
-      for outsider in [bo, cy, di] { snoop(hunt, outsider) }
+      for outsider in [cy, bo, di] { snoop(hunt, outsider) }
     },
     except: ["POST /_calls/teams/join"],
   )

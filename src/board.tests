@@ -10,12 +10,12 @@ with scenarios, test_tabs
 
 test "the board counts and lists the team's clues" {
   play(() => {
-    (hunt, ann, bo) = running_hunt()
+    (hunt, ann, cy) = running_hunt()
     for (title, answer) in [("Anchor", "harbor"), ("Bell", "st pauls"), ("Candle", "wick")] {
       _ = hunt.guess(ann, title, answer)
     }
 
-    (owls, foxes) = (hunt.tab(ann, "/clues"), hunt.tab(bo, "/clues"))
+    (owls, foxes) = (hunt.tab(ann, "/clues"), hunt.tab(cy, "/clues"))
     expect owls.texts(css(".stats dd"))[..3] == ["1", "3", "1"]
     expect owls.texts(css("[aria-label='To solve'] h3")) == ["Vault"]
     expect owls.texts(css("[aria-label='Solved'] h3")) == ["Anchor", "Bell", "Candle"]
@@ -40,10 +40,10 @@ test "a waiting player's clues appear when the hunt starts, and their guess box 
 
 test "teammates see each other's guesses, and a solve leads on to what it opened" {
   play(() => {
-    (hunt, ann, bo) = running_hunt()
-    _ = (hunt.guess(ann, "Anchor", "harbor"), hunt.guess(bo, "Candle", "tallow"))
+    (hunt, ann, cy) = running_hunt()
+    _ = (hunt.guess(ann, "Anchor", "harbor"), hunt.guess(cy, "Candle", "tallow"))
     screen = "/clues/{hunt.id("Candle")}"
-    (anns, cys) = (hunt.tab(ann, screen), hunt.tab(hunt.teammate("cy", "Owls"), screen))
+    (anns, bos) = (hunt.tab(ann, screen), hunt.tab(hunt.teammate("bo", "Owls"), screen))
     anns.type("Your guess", "Flame")
     anns.click("Guess")
     expect anns.is_visible("That's not it. Keep trying!") and anns.value("Your guess") == ""
@@ -58,19 +58,19 @@ test "teammates see each other's guesses, and a solve leads on to what it opened
       ("W I C K", "On to Vault"),
     ] {
       wait(1s)
-      cys.type("Your guess", text)
-      cys.click("Guess")
-      expect cys.is_visible(reply)
+      bos.type("Your guess", text)
+      bos.click("Guess")
+      expect bos.is_visible(reply)
     }
 
     expect becomes_true(
       3s,
       () => anns.texts(css(".attempts span")) == ["W I C K", "Right", "Flame", "Wrong"],
     )
-    expect anns.texts(css(".attempts small")).map(it => Text(it.cut(',').0)) == ["cy", "ann"]
+    expect anns.texts(css(".attempts small")).map(it => Text(it.cut(',').0)) == ["bo", "ann"]
 
     _ = hunt.guess(ann, "Vault", "gold")
-    expect becomes_true(3s, () => not cys.is_visible("On to Vault"))
+    expect becomes_true(3s, () => not bos.is_visible("On to Vault"))
   })
 }
 
@@ -110,7 +110,7 @@ test "a team is told that a clue was reworded only if it had already opened it" 
     tab = hunt.tab(ann, "/clues/{hunt.id("Bell")}")
     expect tab.is_visible("Ding?")
       and tab.has_text(css(".riddle"), "The organizer changed this clue")
-    expect hunt.clue(hunt.captain("cy", "Elks"), "Bell").revised_at is none
+    expect hunt.clue(hunt.captain("di", "Elks"), "Bell").revised_at is none
   })
 }
 

@@ -17,15 +17,15 @@ with scenarios, test_tabs
 
 test "solving any two of three opens the next clue, for that team alone" {
   play(() => {
-    (hunt, ann, bo) = running_hunt()
+    (hunt, ann, cy) = running_hunt()
     expect hunt.guess(ann, "Anchor", "wick") is :wrong
     expect hunt.guess(ann, "Anchor", "HAR-BOUR!") is :right
     expect hunt.guess(ann, "Anchor", "harbor") is :already_solved
-    expect hunt.guess(bo, "Bell", "st pauls") is :right
+    expect hunt.guess(cy, "Bell", "st pauls") is :right
     expect hunt.open_titles(ann) == ["Anchor", "Bell", "Candle"]
     expect hunt.guess(ann, "Candle", "wick") is :right
     expect hunt.open_titles(ann) == ["Anchor", "Bell", "Candle", "Vault"]
-    expect hunt.open_titles(bo) == ["Anchor", "Bell", "Candle"]
+    expect hunt.open_titles(cy) == ["Anchor", "Bell", "Candle"]
   })
 }
 
@@ -45,12 +45,12 @@ test "capitals don't decide an Armenian guess" {
 
 test "a repeat names the teammate who tried it first, and keeps their time" {
   play(() => {
-    (hunt, ann, bo) = running_hunt()
+    (hunt, ann, cy) = running_hunt()
     _ = hunt.guess(ann, "Bell", "Big Ben")
     first = hunt.clue(ann, "Bell").attempts
     wait(1h)
-    expect hunt.guess(hunt.teammate("cy", "Owls"), "Bell", "bigben") == :already_tried("ann")
-    expect hunt.guess(bo, "Bell", "bigben") is :wrong
+    expect hunt.guess(hunt.teammate("bo", "Owls"), "Bell", "bigben") == :already_tried("ann")
+    expect hunt.guess(cy, "Bell", "bigben") is :wrong
     expect hunt.clue(ann, "Bell").attempts == first
   })
 }
@@ -136,13 +136,13 @@ test "a guess is refused just when it has an unassigned character, whatever the 
 
 test "after ten quick guesses a team waits, even with the right answer" {
   play(() => {
-    (hunt, ann, bo) = running_hunt()
+    (hunt, ann, cy) = running_hunt()
     for number in 1..=10 { expect hunt.guess(ann, "Candle", "{number}") is :wrong }
     wait(4m)
-    expect hunt.guess(hunt.teammate("cy", "Owls"), "Candle", "wick") fails e
+    expect hunt.guess(hunt.teammate("bo", "Owls"), "Candle", "wick") fails e
       and e.message.contains("10 tries")
     expect hunt.guess(ann, "Anchor", "harbor") is :right
-      and hunt.guess(bo, "Candle", "wick") is :right
+      and hunt.guess(cy, "Candle", "wick") is :right
     wait(1m)
     expect hunt.guess(ann, "Candle", "wick") is :right
   })
@@ -200,7 +200,7 @@ test "a guess waits exactly when ten were taken in the last five minutes" (
 
 test "a refused guess stays in the box, and earns nothing in a repair until it's sent again" {
   play(() => {
-    (hunt, ann, bo) = running_hunt()
+    (hunt, ann, cy) = running_hunt()
     tab = hunt.tab(ann, "/clues/{hunt.id("Candle")}")
     began = Clock.now()
     for number in 0..10 {
@@ -215,7 +215,7 @@ test "a refused guess stays in the box, and earns nothing in a repair until it's
     expect tab.is_visible(over_the_limit("180 seconds")) and tab.value("Your guess") == "flame"
 
     wait(first + 3m - Clock.now())
-    expect hunt.guess(bo, "Candle", "flame") is :wrong
+    expect hunt.guess(cy, "Candle", "flame") is :wrong
     wait(first + 299s - Clock.now())
     tab.click("Guess")
     expect tab.is_visible(over_the_limit("1 second")) and tab.value("Your guess") == "flame"
@@ -279,7 +279,7 @@ test "teammates who solve at the same moment get one solve for each clue, and th
     (hunt, ann, _) = running_hunt()
     tries = [
       (copy ann, "Anchor", "harbor"),
-      (hunt.teammate("cy", "Owls"), "Anchor", "harbour"),
+      (hunt.teammate("bo", "Owls"), "Anchor", "harbour"),
       (hunt.teammate("di", "Owls"), "Candle", "wick"),
     ]
     verdicts = simulate(

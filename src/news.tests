@@ -9,7 +9,7 @@ with scenarios, test_tabs
 
 test "a team's news has its own solves and repairs, and hints on what it has opened" {
   play(() => {
-    (hunt, ann, bo) = running_hunt()
+    (hunt, ann, cy) = running_hunt()
     hunt.organizer.send(Server.notes.announce(hunt.hunt_id, "Good luck!"))
     hunt.organizer.send(Server.notes.add_hint(hunt.hunt_id, hunt.id("Vault"), "It glitters."))
     _ = (hunt.guess(ann, "Candle", "Flame"), hunt.guess(ann, "Anchor", "harbor"))
@@ -21,7 +21,7 @@ test "a team's news has its own solves and repairs, and hints on what it has ope
     expect news[0] == "Vault: There's a new hint. It's Au."
     expect news[1].starts_with("Candle: Your guess “Flame” was accepted, as of Mar 1, 2027, 9:00")
     expect news[2..] == ["Anchor: ann solved it.", "Good luck!"]
-    for other in [bo, joined("cy")] {
+    for other in [cy, joined("di")] {
       expect hunt.tab(other).texts(css(".news p")) == ["Good luck!"]
     }
   })

@@ -14,7 +14,7 @@ test "the first clues open at the start, and at once for a team that comes late"
     expect hunt.open_titles(ann).is_empty()
     wait(24h)
     expect hunt.open_titles(ann) == ["Anchor", "Bell", "Candle"]
-    expect hunt.open_titles(hunt.captain("bo", "Foxes")) == ["Anchor", "Bell", "Candle"]
+    expect hunt.open_titles(hunt.captain("cy", "Foxes")) == ["Anchor", "Bell", "Candle"]
   })
 }
 
@@ -25,7 +25,7 @@ test "a clue stays open when its gate is tightened, even if the team never looke
     hunt.start()
     hunt.set_gate("Candle", 2, ["Anchor", "Bell"])
     expect hunt.open_titles(ann) == ["Anchor", "Bell", "Candle"]
-    expect hunt.open_titles(hunt.captain("bo", "Foxes")) == ["Anchor", "Bell"]
+    expect hunt.open_titles(hunt.captain("cy", "Foxes")) == ["Anchor", "Bell"]
   })
 }
 

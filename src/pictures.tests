@@ -9,11 +9,11 @@ with scenarios, test_tabs
 
 test "a picture is only sent to those who may read its clue, and without its name" {
   play(() => {
-    (hunt, ann, bo) = running_hunt()
+    (hunt, ann, cy) = running_hunt()
     hunt.organizer.send(Server.pictures.set(hunt.hunt_id, hunt.id("Vault"), png()))
     _ = (hunt.guess(ann, "Anchor", "harbor"), hunt.guess(ann, "Candle", "wick"))
     address = "/pictures/{hunt.hunt_id}/{hunt.id("Vault")}"
-    people = [copy hunt.organizer, copy ann, bo, joined("mal"), anonymous()]
+    people = [copy hunt.organizer, copy ann, cy, joined("mal"), anonymous()]
     expect people.map(person => Int(person.get(address).status())) == [200, 200, 404, 403, 401]
     expect not ann.get(address).header("content-disposition").contains("gold")
   })

@@ -38,9 +38,9 @@ test "the verdicts, boards, standings, previews and help match the model at ever
   seed = each(1..=12)
   play(() => {
     began = Clock.now()
-    (hunt, ann, bo) = running_hunt()
+    (hunt, ann, cy) = running_hunt()
     (colleague, _) = invited("pat", :organizer)
-    var game = Game { hunt, colleague, players: [ann, bo], began, rng: random.new(seed) }
+    var game = Game { hunt, colleague, players: [ann, cy], began, rng: random.new(seed) }
     game.add_team()
     game.allow_help(3)
     game.model.open_clues()

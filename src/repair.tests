@@ -10,12 +10,12 @@ with scenarios, test_tabs
 
 test "an accepted guess counts from when it was first sent, and opens what it earned" {
   play(() => {
-    (hunt, ann, bo) = running_hunt()
-    _ = (hunt.guess(bo, "Anchor", "harbor"), hunt.guess(ann, "Anchor", "harbor"))
+    (hunt, ann, cy) = running_hunt()
+    _ = (hunt.guess(cy, "Anchor", "harbor"), hunt.guess(ann, "Anchor", "harbor"))
     _ = hunt.guess(ann, "Bell", "Saint Paul’s")
     first_sent = hunt.clue(ann, "Bell").attempts[0].sent_at
     wait(1h)
-    _ = hunt.guess(bo, "Bell", "st pauls")
+    _ = hunt.guess(cy, "Bell", "st pauls")
     wait(1h)
     _ = hunt.guess(ann, "Bell", "SAINT PAULS")
     expect hunt.table() == ["1 Foxes 2", "2 Owls 1"]
@@ -26,21 +26,21 @@ test "an accepted guess counts from when it was first sent, and opens what it ea
     bell = hunt.clue(ann, "Bell")
     expect bell.solved_at == first_sent and bell.attempts[0].mark is :accepted_later
     expect hunt.open_titles(ann).has("Vault")
-    expect hunt.guess(hunt.captain("cy", "Elks"), "Bell", "Saint Pauls") is :right
+    expect hunt.guess(hunt.captain("di", "Elks"), "Bell", "Saint Pauls") is :right
   })
 }
 
 test "a preview says what accepting would do, and doesn't do it" {
   play(() => {
-    (hunt, ann, bo) = running_hunt()
-    (cy, _) = (hunt.captain("cy", "Elks"), hunt.captain("di", "Idlers"))
-    _ = (hunt.guess(ann, "Candle", "flame"), hunt.guess(cy, "Candle", "flame"))
-    _ = (hunt.guess(bo, "Candle", "wick"), hunt.guess(ann, "Candle", "wick"))
-    (anns, cys) =
-      (hunt.clue(ann, "Candle").attempts[1].sent_at, hunt.clue(cy, "Candle").attempts[0].sent_at)
+    (hunt, ann, cy) = running_hunt()
+    (di, _) = (hunt.captain("di", "Elks"), hunt.captain("ed", "Idlers"))
+    _ = (hunt.guess(ann, "Candle", "flame"), hunt.guess(di, "Candle", "flame"))
+    _ = (hunt.guess(cy, "Candle", "wick"), hunt.guess(ann, "Candle", "wick"))
+    (owls_sent, elks_sent) =
+      (hunt.clue(ann, "Candle").attempts[1].sent_at, hunt.clue(di, "Candle").attempts[0].sent_at)
     expect hunt.organizer.send(Server.repair.preview(hunt.hunt_id, hunt.id("Candle"), "Flame")) == [
-      Effect { team: "Owls", gain: :earlier_time(anns), old_rank: 2, new_rank: 1 },
-      Effect { team: "Elks", gain: :solve(cys), old_rank: none, new_rank: 2 },
+      Effect { team: "Owls", gain: :earlier_time(owls_sent), old_rank: 2, new_rank: 1 },
+      Effect { team: "Elks", gain: :solve(elks_sent), old_rank: none, new_rank: 2 },
       Effect { team: "Foxes", gain: :nothing, old_rank: 1, new_rank: 3 },
     ]
     expect hunt.table() == ["1 Foxes 1", "2 Owls 1", "3 Elks 0", "3 Idlers 0"]
@@ -63,8 +63,8 @@ test "a guess that races its own acceptance counts either way" {
 
 test "a clue can still be repaired after the hunt has ended" {
   play(() => {
-    (hunt, _, bo) = running_hunt()
-    _ = hunt.guess(bo, "Candle", "flame")
+    (hunt, _, cy) = running_hunt()
+    _ = hunt.guess(cy, "Candle", "flame")
     hunt.end()
     hunt.accept("Candle", "flame")
     expect hunt.table() == ["1 Foxes 1", "2 Owls 0"]
@@ -103,10 +103,10 @@ test "nobody else accepts, withdraws or tries out an answer" {
 
 test "the organizer adds an answer in the editor, and sees who gains before agreeing" {
   play(() => {
-    (hunt, ann, bo) = running_hunt()
+    (hunt, ann, cy) = running_hunt()
     _ = hunt.guess(ann, "Anchor", "port")
     wait(2h)
-    _ = (hunt.guess(bo, "Anchor", "harbor"), hunt.guess(ann, "Candle", "wick"))
+    _ = (hunt.guess(cy, "Anchor", "harbor"), hunt.guess(ann, "Candle", "wick"))
     olga = hunt.editor("Anchor")
     anns = hunt.tab(ann, "/clues/{hunt.id("Anchor")}")
     olga.type("Another answer", "?")

@@ -15,10 +15,10 @@ import ./teams { Roster }
 with scenarios, test_tabs
 
 fn hunt_with_guesses() -> Scene {
-  (hunt, ann, bo) = running_hunt()
-  _ = (hunt.guess(bo, "Candle", "Flame"), hunt.guess(ann, "Candle", "FLAME!"))
+  (hunt, ann, cy) = running_hunt()
+  _ = (hunt.guess(cy, "Candle", "Flame"), hunt.guess(ann, "Candle", "FLAME!"))
   _ = (hunt.guess(ann, "Bell", "flame"), hunt.guess(ann, "Candle", "beeswax"))
-  _ = hunt.guess(bo, "Anchor", "harbor")
+  _ = hunt.guess(cy, "Anchor", "harbor")
   hunt
 }
 
@@ -61,8 +61,8 @@ test "each wrong guess has its own clue's answers beside it, as they are now" {
 test "a guess that many teams sent names the first, and counts the rest" {
   play(() => {
     hunt = hunt_with_guesses()
-    _ = hunt.guess(hunt.captain("cy", "Elks"), "Candle", "flame")
-    _ = hunt.guess(hunt.captain("di", "Moles"), "Candle", "flame")
+    _ = hunt.guess(hunt.captain("di", "Elks"), "Candle", "flame")
+    _ = hunt.guess(hunt.captain("ed", "Moles"), "Candle", "flame")
     expect column(hunt.tab(hunt.organizer, "/review"), 5)[0] == "Foxes and 3 other teams"
   })
 }

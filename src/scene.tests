@@ -41,12 +41,12 @@ pub fn published_hunt() -> Scene {
   scene
 }
 
-// Also returns Ann, of the Owls, and Bo, of the Foxes.
+// Also returns Ann, of the Owls, and Cy, of the Foxes.
 pub fn running_hunt() -> (Scene, TestClient, TestClient) {
   scene = published_hunt()
-  (ann, bo) = (scene.captain("ann", "Owls"), scene.captain("bo", "Foxes"))
+  (ann, cy) = (scene.captain("ann", "Owls"), scene.captain("cy", "Foxes"))
   scene.start()
-  (scene, ann, bo)
+  (scene, ann, cy)
 }
 
 pub fn Scene.id(self, title: Str) -> Text { @clue_ids.get(title) else panic("no such clue") }

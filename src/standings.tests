@@ -7,14 +7,14 @@ with scenarios, test_tabs
 
 test "the standings go by clues solved and then by who got there first, as it happens" {
   play(() => {
-    (hunt, ann, bo) = running_hunt()
-    _ = hunt.captain("cy", "Elks")
+    (hunt, ann, cy) = running_hunt()
+    _ = hunt.captain("di", "Elks")
 
     // The Owls solve first, but the Foxes get to two first.
     for (player, title, answer) in [
       (copy ann, "Anchor", "harbor"),
-      (copy bo, "Candle", "wick"),
-      (copy bo, "Anchor", "harbor"),
+      (copy cy, "Candle", "wick"),
+      (copy cy, "Anchor", "harbor"),
       (copy ann, "Candle", "wick"),
     ] {
       wait(1h)

@@ -86,7 +86,7 @@ fn varied_places(codes: [Text]) -> Int {
 test "nobody is on two teams, takes another team's name, or plays their own hunt" {
   play(() => {
     hunt = published_hunt()
-    (ann, _) = (hunt.captain("ann", "Owls"), hunt.captain("bo", "Foxes"))
+    (ann, _) = (hunt.captain("ann", "Owls"), hunt.captain("cy", "Foxes"))
     (joining, creating) = (
       Server.teams.join(hunt.hunt_id, hunt.code("Foxes")),
       Server.teams.create(hunt.hunt_id, "More"),
@@ -96,7 +96,7 @@ test "nobody is on two teams, takes another team's name, or plays their own hunt
       expect hunt.organizer.send(call) fails e and e.message == "You can't play in your own hunt."
     }
 
-    expect joined("cy").send(Server.teams.create(hunt.hunt_id, " OWLS")) fails e
+    expect joined("di").send(Server.teams.create(hunt.hunt_id, " OWLS")) fails e
       and e.message == name_is_taken
   })
 }
@@ -213,7 +213,7 @@ test "four people race for a team's last two places, and two get in" {
     hunt = published_hunt()
     ann = hunt.captain("ann", "Owls")
     joining = Server.teams.join(hunt.hunt_id, hunt.code("Owls"))
-    people = ["bo", "cy", "di", "ed"].map(name => joined(name))
+    people = ["bo", "di", "ed", "flo"].map(name => joined(name))
     replies =
       simulate(only: [], () => tasks.map_index(people.size, i => people[i].post_call(joining)))
     expect replies.count(reply => reply.contains("That team is full.")) == 2
@@ -260,25 +260,25 @@ fn Scene.refuses(self, player: TestClient, code: Str) -> Bool {
 test "the code that a player kept lets nobody in once they've left" {
   play(() => {
     hunt = published_hunt()
-    (ann, bo, cy) = (hunt.captain("ann", "Owls"), hunt.teammate("bo", "Owls"), joined("cy"))
+    (ann, bo, di) = (hunt.captain("ann", "Owls"), hunt.teammate("bo", "Owls"), joined("di"))
     old_code = hunt.code("Owls")
     hunt.leave(bo, "Owls")
-    expect hunt.refuses(cy, old_code) and hunt.refuses(bo, old_code)
+    expect hunt.refuses(di, old_code) and hunt.refuses(bo, old_code)
     expect bo.send(Server.teams.list(hunt.hunt_id))[0].code is none
 
     new_code = ann.send(Server.teams.list(hunt.hunt_id))[0].code else panic("Ann sees her code")
-    cy.send(Server.teams.join(hunt.hunt_id, new_code))
+    di.send(Server.teams.join(hunt.hunt_id, new_code))
     restart()
-    expect hunt.refuses(bo, old_code) and rosters(hunt, bo) == ["Owls: ann, cy"]
+    expect hunt.refuses(bo, old_code) and rosters(hunt, bo) == ["Owls: ann, di"]
   })
 }
 
 test "each leaving ends a code, and neither a joining nor another team's leaving does" {
   play(() => {
     hunt = published_hunt()
-    (_, _, spy) = (hunt.captain("ann", "Owls"), hunt.captain("di", "Foxes"), joined("spy"))
+    (_, _, spy) = (hunt.captain("ann", "Owls"), hunt.captain("cy", "Foxes"), joined("spy"))
     (first, foxes) = (hunt.code("Owls"), hunt.code("Foxes"))
-    (bo, _) = (hunt.teammate("bo", "Owls"), hunt.teammate("cy", "Owls"))
+    (bo, _) = (hunt.teammate("bo", "Owls"), hunt.teammate("di", "Owls"))
     expect (hunt.code("Owls"), hunt.code("Foxes")) == (first, foxes)
 
     hunt.leave(bo, "Owls")
@@ -288,7 +288,7 @@ test "each leaving ends a code, and neither a joining nor another team's leaving
     hunt.leave(bo, "Owls")
     expect hunt.refuses(spy, first) and hunt.refuses(spy, second) and hunt.code("Foxes") == foxes
     spy.send(Server.teams.join(hunt.hunt_id, hunt.code("Owls")))
-    expect rosters(hunt, spy) == ["Owls: ann, cy, spy", "Foxes: di"]
+    expect rosters(hunt, spy) == ["Owls: ann, di, spy", "Foxes: cy"]
   })
 }
 
@@ -307,15 +307,15 @@ test "a call to leave that's refused leaves the code working" {
 test "a join that races a leaving is either taken first, or refused like a made-up code" {
   play(() => {
     hunt = published_hunt()
-    (_, bo, cy) = (hunt.captain("ann", "Owls"), hunt.teammate("bo", "Owls"), joined("cy"))
+    (_, bo, di) = (hunt.captain("ann", "Owls"), hunt.teammate("bo", "Owls"), joined("di"))
     (owls, code) = (hunt.team("Owls"), hunt.code("Owls"))
     calls = [
       bo.new_call(Server.teams.leave(hunt.hunt_id, owls.id)),
-      cy.new_call(Server.teams.join(hunt.hunt_id, code)),
+      di.new_call(Server.teams.join(hunt.hunt_id, code)),
     ]
     replies = simulate(only: [], () => tasks.map_index(2, i => calls[i].send()))
     expect rosters(hunt, bo)
-      == [if replies[1].contains(unknown_code) { "Owls: ann" } else { "Owls: ann, cy" }]
+      == [if replies[1].contains(unknown_code) { "Owls: ann" } else { "Owls: ann, di" }]
     expect hunt.refuses(bo, code)
   })
 }
@@ -330,7 +330,7 @@ test "once a player is off a team, no code that they saw on it lets anyone in" (
   set_time_limit(2m)
   play(() => {
     hunt = published_hunt()
-    (_, spy, people) = (hunt.captain("ann", "Owls"), joined("spy"), [invited("bo"), invited("cy")])
+    (_, spy, people) = (hunt.captain("ann", "Owls"), joined("spy"), [invited("bo"), invited("di")])
     var seen = List.filled(people.size, Set<Text>())
     for (mover, exit) in moves {
       ((player, player_id), owls) = (people[mover], hunt.team("Owls"))
@@ -371,9 +371,9 @@ test "a player starts a team, and a friend joins by its link and then leaves" {
     bo.click("Leave")
     expect bo.is_visible("Start a team")
 
-    cy = hunt.tab(joined("cy"), query)
-    cy.click("Join team")
-    expect cy.is_visible(unknown_code)
+    di = hunt.tab(joined("di"), query)
+    di.click("Join team")
+    expect di.is_visible(unknown_code)
     expect becomes_true(3s, () => ann.texts(css(".phrase")) == [hunt.code("Owls")])
   })
 }
