@@ -2,10 +2,10 @@
 import calls { Seen }
 import random { Rng }
 import test_tabs { BrowserTab, css }
-import server/scenarios { wait }
+import server/scenarios { TestClient, wait }
 import ./fixtures { spring }
 import ./main { play }
-import ./scene { Scene, candle_hunt, draft_hunt, pick }
+import ./scene { Scene, draft_hunt, pick, running_hunt }
 import ./schedule
 import ./writing
 
@@ -15,6 +15,15 @@ const box = "Opened by"
 const how_many = "How many must be solved"
 const not_picked = "Pick a clue from the list, or empty this box."
 const was_saved = "The clue was saved."
+
+// The Vault opens after Candle, which the Owls have solved, and the Summit after Candle and Anchor.
+fn hunt_with_a_solve() -> (Scene, TestClient, TestClient) {
+  (hunt, ann, cy) = running_hunt()
+  hunt.set_gate("Vault", 1, ["Candle"])
+  hunt.set_gate("Summit", 2, ["Candle", "Anchor"])
+  expect hunt.guess(ann, "Candle", "wick") is :right
+  (hunt, ann, cy)
+}
 
 data Condition { needed: Int, after: List<Text> }
 
@@ -46,7 +55,7 @@ fn is_refused_at_the_box(tab: BrowserTab) -> Bool {
 
 test "a new clue is refused while a title is typed in Opened by but not picked" {
   play(() => {
-    (hunt, ann, cy) = candle_hunt()
+    (hunt, ann, cy) = hunt_with_a_solve()
     tab = hunt.new_garden()
     tab.type(box, "Vault")
     tab.press("tab")
@@ -68,13 +77,13 @@ test "a new clue is refused while a title is typed in Opened by but not picked" 
 
 test "so is the editor, until the box is empty or has only spaces" {
   play(() => {
-    (hunt, _, cy) = candle_hunt()
+    (hunt, _, cy) = hunt_with_a_solve()
     tab = hunt.editor("Vault")
     remove(tab, ["Candle"])
-    tab.type(box, "Map")
+    tab.type(box, "Anchor")
     tab.click("Save")
     expect not hunt.open_titles(cy).has("Vault") and not tab.is_visible(was_saved)
-    expect is_refused_at_the_box(tab) and tab.value(box) == "Map"
+    expect is_refused_at_the_box(tab) and tab.value(box) == "Anchor"
 
     tab.type(box, each("", "  "))
     tab.click("Save")
@@ -90,23 +99,23 @@ fn reading(tab: BrowserTab) -> Text {
 
 test "swapping a clue doesn't weaken the condition" {
   play(() => {
-    (hunt, ann, _) = candle_hunt()
+    (hunt, ann, _) = hunt_with_a_solve()
     tab = hunt.editor("Summit")
-    remove(tab, ["Map"])
+    remove(tab, ["Anchor"])
     pick(tab, ["Bell"])
     expect reading(tab) == "All 2"
     tab.click("Save")
     expect tab.is_visible(was_saved) and not hunt.open_titles(ann).has("Summit")
-    expect hunt.guess(ann, "Bell", "ding") is :right and hunt.open_titles(ann).has("Summit")
+    expect hunt.guess(ann, "Bell", "st pauls") is :right and hunt.open_titles(ann).has("Summit")
   })
 }
 
 test "all are needed while too few are picked, and the number comes back with more" {
   play(() => {
-    (hunt, ann, cy) = candle_hunt()
-    hunt.set_gate("Summit", 3, ["Candle", "Map", "Bell"])
+    (hunt, ann, cy) = hunt_with_a_solve()
+    hunt.set_gate("Summit", 3, ["Candle", "Anchor", "Bell"])
     tab = hunt.editor("Summit")
-    remove(tab, ["Map", "Bell"])
+    remove(tab, ["Anchor", "Bell"])
     pick(tab, ["Vault"])
     expect reading(tab) == "All 2"
     pick(tab, ["Bell"])
@@ -114,23 +123,23 @@ test "all are needed while too few are picked, and the number comes back with mo
 
     tab.type(how_many, "Any 2 of the 3")
     remove(tab, ["Candle", "Bell", "Vault"])
-    pick(tab, ["Map", "Bell", "Vault"])
+    pick(tab, ["Anchor", "Bell", "Vault"])
     expect reading(tab) == "Any 2 of the 3"
 
     remove(tab, ["Bell", "Vault"])
     tab.click("Save")
-    expect hunt.condition("Summit") == Condition { needed: 1, after: ["Map"] }
+    expect hunt.condition("Summit") == Condition { needed: 1, after: ["Anchor"] }
     expect not hunt.open_titles(ann).has("Summit") and not hunt.open_titles(cy).has("Summit")
   })
 }
 
 test "the number outlasts a refusal and a team's solve, but not a save" {
   play(() => {
-    (hunt, _, cy) = candle_hunt()
+    (hunt, _, cy) = hunt_with_a_solve()
     tab = hunt.editor("Vault")
-    pick(tab, ["Map"])
+    pick(tab, ["Anchor"])
     tab.type(how_many, "All 2")
-    remove(tab, ["Map"])
+    remove(tab, ["Anchor"])
     tab.type(box, "Valt")
     tab.press("enter")
     expect is_refused_at_the_box(tab) and hunt.guess(cy, "Candle", "wick") is :right
@@ -147,13 +156,13 @@ test "the number outlasts a refusal and a team's solve, but not a save" {
 
 test "the number follows what's saved in another tab" {
   play(() => {
-    (hunt, _, _) = candle_hunt()
-    hunt.set_gate("Summit", 3, ["Candle", "Map", "Bell"])
+    (hunt, _, _) = hunt_with_a_solve()
+    hunt.set_gate("Summit", 3, ["Candle", "Anchor", "Bell"])
     tab = hunt.editor("Summit")
-    remove(tab, ["Map"])
+    remove(tab, ["Anchor"])
     (needed, after, expected) = each(
-      (3, ["Candle", "Map", "Bell", "Vault"][..], "Any 3 of the 4"),
-      (1, ["Candle", "Map", "Bell"][..], "Any 1 of the 2"),
+      (3, ["Candle", "Anchor", "Bell", "Vault"][..], "Any 3 of the 4"),
+      (1, ["Candle", "Anchor", "Bell"][..], "Any 1 of the 2"),
     )
     hunt.set_gate("Summit", needed, after)
     wait(3s)
@@ -165,7 +174,7 @@ test "the number follows what's saved in another tab" {
 
 test "a picked clue that's deleted in another tab doesn't leave a new one open to all" {
   play(() => {
-    (hunt, _, _) = candle_hunt()
+    (hunt, _, _) = hunt_with_a_solve()
     tab = hunt.new_garden()
     pick(tab, ["Summit"])
     hunt.delete("Summit")
@@ -193,7 +202,7 @@ test "the editor warns that saving can open the clue, once the hunt has begun" {
 
 // ## Random use of both forms
 
-const earlier = ["Candle", "Map", "Bell", "Vault"]
+const earlier = ["Anchor", "Bell", "Candle", "Vault"]
 
 fn picked_titles(tab: BrowserTab) -> List<Text> {
   earlier.filter(title => tab.is_visible("Remove: {title}")).map(title => Text(title))
@@ -223,7 +232,7 @@ test "a form keeps the number that was chosen, and only saves the condition that
   set_time_limit(5m)
   (seed, is_new) = (each(1..=3), each(true, false))
   play(() => {
-    (hunt, _, _) = candle_hunt()
+    (hunt, _, _) = hunt_with_a_solve()
     (tab, title) = if is_new {
       (hunt.new_garden(), "Garden")
     } else {

@@ -10,7 +10,7 @@ import ./account { joined }
 import ./fixtures { small_state, spring }
 import ./main { play }
 import ./review
-import ./scene { candle_hunt, published_hunt, running_hunt }
+import ./scene { published_hunt, running_hunt }
 import ./standings
 
 with scenarios, test_tabs
@@ -31,15 +31,16 @@ test "solving any two of three opens the next clue, for that team alone" {
 
 test "capitals don't decide an Armenian guess" {
   play(() => {
-    (hunt, ann, _) = candle_hunt()
+    (hunt, ann, _) = running_hunt()
     hunt.accept("Bell", "Երևան")
     for at, text in ["ԵՐԵՎԱՆ", "ԵՐԵՒԱՆ", "Երեվան", "Երեւան"] {
       expect hunt.guess(hunt.captain("player-{at}", "Team {at}"), "Bell", text) is :right
     }
 
     expect hunt.guess(ann, "Bell", "Երեան") is :wrong
-    for answer in ["ՍԵՎԱՆ", "հաւ"] { hunt.accept("Map", answer) }
-    expect hunt.guess(ann, "Map", "հավ") is :wrong and hunt.guess(ann, "Map", "Սևան") is :right
+    for answer in ["ՍԵՎԱՆ", "հաւ"] { hunt.accept("Anchor", answer) }
+    expect hunt.guess(ann, "Anchor", "հավ") is :wrong
+      and hunt.guess(ann, "Anchor", "Սևան") is :right
   })
 }
 

@@ -13,7 +13,7 @@ import ./people { id_of, invited }
 import ./pictures
 import ./review { Pick }
 import ./rows { Details }
-import ./scene { Scene, candle_hunt, draft_hunt, march_hunt, published_hunt, restart }
+import ./scene { Scene, draft_hunt, march_hunt, published_hunt, restart, running_hunt }
 import ./schedule
 import ./standings
 import ./teams
@@ -203,7 +203,8 @@ fn is_barred(hunt: Scene, person: TestClient, code: Str) -> Bool {
 
 test "nobody who has organized a hunt can play in it, however many handovers follow" {
   play(() => {
-    (hunt, _, _) = candle_hunt()
+    (hunt, ann, _) = running_hunt()
+    _ = hunt.guess(ann, "Candle", "wick")
     (olga, code) = (hunt.organizer, hunt.code("Owls"))
     ((pat, _), (quinn, _)) = (invited("pat", :organizer), invited("quinn", :organizer))
     _ = (hunt.hand_over(olga, to: "pat"), hunt.hand_over(pat, to: "quinn"))

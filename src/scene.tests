@@ -165,25 +165,6 @@ pub fn column(tab: BrowserTab, number: Int) -> List<Text> {
   tab.texts(css("tbody tr:not([aria-hidden]) > :nth-child({number})"))
 }
 
-// ## A hunt that one team has made a start on
-
-// Candle, Map and Bell are open from the start. Vault opens after Candle, and Summit after Candle
-// and Map. Also returns Ann, of the Owls, who have solved Candle, and Cy, of the Foxes.
-pub fn candle_hunt() -> (Scene, TestClient, TestClient) {
-  (olga, _) = invited("olga", :organizer)
-  var hunt = Scene { organizer: olga, hunt_id: olga.send(Server.hunts.create(spring)) }
-  hunt.write("Candle", "wick")
-  hunt.write("Map", "north")
-  hunt.write("Bell", "ding")
-  hunt.write("Vault", "gold", after: ["Candle"])
-  hunt.write("Summit", "flag", needed: 2, after: ["Candle", "Map"])
-  olga.send(Server.schedule.publish(hunt.hunt_id, Seen.of(spring)))
-  (ann, cy) = (hunt.captain("ann", "Owls"), hunt.captain("cy", "Foxes"))
-  hunt.start()
-  expect hunt.guess(ann, "Candle", "wick") is :right
-  (hunt, ann, cy)
-}
-
 // ## The hunt that the scenes about help play
 
 // Candle and Map are open from the start, and Vault opens after Candle. It has just begun. Also
