@@ -19,7 +19,7 @@ import ./pictures
 import ./repair
 import ./review { Pick }
 import ./rows { Details }
-import ./scene { Scene, draft_hunt, march_hunt, running_hunt }
+import ./scene { Scene, draft_hunt, running_hunt }
 import ./schedule
 import ./teams
 import ./writing { ClueForm }
@@ -139,14 +139,15 @@ test "no outsider can tell what a team asked, or at which clue" with scenarios {
   two_worlds.run(
     play,
     worlds => {
-      (hunt, ann, bo, cy) = march_hunt()
+      (hunt, ann, cy) = running_hunt()
+      bo = hunt.teammate("bo", "Owls")
       (owls, admin) = (hunt.team("Owls"), signed_in("admin"))
       hunt.organizer.send(Server.teams.remove_player(hunt.hunt_id, owls.id, owls.players[1].id))
       _ = worlds.secretly_either(
         owner: ann,
         outsiders: [copy bo, copy cy, copy admin],
         () => ann.post_call(Server.help.ask(hunt.hunt_id, hunt.id("Candle"), "Is it wax?")),
-        () => ann.post_call(Server.help.ask(hunt.hunt_id, hunt.id("Map"), "Which way up?")),
+        () => ann.post_call(Server.help.ask(hunt.hunt_id, hunt.id("Anchor"), "Which way up?")),
       )
 
       asked = hunt.organizer.send(Server.help_desk.list(hunt.hunt_id, :waiting, 1)).cases
@@ -161,7 +162,7 @@ test "a team can't tell what a rival was told, or whether that was free" with sc
   two_worlds.run(
     play,
     worlds => {
-      (hunt, ann, _, cy) = march_hunt()
+      (hunt, ann, cy) = running_hunt()
       (hunt_id, owls, candle) = (hunt.hunt_id, hunt.team("Owls").id, hunt.id("Candle"))
       id = hunt.ask(ann, "Candle")
       _ = worlds.secretly_either(

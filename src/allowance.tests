@@ -1,7 +1,7 @@
 import ./fixtures { answered, guess, monday, small_state }
 
-// The ticket's hunt, from 1 March at 12:00 to 29 March at 12:00.
-pub const march = Details {
+// Exactly four weeks, from 1 March at 12:00, so that a fifth would begin at its very end.
+const march = Details {
   title: "March Hunt",
   introduction: "",
   starts: monday + 3h,
@@ -10,7 +10,7 @@ pub const march = Details {
   help_per_week: 2,
 }
 
-pub fn noon_on(day: Int) -> Moment { march.starts + 24h * (day - 1) }
+fn noon_on(day: Int) -> Moment { march.starts + 24h * (day - 1) }
 
 // Returns how many are allowed, and when more come.
 fn outlook(details: Details, now: Moment) -> (Int, Moment?) {

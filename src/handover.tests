@@ -4,7 +4,6 @@ import test_tabs { BrowserTab, css }
 import extra/data_table { Query }
 import server/scenarios { TestClient, anonymous, becomes_true, wait }
 import ./account { joined, signed_in }
-import ./allowance { march }
 import ./fixtures { monday, png, spring }
 import ./help_desk
 import ./hunts
@@ -13,7 +12,7 @@ import ./people { id_of, invited }
 import ./pictures
 import ./review { Pick }
 import ./rows { Details }
-import ./scene { Scene, draft_hunt, march_hunt, published_hunt, restart, running_hunt }
+import ./scene { Scene, draft_hunt, published_hunt, restart, running_hunt }
 import ./schedule
 import ./standings
 import ./teams
@@ -28,10 +27,11 @@ const own_address = "That's your own address."
 const playing = "They're on a team in this hunt, and nobody can play in a hunt that they organize."
 const organized = "You've organized this hunt, so you can't play in it."
 
-// Candle has a picture. Also returns Pat, who is an organizer too, Ann of the Owls, and Cy of the
-// Foxes.
+// Candle has a picture, and opens the Vault by itself. Also returns Pat, who is an organizer too,
+// and then Ann and Cy.
 fn olgas_hunt() -> (Scene, TestClient, TestClient, TestClient) {
-  (hunt, ann, _, cy) = march_hunt()
+  (hunt, ann, cy) = running_hunt()
+  hunt.set_gate("Vault", 1, ["Candle"])
   hunt.organizer.send(Server.pictures.set(hunt.hunt_id, hunt.id("Candle"), png()))
   (hunt, invited("pat", :organizer).0, ann, cy)
 }
@@ -260,14 +260,14 @@ test "the new organizer finds the hunt as it was, and carries on with it" {
     (hunt_id, candle) = (hunt.hunt_id, hunt.id("Candle"))
     _ = hunt.guess(ann, "Candle", "flame")
     _ = hunt.ask(ann, "Candle")
-    _ = (hunt.guess(cy, "Candle", "wax"), hunt.guess(cy, "Map", "north"))
+    _ = (hunt.guess(cy, "Candle", "wax"), hunt.guess(cy, "Anchor", "harbor"))
     olga.send(Server.review.move_to(hunt_id, :dismissed, [Pick { clue_id: candle, text: "wax" }]))
     before = all_that_is_kept(hunt, olga)
 
     olgas = hunt.tab(olga, "/settings")
     hand_over_by_form(olgas, " Pat@Example.com ")
     expect olgas.address() == "/hunts/{hunt_id}"
-      and olgas.is_visible("pat now organizes {march.title}.")
+      and olgas.is_visible("pat now organizes Spring Hunt.")
     expect all_that_is_kept(hunt, pat) == before and hunt.table() == ["1 Foxes 1", "2 Owls 0"]
     if each(false, true) { restart() }
 

@@ -5,11 +5,10 @@ import test_tabs { css }
 import server/backend { fake_user }
 import server/saved_state
 import server/scenarios { TestClient, becomes_true, wait }
-import ./allowance { march, noon_on }
-import ./fixtures { answered, small_state }
+import ./fixtures { answered, small_state, spring }
 import ./help_desk
 import ./main { play }
-import ./scene { Scene, march_hunt, skip_to }
+import ./scene { Scene, running_hunt, skip_to }
 import ./schedule
 import ./teams
 
@@ -21,22 +20,23 @@ fn fates(hunt: Scene, player: TestClient, title: Str) -> List<Fate> {
 
 test "a question uses one of the team's requests, and every team gets more each week" {
   play(() => {
-    (hunt, ann, bo, cy) = march_hunt()
+    (hunt, ann, cy) = running_hunt()
+    bo = hunt.teammate("bo", "Owls")
     at_candle = hunt.ask(ann, "Candle")
     expect hunt.left(bo) == 1
     expect hunt.ask(bo, "Candle") fails e
       and e.message == "Your team already has a question waiting at this clue."
-    at_map = hunt.ask(bo, "Map")
+    at_map = hunt.ask(bo, "Anchor")
     expect (hunt.left(ann), hunt.left(cy)) == (0, 2)
     hunt.reply("Owls", "Candle", at_candle)
-    hunt.reply("Owls", "Map", at_map)
+    hunt.reply("Owls", "Anchor", at_map)
     expect hunt.ask(ann, "Candle") fails e and e.message == "Your team has no help requests left."
 
-    skip_to(noon_on(9))
+    skip_to(hunt.day(9))
     expect (hunt.left(cy), hunt.left(hunt.captain("di", "Elks"))) == (4, 4)
-    expect hunt.help(cy, "Map").more_at == noon_on(15)
-    skip_to(noon_on(22))
-    expect hunt.help(cy, "Map") == ClueHelp { requests: [], left: 8, more_at: none }
+    expect hunt.help(cy, "Anchor").more_at == hunt.day(15)
+    skip_to(hunt.day(29))
+    expect hunt.help(cy, "Anchor") == ClueHelp { requests: [], left: 10, more_at: none }
   })
 }
 
@@ -46,28 +46,37 @@ fn ask_at(edit db: State, now: Moment) {
   ask(fake_user("ann"), edit db, edit tx, "hunt", "bell", "Help?")
 }
 
-test "the next week's requests come to the millisecond" {
+const second_week = spring.starts + 168h
+
+// The hunt allows two requests a week, and the Owls have used the first week's.
+fn with_a_week_used_up() -> State {
   var db = small_state()
-  _ = db.hunts.update("hunt", hunt => { hunt.details = march })
+  _ = db.hunts.update("hunt", hunt => { hunt.details = spring })
   for id in ["1", "2"] {
-    db.requests.insert(("hunt", "owls", "bell", id), answered(noon_on(1)))
+    db.requests.insert(("hunt", "owls", "bell", id), answered(spring.starts))
   }
 
-  expect ask_at(edit db, noon_on(8) - 1ms) fails CallError(e)
+  db
+}
+
+test "the next week's requests come to the millisecond" {
+  var db = with_a_week_used_up()
+  expect ask_at(edit db, second_week - 1ms) fails CallError(e)
     and e.message == "Your team has no help requests left."
-  ask_at(edit db, noon_on(8))
-  expect at_clue(fake_user("ann"), db, noon_on(8), "hunt", "bell").left == 1
+  ask_at(edit db, second_week)
+  expect at_clue(fake_user("ann"), db, second_week, "hunt", "bell").left == 1
 }
 
 test "a question needs a clue that's open and unsolved, and a hunt that's under way" {
   play(() => {
-    (hunt, ann, _, cy) = march_hunt()
+    (hunt, ann, cy) = running_hunt()
     replies = [hunt.id("Vault"), "no-such-clue"].map(
       id => ann.post_call(Server.help.ask(hunt.hunt_id, id, "Help?"))
     )
     expect replies.all(it => it.status() == 404 and it.body == replies[0].body)
-    _ = hunt.guess(ann, "Map", "north")
-    expect hunt.ask(ann, "Map") fails e and e.message == "Your team has already solved this clue."
+    _ = hunt.guess(ann, "Anchor", "harbor")
+    expect hunt.ask(ann, "Anchor") fails e
+      and e.message == "Your team has already solved this clue."
     expect hunt.ask(hunt.organizer, "Candle") fails e and e.kind is :forbidden
 
     hunt.end()
@@ -79,7 +88,7 @@ test "a question needs a clue that's open and unsolved, and a hunt that's under 
 
 test "a question has up to 1,000 characters, and isn't blank" {
   play(() => {
-    (hunt, ann, _, _) = march_hunt()
+    (hunt, ann, _) = running_hunt()
     for question in ["", " \n", "\u{a0}\u{200b}", "é".repeat(1_001)] {
       body = json.fill(
         `{"hunt_id": ?, "clue_id": ?, "question": ?}`,
@@ -99,14 +108,16 @@ test "a question has up to 1,000 characters, and isn't blank" {
 
 test "no question is taken at 0 a week" {
   play(() => {
-    (hunt, ann, _, _) = march_hunt(help_per_week: 0)
+    (hunt, ann, _) = running_hunt()
+    hunt.allow_help(0)
     expect hunt.ask(ann, "Candle") fails e and e.message == "This hunt doesn't offer help."
   })
 }
 
 test "a request that's withdrawn disappears, one that's overtaken closes, and both come back" {
   play(() => {
-    (hunt, ann, bo, _) = march_hunt()
+    (hunt, ann, _) = running_hunt()
+    bo = hunt.teammate("bo", "Owls")
     first = hunt.ask(ann, "Candle")
     hunt.withdraw(bo, "Candle", first)
     expect hunt.left(ann) == 2 and fates(hunt, ann, "Candle").is_empty()
@@ -122,9 +133,11 @@ test "a request that's withdrawn disappears, one that's overtaken closes, and bo
 }
 
 test "two teammates race for the last request, or to ask at one clue, and one is taken" {
-  (help_per_week, bos_clue) = each((1, "Map"), (2, "Candle"))
+  (help_per_week, bos_clue) = each((1, "Anchor"), (2, "Candle"))
   play(() => {
-    (hunt, ann, bo, _) = march_hunt(help_per_week: help_per_week)
+    (hunt, ann, _) = running_hunt()
+    bo = hunt.teammate("bo", "Owls")
+    hunt.allow_help(help_per_week)
     asks = [
       ann.new_call(Server.help.ask(hunt.hunt_id, hunt.id("Candle"), "Help?")),
       bo.new_call(Server.help.ask(hunt.hunt_id, hunt.id(bos_clue), "Help!")),
@@ -138,7 +151,8 @@ test "two teammates race for the last request, or to ask at one clue, and one is
 
 test "a request belongs to its team, which nobody leaves and which stays" {
   play(() => {
-    (hunt, ann, bo, cy) = march_hunt()
+    (hunt, ann, cy) = running_hunt()
+    bo = hunt.teammate("bo", "Owls")
     (hunt_id, owls) = (hunt.hunt_id, hunt.team("Owls"))
     _ = hunt.ask(ann, "Candle", "Is it wax?")
     expect not bo.send(Server.teams.list(hunt_id))[0].may_leave
@@ -157,7 +171,7 @@ test "a request belongs to its team, which nobody leaves and which stays" {
     expect waiting.map(it => (it.team, it.request.question)) == [("Owls", "Is it wax?")]
     expect fates(hunt, hunt.teammate("ed", "Owls"), "Candle") == [:waiting]
 
-    hunt.withdraw(cy, "Map", hunt.ask(cy, "Map"))
+    hunt.withdraw(cy, "Anchor", hunt.ask(cy, "Anchor"))
     hunt.leave(cy, "Foxes")
     expect hunt.table() == ["1 Owls 0"]
   })
@@ -167,8 +181,8 @@ test "a request belongs to its team, which nobody leaves and which stays" {
 
 test "a new number applies to all the weeks so far, unless a team has used more" {
   play(() => {
-    (hunt, ann, _, cy) = march_hunt()
-    skip_to(noon_on(9))
+    (hunt, ann, cy) = running_hunt()
+    skip_to(hunt.day(9))
     for _ in 0..3 { hunt.reply("Owls", "Candle", hunt.ask(ann, "Candle")) }
     olga = hunt.tab(hunt.organizer, "/settings")
     olga.type("Help requests a week", "1")
@@ -184,36 +198,32 @@ test "a new number applies to all the weeks so far, unless a team has used more"
 
 test "a hunt that had no help can be given some in its second week" {
   play(() => {
-    (hunt, ann, _, cy) = march_hunt(help_per_week: 0)
-    skip_to(noon_on(9))
+    (hunt, ann, cy) = running_hunt()
+    hunt.allow_help(0)
+    skip_to(hunt.day(9))
     hunt.allow_help(2)
     expect (hunt.left(ann), hunt.left(cy)) == (4, 4)
   })
 }
 
 test "ending a hunt just as a week begins takes back no request that has been used" {
-  var db = small_state()
-  _ = db.hunts.update("hunt", hunt => { hunt.details = march })
-  for id in ["1", "2"] {
-    db.requests.insert(("hunt", "owls", "bell", id), answered(noon_on(1)))
-  }
-
-  (has_asked, ends, left) = each((false, noon_on(8), 0), (true, noon_on(8) + 1ms, 1))
-  if has_asked { ask_at(edit db, noon_on(8)) }
-  var tx = saved_state.fake_tx("olga", noon_on(8), 0)
+  var db = with_a_week_used_up()
+  (has_asked, ends, left) = each((false, second_week, 0), (true, second_week + 1ms, 1))
+  if has_asked { ask_at(edit db, second_week) }
+  var tx = saved_state.fake_tx("olga", second_week, 0)
   schedule.end_now(fake_user("olga"), edit db, edit tx, "hunt")
   expect db.hunts.get("hunt")?.details.ends == ends
-  expect at_clue(fake_user("ann"), db, noon_on(9), "hunt", "bell").left == left
+  expect at_clue(fake_user("ann"), db, second_week + 24h, "hunt", "bell").left == left
 }
 
 test "a team that has used a later week's requests has none if the clock is set back" {
   play(() => {
-    (hunt, ann, _, _) = march_hunt()
-    skip_to(noon_on(8))
+    (hunt, ann, _) = running_hunt()
+    skip_to(hunt.day(8))
     for _ in 0..3 { hunt.reply("Owls", "Candle", hunt.ask(ann, "Candle")) }
-    skip_to(noon_on(7))
+    skip_to(hunt.day(7))
     expect hunt.left(ann) == 0
-    expect hunt.ask(ann, "Map") fails e and e.message == "Your team has no help requests left."
+    expect hunt.ask(ann, "Anchor") fails e and e.message == "Your team has no help requests left."
   })
 }
 
@@ -223,12 +233,13 @@ const shown_parts = ".exchange .badge, .exchange p"
 
 test "a clue's screen shows the team's questions, and keeps one that's refused" {
   play(() => {
-    (hunt, ann, bo, _) = march_hunt()
-    hunt.reply("Owls", "Map", hunt.ask(bo, "Map"))
+    (hunt, ann, _) = running_hunt()
+    bo = hunt.teammate("bo", "Owls")
+    hunt.reply("Owls", "Anchor", hunt.ask(bo, "Anchor"))
     tab = hunt.tab(ann, "/clues/{hunt.id("Candle")}")
     expect tab.has_text(
       css(".allowance"),
-      "has 1 help request left. More come on Mar 8, 2027, 12:00",
+      "has 1 help request left. More come on Mar 8, 2027, 9:00",
     )
     for question in [Text(" "), "x".repeat(1_001)] {
       tab.type("Your question", question)
@@ -244,7 +255,7 @@ test "a clue's screen shows the team's questions, and keeps one that's refused" 
     hunt.reply("Owls", "Candle", hunt.help(bo, "Candle").requests[0].id, "No.")
     expect becomes_true(3s, () => tab.texts(css(shown_parts)) == ["Answered", "Is it wax?", "No."])
 
-    skip_to(noon_on(8) - 10s)
+    skip_to(hunt.day(8) - 10s)
     tab.type("Your question", "Is it smoke?")
     tab.click("Ask for help")
     expect tab.is_visible("Your team has no help requests left.")
@@ -254,15 +265,16 @@ test "a clue's screen shows the team's questions, and keeps one that's refused" 
     tab.click("Ask for help")
     expect tab.has_text(css(".allowance"), "has 1 help request left.")
 
-    skip_to(noon_on(22))
+    skip_to(hunt.day(29))
     tab.reload()
-    expect tab.texts(css(".allowance")) == ["Your team has 5 help requests left."]
+    expect tab.texts(css(".allowance")) == ["Your team has 7 help requests left."]
   })
 }
 
 test "a teammate withdraws a question, and a solve closes one" {
   play(() => {
-    (hunt, ann, bo, _) = march_hunt()
+    (hunt, ann, _) = running_hunt()
+    bo = hunt.teammate("bo", "Owls")
     _ = hunt.ask(ann, "Candle")
     tab = hunt.tab(bo, "/clues/{hunt.id("Candle")}")
     tab.click("Withdraw")
@@ -279,8 +291,9 @@ test "a teammate withdraws a question, and a solve closes one" {
 
 test "a question stays in its box when a solve, the end or the organizer overtakes it" {
   play(() => {
-    (hunt, ann, bo, _) = march_hunt()
-    tab = hunt.tab(ann, "/clues/{hunt.id("Map")}")
+    (hunt, ann, _) = running_hunt()
+    bo = hunt.teammate("bo", "Owls")
+    tab = hunt.tab(ann, "/clues/{hunt.id("Anchor")}")
     tab.type("Your question", "Which way up?")
     (event, refusal) = each(
       (0, "Your team has already solved this clue."),
@@ -289,7 +302,7 @@ test "a question stays in its box when a solve, the end or the organizer overtak
     )
 
     match event {
-      0 => _ = hunt.guess(bo, "Map", "north")
+      0 => _ = hunt.guess(bo, "Anchor", "harbor")
       1 => hunt.end()
       else => hunt.allow_help(0)
     }
@@ -302,7 +315,7 @@ test "a question stays in its box when a solve, the end or the organizer overtak
 
 test "the overview explains the allowance, and at 0 neither it nor a clue offers help" {
   play(() => {
-    (hunt, ann, _, cy) = march_hunt()
+    (hunt, ann, cy) = running_hunt()
     (how, candle) = (css(".how"), "/clues/{hunt.id("Candle")}")
     expect hunt.tab(cy).has_text(how, "Every team gets 2 help requests at the start")
     expect hunt.tab(cy).has_text(how, "until yours sends its first guess or asks for help.")

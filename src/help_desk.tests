@@ -4,7 +4,7 @@ import server/scenarios { becomes_true, wait }
 import ./account { signed_in }
 import ./main { play }
 import ./sample
-import ./scene { march_hunt, restart }
+import ./scene { restart, running_hunt }
 
 with scenarios, test_tabs
 
@@ -12,7 +12,8 @@ const already_answered = "That request has already been answered."
 
 test "the organizer replies once, and the team reads that at the clue and in its news" {
   play(() => {
-    (hunt, ann, bo, cy) = march_hunt()
+    (hunt, ann, cy) = running_hunt()
+    bo = hunt.teammate("bo", "Owls")
     id = hunt.ask(ann, "Candle", "Is it part of the candle?")
     hunt.reply("Owls", "Candle", id, "Look inside it.")
     for _ in 0..2 {
@@ -31,7 +32,8 @@ test "the organizer replies once, and the team reads that at the clue and in its
 
 test "neither a rival nor another admin can read, answer or withdraw a request" {
   play(() => {
-    (hunt, ann, bo, cy) = march_hunt()
+    (hunt, ann, cy) = running_hunt()
+    bo = hunt.teammate("bo", "Owls")
     (hunt_id, owls, candle) = (hunt.hunt_id, hunt.team("Owls").id, hunt.id("Candle"))
     ids = [hunt.ask(ann, "Candle"), "no-such-request"]
     admin = signed_in("admin")
@@ -69,7 +71,8 @@ test "neither a rival nor another admin can read, answer or withdraw a request" 
 
 test "a reply is refused once its request has gone or closed, and an answered one stays used" {
   play(() => {
-    (hunt, ann, bo, _) = march_hunt()
+    (hunt, ann, _) = running_hunt()
+    bo = hunt.teammate("bo", "Owls")
     withdrawn = hunt.ask(ann, "Candle")
     hunt.withdraw(bo, "Candle", withdrawn)
     closed = hunt.ask(ann, "Candle")
@@ -79,17 +82,17 @@ test "a reply is refused once its request has gone or closed, and an answered on
     expect hunt.reply("Owls", "Candle", closed) fails e
       and e.message == "That request closed when the team solved the clue."
 
-    answered = hunt.ask(ann, "Map")
-    hunt.reply("Owls", "Map", answered)
-    expect hunt.withdraw(bo, "Map", answered) fails e and e.message == already_answered
-    _ = hunt.guess(bo, "Map", "north")
+    answered = hunt.ask(ann, "Anchor")
+    hunt.reply("Owls", "Anchor", answered)
+    expect hunt.withdraw(bo, "Anchor", answered) fails e and e.message == already_answered
+    _ = hunt.guess(bo, "Anchor", "harbor")
     expect hunt.left(ann) == 1
   })
 }
 
 test "a free reply gives the request back, and one that waits at the end can still be dealt with" {
   play(() => {
-    (hunt, ann, _, cy) = march_hunt()
+    (hunt, ann, cy) = running_hunt()
     (anns, cys) = (hunt.ask(ann, "Candle"), hunt.ask(cy, "Candle"))
     hunt.end()
     hunt.reply("Owls", "Candle", anns, is_free: true)
@@ -101,7 +104,8 @@ test "a free reply gives the request back, and one that waits at the end can sti
 
 test "of a reply and a withdrawal that race, just one is taken" {
   play(() => {
-    (hunt, ann, bo, _) = march_hunt()
+    (hunt, ann, _) = running_hunt()
+    bo = hunt.teammate("bo", "Owls")
     (hunt_id, owls, candle) = (hunt.hunt_id, hunt.team("Owls").id, hunt.id("Candle"))
     id = hunt.ask(ann, "Candle")
     racers = [
@@ -123,9 +127,10 @@ const waiting_badge = ".sections .badge"
 
 test "the organizer sees a question with what's needed to answer it, and replies" {
   play(() => {
-    (hunt, ann, bo, cy) = march_hunt()
+    (hunt, ann, cy) = running_hunt()
+    bo = hunt.teammate("bo", "Owls")
     _ = (hunt.guess(bo, "Candle", "wax"), hunt.guess(cy, "Candle", "flame"))
-    _ = hunt.guess(bo, "Map", "south")
+    _ = hunt.guess(bo, "Anchor", "port")
     (olga, cys) = (hunt.tab(hunt.organizer), hunt.tab(cy, "/clues/{hunt.id("Candle")}"))
     unchanged = cys.screen()
     expect olga.count(css(waiting_badge)) == 0
@@ -157,33 +162,33 @@ test "the organizer sees a question with what's needed to answer it, and replies
 
 test "the waiting requests come oldest first, ten to a page, and a closed one is finished" {
   play(() => {
-    (hunt, ann, _, cy) = march_hunt()
+    (hunt, ann, cy) = running_hunt()
     players = [cy, copy ann] + [3, 2, 1, 0].map(n => hunt.captain("player-{n}", "Team {n}"))
-    for title in ["Map", "Candle"] {
+    for title in ["Anchor", "Candle"] {
       for at, player in players { _ = hunt.ask(player, title, "{title} {at}") }
     }
 
-    _ = hunt.guess(ann, "Map", "north")
+    _ = hunt.guess(ann, "Anchor", "harbor")
     olga = hunt.tab(hunt.organizer, "/help")
     expect olga.texts(css(waiting_badge)) == ["11 waiting"]
     expect olga.texts(css(".question")).join(",")
-      == "Map 0,Map 2,Map 3,Map 4,Map 5,Candle 0,Candle 1,Candle 2,Candle 3,Candle 4"
+      == "Anchor 0,Anchor 2,Anchor 3,Anchor 4,Anchor 5,Candle 0,Candle 1,Candle 2,Candle 3,Candle 4"
     olga.click(css("nav button", text: "2"))
     expect olga.texts(css(".question")) == ["Candle 5"]
     olga.type("Reply to Team 0 at Candle", "Hm.")
     olga.click("Send reply")
     expect olga.count(css(".question")) == 10
-    _ = hunt.ask(hunt.captain("di", "Elks"), "Map")
+    _ = hunt.ask(hunt.captain("di", "Elks"), "Anchor")
     wait(2s)
-    expect olga.texts(css(".question"))[0] == "Map 0"
+    expect olga.texts(css(".question"))[0] == "Anchor 0"
     olga.click("Finished")
-    expect olga.texts(css(".question")) == ["Candle 5", "Map 1"]
+    expect olga.texts(css(".question")) == ["Candle 5", "Anchor 1"]
   })
 }
 
 test "a long list of guesses shows the latest 20, and the rest on request" {
   play(() => {
-    (hunt, ann, _, _) = march_hunt()
+    (hunt, ann, _) = running_hunt()
     for number in 1..=21 {
       _ = hunt.guess(ann, "Candle", "{number}")
       scenarios.move_clock(1m)
@@ -199,7 +204,7 @@ test "a long list of guesses shows the latest 20, and the rest on request" {
 
 test "the organizer is told why, if a request goes while the reply is on its way" {
   play(() => {
-    (hunt, ann, _, _) = march_hunt()
+    (hunt, ann, _) = running_hunt()
     id = hunt.ask(ann, "Candle")
     olga = hunt.tab(hunt.organizer, "/help")
     olga.type("Reply to Owls at Candle", "Look inside it.")

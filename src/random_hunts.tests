@@ -209,7 +209,7 @@ fn Game.add_team(edit self) {
 }
 
 fn Game.reopen(edit self) {
-  was = @hunt.organizer.send(Server.hunts.one(@hunt.hunt_id)).details
+  was = @hunt.details()
   change = Edit.of(was, Details { ..was, ends: spring.ends })
   _ = @hunt.organizer.send(Server.hunts.update(@hunt.hunt_id, change))
   @model.has_ended = false

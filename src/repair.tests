@@ -2,9 +2,8 @@ import tasks
 import test_tabs { css }
 import server/scenarios { becomes_true, wait }
 import ./account { signed_in }
-import ./allowance { noon_on }
 import ./main { play }
-import ./scene { march_hunt, restart, running_hunt, skip_to }
+import ./scene { restart, running_hunt, skip_to }
 
 with scenarios, test_tabs
 
@@ -131,15 +130,16 @@ test "the organizer adds an answer in the editor, and sees who gains before agre
 
 test "a repair gives back the requests that were asked after the new solve, and says so first" {
   play(() => {
-    (hunt, ann, _, cy) = march_hunt(help_per_week: 4)
-    for hour in 13..=17 {
-      skip_to(noon_on(1) + 1h * (hour - 12))
-      if hour == 14 {
+    (hunt, ann, cy) = running_hunt()
+    hunt.allow_help(4)
+    for hour in 1..=5 {
+      skip_to(hunt.day(1) + 1h * hour)
+      if hour == 2 {
         _ = (hunt.guess(ann, "Candle", "flame"), hunt.ask(cy, "Candle"))
       } else {
         id = hunt.ask(ann, "Candle")
-        if hour < 17 {
-          hunt.reply("Owls", "Candle", id, "At {hour}", is_free: hour == 16)
+        if hour < 5 {
+          hunt.reply("Owls", "Candle", id, "At {hour}", is_free: hour == 4)
         }
       }
     }
@@ -151,28 +151,28 @@ test "a repair gives back the requests that were asked after the new solve, and 
       == ["Owls", "Gets 2 help requests back"]
     olga.click("Accept it")
 
-    expect hunt.clue(ann, "Candle").solved_at?.round_down(1m) == noon_on(1) + 2h
+    expect hunt.clue(ann, "Candle").solved_at?.round_down(1m) == (hunt.day(1) + 2h).round_down(1m)
     expect (hunt.left(ann), hunt.left(cy)) == (3, 3)
     requests = hunt.help(ann, "Candle").requests
     expect requests.map(it => it.fate) == [:answered, :repaired, :free, :closed]
-    expect requests.filter_map(it => it.reply?.text) == ["At 13", "At 15", "At 16"]
+    expect requests.filter_map(it => it.reply?.text) == ["At 1", "At 3", "At 4"]
   })
 }
 
 test "so does one that only makes a solve earlier, but not twice, and not at another clue" {
   play(() => {
-    (hunt, _, _, cy) = march_hunt()
+    (hunt, _, cy) = running_hunt()
     for (minutes, text) in [(30, "fire"), (60, "flame")] {
-      skip_to(noon_on(1) + 1m * minutes)
+      skip_to(hunt.day(1) + 1m * minutes)
       _ = hunt.guess(cy, "Candle", text)
     }
 
-    for (minutes, title) in [(120, "Candle"), (150, "Map")] {
-      skip_to(noon_on(1) + 1m * minutes)
+    for (minutes, title) in [(120, "Candle"), (150, "Anchor")] {
+      skip_to(hunt.day(1) + 1m * minutes)
       hunt.reply("Foxes", title, hunt.ask(cy, title))
     }
 
-    skip_to(noon_on(1) + 3h)
+    skip_to(hunt.day(1) + 3h)
     _ = hunt.guess(cy, "Candle", "wick")
     expect hunt.left(cy) == 0
     for (text, given_back) in [("flame", 1), ("fire", 0)] {
@@ -182,6 +182,6 @@ test "so does one that only makes a solve earlier, but not twice, and not at ano
       expect hunt.left(cy) == 1
     }
 
-    expect hunt.clue(cy, "Candle").solved_at?.round_down(1m) == noon_on(1) + 30m
+    expect hunt.clue(cy, "Candle").solved_at?.round_down(1m) == (hunt.day(1) + 30m).round_down(1m)
   })
 }

@@ -1,10 +1,9 @@
-// The hunt that most scenes play. Any two of its first three clues open the Vault, and that opens
-// the Summit.
+// The hunt that the scenes play. Any two of its first three clues open the Vault, and that opens
+// the Summit. Olga organizes it. Ann and Bo play for the Owls, and Cy for the Foxes.
 import calls { Edit, Seen }
 import test_tabs { BrowserTab, css, role }
-import server/scenarios { TestClient, checkpoint, kill, move_clock, start, wait }
+import server/scenarios { TestClient, checkpoint, kill, move_clock, start }
 import ./account { joined }
-import ./allowance { march, noon_on }
 import ./board
 import ./fixtures { spring }
 import ./guessing { OpenClue, Verdict }
@@ -41,13 +40,15 @@ pub fn published_hunt() -> Scene {
   scene
 }
 
-// Also returns Ann, of the Owls, and Cy, of the Foxes.
+// Also returns Ann and Cy, who each have a team to themselves. `teammate` adds Bo.
 pub fn running_hunt() -> (Scene, TestClient, TestClient) {
   scene = published_hunt()
   (ann, cy) = (scene.captain("ann", "Owls"), scene.captain("cy", "Foxes"))
   scene.start()
   (scene, ann, cy)
 }
+
+// ## Clues
 
 pub fn Scene.id(self, title: Str) -> Text { @clue_ids.get(title) else panic("no such clue") }
 
@@ -80,9 +81,31 @@ pub fn Scene.delete(self, title: Str) {
   @organizer.send(Server.writing.delete(@hunt_id, @id(title), Seen.of(@written(title).form)))
 }
 
+// ## Time
+
+pub fn Scene.details(self) -> Details { @organizer.send(Server.hunts.one(@hunt_id)).details }
+
 pub fn Scene.start(self) { @organizer.send(Server.schedule.start_now(@hunt_id)) }
 
 pub fn Scene.end(self) { @organizer.send(Server.schedule.end_now(@hunt_id)) }
+
+// When that day of the hunt begins. Day 1 is its start, and its second week begins on day 8.
+pub fn Scene.day(self, number: Int) -> Moment { @details().starts + 24h * (number - 1) }
+
+pub fn skip_to(time: Moment) { move_clock(time - Moment.from_ms(checkpoint().at)) }
+
+// The server crashes, and starts again on what it had saved.
+pub fn restart() {
+  kill()
+  start([])
+}
+
+// ## People
+
+// Returns the name that the server gives for the new organizer.
+pub fn Scene.hand_over(self, from: TestClient, to: Str) -> Text {
+  from.send(Server.handover.give(@hunt_id, "{to}@example.com"))
+}
 
 // Returns a new user, who has started a team.
 pub fn Scene.captain(self, name: Str, team: TeamName) -> TestClient {
@@ -111,6 +134,8 @@ pub fn Scene.code(self, team: Str) -> Text {
   @team(team).code else panic("the organizer sees every code")
 }
 
+// ## Guessing and repairing
+
 pub fn Scene.open_titles(self, player: TestClient) -> List<Text> {
   player.send(Server.board.cards(@hunt_id)).map(card => copy card.title)
 }
@@ -127,69 +152,18 @@ pub fn Scene.accept(self, title: Str, text: Str) {
   @organizer.send(Server.repair.accept(@hunt_id, @id(title), text))
 }
 
-// Returns the name that the server gives for the new organizer.
-pub fn Scene.hand_over(self, from: TestClient, to: Str) -> Text {
-  from.send(Server.handover.give(@hunt_id, "{to}@example.com"))
-}
-
 // Returns each team's rank, name and number of solves, as in "1 Owls 3".
 pub fn Scene.table(self) -> List<Text> {
   @organizer.send(Server.standings.list(@hunt_id)).map(it => "{it.rank} {it.team} {it.solved}")
 }
 
-// The server crashes, and starts again on what it had saved.
-pub fn restart() {
-  kill()
-  start([])
-}
-
-// ## The page
-
-// Opens one of the hunt's screens, such as "/standings".
-pub fn Scene.tab(self, person: TestClient, screen: Str = "") -> BrowserTab {
-  person.open_tab("/hunts/{@hunt_id}{screen}")
-}
-
-pub fn Scene.editor(self, title: Str) -> BrowserTab { @tab(@organizer, "/trail/{@id(title)}") }
-
-// Picks these clues in a form's "Opened by".
-pub fn pick(tab: BrowserTab, titles: [Str]) {
-  for title in titles {
-    tab.type("Opened by", title)
-    tab.click(role(:option, title))
-  }
-}
-
-// Reads down a table. Its columns count from 1.
-pub fn column(tab: BrowserTab, number: Int) -> List<Text> {
-  tab.texts(css("tbody tr:not([aria-hidden]) > :nth-child({number})"))
-}
-
-// ## The hunt that the scenes about help play
-
-// Candle and Map are open from the start, and Vault opens after Candle. It has just begun. Also
-// returns Ann and Bo, of the Owls, and Cy, of the Foxes.
-pub fn march_hunt(help_per_week: HelpPerWeek = 2) -> (Scene, TestClient, TestClient, TestClient) {
-  (olga, details) = (invited("olga", :organizer).0, Details { ..march, help_per_week })
-  var hunt = Scene { organizer: olga, hunt_id: olga.send(Server.hunts.create(details)) }
-  hunt.write("Candle", "wick")
-  hunt.write("Map", "north")
-  hunt.write("Vault", "gold", after: ["Candle"])
-  olga.send(Server.schedule.publish(hunt.hunt_id, Seen.of(details)))
-  (ann, bo) = (hunt.captain("ann", "Owls"), hunt.teammate("bo", "Owls"))
-  cy = hunt.captain("cy", "Foxes")
-  skip_to(noon_on(1))
-  wait(3s)
-  (hunt, ann, bo, cy)
-}
-
-pub fn skip_to(time: Moment) { move_clock(time - Moment.from_ms(checkpoint().at)) }
+// ## Help
 
 pub fn Scene.help(self, player: TestClient, title: Str) -> ClueHelp {
   player.send(Server.help.at_clue(@hunt_id, @id(title)))
 }
 
-pub fn Scene.left(self, player: TestClient) -> Int { @help(player, "Map").left }
+pub fn Scene.left(self, player: TestClient) -> Int { @help(player, "Anchor").left }
 
 // Returns the request's id.
 pub fn Scene.ask(self, player: TestClient, title: Str, question: Str = "Help?") -> Text {
@@ -213,6 +187,28 @@ pub fn Scene.reply(
 }
 
 pub fn Scene.allow_help(self, help_per_week: HelpPerWeek) {
-  was = @organizer.send(Server.hunts.one(@hunt_id)).details
+  was = @details()
   _ = @organizer.send(Server.hunts.update(@hunt_id, Edit.of(was, Details { ..was, help_per_week })))
+}
+
+// ## The page
+
+// Opens one of the hunt's screens, such as "/standings".
+pub fn Scene.tab(self, person: TestClient, screen: Str = "") -> BrowserTab {
+  person.open_tab("/hunts/{@hunt_id}{screen}")
+}
+
+pub fn Scene.editor(self, title: Str) -> BrowserTab { @tab(@organizer, "/trail/{@id(title)}") }
+
+// Picks these clues in a form's "Opened by".
+pub fn pick(tab: BrowserTab, titles: [Str]) {
+  for title in titles {
+    tab.type("Opened by", title)
+    tab.click(role(:option, title))
+  }
+}
+
+// Reads down a table. Its columns count from 1.
+pub fn column(tab: BrowserTab, number: Int) -> List<Text> {
+  tab.texts(css("tbody tr:not([aria-hidden]) > :nth-child({number})"))
 }
