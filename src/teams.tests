@@ -101,53 +101,35 @@ test "nobody is on two teams, takes another team's name, or plays their own hunt
   })
 }
 
-test "a second space doesn't make a new name, since a browser draws only one" {
+test "a name is new only if it differs in more than capitals, extra spaces or what doesn't show" {
   play(() => {
-    hunt = published_hunt()
-    _ = hunt.captain("ann", "Night Owls")
-    expect hunt.captain("bo", "Night  Owls") fails e and e.message == name_is_taken
-  })
-}
+    (hunt, di) = (published_hunt(), joined("di"))
+    taken: List<TeamName> = ["Owls", "Night Owls", "Işık", "İzmir"]
+    for at, name in taken { _ = hunt.captain("first-{at}", name) }
 
-test "a name is new only if it differs in something that shows" {
-  play(() => {
-    (hunt, bo) = (published_hunt(), joined("bo"))
-    _ = hunt.captain("ann", "Night Owls")
-    for gap in [" ", "\t", "\n", "\u{a0}", "\u{2009}"] {
-      for unseen in ["", "\u{ad}", "\u{200b}", "\u{200e}", "\u{2060}", "\u{fe0f}"] {
-        for name in ["Ni{unseen}ght{gap}Owls", "{unseen}{gap}Night{gap}{unseen}{gap}Owls{unseen}"] {
-          expect bo.send(Server.teams.create(hunt.hunt_id, name)) fails e
-            and e.message == name_is_taken
-        }
-      }
-    }
-
-    for at, name in ["NightOwls", "Night Owls!", "Night Öwls", "🦉", "🦊"] {
-      _ = hunt.captain("player-{at}", name)
-    }
-  })
-}
-
-test "Turkish capitals, a braille blank and a control character don't make a new name" {
-  play(() => {
-    (hunt, bo) = (published_hunt(), joined("bo"))
-    names: List<TeamName> = ["Owls", "Işık", "İzmir", "Night Owls"]
-    for at, name in names { _ = hunt.captain("first-{at}", name) }
-    for name in [
+    var repeats: List<TeamName> = [
       "IŞIK",
       "izmir",
+      "Night  Owls",
       "Owls\u{2800}",
       "Ow\u{0}ls",
       "Ow\u{7}ls",
-      "Night\u{2800}Owls",
-      "Night\tOwls",
-    ] {
-      expect bo.send(Server.teams.create(hunt.hunt_id, name)) fails e and e.message == name_is_taken
+    ]
+    for gap in [" ", "\t", "\n", "\u{a0}", "\u{2009}", "\u{2800}"] {
+      for unseen in ["", "\u{ad}", "\u{200b}", "\u{200e}", "\u{2060}", "\u{fe0f}"] {
+        repeats.push("Ni{unseen}ght{gap}Owls")
+        repeats.push("{unseen}{gap}Night{gap}{unseen}{gap}Owls{unseen}")
+      }
     }
 
-    for at, name in ["Owls!", "Öwls", "NightOwls", "🦉", "🦊", "Ｏｗｌｓ"] {
-      _ = hunt.captain("second-{at}", name)
+    for name in repeats {
+      expect di.send(Server.teams.create(hunt.hunt_id, name)) fails e and e.message == name_is_taken
     }
+
+    others: List<TeamName> = [
+      "Owls!", "Öwls", "Ｏｗｌｓ", "NightOwls", "Night Owls!", "Night Öwls", "🦉", "🦊",
+    ]
+    for at, name in others { _ = hunt.captain("second-{at}", name) }
   })
 }
 
