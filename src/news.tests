@@ -46,6 +46,22 @@ test "the organizer posts a hint and an announcement, and removes them" {
   })
 }
 
+test "a clue takes each hint once, and one that's refused stays in the box" {
+  play(() => {
+    (hunt, _, _) = running_hunt()
+    for title in ["Candle", "Anchor"] {
+      olga = hunt.editor(title)
+      olga.type("New hint", "Look up.")
+      olga.click("Post")
+      expect olga.value("New hint") == ""
+      olga.type("New hint", "Look up.")
+      olga.click("Post")
+      expect olga.texts(css(".field-error")) == ["This clue already has that hint."]
+      expect olga.value("New hint") == "Look up." and hunt.written(title).hints == ["Look up."]
+    }
+  })
+}
+
 test "a player can't post or remove either" {
   play(() => {
     (hunt, ann, _) = running_hunt()

@@ -126,6 +126,30 @@ test "the organizer adds an answer in the editor, and sees who gains before agre
   })
 }
 
+test "the editor previews an answer that nobody sent, and an earlier solve, and Cancel keeps neither" {
+  play(() => {
+    (hunt, ann, cy) = running_hunt()
+    _ = hunt.guess(ann, "Candle", "flame")
+    wait(1h)
+    _ = (hunt.guess(cy, "Candle", "wick"), hunt.guess(ann, "Candle", "wick"))
+    olga = hunt.editor("Candle")
+    olga.type("Another answer", "fire")
+    olga.click("Add")
+    expect olga.is_visible("This changes no team's credit or rank.")
+    olga.click("Cancel")
+
+    olga.type("Another answer", "flame")
+    olga.click("Add")
+    expect olga.texts(css(".effects strong, .effects .badge"))
+      == ["Owls", "Up from 2 to 1", "Foxes", "Down from 1 to 2"]
+    gains = olga.texts(css(".effects small"))
+    expect gains[0].starts_with("Its solve moves back to Mar 1, 2027, 9:00")
+    expect gains[1..] == ["Keeps its credit"]
+    olga.click("Cancel")
+    expect hunt.written("Candle").answers.size == 1 and hunt.table() == ["1 Foxes 1", "2 Owls 1"]
+  })
+}
+
 // ## Help that a repair gives back
 
 test "a repair gives back the requests that were asked after the new solve, and says so first" {

@@ -81,6 +81,26 @@ test "dismissed guesses wait in a pile of their own, and can be restored" {
   })
 }
 
+test "a dismissed guess stays so when another team sends it, and accepting it credits both" {
+  play(() => {
+    (hunt, ann, cy) = running_hunt()
+    _ = hunt.guess(ann, "Candle", "flame")
+    tab = hunt.tab(hunt.organizer, "/review")
+    tab.click("Dismiss flame for Candle")
+    _ = hunt.guess(cy, "Candle", "FLAME!")
+    wait(3s)
+    expect tab.is_visible("There are no guesses here.")
+    tab.click("Dismissed")
+    wait(1s)
+    expect column(tab, 2) == ["flame"] and column(tab, 5) == ["Owls and Foxes"]
+
+    tab.click("Accept flame for Candle")
+    tab.click("Accept it")
+    expect tab.is_visible("There are no guesses here.") and listed(hunt, Query {}).is_empty()
+    expect hunt.table() == ["1 Owls 1", "2 Foxes 1"]
+  })
+}
+
 test "the list can be searched, filtered, sorted and paged" {
   play(() => {
     hunt = hunt_with_guesses()

@@ -1,10 +1,10 @@
 import test_tabs { css }
 import server/scenarios { TestClient, becomes_true, wait }
 import ./account { joined, signed_in }
-import ./fixtures { spring }
+import ./fixtures { monday, spring }
 import ./hunts
 import ./main { play }
-import ./scene { published_hunt, restart }
+import ./scene { draft_hunt, published_hunt, restart }
 
 with scenarios, test_tabs
 
@@ -100,5 +100,26 @@ test "mistyping a published hunt's start doesn't give away its first clues" {
     tab.type("Starts", "2027-03-09T09:00")
     tab.click("Save")
     expect ann.send(Server.hunts.one(hunt.hunt_id)).details.starts == spring.starts + 168h
+  })
+}
+
+test "a draft that's published after its start begins at once, with the help of every week since" {
+  play(() => {
+    hunt = draft_hunt()
+    late = Details { ..spring, starts: monday - 24h * 22, ends: monday + 24h * 8 }
+    _ = hunt.organizer.send(Server.hunts.update(hunt.hunt_id, calls.Edit.of(spring, late)))
+    expect hunt.start() fails e and e.message == "Publish the hunt first."
+    expect hunt.end() fails e and e.message == "This hunt isn't under way."
+
+    tab = hunt.tab(hunt.organizer, "/settings")
+    tab.click("Publish")
+    expect tab.is_visible("Its start has passed, so it will begin at once.")
+    tab.click("Publish it")
+    expect becomes_true(5s, () => phase_of(hunt.organizer, hunt.hunt_id) is :running)
+    expect hunt.left(hunt.captain("ann", "Owls")) == 8
+
+    moving = calls.Edit.of(late, Details { ..late, starts: monday + 24h })
+    expect hunt.organizer.send(Server.hunts.update(hunt.hunt_id, moving)) fails e
+      and e.message == "The hunt has begun, so its start can't change."
   })
 }

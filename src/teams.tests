@@ -1,11 +1,13 @@
+import calls { Edit }
 import tasks
 import test_tabs { css }
 import server/scenarios { TestClient, becomes_true }
 import ./account { joined }
+import ./hunts
 import ./main { play }
 import ./matching
 import ./people { invited }
-import ./rows { TeamName }
+import ./rows { Details, TeamName, TeamSize }
 import ./scene { Scene, draft_hunt, published_hunt, restart, running_hunt }
 
 with scenarios, test_tabs
@@ -200,6 +202,45 @@ test "four people race for a team's last two places, and two get in" {
       simulate(only: [], () => tasks.map_index(people.size, i => people[i].post_call(joining)))
     expect replies.count(reply => reply.contains("That team is full.")) == 2
     expect ann.send(Server.teams.list(hunt.hunt_id))[0].players.size == 3
+  })
+}
+
+fn Scene.set_team_size(self, team_size: TeamSize) {
+  was = @details()
+  _ = @organizer.send(Server.hunts.update(@hunt_id, Edit.of(was, Details { ..was, team_size })))
+}
+
+test "a lower team size removes nobody, and keeps newcomers out until it's raised" {
+  play(() => {
+    (hunt, ann, _) = running_hunt()
+    (bo, di) = (hunt.teammate("bo", "Owls"), joined("di"))
+    joining = Server.teams.join(hunt.hunt_id, hunt.code("Owls"))
+    hunt.set_team_size(1)
+    expect rosters(hunt, di)[0] == "Owls: ann, bo"
+    expect hunt.guess(ann, "Candle", "flame") is :wrong
+      and hunt.guess(bo, "Candle", "wax") is :wrong
+    expect di.send(joining) fails e and e.message == "That team is full."
+
+    hunt.set_team_size(3)
+    di.send(joining)
+    expect rosters(hunt, di)[0] == "Owls: ann, bo, di"
+  })
+}
+
+test "a team keeps its solves and its name without its last player, who starts afresh" {
+  play(() => {
+    (hunt, _, cy) = running_hunt()
+    hunt.set_gate("Vault", 1, ["Candle"])
+    expect hunt.guess(cy, "Candle", "wick") is :right and hunt.open_titles(cy).has("Vault")
+    foxes = hunt.team("Foxes")
+    hunt.organizer.send(Server.teams.remove_player(hunt.hunt_id, foxes.id, foxes.players[0].id))
+    expect hunt.table() == ["1 Foxes 1", "2 Owls 0"] and hunt.team("Foxes").players.is_empty()
+
+    expect cy.send(Server.teams.create(hunt.hunt_id, "Foxes")) fails e
+      and e.message == name_is_taken
+    cy.send(Server.teams.create(hunt.hunt_id, "Elks"))
+    expect hunt.table() == ["1 Foxes 1", "2 Owls 0", "2 Elks 0"]
+    expect hunt.open_titles(cy) == ["Anchor", "Bell", "Candle"]
   })
 }
 

@@ -1,10 +1,10 @@
 import test_tabs { css }
-import server/scenarios
+import server/scenarios { becomes_true }
 import ./account { joined, signed_in }
 import ./fixtures { spring }
 import ./hunts
 import ./main { play }
-import ./scene { Scene, draft_hunt, pick, published_hunt }
+import ./scene { Scene, draft_hunt, pick, published_hunt, running_hunt }
 
 with scenarios, test_tabs
 
@@ -113,6 +113,37 @@ test "an organizer writes a clue that any two of three open, renames it and dele
     tab.click("Delete this clue")
     tab.click("Delete it")
     expect tab.is_visible("5 clues")
+  })
+}
+
+test "each of a new clue's answers has up to 100 characters, without the spaces around it" {
+  play(() => {
+    (hunt, _, _) = running_hunt()
+    (tab, longest) = (hunt.tab(hunt.organizer, "/trail/new"), "x".repeat(100))
+    (fields, typed) = (
+      ["Title", "Clue", "Accepted answers"],
+      ["Garden", "What grows here?", "rose\n{longest}x"[..]],
+    )
+    for at, field in fields { tab.type(field, typed[at]) }
+    tab.click("Add clue")
+    expect tab.is_visible("Keep each answer to 100 characters.") and hunt.clue_count() == 5
+    for at, field in fields { expect tab.value(field) == typed[at] }
+
+    tab.type("Accepted answers", "rose\n  {longest}  ")
+    tab.click("Add clue")
+    expect hunt.written("Garden").answers.map(it => Text(it.text)) == [Text("rose"), longest]
+  })
+}
+
+test "an open editor says that its clue has been deleted, and so does a repair" {
+  play(() => {
+    (hunt, _, _) = running_hunt()
+    hunt.delete("Summit")
+    (first, second) = (hunt.editor("Vault"), hunt.editor("Vault"))
+    second.click("Delete this clue")
+    second.click("Delete it")
+    expect becomes_true(3s, () => first.is_visible("That clue has been deleted."))
+    expect hunt.accept("Vault", "silver") fails e and e.message == "That clue has been deleted."
   })
 }
 
