@@ -1,4 +1,5 @@
-// The tests behind `State.rules`. Each compares the State before a change with the State after it.
+// The tests behind `State.rules`, under the same headings. Each compares the State before a change
+// with the State after it.
 import server/private_rows
 import server/saved_state { Tx }
 import ./allowance
@@ -37,16 +38,39 @@ pub fn only_own_hunts(before: State, after: State, tx: Tx) -> Bool {
   })
 }
 
-// `players_join_fairly` keeps an organizer off the teams, and this keeps a player from becoming
-// one.
-pub fn hunts_are_not_handed_to_players(before: State, after: State) -> Bool {
-  after.hunts.all_changes(before.hunts, (hunt_id, old_hunt, new_hunt) => {
+// Once a hunt is published, its start only moves to a time that hasn't passed. Once it has begun,
+// its start stays.
+pub fn starts_are_not_backdated(before: State, after: State, tx: Tx) -> Bool {
+  after.hunts.all_changes(before.hunts, (_, old_hunt, new_hunt) => {
     (some(previous), some(hunt)) = (old_hunt, new_hunt) else return true
-    hunt.organizer_id == previous.organizer_id
-      or not after.players.has((hunt_id, hunt.organizer_id))
+    previous.stage is :draft
+      or hunt.details.starts == previous.details.starts
+      or (previous.stage is :published and hunt.details.starts >= tx.now)
   })
 }
 
+fn organizes(before: State, after: State, tx: Tx, hunt_id: Str) -> Bool {
+  organizer_id(before, after, hunt_id) == tx.user_id
+}
+
+// A change may add or remove the hunt along with its clues.
+fn organizer_id(before: State, after: State, hunt_id: Str) -> Text? {
+  hunt = before.hunts.get(hunt_id) else try after.hunts.get(hunt_id)
+  hunt.organizer_id
+}
+
+// ## Organizers don't play
+
+// They've seen the hunt's answers and its teams' codes, even if they've since handed it over.
+pub fn organizers_stay_off_teams(before: State, after: State) -> Bool {
+  after.players.all_changes(before.players, ((hunt_id, user_id), _, new_team) => {
+    new_team is none
+      or (organizer_id(before, after, hunt_id) != user_id
+        and after.hunts.get(hunt_id)?.former_organizer_ids.has(user_id) != true)
+  })
+}
+
+// Otherwise a handover could forget someone, who could then join a team.
 pub fn organizers_are_remembered(before: State, after: State) -> Bool {
   after.hunts.all_changes(before.hunts, (_, old_hunt, new_hunt) => {
     (some(previous), some(hunt)) = (old_hunt, new_hunt) else return true
@@ -56,14 +80,12 @@ pub fn organizers_are_remembered(before: State, after: State) -> Bool {
   })
 }
 
-// Once a hunt is published, its start only moves to a time that hasn't passed. Once it has begun,
-// its start stays.
-pub fn starts_are_not_backdated(before: State, after: State, tx: Tx) -> Bool {
-  after.hunts.all_changes(before.hunts, (_, old_hunt, new_hunt) => {
+// Otherwise someone could join a team first, and become the organizer afterward.
+pub fn hunts_are_not_handed_to_players(before: State, after: State) -> Bool {
+  after.hunts.all_changes(before.hunts, (hunt_id, old_hunt, new_hunt) => {
     (some(previous), some(hunt)) = (old_hunt, new_hunt) else return true
-    previous.stage is :draft
-      or hunt.details.starts == previous.details.starts
-      or (previous.stage is :published and hunt.details.starts >= tx.now)
+    hunt.organizer_id == previous.organizer_id
+      or not after.players.has((hunt_id, hunt.organizer_id))
   })
 }
 
@@ -98,27 +120,16 @@ fn is_answerable(db: State, clue_key: (Text, Text)) -> Bool {
   not db.clues.has(clue_key) or db.answers.count_under(clue_key) > 0
 }
 
-// A change may add or remove the hunt along with its clues.
-fn organizes(before: State, after: State, tx: Tx, hunt_id: Str) -> Bool {
-  hunt = before.hunts.get(hunt_id) else after.hunts.get(hunt_id) else return false
-  hunt.organizer_id == tx.user_id
-}
-
 // ## Teams
 
 // A player's row is keyed by the hunt, so nobody can be on two of its teams.
-pub fn players_join_fairly(before: State, after: State, tx: Tx) -> Bool {
+pub fn players_join_for_themselves(before: State, after: State, tx: Tx) -> Bool {
   after.players.all_changes(before.players, ((hunt_id, user_id), old_team, new_team) => {
-    is_organizer = organizes(before, after, tx, hunt_id)
-    if new_team is none { return user_id == tx.user_id or is_organizer }
-    old_team is none and user_id == tx.user_id and not is_organizer
-  })
-}
+    if new_team is none {
+      return user_id == tx.user_id or organizes(before, after, tx, hunt_id)
+    }
 
-// They've seen the hunt's answers and its teams' codes.
-pub fn former_organizers_stay_out(before: State, after: State) -> Bool {
-  after.players.all_changes(before.players, ((hunt_id, user_id), _, new_team) => {
-    new_team is none or after.hunts.get(hunt_id)?.former_organizer_ids.has(user_id) != true
+    old_team is none and user_id == tx.user_id
   })
 }
 

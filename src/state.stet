@@ -2,7 +2,7 @@
 // synced to a log on disk before the reply is sent.
 import server/members
 import server/private_rows { Private }
-import server/saved_state
+import server/saved_state { Tx }
 import server/store
 import ./credit
 import ./earning
@@ -98,8 +98,8 @@ pub State is saved_state.Stored {
   staff_role = Role.admin.rank()  // The lowest rank for an export that takes `Staff`.
 
   // This runs after every change, whichever mutation, job or sign-up made it. If a rule is broken,
-  // nothing is saved. To add a rule, copy one of these, and test it in state.tests.
-  fn rules(before: State, after: State, edit tx: saved_state.Tx) {
+  // nothing is saved. The rules are at the end of this file, which also says how to add one.
+  fn rules(before: State, after: State, edit tx: Tx) {
     // A new table won't compile until it's listed here. Give it a rule, or write `name: _`.
     State {
       names: _,
@@ -116,131 +116,21 @@ pub State is saved_state.Stored {
       requests: _,
     } = after
 
+    // One rule has to stay here. Only a function that has a `proved require` of its own passes on
+    // those of the functions that it calls, to be proved of each change.
     kept_names = tx.keeps_rule(
       "only an admin sets someone else's name",
       rules.only_own_name(before, after, tx),
     )
     proved require kept_names
 
-    kept_roles = tx.keeps_rule(
-      "only organizers create hunts",
-      rules.only_organizers_create_hunts(before, after, tx),
-    )
-    proved require kept_roles
-
-    kept_hunts =
-      tx.keeps_rule("only its organizer changes a hunt", rules.only_own_hunts(before, after, tx))
-    proved require kept_hunts
-
-    kept_handovers = tx.keeps_rule(
-      "a hunt isn't handed to someone who plays in it",
-      rules.hunts_are_not_handed_to_players(before, after),
-    )
-    proved require kept_handovers
-
-    kept_organizers = tx.keeps_rule(
-      "a hunt remembers everyone who has organized it",
-      rules.organizers_are_remembered(before, after),
-    )
-    proved require kept_organizers
-
-    kept_starts = tx.keeps_rule(
-      "a published hunt's start isn't backdated",
-      rules.starts_are_not_backdated(before, after, tx),
-    )
-    proved require kept_starts
-
-    kept_clues = tx.keeps_rule(
-      "only its organizer writes a hunt's clues and notes",
-      rules.only_own_clues(before, after, tx),
-    )
-    proved require kept_clues
-
-    tx.guard_rule("every clue has an answer", rules.clues_have_answers(before, after))
-
-    kept_players = tx.keeps_rule(
-      "players join for themselves, and never in their own hunt",
-      rules.players_join_fairly(before, after, tx),
-    )
-    proved require kept_players
-
-    kept_out = tx.keeps_rule(
-      "nobody joins a team in a hunt that they once organized",
-      rules.former_organizers_stay_out(before, after),
-    )
-    proved require kept_out
-
-    tx.guard_rule("nobody joins a full team", rules.teams_have_room(before, after))
-
-    kept_teams =
-      tx.keeps_rule("a team that's in use isn't removed", rules.teams_stay(before, after))
-    proved require kept_teams
-
-    // A proof can't know that a random code differs from the last one.
-    tx.guard_rule(
-      "a team that loses a player gets a new code",
-      rules.lost_players_end_codes(before, after),
-    )
-
-    kept_codes =
-      tx.keeps_rule("a code only changes when a player goes", rules.codes_stay(before, after))
-    proved require kept_codes
-
-    tx.guard_rule("a clue only opens once it's earned", rules.only_earned_clues_open(before, after))
-    if not tx.skips_proof {
-      proved require earning.opens_only_earned_clues(before, after)
-    }
-
-    tx.guard_rule("an opened clue isn't deleted", rules.opened_clues_stay(before, after))
-
-    kept_open = tx.keeps_rule("a clue never locks again", rules.openings_stay(before, after))
-    proved require kept_open
-
-    kept_fair = tx.keeps_rule(
-      "a guess is a player's own, at an open clue, in time",
-      rules.guesses_are_fair(before, after, tx),
-    )
-    proved require kept_fair
-
-    if not tx.skips_proof {
-      proved require rules.new_guesses_are_all_assigned(before, after)
-    }
-
-    kept_guesses =
-      tx.keeps_rule("a guess is never changed or removed", rules.guesses_stay(before, after))
-    proved require kept_guesses
-
-    kept_answers = tx.keeps_rule(
-      "an answer that a team has sent isn't removed",
-      rules.sent_answers_stay(before, after),
-    )
-    proved require kept_answers
-
-    // This is the harm that those two are there to prevent.
-    if not tx.skips_proof {
-      proved require credit.right_guesses_stay_right(before, after)
-    }
-
-    kept_questions = tx.keeps_rule(
-      "a question is a player's own, at an open and unsolved clue, in time",
-      rules.questions_are_fair(before, after, tx),
-    )
-    proved require kept_questions
-
-    kept_requests = tx.keeps_rule(
-      "a help request only changes while it's waiting",
-      rules.only_waiting_requests_change(before, after, tx),
-    )
-    proved require kept_requests
-
-    tx.guard_rule(
-      "no team uses more help than it's allowed",
-      rules.allowances_hold(before, after, tx),
-    )
-    if not tx.skips_proof {
-      proved require rationing.given_back_stays_so(before, after)
-      proved require rationing.no_team_goes_over(before, after, tx.now)
-    }
+    check_hunts(before, after, edit tx)
+    check_organizers(before, after, edit tx)
+    check_clues(before, after, edit tx)
+    check_teams(before, after, edit tx)
+    check_openings(before, after, edit tx)
+    check_credit(before, after, edit tx)
+    check_help(before, after, edit tx)
   }
 
   // Each of these facts is proved of every change. Its test reads every row, so that only runs when
@@ -277,5 +167,163 @@ pub State is saved_state.Stored {
         is_valid(after)
       }
     }
+  }
+}
+
+// ## The rules
+// To add one, write its test in rules.stet and name it below, under the same heading. Then break it
+// on purpose in state.tests. Choose the first of these three ways that fits:
+// - `keeps_rule`, with a `proved require` of its result, has the rule proved of every change, and
+//   also checks it as the server runs.
+// - `guard_rule` only checks it as the server runs. That's for a rule whose test isn't proved.
+// - A `proved require` inside `if not tx.skips_proof` only has it proved. That's for a `spec fn`,
+//   which can't run. The `if` lets state.tests break rules, and package.stet keeps the server from
+//   using that way out. A guard may have one beside it, which says the same rule in a proof's
+//   terms.
+
+// ## Hunts
+
+fn check_hunts(before: State, after: State, edit tx: Tx) {
+  kept_roles = tx.keeps_rule(
+    "only organizers create hunts",
+    rules.only_organizers_create_hunts(before, after, tx),
+  )
+  proved require kept_roles
+
+  kept_hunts =
+    tx.keeps_rule("only its organizer changes a hunt", rules.only_own_hunts(before, after, tx))
+  proved require kept_hunts
+
+  kept_starts = tx.keeps_rule(
+    "a published hunt's start isn't backdated",
+    rules.starts_are_not_backdated(before, after, tx),
+  )
+  proved require kept_starts
+}
+
+// ## Organizers don't play
+
+fn check_organizers(before: State, after: State, edit tx: Tx) {
+  kept_out = tx.keeps_rule(
+    "nobody joins a team in a hunt that they organize, or once did",
+    rules.organizers_stay_off_teams(before, after),
+  )
+  proved require kept_out
+
+  kept_organizers = tx.keeps_rule(
+    "a hunt remembers everyone who has organized it",
+    rules.organizers_are_remembered(before, after),
+  )
+  proved require kept_organizers
+
+  kept_handovers = tx.keeps_rule(
+    "a hunt isn't handed to someone who plays in it",
+    rules.hunts_are_not_handed_to_players(before, after),
+  )
+  proved require kept_handovers
+}
+
+// ## Clues
+
+fn check_clues(before: State, after: State, edit tx: Tx) {
+  kept_clues = tx.keeps_rule(
+    "only its organizer writes a hunt's clues and notes",
+    rules.only_own_clues(before, after, tx),
+  )
+  proved require kept_clues
+
+  tx.guard_rule("every clue has an answer", rules.clues_have_answers(before, after))
+}
+
+// ## Teams
+
+fn check_teams(before: State, after: State, edit tx: Tx) {
+  kept_players = tx.keeps_rule(
+    "players join for themselves",
+    rules.players_join_for_themselves(before, after, tx),
+  )
+  proved require kept_players
+
+  tx.guard_rule("nobody joins a full team", rules.teams_have_room(before, after))
+
+  kept_teams = tx.keeps_rule("a team that's in use isn't removed", rules.teams_stay(before, after))
+  proved require kept_teams
+
+  // A proof can't know that a random code differs from the last one.
+  tx.guard_rule(
+    "a team that loses a player gets a new code",
+    rules.lost_players_end_codes(before, after),
+  )
+
+  kept_codes =
+    tx.keeps_rule("a code only changes when a player goes", rules.codes_stay(before, after))
+  proved require kept_codes
+}
+
+// ## Openings
+
+fn check_openings(before: State, after: State, edit tx: Tx) {
+  tx.guard_rule("a clue only opens once it's earned", rules.only_earned_clues_open(before, after))
+  if not tx.skips_proof {
+    proved require earning.opens_only_earned_clues(before, after)
+  }
+
+  tx.guard_rule("an opened clue isn't deleted", rules.opened_clues_stay(before, after))
+
+  kept_open = tx.keeps_rule("a clue never locks again", rules.openings_stay(before, after))
+  proved require kept_open
+}
+
+// ## Credit
+
+fn check_credit(before: State, after: State, edit tx: Tx) {
+  kept_fair = tx.keeps_rule(
+    "a guess is a player's own, at an open clue, in time",
+    rules.guesses_are_fair(before, after, tx),
+  )
+  proved require kept_fair
+
+  if not tx.skips_proof {
+    proved require rules.new_guesses_are_all_assigned(before, after)
+  }
+
+  kept_guesses =
+    tx.keeps_rule("a guess is never changed or removed", rules.guesses_stay(before, after))
+  proved require kept_guesses
+
+  kept_answers = tx.keeps_rule(
+    "an answer that a team has sent isn't removed",
+    rules.sent_answers_stay(before, after),
+  )
+  proved require kept_answers
+
+  // This is the harm that those two are there to prevent.
+  if not tx.skips_proof {
+    proved require credit.right_guesses_stay_right(before, after)
+  }
+}
+
+// ## Help
+
+fn check_help(before: State, after: State, edit tx: Tx) {
+  kept_questions = tx.keeps_rule(
+    "a question is a player's own, at an open and unsolved clue, in time",
+    rules.questions_are_fair(before, after, tx),
+  )
+  proved require kept_questions
+
+  kept_requests = tx.keeps_rule(
+    "a help request only changes while it's waiting",
+    rules.only_waiting_requests_change(before, after, tx),
+  )
+  proved require kept_requests
+
+  tx.guard_rule(
+    "no team uses more help than it's allowed",
+    rules.allowances_hold(before, after, tx),
+  )
+  if not tx.skips_proof {
+    proved require rationing.given_back_stays_so(before, after)
+    proved require rationing.no_team_goes_over(before, after, tx.now)
   }
 }
