@@ -213,14 +213,25 @@ pub fn readable_clue(db: State, user: User, hunt_id: Str, clue_id: Str) -> Clue 
   opened_clue(db, user, hunt_id, clue_id)
 }
 
-// Returns the id of the team for which the user may guess at this clue now.
-pub fn guessing_team(db: State, user: User, hunt_id: Str, clue_id: Str, now: Moment) -> Text {
+// What a team sends at a clue. A refusal uses these names.
+pub type Sending = guesses | questions
+
+// Returns the hunt, and the id of the team for which the user may send those at this clue now.
+pub fn sending_team(
+  db: State,
+  user: User,
+  hunt_id: Str,
+  clue_id: Str,
+  now: Moment,
+  sending: Sending,
+) -> (Hunt, Text) {
   _ = opened_clue(db, user, hunt_id, clue_id)
-  if hunt(db, user, hunt_id).phase(now) is not :running {
-    fail calls.invalid("The hunt has ended, so it's taking no more guesses.")
+  found = hunt(db, user, hunt_id)
+  if found.phase(now) is not :running {
+    fail calls.invalid("The hunt has ended, so it's taking no more {sending.name}.")
   }
 
-  own_team(db, user, hunt_id)
+  (found, own_team(db, user, hunt_id))
 }
 
 pub fn guess_text(db: State, user: User, hunt_id: Str, guess: Guess) -> Phrase {

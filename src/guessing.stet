@@ -32,7 +32,6 @@ export query clue(user: User, db: State, hunt_id: Text, clue_id: Text) -> OpenCl
   found = access.opened_clue(db, user, hunt_id, clue_id)
   team_id = access.own_team(db, user, hunt_id)
   opened_at = db.openings.get((hunt_id, team_id, clue_id)) else panic("the team has opened it")
-  guesses = db.guesses.all_by(it => it.sent).under((team_id, clue_id)).reversed().to_list()
   OpenClue {
     title: found.title,
     text: found.text,
@@ -40,11 +39,23 @@ export query clue(user: User, db: State, hunt_id: Text, clue_id: Text) -> OpenCl
     hints: found.hints.map(hint => Text(hint.text)),
     revised_at: if found.revised_at is some(at) and at > opened_at { at } else { none },
     solved_at: credit.solved_at(db, hunt_id, team_id, clue_id),
-    attempts: guesses.map(((key, guess)) => attempt(db, user, key, guess)),
+    attempts: attempts(db, user, team_id, clue_id),
   }
 }
 
-pub fn attempt(db: State, user: User, key: GuessKey, guess: Guess) -> Attempt {
+// Gives a team's guesses at a clue, newest first.
+pub fn attempts(
+  db: State,
+  user: User,
+  team_id: Str,
+  clue_id: Str,
+  limit: Int = Int.max_value(),
+) -> List<Attempt> {
+  latest = db.guesses_at(team_id, clue_id).reversed().limit(limit)
+  latest.to_list().map(((key, guess)) => attempt(db, user, key, guess))
+}
+
+fn attempt(db: State, user: User, key: GuessKey, guess: Guess) -> Attempt {
   Attempt {
     text: access.guess_text(db, user, key.0, guess),
     player: account.name_of(db, guess.player_id),
@@ -93,7 +104,7 @@ export mutation send(
       and (result is :already_tried(_) or saved.sent_at == tx.now)
   }
 
-  team_id = access.guessing_team(db, user, hunt_id, clue_id, tx.now)
+  (_, team_id) = access.sending_team(db, user, hunt_id, clue_id, tx.now, :guesses)
   if credit.solved_at(db, hunt_id, team_id, clue_id) is not none { return :already_solved }
 
   if not matching.is_all_assigned(text) {
@@ -162,11 +173,7 @@ fn check_pace(db: State, team_id: Str, clue_id: Str, now: Moment) {
 // When the team sent the guesses at this clue that count toward its limit.
 fn recent_times(db: State, team_id: Str, clue_id: Str, now: Moment) -> List<Moment> {
   since = (Text(team_id), Text(clue_id), now - 1m * pace_minutes)
-  db.guesses
-    .all_by(it => it.sent)
-    .under((team_id, clue_id))
-    .after(since)
-    .map(row => row.value().sent_at)
+  db.guesses_at(team_id, clue_id).after(since).map(row => row.value().sent_at)
 }
 
 // A try comes back when the tenth latest guess stops counting. That's the oldest of them, unless

@@ -66,12 +66,7 @@ export mutation ask(
   claim if fails { identical(db, old db) }
   claim identical(db, State { ..old db, requests: db.requests })
 
-  _ = access.opened_clue(db, user, hunt_id, clue_id)
-  (hunt, team_id) = (access.hunt(db, user, hunt_id), access.own_team(db, user, hunt_id))
-  if hunt.phase(tx.now) is not :running {
-    fail calls.invalid("The hunt has ended, so it's taking no more questions.")
-  }
-
+  (hunt, team_id) = access.sending_team(db, user, hunt_id, clue_id, tx.now, :questions)
   if credit.solved_at(db, hunt_id, team_id, clue_id) is not none {
     fail calls.invalid("Your team has already solved this clue.")
   }

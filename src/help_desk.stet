@@ -56,8 +56,7 @@ export query guesses(
   clue_id: Text,
 ) -> List<Attempt> {
   _ = access.own_clue(db, user, hunt_id, clue_id)
-  sent = db.guesses.all_by(it => it.sent).under((team_id, clue_id)).reversed().to_list()
-  sent.map(((key, guess)) => guessing.attempt(db, user, key, guess))
+  guessing.attempts(db, user, team_id, clue_id)
 }
 
 fn keys_in(db: State, user: User, hunt_id: Str, tray: Tray) -> List<RequestKey> {
@@ -69,8 +68,6 @@ fn keys_in(db: State, user: User, hunt_id: Str, tray: Tray) -> List<RequestKey> 
 fn case_for(db: State, user: User, key: RequestKey) -> Case {
   (hunt_id, team_id, clue_id, id) = key
   earlier = db.requests.all().under((hunt_id, team_id, clue_id)).before(key).keys()
-  latest =
-    db.guesses.all_by(it => it.sent).under((team_id, clue_id)).reversed().limit(guesses_shown)
   Case {
     id,
     team_id,
@@ -80,8 +77,8 @@ fn case_for(db: State, user: User, key: RequestKey) -> Case {
     request: help.shown(db, user, key),
     answers: answers.of_clue(db, user, hunt_id, clue_id).map(it => Text(it.text)),
     earlier: earlier.map(it => help.shown(db, user, it)),
-    latest_guesses: latest.to_list().map(((it, guess)) => guessing.attempt(db, user, it, guess)),
-    guess_count: db.guesses.all_by(it => it.sent).under((team_id, clue_id)).count(),
+    latest_guesses: guessing.attempts(db, user, team_id, clue_id, limit: guesses_shown),
+    guess_count: db.guesses_at(team_id, clue_id).count(),
   }
 }
 

@@ -68,6 +68,17 @@ pub fn State.has_guessed(self, team_id: Str) -> Bool {
   not @guesses.all_by(it => it.sent).under(team_id).limit(1).keys().is_empty()
 }
 
+// A team's guesses at a clue, oldest first.
+pub fn State.guesses_at(
+  self,
+  team_id: Str,
+  clue_id: Str,
+) -> store.Iter<GuessKey, Guess, store.InMemory, store.ByIndex<(Text, Text, Moment)>> {
+  from self
+
+  @guesses.all_by(it => it.sent).under((team_id, clue_id))
+}
+
 pub fn State.has_asked(self, hunt_id: Str, team_id: Str) -> Bool {
   @requests.count_under((hunt_id, team_id)) > 0
 }
