@@ -5,7 +5,7 @@ import server/backend { User }
 import server/members { Member }
 import server/private_rows { Private, Reader }
 import ./roles { Role }
-import ./rows { Answer, Clue, Guess, HelpText, Hunt, Phrase }
+import ./rows { Answer, Clue, Guess, Hunt, NoteText, Phrase }
 import ./state { State }
 import ./trail { Trail }
 import ./validity { is_valid }
@@ -239,6 +239,6 @@ pub fn guess_text(db: State, user: User, hunt_id: Str, guess: Guess) -> Phrase {
 }
 
 // Gives a question or a reply.
-pub fn help_text(db: State, user: User, hunt_id: Str, text: Private<HelpText>) -> HelpText {
+pub fn help_text(db: State, user: User, hunt_id: Str, text: Private<NoteText>) -> NoteText {
   team_secret(db, user, hunt_id, text) else fail calls.not_found()
 }

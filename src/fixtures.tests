@@ -2,7 +2,7 @@
 import calls { Upload }
 import codec
 import server/private_rows { Private }
-import ./rows { Answer, Clue, Details, Guess, HelpReply, HelpRequest, HelpText, Hunt, Phrase, Team }
+import ./rows { Answer, Clue, Details, Guess, HelpReply, HelpRequest, Hunt, NoteText, Phrase, Team }
 import ./state { State }
 import ./trail { Gate, Step, Trail }
 
@@ -67,13 +67,13 @@ pub fn guess(player_id: Str, sent_at: Moment) -> Guess {
 }
 
 pub fn request(player_id: Str, asked_at: Moment) -> HelpRequest {
-  question: HelpText = "A question"
+  question: NoteText = "A question"
   HelpRequest { player_id, question: Private("owls", question), asked_at }
 }
 
 // Ann asked at that time, and Olga replied at once.
 pub fn answered(at: Moment, is_free: Bool = false, owner: Str = "owls") -> HelpRequest {
-  text: HelpText = "A reply"
+  text: NoteText = "A reply"
   reply = HelpReply { text: Private(owner, text), sent_at: at, is_free }
   HelpRequest { ..request("ann", at), reply }
 }

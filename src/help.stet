@@ -7,7 +7,7 @@ import ./account
 import ./allowance { Fate }
 import ./credit
 import ./rationing
-import ./rows { HelpRequest, HelpText }
+import ./rows { HelpRequest, NoteText }
 import ./state { RequestKey, State }
 import ./validity { is_valid }
 
@@ -57,7 +57,7 @@ export mutation ask(
   edit tx: Tx,
   hunt_id: Text,
   clue_id: Text,
-  question: HelpText,
+  question: NoteText,
 ) {
   claim if is_valid(old db) {
     succeeds == is_welcome(old db, user.id, hunt_id, clue_id, tx.now)

@@ -6,7 +6,7 @@ import ./allowance
 import ./answers
 import ./guessing { Attempt }
 import ./help { Request }
-import ./rows { HelpReply, HelpText }
+import ./rows { HelpReply, NoteText }
 import ./state { RequestKey, State }
 
 pub type Tray = waiting | finished
@@ -90,7 +90,7 @@ export mutation reply(
   team_id: Text,
   clue_id: Text,
   id: Text,
-  text: HelpText,
+  text: NoteText,
   is_free: Bool,
 ) {
   claim identical(db, State { ..old db, requests: db.requests })

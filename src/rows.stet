@@ -47,6 +47,7 @@ pub fn Hunt.phase(self, now: Moment) -> Phase {
   }
 }
 
+// An announcement, a hint, a question or a reply.
 pub type NoteText = Text
   where not it.is_blank() and it.char_count() <= 1_000,
     "Write something, in up to 1,000 characters."
@@ -92,17 +93,13 @@ pub fn Guess.came_before(self, answer: Answer) -> Bool { @sent_at < answer.accep
 
 // ## Help
 
-pub type HelpText = Text
-  where not it.is_blank() and it.char_count() <= 1_000,
-    "Write something, in up to 1,000 characters."
-
 // A team's question at a clue. It and its reply belong to the team. Whether a solve has closed it
 // or given it back isn't saved, since that follows from the solve's time (allowance.stet).
 pub data HelpRequest {
   player_id: Text,
-  question: Private<HelpText>,
+  question: Private<NoteText>,
   asked_at: Moment,
   reply: HelpReply? = none,
 }
 
-pub data HelpReply { text: Private<HelpText>, sent_at: Moment, is_free: Bool }
+pub data HelpReply { text: Private<NoteText>, sent_at: Moment, is_free: Bool }

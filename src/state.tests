@@ -265,7 +265,7 @@ test "a question is a player's own, at an open and unsolved clue, in time" {
   )
 
   var leaked = request("ann", now), solved = small_state()
-  leaked.question = Private("foxes", rows.HelpText("A question"))
+  leaked.question = Private("foxes", rows.NoteText("A question"))
   expect not is_allowed("ann", db => db.requests.put(key, leaked))
   solve_the_bell(edit solved)
   expect not is_allowed("ann", before: solved, db => db.requests.put(key, request("ann", now)))

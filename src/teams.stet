@@ -1,5 +1,6 @@
 // Starting, joining and leaving a team.
 import calls
+import json
 import unicode
 import server/backend { Tx, User }
 import server/private_rows { Private }
@@ -33,7 +34,7 @@ export query list(user: User, db: State, hunt_id: Text) -> List<Roster> {
       .map(it => Player { id: it, name: account.name_of(db, it) })
       .sorted_by(it => unicode.name_key(it.name)),
     is_mine: own_id == id,
-    may_leave: own_id == id and not db.has_guessed(id) and not db.has_asked(hunt_id, id),
+    may_leave: own_id == id and commitment(db, hunt_id, id) is none,
     has_asked: own_id == id and db.has_asked(hunt_id, id),
     code: access.team_secret(db, user, hunt_id, team.code),
   })
@@ -44,9 +45,7 @@ export mutation create(user: User, edit db: State, edit tx: Tx, hunt_id: Text, n
   wanted = as_seen(name)
 
   // TeamName can't rule this out, since earlier builds saved such names.
-  if wanted.is_empty() {
-    fail calls.invalid("Enter a name of up to 40 characters.", field: "name")
-  }
+  if wanted.is_empty() { fail calls.invalid(blank_name_message(), field: "name") }
 
   if db.teams.all().under(hunt_id).values().any(team => as_seen(team.name) == wanted) {
     fail calls.invalid("Another team has that name.", field: "name")
@@ -56,6 +55,12 @@ export mutation create(user: User, edit db: State, edit tx: Tx, hunt_id: Text, n
   db.teams.insert((hunt_id, team_id), Team { name, code: new_code(edit tx, team_id) })
   db.players.insert((hunt_id, user.id), team_id)
   opening.open_earned(edit db, hunt_id, team_id, tx.now)
+}
+
+// A `where` can't take its message from a constant, so this asks TeamName for it.
+fn blank_name_message() -> Text {
+  _ = json.decode<TeamName>(`""`) catch e { return e.reason }
+  panic("TeamName refuses a blank name")
 }
 
 // A page draws a run of spaces as one, and doesn't draw some characters at all.
@@ -90,19 +95,26 @@ export mutation join(user: User, edit db: State, edit tx: Tx, hunt_id: Text, cod
   db.players.insert((hunt_id, user.id), team_id)
 }
 
+// Once a team has either of these on record, its players can't leave it, and it outlasts them.
+// Otherwise they could take what they've learned to a new team, with a fresh allowance of help.
+table Commitment | wording: Str {
+  guess          | "begun guessing"
+  request        | "asked for help"
+}
+
+fn commitment(db: State, hunt_id: Str, team_id: Str) -> Commitment? {
+  if db.has_guessed(team_id) { return :guess }
+  if db.has_asked(hunt_id, team_id) { :request } else { none }
+}
+
 // This names the team, so that a late call can't take the user off one that they've joined since.
 export mutation leave(user: User, edit db: State, edit tx: Tx, hunt_id: Text, team_id: Text) {
   if access.find_team(db, user, hunt_id) != team_id {
     fail calls.not_found("You aren't on that team.")
   }
 
-  if db.has_guessed(team_id) {
-    fail calls.forbidden("Your team has begun guessing, so only the organizer can take you off it.")
-  }
-
-  // Otherwise they could take the help to a new team, with a fresh allowance.
-  if db.has_asked(hunt_id, team_id) {
-    fail calls.forbidden("Your team has asked for help, so only the organizer can take you off it.")
+  if commitment(db, hunt_id, team_id) is some(made) {
+    fail calls.forbidden("Your team has {made.wording}, so only the organizer can take you off it.")
   }
 
   take_off(edit db, edit tx, hunt_id, team_id, user.id)
@@ -128,7 +140,7 @@ export mutation remove_player(
 // new code, or else the player could walk straight back in.
 fn take_off(edit db: State, edit tx: Tx, hunt_id: Str, team_id: Str, player_id: Str) {
   db.players.remove((hunt_id, player_id))
-  if db.player_count(team_id) > 0 or db.has_guessed(team_id) or db.has_asked(hunt_id, team_id) {
+  if db.player_count(team_id) > 0 or commitment(db, hunt_id, team_id) is not none {
     code = new_code(edit tx, team_id)
     _ = db.teams.update((hunt_id, team_id), team => { team.code = code })
   } else {
