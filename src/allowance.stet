@@ -57,8 +57,9 @@ pub fn fate(db: State, key: RequestKey) -> Fate? {
       and not credit.has_solved(db.answers, db.guesses, key.0, key.1, key.2))
   claim (result?.is_used == true) == costs_the_team(db, key)
 
+  (hunt_id, team_id, clue_id, _) = key
   request = try db.requests.get(key)
-  match (request.reply?.is_free, credit.solved_at(db, key.0, key.1, key.2)) {
+  match (request.reply?.is_free, credit.solved_at(db, hunt_id, team_id, clue_id)) {
     (none, none) => :waiting
     (none, some(_)) => :closed
     (some(true), _) => :free

@@ -22,7 +22,12 @@ pub fn solved_at(db: State, hunt_id: Str, team_id: Str, clue_id: Str) -> Moment?
 
 // When this guess was sent, if it was and it's an accepted answer.
 pub spec fn sent_right(db: State, key: GuessKey) -> Moment? {
-  if db.answers.row((key.0, key.1, key.2)) is none { none } else { db.guesses.row(key)?.sent_at }
+  (hunt_id, clue_id, fingerprint, _) = key
+  if db.answers.row((hunt_id, clue_id, fingerprint)) is none {
+    none
+  } else {
+    db.guesses.row(key)?.sent_at
+  }
 }
 
 // This takes the two tables and not the State, so that a proof sees that no other edit affects it.

@@ -10,7 +10,7 @@ import ./matching
 import ./opening
 import ./pictures
 import ./rows { Guess, Phrase }
-import ./state { GuessKey, State }
+import ./state { AnswerKey, GuessKey, State }
 import ./validity { is_valid }
 
 // A guess that's `accepted_later` was wrong when it was sent.
@@ -56,16 +56,17 @@ pub fn attempts(
 }
 
 fn attempt(db: State, user: User, key: GuessKey, guess: Guess) -> Attempt {
+  (hunt_id, clue_id, fingerprint, _) = key
   Attempt {
-    text: access.guess_text(db, user, key.0, guess),
+    text: access.guess_text(db, user, hunt_id, guess),
     player: account.name_of(db, guess.player_id),
     sent_at: guess.sent_at,
-    mark: mark(db, key, guess),
+    mark: mark(db, (hunt_id, clue_id, fingerprint), guess),
   }
 }
 
-fn mark(db: State, key: GuessKey, guess: Guess) -> Mark {
-  answer = db.answers.get((key.0, key.1, key.2)) else return :wrong
+fn mark(db: State, key: AnswerKey, guess: Guess) -> Mark {
+  answer = db.answers.get(key) else return :wrong
   if guess.came_before(answer) { :accepted_later } else { :right }
 }
 

@@ -37,14 +37,15 @@ export query at_clue(user: User, db: State, now: Now, hunt_id: Text, clue_id: Te
 }
 
 pub fn shown(db: State, user: User, key: RequestKey) -> Request {
+  (hunt_id, _, _, id) = key
   saved = db.requests.get(key) else panic("the key came from the table")
   Request {
-    id: key.3,
+    id,
     player: account.name_of(db, saved.player_id),
     asked_at: saved.asked_at,
-    question: access.help_text(db, user, key.0, saved.question),
+    question: access.help_text(db, user, hunt_id, saved.question),
     reply: saved.reply.map(it => Reply {
-      text: access.help_text(db, user, key.0, it.text),
+      text: access.help_text(db, user, hunt_id, it.text),
       sent_at: it.sent_at,
     }),
     fate: allowance.fate(db, key) else panic("the key came from the table"),

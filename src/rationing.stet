@@ -1,4 +1,5 @@
-// What it means to have used a help request, in the ticket's words. Only proofs use this.
+// What it means to have used a help request, said apart from the code that counts them in
+// allowance.stet. Only proofs use this.
 import ./allowance
 import ./credit { sent_right }
 import ./rows { Hunt }
@@ -8,17 +9,19 @@ import ./tally
 // A waiting request is given back by any solve, and an answered one by a solve from before it was
 // asked, or by being free.
 pub spec fn costs_the_team(db: State, key: RequestKey) -> Bool {
+  (hunt_id, team_id, clue_id, _) = key
   request = db.requests.row(key) else return false
   request.reply?.is_free != true and every fingerprint: Text {
-    if sent_right(db, (key.0, key.2, fingerprint, key.1)) is some(sent) {
+    if sent_right(db, (hunt_id, clue_id, fingerprint, team_id)) is some(sent) {
       request.reply is not none and request.asked_at <= sent
     }
   }
 }
 
 pub proof fn a_broken_clue_costs_no_help(db: State, key: RequestKey) {
+  (hunt_id, team_id, clue_id) = (key.0, key.1, key.2)
   claim if db.requests.row(key) is some(request)
-      and credit.solved_at(db, key.0, key.1, key.2) is some(solved_at)
+      and credit.solved_at(db, hunt_id, team_id, clue_id) is some(solved_at)
       and request.asked_at > solved_at {
     not costs_the_team(db, key)
   }

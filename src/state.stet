@@ -42,16 +42,19 @@ pub State is store.Tables
 pub type Answers = store.Table<AnswerKey, Answer>
 pub type Guesses = store.Table<GuessKey, Guess, store.InMemory, GuessIndexes>
 
-// The hunt, the clue and the text's fingerprint (matching.stet).
+// Saved rows fix the order of each key's parts, and team and clue don't always come in the same
+// one. So name the parts of a key before you build another from them.
+
+// (hunt, clue, fingerprint), with the fingerprint of the answer's text (matching.stet).
 pub type AnswerKey = (Text, Text, Text)
 
-// The same, and then the team. So the guesses that match an answer are those under its key.
+// (hunt, clue, fingerprint, team), so the guesses that match an answer are those under its key.
 pub type GuessKey = (Text, Text, Text, Text)
 
-// The hunt, the team and the clue.
+// (hunt, team, clue)
 pub type OpeningKey = (Text, Text, Text)
 
-// The same, and then the help request's id. Later requests have greater ids.
+// (hunt, team, clue, id), where later requests have greater ids.
 pub type RequestKey = (Text, Text, Text, Text)
 
 pub fn State.trail(self, hunt_id: Str) -> Trail { @trails.get(hunt_id) else Trail {} }

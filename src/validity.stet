@@ -65,7 +65,8 @@ pub fn test_openings(db: State) -> Bool {
 
 pub spec fn guesses_are_sound(db: State) -> Bool {
   every key: GuessKey {
-    if db.guesses.row(key) is not none { db.openings.row((key.0, key.3, key.1)) is not none }
+    (hunt_id, clue_id, _, team_id) = key
+    if db.guesses.row(key) is not none { db.openings.row((hunt_id, team_id, clue_id)) is not none }
   }
 }
 
