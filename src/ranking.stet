@@ -1,4 +1,5 @@
 // How teams are ranked.
+import ./counting { looser_test_counts_more }
 
 // `reached_at` is when a team got to its number of solves. It's none if it has none.
 pub data Score { solved: Size, reached_at: Moment? } where (solved == 0) == (reached_at is none)
@@ -30,20 +31,10 @@ pub proof fn goes_by_solves_and_then_time(all: [Score], a: Score, b: Score) {
         and b.reached_at is some(second)
         and first < second))
 
-  if a.beats(b) { winner_ranks_higher(all, a, b) } else { others_rank_no_higher(all, a, b) }
-}
-
-proof fn winner_ranks_higher(all: [Score], a: Score, b: Score) {
-  require a.beats(b)
-  claim rank(a, all) <= rank(b, all)
-  claim if all.has(a) { rank(a, all) < rank(b, all) }
-
-  if all.size > 0 { winner_ranks_higher(all[..all.size - 1], a, b) }
-}
-
-proof fn others_rank_no_higher(all: [Score], a: Score, b: Score) {
-  require not a.beats(b)
-  claim rank(a, all) >= rank(b, all)
-
-  if all.size > 0 { others_rank_no_higher(all[..all.size - 1], a, b) }
+  // Whoever beats the better of two teams also beats the other.
+  if a.beats(b) {
+    looser_test_counts_more(all, it => it.beats(a), it => it.beats(b))
+  } else {
+    looser_test_counts_more(all, it => it.beats(b), it => it.beats(a))
+  }
 }

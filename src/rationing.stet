@@ -1,10 +1,10 @@
 // What it means to have used a help request, said apart from the code that counts them in
 // allowance.stet. Only proofs use this.
 import ./allowance
+import ./counting { counts_no_more }
 import ./credit { sent_right }
 import ./rows { Hunt }
 import ./state { RequestKey, State }
-import ./tally
 
 // A waiting request is given back by any solve, and an answered one by a solve from before it was
 // asked, or by being free.
@@ -85,7 +85,7 @@ pub proof fn spent_grows_only_by_new_costs(
   if every key in all_keys(after) {
     if is_spent_by(after, key, hunt_id, team_id) { costs_the_team(before, key) }
   } {
-    tally.counts_no_more(
+    counts_no_more(
       all_keys(after),
       key => is_spent_by(after, key, hunt_id, team_id),
       all_keys(before),
@@ -102,7 +102,7 @@ pub proof fn a_question_uses_one(before: State, after: State, asked: RequestKey)
 
   claim spent(after, asked.0, asked.1) <= spent(before, asked.0, asked.1) + 1
 
-  tally.counts_no_more(
+  counts_no_more(
     all_keys(after),
     key => is_spent_by(after, key, asked.0, asked.1),
     all_keys(before) + [asked],
@@ -124,13 +124,13 @@ pub proof fn own_keys_are_enough(keys: [RequestKey], db: State, hunt_id: Text, t
 
   claim keys.count(key => costs_the_team(db, key)) == spent(db, hunt_id, team_id)
 
-  tally.counts_no_more(
+  counts_no_more(
     keys,
     key => costs_the_team(db, key),
     all_keys(db),
     key => is_spent_by(db, key, hunt_id, team_id),
   )
-  tally.counts_no_more(
+  counts_no_more(
     all_keys(db),
     key => is_spent_by(db, key, hunt_id, team_id),
     keys,

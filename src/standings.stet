@@ -3,6 +3,7 @@ part standings_proofs
 
 import fields
 import server/backend { User }
+import ./counting
 import ./credit
 import ./ranking { Score }
 import ./state { State }

@@ -8,7 +8,10 @@ pub proof fn never_list_a_team_too_low(rows: [Standing], upper: Size, lower: Siz
 
   prove rows[upper].rank <= rows[lower].rank
 
-  if rows[lower].is_ahead_of(rows[upper]) { leader_ranks_higher(rows, rows[lower], rows[upper]) }
+  (above, below) = (rows[upper], rows[lower])
+  if below.is_ahead_of(above) {
+    counting.looser_test_counts_more(rows, it => it.is_ahead_of(below), it => it.is_ahead_of(above))
+  }
 }
 
 // After any change, a team that had a solve is still listed, and isn't behind where it was.
@@ -65,14 +68,4 @@ proof fn order_makes_no_difference(
   claim every row in rows { rank_among(rows, row) == rank_among(unsorted, row) }
 
   permutation_distinct(rows, unsorted, row => row.team_id)
-}
-
-proof fn leader_ranks_higher(rows: [Standing], leader: Standing, other: Standing) {
-  require leader.is_ahead_of(other)
-  claim rank_among(rows, leader) <= rank_among(rows, other)
-  claim if any row in rows { identical(row, leader) } {
-    rank_among(rows, leader) < rank_among(rows, other)
-  }
-
-  if rows.size > 0 { leader_ranks_higher(rows[..rows.size - 1], leader, other) }
 }

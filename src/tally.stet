@@ -1,5 +1,6 @@
 // How many clues a team had solved by each moment, which is what its row of the standings has to
 // show. Only proofs use this.
+import ./counting { counts_no_more }
 import ./credit { has_solved, sent_right }
 import ./earning { is_open }
 import ./state { State }
@@ -93,31 +94,6 @@ proof fn solves_are_on_the_trail(db: State, hunt_id: Text, team_id: Text, until:
       is_open(db, (hunt_id, team_id, id))
         and clues_of(db, hunt_id).has(id)
         and db.teams.row((hunt_id, team_id)) is not none
-    }
-  }
-}
-
-pub proof fn counts_no_more<T: Exact + Equal + Copy>(
-  ids: [T],
-  counts: fn(T) -> Bool,
-  others: [T],
-  other_counts: fn(T) -> Bool,
-) {
-  require ids.all_distinct(id => id)
-  require every id in ids {
-    if counts(id) { others.has(id) and other_counts(id) }
-  }
-
-  claim ids.count(counts) <= others.count(other_counts)
-
-  if ids.last() is some(last) {
-    rest = ids[..ids.size - 1]
-    if others.find(last) is some(at) {
-      prove others.without(at).count(other_counts)
-        == others.count(other_counts) - Int(other_counts(last))
-      counts_no_more(rest, counts, others.without(at), other_counts)
-    } else {
-      counts_no_more(rest, counts, others, other_counts)
     }
   }
 }
