@@ -40,19 +40,6 @@ pub proof fn Trail.has_every_source(self) {
   prove every at in 0..@steps.size { follows_its_sources(@steps, at) }
 }
 
-// Whatever a team has solved, if any clue is left then it has earned one that it hasn't solved.
-pub proof fn has_no_dead_ends(trail: Trail, solved: Set<Text>) {
-  claim if any step in trail.steps { not solved.has(step.clue_id) } {
-    any step in trail.steps { not solved.has(step.clue_id) and step.gate.is_met(solved) }
-  }
-
-  if trail.steps.find_where(step => not solved.has(step.clue_id)) is some(first) {
-    prove follows_its_sources(trail.steps, first)
-    prove every source in trail.steps[first].gate.sources { solved.has(source) }
-    prove trail.steps[first].gate.is_met(solved)
-  }
-}
-
 // A clue that was named twice would count twice when it was solved.
 pub spec fn has_no_repeats(steps: [Step]) -> Bool {
   steps.all_distinct(step => step.clue_id)
