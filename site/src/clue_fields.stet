@@ -4,45 +4,27 @@ import text_search
 import widgets/combobox { MultiSelect, Option }
 import ../../src/writing { ClueForm, WrittenClue }
 import ./layout { Field }
+import ./needed_field { LastSave, NeededField }
 
 pub view WordingFields(edit draft: Draft<ClueForm>) {
   <Field label="Title" value={edit @draft.title} required/>
   <div><label>"Clue" <textarea rows="6" value={edit @draft.text} required></textarea></label></div>
 }
 
-// `earlier` has the clues that may open this one. The draft always has the condition that's shown.
-// So while too few clues are picked for the number that was chosen, that waits in `set_aside`.
-pub view GateFields(edit draft: Draft<ClueForm>, edit set_aside: Int?, earlier: [WrittenClue]) {
+// `earlier` has the clues that may open this one.
+pub view GateFields(
+  edit draft: Draft<ClueForm>,
+  earlier: [WrittenClue],
+  last_save: LastSave = LastSave {},
+) {
   live options = earlier.map(clue => Option { value: clue.id, label: clue.form.title })
   live sources = @draft.sources.value() else []
   live chosen = @options.filter(option => @sources.has(option.value))
-  live needed = @draft.needed.value() else 1
-
-  // This is a task since a save from another tab can change either of these too.
-  task fit_the_number {
-    restart on @chosen.size, @needed
-
-    wanted = @set_aside else @needed
-    fitting = min(wanted, max(@chosen.size, 1))
-    @set_aside = if fitting < wanted { wanted } else { none }
-    if fitting != @needed { @draft.needed.set(fitting) }
-  }
 
   if not earlier.is_empty() {
     <SourcesField draft={edit @draft} options={@options} chosen={@chosen}/>
   }
-  if @chosen.size > 1 {
-    <label>
-      "How many must be solved"
-      <select value={edit @draft.needed} on.change={@set_aside = none}>
-        for count in 1..=@chosen.size {
-          <option value={count}>
-            if count == @chosen.size { "All {count}" } else { "Any {count} of the {@chosen.size}" }
-          </option>
-        }
-      </select>
-    </label>
-  }
+  <NeededField draft={edit @draft} picked={@chosen.size} last_save={last_save}/>
 }
 
 view SourcesField(edit draft: Draft<ClueForm>, options: [Option], chosen: [Option]) {

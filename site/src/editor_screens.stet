@@ -10,13 +10,13 @@ import ./answers_card { AnswersCard }
 import ./clue_fields { GateFields, WordingFields }
 import ./hints_card { HintsCard }
 import ./hunt_layout { HuntLayout }
+import ./needed_field { LastSave }
 import ./picture_parts { PictureCard }
 
 view NewClue(hunt_id: Text) at "/hunts/{hunt_id}/trail/new" in HuntLayout {
   live hunt = await Server.hunts.one(hunt_id)
   live clues = await Server.writing.list(hunt_id)
   var draft = Draft<ClueForm>.blank()
-  var set_aside: Int? = none
 
   <title>"New clue"</title>
   <h2>"New clue"</h2>
@@ -36,7 +36,7 @@ view NewClue(hunt_id: Text) at "/hunts/{hunt_id}/trail/new" in HuntLayout {
         "Put one on each line. Capitals, spaces and punctuation don't matter, but accents do."
       </small>
     </div>
-    <GateFields draft={edit @draft} set_aside={edit @set_aside} earlier={@clues}/>
+    <GateFields draft={edit @draft} earlier={@clues}/>
     if @hunt.phase is :running | :ended {
       <p class="alert warning">
         "The hunt has begun, so this opens at once for any team that has earned it."
@@ -81,14 +81,8 @@ view EditClue(hunt_id: Text, clue_id: Text) at "/hunts/{hunt_id}/trail/{clue_id}
 
 view ClueEditor(hunt: Summary, clue: WrittenClue, earlier: [WrittenClue]) {
   var draft = Draft.of(clue.form)
-  var set_aside: Int? = none
-
-  // A number that's saved, here or in another tab, takes the place of one that was chosen earlier.
-  task follow_the_saved_number {
-    restart on clue.form.needed
-
-    @set_aside = none
-  }
+  var times_saved = 0
+  live last_save = LastSave { times_saved: @times_saved, needed: clue.form.needed }
 
   <form
     class="card"
@@ -96,12 +90,12 @@ view ClueEditor(hunt: Summary, clue: WrittenClue, earlier: [WrittenClue]) {
     key={clue.id}
     on.submit={
       await Server.writing.update(hunt.id, clue.id, form)
-      @set_aside = none
+      @times_saved += 1
       toasts.show("The clue was saved.", kind: :success)
     }
   >
     <WordingFields draft={edit @draft}/>
-    <GateFields draft={edit @draft} set_aside={edit @set_aside} earlier={earlier}/>
+    <GateFields draft={edit @draft} earlier={earlier} last_save={@last_save}/>
     if hunt.phase is :running | :ended {
       <p class="alert warning">
         "The hunt has begun, so saving can open this clue at once for any team that has earned it."
