@@ -1,11 +1,11 @@
 // One clue, as a player sees it: its text, the box for guesses, and what the team has tried.
 import icons { Icon }
 import locale
-import widgets/relative_time { RelativeTime }
 import ../../src/board { Card }
-import ../../src/guessing { Attempt, Verdict }
+import ../../src/guessing { Verdict }
 import ../../src/help
 import ../../src/hunts
+import ./guess_parts { AttemptRow, matching_advice }
 import ./help_parts { HelpCard }
 import ./hunt_layout { HuntLayout }
 import ./picture_parts { Picture }
@@ -95,9 +95,7 @@ view GuessForm(hunt_id: Str, clue_id: Str) {
         some(:already_tried(player)) => <span class="warning">
           "{player} has already tried that."
         </span>
-        else => <span class="muted">
-          "Capitals, spaces and punctuation don't matter, but accents do."
-        </span>
+        else => <span class="muted">{matching_advice}</span>
       }
     </p>
   </form>
@@ -116,18 +114,4 @@ view Solved(hunt_id: Str, solved_at: Moment, next: [Card]) {
       <a class="button" href="/hunts/{hunt_id}/clues">"All clues"</a>
     </div>
   </div>
-}
-
-pub view AttemptRow(attempt: Attempt) {
-  <li>
-    <div>
-      <span class="phrase">{attempt.text}</span>
-      <small>"{attempt.player}, " <RelativeTime at={attempt.sent_at} is_past={true}/></small>
-    </div>
-    match attempt.mark {
-      :wrong => <span class="badge">"Wrong"</span>
-      :right => <span class="badge success">"Right"</span>
-      :accepted_later => <span class="badge success">"Accepted later"</span>
-    }
-  </li>
 }

@@ -8,6 +8,7 @@ import ../../src/hunts { Summary }
 import ../../src/writing { ClueForm, WrittenClue }
 import ./answers_card { AnswersCard }
 import ./clue_fields { GateFields, WordingFields }
+import ./guess_parts { matching_advice }
 import ./hints_card { HintsCard }
 import ./hunt_layout { HuntLayout }
 import ./needed_field { LastSave }
@@ -32,9 +33,7 @@ view NewClue(hunt_id: Text) at "/hunts/{hunt_id}/trail/new" in HuntLayout {
     <WordingFields draft={edit @draft}/>
     <div class="stack tight">
       <label>"Accepted answers" <textarea name="answer_lines" rows="2" required></textarea></label>
-      <small class="muted">
-        "Put one on each line. Capitals, spaces and punctuation don't matter, but accents do."
-      </small>
+      <small class="muted">"Put one on each line. {matching_advice}"</small>
     </div>
     <GateFields draft={edit @draft} earlier={@clues}/>
     if @hunt.phase is :running | :ended {

@@ -2,7 +2,7 @@
 import extra/data_table/pagination { Pagination }
 import widgets/tabs
 import ../../src/help_desk { Case, Tray }
-import ./clue_screen { AttemptRow }
+import ./guess_parts { AttemptRow }
 import ./help_parts { Exchange }
 import ./hunt_layout { HuntLayout }
 

@@ -3,9 +3,10 @@ import locale
 import ../../src/hunts { Summary }
 import ../../src/news
 import ../../src/teams
+import ./guess_parts { matching_advice }
 import ./hunt_layout { HuntLayout }
 import ./news_card { NewsCard }
-import ./settings_screen { NextStage }
+import ./next_stage { NextStage }
 import ./team_parts { JoinCard, TeamCard }
 
 view Overview(hunt_id: Text, code: Text = "") at "/hunts/{hunt_id}" in HuntLayout {
@@ -57,7 +58,7 @@ view HowItWorks(help_per_week: Int, has_asked: Bool) {
   <h2>"How it works"</h2>
   <ul class="how muted">
     <li>"Solving clues opens new ones. A clue that's open stays open."</li>
-    <li>"Capitals, spaces and punctuation don't matter, but accents do."</li>
+    <li>{matching_advice}</li>
     <li>"A wrong guess costs nothing, but after a flurry of them you'll have to wait a little."</li>
     if help_per_week > 0 {
       <li>

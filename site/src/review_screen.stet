@@ -17,23 +17,11 @@ view Review(
   edit page: Int = 1,
   edit page_size: Int = 25,
 ) at "/hunts/{hunt_id}/review" in HuntLayout {
-  live found = await Server.review.list(hunt_id, @pile, Query {
-    search: @search,
-    filter: @filter,
-    sort: @sort,
-    page: @page,
-    page_size: @page_size,
-  })
-
+  // An awaited call can only use the screen's parameters, so it can't be given `@query`.
+  live found =
+    await Server.review.list(hunt_id, @pile, query_for(@search, @filter, @sort, @page, @page_size))
+  live query = query_for(@search, @filter, @sort, @page, @page_size)
   live clues = await Server.writing.list(hunt_id)
-  live query = Query {
-    search: @search,
-    filter: @filter,
-    sort: @sort,
-    page: @page,
-    page_size: @page_size,
-  }
-
   live columns =
     columns_for(@clues.map(clue => FilterOption { value: clue.id, label: clue.form.title }))
   live table = data_table.table(
@@ -119,6 +107,10 @@ view Review(
   if @proposal is some(proposal) {
     <AcceptDialog hunt_id={hunt_id} proposal={proposal} on.close={@proposal = none}/>
   }
+}
+
+fn query_for(search: Str, filter: Str, sort: Str, page: Int, page_size: Int) -> Query {
+  Query { search, filter, sort, page, page_size }
 }
 
 fn columns_for(clues: [FilterOption]) -> List<data_table.Column> {
