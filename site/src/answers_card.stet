@@ -3,6 +3,7 @@ import ../../src/repair
 import ../../src/rows { Phrase }
 import ../../src/writing { WrittenClue }
 import ./accept_dialog { AcceptDialog, Proposal }
+import ./layout { OneLineForm }
 
 pub view AnswersCard(hunt_id: Str, clue: WrittenClue) {
   var proposal: Proposal? = none
@@ -35,24 +36,14 @@ pub view AnswersCard(hunt_id: Str, clue: WrittenClue) {
         </li>
       }
     </ul>
-    <form
-      class="entry"
+    <OneLineForm
+      label="Another answer"
+      verb="Add"
       on.submit={
         await propose(form)
         form.reset()
       }
-    >
-      <div>
-        <input
-          name="text"
-          aria-label="Another answer"
-          placeholder="Another answer"
-          autocomplete="off"
-          required
-        />
-      </div>
-      <button>"Add"</button>
-    </form>
+    />
   </div>
   if @proposal is some(proposal) {
     <AcceptDialog hunt_id={hunt_id} proposal={proposal} on.close={@proposal = none}/>

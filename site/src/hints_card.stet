@@ -1,6 +1,7 @@
 // A saved clue's hints, beside its editor.
 import ../../src/notes
 import ../../src/writing { WrittenClue }
+import ./layout { OneLineForm }
 
 pub view HintsCard(hunt_id: Str, clue: WrittenClue) {
   <div class="card stack">
@@ -20,23 +21,13 @@ pub view HintsCard(hunt_id: Str, clue: WrittenClue) {
         </li>
       }
     </ul>
-    <form
-      class="entry"
+    <OneLineForm
+      label="New hint"
+      verb="Post"
       on.submit={
         await Server.notes.add_hint(hunt_id, clue.id, form)
         form.reset()
       }
-    >
-      <div>
-        <input
-          name="text"
-          aria-label="New hint"
-          placeholder="New hint"
-          autocomplete="off"
-          required
-        />
-      </div>
-      <button>"Post"</button>
-    </form>
+    />
   </div>
 }

@@ -64,3 +64,19 @@ view Brand() {
 // An input and its label. If what's typed is refused, Stet puts the reason after the label, inside
 // the div.
 pub view Field(label: Str, ...input) {<div><label>{label} <input .../></label></div>}
+
+// A form with a box and a button on one line. The box is named `text`.
+pub view OneLineForm(label: Str, placeholder: Str? = none, verb: Str, ...form) {
+  <form class="entry" ...>
+    <div>
+      <input
+        name="text"
+        aria-label={label}
+        placeholder={placeholder else label}
+        autocomplete="off"
+        required
+      />
+    </div>
+    <button>{verb}</button>
+  </form>
+}

@@ -4,6 +4,7 @@ import locale
 import widgets/relative_time { RelativeTime }
 import ../../src/news { Event, Item }
 import ../../src/notes
+import ./layout { OneLineForm }
 
 const usual_count = 6
 
@@ -14,24 +15,15 @@ pub view NewsCard(hunt_id: Str, items: [Item], is_organizer: Bool = false) {
   <div class="card stack">
     <h2>"News"</h2>
     if is_organizer {
-      <form
-        class="entry"
+      <OneLineForm
+        label="Announcement"
+        placeholder="Tell everyone…"
+        verb="Announce"
         on.submit={
           await Server.notes.announce(hunt_id, form)
           form.reset()
         }
-      >
-        <div>
-          <input
-            name="text"
-            aria-label="Announcement"
-            placeholder="Tell everyone…"
-            autocomplete="off"
-            required
-          />
-        </div>
-        <button>"Announce"</button>
-      </form>
+      />
     } else if items.is_empty() {
       <p class="muted">"There's no news yet."</p>
     }
