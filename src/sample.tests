@@ -1,10 +1,10 @@
 import calls { Seen }
-import test_tabs { css }
-import server/scenarios
-import ./account { joined }
+import test_tabs { css, open_tab }
+import server/scenarios { wait }
+import ./account { join_by_form, joined, sign_in_by_form }
 import ./main { play }
 import ./people { invited }
-import ./scene { Scene }
+import ./scene { Scene, column }
 import ./schedule
 
 with scenarios, test_tabs
@@ -43,5 +43,39 @@ test "an organizer with no hunt is offered the sample, and a player isn't" {
     expect tab.is_visible("9 clues") and tab.is_visible("Draft")
     expect not ann.open_tab("/").is_visible("Try a sample")
     expect ann.send(Server.sample.load()) fails e and e.kind is :forbidden
+  })
+}
+
+test "the example in README.md runs as it's shown" {
+  play(() => {
+    olga = open_tab("/")
+    sign_in_by_form(olga, "admin", "a-password")
+    for button in ["Try a sample", "Settings", "Publish", "Publish it", "Start now", "Start it"] {
+      olga.click(button)
+    }
+
+    ann = open_tab("/", browser: "another")
+    join_by_form(ann, "ann")
+    ann.click(css(".tile h2", text: "The Missing Keeper"))
+    ann.type("New team's name", "Owls")
+    ann.click("Start a team")
+    ann.click("Go to your clues")
+    ann.click(css(".clue h3", text: "A Note on the Door"))
+    ann.type("Your guess", "atlas")
+    ann.click("Guess")
+    expect ann.is_visible("That's not it. Keep trying!")
+    ann.click("Standings")
+    expect ann.texts(css(".rank")) == ["–"] and column(ann, 2) == ["0 of 9"]
+
+    wait(1h)
+    olga.click("Review")
+    expect olga.texts(css("tbody .phrase")) == ["atlas", "map", "a map"]
+    olga.click("Accept atlas for A Note on the Door")
+    expect olga.texts(css(".effects strong, .effects .badge")) == ["Owls", "Enters at 1"]
+    olga.click("Accept it")
+
+    wait(3s)
+    expect ann.texts(css(".rank")) == ["1"] and column(ann, 2) == ["1 of 9"]
+    expect column(ann, 3)[0].starts_with("Mar 1, 2027, 9:00")
   })
 }
